@@ -1,0 +1,161 @@
+// What engineers supply: cells, readers and the cases to test, and the checks on that data.
+//
+// The units are millivolts, milliohms and milliwatts throughout. They fit together with amps, since
+// mV = A × mΩ and mW = A × mV.
+
+pub data Study { cells: List<Cell>, readers: List<Reader>, cases: List<Case> }
+
+// A battery cell, as a voltage source behind a series resistance and one RC pair.
+pub data Cell {
+  capacity_mah: F64,
+  curve: List<CurvePoint>,  // From 0% to 100% of a full charge.
+  sag_milliohms: F64,       // The RC pair's resistance, whose drop builds up during a pulse.
+  recovery: Duration,       // The RC pair's time constant.
+  by_celsius: List<Derating>,
+  by_cycles: List<Derating>,
+}
+
+// The open-circuit voltage and the series resistance at one state of charge.
+pub data CurvePoint { percent: F64, millivolts: u16, milliohms: F64 }
+
+// What capacity and resistance are multiplied by, at a temperature or a count of charge cycles.
+pub data Derating { at: Int, capacity: F64, resistance: F64 }
+
+// An e-reader, and how it's used. Reading and lighting are always on, and each pulse adds to them.
+pub data Reader {
+  brownout_millivolts: u16,  // Below this, the reader dies at once.
+  page_time: Duration,
+  reading_milliwatts: F64,
+  lighting_milliwatts: F64 = 0.0,
+  refresh: Pulse,
+  save: Pulse,
+  download: Download? = none,
+}
+
+pub data Pulse { milliwatts: F64, time: Duration }
+
+// A pulse that follows the refresh, once in so many page turns.
+pub data Download { pulse: Pulse, every_pages: u32 }
+
+// One battery in one reader. `cell` and `reader` are positions in the study's lists, and the two
+// factors say how this battery differs from its cell's data.
+pub data Case {
+  cell: Int,
+  reader: Int,
+  celsius: Int,
+  cycles: Int,
+  capacity: F64 = 1.0,
+  resistance: F64 = 1.0,
+}
+
+// Each case has the position of the first item that's wrong.
+pub type Invalid = cell(Int, CellFault) | reader(Int, ReaderFault) | case(Int, CaseFault)
+
+pub table CellFault | rule: Str {
+  capacity          | "its capacity must be above 0"
+  curve_percents    | "its curve must go from 0% up to 100%, with no percent repeated"
+  curve_voltages    | "its curve's voltage must not fall as the charge rises"
+  curve_resistances | "its curve's resistances must be above 0"
+  sag               | "its sag must be 0 or more, and its recovery time above 0"
+  by_celsius        | "it needs temperature data in rising order, with factors above 0"
+  by_cycles         | "it needs aging data in rising order, with factors above 0"
+}
+
+pub table ReaderFault | rule: Str {
+  brownout            | "its brownout voltage must be above 0"
+  reading             | "its page time and reading power must be above 0"
+  lighting            | "its lighting power must be 0 or more"
+  refresh             | "its refresh needs a time above 0, and a power of 0 or more"
+  save                | "its save needs a time above 0, and a power of 0 or more"
+  download            | "its download needs a time and an interval above 0, and a power of 0 or more"
+}
+
+pub table CaseFault | rule: Str {
+  cell              | "its cell must be in the study"
+  reader            | "its reader must be in the study"
+  celsius           | "its cell's data must cover its temperature"
+  cycles            | "its cell's data must cover its age"
+  factors           | "its capacity and resistance factors must be above 0"
+}
+
+pub Invalid is Shown {
+  fn text(self) -> Text {
+    match self {
+      :cell(index, fault) => "cell {index}: {fault.rule}"
+      :reader(index, fault) => "reader {index}: {fault.rule}"
+      :case(index, fault) => "case {index}: {fault.rule}"
+    }
+  }
+}
+
+pub fn check(study: Study) fails Invalid {
+  for index, cell in study.cells {
+    if cell_fault(cell) is some(fault) { fail :cell(index, fault) }
+  }
+
+  for index, reader in study.readers {
+    if reader_fault(reader) is some(fault) { fail :reader(index, fault) }
+  }
+
+  for index, case in study.cases {
+    if case_fault(study, case) is some(fault) { fail :case(index, fault) }
+  }
+}
+
+fn cell_fault(cell: Cell) -> CellFault? {
+  curve = cell.curve
+  if not is_positive(cell.capacity_mah) { return :capacity }
+  if curve.first()?.percent != 0.0 or curve.last()?.percent != 100.0 { return :curve_percents }
+  for i in 1..curve.size {
+    if not (curve[i - 1].percent < curve[i].percent) { return :curve_percents }
+
+    // This also catches a curve that's given by depth of discharge, and so runs backward.
+    if curve[i - 1].millivolts > curve[i].millivolts { return :curve_voltages }
+  }
+
+  if not curve.all(point => is_positive(point.milliohms)) { return :curve_resistances }
+  if not is_zero_or_more(cell.sag_milliohms) or cell.recovery <= 0s { return :sag }
+  if not is_usable(cell.by_celsius) { return :by_celsius }
+  if not is_usable(cell.by_cycles) { return :by_cycles }
+  none
+}
+
+fn reader_fault(reader: Reader) -> ReaderFault? {
+  if reader.brownout_millivolts == 0 { return :brownout }
+  if reader.page_time <= 0s or not is_positive(reader.reading_milliwatts) { return :reading }
+  if not is_zero_or_more(reader.lighting_milliwatts) { return :lighting }
+  if not reader.refresh.is_possible() { return :refresh }
+  if not reader.save.is_possible() { return :save }
+  download = try reader.download
+  if download.every_pages == 0 or not download.pulse.is_possible() { :download } else { none }
+}
+
+fn case_fault(study: Study, case: Case) -> CaseFault? {
+  cell = study.cells.get(case.cell) else return :cell
+  if study.readers.get(case.reader) is none { return :reader }
+
+  // Resistance climbs steeply with cold and wear, so a guess past the data could be far too kind.
+  if not covers(cell.by_celsius, case.celsius) { return :celsius }
+  if not covers(cell.by_cycles, case.cycles) { return :cycles }
+  if not is_positive(case.capacity) or not is_positive(case.resistance) { return :factors }
+  none
+}
+
+fn is_usable(points: [Derating]) -> Bool {
+  for i in 1..points.size {
+    if points[i - 1].at >= points[i].at { return false }
+  }
+
+  not points.is_empty()
+    and points.all(point => is_positive(point.capacity) and is_positive(point.resistance))
+}
+
+fn covers(points: [Derating], at: Int) -> Bool {
+  points.any(point => point.at <= at) and points.any(point => point.at >= at)
+}
+
+fn Pulse.is_possible(self) -> Bool { is_zero_or_more(@milliwatts) and @time > 0s }
+
+fn is_positive(x: F64) -> Bool { x.is_finite() and x > 0.0 }
+
+fn is_zero_or_more(x: F64) -> Bool { x.is_finite() and x >= 0.0 }
