@@ -44,3 +44,23 @@ pub fn case_at(celsius: Int, cycles: Int) -> Case { Case { cell: 0, reader: 0, c
 pub fn study_of(cases: [Case]) -> Study {
   Study { cells: [small_cell()], readers: [lit_reader()], cases }
 }
+
+// A battery whose numbers can be worked by hand. It holds 3,600 amp-seconds, falls straight from
+// 4,000 to 3,000 mV, and has almost no resistance.
+pub fn ideal_cell() -> Cell {
+  Cell {
+    capacity_mah: 1000.0,
+    curve: [
+      CurvePoint { percent: 0.0, millivolts: 3000, milliohms: 1e-6 },
+      CurvePoint { percent: 100.0, millivolts: 4000, milliohms: 1e-6 },
+    ],
+    sag_milliohms: 0.0,
+    recovery: 1s,
+    by_celsius: [Derating { at: 25, capacity: 1.0, resistance: 1.0 }],
+    by_cycles: [Derating { at: 0, capacity: 1.0, resistance: 1.0 }],
+  }
+}
+
+pub fn one_case(cell: Cell, reader: Reader) -> Study {
+  Study { cells: [cell], readers: [reader], cases: [case_at(25, 0)] }
+}
