@@ -1,4 +1,5 @@
 // Data that several modules' tests share.
+import random
 import ./study { Case, Cell, CurvePoint, Derating, Download, Pulse, Reader, Study }
 
 // A lithium cell's shape, but so small that it drains in some hundreds of pages.
@@ -63,4 +64,62 @@ pub fn ideal_cell() -> Cell {
 
 pub fn one_case(cell: Cell, reader: Reader) -> Study {
   Study { cells: [cell], readers: [reader], cases: [case_at(25, 0)] }
+}
+
+// A study of several unlike cells and readers, whose batteries last up to about a hundred pages.
+// Some run empty, some die in a refresh or a download, and some can never save.
+pub fn random_study(seed: u64, case_count: Size) -> Study {
+  var rng = random.new(seed)
+  Study {
+    cells: List.filled_by(3, _ => random_cell(edit rng)),
+    readers: List.filled_by(4, _ => random_reader(edit rng)),
+    cases: List.filled_by(case_count, _ => Case {
+      cell: rng.below(3),
+      reader: rng.below(4),
+      celsius: rng.between(-20, 45),
+      cycles: rng.between(0, 1000),
+      capacity: 0.5 + rng.float(),
+      resistance: 0.5 + rng.float(),
+    }),
+  }
+}
+
+// Its curve may be flat in places, and have more points than a battery has pages. Its resistance
+// goes up and down, so a reader that can't save may be able to later.
+fn random_cell(edit rng: random.Rng) -> Cell {
+  segments = [1, 2, 7, 60][rng.below(4)]
+  var millivolts = rng.between(2800, 3500)
+  curve = List.filled_by(segments + 1, i => {
+    if rng.chance(0.8) { millivolts += rng.below(1400 / (segments + 1)) }
+    CurvePoint {
+      percent: 100.0 * F64(i) / F64(segments),
+      millivolts: u16(millivolts),
+      milliohms: 50.0 + 200.0 * rng.float(),
+    }
+  })
+
+  Cell {
+    ..small_cell(),
+    capacity_mah: 3.0 + 12.0 * rng.float(),
+    curve,
+    sag_milliohms: if rng.chance(0.2) { 0.0 } else { 200.0 * rng.float() },
+    recovery: rng.between(100, 60_000) * 1ms,
+  }
+}
+
+fn random_reader(edit rng: random.Rng) -> Reader {
+  download = Download { pulse: random_pulse(edit rng), every_pages: u32(rng.between(1, 12)) }
+  Reader {
+    brownout_millivolts: u16(rng.between(2400, 3200)),
+    page_time: rng.between(10, 40) * 1s,
+    reading_milliwatts: 20.0 + 40.0 * rng.float(),
+    lighting_milliwatts: if rng.chance(0.5) { 0.0 } else { 100.0 * rng.float() },
+    refresh: random_pulse(edit rng),
+    save: random_pulse(edit rng),
+    download: if rng.chance(0.7) { download } else { none },
+  }
+}
+
+fn random_pulse(edit rng: random.Rng) -> Pulse {
+  Pulse { milliwatts: 1800.0 * rng.float(), time: rng.between(100, 3000) * 1ms }
 }
