@@ -1,0 +1,57 @@
+// The bands of temperature and age that a table is divided into.
+
+// Each two neighboring edges make a band, which includes the lower edge but not the upper one. So
+// [0, 10, 25] is the bands 0 to 9 and 10 to 24.
+pub data Grid { celsius_edges: List<Int>, cycle_edges: List<Int> }
+
+// A table cell's position: its band of temperature, and its band of age.
+pub data Place { row: Size, column: Size }
+
+// Whether the edges make at least one band each way, and no two bands overlap.
+pub fn Grid.is_valid(self) -> Bool { makes_bands(@celsius_edges) and makes_bands(@cycle_edges) }
+
+pub fn Grid.rows(self) -> Size { max(@celsius_edges.size - 1, 0) }
+
+pub fn Grid.columns(self) -> Size { max(@cycle_edges.size - 1, 0) }
+
+// Returns none outside the grid.
+pub fn Grid.place_of(self, celsius: Int, cycles: Int) -> Place? {
+  claim if result is some(place) { @holds(place, celsius, cycles) }
+  claim if @is_valid() {
+    every place: Place {
+      if @holds(place, celsius, cycles) { result == place }
+    }
+  }
+
+  Place { row: try band_of(@celsius_edges, celsius), column: try band_of(@cycle_edges, cycles) }
+}
+
+pub spec fn Grid.holds(self, place: Place, celsius: Int, cycles: Int) -> Bool {
+  is_in_band(@celsius_edges, place.row, celsius) and is_in_band(@cycle_edges, place.column, cycles)
+}
+
+spec fn is_in_band(edges: [Int], band: Int, value: Int) -> Bool {
+  0 <= band < edges.size - 1 and edges[band] <= value < edges[band + 1]
+}
+
+fn band_of(edges: [Int], value: Int) -> Size? {
+  for band in 0..edges.size - 1 {
+    if edges[band] <= value < edges[band + 1] { return band }
+  }
+
+  none
+}
+
+fn makes_bands(edges: [Int]) -> Bool {
+  claim if result {
+    every j in 0..edges.size {
+      every i in 0..j { edges[i] < edges[j] }
+    }
+  }
+
+  for i in 1..edges.size {
+    if edges[i - 1] >= edges[i] { return false }
+  }
+
+  edges.size >= 2
+}
