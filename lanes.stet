@@ -18,43 +18,84 @@ type Floats = [F32; lane_count]
 type Ints = [i32; lane_count]
 type Counts = [u32; lane_count]
 
-// What became of a reader that was left to run until it died.
+// What became of a reader that ran until it died or shut down.
 pub data Drain {
-  pages: Int,
+  pages: Int = 0,
 
   // The lowest voltage that it measured before the first page after which it couldn't save. This is
   // none if that was its very first page.
-  lowest_safe: F32?,
+  lowest_safe: F32? = none,
+
+  checkpoints: List<Checkpoint> = [],
 }
 
-pub fn drain(circuits: [Circuit]) -> List<Drain> {
-  parallel.map(circuits.chunks(batch_size).list(), batch => drain_batch(batch)).flatten()
+// A reader that's about to read a page, and that could have saved after each one so far.
+pub data Checkpoint {
+  charge: i32 = full_charge,
+  sag: F32 = 0.0,
+  pages: u32 = 0,
+  lowest_safe: F32 = F32.infinity(),
 }
 
-fn drain_batch(circuits: [Circuit]) -> List<Drain> {
-  var drains = List.filled(circuits.size, Drain { pages: 0, lowest_safe: none })
-  var lanes = Lanes {}, next = 0
+data Job { circuit: Circuit, from: Checkpoint, threshold: F32 }
+
+// Runs each reader from a full battery until it dies.
+pub fn drain(circuits: [Circuit], checkpoint_every: Int = 256) -> List<Drain> {
+  require checkpoint_every > 0
+
+  jobs = circuits.map(circuit => Job { circuit, from: Checkpoint {}, threshold: 0.0 })
+  run_jobs(jobs, checkpoint_every)
+}
+
+// Returns how many pages each reader gets through if it has a threshold. A run doesn't depend on
+// the threshold until it stops, so only the pages since the last checkpoint are simulated again.
+pub fn pages_until(circuits: [Circuit], drains: [Drain], thresholds: [Int]) -> List<Int> {
+  require drains.size == circuits.size, thresholds.size == circuits.size
+
+  jobs = List.filled_by(circuits.size, i => {
+    threshold = F32(thresholds[i])
+    from = drains[i].checkpoints.last_where(point => point.lowest_safe >= threshold)
+    Job { circuit: circuits[i], from: from else Checkpoint {}, threshold }
+  })
+
+  run_jobs(jobs, Int.max_value()).map(run => run.pages)
+}
+
+fn run_jobs(jobs: [Job], checkpoint_every: Int) -> List<Drain> {
+  batches = jobs.chunks(batch_size).list()
+  parallel.map(batches, batch => run_batch(batch, checkpoint_every)).flatten()
+}
+
+fn run_batch(jobs: [Job], checkpoint_every: Int) -> List<Drain> {
+  var drains = List.filled(jobs.size, Drain {})
+  var lanes = Lanes { until_checkpoint: checkpoint_every }, next = 0
   loop {
     for k in set_lanes(~lanes.busy) {
-      if next == circuits.size { break }
-      lanes.load(k, next, circuits[next])
+      if next == jobs.size { break }
+      lanes.load(k, next, jobs[next])
       next += 1
     }
 
     if lanes.busy == 0 { return drains }
-    ended = lanes.run(circuits)
-    for k in set_lanes(ended) { drains[lanes.job[k]] = lanes.drain(k) }
-    lanes.busy &= ~ended
+    for k in set_lanes(lanes.run(jobs)) { lanes.unload(k, edit drains[lanes.job[k]]) }
+    if lanes.until_checkpoint == 0 {
+      lanes.until_checkpoint = checkpoint_every
+      for k in set_lanes(lanes.busy) {
+        if lanes.checkpoint(k) is some(point) { drains[lanes.job[k]].checkpoints.push(point) }
+      }
+    }
   }
 }
 
 // Each array has an item for each lane. The flags are 0 or 1, and as wide as the floats beside
 // them.
 type Lanes {
+  until_checkpoint: Int,
   busy: u64 = 0,  // A bit for each lane that has a job.
   job: [Int; lane_count] = [0; lane_count],
   resistance: Floats = [0.0; lane_count],
   brownout: Floats = [0.0; lane_count],
+  threshold: Floats = [0.0; lane_count],
   download_every: Counts = [0; lane_count],
   reading: Loads = Loads {},
   refresh: Loads = Loads {},
@@ -96,46 +137,57 @@ const empty = Segment {
   milliohms_slope: 0.0,
 }
 
-fn Lanes.load(edit self, k: Int, job: Int, circuit: Circuit) {
+fn Lanes.load(edit self, k: Int, index: Int, job: Job) {
+  circuit = job.circuit
   @busy |= u64(1) << k
-  @job[k] = job
+  @job[k] = index
   @resistance[k] = circuit.resistance
   @brownout[k] = circuit.brownout
+  @threshold[k] = job.threshold
   @download_every[k] = circuit.download_every
   @reading.set(k, circuit.reading, circuit.curve)
   @refresh.set(k, circuit.refresh, circuit.curve)
   @save.set(k, circuit.save, circuit.curve)
   @download.set(k, circuit.download, circuit.curve)
 
+  (from, interval) = (job.from, circuit.download_every)
   @is_running[k] = 1
-  @charge[k] = full_charge
-  @sag[k] = 0.0
-  @pages[k] = 0
-  @next_download[k] = circuit.download_every
+  @charge[k] = from.charge
+  @sag[k] = from.sag
+  @pages[k] = from.pages
+  @next_download[k] = if interval == 0 { 0 } else { (from.pages / interval + 1) * interval }
   @could_always_save[k] = 1
-  @lowest_safe[k] = F32.infinity()
+  @lowest_safe[k] = from.lowest_safe
 }
 
-fn Lanes.drain(self, k: Int) -> Drain {
-  lowest = @lowest_safe[k]
-  Drain { pages: @pages[k], lowest_safe: if lowest.is_finite() { lowest } else { none } }
+fn Lanes.unload(edit self, k: Int, edit run: Drain) {
+  @busy &= ~(u64(1) << k)
+  run.pages = @pages[k]
+  if @lowest_safe[k].is_finite() { run.lowest_safe = @lowest_safe[k] }
 }
 
-// Turns pages until some readers have died, and returns their lanes.
-simd fn Lanes.run(edit self, circuits: [Circuit]) -> u64 {
+fn Lanes.checkpoint(self, k: Int) -> Checkpoint? {
+  if @could_always_save[k] == 0 { return none }
+  Checkpoint { charge: @charge[k], sag: @sag[k], pages: @pages[k], lowest_safe: @lowest_safe[k] }
+}
+
+// Turns pages until some readers have stopped or a checkpoint is due, and returns the stopped
+// lanes.
+simd fn Lanes.run(edit self, jobs: [Job]) -> u64 {
   loop {
-    @read_page(circuits)
-    @turn_page(circuits)
-    ended = @busy & masks.bitmask_x64(k => @is_running[k] == 0)
-    if ended != 0 { return ended }
+    @read_page(jobs)
+    @turn_page(jobs)
+    @until_checkpoint -= 1
+    stopped = @busy & masks.bitmask_x64(k => @is_running[k] == 0)
+    if stopped != 0 or @until_checkpoint <= 0 { return stopped }
   }
 }
 
 // The wrapping sums here and below can't wrap. They're written so to keep guards out of the
 // vectors.
-inline fn Lanes.read_page(edit self, circuits: [Circuit]) {
+inline fn Lanes.read_page(edit self, jobs: [Job]) {
   var measured = [F32(0); lane_count]
-  @reading.follow_curves(@charge, @job, circuits)
+  @reading.follow_curves(@charge, @job, jobs)
   for k in 0..lane_count {
     millivolts = @millivolts_under(@reading, k)
     measured[k] = millivolts
@@ -145,17 +197,18 @@ inline fn Lanes.read_page(edit self, circuits: [Circuit]) {
   }
 
   // The save is only tried, and leaves the battery as it was.
-  @save.follow_curves(@charge, @job, circuits)
+  @save.follow_curves(@charge, @job, jobs)
   for k in 0..lane_count {
     @could_always_save[k] &= @is_running[k] & flag(@millivolts_under(@save, k) >= @brownout[k])
     is_lower = @could_always_save[k] & flag(measured[k] < @lowest_safe[k])
     @lowest_safe[k] = if is_lower != 0 { measured[k] } else { @lowest_safe[k] }
+    @is_running[k] &= flag(measured[k] >= @threshold[k])
   }
 }
 
-inline fn Lanes.turn_page(edit self, circuits: [Circuit]) {
+inline fn Lanes.turn_page(edit self, jobs: [Job]) {
   var any_due: u32 = 0
-  @refresh.follow_curves(@charge, @job, circuits)
+  @refresh.follow_curves(@charge, @job, jobs)
   for k in 0..lane_count {
     millivolts = @millivolts_under(@refresh, k)
     @is_running[k] &= flag(millivolts >= @brownout[k])
@@ -164,7 +217,7 @@ inline fn Lanes.turn_page(edit self, circuits: [Circuit]) {
   }
 
   if any_due == 0 { return }
-  @download.follow_curves(@charge, @job, circuits)
+  @download.follow_curves(@charge, @job, jobs)
   for k in 0..lane_count {
     is_due = @is_download_due(k)
     millivolts = @millivolts_under(@download, k)
@@ -206,15 +259,10 @@ fn Loads.set(edit self, k: Int, load: Load, curve: [Segment]) {
 }
 
 // Moves each lane whose charge has left its piece of the curve down to the right one.
-inline fn Loads.follow_curves(
-  edit self,
-  charge: Ints,
-  job: [Int; lane_count],
-  circuits: [Circuit],
-) {
+inline fn Loads.follow_curves(edit self, charge: Ints, job: [Int; lane_count], jobs: [Job]) {
   moved = masks.bitmask_x64(k => charge[k] -% @most_charge[k] < @start[k])
   for k in set_lanes(moved) {
-    curve = circuits[job[k]].curve[..]
+    curve = jobs[job[k]].circuit.curve[..]
     while charge[k] - @most_charge[k] < @start[k] { @use_segment(k, curve, @segment[k] - 1) }
   }
 }

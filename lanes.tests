@@ -1,5 +1,6 @@
+import random
 import ./circuit { circuits }
-import ./plain { Battery }
+import ./plain { Battery, replay }
 import ./samples { case_at, lit_reader, one_case, random_study, small_cell, study_of }
 import ./study { Cell, Pulse, Reader }
 
@@ -17,7 +18,8 @@ fn plain_drain(circuit: Circuit) -> Drain {
 }
 
 fn expect_agreement(all: [Circuit]) {
-  expect drain(all) == all.map(circuit => plain_drain(circuit))
+  runs = drain(all).map(run => Drain { ..run, checkpoints: [] })
+  expect runs == all.map(circuit => plain_drain(circuit))
 }
 
 test "the lanes agree with the plain version to the last bit" (seed: u64, case_count: u8) {
@@ -56,4 +58,26 @@ test "random studies have every kind of case" {
   drains = List.filled_by(8, seed => drain(circuits(random_study(u64(seed), 30)))).flatten()
   expect drains.count(run => run.lowest_safe is none) > 10
   expect drains.count(run => run.lowest_safe is not none and run.pages > 20) > 60
+}
+
+fn plain_pages(circuit: Circuit, threshold: Int) -> Int {
+  match replay(circuit, threshold) {
+    :saved(pages) | :save_failed(pages) | :died(pages) => pages
+  }
+}
+
+type Interval = Int where 1 <= it <= 40
+
+test "resuming from a checkpoint gives a whole run's pages" (seed: u64, interval: Interval) {
+  all = circuits(random_study(seed, 100))
+  var rng = random.new(seed)
+  thresholds = all.map(_ => rng.between(2800, 4200))
+  expected = List.filled_by(all.size, i => plain_pages(all[i], thresholds[i]))
+  expect pages_until(all, drain(all, interval), thresholds) == expected
+}
+
+test "a checkpoint is kept every so many pages, for as long as the reader can save" {
+  all = circuits(study_of([case_at(-20, 500)]))
+  expect drain(all, 64)[0].checkpoints.map(point => point.pages) == [64, 128, 192]
+  expect drain(all, 110)[0].checkpoints.map(point => point.pages) == [110]
 }
