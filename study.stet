@@ -48,8 +48,8 @@ pub data Case {
   resistance: F64 = 1.0,
 }
 
-// Each case has the position of the first item that's wrong.
-pub type Invalid = cell(Int, CellFault) | reader(Int, ReaderFault) | case(Int, CaseFault)
+// The number is the position of the first item that's wrong.
+pub type Invalid = cell(Int, CellFault) | reader(Int, ReaderFault) | case(Int, CaseFault) | grid
 
 pub table CellFault | rule: Str {
   capacity          | "its capacity must be above 0"
@@ -76,6 +76,7 @@ pub table CaseFault | rule: Str {
   celsius           | "its cell's data must cover its temperature"
   cycles            | "its cell's data must cover its age"
   factors           | "its capacity and resistance factors must be above 0"
+  place             | "its temperature and age must be inside the grid"
 }
 
 pub Invalid is Shown {
@@ -84,6 +85,7 @@ pub Invalid is Shown {
       :cell(index, fault) => "cell {index}: {fault.rule}"
       :reader(index, fault) => "reader {index}: {fault.rule}"
       :case(index, fault) => "case {index}: {fault.rule}"
+      :grid => "the grid needs at least two edges each way, in rising order"
     }
   }
 }

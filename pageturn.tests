@@ -1,0 +1,135 @@
+import ./plain { Battery, replay }
+import ./samples { case_at, ideal_cell, lit_reader, one_case, random_study, study_of }
+
+fn coarse() -> Grid {
+  Grid { celsius_edges: [-20, -5, 15, 46], cycle_edges: [0, 500, 1001] }
+}
+
+fn threshold_at(found: Table, celsius: Int, cycles: Int) -> Threshold {
+  :threshold(threshold) = found.lookup(celsius, cycles) else panic("there's no threshold there")
+  threshold
+}
+
+test "a threshold that can be worked by hand" {
+  // Reading takes 100 J a page, and the save 1,000 J, or 96 mV at the brownout voltage. After n
+  // pages the battery is at sqrt(16 - n / 18) volts: 3,100.2 mV after 115 pages, 3,091.2 after
+  // 116 and 3,009.2 after 125. So it can save after page 115, but not after 116.
+  reader = Reader {
+    brownout_millivolts: 2900,
+    page_time: 100s,
+    reading_milliwatts: 1000.0,
+    refresh: Pulse { milliwatts: 0.0, time: 1us },
+    save: Pulse { milliwatts: 0.0, time: 1000s },
+  }
+
+  // Steps of 100 s err low, and make that 3,097.9 mV, which is rounded up.
+  expect unconfirmed_table(one_case(ideal_cell(), reader), coarse()).lookup(25, 0)
+    == :threshold(Threshold {
+      millivolts: 3098,
+      deciding_case: 0,
+      pages: Pages { cases: 1, total_read: 115, total_lost: 10, most_lost: 10 },
+    })
+}
+
+test "cold and worn batteries have to stop sooner" {
+  study = study_of([case_at(25, 0), case_at(25, 900), case_at(-15, 0), case_at(-15, 900)])
+  found = unconfirmed_table(study, coarse())
+  [fresh, worn, cold, both] = study.cases.map(
+    c => threshold_at(found, c.celsius, c.cycles).millivolts
+  ) else panic("there are four cases")
+  expect fresh < worn < both and fresh < cold < both
+}
+
+test "a table cell with no cases is untested, whatever its neighbors have" {
+  found = unconfirmed_table(study_of([case_at(-6, 499), case_at(15, 500)]), coarse())
+  expect found.lookup(-20, 0) is :threshold(_) and found.lookup(45, 1000) is :threshold(_)
+  for (celsius, cycles) in [(-5, 499), (-6, 500), (14, 500), (15, 499), (46, 500), (-21, 0)] {
+    expect found.lookup(celsius, cycles) is :untested
+  }
+
+  expect unconfirmed_table(study_of([]), coarse()).lookup(0, 0) is :untested
+}
+
+test "a case that can never save is named, and spoils only its own table cell" {
+  hopeless = Case { ..case_at(-20, 1000), resistance: each(3.0, 1000.0) }
+  found = unconfirmed_table(study_of([case_at(-10, 600), hopeless, case_at(25, 0)]), coarse())
+  expect found.lookup(-10, 600) == :unsavable(1)
+  expect found.lookup(25, 0) is :threshold(_)
+}
+
+test "bad data, a bad grid and a case outside the grid are refused" {
+  study = study_of([case_at(0, 0), case_at(45, 0)])
+  expect unconfirmed_table(study_of([case_at(-21, 0)]), coarse()) fails :case(0, :celsius)
+  expect unconfirmed_table(study, Grid { ..coarse(), cycle_edges: [0] }) fails :grid
+  expect unconfirmed_table(study, Grid { ..coarse(), celsius_edges: [0, 45] }) fails :case(
+    1,
+    :place,
+  )
+}
+
+// Whether a reader with this threshold stops, and could have saved after every page up to then.
+fn stops_in_time(subject: circuit.Circuit, threshold: Int) -> Bool {
+  var battery = Battery(), pages = 0
+  loop {
+    millivolts = battery.draw(subject, subject.reading) else return false
+    pages += 1
+    if not battery.can_save(subject) { return false }
+    if F64(millivolts) < F64(threshold) { return true }
+    if not battery.turn_page(subject, pages) { return false }
+  }
+}
+
+fn expect_entry(entry: Entry, cases: [Int], circuits: [circuit.Circuit]) {
+  if cases.is_empty() {
+    expect entry is :untested
+    return
+  }
+
+  if cases.first_where(i => not stops_in_time(circuits[i], 100_000)) is some(hopeless) {
+    expect entry == :unsavable(hopeless)
+    return
+  }
+
+  :threshold(threshold) = entry else panic("these cases can all be saved")
+  millivolts = threshold.millivolts
+  expect cases.all(i => stops_in_time(circuits[i], millivolts))
+  expect cases.first_where(i => not stops_in_time(circuits[i], millivolts - 1))
+    == threshold.deciding_case
+
+  var read = List<Int>(), lost = List<Int>()
+  for i in cases {
+    :saved(pages) = replay(circuits[i], millivolts) else panic("case {i} lost its save")
+    :died(possible) = replay(circuits[i], 0) else panic("only a threshold stops a reader")
+    read.push(pages)
+    lost.push(possible - pages)
+    expect [1, 7, 90].all(margin => replay(circuits[i], millivolts + margin) is :saved(_))
+  }
+
+  expect threshold.pages.cases == cases.size and threshold.pages.most_lost == lost.max()
+  expect threshold.pages.total_read == read.sum() and threshold.pages.total_lost == lost.sum()
+}
+
+fn expect_plain_table(study: Study) {
+  found = unconfirmed_table(study, coarse())
+  circuits = circuit.circuits(study)
+  for (coldest, warmest) in [(-20, -6), (-5, 14), (15, 45)] {
+    for (newest, oldest) in [(0, 499), (500, 1000)] {
+      cases = List.filled_by(circuits.size, i => i).filter(i => {
+        case = study.cases[i]
+        coldest <= case.celsius <= warmest and newest <= case.cycles <= oldest
+      })
+
+      expect_entry(found.lookup(coldest, oldest), cases, circuits)
+    }
+  }
+}
+
+test "each threshold is safe, is the lowest, and costs what it says" (seed: u64, case_count: u8) {
+  expect_plain_table(random_study(seed, case_count / 2))
+}
+
+test "so it is for batteries that last past several checkpoints" {
+  var study = study_of(List.filled_by(40, i => case_at(i * 13 % 66 - 20, i * 370 % 1000)))
+  study.readers[0].lighting_milliwatts = 10.0
+  expect_plain_table(study)
+}

@@ -1,0 +1,64 @@
+// The table of thresholds that the package returns.
+
+import ./grid { Grid, Place }
+import ./verdicts { Verdict }
+
+// Only the places that have cases are stored.
+pub type Table { pub readonly grid: Grid, entries: Map<Place, Entry> }
+
+pub type Entry =
+  | untested         // No case falls here.
+  | unsavable(Size)  // This case can't save even after its first page, so no threshold is safe.
+  | threshold(Threshold)
+
+pub data Threshold {
+  millivolts: Int,      // Save and shut down when the voltage before a page turn is below this.
+  deciding_case: Size,  // The first case that needs a threshold this high.
+  pages: Pages,
+}
+
+// What a threshold means for its cases. A page is lost if a reader with no threshold would have
+// finished it before it died.
+pub data Pages {
+  cases: Int = 0,
+  total_read: Int = 0,
+  total_lost: Int = 0,
+  most_lost: Int = 0,  // By any one case.
+}
+
+pub fn Pages.mean_read(self) -> F64 { F64(@total_read) / F64(@cases) }
+
+pub fn Pages.mean_lost(self) -> F64 { F64(@total_lost) / F64(@cases) }
+
+internal fn Pages.add_case(edit self, read: Int, possible: Int) {
+  @cases += 1
+  @total_read += read
+  @total_lost += possible - read
+  @most_lost = max(@most_lost, possible - read)
+}
+
+internal fn assemble(grid: Grid, verdicts: Map<Place, Verdict>, pages: Map<Place, Pages>) -> Table {
+  claim result.grid == grid
+  claim every place: Place { (result.at(place) is :untested) == (not verdicts.has(place)) }
+
+  var entries = Map<Place, Entry>()
+  for place, verdict in verdicts {
+    entries[place] = match verdict.millivolts {
+      none => :unsavable(verdict.case)
+      some(millivolts) => :threshold(Threshold {
+        millivolts,
+        deciding_case: verdict.case,
+        pages: pages.get(place) else panic("a place with a verdict has cases"),
+      })
+    }
+  }
+
+  Table { grid, entries }
+}
+
+pub fn Table.at(self, place: Place) -> Entry { @entries.get(place) else :untested }
+
+// Everything outside the grid is untested too.
+pub fn Table.lookup(self, celsius: Int, cycles: Int) -> Entry {
+  @at(@grid.place_of(celsius, cycles) else return :untested)
+}
