@@ -2,9 +2,11 @@
 
 pub module
 
+import parallel
 import ./circuit
 import ./grid as grids
 import ./lanes
+import ./plain
 import ./study as studies
 import ./tables
 import ./verdicts
@@ -28,15 +30,24 @@ pub type Entry = tables.Entry
 pub type Threshold = tables.Threshold
 pub type Pages = tables.Pages
 
-// Finds the thresholds by the SIMD lanes alone.
-pub fn unconfirmed_table(study: Study, grid: Grid) -> Table fails Invalid {
-  // A table cell is untested exactly when none of the cases is in its bands.
+// Returns the lowest safe threshold for each of the grid's table cells. Before it does, the plain
+// version runs every case again at its threshold, from a full battery to the end of its save.
+pub fn shutdown_table(study: Study, grid: Grid) -> Table fails Invalid {
+  claim if succeeds { marks_untested(result, study, grid) }
   claim if succeeds {
-    result.grid == grid and every place: Place {
-      (result.at(place) is :untested)
-        == (not study.cases.any(case => grid.holds(place, case.celsius, case.cycles)))
+    every index, subject in circuit.circuits(study) {
+      is_confirmed(result, study.cases[index], subject)
     }
   }
+
+  found = unconfirmed_table(study, grid)
+  confirm(found, study)
+  found
+}
+
+// Returns the same table many times sooner, by the SIMD lanes alone. It's for trying out designs.
+pub fn unconfirmed_table(study: Study, grid: Grid) -> Table fails Invalid {
+  claim if succeeds { marks_untested(result, study, grid) }
 
   studies.check(study)
   places = places_of(study.cases, grid)
@@ -47,8 +58,42 @@ pub fn unconfirmed_table(study: Study, grid: Grid) -> Table fails Invalid {
   tables.assemble(grid, decided, count_pages(places, decided, circuits, drains))
 }
 
+// A table cell is untested exactly when none of the cases is in its bands.
+spec fn marks_untested(found: Table, study: Study, grid: Grid) -> Bool {
+  found.grid == grid and every place: Place {
+    (found.at(place) is :untested)
+      == (not study.cases.any(case => grid.holds(place, case.celsius, case.cycles)))
+  }
+}
+
+// The two versions do the same arithmetic, so only a bug in this package can make them disagree.
+fn confirm(found: Table, study: Study) {
+  circuits = circuit.circuits(study)
+  confirmed =
+    parallel.filled_by(circuits.size, i => is_confirmed(found, study.cases[i], circuits[i]))
+  if confirmed.find(false) is some(index) {
+    panic("the plain version doesn't confirm the table for case {index}")
+  }
+}
+
+fn is_confirmed(found: Table, case: Case, subject: circuit.Circuit) -> Bool {
+  match found.lookup(case.celsius, case.cycles) {
+    :untested => false
+    :unsavable(_) => true  // It gives no threshold, and so promises nothing.
+    :threshold(threshold) => plain.replay(subject, threshold.millivolts) is :saved(_)
+  }
+}
+
 // A case outside the grid is refused, since dropping it would hide that it was never tested.
 fn places_of(cases: [Case], grid: Grid) -> List<Place> fails Invalid {
+  claim if succeeds {
+    result.size == cases.size and every index, case in cases {
+      every place: Place {
+        grid.holds(place, case.celsius, case.cycles) == (place == result[index])
+      }
+    }
+  }
+
   if not grid.is_valid() { fail :grid }
   var places = List<Place>()
   for index, case in cases {

@@ -23,7 +23,7 @@ test "a threshold that can be worked by hand" {
   }
 
   // Steps of 100 s err low, and make that 3,097.9 mV, which is rounded up.
-  expect unconfirmed_table(one_case(ideal_cell(), reader), coarse()).lookup(25, 0)
+  expect shutdown_table(one_case(ideal_cell(), reader), coarse()).lookup(25, 0)
     == :threshold(Threshold {
       millivolts: 3098,
       deciding_case: 0,
@@ -33,7 +33,7 @@ test "a threshold that can be worked by hand" {
 
 test "cold and worn batteries have to stop sooner" {
   study = study_of([case_at(25, 0), case_at(25, 900), case_at(-15, 0), case_at(-15, 900)])
-  found = unconfirmed_table(study, coarse())
+  found = shutdown_table(study, coarse())
   [fresh, worn, cold, both] = study.cases.map(
     c => threshold_at(found, c.celsius, c.cycles).millivolts
   ) else panic("there are four cases")
@@ -41,30 +41,27 @@ test "cold and worn batteries have to stop sooner" {
 }
 
 test "a table cell with no cases is untested, whatever its neighbors have" {
-  found = unconfirmed_table(study_of([case_at(-6, 499), case_at(15, 500)]), coarse())
+  found = shutdown_table(study_of([case_at(-6, 499), case_at(15, 500)]), coarse())
   expect found.lookup(-20, 0) is :threshold(_) and found.lookup(45, 1000) is :threshold(_)
   for (celsius, cycles) in [(-5, 499), (-6, 500), (14, 500), (15, 499), (46, 500), (-21, 0)] {
     expect found.lookup(celsius, cycles) is :untested
   }
 
-  expect unconfirmed_table(study_of([]), coarse()).lookup(0, 0) is :untested
+  expect shutdown_table(study_of([]), coarse()).lookup(0, 0) is :untested
 }
 
 test "a case that can never save is named, and spoils only its own table cell" {
   hopeless = Case { ..case_at(-20, 1000), resistance: each(3.0, 1000.0) }
-  found = unconfirmed_table(study_of([case_at(-10, 600), hopeless, case_at(25, 0)]), coarse())
+  found = shutdown_table(study_of([case_at(-10, 600), hopeless, case_at(25, 0)]), coarse())
   expect found.lookup(-10, 600) == :unsavable(1)
   expect found.lookup(25, 0) is :threshold(_)
 }
 
 test "bad data, a bad grid and a case outside the grid are refused" {
   study = study_of([case_at(0, 0), case_at(45, 0)])
-  expect unconfirmed_table(study_of([case_at(-21, 0)]), coarse()) fails :case(0, :celsius)
-  expect unconfirmed_table(study, Grid { ..coarse(), cycle_edges: [0] }) fails :grid
-  expect unconfirmed_table(study, Grid { ..coarse(), celsius_edges: [0, 45] }) fails :case(
-    1,
-    :place,
-  )
+  expect shutdown_table(study_of([case_at(-21, 0)]), coarse()) fails :case(0, :celsius)
+  expect shutdown_table(study, Grid { ..coarse(), cycle_edges: [0] }) fails :grid
+  expect shutdown_table(study, Grid { ..coarse(), celsius_edges: [0, 45] }) fails :case(1, :place)
 }
 
 // Whether a reader with this threshold stops, and could have saved after every page up to then.
@@ -110,7 +107,8 @@ fn expect_entry(entry: Entry, cases: [Int], circuits: [circuit.Circuit]) {
 }
 
 fn expect_plain_table(study: Study) {
-  found = unconfirmed_table(study, coarse())
+  found = shutdown_table(study, coarse())
+  expect unconfirmed_table(study, coarse()) == found
   circuits = circuit.circuits(study)
   for (coldest, warmest) in [(-20, -6), (-5, 14), (15, 45)] {
     for (newest, oldest) in [(0, 499), (500, 1000)] {
@@ -132,4 +130,13 @@ test "so it is for batteries that last past several checkpoints" {
   var study = study_of(List.filled_by(40, i => case_at(i * 13 % 66 - 20, i * 370 % 1000)))
   study.readers[0].lighting_milliwatts = 10.0
   expect_plain_table(study)
+}
+
+test "the plain version doesn't confirm a table that was made for kinder cases" {
+  kind = case_at(-6, 0)
+  found = shutdown_table(study_of([kind]), coarse())
+  for case in [kind, case_at(-20, 499), case_at(25, 0)] {
+    subject = circuit.circuits(study_of([case]))[0]
+    expect is_confirmed(found, case, subject) == (case == kind)
+  }
 }
