@@ -1,5 +1,6 @@
 // The table of thresholds that the package returns.
 
+import unicode
 import ./grid { Grid, Place }
 import ./verdicts { Verdict }
 
@@ -61,4 +62,31 @@ pub fn Table.at(self, place: Place) -> Entry { @entries.get(place) else :unteste
 // Everything outside the grid is untested too.
 pub fn Table.lookup(self, celsius: Int, cycles: Int) -> Entry {
   @at(@grid.place_of(celsius, cycles) else return :untested)
+}
+
+// A row for each band of temperature, and a column for each band of age. Beside each threshold is
+// the mean number of pages that it costs.
+pub Table is Shown {
+  fn text(self) -> Text {
+    ages = List.filled_by(@grid.columns(), column => band_text(@grid.cycle_edges, column))
+    var rows: List<List<Text>> = [["°C / cycles"]]
+    rows[0].append(ages)
+    for row in 0..@grid.rows() {
+      var line: List<Text> = [band_text(@grid.celsius_edges, row)]
+      for column in 0..@grid.columns() { line.push(entry_text(@at(Place { row, column }))) }
+      rows.push(line)
+    }
+
+    unicode.format_table(rows, [])
+  }
+}
+
+fn band_text(edges: [Int], band: Size) -> Text { "{edges[band]} to {edges[band + 1] - 1}" }
+
+fn entry_text(entry: Entry) -> Text {
+  match entry {
+    :untested => "untested"
+    :unsavable(case) => "unsavable (case {case})"
+    :threshold(found) => "{found.millivolts} mV ({found.pages.mean_lost().to_fixed(0)} lost)"
+  }
 }

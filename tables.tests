@@ -1,0 +1,19 @@
+test "a table prints each kind of entry in its row and column" {
+  grid = Grid { celsius_edges: [-20, 0, 25], cycle_edges: [0, 500, 1000] }
+  (cold, warm) = (Place { row: 0, column: 1 }, Place { row: 1, column: 0 })
+  var pages = Pages {}
+  pages.add_case(90, 100)
+  pages.add_case(80, 150)
+  expect pages.most_lost == 70 and pages.mean_read() == 85.0
+
+  verdicts = Map.of_pairs([
+    (cold, Verdict { case: 7, millivolts: none }),
+    (warm, Verdict { case: 2, millivolts: 3412 }),
+  ])
+
+  expect "{assemble(grid, verdicts, Map.of_pairs([(warm, pages)]))}".lines() == [
+    "°C / cycles  0 to 499           500 to 999",
+    "-20 to -1    untested           unsavable (case 7)",
+    "0 to 24      3412 mV (40 lost)  untested",
+  ]
+}
