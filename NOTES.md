@@ -13,3 +13,15 @@
 4. No case is left out. If no threshold can save one, its table cell says so and has no number.
 5. The pages that a threshold is said to cost are the pages that its cases really lose.
 6. Data that makes no sense, or that doesn't cover a case, is refused and never guessed at.
+
+## Other rules
+- Temperatures are whole degrees Celsius, and age is a count of charge cycles. A band includes its lower edge and not its upper one.
+- A case outside the grid, or outside its cell's temperature or aging data, is refused. Data is interpolated along straight lines, and never extrapolated.
+- The factors for temperature, age and the case multiply. The resistance factor applies to both the series resistance and the sag, and the recovery time doesn't change.
+- A case keeps one temperature for its whole run.
+- Reading and lighting draw power during every pulse, including the save. A download takes its own time, on top of the page's.
+- A page counts as read once its whole reading time has passed.
+- A pulse needs the charge that it would draw at the brownout voltage, so a battery counts as empty slightly early.
+- Each pulse draws at least a billionth of the battery, so every run ends. Nothing else limits its length, and the time taken grows with the pages.
+- A threshold is reported even if it stops a reader after its first page. The pages lost show that.
+- If several cases tie for a threshold, or can't be saved, the table names the first.

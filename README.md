@@ -1,2 +1,95 @@
 # One More Page Turn
-A Stet package that finds an e-reader's shutdown thresholds by temperature and battery age. SPEC.md describes it.
+An e-reader can die with charge remaining, because a screen refresh briefly drags down a cold or worn battery's voltage. `pageturn` is a Stet package that drains thousands of simulated batteries, one in each SIMD lane, and finds the lowest voltage at which a reader can shut down and still save. It returns a table of those thresholds by temperature and age, with the pages that each one costs. This is part of the demo's:
+
+    °C / cycles  0 to 249            250 to 499          500 to 749           750 to 999
+    -20 to -11   3601 mV (232 lost)  3668 mV (476 lost)  3760 mV (1404 lost)  3927 mV (2324 lost)
+    0 to 9       3287 mV (42 lost)   3319 mV (47 lost)   3386 mV (57 lost)    3450 mV (83 lost)
+    35 to 44     3119 mV (10 lost)   3135 mV (10 lost)   3171 mV (13 lost)    untested
+
+## Using it
+Add the package to your project with `stet add DIR lab/pageturn`, where DIR is this folder.
+
+```stet
+import lab/pageturn { Case, Cell, CurvePoint, Derating, Grid, Pulse, Reader, Study }
+
+fn main() {
+  cell = Cell {
+    capacity_mah: 1500.0,
+    curve: [
+      CurvePoint { percent: 0.0, millivolts: 3000, milliohms: 300.0 },
+      CurvePoint { percent: 10.0, millivolts: 3670, milliohms: 180.0 },
+      CurvePoint { percent: 100.0, millivolts: 4200, milliohms: 150.0 },
+    ],
+    sag_milliohms: 80.0,
+    recovery: 15s,
+    by_celsius: [
+      Derating { at: -10, capacity: 0.8, resistance: 4.0 },
+      Derating { at: 25, capacity: 1.0, resistance: 1.0 },
+    ],
+    by_cycles: [
+      Derating { at: 0, capacity: 1.0, resistance: 1.0 },
+      Derating { at: 1000, capacity: 0.7, resistance: 2.2 },
+    ],
+  }
+
+  reader = Reader {
+    brownout_millivolts: 3000,
+    page_time: 40s,
+    reading_milliwatts: 25.0,
+    lighting_milliwatts: 70.0,
+    refresh: Pulse { milliwatts: 900.0, time: 450ms },
+    save: Pulse { milliwatts: 950.0, time: 2s },
+  }
+
+  var cases = List<Case>()
+  for celsius in -10..25 {
+    for cycles in 0..1000 by 37 { cases.push(Case { cell: 0, reader: 0, celsius, cycles }) }
+  }
+
+  study = Study { cells: [cell], readers: [reader], cases }
+  grid = Grid { celsius_edges: [-10, 5, 25], cycle_edges: [0, 500, 1000] }
+  found = pageturn.shutdown_table(study, grid)
+  Console.print("{found}")
+
+  match found.lookup(3, 600) {
+    :threshold(threshold) => Console.print("Shut down below {threshold.millivolts} mV.")
+    :unsavable(case) => Console.print("No threshold can save case {case}.")
+    :untested => Console.print("Nothing was tested there.")
+  }
+}
+```
+
+| Call | What it does |
+|-|-|
+| `shutdown_table(study, grid)` | Finds the thresholds, and has the plain version confirm them on every case. It fails with an `Invalid` that names the first bad item. |
+| `unconfirmed_table(study, grid)` | Finds the same table by the lanes alone, for trying out designs. |
+| `found.lookup(celsius, cycles)` | Returns a table cell's entry. So does `found.at(Place { row, column })`. |
+| `threshold.pages` | Has `mean_lost()`, `most_lost` and `mean_read()`, over the table cell's cases. |
+
+study.stet describes each input. demo/fleet.stet has a fuller study, with downloads and batteries that vary. To run it:
+
+    stet build demo/main.stet -o tmp/demo && tmp/demo
+
+On four 2.1 GHz cores with AVX2, its 10,000 batteries take about 0.1 s in the lanes, and 1.5 s more to confirm. 200,000 take 2 s and 31 s more, in under 300 MB.
+
+## What's simulated
+A reader starts full and rested. It shows a page for `page_time`, and then measures its voltage. If that's below the threshold, it saves and shuts down. Otherwise it refreshes the screen, downloads if one is due, and shows the next page. It dies if its voltage ever falls below its brownout voltage, or its battery runs empty.
+
+A battery is an open-circuit voltage behind a series resistance and one RC pair, which sags during a pulse and recovers afterward. Each pulse draws a constant power, and its current is solved in one step. That errs toward a lower voltage, as long as the cell's resistance doesn't fall as it empties.
+
+**A threshold is safe for the tested cases in this model, and has no margin.** Any higher one is safe too, so add your gauge's error to it. Test each band's coldest and oldest corner. Vary the cases' capacities too, so that downloads fall at different distances from the end.
+
+## What's proved, checked and tested
+**Proved**
+- A table cell is marked untested exactly when no case is in its bands.
+- Given the threshold that each case needs, a table cell's is the highest of its own cases', and it has none if one of them can't be saved. Finding those needs, and copying the result into the table, are only tested.
+
+**Checked on every call of `shutdown_table`**
+- Wherever the table gives a threshold, each of its cases finishes the save in the plain version. If one didn't, that would be a bug here, and the call would panic. The plain version and the lanes share the code that works out a case's constants, so this doesn't check that code.
+
+**Only tested**
+- The lanes give the plain version's results to the last bit.
+- A threshold is the lowest that stops every case before a page after which it couldn't save, and higher ones are safe.
+- The pages read and lost are right, and a case is called unsavable only if it is.
+- The model agrees with cases worked by hand, and stays close to a separate simulation in fine steps. It hasn't been compared with a real battery.
+- Bad data is refused, and good data is accepted.

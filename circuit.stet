@@ -3,7 +3,7 @@
 // A pulse draws a constant power. It's solved in one step, as if the current at its end, which for
 // a heavy pulse is the highest, had flowed throughout. The open-circuit voltage and the series
 // resistance are read at the lowest charge that the pulse could leave. Both err toward a lower
-// voltage.
+// voltage, as long as the cell's resistance doesn't fall as it empties.
 
 import ./study { Case, Cell, CurvePoint, Derating, Pulse, Reader, Study }
 

@@ -183,8 +183,8 @@ simd fn Lanes.run(edit self, jobs: [Job]) -> u64 {
   }
 }
 
-// The wrapping sums here and below can't wrap. They're written so to keep guards out of the
-// vectors.
+// The sums here and below use wrapping operators to keep guards out of the vectors. They can't wrap
+// in a lane that has a job.
 inline fn Lanes.read_page(edit self, jobs: [Job]) {
   var measured = [F32(0); lane_count]
   @reading.follow_curves(@charge, @job, jobs)

@@ -101,3 +101,6 @@ test "a failure says which item is wrong" {
 }
 
 expect "{Invalid.case(1, :celsius)}" == "case 1: its cell's data must cover its temperature"
+expect "{Invalid.cell(0, :capacity)}" == "cell 0: its capacity must be above 0"
+expect "{Invalid.reader(2, :lighting)}" == "reader 2: its lighting power must be 0 or more"
+expect "{Invalid.grid}" == "the grid needs at least two edges each way, in rising order"
