@@ -25,7 +25,7 @@ const measured_curve = [
   (100.0, 4200, 150.0),
 ]
 
-fn pouch_cell() -> Cell {
+pub fn pouch_cell() -> Cell {
   Cell {
     capacity_mah: 1500.0,
     curve: measured_curve.map(((percent, millivolts, milliohms)) => {
