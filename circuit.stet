@@ -23,13 +23,24 @@ pub data Circuit {
   download_every: u32,  // This is 0 if the reader never downloads.
 }
 
-// A straight piece of a cell's curve, from the charge `start` up to the next piece's.
+// A straight piece of a cell's curve, from the charge `start` up to `end`, where the next begins.
 pub data Segment {
   start: i32,
+  end: i32,
   millivolts: F32,
   millivolts_slope: F32,
   milliohms: F32,
   milliohms_slope: F32,
+}
+
+// A piece that holds no charge at all.
+pub const no_segment = Segment {
+  start: 0,
+  end: 0,
+  millivolts: 0.0,
+  millivolts_slope: 0.0,
+  milliohms: 0.0,
+  milliohms_slope: 0.0,
 }
 
 // One kind of pulse, in one circuit.
@@ -123,6 +134,7 @@ fn segments(curve: [CurvePoint]) -> List<Segment> {
     if width == 0.0 { continue }  // The points are so close that no charge lies between them.
     pieces.push(Segment {
       start: charge_at(low.percent),
+      end: charge_at(high.percent),
       millivolts: F32(low.millivolts),
       millivolts_slope: F32((F64(high.millivolts) - F64(low.millivolts)) / width),
       milliohms: F32(low.milliohms),

@@ -131,6 +131,7 @@ type Loads {
 // What lies below 0% of every curve. It powers nothing.
 const empty = Segment {
   start: i32.min_value(),
+  end: 0,
   millivolts: 0.0,
   millivolts_slope: 0.0,
   milliohms: 0.0,

@@ -34,7 +34,7 @@ pub type Pages = tables.Pages
 // version runs every case again at its threshold, from a full battery to the end of its save.
 pub fn shutdown_table(study: Study, grid: Grid) -> Table fails Invalid {
   claim if succeeds { marks_untested(result, study, grid) }
-  claim if succeeds {
+  tested claim if succeeds {
     every index, subject in circuit.circuits(study) {
       is_confirmed(result, study.cases[index], subject)
     }
@@ -68,12 +68,39 @@ spec fn marks_untested(found: Table, study: Study, grid: Grid) -> Bool {
 
 // The two versions do the same arithmetic, so only a bug in this package can make them disagree.
 fn confirm(found: Table, study: Study) {
-  circuits = circuit.circuits(study)
-  confirmed =
-    parallel.filled_by(circuits.size, i => is_confirmed(found, study.cases[i], circuits[i]))
-  if confirmed.find(false) is some(index) {
+  if first_unconfirmed(found, study) is some(index) {
     panic("the plain version doesn't confirm the table for case {index}")
   }
+}
+
+fn first_unconfirmed(found: Table, study: Study) -> Int? {
+  circuits = circuit.circuits(study)
+
+  // Readers take turns faster if they download at the same pages.
+  var order = List.filled_by(study.cases.size, index => index)
+  order.sort_by_int(index => study.cases[index].reader)
+  parallel
+    .map(order.chunks(plain.batch_size).list(), batch => {
+      var replayed = List<Int>(), thresholds = List<Int>(), failed = List<Int>()
+      for index in batch {
+        match found.lookup(study.cases[index].celsius, study.cases[index].cycles) {
+          :untested => failed.push(index)
+          :unsavable(_) => {}
+          :threshold(threshold) => {
+            replayed.push(index)
+            thresholds.push(threshold.millivolts)
+          }
+        }
+      }
+
+      for at, ending in plain.replay_all(replayed.map(index => circuits[index]), thresholds) {
+        if ending is not :saved(_) { failed.push(replayed[at]) }
+      }
+
+      failed
+    })
+    .flatten()
+    .min()
 }
 
 fn is_confirmed(found: Table, case: Case, subject: circuit.Circuit) -> Bool {

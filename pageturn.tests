@@ -138,5 +138,7 @@ test "the plain version doesn't confirm a table that was made for kinder cases" 
   for case in [kind, case_at(-20, 499), case_at(25, 0)] {
     subject = circuit.circuits(study_of([case]))[0]
     expect is_confirmed(found, case, subject) == (case == kind)
+    unconfirmed = first_unconfirmed(found, study_of(List.filled(20, kind) + [case, case]))
+    expect unconfirmed == if case == kind { none } else { some(20) }
   }
 }

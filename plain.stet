@@ -1,6 +1,7 @@
-// The plain version, which follows one reader through one pulse at a time.
+// The plain version, which follows a reader through one pulse at a time, and tests every pulse.
 
-import ./circuit { Circuit, Load, full_charge }
+import hint
+import ./circuit { Circuit, Load, Segment, no_segment, full_charge }
 
 // How a run ended, and how many pages had been read by then.
 pub type Ending = saved(Int) | save_failed(Int) | died(Int)
@@ -12,18 +13,91 @@ pub fn replay(circuit: Circuit, threshold: Int) -> Ending {
   loop {
     millivolts = battery.draw(circuit, circuit.reading) else return :died(pages)
     pages += 1
-    if millivolts < F32(threshold) {
-      return if battery.can_save(circuit) { :saved(pages) } else { :save_failed(pages) }
-    }
-
+    if millivolts < F32(threshold) { return battery.shut_down(circuit, pages) }
     if not battery.turn_page(circuit, pages) { return :died(pages) }
   }
 }
 
-// `sag` is the voltage across the RC pair.
-pub type Battery { charge: Int, sag: F32 }
+// Enough readers for `replay_all` to keep a processor busy.
+pub const batch_size = 16
 
-pub fn Battery.new() -> Battery { Battery { charge: full_charge, sag: 0.0 } }
+// Replays several readers, which take turns at each pulse. A pulse has to wait for the one before
+// it, so a reader by itself leaves the processor idle most of the time.
+//
+// Nothing here is vectorized. `simd` only allows newer scalar instructions, of which it takes
+// fewer.
+pub simd fn replay_all(circuits: [Circuit], thresholds: [Int]) -> List<Ending> {
+  require thresholds.size == circuits.size
+
+  var endings = List.filled(circuits.size, Ending.died(0)), pages = 0, next_download = 1
+  var runs = List.filled_by(circuits.size, index => {
+    Run { index, circuit: circuits[index], threshold: F32(thresholds[index]) }
+  })
+
+  while not runs.is_empty() {
+    take_turns(edit runs, edit endings, (edit run) => run.read_page(pages))
+    pages += 1
+    take_turns(edit runs, edit endings, (edit run) => run.refresh(pages))
+    if pages == next_download {
+      take_turns(edit runs, edit endings, (edit run) => run.download_if_due(pages))
+      next_download = first_download_after(pages, runs)
+    }
+  }
+
+  endings
+}
+
+type Run { index: Int, circuit: Circuit, threshold: F32, battery: Battery = Battery() }
+
+// Gives each run a turn, and removes those that end.
+inline fn take_turns(edit runs: List<Run>, edit endings: [Ending], turn: fn(edit Run) -> Ending?) {
+  var at = 0
+  while at < runs.size {
+    if turn(edit runs[at]) is some(ending) {
+      hint.cold_path()
+      endings[runs.swap_remove(at).index] = ending
+    } else {
+      at += 1
+    }
+  }
+}
+
+inline fn Run.read_page(edit self, pages_read: Int) -> Ending? {
+  millivolts = @battery.draw(@circuit, @circuit.reading) else return :died(pages_read)
+  if millivolts < @threshold { @battery.shut_down(@circuit, pages_read + 1) } else { none }
+}
+
+inline fn Run.refresh(edit self, pages_read: Int) -> Ending? {
+  if @battery.draw(@circuit, @circuit.refresh) is none { :died(pages_read) } else { none }
+}
+
+inline fn Run.download_if_due(edit self, pages_read: Int) -> Ending? {
+  if @battery.download_if_due(@circuit, pages_read) { none } else { :died(pages_read) }
+}
+
+fn first_download_after(page: Int, runs: [Run]) -> Int {
+  var first = Int.max_value()
+  for run in runs {
+    interval = run.circuit.download_every
+    if interval != 0 { first = min(first, (page / interval + 1) * interval) }
+  }
+
+  first
+}
+
+pub type Battery {
+  charge: i32,
+  sag: F32,          // The voltage across the RC pair.
+  segment: Segment,  // The piece of the curve that the last pulse read, which saves most searches.
+}
+
+pub fn Battery.new() -> Battery {
+  Battery { charge: full_charge, sag: 0.0, segment: no_segment }
+}
+
+fn Battery.shut_down(self, circuit: Circuit, pages_read: Int) -> Ending {
+  if @can_save(circuit) { :saved(pages_read) } else { :save_failed(pages_read) }
+}
 
 pub fn Battery.can_save(self, circuit: Circuit) -> Bool {
   var trial = copy self
@@ -32,16 +106,24 @@ pub fn Battery.can_save(self, circuit: Circuit) -> Bool {
 
 // Returns false if the reader dies.
 pub fn Battery.turn_page(edit self, circuit: Circuit, pages_read: Int) -> Bool {
-  if @draw(circuit, circuit.refresh) is none { return false }
+  @draw(circuit, circuit.refresh) is not none and @download_if_due(circuit, pages_read)
+}
+
+inline fn Battery.download_if_due(edit self, circuit: Circuit, pages_read: Int) -> Bool {
   is_due = circuit.download_every != 0 and pages_read % circuit.download_every == 0
   not is_due or @draw(circuit, circuit.download) is not none
 }
 
 // Powers one pulse, and returns the voltage at its end, or none if the reader dies.
-pub fn Battery.draw(edit self, circuit: Circuit, load: Load) -> F32? {
-  charge_left = @charge - load.most_charge
-  if charge_left < 0 { return none }
-  segment = circuit.curve[circuit.curve.partition_point(piece => piece.start <= charge_left) - 1]
+pub inline fn Battery.draw(edit self, circuit: Circuit, load: Load) -> F32? {
+  charge_left = Int(@charge) - load.most_charge
+  if not (@segment.start <= charge_left < @segment.end) {
+    hint.cold_path()
+    if charge_left < 0 { return none }
+    @segment = circuit.curve[circuit.curve.partition_point(piece => piece.start <= charge_left) - 1]
+  }
+
+  segment = @segment
   along = F32(charge_left - segment.start)
   old_sag = @sag * load.sag_kept
   source = segment.millivolts + segment.millivolts_slope * along - old_sag
@@ -55,6 +137,6 @@ pub fn Battery.draw(edit self, circuit: Circuit, load: Load) -> F32? {
 
   amps = load.milliwatts / millivolts
   @sag = old_sag + amps * load.sag_milliohms
-  @charge -= (amps * load.charge_per_amp).to_int_clamped(0, full_charge) + 1  // Rounded up.
+  @charge -= i32((amps * load.charge_per_amp).to_int_clamped(0, full_charge) + 1)  // Rounded up.
   millivolts
 }
