@@ -31,7 +31,14 @@ pub data Segment {
   millivolts_slope: F32,
   milliohms: F32,
   milliohms_slope: F32,
+  most_milliohms: F32,  // The highest resistance from `start` up to a full charge.
 }
+
+pub fn Segment.width(self) -> F64 { F64(@end) - F64(@start) }
+
+pub fn Segment.end_millivolts(self) -> F64 { F64(@millivolts) + F64(@millivolts_slope) * @width() }
+
+pub fn Segment.end_milliohms(self) -> F64 { F64(@milliohms) + F64(@milliohms_slope) * @width() }
 
 // A piece that holds no charge at all.
 pub const no_segment = Segment {
@@ -41,6 +48,7 @@ pub const no_segment = Segment {
   millivolts_slope: 0.0,
   milliohms: 0.0,
   milliohms_slope: 0.0,
+  most_milliohms: 0.0,
 }
 
 // One kind of pulse, in one circuit.
@@ -139,7 +147,12 @@ fn segments(curve: [CurvePoint]) -> List<Segment> {
       millivolts_slope: F32((F64(high.millivolts) - F64(low.millivolts)) / width),
       milliohms: F32(low.milliohms),
       milliohms_slope: F32((high.milliohms - low.milliohms) / width),
+      most_milliohms: F32(max(low.milliohms, high.milliohms)),
     })
+  }
+
+  for i in reverse 1..pieces.size {
+    pieces[i - 1].most_milliohms = max(pieces[i - 1].most_milliohms, pieces[i].most_milliohms)
   }
 
   pieces

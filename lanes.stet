@@ -136,6 +136,7 @@ const empty = Segment {
   millivolts_slope: 0.0,
   milliohms: 0.0,
   milliohms_slope: 0.0,
+  most_milliohms: 0.0,
 }
 
 fn Lanes.load(edit self, k: Int, index: Int, job: Job) {

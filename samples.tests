@@ -123,3 +123,43 @@ fn random_reader(edit rng: random.Rng) -> Reader {
 fn random_pulse(edit rng: random.Rng) -> Pulse {
   Pulse { milliwatts: 1800.0 * rng.float(), time: rng.between(100, 3000) * 1ms }
 }
+
+// A random study, with some of its numbers moved far from any real battery's.
+pub fn odd_study(seed: u64, case_count: Size) -> Study {
+  var study = random_study(seed, case_count), rng = random.new(~seed)
+  for edit cell in study.cells {
+    cell.sag_milliohms *= odd_factor(edit rng)
+    if rng.chance(0.4) { cell.recovery = [1us, 10m, 10h, 1_000_000h][rng.below(4)] }
+    if rng.chance(0.3) { cell.curve[0].millivolts = 0 }
+    if rng.chance(0.1) { cell.curve[cell.curve.size - 1].millivolts = 65_535 }
+    if rng.chance(0.3) {
+      for edit point in cell.curve { point.percent = 100.0 * (point.percent / 100.0).powi(6) }
+    }
+
+    factor = odd_factor(edit rng)
+    for edit point in cell.curve { point.milliohms *= factor }
+    cell.curve[rng.below(cell.curve.size)].milliohms *= odd_factor(edit rng)
+  }
+
+  for edit reader in study.readers {
+    if rng.chance(0.3) {
+      reader.brownout_millivolts = [u16(1), 500, 1800][rng.below(3)]
+    }
+
+    reader.refresh.milliwatts *= odd_factor(edit rng)
+    reader.save.milliwatts *= odd_factor(edit rng)
+    if rng.chance(0.2) { reader.save.time *= 20 }
+    if edit reader.download is some(download) {
+      download.pulse.milliwatts *= odd_factor(edit rng)
+      if rng.chance(0.1) { download.every_pages = u32.max_value() }
+    }
+  }
+
+  for edit case in study.cases { case.resistance *= odd_factor(edit rng) }
+  study
+}
+
+fn odd_factor(edit rng: random.Rng) -> F64 {
+  if rng.chance(0.7) { return 1.0 }
+  [1e-60, 1e-40, 1e-6, 0.1, 0.3, 3.0, 10.0, 1e6, 1e35, 1e60][rng.below(10)]
+}
