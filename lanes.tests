@@ -1,24 +1,28 @@
 import random
 import ./circuit { circuits }
 import ./plain { Battery, replay }
-import ./samples { case_at, lit_reader, one_case, random_study, small_cell, study_of }
-import ./study { Cell, Pulse, Reader }
+import ./samples { case_at, lit_reader, odd_study, one_case, random_study, small_cell, study_of }
+import ./study { Cell, Pulse, Reader, Study }
 
 fn plain_drain(circuit: Circuit) -> Drain {
   var battery = Battery(), pages = 0, could_always_save = true
-  var lowest_safe: F32? = none
+  var lowest_safe = F32.infinity()
   while battery.draw(circuit, circuit.reading) is some(millivolts) {
     pages += 1
     if not battery.can_save(circuit) { could_always_save = false }
-    if could_always_save { lowest_safe = min(millivolts, lowest_safe else millivolts) }
+    if could_always_save { lowest_safe = min(millivolts, lowest_safe) }
     if not battery.turn_page(circuit, pages) { break }
   }
 
-  Drain { pages, lowest_safe }
+  Drain { pages: u32(pages), lowest_safe }
+}
+
+fn drain_all(all: [Circuit]) -> List<Drain> {
+  all.chunks(lane_count).map(batch => drain(batch, batch.map(_ => F32(3500)))).flatten()
 }
 
 fn expect_agreement(all: [Circuit]) {
-  runs = drain(all).map(run => Drain { ..run, checkpoints: [] })
+  runs = drain_all(all).map(run => Drain { ..run, checkpoint: Checkpoint {} })
   expect runs == all.map(circuit => plain_drain(circuit))
 }
 
@@ -26,8 +30,25 @@ test "the lanes agree with the plain version to the last bit" (seed: u64, case_c
   expect_agreement(circuits(random_study(seed, case_count)))
 }
 
-test "they agree when the cases just fill the lanes or a batch, or just don't" {
-  case_count = each(0, 1, lane_count - 1, lane_count, lane_count + 1, batch_size, batch_size + 1)
+test "they agree on odd data" (seed: u64, case_count: u8) {
+  expect_agreement(circuits(odd_study(seed, case_count / 3)))
+}
+
+// Larger batteries of one cell in one reader, which spend most of their pages cruising.
+fn alike(take study: Study) -> Study {
+  for edit case in study.cases {
+    (case.cell, case.reader, case.celsius, case.capacity) = (0, 0, 20, 6.0 + case.capacity)
+  }
+
+  study
+}
+
+test "they agree when they cruise" (seed: u64, is_odd: Bool) {
+  expect_agreement(circuits(alike(if is_odd { odd_study(seed, 6) } else { random_study(seed, 6) })))
+}
+
+test "they agree when the cases just fill the lanes, or just don't" {
+  case_count = each(0, 1, lane_count - 1, lane_count, lane_count + 1, 512, 513)
   expect_agreement(circuits(random_study(7, case_count)))
 }
 
@@ -55,9 +76,9 @@ test "they agree when the data is too large or too small for a float" {
 }
 
 test "random studies have every kind of case" {
-  drains = List.filled_by(8, seed => drain(circuits(random_study(u64(seed), 30)))).flatten()
-  expect drains.count(run => run.lowest_safe is none) > 10
-  expect drains.count(run => run.lowest_safe is not none and run.pages > 20) > 60
+  drains = List.filled_by(8, seed => drain_all(circuits(random_study(u64(seed), 30)))).flatten()
+  expect drains.count(run => not run.lowest_safe.is_finite()) > 10
+  expect drains.count(run => run.lowest_safe.is_finite() and run.pages > 20) > 60
 }
 
 fn plain_pages(circuit: Circuit, threshold: Int) -> Int {
@@ -66,18 +87,21 @@ fn plain_pages(circuit: Circuit, threshold: Int) -> Int {
   }
 }
 
-type Interval = Int where 1 <= it <= 40
-
-test "resuming from a checkpoint gives a whole run's pages" (seed: u64, interval: Interval) {
-  all = circuits(random_study(seed, 100))
+test "resuming gives a whole run's pages, however bad the guess" (seed: u64, is_alike: Bool) {
+  all = circuits(
+    if is_alike { alike(random_study(seed, 6)) } else { random_study(seed, lane_count) }
+  )
   var rng = random.new(seed)
   thresholds = all.map(_ => rng.between(2800, 4200))
+  guesses =
+    thresholds.map(threshold => F32(threshold + [-3000, -20, -1, 0, 20, 3000][rng.below(6)]))
   expected = List.filled_by(all.size, i => plain_pages(all[i], thresholds[i]))
-  expect pages_until(all, drain(all, interval), thresholds) == expected
+  expect pages_until(all, drain(all, guesses), thresholds) == expected
 }
 
-test "a checkpoint is kept every so many pages, for as long as the reader can save" {
+test "a checkpoint is taken shortly before the guess, and only while the reader can save" {
   all = circuits(study_of([case_at(-20, 500)]))
-  expect drain(all, 64)[0].checkpoints.map(point => point.pages) == [64, 128, 192]
-  expect drain(all, 110)[0].checkpoints.map(point => point.pages) == [110]
+  expect replay(all[0], 3740) == :saved(192) and replay(all[0], 3700) == :save_failed(221)
+  expect 192 - stint <= drain(all, [3740.0])[0].checkpoint.pages < 192
+  expect 192 <= drain(all, [0.0])[0].checkpoint.pages < 220
 }

@@ -5,6 +5,7 @@ pub module
 import parallel
 import ./circuit
 import ./grid as grids
+import ./guesses
 import ./lanes
 import ./plain
 import ./study as studies
@@ -52,10 +53,17 @@ pub fn unconfirmed_table(study: Study, grid: Grid) -> Table fails Invalid {
   studies.check(study)
   places = places_of(study.cases, grid)
   circuits = circuit.circuits(study)
-  drains = lanes.drain(circuits)
-  needs = drains.map(run => run.lowest_safe.map(v => verdicts.lowest_threshold_above(v)))
+  var order = List.filled_by(circuits.size, index => index)
+  parallel.sort_by(edit order, i => {
+    draw = circuits[i].reading.charge_per_amp
+    (study.cases[i].reader, study.cases[i].cell, draw)
+  })
+
+  batches = order.chunks(lanes.lane_count).list()
+  drains = drain_all(batches, places, circuits)
+  needs = drains.map(run => verdicts.lowest_threshold_above(run.lowest_safe))
   decided = verdicts.decide(places, needs)
-  tables.assemble(grid, decided, count_pages(places, decided, circuits, drains))
+  tables.assemble(grid, decided, count_pages(batches, places, decided, circuits, drains))
 }
 
 // A table cell is untested exactly when none of the cases is in its bands.
@@ -130,7 +138,28 @@ fn places_of(cases: [Case], grid: Grid) -> List<Place> fails Invalid {
   places
 }
 
+fn drain_all(batches: [[Int]], places: [Place], circuits: [circuit.Circuit]) -> List<lanes.Drain> {
+  var likely = Map<Place, F32>()
+  for case, need in parallel.map(circuits, subject => guesses.likely_need(subject)) {
+    edit highest = likely.get_or_insert(places[case], need)
+    highest = max(highest, need)
+  }
+
+  guessed = places.map(place => likely.get(place) else panic("each case's place has a guess"))
+  drained = parallel.map(batches, batch => {
+    lanes.drain(batch.map(i => circuits[i]), batch.map(i => guessed[i]))
+  })
+
+  var drains = List.filled(circuits.size, lanes.Drain {})
+  for at, batch in batches {
+    for k, case in batch { drains[case] = drained[at][k] }
+  }
+
+  drains
+}
+
 fn count_pages(
+  batches: [[Int]],
   places: [Place],
   decided: Map<Place, verdicts.Verdict>,
   circuits: [circuit.Circuit],
@@ -138,9 +167,19 @@ fn count_pages(
 ) -> Map<Place, Pages> {
   // Where there's no threshold, the pages aren't reported, so the reader may as well stop at once.
   thresholds = places.map(place => decided.get(place)?.millivolts else Int.max_value())
+  read = parallel.map(batches, batch => {
+    lanes.pages_until(
+      batch.map(i => circuits[i]),
+      batch.map(i => drains[i]),
+      batch.map(i => thresholds[i]),
+    )
+  })
+
   var pages = Map<Place, Pages>()
-  for case, read in lanes.pages_until(circuits, drains, thresholds) {
-    pages.get_or_insert(places[case], Pages {}).add_case(read, drains[case].pages)
+  for at, batch in batches {
+    for k, case in batch {
+      pages.get_or_insert(places[case], Pages {}).add_case(read[at][k], drains[case].pages)
+    }
   }
 
   pages

@@ -91,8 +91,8 @@ pub type Battery {
   segment: Segment,  // The piece of the curve that the last pulse read, which saves most searches.
 }
 
-pub fn Battery.new() -> Battery {
-  Battery { charge: full_charge, sag: 0.0, segment: no_segment }
+pub fn Battery.new(charge: i32 = full_charge) -> Battery {
+  Battery { charge, sag: 0.0, segment: no_segment }
 }
 
 fn Battery.shut_down(self, circuit: Circuit, pages_read: Int) -> Ending {

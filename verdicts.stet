@@ -6,8 +6,9 @@ import ./grid { Place }
 pub data Verdict { case: Size, millivolts: Int? }
 
 // A reader stops when its voltage is below the threshold, so this is the first whole millivolt
-// above the given voltage, even if that's whole already.
-pub fn lowest_threshold_above(millivolts: F32) -> Int {
+// above the given voltage, even if that's whole already. There's none above infinity.
+pub fn lowest_threshold_above(millivolts: F32) -> Int? {
+  if millivolts == F32.infinity() { return none }
   (millivolts.floor().to_int() else panic("a battery's voltage is finite")) + 1
 }
 

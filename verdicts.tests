@@ -5,6 +5,8 @@ test lowest_threshold_above {
   65535.0  => 65536
 }
 
+expect lowest_threshold_above(F32.infinity()) is none
+
 const cold = Place { row: 0, column: 0 }
 const warm = Place { row: 1, column: 0 }
 
