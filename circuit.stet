@@ -60,64 +60,115 @@ pub data Load {
   sag_milliohms: F32,  // The sag that it adds, for each amp.
 }
 
-// Returns a circuit for each case. The study has to have passed `study.check`.
-pub fn circuits(study: Study) -> List<Circuit> {
-  curves = study.cells.map(cell => Frozen.of(segments(cell.curve)))
-  study.cases.map(case => {
-    circuit_for(case, study.cells[case.cell], study.readers[case.reader], curves[case.cell])
-  })
+// Makes a study's circuits as they're needed, since together they'd be larger than the study.
+pub type Circuits { pub readonly study: read Study, curves: List<Frozen<List<Segment>>> }
+
+// The study has to have passed `study.check`.
+pub fn Circuits.new(study: Study) -> Circuits {
+  Circuits { study, curves: study.cells.map(cell => Frozen.of(segments(cell.curve))) }
 }
 
-fn circuit_for(case: Case, cell: Cell, reader: Reader, curve: Frozen<List<Segment>>) -> Circuit {
-  cold = derating_at(cell.by_celsius, case.celsius)
-  wear = derating_at(cell.by_cycles, case.cycles)
-  resistance = cold.resistance * wear.resistance * case.resistance
-  supply = Supply {
-    amp_seconds: 3.6 * cell.capacity_mah * cold.capacity * wear.capacity * case.capacity,
-    sag_milliohms: cell.sag_milliohms * resistance,
-    recovery: cell.recovery,
-    steady_milliwatts: reader.reading_milliwatts + reader.lighting_milliwatts,
-    brownout: F64(reader.brownout_millivolts),
+// Takes positions in the study's list of cases. It's fastest if neighbors share a cell and a
+// reader.
+pub fn Circuits.at(self, cases: [Int]) -> List<Circuit> {
+  var made = List<Circuit>()
+  made.reserve(cases.size)
+  for alike in cases.chunks_by(index => (@study.cases[index].cell, @study.cases[index].reader)) {
+    first = @study.cases[alike[0]]
+    cell = @study.cells[first.cell]
+    usage = usage_of(cell, @study.readers[first.reader])
+    for index in alike {
+      made.push(circuit_for(@study.cases[index], cell, usage, @curves[first.cell]))
+    }
   }
 
-  reading = supply.load(Pulse { milliwatts: 0.0, time: reader.page_time })
+  made
+}
+
+// A case's `Circuit.resistance`, without the rest of its circuit.
+pub fn Circuits.resistance(self, index: Int) -> F64 {
+  case = @study.cases[index]
+  derate(case, @study.cells[case.cell]).resistance
+}
+
+// Returns a circuit for each case.
+pub fn circuits(study: Study) -> List<Circuit> {
+  Circuits(study).at(List.filled_by(study.cases.size, index => index))
+}
+
+fn circuit_for(case: Case, cell: Cell, usage: Usage, curve: Frozen<List<Segment>>) -> Circuit {
+  Derated { amp_seconds, resistance } = derate(case, cell)
+  sag_milliohms = cell.sag_milliohms * resistance
   Circuit {
     curve,
     resistance: F32(resistance),
+    brownout: usage.brownout,
+    reading: usage.reading.load(amp_seconds, sag_milliohms),
+    refresh: usage.refresh.load(amp_seconds, sag_milliohms),
+    save: usage.save.load(amp_seconds, sag_milliohms),
+    download: usage.download.load(amp_seconds, sag_milliohms),
+    download_every: usage.download_every,
+  }
+}
+
+// What all the cases of one cell in one reader have in common.
+data Usage {
+  brownout: F32,
+  reading: Draw,
+  refresh: Draw,
+  save: Draw,
+  download: Draw,
+  download_every: u32,
+}
+
+data Draw { milliwatts: F64, most_amps: F64, seconds: F64, sag_kept: F64 }
+
+fn usage_of(cell: Cell, reader: Reader) -> Usage {
+  reading = draw_of(cell, reader, Pulse { milliwatts: 0.0, time: reader.page_time })
+  Usage {
     brownout: F32(reader.brownout_millivolts),
     reading,
-    refresh: supply.load(reader.refresh),
-    save: supply.load(reader.save),
-    download: reader.download.map(download => supply.load(download.pulse)) else reading,
+    refresh: draw_of(cell, reader, reader.refresh),
+    save: draw_of(cell, reader, reader.save),
+    download: reader.download.map(download => draw_of(cell, reader, download.pulse)) else reading,
     download_every: reader.download?.every_pages else 0,
   }
 }
 
-// What all of a circuit's loads have in common.
-data Supply {
-  amp_seconds: F64,
-  sag_milliohms: F64,
-  recovery: Duration,
-  steady_milliwatts: F64,
-  brownout: F64,
+fn draw_of(cell: Cell, reader: Reader, pulse: Pulse) -> Draw {
+  milliwatts = reader.reading_milliwatts + reader.lighting_milliwatts + pulse.milliwatts
+  seconds = pulse.time.float_seconds()
+  Draw {
+    milliwatts,
+    most_amps: milliwatts / F64(reader.brownout_millivolts),
+    seconds,
+    sag_kept: (-seconds / cell.recovery.float_seconds()).exp(),
+  }
 }
 
-fn Supply.load(self, pulse: Pulse) -> Load {
-  milliwatts = @steady_milliwatts + pulse.milliwatts
-  seconds = pulse.time.float_seconds()
-  charge_per_amp = seconds / @amp_seconds * F64(full_charge)
-  kept = (-seconds / @recovery.float_seconds()).exp()
+fn Draw.load(self, amp_seconds: F64, sag_milliohms: F64) -> Load {
+  charge_per_amp = @seconds / amp_seconds * F64(full_charge)
   Load {
-    milliwatts: F32(milliwatts),
+    milliwatts: F32(@milliwatts),
     charge_per_amp: F32(charge_per_amp),
 
     // All amounts above a full charge are equally out of reach.
-    most_charge: i32((milliwatts / @brownout * charge_per_amp).to_int_clamped(0, full_charge) + 1),
+    most_charge: i32((@most_amps * charge_per_amp).to_int_clamped(0, full_charge) + 1),
 
     // A share this small changes no voltage, but subnormal floats would slow every lane down.
-    sag_kept: if kept < 1e-20 { 0.0 } else { F32(kept) },
-    sag_milliohms: F32(@sag_milliohms * (1.0 - kept)),
+    sag_kept: if @sag_kept < 1e-20 { 0.0 } else { F32(@sag_kept) },
+    sag_milliohms: F32(sag_milliohms * (1.0 - @sag_kept)),
   }
+}
+
+data Derated { amp_seconds: F64, resistance: F64 }
+
+inline fn derate(case: Case, cell: Cell) -> Derated {
+  cold = derating_at(cell.by_celsius, case.celsius)
+  wear = derating_at(cell.by_cycles, case.cycles)
+  resistance = cold.resistance * wear.resistance * case.resistance
+  amp_seconds = 3.6 * cell.capacity_mah * cold.capacity * wear.capacity * case.capacity
+  Derated { amp_seconds, resistance }
 }
 
 // Interpolates along a straight line between the two nearest points.

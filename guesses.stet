@@ -2,12 +2,54 @@
 // guess changes no answer. If it's too high, more pages are simulated twice, and if it's too low,
 // whole runs are.
 
-import ./circuit { Circuit, full_charge }
+import parallel
+import ./circuit { Circuit, Circuits, full_charge }
+import ./grid { Place }
+import ./schedule { Schedule }
 import ./plain { Battery }
 import ./reserves { reserves_for }
 
+pub fn likely_thresholds(
+  circuits: Circuits,
+  planned: Schedule,
+  places: [Place],
+) -> Map<Place, F32> {
+  parts = planned.order.chunks(part_size).list()
+  var guesses = Map<Place, F32>()
+  for found in parallel.map(parts, cases => guess_from(cases, circuits, places)) {
+    for place, need in found { raise(edit guesses, place, need) }
+  }
+
+  guesses
+}
+
+// How many cases a thread looks through at a time.
+const part_size = 4096
+
+// Of the cases with one cell and reader, the one with the most resistance is about the neediest.
+fn guess_from(cases: [Int], circuits: Circuits, places: [Place]) -> Map<Place, F32> {
+  var worst = Map<(Place, Int, Int), (F64, Int)>()
+  for index in cases {
+    (case, resistance) = (circuits.study.cases[index], circuits.resistance(index))
+    edit held = worst.get_or_insert((places[index], case.cell, case.reader), (resistance, index))
+    if resistance > held.0 { held = (resistance, index) }
+  }
+
+  var guesses = Map<Place, F32>()
+  for _, (_, index) in worst {
+    raise(edit guesses, places[index], likely_need(circuits.at([index])[0]))
+  }
+
+  guesses
+}
+
+fn raise(edit guesses: Map<Place, F32>, place: Place, need: F32) {
+  edit guess = guesses.get_or_insert(place, need)
+  guess = max(guess, need)
+}
+
 // Returns a little more than the voltage that a reader measures as its reserves run out.
-pub fn likely_need(circuit: Circuit) -> F32 {
+fn likely_need(circuit: Circuit) -> F32 {
   reserves = reserves_for(circuit)
   page = Int(circuit.reading.most_charge) + circuit.refresh.most_charge
   charge = Int(max(reserves.to_survive, reserves.to_save)) + 2 * page

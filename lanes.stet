@@ -33,6 +33,9 @@ pub data Drain {
   checkpoint: Checkpoint = Checkpoint {},
 }
 
+// Whether the reader would have got as far as its checkpoint with this threshold.
+pub fn Drain.can_resume(self, threshold: Int) -> Bool { @checkpoint.lowest_safe >= F32(threshold) }
+
 // A reader that's about to read a page, and that could have saved after each one so far.
 pub data Checkpoint {
   charge: i32 = full_charge,
@@ -83,9 +86,8 @@ pub simd fn pages_until(circuits: [Circuit], drains: [Drain], thresholds: [Int])
   simd512.enable()
   var lanes = Lanes {}
   for k, circuit in circuits {
-    (point, threshold) = (drains[k].checkpoint, F32(thresholds[k]))
-    from = if point.lowest_safe >= threshold { point } else { Checkpoint {} }
-    lanes.load(k, circuit, from, threshold)
+    from = if drains[k].can_resume(thresholds[k]) { drains[k].checkpoint } else { Checkpoint {} }
+    lanes.load(k, circuit, from, F32(thresholds[k]))
   }
 
   lanes.follow_curves(circuits)

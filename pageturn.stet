@@ -6,8 +6,9 @@ import parallel
 import ./circuit
 import ./grid as grids
 import ./guesses
-import ./lanes
 import ./plain
+import ./runs
+import ./schedule
 import ./study as studies
 import ./tables
 import ./verdicts
@@ -52,18 +53,12 @@ pub fn unconfirmed_table(study: Study, grid: Grid) -> Table fails Invalid {
 
   studies.check(study)
   places = places_of(study.cases, grid)
-  circuits = circuit.circuits(study)
-  var order = List.filled_by(circuits.size, index => index)
-  parallel.sort_by(edit order, i => {
-    draw = circuits[i].reading.charge_per_amp
-    (study.cases[i].reader, study.cases[i].cell, draw)
-  })
-
-  batches = order.chunks(lanes.lane_count).list()
-  drains = drain_all(batches, places, circuits)
-  needs = drains.map(run => verdicts.lowest_threshold_above(run.lowest_safe))
-  decided = verdicts.decide(places, needs)
-  tables.assemble(grid, decided, count_pages(batches, places, decided, circuits, drains))
+  circuits = circuit.Circuits(study)
+  planned = schedule.plan(circuits)
+  drained =
+    runs.drain(circuits, planned, places, guesses.likely_thresholds(circuits, planned, places))
+  decided = verdicts.decide(places, drained.needs())
+  tables.assemble(grid, decided, drained.count_pages(decided))
 }
 
 // A table cell is untested exactly when none of the cases is in its bands.
@@ -82,33 +77,35 @@ fn confirm(found: Table, study: Study) {
 }
 
 fn first_unconfirmed(found: Table, study: Study) -> Int? {
-  circuits = circuit.circuits(study)
+  circuits = circuit.Circuits(study)
 
-  // Readers take turns faster if they download at the same pages.
+  // Readers take turns faster if they download at the same pages. The lanes' schedule isn't used,
+  // so that a case that it left out would still be tried.
   var order = List.filled_by(study.cases.size, index => index)
   order.sort_by_int(index => study.cases[index].reader)
-  parallel
-    .map(order.chunks(plain.batch_size).list(), batch => {
-      var replayed = List<Int>(), thresholds = List<Int>(), failed = List<Int>()
-      for index in batch {
-        match found.lookup(study.cases[index].celsius, study.cases[index].cycles) {
-          :untested => failed.push(index)
-          :unsavable(_) => {}
-          :threshold(threshold) => {
-            replayed.push(index)
-            thresholds.push(threshold.millivolts)
-          }
-        }
-      }
+  batches = order.chunks(plain.batch_size).list()
+  parallel.map(batches, batch => unconfirmed_among(batch, found, circuits)).flatten().min()
+}
 
-      for at, ending in plain.replay_all(replayed.map(index => circuits[index]), thresholds) {
-        if ending is not :saved(_) { failed.push(replayed[at]) }
+fn unconfirmed_among(cases: [Int], found: Table, circuits: circuit.Circuits) -> List<Int> {
+  var replayed = List<Int>(), thresholds = List<Int>(), unconfirmed = List<Int>()
+  for index in cases {
+    case = circuits.study.cases[index]
+    match found.lookup(case.celsius, case.cycles) {
+      :untested => unconfirmed.push(index)
+      :unsavable(_) => {}
+      :threshold(threshold) => {
+        replayed.push(index)
+        thresholds.push(threshold.millivolts)
       }
+    }
+  }
 
-      failed
-    })
-    .flatten()
-    .min()
+  for at, ending in plain.replay_all(circuits.at(replayed), thresholds) {
+    if ending is not :saved(_) { unconfirmed.push(replayed[at]) }
+  }
+
+  unconfirmed
 }
 
 fn is_confirmed(found: Table, case: Case, subject: circuit.Circuit) -> Bool {
@@ -136,51 +133,4 @@ fn places_of(cases: [Case], grid: Grid) -> List<Place> fails Invalid {
   }
 
   places
-}
-
-fn drain_all(batches: [[Int]], places: [Place], circuits: [circuit.Circuit]) -> List<lanes.Drain> {
-  var likely = Map<Place, F32>()
-  for case, need in parallel.map(circuits, subject => guesses.likely_need(subject)) {
-    edit highest = likely.get_or_insert(places[case], need)
-    highest = max(highest, need)
-  }
-
-  guessed = places.map(place => likely.get(place) else panic("each case's place has a guess"))
-  drained = parallel.map(batches, batch => {
-    lanes.drain(batch.map(i => circuits[i]), batch.map(i => guessed[i]))
-  })
-
-  var drains = List.filled(circuits.size, lanes.Drain {})
-  for at, batch in batches {
-    for k, case in batch { drains[case] = drained[at][k] }
-  }
-
-  drains
-}
-
-fn count_pages(
-  batches: [[Int]],
-  places: [Place],
-  decided: Map<Place, verdicts.Verdict>,
-  circuits: [circuit.Circuit],
-  drains: [lanes.Drain],
-) -> Map<Place, Pages> {
-  // Where there's no threshold, the pages aren't reported, so the reader may as well stop at once.
-  thresholds = places.map(place => decided.get(place)?.millivolts else Int.max_value())
-  read = parallel.map(batches, batch => {
-    lanes.pages_until(
-      batch.map(i => circuits[i]),
-      batch.map(i => drains[i]),
-      batch.map(i => thresholds[i]),
-    )
-  })
-
-  var pages = Map<Place, Pages>()
-  for at, batch in batches {
-    for k, case in batch {
-      pages.get_or_insert(places[case], Pages {}).add_case(read[at][k], drains[case].pages)
-    }
-  }
-
-  pages
 }

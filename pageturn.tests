@@ -1,5 +1,5 @@
 import ./plain { Battery, replay }
-import ./samples { case_at, ideal_cell, lit_reader, one_case, random_study, study_of }
+import ./samples { case_at, ideal_cell, lit_reader, odd_study, one_case, random_study, study_of }
 
 fn coarse() -> Grid {
   Grid { celsius_edges: [-20, -5, 15, 46], cycle_edges: [0, 500, 1001] }
@@ -124,6 +124,16 @@ fn expect_plain_table(study: Study) {
 
 test "each threshold is safe, is the lowest, and costs what it says" (seed: u64, case_count: u8) {
   expect_plain_table(random_study(seed, case_count / 2))
+}
+
+test "so it is for odd data" (seed: u64, case_count: u8) {
+  expect_plain_table(odd_study(seed, case_count / 16))
+}
+
+test "so it is for a study of several batches" {
+  var study = study_of(List.filled_by(500, i => case_at(i * 13 % 66 - 20, i * 370 % 1000)))
+  study.cells[0].capacity_mah = 12.0
+  expect_plain_table(study)
 }
 
 test "so it is for batteries that last past several checkpoints" {

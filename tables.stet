@@ -32,10 +32,15 @@ pub fn Pages.mean_read(self) -> F64 { F64(@total_read) / F64(@cases) }
 pub fn Pages.mean_lost(self) -> F64 { F64(@total_lost) / F64(@cases) }
 
 internal fn Pages.add_case(edit self, read: Int, possible: Int) {
-  @cases += 1
-  @total_read += read
-  @total_lost += possible - read
-  @most_lost = max(@most_lost, possible - read)
+  lost = possible - read
+  @add(Pages { cases: 1, total_read: read, total_lost: lost, most_lost: lost })
+}
+
+internal fn Pages.add(edit self, other: Pages) {
+  @cases += other.cases
+  @total_read += other.total_read
+  @total_lost += other.total_lost
+  @most_lost = max(@most_lost, other.most_lost)
 }
 
 internal fn assemble(grid: Grid, verdicts: Map<Place, Verdict>, pages: Map<Place, Pages>) -> Table {

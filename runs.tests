@@ -1,0 +1,29 @@
+import ./circuit
+import ./plain { replay }
+import ./samples { random_study }
+import ./schedule
+
+fn pages_of(ending: plain.Ending) -> Int {
+  match ending {
+    :saved(pages) | :save_failed(pages) | :died(pages) => pages
+  }
+}
+
+test "every case's pages are counted once, whether or not its checkpoint is too late" {
+  study = random_study(5, 9 * lane_count)
+  (early, late) = (Place { row: 0, column: 0 }, Place { row: 1, column: 0 })
+  places = List.filled_by(study.cases.size, index => if index % 3 == 0 { early } else { late })
+  circuits = Circuits(study)
+  planned = schedule.plan(circuits)
+  drained = drain(circuits, planned, places, Map.of_pairs([(early, F32(3500)), (late, F32(0))]))
+  expect drained.drains.count(run => not run.can_resume(3500)) > lane_count
+
+  var expected = Map<Place, Pages>()
+  for index, subject in circuit.circuits(study) {
+    (read, possible) = (pages_of(replay(subject, 3500)), pages_of(replay(subject, 0)))
+    expected.get_or_insert(places[index], Pages {}).add_case(read, possible)
+  }
+
+  verdict = Verdict { case: 0, millivolts: 3500 }
+  expect drained.count_pages(Map.of_pairs([(early, verdict), (late, verdict)])) == expected
+}
