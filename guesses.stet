@@ -7,7 +7,7 @@ import ./circuit { Circuit, Circuits, full_charge }
 import ./grid { Place }
 import ./schedule { Schedule }
 import ./plain { Battery }
-import ./reserves { reserves_for }
+import ./reserves { most_used, reserves_for }
 
 pub fn likely_thresholds(
   circuits: Circuits,
@@ -58,7 +58,8 @@ fn likely_need(circuit: Circuit) -> F32 {
   // The voltage may have been lower still, just after the last download.
   between_downloads = page * circuit.download_every
   if 0 < between_downloads < (full_charge - charge) / 2 {
-    lowest = min(lowest, measured_at(circuit, charge + between_downloads + reserves.page, true))
+    lowest =
+      min(lowest, measured_at(circuit, charge + between_downloads + most_used(circuit, 1), true))
   }
 
   lowest + 1.0

@@ -7,20 +7,17 @@
 // A batch starts together and runs until its last reader stops. Any circuits can share one, but
 // it's fastest if they last about as long, and download at the same pages.
 
-import masks
 import cpu/simd512
-import ./circuit { Circuit, Load, Segment, full_charge, no_segment }
-import ./reserves { reserves_for }
-
-// Enough vectors that the divider has work while each of them waits for its last result.
-pub const lane_count = 96
+import ./circuit { Circuit, Load, full_charge }
+import ./reserves { most_used, reserves_for }
+import ./rows { Counts, Floats, Ints, any_lane, flag, lane_count, lesser, pick }
+import ./windows { Pieces, Windows }
 
 // The most pages that are read between two checkpoints.
 const stint = 32
 
-type Floats = [F32; lane_count]
-type Ints = [i32; lane_count]
-type Counts = [u32; lane_count]
+// A cruise looks at the batteries' charge once in this many pages.
+const stride = 4
 
 // What became of a reader that ran until it died.
 pub data Drain {
@@ -50,19 +47,24 @@ pub simd fn drain(circuits: [Circuit], guesses: [F32]) -> List<Drain> {
   require circuits.size <= lane_count, guesses.size == circuits.size
 
   simd512.enable()
-  var lanes = Lanes {}, checkpoints = Checkpoints {}
+  var lanes = Lanes {}, cruise = Cruise {}, checkpoints = Checkpoints {}
   for k, circuit in circuits {
     lanes.load(k, circuit, Checkpoint {}, guesses[k])
     reserves = reserves_for(circuit)
-    lanes.page_charge[k] = reserves.page
+    lanes.stride_charge[k] = most_used(circuit, stride)
     lanes.to_survive[k] = reserves.to_survive
     lanes.to_save[k] = reserves.to_save
+    cruise.to_refresh[k] = circuit.reading.most_charge - circuit.refresh.most_charge - 1
+    cruise.to_reading[k] = circuit.refresh.most_charge - circuit.reading.most_charge - 1
   }
 
   while any_lane(k => lanes.is_running[k]) {
     lanes.follow_curves(circuits)
     checkpoints.update(lanes)
-    if not lanes.cruise(:upper, stint) and not lanes.cruise(:both, stint / 4) {
+
+    // Each way is slower than the one before, and so is kept up for fewer pages.
+    if not lanes.cruise(edit cruise, :upper, stint)
+        and not lanes.cruise(edit cruise, :both, stint / 4) {
       for _ in 0..stint / 8 { lanes.test_page(circuits) }
     }
   }
@@ -115,11 +117,11 @@ type Lanes {
   refresh: Loads = Loads {},
   save: Loads = Loads {},
   download: Loads = Loads {},
-  page_charge: Ints = [0; lane_count],
+  stride_charge: Ints = [0; lane_count],
   to_survive: Ints = [0; lane_count],
   to_save: Ints = [0; lane_count],
 
-  windows: Windows = Windows {},
+  windows: Windows = Windows(),
   is_running: Counts = [0; lane_count],
   charge: Ints = [0; lane_count],
   sag: Floats = [0.0; lane_count],
@@ -137,6 +139,8 @@ const no_turn = u32.max_value()
 
 // One kind of pulse in every lane.
 type Loads {
+  twice_milliwatts: Floats = [0.0; lane_count],
+  four_times_milliwatts: Floats = [0.0; lane_count],
   milliwatts: Floats = [0.0; lane_count],
   charge_per_amp: Floats = [0.0; lane_count],
   most_charge: Ints = [0; lane_count],
@@ -154,7 +158,6 @@ fn Lanes.load(edit self, k: Int, circuit: Circuit, from: Checkpoint, threshold: 
   @save.set(k, circuit.save)
   @download.set(k, circuit.download)
 
-  @windows.index[k] = i32(circuit.curve.size - 1)
   @is_running[k] = 1
   @charge[k] = from.charge
   @sag[k] = from.sag
@@ -169,6 +172,8 @@ fn Lanes.load(edit self, k: Int, circuit: Circuit, from: Checkpoint, threshold: 
 
 fn Loads.set(edit self, k: Int, load: Load) {
   @milliwatts[k] = load.milliwatts
+  @twice_milliwatts[k] = 2.0 * load.milliwatts
+  @four_times_milliwatts[k] = 4.0 * load.milliwatts
   @charge_per_amp[k] = load.charge_per_amp
   @most_charge[k] = load.most_charge
   @sag_kept[k] = load.sag_kept
@@ -177,40 +182,76 @@ fn Loads.set(edit self, k: Int, load: Load) {
 
 // Turns pages for as long as every battery has its reserves, and stays within the given pieces of
 // its curve. Returns false if that's none at all.
-inline fn Lanes.cruise(edit self, pieces: Pieces, most_pages: u32) -> Bool {
-  var least = [i32(0); lane_count]
+inline fn Lanes.cruise(edit self, edit cruise: Cruise, pieces: Pieces, most_pages: u32) -> Bool {
   for k in 0..lane_count {
-    to_save = if @could_always_save[k] != 0 { @to_save[k] } else { 0 }
-    needed = max(@windows.start(pieces, k) +% @page_charge[k], max(@to_survive[k], to_save))
-    least[k] = if @is_running[k] != 0 { needed } else { i32.min_value() }
-    @measured[k] = @lowest_safe[k]
+    to_save = pick(@could_always_save[k] != 0, @to_save[k], 0)
+    needed = max(@windows.start(pieces, k), max(@to_survive[k], to_save)) +% @stride_charge[k]
+    cruise.least[k] = pick(@is_running[k] != 0, needed -% @origin(@reading, k), i32.min_value())
+    cruise.along[k] = @charge[k] -% @origin(@reading, k)
   }
 
   var pages: u32 = 0
-  while pages < most_pages and not any_lane(k => flag(@charge[k] < least[k])) {
-    for k in 0..lane_count {
-      millivolts = @millivolts_under(@reading, pieces, k)
-      @measured[k] = if millivolts < @measured[k] { millivolts } else { @measured[k] }
-      (@charge[k], @sag[k]) = @after(@reading, k, millivolts)
-    }
-
-    for k in 0..lane_count {
-      (@charge[k], @sag[k]) = @after(@refresh, k, @millivolts_under(@refresh, pieces, k))
-    }
-
-    pages += 1
-    @turns += 1
-    if @turns == @first_download { @download_where_due(pieces) }
+  while pages < most_pages and not any_lane(k => flag(cruise.along[k] < cruise.least[k])) {
+    for _ in 0..stride { @cruise_page(edit cruise, pieces) }
+    pages += stride
   }
 
   if pages == 0 { return false }
   for k in 0..lane_count {
-    @pages[k] +%= if @is_running[k] != 0 { pages } else { 0 }
-    is_safe = @is_running[k] & @could_always_save[k]
-    @lowest_safe[k] = if is_safe != 0 { @measured[k] } else { @lowest_safe[k] }
+    @charge[k] = cruise.along[k] +% @origin(@reading, k)
+    @pages[k] +%= pick(@is_running[k] != 0, pages, 0)
+    @note_measured(k, 0.5 * cruise.lowest_doubled[k])
   }
 
   true
+}
+
+// A cruise keeps its numbers in the forms that take the fewest instructions. Charge is counted from
+// the next pulse's origin, and voltages are doubled, which rounds nothing.
+type Cruise {
+  along: Ints = [0; lane_count],
+  least: Ints = [0; lane_count],  // What `along` has to be to start a stride.
+  // These move `along` to the next origin, and round a draw up.
+  to_refresh: Ints = [0; lane_count],
+  to_reading: Ints = [0; lane_count],
+  doubled: Floats = [0.0; lane_count],
+  lowest_doubled: Floats = [F32.infinity(); lane_count],
+}
+
+// Square roots and divisions get separate loops, so that fewer instructions wait for each one.
+inline fn Lanes.cruise_page(edit self, edit cruise: Cruise, pieces: Pieces) {
+  for k in 0..lane_count {
+    cruise.doubled[k] = @doubled_millivolts(@reading, pieces, k, cruise.along[k])
+  }
+
+  for k in 0..lane_count {
+    cruise.lowest_doubled[k] = lesser(cruise.doubled[k], cruise.lowest_doubled[k])
+    amps = @reading.twice_milliwatts[k] / cruise.doubled[k]
+    cruise.along[k] = cruise.along[k] +% cruise.to_refresh[k] -% @reading.whole_charge(k, amps)
+    @sag[k] = @reading.sag_after(k, @sag[k], amps)
+  }
+
+  for k in 0..lane_count {
+    cruise.doubled[k] = @doubled_millivolts(@refresh, pieces, k, cruise.along[k])
+  }
+
+  for k in 0..lane_count {
+    amps = @refresh.twice_milliwatts[k] / cruise.doubled[k]
+    cruise.along[k] = cruise.along[k] +% cruise.to_reading[k] -% @refresh.whole_charge(k, amps)
+    @sag[k] = @refresh.sag_after(k, @sag[k], amps)
+  }
+
+  @turns += 1
+  if @turns == @first_download {
+    for k in 0..lane_count { @charge[k] = cruise.along[k] +% @origin(@reading, k) }
+    @download_where_due(pieces)
+    for k in 0..lane_count { cruise.along[k] = @charge[k] -% @origin(@reading, k) }
+  }
+}
+
+inline fn Lanes.note_measured(edit self, k: Int, millivolts: F32) {
+  is_safe = (@is_running[k] & @could_always_save[k]) != 0
+  @lowest_safe[k] = if is_safe { lesser(millivolts, @lowest_safe[k]) } else { @lowest_safe[k] }
 }
 
 // Reads and turns a page, in which a reader may die or lose the power to save.
@@ -227,11 +268,7 @@ inline fn Lanes.test_page(edit self, circuits: [Circuit]) {
     }
   }
 
-  for k in 0..lane_count {
-    is_lower = @is_running[k] & @could_always_save[k] & flag(@measured[k] < @lowest_safe[k])
-    @lowest_safe[k] = if is_lower != 0 { @measured[k] } else { @lowest_safe[k] }
-  }
-
+  for k in 0..lane_count { @note_measured(k, @measured[k]) }
   @turn_page(circuits)
 }
 
@@ -280,17 +317,34 @@ inline fn Lanes.download_where_due(edit self, pieces: Pieces) {
 
 // Returns the voltage at the end of a pulse, or NaN if no voltage can deliver its power.
 inline fn Lanes.millivolts_under(self, loads: Loads, pieces: Pieces, k: Int) -> F32 {
-  (open_circuit, series) = @windows.read(pieces, k, @charge[k] -% loads.most_charge[k])
+  0.5 * @doubled_millivolts(loads, pieces, k, @charge[k] -% @origin(loads, k))
+}
+
+inline fn Lanes.doubled_millivolts(self, loads: Loads, pieces: Pieces, k: Int, along: i32) -> F32 {
+  (open_circuit, series) = @windows.read(pieces, k, along)
   source = open_circuit - @sag[k] * loads.sag_kept[k]
   milliohms = series * @resistance[k] + loads.sag_milliohms[k]
-  0.5 * (source + (source * source - 4.0 * loads.milliwatts[k] * milliohms).sqrt())
+  source + (source * source - loads.four_times_milliwatts[k] * milliohms).sqrt()
+}
+
+// The charge from which a pulse would read the very start of the window's upper piece.
+inline fn Lanes.origin(self, loads: Loads, k: Int) -> i32 {
+  @windows.start(:upper, k) +% loads.most_charge[k]
 }
 
 // Returns the charge and the sag after a pulse.
 inline fn Lanes.after(self, loads: Loads, k: Int, millivolts: F32) -> (i32, F32) {
   amps = loads.milliwatts[k] / millivolts
-  drawn = i32((amps * loads.charge_per_amp[k]).to_int_clamped(0, full_charge)) +% 1
-  (@charge[k] -% drawn, @sag[k] * loads.sag_kept[k] + amps * loads.sag_milliohms[k])
+  (@charge[k] -% loads.whole_charge(k, amps) -% 1, loads.sag_after(k, @sag[k], amps))
+}
+
+// Rounded down. A pulse draws one more than this.
+inline fn Loads.whole_charge(self, k: Int, amps: F32) -> i32 {
+  i32((amps * @charge_per_amp[k]).to_int_clamped(0, full_charge))
+}
+
+inline fn Loads.sag_after(self, k: Int, sag: F32, amps: F32) -> F32 {
+  sag * @sag_kept[k] + amps * @sag_milliohms[k]
 }
 
 // Moves the windows so that each one's upper piece has the highest charge that a pulse could leave.
@@ -318,95 +372,4 @@ inline fn Checkpoints.update(edit self, lanes: Lanes) {
 
 fn Checkpoints.at(self, k: Int) -> Checkpoint {
   Checkpoint { charge: @charge[k], sag: @sag[k], pages: @pages[k], lowest_safe: @lowest_safe[k] }
-}
-
-// Two neighboring pieces of each lane's curve. Keeping them here spares a gather for each of their
-// numbers, and keeping two lets the lanes cross from one to the next at different pages.
-type Windows {
-  upper: Segments = Segments {},
-  lower: Segments = Segments {},
-  index: Ints = [0; lane_count],  // The upper piece's position in its curve.
-  end: Ints = [0; lane_count],    // Where the upper piece ends.
-}
-
-type Pieces = upper | both
-
-type Segments {
-  start: Ints = [0; lane_count],
-  millivolts: Floats = [0.0; lane_count],
-  millivolts_slope: Floats = [0.0; lane_count],
-  milliohms: Floats = [0.0; lane_count],
-  milliohms_slope: Floats = [0.0; lane_count],
-}
-
-// What lies below 0% of every curve. It powers nothing.
-const below_empty = Segment { ..no_segment, start: i32.min_value() }
-
-inline fn Windows.start(self, pieces: Pieces, k: Int) -> i32 {
-  if pieces is :upper { @upper.start[k] } else { @lower.start[k] }
-}
-
-// Returns the open-circuit voltage and the series resistance at a charge within the given pieces.
-inline fn Windows.read(self, pieces: Pieces, k: Int, charge: i32) -> (F32, F32) {
-  upper = @upper.read(k, charge)
-  if pieces is :upper { return upper }
-  (lower, is_upper) = (@lower.read(k, charge), charge >= @upper.start[k])
-  (if is_upper { upper.0 } else { lower.0 }, if is_upper { upper.1 } else { lower.1 })
-}
-
-inline fn Segments.read(self, k: Int, charge: i32) -> (F32, F32) {
-  along = F32(charge -% @start[k])
-  (@millivolts[k] + @millivolts_slope[k] * along, @milliohms[k] + @milliohms_slope[k] * along)
-}
-
-// Moves the window of each running lane whose charge isn't within the given pieces.
-inline fn Windows.cover(
-  edit self,
-  circuits: [Circuit],
-  is_running: Counts,
-  pieces: Pieces,
-  charge: fn(Int) -> i32,
-) {
-  for first in 0..lane_count by 32 {
-    var outside = u64(masks.bitmask_x32(bit => {
-      k = first + bit
-      (is_running[k] & (flag(charge(k) < @start(pieces, k)) | flag(charge(k) >= @end[k]))) != 0
-    }))
-
-    while outside != 0 {
-      k = first + masks.first_set_bit(outside)
-      @move_to(k, circuits[k].curve, charge(k))
-      outside = masks.clear_first_set_bit(outside)
-    }
-  }
-}
-
-fn Windows.move_to(edit self, k: Int, curve: [Segment], charge: i32) {
-  var index = max(@index[k] - 1, 0)
-  if not (curve[index].start <= charge < curve[index].end) {
-    index = i32(curve[1..].partition_point(piece => piece.start <= charge))
-  }
-
-  @index[k] = index
-  @end[k] = curve[index].end
-  @upper.set(k, curve[index])
-  @lower.set(k, if index == 0 { below_empty } else { curve[index - 1] })
-}
-
-inline fn Segments.set(edit self, k: Int, segment: Segment) {
-  @start[k] = segment.start
-  @millivolts[k] = segment.millivolts
-  @millivolts_slope[k] = segment.millivolts_slope
-  @milliohms[k] = segment.milliohms
-  @milliohms_slope[k] = segment.milliohms_slope
-}
-
-inline fn flag(condition: Bool) -> u32 {
-  if condition { 1 } else { 0 }
-}
-
-inline fn any_lane(flag_at: fn(Int) -> u32) -> Bool {
-  var any: u32 = 0
-  for k in 0..lane_count { any |= flag_at(k) }
-  any != 0
 }

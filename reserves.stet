@@ -9,7 +9,6 @@ import ./circuit { Circuit, Load, Segment, full_charge }
 
 // Each is a charge at the start of a page.
 pub data Reserves {
-  page: i32,        // No pulse of a page, apart from the save, reads the curve further down.
   to_survive: i32,  // With this much, a reader lives through the page, its refresh and a download.
   to_save: i32,     // With this much, it could save if it lived through the page.
 }
@@ -23,24 +22,32 @@ pub fn reserves_for(circuit: Circuit) -> Reserves {
   after_reading = most_drawn(circuit, circuit.reading)
   after_refresh = after_reading + most_drawn(circuit, circuit.refresh)
   sag = most_sag(circuit)
-  var page = after_refresh
   var to_survive = max(
     charge_for(circuit, circuit.reading, sag.before_reading),
     after_reading + charge_for(circuit, circuit.refresh, sag.after_reading),
   )
 
   if circuit.download_every != 0 {
-    page += most_drawn(circuit, circuit.download)
     to_download = after_refresh + charge_for(circuit, circuit.download, sag.before_download)
     to_survive = max(to_survive, to_download)
   }
 
   to_save = after_reading + charge_for(circuit, circuit.save, sag.after_reading)
   Reserves {
-    page: i32(min(page, out_of_reach)),
     to_survive: i32(min(to_survive, out_of_reach)),
     to_save: i32(min(to_save, out_of_reach)),
   }
+}
+
+// Returns the most charge that so many pages can use, with their refreshes and downloads. None of
+// those pulses reads the curve any further down than that, either.
+pub fn most_used(circuit: Circuit, pages: u8) -> i32 {
+  var used = pages * (most_drawn(circuit, circuit.reading) + most_drawn(circuit, circuit.refresh))
+  if circuit.download_every != 0 {
+    used += Int(pages).ceil_div(circuit.download_every) * most_drawn(circuit, circuit.download)
+  }
+
+  i32(min(used, out_of_reach))
 }
 
 // This rounds as a pulse does, and so can be a little more than `most_charge`.

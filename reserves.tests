@@ -6,7 +6,7 @@ import ./study { Pulse, Reader }
 // Follows a reader until it dies, and returns how many pages it began without its reserves.
 fn doubtful_pages(circuit: Circuit) -> Int {
   reserves = reserves_for(circuit)
-  var battery = Battery(), pages = 0, doubtful = 0
+  var battery = Battery(), pages = 0, doubtful = 0, starts = List<Int>()
   loop {
     start = battery.charge
     if start < max(reserves.to_survive, reserves.to_save) { doubtful += 1 }
@@ -18,7 +18,10 @@ fn doubtful_pages(circuit: Circuit) -> Int {
       return doubtful
     }
 
-    expect start - battery.charge <= reserves.page
+    starts.push(start)
+    for span in 1..=min(4, pages) {
+      expect starts[pages - span] - battery.charge <= most_used(circuit, u8(span))
+    }
   }
 }
 

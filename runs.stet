@@ -3,7 +3,8 @@
 import parallel
 import ./circuit { Circuits }
 import ./grid { Place }
-import ./lanes { Drain, lane_count }
+import ./lanes { Drain }
+import ./rows { lane_count }
 import ./schedule { Schedule }
 import ./tables { Pages }
 import ./verdicts { Verdict, lowest_threshold_above }

@@ -2,7 +2,7 @@
 
 import parallel
 import ./circuit { Circuit, Circuits, Load, Segment, full_charge }
-import ./lanes { lane_count }
+import ./rows { lane_count }
 import ./study { Case, Study }
 
 // `order` has each case once, and batch i is the part of it from `bounds[i]` to `bounds[i + 1]`.

@@ -1,0 +1,88 @@
+// Keeps two neighboring pieces of each lane's curve in rows. That spares a gather for each of their
+// numbers, and having two lets the lanes cross from one piece to the next at different pages.
+
+import masks
+import ./circuit { Circuit, Segment, no_segment }
+import ./rows { Counts, Floats, Ints, flag, flagged_lanes, lane_count, pick }
+
+pub type Windows {
+  upper: Segments = Segments {},
+  lower: Segments = Segments {},
+  index: Ints = [0; lane_count],  // The upper piece's position in its curve.
+  end: Ints = [0; lane_count],    // Where the upper piece ends.
+  lower_width: Ints = [0; lane_count],
+}
+
+// The part of a window that's in use. Reading just its upper piece is faster.
+pub type Pieces = upper | both
+
+type Segments {
+  start: Ints = [0; lane_count],
+  millivolts: Floats = [0.0; lane_count],
+  millivolts_slope: Floats = [0.0; lane_count],
+  milliohms: Floats = [0.0; lane_count],
+  milliohms_slope: Floats = [0.0; lane_count],
+}
+
+// What lies below 0% of every curve. It powers nothing.
+const below_empty = Segment { ..no_segment, start: -i32.max_value() }
+
+// These cover no charge yet.
+pub inline fn Windows.new() -> Windows { Windows {} }
+
+pub inline fn Windows.start(self, pieces: Pieces, k: Int) -> i32 {
+  if pieces is :upper { @upper.start[k] } else { @lower.start[k] }
+}
+
+// Returns the open-circuit voltage and the series resistance at a charge, which is counted from the
+// start of the upper piece. The given pieces have to cover it.
+pub inline fn Windows.read(self, pieces: Pieces, k: Int, charge: i32) -> (F32, F32) {
+  is_upper = pieces is :upper or charge >= 0
+  along = F32(pick(is_upper, charge, charge +% @lower_width[k]))
+  millivolts = pick(is_upper, @upper.millivolts[k], @lower.millivolts[k])
+  millivolts_slope = pick(is_upper, @upper.millivolts_slope[k], @lower.millivolts_slope[k])
+  milliohms = pick(is_upper, @upper.milliohms[k], @lower.milliohms[k])
+  milliohms_slope = pick(is_upper, @upper.milliohms_slope[k], @lower.milliohms_slope[k])
+  (millivolts + millivolts_slope * along, milliohms + milliohms_slope * along)
+}
+
+// Moves the window of each running lane whose charge isn't within the given pieces.
+pub inline fn Windows.cover(
+  edit self,
+  circuits: [Circuit],
+  is_running: Counts,
+  pieces: Pieces,
+  charge: fn(Int) -> i32,
+) {
+  var outside = flagged_lanes(k => {
+    is_running[k] & (flag(charge(k) < @start(pieces, k)) | flag(charge(k) >= @end[k]))
+  })
+
+  while outside != 0 {
+    k = masks.first_set_bit(outside)
+    @move_to(k, circuits[k].curve, charge(k))
+    outside = masks.clear_first_set_bit(outside)
+  }
+}
+
+fn Windows.move_to(edit self, k: Int, curve: [Segment], charge: i32) {
+  var index = max(@index[k] - 1, 0)  // It's usually the next piece down.
+  if not (curve[index].start <= charge < curve[index].end) {
+    index = i32(curve[1..].partition_point(piece => piece.start <= charge))
+  }
+
+  lower = if index == 0 { below_empty } else { curve[index - 1] }
+  @index[k] = index
+  @end[k] = curve[index].end
+  @lower_width[k] = lower.end - lower.start
+  @upper.set(k, curve[index])
+  @lower.set(k, lower)
+}
+
+inline fn Segments.set(edit self, k: Int, segment: Segment) {
+  @start[k] = segment.start
+  @millivolts[k] = segment.millivolts
+  @millivolts_slope[k] = segment.millivolts_slope
+  @milliohms[k] = segment.milliohms
+  @milliohms_slope[k] = segment.milliohms_slope
+}
