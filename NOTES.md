@@ -2,7 +2,7 @@
 
 ## Open questions
 - **Which voltage does the firmware compare with a threshold?** SPEC.md doesn't say. We take the voltage at the end of a page's reading time, just before the turn, with the light still on. Firmware that watches the dip during a refresh would need other numbers.
-- **Is "confirmed by the plain version" a test, or a step of every call?** We take the safer reading, and confirm each table before it's returned.
+- **Is "confirmed by the plain version" a test, or a step of every call?** We take the safer reading, and confirm each table before it's returned. We also take "plain" to rule out vectors, so confirming takes about ten times as long as finding the table.
 - **What if a lower threshold only works by luck?** A reader could pass a page where it couldn't save, recover, and stop later at one where it can. We don't count that as safe, since a slightly higher threshold would then lose the save.
 - **Pages sacrificed against what?** We compare with a reader that has no threshold, and goes on until it dies unsaved.
 

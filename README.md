@@ -70,7 +70,7 @@ study.stet describes each input. demo/fleet.stet has a fuller study, with downlo
 
     stet build demo/main.stet -o tmp/demo && tmp/demo
 
-On four 2.1 GHz cores with AVX2, its 10,000 batteries take about 0.1 s in the lanes, and 1.5 s more to confirm. 200,000 take 2 s and 31 s more, in under 300 MB.
+bench/main.stet tries ten designs on 100,000 batteries, and confirms one. On four shared cores with AVX-512, a table takes about 0.3 s in the lanes, and 3 s more to confirm, in under 20 MB. The lanes are fastest when many cases share a cell and a reader.
 
 ## What's simulated
 A reader starts full and rested. It shows a page for `page_time`, and then measures its voltage. If that's below the threshold, it saves and shuts down. Otherwise it refreshes the screen, downloads if one is due, and shows the next page. It dies if its voltage ever falls below its brownout voltage, or its battery runs empty.
@@ -88,7 +88,8 @@ A battery is an open-circuit voltage behind a series resistance and one RC pair,
 - Wherever the table gives a threshold, each of its cases finishes the save in the plain version. If one didn't, that would be a bug here, and the call would panic. The plain version and the lanes share the code that works out a case's constants, so this doesn't check that code.
 
 **Only tested**
-- The lanes give the plain version's results to the last bit.
+- The lanes give the plain version's results to the last bit. They don't test a pulse or try the save while a battery has too much charge to fail, and that bound is only tested too.
+- The confirmation reaches every case, and its readers, which take turns, end as each would alone.
 - A threshold is the lowest that stops every case before a page after which it couldn't save, and higher ones are safe.
 - The pages read and lost are right, and a case is called unsavable only if it is.
 - The model agrees with cases worked by hand, and stays close to a separate simulation in fine steps. It hasn't been compared with a real battery.
