@@ -1,6 +1,5 @@
 // The plain version, which follows a reader through one pulse at a time, and tests every pulse.
 
-import hint
 import ./circuit { Circuit, Load, Segment, no_segment, full_charge }
 
 // How a run ended, and how many pages had been read by then.
@@ -54,7 +53,6 @@ inline fn take_turns(edit runs: List<Run>, edit endings: [Ending], turn: fn(edit
   var at = 0
   while at < runs.size {
     if turn(edit runs[at]) is some(ending) {
-      hint.cold_path()
       endings[runs.swap_remove(at).index] = ending
     } else {
       at += 1
@@ -118,7 +116,6 @@ inline fn Battery.download_if_due(edit self, circuit: Circuit, pages_read: Int) 
 pub inline fn Battery.draw(edit self, circuit: Circuit, load: Load) -> F32? {
   charge_left = Int(@charge) - load.most_charge
   if not (@segment.start <= charge_left < @segment.end) {
-    hint.cold_path()
     if charge_left < 0 { return none }
     @segment = circuit.curve[circuit.curve.partition_point(piece => piece.start <= charge_left) - 1]
   }
