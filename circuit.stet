@@ -5,15 +5,12 @@
 // resistance are read at the lowest charge that the pulse could leave. Both err toward a lower
 // voltage, as long as the cell's resistance doesn't fall as it empties.
 
-import ./study { Case, Cell, CurvePoint, Derating, Pulse, Reader, Study }
-
-// Charge is counted in whole billionths of a full battery. A float near 1 would lose much of each
-// small draw to rounding, and might never run down at all.
-pub const full_charge = 1_000_000_000
+import ./study { Case, Cell, Derating, Pulse, Reader, Study }
+import ./curves { Curve, curve_through, full_charge }
 
 // One battery in one reader, at its temperature and age.
 pub data Circuit {
-  curve: Frozen<List<Segment>>,
+  curve: Frozen<Curve>,
   resistance: F32,  // What the curve's resistances are multiplied by.
   brownout: F32,
   reading: Load,
@@ -21,34 +18,6 @@ pub data Circuit {
   save: Load,
   download: Load,
   download_every: u32,  // This is 0 if the reader never downloads.
-}
-
-// A straight piece of a cell's curve, from the charge `start` up to `end`, where the next begins.
-pub data Segment {
-  start: i32,
-  end: i32,
-  millivolts: F32,
-  millivolts_slope: F32,
-  milliohms: F32,
-  milliohms_slope: F32,
-  most_milliohms: F32,  // The highest resistance from `start` up to a full charge.
-}
-
-pub fn Segment.width(self) -> F64 { F64(@end) - F64(@start) }
-
-pub fn Segment.end_millivolts(self) -> F64 { F64(@millivolts) + F64(@millivolts_slope) * @width() }
-
-pub fn Segment.end_milliohms(self) -> F64 { F64(@milliohms) + F64(@milliohms_slope) * @width() }
-
-// A piece that holds no charge at all.
-pub const no_segment = Segment {
-  start: 0,
-  end: 0,
-  millivolts: 0.0,
-  millivolts_slope: 0.0,
-  milliohms: 0.0,
-  milliohms_slope: 0.0,
-  most_milliohms: 0.0,
 }
 
 // One kind of pulse, in one circuit.
@@ -61,11 +30,11 @@ pub data Load {
 }
 
 // Makes a study's circuits as they're needed, since together they'd be larger than the study.
-pub type Circuits { pub readonly study: read Study, curves: List<Frozen<List<Segment>>> }
+pub type Circuits { pub readonly study: read Study, curves: List<Frozen<Curve>> }
 
 // The study has to have passed `study.check`.
 pub fn Circuits.new(study: Study) -> Circuits {
-  Circuits { study, curves: study.cells.map(cell => Frozen.of(segments(cell.curve))) }
+  Circuits { study, curves: study.cells.map(cell => Frozen.of(curve_through(cell.curve))) }
 }
 
 // Takes positions in the study's list of cases. It's fastest if neighbors share a cell and a
@@ -96,7 +65,7 @@ pub fn circuits(study: Study) -> List<Circuit> {
   Circuits(study).at(List.filled_by(study.cases.size, index => index))
 }
 
-fn circuit_for(case: Case, cell: Cell, usage: Usage, curve: Frozen<List<Segment>>) -> Circuit {
+fn circuit_for(case: Case, cell: Cell, usage: Usage, curve: Frozen<Curve>) -> Circuit {
   Derated { amp_seconds, resistance } = derate(case, cell)
   sag_milliohms = cell.sag_milliohms * resistance
   Circuit {
@@ -183,33 +152,4 @@ fn derating_at(points: [Derating], at: Int) -> Derating {
     capacity: below.capacity + (above.capacity - below.capacity) * share,
     resistance: below.resistance + (above.resistance - below.resistance) * share,
   }
-}
-
-fn segments(curve: [CurvePoint]) -> List<Segment> {
-  var pieces = List<Segment>()
-  for i in 1..curve.size {
-    (low, high) = (curve[i - 1], curve[i])
-    width = F64(charge_at(high.percent) - charge_at(low.percent))
-    if width == 0.0 { continue }  // The points are so close that no charge lies between them.
-    pieces.push(Segment {
-      start: charge_at(low.percent),
-      end: charge_at(high.percent),
-      millivolts: F32(low.millivolts),
-      millivolts_slope: F32((F64(high.millivolts) - F64(low.millivolts)) / width),
-      milliohms: F32(low.milliohms),
-      milliohms_slope: F32((high.milliohms - low.milliohms) / width),
-      most_milliohms: F32(max(low.milliohms, high.milliohms)),
-    })
-  }
-
-  for i in reverse 1..pieces.size {
-    pieces[i - 1].most_milliohms = max(pieces[i - 1].most_milliohms, pieces[i].most_milliohms)
-  }
-
-  pieces
-}
-
-fn charge_at(percent: F64) -> i32 {
-  charge = (percent / 100.0 * F64(full_charge)).round()
-  i32(charge.to_int(0, full_charge) else panic("a checked curve runs from 0% to 100%"))
 }

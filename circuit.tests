@@ -30,13 +30,3 @@ test "interpolation doesn't overflow between points that are far apart" {
 
   expect derating_at(points, 0) == Derating { at: 0, capacity: 2.0, resistance: 3.0 }
 }
-
-test "two points with no charge between them make a step in the curve" {
-  pieces = segments([
-    CurvePoint { percent: 0.0, millivolts: 0, milliohms: 100.0 },
-    CurvePoint { percent: 1e-12, millivolts: 3000, milliohms: 100.0 },
-    CurvePoint { percent: 100.0, millivolts: 4000, milliohms: 100.0 },
-  ])
-
-  expect pieces.map(piece => (piece.start, piece.millivolts)) == [(0, 3000.0)]
-}

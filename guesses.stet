@@ -3,7 +3,8 @@
 // whole runs are.
 
 import parallel
-import ./circuit { Circuit, Circuits, full_charge }
+import ./circuit { Circuit, Circuits }
+import ./curves { full_charge }
 import ./grid { Place }
 import ./schedule { Schedule }
 import ./plain { Battery }

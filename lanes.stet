@@ -8,7 +8,8 @@
 // it's fastest if they last about as long, and download at the same pages.
 
 import cpu/simd512
-import ./circuit { Circuit, Load, full_charge }
+import ./circuit { Circuit, Load }
+import ./curves { full_charge }
 import ./reserves { most_used, reserves_for }
 import ./rows { Counts, Floats, Ints, any_lane, flag, lane_count, lesser, pick }
 import ./windows { Pieces, Windows }

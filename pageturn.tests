@@ -152,3 +152,11 @@ test "the plain version doesn't confirm a table that was made for kinder cases" 
     expect unconfirmed == if case == kind { none } else { some(20) }
   }
 }
+
+test "a resistance that falls very steeply gives no voltage above the curve" {
+  // Rounding once took this resistance below 0 near a full charge, and the call panicked.
+  var cell = ideal_cell()
+  (cell.capacity_mah, cell.curve[0].milliohms) = (1e8, 9e37)
+  study = one_case(cell, Reader { ..lit_reader(), brownout_millivolts: 4001 })
+  expect shutdown_table(study, coarse()).lookup(25, 0) == :unsavable(0)
+}

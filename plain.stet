@@ -1,6 +1,7 @@
 // The plain version, which follows a reader through one pulse at a time, and tests every pulse.
 
-import ./circuit { Circuit, Load, Segment, no_segment, full_charge }
+import ./circuit { Circuit, Load }
+import ./curves { Segment, full_charge, no_segment }
 
 // How a run ended, and how many pages had been read by then.
 pub type Ending = saved(Int) | save_failed(Int) | died(Int)

@@ -5,7 +5,8 @@
 // its sag. And a pulse succeeds if the battery could give that current and stay above the brownout
 // voltage. Any doubt, including an overflow or a NaN, makes a reserve larger, and costs only time.
 
-import ./circuit { Circuit, Load, Segment, full_charge }
+import ./circuit { Circuit, Load }
+import ./curves { Segment, full_charge }
 
 // Each is a charge at the start of a page.
 pub data Reserves {
@@ -104,7 +105,7 @@ fn most_amps(circuit: Circuit, load: Load) -> F64 {
 // Returns a charge at and above which a pulse succeeds, if it starts with no more than this sag.
 fn charge_for(circuit: Circuit, load: Load, sag: F64) -> Int {
   (curve, amps, brownout) = (circuit.curve[..], most_amps(circuit, load), F64(circuit.brownout))
-  top = curve[curve.size - 1].end_millivolts()
+  top = F64(curve[curve.size - 1].millivolts_at(full_charge))
 
   // A pulse squares the voltage, so its rounding errors are largest next to a low brownout voltage.
   margin = 10.0 * rounding * top * top / brownout
@@ -135,10 +136,11 @@ fn Demand.headroom(self, piece: Segment, millivolts: F64, milliohms: F64) -> F64
 
 // Returns the highest charge in a piece at which the pulse might fail.
 fn Demand.last_failure(self, piece: Segment) -> Int? {
-  at_end = @headroom(piece, piece.end_millivolts(), piece.end_milliohms())
+  at_end = @headroom(piece, F64(piece.millivolts_at(piece.end)), F64(piece.milliohms_at(piece.end)))
   if not (at_end >= 0.0) { return piece.end }
   at_start = @headroom(piece, F64(piece.millivolts), F64(piece.milliohms))
   if at_start >= 0.0 { return none }
-  good_width = (piece.width() * at_end / (at_end - at_start)).to_int() else return piece.end
+  good_width = ((F64(piece.end) - F64(piece.start)) * at_end / (at_end - at_start)).to_int()
+    else return piece.end
   piece.end - good_width
 }

@@ -1,7 +1,8 @@
 // Divides a study's cases into batches that run well side by side. That changes no answer.
 
 import parallel
-import ./circuit { Circuit, Circuits, Load, Segment, full_charge }
+import ./circuit { Circuit, Circuits, Load }
+import ./curves { Segment, full_charge }
 import ./rows { lane_count }
 import ./study { Case, Study }
 

@@ -1,0 +1,107 @@
+// A cell's curve, as straight pieces in the units that a pulse uses.
+
+import ./study { CurvePoint }
+
+// Charge is counted in whole billionths of a full battery. A float near 1 would lose much of each
+// small draw to rounding, and might never run down at all.
+pub const full_charge = 1_000_000_000
+
+// The pieces run from empty to full, with no gap.
+pub type Curve = List<Segment>
+  where it.size > 0,
+    it[0].start == 0,
+    it[it.size - 1].end == full_charge,
+    every i in 0..it.size {
+      0 <= it[i].start < it[i].end <= full_charge and it[i].is_sound()
+    },
+    every i in 1..it.size { it[i - 1].leads_to(it[i]) }
+
+// A straight piece of a cell's curve, from the charge `start` up to `end`, where the next begins.
+pub data Segment {
+  start: i32,
+  end: i32,
+  millivolts: F32,
+  millivolts_slope: F32,
+  milliohms: F32,
+  milliohms_slope: F32,
+  most_milliohms: F32,  // The highest resistance from `start` up, or infinity if one overflows.
+}
+
+// A piece that holds no charge at all.
+pub const no_segment = Segment {
+  start: 0,
+  end: 0,
+  millivolts: 0.0,
+  millivolts_slope: 0.0,
+  milliohms: 0.0,
+  milliohms_slope: 0.0,
+  most_milliohms: 0.0,
+}
+
+// These two round just as a pulse does.
+pub inline fn Segment.millivolts_at(self, charge: i32) -> F32 {
+  @millivolts + @millivolts_slope * F32(Int(charge) - @start)
+}
+
+pub inline fn Segment.milliohms_at(self, charge: i32) -> F32 {
+  @milliohms + @milliohms_slope * F32(Int(charge) - @start)
+}
+
+fn Segment.is_sound(self) -> Bool {
+  is_bounded =
+    0.0 <= @milliohms <= @most_milliohms and 0.0 <= @milliohms_at(@end) <= @most_milliohms
+  0.0 <= @millivolts <= 65_535.0
+    and 0.0 <= @millivolts_slope <= 65_535.0
+    and (is_bounded or @most_milliohms == F32.infinity())
+}
+
+fn Segment.leads_to(self, next: Segment) -> Bool {
+  @end == next.start and @millivolts <= next.millivolts and @most_milliohms >= next.most_milliohms
+}
+
+// The points have to have passed `study.check`.
+pub fn curve_through(points: [CurvePoint]) -> Curve {
+  var pieces = List<Segment>()
+  for i in 1..points.size {
+    // Two points may be so close that no charge lies between them.
+    if charge_at(points[i - 1].percent) != charge_at(points[i].percent) {
+      pieces.push(piece_between(points[i - 1], points[i]))
+    }
+  }
+
+  for i in reverse 1..pieces.size {
+    pieces[i - 1].most_milliohms = max(pieces[i - 1].most_milliohms, pieces[i].most_milliohms)
+  }
+
+  pieces
+}
+
+fn piece_between(low: CurvePoint, high: CurvePoint) -> Segment {
+  (start, end) = (charge_at(low.percent), charge_at(high.percent))
+  width = F64(end) - F64(start)
+  var piece = Segment {
+    start,
+    end,
+    millivolts: F32(low.millivolts),
+    millivolts_slope: F32((F64(high.millivolts) - F64(low.millivolts)) / width),
+    milliohms: F32(low.milliohms),
+    milliohms_slope: F32((high.milliohms - low.milliohms) / width),
+    most_milliohms: F32.infinity(),
+  }
+
+  // Rounding can take a very steep fall past 0, where a pulse would raise the voltage.
+  if piece.milliohms_at(end) < 0.0 {
+    piece.milliohms_slope = (piece.milliohms_slope * 0.999_999).nextafter(0.0)
+  }
+
+  if piece.milliohms_at(end).is_finite() {
+    piece.most_milliohms = max(piece.milliohms, piece.milliohms_at(end))
+  }
+
+  piece
+}
+
+fn charge_at(percent: F64) -> i32 {
+  charge = (percent / 100.0 * F64(full_charge)).round()
+  i32(charge.to_int(0, full_charge) else panic("a checked curve runs from 0% to 100%"))
+}

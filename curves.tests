@@ -1,0 +1,24 @@
+test "two points with no charge between them make a step in the curve" {
+  pieces = curve_through([
+    CurvePoint { percent: 0.0, millivolts: 0, milliohms: 100.0 },
+    CurvePoint { percent: 1e-12, millivolts: 3000, milliohms: 100.0 },
+    CurvePoint { percent: 100.0, millivolts: 4000, milliohms: 100.0 },
+  ])
+
+  expect pieces.map(piece => (piece.start, piece.millivolts)) == [(0, 3000.0)]
+}
+
+test "no resistance is rounded below 0, whatever its size and however steeply it falls" {
+  percent = each(1e-7, 3e-7, 0.37, 12.5, 99.999_999_9)
+  for exponent in -48..=42 {
+    for digit in 1..30 {
+      pieces = curve_through([
+        CurvePoint { percent: 0.0, millivolts: 0, milliohms: F64(digit) * F64(10).powi(exponent) },
+        CurvePoint { percent, millivolts: 65_535, milliohms: 1e-300 },
+        CurvePoint { percent: 100.0, millivolts: 65_535, milliohms: 150.0 },
+      ])
+
+      expect not pieces.any(piece => piece.milliohms_at(piece.end) < 0.0)
+    }
+  }
+}
