@@ -46,6 +46,10 @@ internal fn Pages.add(edit self, other: Pages) {
 internal fn assemble(grid: Grid, verdicts: Map<Place, Verdict>, pages: Map<Place, Pages>) -> Table {
   claim result.grid == grid
   claim every place: Place { (result.at(place) is :untested) == (not verdicts.has(place)) }
+  claim every place, verdict in verdicts { result.at(place).reports(verdict) }
+  claim every place: Place {
+    if result.at(place) is :threshold(threshold) { pages.get(place) == threshold.pages }
+  }
 
   var entries = Map<Place, Entry>()
   for place, verdict in verdicts {
@@ -60,6 +64,16 @@ internal fn assemble(grid: Grid, verdicts: Map<Place, Verdict>, pages: Map<Place
   }
 
   Table { grid, entries }
+}
+
+// The entry has the verdict's own number and case.
+internal spec fn Entry.reports(self, verdict: Verdict) -> Bool {
+  match self {
+    :untested => false
+    :unsavable(case) => verdict.millivolts is none and verdict.case == case
+    :threshold(found) =>
+      verdict.millivolts == found.millivolts and verdict.case == found.deciding_case
+  }
 }
 
 pub fn Table.at(self, place: Place) -> Entry { @entries.get(place) else :untested }

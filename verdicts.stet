@@ -8,8 +8,27 @@ pub data Verdict { case: Size, millivolts: Int? }
 // A reader stops when its voltage is below the threshold, so this is the first whole millivolt
 // above the given voltage, even if that's whole already. There's none above infinity.
 pub fn lowest_threshold_above(millivolts: F32) -> Int? {
+  claim is_lowest_above(result, millivolts)
+
   if millivolts == F32.infinity() { return none }
-  (millivolts.floor().to_int() else panic("a battery's voltage is finite")) + 1
+  if not (0.0 <= millivolts <= 1e6) { panic("a battery's voltage is never far above its curve") }
+
+  // This makes the reader's own comparison, so it doesn't depend on how anything rounds.
+  var threshold = millivolts.to_int_clamped(0, 1_000_000)
+  while not (millivolts < F32(threshold)) {
+    invariant 0 <= threshold <= 1_000_001 and F32(threshold - 1) <= millivolts
+    decreases 1_000_001 - threshold
+
+    threshold += 1
+  }
+
+  threshold
+}
+
+// A reader that measures this voltage stops at the threshold, and wouldn't at a lower one.
+pub spec fn is_lowest_above(threshold: Int?, millivolts: F32) -> Bool {
+  given = threshold else return millivolts == F32.infinity()
+  0 <= given <= 1_000_001 and F32(given - 1) <= millivolts < F32(given)
 }
 
 // Takes each case's place and its lowest safe threshold, which is none if it has no safe one.
@@ -27,6 +46,13 @@ pub fn decide(places: [Place], needs: [Int?]) -> Map<Place, Verdict> {
   // No case gets a lower threshold than it needs.
   claim every case, place in places {
     if result.get(place)?.millivolts is some(given) { needs[case] is some(need) and need <= given }
+  }
+
+  // Of the cases that tie, the verdict names the first.
+  claim every case, place in places {
+    if result.get(place) is some(verdict) and needs[case] == verdict.millivolts {
+      verdict.case <= case
+    }
   }
 
   var verdicts = Map<Place, Verdict>()
