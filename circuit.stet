@@ -20,11 +20,14 @@ pub data Circuit {
   download_every: u32,  // This is 0 if the reader never downloads.
 }
 
+// All amounts above a full charge are equally out of reach.
+pub type Drawn = i32 where 1 <= it <= full_charge + 1
+
 // One kind of pulse, in one circuit.
 pub data Load {
   milliwatts: F32,
   charge_per_amp: F32,
-  most_charge: i32,    // What it draws at the brownout voltage, which is the most that it can.
+  most_charge: Drawn,  // What it draws at the brownout voltage, which is the most that it can.
   sag_kept: F32,       // The share of earlier pulses' sag that's left at its end.
   sag_milliohms: F32,  // The sag that it adds, for each amp.
 }
@@ -120,8 +123,6 @@ fn Draw.load(self, amp_seconds: F64, sag_milliohms: F64) -> Load {
   Load {
     milliwatts: F32(@milliwatts),
     charge_per_amp: F32(charge_per_amp),
-
-    // All amounts above a full charge are equally out of reach.
     most_charge: i32((@most_amps * charge_per_amp).to_int_clamped(0, full_charge) + 1),
 
     // A share this small changes no voltage, but subnormal floats would slow every lane down.

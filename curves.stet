@@ -59,6 +59,47 @@ fn Segment.leads_to(self, next: Segment) -> Bool {
   @end == next.start and @millivolts <= next.millivolts and @most_milliohms >= next.most_milliohms
 }
 
+pub spec fn piece_holding(curve: Curve, charge: Int) -> Segment? {
+  opaque
+
+  claim if result is some(piece) { 0 <= piece.start <= charge < piece.end <= full_charge }
+
+  curve.first_where(piece => piece.start <= charge < piece.end)
+}
+
+// Whether this piece may be used for any charge that it holds.
+pub spec fn Segment.is_from(self, curve: Curve) -> Bool {
+  every charge in Int(@start)..Int(@end) { identical(piece_holding(curve, charge), some(self)) }
+}
+
+pub inline fn piece_at(curve: Curve, charge: Int) -> Segment {
+  require 0 <= charge < full_charge
+  claim result.start <= charge < result.end and result.is_from(curve)
+
+  index = curve.partition_point(piece => piece.start <= charge) - 1
+  proof holds_its_own(curve, index)
+  curve[index]
+}
+
+pub proof fn is_in_order(curve: Curve, i: Int, j: Int) {
+  require 0 <= i < j < curve.size
+  decreases j
+  claim curve[i].end <= curve[j].start
+  claim curve[i].millivolts <= curve[j].millivolts
+  claim curve[i].most_milliohms >= curve[j].most_milliohms
+
+  if i < j - 1 { is_in_order(curve, i, j - 1) }
+}
+
+pub proof fn holds_its_own(curve: Curve, index: Int) {
+  require 0 <= index < curve.size
+  claim curve[index].is_from(curve)
+
+  prove every i in 0..index { curve[i].end <= curve[index].start } by {
+    is_in_order(curve, i, index)
+  }
+}
+
 // The points have to have passed `study.check`.
 pub fn curve_through(points: [CurvePoint]) -> Curve {
   var pieces = List<Segment>()

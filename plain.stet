@@ -1,16 +1,37 @@
 // The plain version, which follows a reader through one pulse at a time, and tests every pulse.
 
 import ./circuit { Circuit, Load }
-import ./curves { Segment, full_charge, no_segment }
+import ./curves { Segment, full_charge, no_segment, piece_at }
+import ./model { State }
 
 // How a run ended, and how many pages had been read by then.
 pub type Ending = saved(Int) | save_failed(Int) | died(Int)
 
+pub spec fn Ending.is_for(self, circuit: Circuit, threshold: F32) -> Bool {
+  (stops, saves) = (model.stops(circuit, threshold), model.saves(circuit, threshold))
+  match self {
+    :saved(pages) => pages == model.pages_read(circuit, threshold) and saves
+    :save_failed(pages) => pages == model.pages_read(circuit, threshold) and stops and not saves
+    :died(pages) => pages == model.pages_read(circuit, threshold) and not stops
+  }
+}
+
 // Reads from a full battery. After each page, the reader saves and shuts down if its voltage is
 // below the threshold, and otherwise turns one more page.
 pub fn replay(circuit: Circuit, threshold: Int) -> Ending {
+  spec limit = F32(threshold)
+
+  claim result.is_for(circuit, limit)
+  claim never panics
+  claim terminates
+
   var battery = Battery(), pages = 0
   loop {
+    invariant pages >= 0 and battery.is_at(circuit, model.turned(circuit, pages))
+    invariant model.pages_read(circuit, limit) == model.last_page(circuit, limit, pages)
+    invariant pages == 0 or not model.is_below(circuit, pages, limit)
+    decreases battery.charge + full_charge
+
     millivolts = battery.draw(circuit, circuit.reading) else return :died(pages)
     pages += 1
     if millivolts < F32(threshold) { return battery.shut_down(circuit, pages) }
@@ -84,14 +105,24 @@ fn first_download_after(page: Int, runs: [Run]) -> Int {
   first
 }
 
+// Rounding up can take a battery's last pulse a little past empty.
+pub type Charge = i32 where -full_charge <= it <= full_charge
+
 pub type Battery {
-  charge: i32,
+  pub readonly charge: Charge,
   sag: F32,          // The voltage across the RC pair.
   segment: Segment,  // The piece of the curve that the last pulse read, which saves most searches.
 }
 
-pub fn Battery.new(charge: i32 = full_charge) -> Battery {
+pub fn Battery.new(charge: Charge = full_charge) -> Battery {
   Battery { charge, sag: 0.0, segment: no_segment }
+}
+
+pub spec fn Battery.is_at(self, circuit: Circuit, expected: State?) -> Bool {
+  expected is some(state)
+    and @charge == state.charge
+    and identical(@sag, state.sag)
+    and @segment.is_from(circuit.curve)
 }
 
 fn Battery.shut_down(self, circuit: Circuit, pages_read: Int) -> Ending {
@@ -115,10 +146,17 @@ inline fn Battery.download_if_due(edit self, circuit: Circuit, pages_read: Int) 
 
 // Powers one pulse, and returns the voltage at its end, or none if the reader dies.
 pub inline fn Battery.draw(edit self, circuit: Circuit, load: Load) -> F32? {
+  spec after = model.pulse(circuit, load, old @charge, old @sag)
+
+  claim if (old @segment).is_from(circuit.curve) {
+    identical(result, after?.millivolts) and (result is none or @is_at(circuit, after))
+  }
+
+  proof unfold model.pulse(circuit, load, @charge, @sag)
   charge_left = Int(@charge) - load.most_charge
   if not (@segment.start <= charge_left < @segment.end) {
     if charge_left < 0 { return none }
-    @segment = circuit.curve[circuit.curve.partition_point(piece => piece.start <= charge_left) - 1]
+    @segment = piece_at(circuit.curve, charge_left)
   }
 
   segment = @segment

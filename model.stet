@@ -1,0 +1,97 @@
+// What a reader does, in the words that the claims use. None of this is built. It repeats the plain
+// version's arithmetic on purpose, with no shortcuts, so that a slip there breaks a proof.
+//
+// Pages are numbered from 1. A run doesn't depend on its threshold until it stops, so most of these
+// describe a reader that has none.
+
+import ./circuit { Circuit, Load }
+import ./curves { full_charge, piece_holding }
+
+// A battery at the end of a pulse.
+pub spec data State { charge: Int, sag: F32, millivolts: F32 }
+
+// This is none if the reader dies.
+pub spec fn pulse(circuit: Circuit, load: Load, charge: Int, sag: F32) -> State? {
+  opaque
+
+  claim if result is some(after) { 0 < charge and after.charge < charge }
+
+  charge_left = charge - load.most_charge
+  piece = try piece_holding(circuit.curve, charge_left)
+  along = F32(charge_left - piece.start)
+  source = piece.millivolts + piece.millivolts_slope * along - sag * load.sag_kept
+  series = piece.milliohms + piece.milliohms_slope * along
+  milliohms = series * circuit.resistance + load.sag_milliohms
+  millivolts = 0.5 * (source + (source * source - 4.0 * load.milliwatts * milliohms).sqrt())
+  if not (millivolts >= circuit.brownout) { return none }
+
+  amps = load.milliwatts / millivolts
+  State {
+    charge: charge - (amps * load.charge_per_amp).to_int_clamped(0, full_charge) - 1,
+    sag: sag * load.sag_kept + amps * load.sag_milliohms,
+    millivolts,
+  }
+}
+
+pub spec fn then(circuit: Circuit, before: State?, load: Load) -> State? {
+  state = try before
+  pulse(circuit, load, state.charge, state.sag)
+}
+
+pub spec fn downloads_after(circuit: Circuit, page: Int) -> Bool {
+  circuit.download_every != 0 and page % circuit.download_every == 0
+}
+
+// The battery once this many pages have been read and turned.
+pub spec fn turned(circuit: Circuit, pages: Int) -> State? {
+  decreases max(pages, 0)
+  claim if result is some(state) { state.charge <= full_charge - pages and pages <= full_charge }
+
+  if pages <= 0 {
+    return State { charge: full_charge, sag: 0.0, millivolts: 0.0 }
+  }
+
+  has_read = then(circuit, turned(circuit, pages - 1), circuit.reading)
+  refreshed = then(circuit, has_read, circuit.refresh)
+  if downloads_after(circuit, pages) {
+    then(circuit, refreshed, circuit.download)
+  } else {
+    refreshed
+  }
+}
+
+// The battery at the end of a page, when the reader measures its voltage.
+pub spec fn after_page(circuit: Circuit, page: Int) -> State? {
+  then(circuit, turned(circuit, page - 1), circuit.reading)
+}
+
+pub spec fn can_save_after(circuit: Circuit, page: Int) -> Bool {
+  then(circuit, after_page(circuit, page), circuit.save) is not none
+}
+
+pub spec fn is_below(circuit: Circuit, page: Int, threshold: F32) -> Bool {
+  after_page(circuit, page) is some(state) and state.millivolts < threshold
+}
+
+// The last page that a reader with this threshold finishes, if it has gone on past `from`.
+pub spec fn last_page(circuit: Circuit, threshold: F32, from: Int) -> Int {
+  require from >= 0
+  decreases max(full_charge + 1 - from, 0)
+  claim result >= from
+
+  if after_page(circuit, from + 1) is none { return from }
+  if is_below(circuit, from + 1, threshold) { return from + 1 }
+  last_page(circuit, threshold, from + 1)
+}
+
+pub spec fn pages_read(circuit: Circuit, threshold: F32) -> Int { last_page(circuit, threshold, 0) }
+
+// Whether the reader shuts down before it dies.
+pub spec fn stops(circuit: Circuit, threshold: F32) -> Bool {
+  page = pages_read(circuit, threshold)
+  page > 0 and is_below(circuit, page, threshold)
+}
+
+pub spec fn saves(circuit: Circuit, threshold: F32) -> Bool {
+  stops(circuit, threshold) and can_save_after(circuit, pages_read(circuit, threshold))
+}
