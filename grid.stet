@@ -8,7 +8,25 @@ pub data Grid { celsius_edges: List<Int>, cycle_edges: List<Int> }
 pub data Place { row: Size, column: Size }
 
 // Whether the edges make at least one band each way, and no two bands overlap.
-pub fn Grid.is_valid(self) -> Bool { makes_bands(@celsius_edges) and makes_bands(@cycle_edges) }
+pub fn Grid.is_valid(self) -> Bool {
+  claim result == @has_bands()
+
+  makes_bands(@celsius_edges) and makes_bands(@cycle_edges)
+}
+
+pub spec fn Grid.has_bands(self) -> Bool { rises(@celsius_edges) and rises(@cycle_edges) }
+
+spec fn rises(edges: [Int]) -> Bool {
+  edges.size >= 2 and every i in 1..edges.size { edges[i - 1] < edges[i] }
+}
+
+pub spec fn Grid.spans(self, celsius: Int, cycles: Int) -> Bool {
+  is_inside(@celsius_edges, celsius) and is_inside(@cycle_edges, cycles)
+}
+
+spec fn is_inside(edges: [Int], value: Int) -> Bool {
+  edges.size > 0 and edges[0] <= value < edges[edges.size - 1]
+}
 
 pub fn Grid.rows(self) -> Size { max(@celsius_edges.size - 1, 0) }
 
@@ -17,6 +35,7 @@ pub fn Grid.columns(self) -> Size { max(@cycle_edges.size - 1, 0) }
 // Returns none outside the grid.
 pub fn Grid.place_of(self, celsius: Int, cycles: Int) -> Place? {
   claim if result is some(place) { @holds(place, celsius, cycles) }
+  claim if @is_valid() { (result is not none) == @spans(celsius, cycles) }
   claim if @is_valid() {
     every place: Place {
       if @holds(place, celsius, cycles) { result == place }
@@ -35,6 +54,12 @@ spec fn is_in_band(edges: [Int], band: Int, value: Int) -> Bool {
 }
 
 fn band_of(edges: [Int], value: Int) -> Size? {
+  claim if result is some(band) { is_in_band(edges, band, value) }
+  claim if result is none { not is_inside(edges, value) }
+  claim if result is none {
+    every band in 0..edges.size { not is_in_band(edges, band, value) }
+  }
+
   for band in 0..edges.size - 1 {
     if edges[band] <= value < edges[band + 1] { return band }
   }
@@ -43,6 +68,7 @@ fn band_of(edges: [Int], value: Int) -> Size? {
 }
 
 fn makes_bands(edges: [Int]) -> Bool {
+  claim result == rises(edges)
   claim if result {
     every j in 0..edges.size {
       every i in 0..j { edges[i] < edges[j] }

@@ -35,6 +35,7 @@ pub type Pages = tables.Pages
 // Returns the lowest safe threshold for each of the grid's table cells. Before it does, the plain
 // version runs every case again at its threshold, from a full battery to the end of its save.
 pub fn shutdown_table(study: Study, grid: Grid) -> Table fails Invalid {
+  claim succeeds == is_acceptable(study, grid)
   claim if succeeds { marks_untested(result, study, grid) }
   tested claim if succeeds {
     every index, subject in circuit.circuits(study) {
@@ -49,6 +50,7 @@ pub fn shutdown_table(study: Study, grid: Grid) -> Table fails Invalid {
 
 // Returns the same table many times sooner, by the SIMD lanes alone. It's for trying out designs.
 pub fn unconfirmed_table(study: Study, grid: Grid) -> Table fails Invalid {
+  claim succeeds == is_acceptable(study, grid)
   claim if succeeds { marks_untested(result, study, grid) }
 
   studies.check(study)
@@ -59,6 +61,14 @@ pub fn unconfirmed_table(study: Study, grid: Grid) -> Table fails Invalid {
     runs.drain(circuits, planned, places, guesses.likely_thresholds(circuits, planned, places))
   decided = verdicts.decide(places, drained.needs())
   tables.assemble(grid, decided, drained.count_pages(decided))
+}
+
+spec fn is_acceptable(study: Study, grid: Grid) -> Bool {
+  study.is_valid() and fits_grid(study.cases, grid)
+}
+
+spec fn fits_grid(cases: [Case], grid: Grid) -> Bool {
+  grid.has_bands() and every case in cases { grid.spans(case.celsius, case.cycles) }
 }
 
 // A table cell is untested exactly when none of the cases is in its bands.
@@ -118,6 +128,7 @@ fn is_confirmed(found: Table, case: Case, subject: circuit.Circuit) -> Bool {
 
 // A case outside the grid is refused, since dropping it would hide that it was never tested.
 fn places_of(cases: [Case], grid: Grid) -> List<Place> fails Invalid {
+  claim succeeds == fits_grid(cases, grid)
   claim if succeeds {
     result.size == cases.size and every index, case in cases {
       every place: Place {

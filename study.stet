@@ -90,7 +90,67 @@ pub Invalid is Shown {
   }
 }
 
+// The data makes sense, and covers every case.
+pub spec fn Study.is_valid(self) -> Bool {
+  (every cell in @cells { cell.is_valid() })
+    and (every reader in @readers { reader.is_valid() })
+    and every case in @cases { @covers(case) }
+}
+
+spec fn Cell.is_valid(self) -> Bool {
+  is_above_zero(@capacity_mah)
+    and @curve.size > 0
+    and @curve[0].percent == 0.0
+    and @curve[@curve.size - 1].percent == 100.0
+    and (every i in 1..@curve.size { @curve[i - 1].percent < @curve[i].percent })
+    and (every i in 1..@curve.size { @curve[i - 1].millivolts <= @curve[i].millivolts })
+    and (every point in @curve { is_above_zero(point.milliohms) })
+    and is_amount(@sag_milliohms)
+    and @recovery > 0s
+    and is_derating(@by_celsius)
+    and is_derating(@by_cycles)
+}
+
+pub spec fn is_derating(points: [Derating]) -> Bool {
+  points.size > 0
+    and (every i in 1..points.size { points[i - 1].at < points[i].at })
+    and every point in points {
+      is_above_zero(point.capacity) and is_above_zero(point.resistance)
+    }
+}
+
+spec fn Reader.is_valid(self) -> Bool {
+  @brownout_millivolts > 0
+    and @page_time > 0s
+    and is_above_zero(@reading_milliwatts)
+    and is_amount(@lighting_milliwatts)
+    and @refresh.is_valid()
+    and @save.is_valid()
+    and if @download is some(download) { download.every_pages > 0 and download.pulse.is_valid() }
+}
+
+spec fn Pulse.is_valid(self) -> Bool { is_amount(@milliwatts) and @time > 0s }
+
+spec fn Study.covers(self, case: Case) -> Bool {
+  0 <= case.cell < @cells.size
+    and 0 <= case.reader < @readers.size
+    and spans(@cells[case.cell].by_celsius, case.celsius)
+    and spans(@cells[case.cell].by_cycles, case.cycles)
+    and is_above_zero(case.capacity)
+    and is_above_zero(case.resistance)
+}
+
+pub spec fn spans(points: [Derating], at: Int) -> Bool {
+  points.size > 0 and points[0].at <= at <= points[points.size - 1].at
+}
+
+spec fn is_amount(x: F64) -> Bool { x.is_finite() and x >= 0.0 }
+
+spec fn is_above_zero(x: F64) -> Bool { x.is_finite() and x > 0.0 }
+
 pub fn check(study: Study) fails Invalid {
+  claim succeeds == study.is_valid()
+
   for index, cell in study.cells {
     if cell_fault(cell) is some(fault) { fail :cell(index, fault) }
   }
@@ -105,6 +165,8 @@ pub fn check(study: Study) fails Invalid {
 }
 
 fn cell_fault(cell: Cell) -> CellFault? {
+  claim (result is none) == cell.is_valid()
+
   curve = cell.curve
   if not is_positive(cell.capacity_mah) { return :capacity }
   if curve.first()?.percent != 0.0 or curve.last()?.percent != 100.0 { return :curve_percents }
@@ -123,6 +185,8 @@ fn cell_fault(cell: Cell) -> CellFault? {
 }
 
 fn reader_fault(reader: Reader) -> ReaderFault? {
+  claim (result is none) == reader.is_valid()
+
   if reader.brownout_millivolts == 0 { return :brownout }
   if reader.page_time <= 0s or not is_positive(reader.reading_milliwatts) { return :reading }
   if not is_zero_or_more(reader.lighting_milliwatts) { return :lighting }
@@ -133,6 +197,8 @@ fn reader_fault(reader: Reader) -> ReaderFault? {
 }
 
 fn case_fault(study: Study, case: Case) -> CaseFault? {
+  claim (result is none) == study.covers(case)
+
   cell = study.cells.get(case.cell) else return :cell
   if study.readers.get(case.reader) is none { return :reader }
 
@@ -152,8 +218,9 @@ fn is_usable(points: [Derating]) -> Bool {
     and points.all(point => is_positive(point.capacity) and is_positive(point.resistance))
 }
 
+// The points have to be in order.
 fn covers(points: [Derating], at: Int) -> Bool {
-  points.any(point => point.at <= at) and points.any(point => point.at >= at)
+  points.first() is some(first) and points.last() is some(last) and first.at <= at <= last.at
 }
 
 fn Pulse.is_possible(self) -> Bool { is_zero_or_more(@milliwatts) and @time > 0s }
