@@ -5,8 +5,9 @@
 // resistance are read at the lowest charge that the pulse could leave. Both err toward a lower
 // voltage, as long as the cell's resistance doesn't fall as it empties.
 
-import ./study { Case, Cell, Derating, Pulse, Reader, Study }
+import ./circuit_model
 import ./curves { Curve, curve_through, full_charge }
+import ./study { Case, Cell, Derating, Pulse, Reader, Study, is_derating }
 
 // One battery in one reader, at its temperature and age.
 pub data Circuit {
@@ -34,24 +35,63 @@ pub data Load {
 
 // Makes a study's circuits as they're needed, since together they'd be larger than the study.
 pub type Circuits { pub readonly study: read Study, curves: List<Frozen<Curve>> }
+  where curves.size == study.cells.size,
+    study.cases.all(case => 0 <= case.cell < study.cells.size),
+    study.cases.all(case => 0 <= case.reader < study.readers.size)
+  claim @study.is_valid()
+  claim every i in 0..@curves.size {
+    identical(@curves[i][..], curve_through(@study.cells[i].curve)[..])
+  }
 
-// The study has to have passed `study.check`.
 pub fn Circuits.new(study: Study) -> Circuits {
+  proved require study.is_valid()
+  claim identical(result.study, study)
+
   Circuits { study, curves: study.cells.map(cell => Frozen.of(curve_through(cell.curve))) }
+}
+
+pub inline fn Circuits.size(self) -> Size { @study.cases.size }
+
+// The circuit of the case at this position in the study.
+pub spec fn Circuits.of(self, index: Int) -> Circuit {
+  opaque
+
+  require 0 <= index < @size()
+
+  case = @study.cases[index]
+  circuit_model.circuit(
+    @study.cells[case.cell],
+    @curves[case.cell],
+    @study.readers[case.reader],
+    case,
+  )
 }
 
 // Takes positions in the study's list of cases. It's fastest if neighbors share a cell and a
 // reader.
 pub fn Circuits.at(self, cases: [Int]) -> List<Circuit> {
+  require cases.all(index => 0 <= index < @size())
+  claim result.size == cases.size
+  claim every k in 0..cases.size { identical(result[k], @of(cases[k])) }
+
   var made = List<Circuit>()
   made.reserve(cases.size)
-  for alike in cases.chunks_by(index => (@study.cases[index].cell, @study.cases[index].reader)) {
-    first = @study.cases[alike[0]]
-    cell = @study.cells[first.cell]
-    usage = usage_of(cell, @study.readers[first.reader])
-    for index in alike {
-      made.push(circuit_for(@study.cases[index], cell, usage, @curves[first.cell]))
+  var last = @study.cases[cases.first() else return made]
+  var usage = usage_of(@study.cells[last.cell], @study.readers[last.reader])
+  for k, index in cases {
+    invariant 0 <= last.cell < @study.cells.size and 0 <= last.reader < @study.readers.size
+    invariant identical(usage, usage_of(@study.cells[last.cell], @study.readers[last.reader]))
+    invariant made.size == k and every j in 0..k { identical(made[j], @of(cases[j])) }
+
+    case = @study.cases[index]
+    cell = @study.cells[case.cell]
+    if (case.cell, case.reader) != (last.cell, last.reader) {
+      (last, usage) = (case, usage_of(cell, @study.readers[case.reader]))
     }
+
+    subject = circuit_for(case, cell, usage, @curves[case.cell])
+    prove identical(subject, @of(index)) by { unfold @of(index) }
+    made.push(subject)
   }
 
   made
@@ -59,12 +99,18 @@ pub fn Circuits.at(self, cases: [Int]) -> List<Circuit> {
 
 // A case's `Circuit.resistance`, without the rest of its circuit.
 pub fn Circuits.resistance(self, index: Int) -> F64 {
+  require 0 <= index < @size()
+
   case = @study.cases[index]
   derate(case, @study.cells[case.cell]).resistance
 }
 
 // Returns a circuit for each case.
 pub fn circuits(study: Study) -> List<Circuit> {
+  proved require study.is_valid()
+  claim result.size == study.cases.size
+  claim every index in 0..result.size { identical(result[index], Circuits(study).of(index)) }
+
   Circuits(study).at(List.filled_by(study.cases.size, index => index))
 }
 
@@ -143,6 +189,21 @@ inline fn derate(case: Case, cell: Cell) -> Derated {
 
 // Interpolates along a straight line between the two nearest points.
 fn derating_at(points: [Derating], at: Int) -> Derating {
+  require points.size > 0 and points[0].at <= at <= points[points.size - 1].at
+  spec expected = circuit_model.factors_at(points, at)
+
+  claim if is_derating(points) {
+    identical(result.capacity, expected.capacity)
+      and identical(result.resistance, expected.resistance)
+  }
+
+  proof unfold circuit_model.factors_at(points, at)
+  prove if is_derating(points) {
+    every j in 0..points.size {
+      every i in 0..j { points[i].at < points[j].at }
+    }
+  }
+
   next = points.partition_point(point => point.at < at)
   above = points[next]
   if above.at == at { return above }

@@ -1,4 +1,6 @@
-import ./samples { case_at, small_cell, study_of }
+import random
+import ./plain { Battery }
+import ./samples { case_at, random_study, small_cell, study_of }
 
 test "cold, wear and the battery's own factors multiply" {
   // At -10 °C the factors are 0.8 and 4.75, and at 500 cycles they're 0.85 and 1.6.
@@ -29,4 +31,75 @@ test "interpolation doesn't overflow between points that are far apart" {
   ]
 
   expect derating_at(points, 0) == Derating { at: 0, capacity: 2.0, resistance: 3.0 }
+}
+
+// What follows works a pulse out from the study alone, in doubles and in volts, ohms and watts. It
+// shares nothing with circuit.stet or curves.stet.
+data Level { percent: F64, sag_volts: F64 }
+
+fn on_line(points: [(F64, F64)], x: F64) -> F64 {
+  i = (points[1..].find_where(point => point.0 >= x) else panic("past the data")) + 1
+  ((x0, y0), (x1, y1)) = (points[i - 1], points[i])
+  (y0 * (x1 - x) + y1 * (x - x0)) / (x1 - x0)
+}
+
+fn factor(cell: Cell, case: Case, of: fn(Derating) -> F64) -> F64 {
+  on_line(cell.by_celsius.map(point => (F64(point.at), of(point))), F64(case.celsius))
+    * on_line(cell.by_cycles.map(point => (F64(point.at), of(point))), F64(case.cycles))
+}
+
+// Returns the volts at the end of a pulse and what it leaves, or none if the reader dies.
+fn from_study(study: Study, case: Case, pulse: Pulse, before: Level) -> (F64, Level)? {
+  (cell, reader) = (study.cells[case.cell], study.readers[case.reader])
+  amp_hours = cell.capacity_mah / 1000.0 * case.capacity * factor(cell, case, p => p.capacity)
+  ohms_each = case.resistance * factor(cell, case, p => p.resistance) / 1000.0
+  watts = (pulse.milliwatts + reader.lighting_milliwatts + reader.reading_milliwatts) / 1000.0
+  brownout = F64(reader.brownout_millivolts) / 1000.0
+  percent_per_amp = 100.0 * F64(pulse.time.ms()) / 3_600_000.0 / amp_hours
+  lowest = before.percent - percent_per_amp * watts / brownout
+  if lowest < 0.0 { return none }
+
+  settled = 1.0 - (-F64(pulse.time.ms()) / F64(cell.recovery.ms())).exp()
+  open = on_line(cell.curve.map(p => (p.percent, F64(p.millivolts) / 1000.0)), lowest)
+  series = on_line(cell.curve.map(p => (p.percent, p.milliohms)), lowest) * ohms_each
+  var volts = open, sag_volts = 0.0
+  for _ in 0..200 {
+    full_sag = watts / volts * cell.sag_milliohms * ohms_each
+    sag_volts = before.sag_volts + (full_sag - before.sag_volts) * settled
+    volts = open - sag_volts - watts / volts * series
+    if volts < brownout { return none }
+  }
+
+  (volts, Level { percent: before.percent - percent_per_amp * watts / volts, sag_volts })
+}
+
+test "any case's pulses agree with ones worked out from the study alone" (seed: u64) {
+  study = random_study(seed, 12)
+  var rng = random.new(seed)
+  for index, subject in circuits(study) {
+    case = study.cases[index]
+    reader = study.readers[case.reader]
+    expect subject.download_every == (reader.download?.every_pages else 0)
+    reading = Pulse { milliwatts: 0.0, time: reader.page_time }
+    var battery = Battery.new(i32(rng.between(0, full_charge)))
+    for (load, pulse) in [
+      (subject.download, reader.download?.pulse else reading),
+      (subject.reading, reading),
+      (subject.refresh, reader.refresh),
+      (subject.save, reader.save),
+    ] {
+      before = Level { percent: F64(battery.charge) / 1e7, sag_volts: F64(battery.sag) / 1000.0 }
+      (drawn, expected) = (battery.draw(subject, load), from_study(study, case, pulse, before))
+
+      // Death counts as the brownout voltage, since rounding may decide it at the very edge.
+      edge = F64(subject.brownout)
+      expect (drawn.map(v => F64(v)) else edge).is_near(
+        expected.map(e => 1000.0 * e.0) else edge,
+        0.02,
+      )
+      (some(_), some((_, after))) = (drawn, expected) else break
+      expect F64(battery.sag).is_near(1000.0 * after.sag_volts, 0.02)
+      expect F64(battery.charge).is_near(1e7 * after.percent, 1e-5 * F64(load.most_charge) + 2.0)
+    }
+  }
 }

@@ -81,12 +81,16 @@ spec fn marks_untested(found: Table, study: Study, grid: Grid) -> Bool {
 
 // The two versions do the same arithmetic, so only a bug in this package can make them disagree.
 fn confirm(found: Table, study: Study) {
+  proved require study.is_valid()
+
   if first_unconfirmed(found, study) is some(index) {
     panic("the plain version doesn't confirm the table for case {index}")
   }
 }
 
 fn first_unconfirmed(found: Table, study: Study) -> Int? {
+  proved require study.is_valid()
+
   circuits = circuit.Circuits(study)
 
   // Readers take turns faster if they download at the same pages. The lanes' schedule isn't used,

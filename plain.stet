@@ -110,7 +110,7 @@ pub type Charge = i32 where -full_charge <= it <= full_charge
 
 pub type Battery {
   pub readonly charge: Charge,
-  sag: F32,          // The voltage across the RC pair.
+  pub readonly sag: F32,  // The voltage across the RC pair.
   segment: Segment,  // The piece of the curve that the last pulse read, which saves most searches.
 }
 
