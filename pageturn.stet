@@ -11,6 +11,7 @@ import ./runs
 import ./schedule
 import ./study as studies
 import ./tables
+import ./turns
 import ./verdicts
 
 pub type Study = studies.Study
@@ -97,7 +98,7 @@ fn first_unconfirmed(found: Table, study: Study) -> Int? {
   // so that a case that it left out would still be tried.
   var order = List.filled_by(study.cases.size, index => index)
   order.sort_by_int(index => study.cases[index].reader)
-  batches = order.chunks(plain.batch_size).list()
+  batches = order.chunks(turns.batch_size).list()
   parallel.map(batches, batch => unconfirmed_among(batch, found, circuits)).flatten().min()
 }
 
@@ -115,7 +116,7 @@ fn unconfirmed_among(cases: [Int], found: Table, circuits: circuit.Circuits) -> 
     }
   }
 
-  for at, ending in plain.replay_all(circuits.at(replayed), thresholds) {
+  for at, ending in turns.replay_all(circuits.at(replayed), thresholds) {
     if ending is not :saved(_) { unconfirmed.push(replayed[at]) }
   }
 

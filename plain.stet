@@ -39,72 +39,6 @@ pub fn replay(circuit: Circuit, threshold: Int) -> Ending {
   }
 }
 
-// Enough readers for `replay_all` to keep a processor busy.
-pub const batch_size = 16
-
-// Replays several readers, which take turns at each pulse. A pulse has to wait for the one before
-// it, so a reader by itself leaves the processor idle most of the time.
-//
-// Nothing here is vectorized. `simd` only allows newer scalar instructions, of which it takes
-// fewer.
-pub simd fn replay_all(circuits: [Circuit], thresholds: [Int]) -> List<Ending> {
-  require thresholds.size == circuits.size
-
-  var endings = List.filled(circuits.size, Ending.died(0)), pages = 0, next_download = 1
-  var runs = List.filled_by(circuits.size, index => {
-    Run { index, circuit: circuits[index], threshold: F32(thresholds[index]) }
-  })
-
-  while not runs.is_empty() {
-    take_turns(edit runs, edit endings, (edit run) => run.read_page(pages))
-    pages += 1
-    take_turns(edit runs, edit endings, (edit run) => run.refresh(pages))
-    if pages == next_download {
-      take_turns(edit runs, edit endings, (edit run) => run.download_if_due(pages))
-      next_download = first_download_after(pages, runs)
-    }
-  }
-
-  endings
-}
-
-type Run { index: Int, circuit: Circuit, threshold: F32, battery: Battery = Battery() }
-
-// Gives each run a turn, and removes those that end.
-inline fn take_turns(edit runs: List<Run>, edit endings: [Ending], turn: fn(edit Run) -> Ending?) {
-  var at = 0
-  while at < runs.size {
-    if turn(edit runs[at]) is some(ending) {
-      endings[runs.swap_remove(at).index] = ending
-    } else {
-      at += 1
-    }
-  }
-}
-
-inline fn Run.read_page(edit self, pages_read: Int) -> Ending? {
-  millivolts = @battery.draw(@circuit, @circuit.reading) else return :died(pages_read)
-  if millivolts < @threshold { @battery.shut_down(@circuit, pages_read + 1) } else { none }
-}
-
-inline fn Run.refresh(edit self, pages_read: Int) -> Ending? {
-  if @battery.draw(@circuit, @circuit.refresh) is none { :died(pages_read) } else { none }
-}
-
-inline fn Run.download_if_due(edit self, pages_read: Int) -> Ending? {
-  if @battery.download_if_due(@circuit, pages_read) { none } else { :died(pages_read) }
-}
-
-fn first_download_after(page: Int, runs: [Run]) -> Int {
-  var first = Int.max_value()
-  for run in runs {
-    interval = run.circuit.download_every
-    if interval != 0 { first = min(first, (page / interval + 1) * interval) }
-  }
-
-  first
-}
-
 // Rounding up can take a battery's last pulse a little past empty.
 pub type Charge = i32 where -full_charge <= it <= full_charge
 
@@ -125,7 +59,7 @@ pub spec fn Battery.is_at(self, circuit: Circuit, expected: State?) -> Bool {
     and @segment.is_from(circuit.curve)
 }
 
-fn Battery.shut_down(self, circuit: Circuit, pages_read: Int) -> Ending {
+pub fn Battery.shut_down(self, circuit: Circuit, pages_read: Int) -> Ending {
   if @can_save(circuit) { :saved(pages_read) } else { :save_failed(pages_read) }
 }
 
@@ -139,7 +73,7 @@ pub fn Battery.turn_page(edit self, circuit: Circuit, pages_read: Int) -> Bool {
   @draw(circuit, circuit.refresh) is not none and @download_if_due(circuit, pages_read)
 }
 
-inline fn Battery.download_if_due(edit self, circuit: Circuit, pages_read: Int) -> Bool {
+pub inline fn Battery.download_if_due(edit self, circuit: Circuit, pages_read: Int) -> Bool {
   is_due = circuit.download_every != 0 and pages_read % circuit.download_every == 0
   not is_due or @draw(circuit, circuit.download) is not none
 }

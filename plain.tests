@@ -1,4 +1,3 @@
-import random
 import ./circuit { circuits }
 import ./samples { case_at, ideal_cell, lit_reader, one_case, random_study, small_cell, study_of }
 import ./study { Case, Pulse, Reader }
@@ -61,13 +60,6 @@ test "a cold reader dies with charge left, unless it stops in time" {
   expect replay(circuit, 3620) == :died(241)
   expect replay(circuit, 3700) == :save_failed(221)
   expect replay(circuit, 3740) == :saved(192)
-}
-
-test "readers that take turns end as each does alone" (seed: u64, case_count: u8) {
-  all = circuits(random_study(seed, case_count / 4))
-  var rng = random.new(seed)
-  thresholds = all.map(_ => rng.between(2400, 4200))
-  expect replay_all(all, thresholds) == List.filled_by(all.size, i => replay(all[i], thresholds[i]))
 }
 
 test "remembering a piece of the curve changes no pulse" (seed: u64) {
