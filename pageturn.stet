@@ -2,8 +2,8 @@
 
 pub module
 
-import parallel
 import ./circuit
+import ./confirmation
 import ./grid as grids
 import ./guesses
 import ./plain
@@ -11,7 +11,6 @@ import ./runs
 import ./schedule
 import ./study as studies
 import ./tables
-import ./turns
 import ./verdicts
 
 pub type Study = studies.Study
@@ -38,14 +37,19 @@ pub type Pages = tables.Pages
 pub fn shutdown_table(study: Study, grid: Grid) -> Table fails Invalid {
   claim succeeds == is_acceptable(study, grid)
   claim if succeeds { marks_untested(result, study, grid) }
-  tested claim if succeeds {
+  claim if succeeds {
     every index, subject in circuit.circuits(study) {
       is_confirmed(result, study.cases[index], subject)
     }
   }
 
   found = unconfirmed_table(study, grid)
-  confirm(found, study)
+
+  // The two versions do the same arithmetic, so only a bug in this package can make them disagree.
+  if confirmation.first_unconfirmed(found, circuit.Circuits(study)) is some(index) {
+    panic("the plain version doesn't confirm the table for case {index}")
+  }
+
   found
 }
 
@@ -78,49 +82,6 @@ spec fn marks_untested(found: Table, study: Study, grid: Grid) -> Bool {
     (found.at(place) is :untested)
       == (not study.cases.any(case => grid.holds(place, case.celsius, case.cycles)))
   }
-}
-
-// The two versions do the same arithmetic, so only a bug in this package can make them disagree.
-fn confirm(found: Table, study: Study) {
-  proved require study.is_valid()
-
-  if first_unconfirmed(found, study) is some(index) {
-    panic("the plain version doesn't confirm the table for case {index}")
-  }
-}
-
-fn first_unconfirmed(found: Table, study: Study) -> Int? {
-  proved require study.is_valid()
-
-  circuits = circuit.Circuits(study)
-
-  // Readers take turns faster if they download at the same pages. The lanes' schedule isn't used,
-  // so that a case that it left out would still be tried.
-  var order = List.filled_by(study.cases.size, index => index)
-  order.sort_by_int(index => study.cases[index].reader)
-  batches = order.chunks(turns.batch_size).list()
-  parallel.map(batches, batch => unconfirmed_among(batch, found, circuits)).flatten().min()
-}
-
-fn unconfirmed_among(cases: [Int], found: Table, circuits: circuit.Circuits) -> List<Int> {
-  var replayed = List<Int>(), thresholds = List<Int>(), unconfirmed = List<Int>()
-  for index in cases {
-    case = circuits.study.cases[index]
-    match found.lookup(case.celsius, case.cycles) {
-      :untested => unconfirmed.push(index)
-      :unsavable(_) => {}
-      :threshold(threshold) => {
-        replayed.push(index)
-        thresholds.push(threshold.millivolts)
-      }
-    }
-  }
-
-  for at, ending in turns.replay_all(circuits.at(replayed), thresholds) {
-    if ending is not :saved(_) { unconfirmed.push(replayed[at]) }
-  }
-
-  unconfirmed
 }
 
 fn is_confirmed(found: Table, case: Case, subject: circuit.Circuit) -> Bool {

@@ -148,8 +148,11 @@ test "the plain version doesn't confirm a table that was made for kinder cases" 
   for case in [kind, case_at(-20, 499), case_at(25, 0)] {
     subject = circuit.circuits(study_of([case]))[0]
     expect is_confirmed(found, case, subject) == (case == kind)
-    unconfirmed = first_unconfirmed(found, study_of(List.filled(20, kind) + [case, case]))
-    expect unconfirmed == if case == kind { none } else { some(20) }
+    for before in [20, 33, 300] {
+      study = study_of(List.filled(before, kind) + [case, case])
+      unconfirmed = confirmation.first_unconfirmed(found, circuit.Circuits(study))
+      expect unconfirmed == if case == kind { none } else { some(before) }
+    }
   }
 }
 
