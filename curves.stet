@@ -47,9 +47,10 @@ pub inline fn Segment.milliohms_at(self, charge: i32) -> F32 {
   @milliohms + @milliohms_slope * F32(Int(charge) - @start)
 }
 
-fn Segment.is_sound(self) -> Bool {
-  is_bounded =
-    0.0 <= @milliohms <= @most_milliohms and 0.0 <= @milliohms_at(@end) <= @most_milliohms
+pub fn Segment.is_sound(self) -> Bool {
+  is_bounded = @milliohms_slope.is_finite()
+    and 0.0 <= @milliohms <= @most_milliohms
+    and 0.0 <= @milliohms_at(@end) <= @most_milliohms
   0.0 <= @millivolts <= 65_535.0
     and 0.0 <= @millivolts_slope <= 65_535.0
     and (is_bounded or @most_milliohms == F32.infinity())

@@ -1,42 +1,108 @@
 // Finds how much charge a battery needs for a page to be sure to go well, whatever came before it.
 // The lanes don't test a pulse, or try the save, until a battery has less than that.
 //
-// A reader that's alive has never drawn more than it would at its brownout voltage, which limits
-// its sag. And a pulse succeeds if the battery could give that current and stay above the brownout
-// voltage. Any doubt, including an overflow or a NaN, makes a reserve larger, and costs only time.
+// Any doubt, including an overflow or a NaN, makes a reserve larger, and costs only time.
 
-import ./circuit { Circuit, Load }
+import ./circuit { Circuit, Drawn, Load }
 import ./curves { Segment, full_charge }
+import ./model { State }
+import ./sags { Sags, is_within, most_sag }
+import ./worst_case { Strain, is_ordinary, most_amps, most_drawn }
 
 // Each is a charge at the start of a page.
-pub data Reserves {
-  to_survive: i32,  // With this much, a reader lives through the page, its refresh and a download.
-  to_save: i32,     // With this much, it could save if it lived through the page.
-}
+pub data Reserves { to_survive: Drawn, to_save: Drawn }
 
 const out_of_reach = full_charge + 1
 
-// Over ten times what one rounding of an F32 can add, as a share of the number.
-const rounding = 1e-6
+// With this much, a reader lives through its next page, the refresh and any download.
+pub spec fn is_enough_to_survive(circuit: Circuit, reserve: Int) -> Bool {
+  every pages: Size {
+    if has(model.turned(circuit, pages), reserve) { model.turned(circuit, pages + 1) is not none }
+  }
+}
+
+// With this much, it could save if it lived through its next page.
+pub spec fn is_enough_to_save(circuit: Circuit, reserve: Int) -> Bool {
+  every pages: Size {
+    if has(model.turned(circuit, pages), reserve)
+        and model.after_page(circuit, pages + 1) is not none {
+      model.can_save_after(circuit, pages + 1)
+    }
+  }
+}
+
+spec fn has(battery: State?, reserve: Int) -> Bool {
+  battery is some(state) and reserve <= state.charge <= full_charge
+}
 
 pub fn reserves_for(circuit: Circuit) -> Reserves {
+  claim is_enough_to_survive(circuit, result.to_survive)
+  claim is_enough_to_save(circuit, result.to_save)
+
+  sag = most_sag(circuit) else return Reserves { to_survive: out_of_reach, to_save: out_of_reach }
+  Reserves { to_survive: charge_to_survive(circuit, sag), to_save: charge_to_save(circuit, sag) }
+}
+
+fn charge_to_survive(circuit: Circuit, sag: Sags) -> Drawn {
+  proved require sags.has_ordinary_pages(circuit) and sag.hold_for(circuit)
+  claim is_enough_to_survive(circuit, result)
+
   after_reading = most_drawn(circuit, circuit.reading)
   after_refresh = after_reading + most_drawn(circuit, circuit.refresh)
-  sag = most_sag(circuit)
-  var to_survive = max(
+  var needed = max(
     charge_for(circuit, circuit.reading, sag.before_reading),
     after_reading + charge_for(circuit, circuit.refresh, sag.after_reading),
   )
 
   if circuit.download_every != 0 {
-    to_download = after_refresh + charge_for(circuit, circuit.download, sag.before_download)
-    to_survive = max(to_survive, to_download)
+    needed = max(needed, after_refresh + charge_for(circuit, circuit.download, sag.before_download))
   }
 
-  to_save = after_reading + charge_for(circuit, circuit.save, sag.after_reading)
-  Reserves {
-    to_survive: i32(min(to_survive, out_of_reach)),
-    to_save: i32(min(to_save, out_of_reach)),
+  prove every pages: Size {
+    if has(model.turned(circuit, pages), needed) { model.turned(circuit, pages + 1) is not none }
+  } by {
+    unfold sag.hold_for(circuit)
+    prove sag.hold_after(circuit, pages)
+    has_read = model.after_page(circuit, pages + 1)
+    keeps_enough(circuit, circuit.reading, model.turned(circuit, pages), sag.before_reading, needed)
+    prove has(has_read, needed - after_reading)
+    keeps_enough(circuit, circuit.refresh, has_read, sag.after_reading, needed - after_reading)
+    prove has(model.then(circuit, has_read, circuit.refresh), needed - after_refresh)
+  }
+
+  i32(min(needed, out_of_reach))
+}
+
+fn charge_to_save(circuit: Circuit, sag: Sags) -> Drawn {
+  proved require sags.has_ordinary_pages(circuit) and sag.hold_for(circuit)
+  claim is_enough_to_save(circuit, result)
+
+  after_reading = most_drawn(circuit, circuit.reading)
+  needed = after_reading + charge_for(circuit, circuit.save, sag.after_reading)
+  prove every pages: Size {
+    if has(model.turned(circuit, pages), needed)
+        and model.after_page(circuit, pages + 1) is not none {
+      model.can_save_after(circuit, pages + 1)
+    }
+  } by {
+    unfold sag.hold_for(circuit)
+    prove sag.hold_after(circuit, pages)
+    keeps_enough(circuit, circuit.reading, model.turned(circuit, pages), sag.before_reading, needed)
+    prove has(model.after_page(circuit, pages + 1), needed - after_reading)
+  }
+
+  i32(min(needed, out_of_reach))
+}
+
+proof fn keeps_enough(circuit: Circuit, load: Load, before: State?, sag: F32, reserve: Int) {
+  require is_ordinary(circuit, load), is_within(before, sag), has(before, reserve)
+
+  spec after = model.then(circuit, before, load)
+
+  claim after is none or has(after, reserve - most_drawn(circuit, load))
+
+  if before is some(state) {
+    worst_case.is_no_worse(circuit, load, state.charge, state.sag, sag)
   }
 }
 
@@ -51,96 +117,79 @@ pub fn most_used(circuit: Circuit, pages: u8) -> i32 {
   i32(min(used, out_of_reach))
 }
 
-// This rounds as a pulse does, and so can be a little more than `most_charge`.
-fn most_drawn(circuit: Circuit, load: Load) -> Int {
-  drawn = (load.milliwatts / circuit.brownout * load.charge_per_amp).to_int_clamped(0, full_charge)
-  max(drawn + 1, Int(load.most_charge))
-}
-
-data Sags { before_reading: F64, after_reading: F64, before_download: F64 }
-
-// The most that some pulses can do to the sag: keep a share of it, and add to it.
-data Effect { kept: F64, added: F64 }
-
-fn effect_of(circuit: Circuit, load: Load) -> Effect {
-  added = most_amps(circuit, load) * F64(load.sag_milliohms)
-  Effect { kept: F64(load.sag_kept) * (1.0 + rounding), added: added * (1.0 + rounding) }
-}
-
-fn Effect.on(self, sag: F64) -> F64 { sag * @kept + @added }
-
-// The sag that it builds up to from rest, if it's repeated forever.
-fn Effect.limit(self) -> F64 {
-  if @kept < 1.0 { @added / (1.0 - @kept) } else { F64.infinity() }
-}
-
-fn most_sag(circuit: Circuit) -> Sags {
-  (reading, refresh) = (effect_of(circuit, circuit.reading), effect_of(circuit, circuit.refresh))
-  page = Effect { kept: reading.kept * refresh.kept, added: refresh.on(reading.added) }
-  settled = page.limit()
-  var before_reading = settled, before_download = settled
-  if circuit.download_every != 0 {
-    // A download lifts the sag above where the pages settle it, and that fades until the next one.
-    download = effect_of(circuit, circuit.download)
-    faded = page.kept.powi(circuit.download_every)
-    lift = download.on(settled) - settled
-    if not (lift <= 0.0) {
-      extra = Effect { kept: faded * download.kept, added: lift }.limit()
-      before_reading += extra
-      before_download += extra * faded
+// Returns a charge at and above which a pulse succeeds, if it starts with no more than this sag.
+fn charge_for(circuit: Circuit, load: Load, sag: F32) -> Int {
+  claim 1 <= result <= 2 * out_of_reach
+  claim every charge in result..out_of_reach {
+    every less: F32 {
+      if 0.0 <= less <= sag { model.pulse(circuit, load, charge, less) is not none }
     }
   }
 
-  Sags { before_reading, after_reading: reading.on(before_reading), before_download }
+  if not (is_ordinary(circuit, load) and 0.0 <= sag <= worst_case.sag_limit) { return out_of_reach }
+  strain = Strain { circuit, load, sag }
+  lowest = lowest_borne(strain)
+  prove every charge in lowest + load.most_charge..out_of_reach {
+    every less: F32 {
+      if 0.0 <= less <= sag { model.pulse(circuit, load, charge, less) is not none }
+    }
+  } by {
+    prove strain.is_borne_at(charge - load.most_charge)
+    unfold strain.is_borne_at(charge - load.most_charge)
+  }
+
+  lowest + load.most_charge
 }
 
-// This is added to each factor of a voltage drop, so that a huge one, which could overflow an F32
-// in a pulse, can't be hidden by a tiny one.
-const least_factor = 1e-12
+// Returns a point on the curve at and above which the pulse succeeds.
+fn lowest_borne(strain: Strain) -> Int {
+  proved require strain.is_ordinary()
+  claim 0 <= result <= full_charge
+  claim every charge in result..full_charge { strain.is_borne_at(charge) }
 
-fn most_amps(circuit: Circuit, load: Load) -> F64 {
-  F64(load.milliwatts) / F64(circuit.brownout) + least_factor
+  curve = strain.circuit.curve[..]
+  good = curve.partition_point(piece => not strain.is_borne_above(piece))
+  spec var lowest = if good < curve.size { Int(curve[good].start) } else { full_charge }
+  prove every charge in lowest..full_charge { strain.is_borne_at(charge) } by {
+    worst_case.covers_those_above(strain, good, charge)
+  }
+
+  for index in reverse 0..good {
+    invariant lowest == if index > 0 { Int(curve[index - 1].end) } else { 0 }
+    invariant every charge in lowest..full_charge { strain.is_borne_at(charge) }
+
+    piece = curve[index]
+    is_whole = strain.is_borne_on(piece, piece.start)
+    from = if is_whole { piece.start } else { proposed_start(strain, piece) }
+    if not (piece.start <= from <= piece.end and strain.is_borne_on(piece, from)) {
+      return piece.end
+    }
+
+    prove every charge in Int(from)..Int(piece.end) { strain.is_borne_at(charge) } by {
+      worst_case.covers_the_rest(strain, index, from, i32(charge))
+    }
+
+    if not is_whole { return from }
+    spec lowest = Int(piece.start)
+  }
+
+  0
 }
 
-// Returns a charge at and above which a pulse succeeds, if it starts with no more than this sag.
-fn charge_for(circuit: Circuit, load: Load, sag: F64) -> Int {
-  (curve, amps, brownout) = (circuit.curve[..], most_amps(circuit, load), F64(circuit.brownout))
-  top = F64(curve[curve.size - 1].millivolts_at(full_charge))
+// Guesses where in a piece the pulse begins to succeed. It does if the battery could give the most
+// current that it draws, and stay above the brownout voltage.
+fn proposed_start(strain: Strain, piece: Segment) -> i32 {
+  (circuit, top) = (strain.circuit, F64(piece.millivolts_at(piece.end)))
+  brownout = F64(circuit.brownout)
 
   // A pulse squares the voltage, so its rounding errors are largest next to a low brownout voltage.
-  margin = 10.0 * rounding * top * top / brownout
-  demand = Demand {
-    millivolts: brownout + margin + effect_of(circuit, load).on(sag) + amps * least_factor,
-    per_milliohm: amps * (F64(circuit.resistance) + least_factor),
-  }
-
-  // The voltage never falls as the charge rises, so all of the curve from here up is good enough.
-  good = curve.partition_point(piece => {
-    not (demand.headroom(piece, F64(piece.millivolts), F64(piece.most_milliohms)) >= 0.0)
-  })
-
-  for piece in reverse curve[..good] {
-    if demand.last_failure(piece) is some(charge) { return charge + 1 + load.most_charge }
-  }
-
-  load.most_charge
-}
-
-// The open-circuit voltage that a pulse needs, which rises with the curve's resistance.
-data Demand { millivolts: F64, per_milliohm: F64 }
-
-fn Demand.headroom(self, piece: Segment, millivolts: F64, milliohms: F64) -> F64 {
-  margin = 10.0 * rounding * F64(piece.most_milliohms)
-  millivolts - @millivolts - @per_milliohm * (milliohms + margin)
-}
-
-// Returns the highest charge in a piece at which the pulse might fail.
-fn Demand.last_failure(self, piece: Segment) -> Int? {
-  at_end = @headroom(piece, F64(piece.millivolts_at(piece.end)), F64(piece.milliohms_at(piece.end)))
-  if not (at_end >= 0.0) { return piece.end }
-  at_start = @headroom(piece, F64(piece.millivolts), F64(piece.milliohms))
-  if at_start >= 0.0 { return none }
-  good_width = ((F64(piece.end) - F64(piece.start)) * at_end / (at_end - at_start)).to_int()
-    else return piece.end
-  piece.end - good_width
+  margin = 1e-5 * top * top / brownout
+  needed = brownout + margin + F64(worst_case.most_sag_after(circuit, strain.load, strain.sag))
+  per_milliohm = F64(most_amps(circuit, strain.load)) * F64(circuit.resistance)
+  end_milliohms = F64(piece.milliohms_at(piece.end))
+  at_end = top - needed - per_milliohm * end_milliohms
+  at_start =
+    F64(piece.millivolts) - needed - per_milliohm * max(F64(piece.milliohms), end_milliohms)
+  good_width = (F64(piece.end) - F64(piece.start)) * at_end / (at_end - at_start)
+  i32((F64(piece.end) - good_width).ceil().to_int_clamped(0, full_charge))
 }

@@ -1,0 +1,225 @@
+// The worst that one pulse can do, in a pulse's own arithmetic.
+//
+// Rounding never reverses an order. So a pulse that starts with less sag, on a better part of the
+// curve, ends at least as well as the one that's worked out here, and no margin is needed.
+
+import ./circuit { Circuit, Load }
+import ./curves { Segment, full_charge, holds_its_own, is_in_order, piece_holding }
+import ./model
+import ./rounding
+
+// A real battery's numbers are far inside these limits, which keep overflows out of the argument.
+pub fn is_ordinary(circuit: Circuit, load: Load) -> Bool {
+  1.0 <= circuit.brownout <= 65_535.0
+    and 0.0 <= circuit.resistance <= 1e9
+    and 0.0 <= load.milliwatts <= 1e9
+    and 0.0 <= load.charge_per_amp <= 1e20
+    and 0.0 <= load.sag_kept <= 1.0
+    and 0.0 <= load.sag_milliohms <= 1e12
+}
+
+// No battery could live with this much.
+pub const sag_limit: F32 = 1e6
+
+// A reader that's alive has never drawn more than it would at its brownout voltage.
+pub fn most_amps(circuit: Circuit, load: Load) -> F32 { load.milliwatts / circuit.brownout }
+
+pub fn most_sag_after(circuit: Circuit, load: Load, sag: F32) -> F32 {
+  sag * load.sag_kept + most_amps(circuit, load) * load.sag_milliohms
+}
+
+// This rounds as a pulse does, and so can be a little more than `most_charge`.
+pub fn most_drawn(circuit: Circuit, load: Load) -> Size {
+  claim load.most_charge <= result <= full_charge + 1
+
+  drawn = (most_amps(circuit, load) * load.charge_per_amp).to_int_clamped(0, full_charge)
+  max(drawn + 1, Int(load.most_charge))
+}
+
+pub proof fn less_sag_stays_less(circuit: Circuit, load: Load, less: F32, more: F32) {
+  require is_ordinary(circuit, load), 0.0 <= less <= more <= 1e30
+  claim 0.0 <= most_sag_after(circuit, load, less) <= most_sag_after(circuit, load, more)
+}
+
+// A pulse that a reader lives through does no more than the worst.
+pub proof fn is_no_worse(circuit: Circuit, load: Load, charge: Int, sag: F32, most: F32) {
+  require is_ordinary(circuit, load), 0.0 <= sag <= most <= 1e30
+  claim if model.pulse(circuit, load, charge, sag) is some(after) {
+    0.0 <= after.sag <= most_sag_after(circuit, load, most)
+      and charge - after.charge <= most_drawn(circuit, load)
+  }
+
+  unfold model.pulse(circuit, load, charge, sag)
+  if model.pulse(circuit, load, charge, sag) is some(after) {
+    (amps, at_worst) = (load.milliwatts / after.millivolts, most_amps(circuit, load))
+    draws_no_more(circuit, load, after.millivolts)
+    rounding.product_keeps_order(amps, at_worst, load.charge_per_amp)
+    rounding.truncation_keeps_order(amps * load.charge_per_amp, at_worst * load.charge_per_amp)
+    rounding.product_keeps_order(amps, at_worst, load.sag_milliohms)
+    rounding.product_keeps_order(sag, most, load.sag_kept)
+    rounding.sum_keeps_order(
+      sag * load.sag_kept,
+      most * load.sag_kept,
+      amps * load.sag_milliohms,
+      at_worst * load.sag_milliohms,
+    )
+    prove identical(after.sag, sag * load.sag_kept + amps * load.sag_milliohms)
+    prove charge - after.charge == (amps * load.charge_per_amp).to_int_clamped(0, full_charge) + 1
+  }
+}
+
+proof fn draws_no_more(circuit: Circuit, load: Load, millivolts: F32) {
+  require is_ordinary(circuit, load), millivolts >= circuit.brownout
+  claim 0.0 <= load.milliwatts / millivolts <= most_amps(circuit, load) by {
+    cases millivolts <= F32.max_value()
+  }
+}
+
+// A pulse that starts with up to this much sag.
+pub data Strain { circuit: read Circuit, load: Load, sag: F32 }
+
+pub spec fn Strain.is_ordinary(self) -> Bool {
+  is_ordinary(@circuit, @load) and 0.0 <= @sag <= sag_limit
+}
+
+// Whether the pulse succeeds if it reads the curve at this charge.
+pub spec fn Strain.is_borne_at(self, charge_left: Int) -> Bool {
+  opaque
+
+  every sag: F32 {
+    if 0.0 <= sag <= @sag {
+      model.pulse(@circuit, @load, charge_left + @load.most_charge, sag) is not none
+    }
+  }
+}
+
+// Whether it succeeds anywhere on this piece, from the given charge up.
+pub fn Strain.is_borne_on(self, piece: Segment, from: i32) -> Bool {
+  milliohms = max(piece.milliohms_at(from), piece.milliohms_at(piece.end))
+  piece.most_milliohms <= 1e20 and @is_borne_by(piece.millivolts_at(from), milliohms)
+}
+
+pub proof fn covers_the_rest(strain: Strain, index: Int, from: i32, charge: i32) {
+  spec piece = strain.circuit.curve[index]
+
+  require strain.is_ordinary(), 0 <= index < strain.circuit.curve.size
+  require piece.start <= from <= charge < piece.end, strain.is_borne_on(piece, from)
+
+  claim strain.is_borne_at(charge)
+
+  is_between(piece, from, charge)
+  milliohms = max(piece.milliohms_at(from), piece.milliohms_at(piece.end))
+  is_borne_by_better(strain, index, charge, piece.millivolts_at(from), milliohms)
+}
+
+// Whether it succeeds anywhere on this piece, or on a higher one.
+pub fn Strain.is_borne_above(self, piece: Segment) -> Bool {
+  piece.most_milliohms <= 1e20 and @is_borne_by(piece.millivolts, piece.most_milliohms)
+}
+
+pub proof fn covers_those_above(strain: Strain, first: Int, charge: Int) {
+  spec curve = strain.circuit.curve
+
+  require strain.is_ordinary(), 0 <= first < curve.size, strain.is_borne_above(curve[first])
+  require curve[first].start <= charge < full_charge
+
+  claim strain.is_borne_at(charge)
+
+  index = curve.partition_point(piece => piece.start <= charge) - 1
+  if index + 1 < first { is_in_order(curve, index + 1, first) }
+  if first < index { is_in_order(curve, first, index) }
+  is_between(curve[index], curve[index].start, i32(charge))
+  is_borne_by_better(
+    strain,
+    index,
+    i32(charge),
+    curve[first].millivolts,
+    curve[first].most_milliohms,
+  )
+}
+
+fn Strain.is_borne_by(self, open_circuit: F32, series: F32) -> Bool {
+  source = open_circuit - @sag * @load.sag_kept
+  milliohms = series * @circuit.resistance + @load.sag_milliohms
+  source >= 0.0 and solved(source, @load.milliwatts, milliohms) >= @circuit.brownout
+}
+
+fn solved(source: F32, milliwatts: F32, milliohms: F32) -> F32 {
+  0.5 * (source + (source * source - 4.0 * milliwatts * milliohms).sqrt())
+}
+
+proof fn is_between(piece: Segment, from: i32, charge: i32) {
+  require 0 <= piece.start <= from <= charge <= piece.end <= full_charge,
+    piece.is_sound(),
+    piece.most_milliohms <= 1e20
+  claim piece.millivolts <= piece.millivolts_at(from) <= piece.millivolts_at(charge) <= 1e15
+  claim 0.0 <= piece.milliohms_at(charge) <= piece.most_milliohms
+  claim piece.milliohms_at(charge)
+    <= max(piece.milliohms_at(from), piece.milliohms_at(piece.end))
+    <= 1e20
+
+  (near, far, end) =
+    (F32(from - piece.start), F32(charge - piece.start), F32(piece.end - piece.start))
+  rounding.conversion_keeps_order(from - piece.start, charge - piece.start)
+  rounding.conversion_keeps_order(charge - piece.start, piece.end - piece.start)
+  rounding.line_rises(piece.millivolts, piece.millivolts_slope, near, far)
+  if piece.milliohms_slope >= 0.0 {
+    rounding.line_rises(piece.milliohms, piece.milliohms_slope, far, end)
+  } else {
+    rounding.line_falls(piece.milliohms, piece.milliohms_slope, near, far)
+    rounding.line_falls(piece.milliohms, piece.milliohms_slope, far, end)
+  }
+}
+
+proof fn is_borne_by_better(
+  strain: Strain,
+  index: Int,
+  charge: i32,
+  open_circuit: F32,
+  series: F32,
+) {
+  spec curve = strain.circuit.curve
+
+  require strain.is_ordinary(), strain.is_borne_by(open_circuit, series)
+  require 0 <= index < curve.size, curve[index].start <= charge < curve[index].end
+  require open_circuit <= curve[index].millivolts_at(charge) <= 1e15
+  require 0.0 <= curve[index].milliohms_at(charge) <= series <= 1e20
+
+  claim strain.is_borne_at(charge)
+
+  holds_its_own(curve, index)
+  unfold strain.is_borne_at(charge)
+  (circuit, load, piece) = (strain.circuit, strain.load, curve[index])
+  prove every sag: F32 {
+    if 0.0 <= sag <= strain.sag {
+      model.pulse(circuit, load, charge + load.most_charge, sag) is not none
+    }
+  } by {
+    unfold model.pulse(circuit, load, charge + load.most_charge, sag)
+    (old_sag, most_old_sag) = (sag * load.sag_kept, strain.sag * load.sag_kept)
+    (here, at_worst) =
+      (piece.milliohms_at(charge) * circuit.resistance, series * circuit.resistance)
+    rounding.product_keeps_order(sag, strain.sag, load.sag_kept)
+    rounding.difference_keeps_order(
+      open_circuit,
+      piece.millivolts_at(charge),
+      old_sag,
+      most_old_sag,
+    )
+    rounding.product_keeps_order(piece.milliohms_at(charge), series, circuit.resistance)
+    rounding.sum_keeps_order(here, at_worst, load.sag_milliohms, load.sag_milliohms)
+    is_no_lower(
+      open_circuit - most_old_sag,
+      piece.millivolts_at(charge) - old_sag,
+      load.milliwatts,
+      at_worst + load.sag_milliohms,
+      here + load.sag_milliohms,
+    )
+  }
+}
+
+proof fn is_no_lower(weak: F32, strong: F32, milliwatts: F32, high: F32, low: F32) {
+  require 0.0 <= weak <= strong <= 1e16, 0.0 <= milliwatts, 0.0 <= low <= high
+  require solved(weak, milliwatts, high) >= 1.0
+  claim solved(strong, milliwatts, low) >= solved(weak, milliwatts, high)
+}
