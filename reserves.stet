@@ -6,8 +6,8 @@
 import ./circuit { Circuit, Drawn, Load }
 import ./curves { Segment, full_charge }
 import ./model { State }
-import ./sags { Sags, is_within, most_sag }
-import ./worst_case { Strain, is_ordinary, most_amps, most_drawn }
+import ./sags { Sags, most_sag }
+import ./worst_case { Strain, draws_no_more, is_ordinary, most_amps, most_drawn }
 
 // Each is a charge at the start of a page.
 pub data Reserves { to_survive: Drawn, to_save: Drawn }
@@ -64,9 +64,9 @@ fn charge_to_survive(circuit: Circuit, sag: Sags) -> Drawn {
     unfold sag.hold_for(circuit)
     prove sag.hold_after(circuit, pages)
     has_read = model.after_page(circuit, pages + 1)
-    keeps_enough(circuit, circuit.reading, model.turned(circuit, pages), sag.before_reading, needed)
+    draws_no_more(circuit, circuit.reading, model.turned(circuit, pages))
     prove has(has_read, needed - after_reading)
-    keeps_enough(circuit, circuit.refresh, has_read, sag.after_reading, needed - after_reading)
+    draws_no_more(circuit, circuit.refresh, has_read)
     prove has(model.then(circuit, has_read, circuit.refresh), needed - after_refresh)
   }
 
@@ -87,34 +87,74 @@ fn charge_to_save(circuit: Circuit, sag: Sags) -> Drawn {
   } by {
     unfold sag.hold_for(circuit)
     prove sag.hold_after(circuit, pages)
-    keeps_enough(circuit, circuit.reading, model.turned(circuit, pages), sag.before_reading, needed)
+    draws_no_more(circuit, circuit.reading, model.turned(circuit, pages))
     prove has(model.after_page(circuit, pages + 1), needed - after_reading)
   }
 
   i32(min(needed, out_of_reach))
 }
 
-proof fn keeps_enough(circuit: Circuit, load: Load, before: State?, sag: F32, reserve: Int) {
-  require is_ordinary(circuit, load), is_within(before, sag), has(before, reserve)
-
-  spec after = model.then(circuit, before, load)
-
-  claim after is none or has(after, reserve - most_drawn(circuit, load))
-
-  if before is some(state) {
-    worst_case.is_no_worse(circuit, load, state.charge, state.sag, sag)
-  }
-}
-
 // Returns the most charge that so many pages can use, with their refreshes and downloads. None of
 // those pulses reads the curve any further down than that, either.
 pub fn most_used(circuit: Circuit, pages: u8) -> i32 {
-  var used = pages * (most_drawn(circuit, circuit.reading) + most_drawn(circuit, circuit.refresh))
-  if circuit.download_every != 0 {
-    used += Int(pages).ceil_div(circuit.download_every) * most_drawn(circuit, circuit.download)
+  claim 0 <= result <= out_of_reach
+  claim every from: Size {
+    result == out_of_reach or used(circuit, from, pages) <= result
   }
 
-  i32(min(used, out_of_reach))
+  if not sags.has_ordinary_pages(circuit) { return out_of_reach }
+  var most = pages * (most_drawn(circuit, circuit.reading) + most_drawn(circuit, circuit.refresh))
+  if circuit.download_every != 0 {
+    most += Int(pages).ceil_div(circuit.download_every) * most_drawn(circuit, circuit.download)
+  }
+
+  prove every from: Size { used(circuit, from, pages) <= most } by {
+    uses_no_more(circuit, from, pages)
+    has_few_downloads(circuit, from, pages)
+  }
+
+  i32(min(most, out_of_reach))
+}
+
+// The charge that some pages use, if the reader lives through them.
+pub spec fn used(circuit: Circuit, from: Int, pages: Int) -> Int {
+  (before, after) = (model.turned(circuit, from), model.turned(circuit, from + pages))
+  if before is some(start) and after is some(end) { start.charge - end.charge } else { 0 }
+}
+
+spec fn downloads(circuit: Circuit, from: Int, pages: Int) -> Int {
+  interval = circuit.download_every
+  if interval == 0 { 0 } else { (from + pages) / interval - from / interval }
+}
+
+proof fn has_few_downloads(circuit: Circuit, from: Int, pages: u8) {
+  require from >= 0
+  claim if circuit.download_every != 0 {
+    downloads(circuit, from, pages) <= Int(pages).ceil_div(circuit.download_every)
+  }
+}
+
+proof fn uses_no_more(circuit: Circuit, from: Int, pages: Int) {
+  require sags.has_ordinary_pages(circuit), from >= 0, pages >= 0
+  decreases pages
+
+  spec page = most_drawn(circuit, circuit.reading) + most_drawn(circuit, circuit.refresh)
+
+  claim used(circuit, from, pages)
+    <= pages * page + downloads(circuit, from, pages) * most_drawn(circuit, circuit.download)
+
+  prove downloads(circuit, from, pages) >= 0
+  if pages > 0 {
+    last = from + pages
+    uses_no_more(circuit, from, pages - 1)
+    has_read = model.after_page(circuit, last)
+    draws_no_more(circuit, circuit.reading, model.turned(circuit, last - 1))
+    draws_no_more(circuit, circuit.refresh, has_read)
+    draws_no_more(circuit, circuit.download, model.then(circuit, has_read, circuit.refresh))
+    prove downloads(circuit, from, pages)
+      == downloads(circuit, from, pages - 1)
+        + if model.downloads_after(circuit, last) { 1 } else { 0 }
+  }
 }
 
 // Returns a charge at and above which a pulse succeeds, if it starts with no more than this sag.

@@ -5,7 +5,7 @@
 
 import ./circuit { Circuit, Load }
 import ./model { State }
-import ./worst_case { is_no_worse, is_ordinary, less_sag_stays_less, most_amps, most_sag_after }
+import ./worst_case { is_ordinary, less_sag_stays_less, most_amps, most_sag_after }
 
 pub data Sags { before_reading: F32, after_reading: F32, before_download: F32 }
 
@@ -204,7 +204,9 @@ proof fn pulse_stays_within(circuit: Circuit, load: Load, before: State?, most: 
     0.0 <= after.sag <= most_sag_after(circuit, load, most)
   }
 
-  if before is some(state) { is_no_worse(circuit, load, state.charge, state.sag, most) }
+  if before is some(state) {
+    worst_case.sags_no_more(circuit, load, state.charge, state.sag, most)
+  }
 }
 
 // Room for a pulse's rounding, as a share of a number, so that the test accepts what's proposed.

@@ -42,19 +42,16 @@ pub proof fn less_sag_stays_less(circuit: Circuit, load: Load, less: F32, more: 
 }
 
 // A pulse that a reader lives through does no more than the worst.
-pub proof fn is_no_worse(circuit: Circuit, load: Load, charge: Int, sag: F32, most: F32) {
+pub proof fn sags_no_more(circuit: Circuit, load: Load, charge: Int, sag: F32, most: F32) {
   require is_ordinary(circuit, load), 0.0 <= sag <= most <= 1e30
   claim if model.pulse(circuit, load, charge, sag) is some(after) {
     0.0 <= after.sag <= most_sag_after(circuit, load, most)
-      and charge - after.charge <= most_drawn(circuit, load)
   }
 
   unfold model.pulse(circuit, load, charge, sag)
   if model.pulse(circuit, load, charge, sag) is some(after) {
     (amps, at_worst) = (load.milliwatts / after.millivolts, most_amps(circuit, load))
-    draws_no_more(circuit, load, after.millivolts)
-    rounding.product_keeps_order(amps, at_worst, load.charge_per_amp)
-    rounding.truncation_keeps_order(amps * load.charge_per_amp, at_worst * load.charge_per_amp)
+    takes_no_more_amps(circuit, load, after.millivolts)
     rounding.product_keeps_order(amps, at_worst, load.sag_milliohms)
     rounding.product_keeps_order(sag, most, load.sag_kept)
     rounding.sum_keeps_order(
@@ -63,12 +60,25 @@ pub proof fn is_no_worse(circuit: Circuit, load: Load, charge: Int, sag: F32, mo
       amps * load.sag_milliohms,
       at_worst * load.sag_milliohms,
     )
-    prove identical(after.sag, sag * load.sag_kept + amps * load.sag_milliohms)
-    prove charge - after.charge == (amps * load.charge_per_amp).to_int_clamped(0, full_charge) + 1
   }
 }
 
-proof fn draws_no_more(circuit: Circuit, load: Load, millivolts: F32) {
+pub proof fn draws_no_more(circuit: Circuit, load: Load, before: model.State?) {
+  require is_ordinary(circuit, load)
+  claim if before is some(state) and model.then(circuit, before, load) is some(after) {
+    state.charge - after.charge <= most_drawn(circuit, load)
+  }
+
+  if before is some(state) and model.then(circuit, before, load) is some(after) {
+    unfold model.pulse(circuit, load, state.charge, state.sag)
+    (amps, at_worst) = (load.milliwatts / after.millivolts, most_amps(circuit, load))
+    takes_no_more_amps(circuit, load, after.millivolts)
+    rounding.product_keeps_order(amps, at_worst, load.charge_per_amp)
+    rounding.truncation_keeps_order(amps * load.charge_per_amp, at_worst * load.charge_per_amp)
+  }
+}
+
+proof fn takes_no_more_amps(circuit: Circuit, load: Load, millivolts: F32) {
   require is_ordinary(circuit, load), millivolts >= circuit.brownout
   claim 0.0 <= load.milliwatts / millivolts <= most_amps(circuit, load) by {
     cases millivolts <= F32.max_value()
