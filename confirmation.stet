@@ -3,15 +3,14 @@
 import parallel
 import ./circuit { Circuit, Circuits }
 import ./model
-import ./plain { Ending }
 import ./tables { Entry, Table }
-import ./turns
+import ./turns { Outcome }
 
 pub spec fn holds_for(entry: Entry, circuit: Circuit) -> Bool {
   match entry {
     :untested => false
     :unsavable(_) => true  // It gives no threshold, and so promises nothing.
-    :threshold(threshold) => model.saves(circuit, F32(threshold.millivolts))
+    :threshold(threshold) => model.is_safe(circuit, F32(threshold.millivolts))
   }
 }
 
@@ -25,10 +24,10 @@ pub fn first_unconfirmed(found: Table, circuits: Circuits) -> Int? {
 
   cases = circuits.study.cases[..]
   thresholds = cases.map(case => threshold_of(found.lookup(case.celsius, case.cycles)))
-  endings = replay_each(circuits, thresholds)
+  outcomes = replay_each(circuits, thresholds)
   for index, case in cases {
     if found.lookup(case.celsius, case.cycles) is :unsavable(_) { continue }
-    if endings[index] is not some(:saved(_)) { return index }
+    if outcomes[index]?.read is none { return index }
   }
 
   none
@@ -39,11 +38,11 @@ fn threshold_of(entry: Entry) -> Int? {
 }
 
 // Takes a threshold for each case, or none to leave that case out.
-fn replay_each(circuits: Circuits, thresholds: [Int?]) -> List<Ending?> {
+fn replay_each(circuits: Circuits, thresholds: [Int?]) -> List<Outcome?> {
   require thresholds.size == circuits.size()
   claim result.size == thresholds.size
   claim every index in 0..result.size {
-    if result[index] is some(ending) { is_ending(ending, index, circuits, thresholds) }
+    if result[index] is some(outcome) { is_outcome(outcome, index, circuits, thresholds) }
   }
 
   // Readers take turns faster if they download at the same pages.
@@ -55,24 +54,24 @@ fn replay_each(circuits: Circuits, thresholds: [Int?]) -> List<Ending?> {
   order.sort_by_int(index => circuits.study.cases[index].reader)
   batches = order.chunks(turns.batch_size).list()
   replayed = parallel.map(batches, batch => replay_batch(batch, circuits, thresholds))
-  var endings = List<Ending?>.filled(thresholds.size, none)
+  var outcomes = List<Outcome?>.filled(thresholds.size, none)
   for batch in replayed {
-    for (index, ending) in batch { endings[index] = ending }
+    for (index, outcome) in batch { outcomes[index] = outcome }
   }
 
-  endings
+  outcomes
 }
 
-spec fn is_ending(ending: Ending, index: Int, circuits: Circuits, thresholds: [Int?]) -> Bool {
+spec fn is_outcome(outcome: Outcome, index: Int, circuits: Circuits, thresholds: [Int?]) -> Bool {
   0 <= index < min(circuits.size(), thresholds.size)
     and thresholds[index] is some(threshold)
-    and ending.is_for(circuits.of(index), F32(threshold))
+    and outcome.is_for(circuits.of(index), F32(threshold))
 }
 
-fn replay_batch(cases: [Int], circuits: Circuits, thresholds: [Int?]) -> List<(Int, Ending)> {
-  claim every (index, ending) in result { is_ending(ending, index, circuits, thresholds) }
+fn replay_batch(cases: [Int], circuits: Circuits, thresholds: [Int?]) -> List<(Int, Outcome)> {
+  claim every (index, outcome) in result { is_outcome(outcome, index, circuits, thresholds) }
 
   limits = cases.map(index => thresholds[index] else panic("these cases have thresholds"))
-  endings = turns.replay_all(circuits.at(cases), limits)
-  List.filled_by(cases.size, k => (cases[k], endings[k]))
+  outcomes = turns.replay_all(circuits.at(cases), limits)
+  List.filled_by(cases.size, k => (cases[k], outcomes[k]))
 }

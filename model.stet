@@ -95,3 +95,46 @@ pub spec fn stops(circuit: Circuit, threshold: F32) -> Bool {
 pub spec fn saves(circuit: Circuit, threshold: F32) -> Bool {
   stops(circuit, threshold) and can_save_after(circuit, pages_read(circuit, threshold))
 }
+
+// Whether the reader shuts down in time, which is before any page after which it couldn't save.
+pub spec fn is_safe(circuit: Circuit, threshold: F32) -> Bool {
+  stops(circuit, threshold) and could_always_save(circuit, pages_read(circuit, threshold))
+}
+
+pub spec fn could_always_save(circuit: Circuit, pages: Int) -> Bool {
+  every page in 1..pages + 1 { can_save_after(circuit, page) }
+}
+
+// The last page that a reader with no threshold finishes, if it gets as far as `from`.
+pub spec fn final_page(circuit: Circuit, from: Int) -> Int {
+  require from >= 0
+  decreases max(full_charge + 1 - from, 0)
+  claim result >= from
+
+  if after_page(circuit, from + 1) is none { from } else { final_page(circuit, from + 1) }
+}
+
+pub spec fn pages_possible(circuit: Circuit) -> Int { final_page(circuit, 0) }
+
+// So a gauge's error can be added to a threshold.
+pub proof fn higher_is_safe(circuit: Circuit, threshold: F32, higher: F32) {
+  require is_safe(circuit, threshold), threshold <= higher
+  claim is_safe(circuit, higher) and saves(circuit, higher)
+
+  stops_no_later(circuit, threshold, higher, 0)
+}
+
+proof fn stops_no_later(circuit: Circuit, threshold: F32, higher: F32, from: Int) {
+  require from >= 0, threshold <= higher
+
+  spec (late, early) = (last_page(circuit, threshold, from), last_page(circuit, higher, from))
+
+  require late > from and is_below(circuit, late, threshold)
+  decreases max(full_charge + 1 - from, 0)
+
+  claim from < early <= late and is_below(circuit, early, higher)
+
+  if not is_below(circuit, from + 1, higher) {
+    stops_no_later(circuit, threshold, higher, from + 1)
+  }
+}

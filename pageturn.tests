@@ -1,5 +1,7 @@
-import ./plain { Battery, replay }
-import ./samples { case_at, ideal_cell, lit_reader, odd_study, one_case, random_study, study_of }
+import ./plain { replay }
+import ./samples {
+  case_at, ideal_cell, lit_reader, odd_study, one_case, random_study, stops_in_time, study_of,
+}
 
 fn coarse() -> Grid {
   Grid { celsius_edges: [-20, -5, 15, 46], cycle_edges: [0, 500, 1001] }
@@ -62,18 +64,6 @@ test "bad data, a bad grid and a case outside the grid are refused" {
   expect shutdown_table(study_of([case_at(-21, 0)]), coarse()) fails :case(0, :celsius)
   expect shutdown_table(study, Grid { ..coarse(), cycle_edges: [0] }) fails :grid
   expect shutdown_table(study, Grid { ..coarse(), celsius_edges: [0, 45] }) fails :case(1, :place)
-}
-
-// Whether a reader with this threshold stops, and could have saved after every page up to then.
-fn stops_in_time(subject: circuit.Circuit, threshold: Int) -> Bool {
-  var battery = Battery(), pages = 0
-  loop {
-    millivolts = battery.draw(subject, subject.reading) else return false
-    pages += 1
-    if not battery.can_save(subject) { return false }
-    if F64(millivolts) < F64(threshold) { return true }
-    if not battery.turn_page(subject, pages) { return false }
-  }
 }
 
 fn expect_entry(entry: Entry, cases: [Int], circuits: [circuit.Circuit]) {

@@ -59,7 +59,7 @@ pub spec fn Battery.is_at(self, circuit: Circuit, expected: State?) -> Bool {
     and @segment.is_from(circuit.curve)
 }
 
-pub fn Battery.shut_down(self, circuit: Circuit, pages_read: Int) -> Ending {
+fn Battery.shut_down(self, circuit: Circuit, pages_read: Int) -> Ending {
   if @can_save(circuit) { :saved(pages_read) } else { :save_failed(pages_read) }
 }
 

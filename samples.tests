@@ -1,5 +1,7 @@
 // Data that several modules' tests share.
 import random
+import ./circuit { Circuit }
+import ./plain { Battery }
 import ./study { Case, Cell, CurvePoint, Derating, Download, Pulse, Reader, Study }
 
 // A lithium cell's shape, but so small that it drains in some hundreds of pages.
@@ -162,4 +164,16 @@ pub fn odd_study(seed: u64, case_count: Size) -> Study {
 fn odd_factor(edit rng: random.Rng) -> F64 {
   if rng.chance(0.7) { return 1.0 }
   [1e-60, 1e-40, 1e-6, 0.1, 0.3, 3.0, 10.0, 1e6, 1e35, 1e60][rng.below(10)]
+}
+
+// Whether a reader with this threshold stops, and could have saved after every page up to then.
+pub fn stops_in_time(subject: Circuit, threshold: Int) -> Bool {
+  var battery = Battery(), pages = 0
+  loop {
+    millivolts = battery.draw(subject, subject.reading) else return false
+    pages += 1
+    if not battery.can_save(subject) { return false }
+    if F64(millivolts) < F64(threshold) { return true }
+    if not battery.turn_page(subject, pages) { return false }
+  }
 }

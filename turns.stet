@@ -1,26 +1,47 @@
 // Runs several readers through the plain version, taking turns at each pulse. A pulse has to wait
 // for the one before it, so a reader by itself leaves the processor idle most of the time.
 
-import ./circuit { Circuit }
+import ./circuit { Circuit, Drawn }
 import ./curves { full_charge }
 import ./model
-import ./plain { Battery, Ending }
+import ./plain { Battery }
+import ./reserves { is_enough_to_save, reserves_for }
 
 // Enough readers to keep a processor busy.
 pub const batch_size = 16
 
+// What a threshold does for one reader.
+pub data Outcome {
+  read: u32?,     // The pages that it reads, or none if the threshold isn't safe.
+  possible: u32,  // The pages that it would read with no threshold.
+}
+
+pub spec fn Outcome.is_for(self, circuit: Circuit, threshold: F32) -> Bool {
+  @possible == model.pages_possible(circuit)
+    and (@read is not none) == model.is_safe(circuit, threshold)
+    and if @read is some(pages) { pages == model.pages_read(circuit, threshold) }
+}
+
+// Follows each reader from a full battery to its save, and then on until it would have died.
+//
 // Nothing here is vectorized. `simd` only allows newer scalar instructions, of which it takes
 // fewer.
-pub simd fn replay_all(circuits: [Circuit], thresholds: [Int]) -> List<Ending> {
+pub simd fn replay_all(circuits: [Circuit], thresholds: [Int]) -> List<Outcome> {
   require thresholds.size == circuits.size
   claim result.size == circuits.size
   claim every i in 0..circuits.size { result[i].is_for(circuits[i], F32(thresholds[i])) }
 
   runs = List.filled_by(circuits.size, index => {
-    Run { index, circuit: circuits[index], threshold: F32(thresholds[index]) }
+    circuit = circuits[index]
+    Run {
+      index,
+      circuit,
+      threshold: F32(thresholds[index]),
+      to_save: reserves_for(circuit).to_save,
+    }
   })
 
-  var batch = Batch { circuits, thresholds, runs, endings: List.filled(circuits.size, none) }
+  var batch = Batch { circuits, thresholds, runs, outcomes: List.filled(circuits.size, none) }
   var pages = 0, next_download = 1
   while not batch.runs.is_empty() {
     invariant 0 <= pages < next_download and batch.is_ready_for(:reading, pages)
@@ -37,20 +58,20 @@ pub simd fn replay_all(circuits: [Circuit], thresholds: [Int]) -> List<Ending> {
     }
   }
 
-  batch.endings.map(ending => ending else panic("every run has ended"))
+  batch.outcomes.map(outcome => outcome else panic("every run has ended"))
 }
 
 type Step = reading | refresh | download
 
-type Batch { circuits: [Circuit], thresholds: [Int], runs: List<Run>, endings: List<Ending?> }
+type Batch { circuits: [Circuit], thresholds: [Int], runs: List<Run>, outcomes: List<Outcome?> }
 
 // Every run that's left is about to take this step, and those that have ended did so rightly.
 spec fn Batch.is_ready_for(self, step: Step, pages: Int) -> Bool {
   @thresholds.size == @circuits.size
-    and @endings.size == @circuits.size
+    and @outcomes.size == @circuits.size
     and (every run in @runs { @has_case(run) and run.is_ready_for(step, pages) })
-    and every i in 0..@endings.size {
-      if @endings[i] is some(ending) { ending.is_for(@circuits[i], F32(@thresholds[i])) }
+    and every i in 0..@outcomes.size {
+      if @outcomes[i] is some(outcome) { outcome.is_for(@circuits[i], F32(@thresholds[i])) }
     }
 }
 
@@ -71,12 +92,12 @@ inline fn Batch.take_turns(edit self, step: Step, pages: Size) {
 
   var at = 0
   while at < @runs.size {
-    invariant 0 <= at <= @runs.size and @endings.size == @circuits.size
+    invariant 0 <= at <= @runs.size and @outcomes.size == @circuits.size
     invariant every run in @runs { @has_case(run) }
     invariant every k in 0..at { @runs[k].is_ready_for(step.next(), step.pages_after(pages)) }
     invariant every k in at..@runs.size { @runs[k].is_ready_for(step, pages) }
-    invariant every i in 0..@endings.size {
-      if @endings[i] is some(ending) { ending.is_for(@circuits[i], F32(@thresholds[i])) }
+    invariant every i in 0..@outcomes.size {
+      if @outcomes[i] is some(outcome) { outcome.is_for(@circuits[i], F32(@thresholds[i])) }
     }
 
     invariant every run in @runs {
@@ -85,8 +106,8 @@ inline fn Batch.take_turns(edit self, step: Step, pages: Size) {
 
     decreases @runs.size - at
 
-    if @runs[at].take_turn(step, pages) is some(ending) {
-      @endings[@runs.swap_remove(at).index] = ending
+    if @runs[at].take_turn(step, pages) is some(outcome) {
+      @outcomes[@runs.swap_remove(at).index] = outcome
     } else {
       at += 1
     }
@@ -105,9 +126,18 @@ spec fn Step.pages_after(self, pages: Int) -> Int {
   if self is :reading { pages + 1 } else { pages }
 }
 
-type Run { index: Size, circuit: Circuit, threshold: F32, battery: Battery = Battery() }
+type Run {
+  index: Size,
+  circuit: Circuit,
+  threshold: F32,
+  to_save: Drawn,
+  battery: Battery = Battery(),
+  stop: Stop = :not_yet,
+}
 
-// The reader has finished this many pages without stopping, and its battery is the model's.
+type Stop = not_yet | after(u32) | too_late
+
+// The reader has finished this many pages, and its battery is the model's.
 spec fn Run.is_ready_for(self, step: Step, pages: Int) -> Bool {
   has_read = model.after_page(@circuit, pages)
   expected = match step {
@@ -118,27 +148,57 @@ spec fn Run.is_ready_for(self, step: Step, pages: Int) -> Bool {
 
   (if step is :reading { pages >= 0 } else { pages > 0 })
     and @battery.is_at(@circuit, expected)
-    and model.pages_read(@circuit, @threshold) == model.last_page(@circuit, @threshold, pages)
-    and (pages == 0 or not model.is_below(@circuit, pages, @threshold))
+    and is_enough_to_save(@circuit, @to_save)
+    and model.pages_possible(@circuit) == model.final_page(@circuit, pages)
+    and @stop.is_right_after(pages, @circuit, @threshold)
 }
 
-inline fn Run.take_turn(edit self, step: Step, pages: Size) -> Ending? {
+spec fn Stop.is_right_after(self, pages: Int, circuit: Circuit, threshold: F32) -> Bool {
+  match self {
+    :not_yet => pages >= 0
+      and model.pages_read(circuit, threshold) == model.last_page(circuit, threshold, pages)
+      and (pages == 0 or not model.is_below(circuit, pages, threshold))
+      and model.could_always_save(circuit, pages)
+    :after(page) =>
+      model.is_safe(circuit, threshold) and page == model.pages_read(circuit, threshold)
+    :too_late => not model.is_safe(circuit, threshold)
+  }
+}
+
+// Returns the outcome once the reader has died.
+inline fn Run.take_turn(edit self, step: Step, pages: Size) -> Outcome? {
   proved require @is_ready_for(step, pages)
-  claim identical(self, Run { ..old self, battery: @battery })
-  claim if result is some(ending) {
-    ending.is_for(@circuit, @threshold)
+  claim identical(self, Run { ..old self, battery: @battery, stop: @stop })
+  claim if result is some(outcome) {
+    outcome.is_for(@circuit, @threshold)
   } else {
     @is_ready_for(step.next(), step.pages_after(pages))
   }
 
-  match step {
-    :reading => {
-      millivolts = @battery.draw(@circuit, @circuit.reading) else return :died(pages)
-      if millivolts < @threshold { @battery.shut_down(@circuit, pages + 1) } else { none }
-    }
-    :refresh => if @battery.draw(@circuit, @circuit.refresh) is none { :died(pages) } else { none }
-    :download => if @battery.download_if_due(@circuit, pages) { none } else { :died(pages) }
+  is_alive = match step {
+    :reading => @read_page(pages + 1)
+    :refresh => @battery.draw(@circuit, @circuit.refresh) is not none
+    :download => @battery.download_if_due(@circuit, pages)
   }
+
+  if is_alive { return none }
+  Outcome { read: if @stop is :after(page) { page } else { none }, possible: u32(pages) }
+}
+
+// The save at the threshold is always run. Those before it are skipped while they're sure to work.
+inline fn Run.read_page(edit self, page: Int) -> Bool {
+  is_save_in_doubt = @battery.charge < @to_save
+  millivolts = @battery.draw(@circuit, @circuit.reading) else return false
+  is_stopping = millivolts < @threshold
+  if (is_stopping or is_save_in_doubt) and @stop is :not_yet {
+    if not @battery.can_save(@circuit) {
+      @stop = :too_late
+    } else if is_stopping {
+      @stop = :after(u32(page))
+    }
+  }
+
+  true
 }
 
 spec fn Run.has_no_download(self, after: Int, before: Int) -> Bool {

@@ -1,11 +1,16 @@
 import random
 import ./circuit { circuits }
 import ./plain { replay }
-import ./samples { random_study }
+import ./samples { odd_study, random_study, stops_in_time }
 
-test "readers that take turns end as each does alone" (seed: u64, case_count: u8) {
-  all = circuits(random_study(seed, case_count / 4))
+test "readers that take turns end as each does alone" (seed: u64, case_count: u8, is_odd: Bool) {
+  study = if is_odd { odd_study(seed, case_count / 8) } else { random_study(seed, case_count / 4) }
+  all = circuits(study)
   var rng = random.new(seed)
   thresholds = all.map(_ => rng.between(2400, 4200))
-  expect replay_all(all, thresholds) == List.filled_by(all.size, i => replay(all[i], thresholds[i]))
+  for i, outcome in replay_all(all, thresholds) {
+    expect replay(all[i], 0) == :died(outcome.possible)
+    expect (outcome.read is not none) == stops_in_time(all[i], thresholds[i])
+    if outcome.read is some(pages) { expect replay(all[i], thresholds[i]) == :saved(pages) }
+  }
 }
