@@ -81,3 +81,27 @@ fn makes_bands(edges: [Int]) -> Bool {
 
   edges.size >= 2
 }
+
+// The positions of the cases that have this place.
+pub spec fn cases_at(places: [Place], place: Place) -> [Int] {
+  range_list(0, places.size).filter(case => places[case] == place)
+}
+
+pub fn group_cases(places: [Place]) -> Map<Place, List<Int>> {
+  claim every place in places { result.has(place) }
+  claim every place, cases in result { cases.size > 0 and cases == cases_at(places, place) }
+
+  var groups = Map<Place, List<Int>>()
+  for case, place in places {
+    invariant every other: Place {
+      (groups.get(other) else []) == range_list(0, case).filter(i => places[i] == other)
+    }
+
+    invariant every _, cases in groups { cases.size > 0 }
+    invariant every i in 0..case { groups.has(places[i]) }
+
+    groups.get_or_insert(place, []).push(case)
+  }
+
+  groups
+}

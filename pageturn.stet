@@ -33,21 +33,52 @@ pub type Threshold = tables.Threshold
 pub type Pages = tables.Pages
 
 // Returns the lowest safe threshold for each of the grid's table cells. Before it does, the plain
-// version runs every case again at its threshold, from a full battery to the end of its save.
+// version runs the cases again, from a full battery, and confirms all that the table says.
 pub fn shutdown_table(study: Study, grid: Grid) -> Table fails Invalid {
   claim succeeds == is_acceptable(study, grid)
   claim if succeeds { marks_untested(result, study, grid) }
+
+  // No tested reader loses its save at the threshold that firmware would look up for it.
   claim if succeeds {
     every index, subject in circuit.circuits(study) {
       is_confirmed(result, study.cases[index], subject)
     }
   }
 
+  // A threshold is safe, as are all higher ones and no lower one, and costs the pages that it says.
+  // A table cell is only unsavable if the case that it names is.
+  claim if succeeds {
+    every place: Place {
+      confirmation.is_right(result.at(place), circuit.Circuits(study), cases_in(study, grid, place))
+    }
+  }
+
   found = unconfirmed_table(study, grid)
+  (circuits, places) = (circuit.Circuits(study), places_of(study.cases, grid))
 
   // The two versions do the same arithmetic, so only a bug in this package can make them disagree.
-  if confirmation.first_unconfirmed(found, circuit.Circuits(study)) is some(index) {
+  if confirmation.first_unconfirmed(found, circuits, places) is some(index) {
     panic("the plain version doesn't confirm the table for case {index}")
+  }
+
+  prove every place: Place {
+    cases_in(study, grid, place) == grids.cases_at(places, place)
+  }
+
+  prove every index, case in study.cases {
+    identical(found.lookup(case.celsius, case.cycles), found.at(places[index]))
+  }
+
+  prove every index in 0..places.size {
+    confirmation.is_safe_with(found.at(places[index]), circuits.of(index))
+  } by {
+    prove grids.cases_at(places, places[index]).has(index)
+    confirmation.covers_each(
+      found.at(places[index]),
+      circuits,
+      grids.cases_at(places, places[index]),
+      index,
+    )
   }
 
   found
@@ -74,6 +105,12 @@ spec fn is_acceptable(study: Study, grid: Grid) -> Bool {
 
 spec fn fits_grid(cases: [Case], grid: Grid) -> Bool {
   grid.has_bands() and every case in cases { grid.spans(case.celsius, case.cycles) }
+}
+
+spec fn cases_in(study: Study, grid: Grid, place: Place) -> [Int] {
+  range_list(0, study.cases.size).filter(index => {
+    grid.holds(place, study.cases[index].celsius, study.cases[index].cycles)
+  })
 }
 
 // A table cell is untested exactly when none of the cases is in its bands.

@@ -139,11 +139,87 @@ test "the plain version doesn't confirm a table that was made for kinder cases" 
     subject = circuit.circuits(study_of([case]))[0]
     expect is_confirmed(found, case, subject) == (case == kind)
     for before in [20, 33, 300] {
+      // The table is made for as many cases, so that its counts are right.
+      made = shutdown_table(study_of(List.filled(before + 2, kind)), coarse())
       study = study_of(List.filled(before, kind) + [case, case])
-      unconfirmed = confirmation.first_unconfirmed(found, circuit.Circuits(study))
-      expect unconfirmed == if case == kind { none } else { some(before) }
+      expect unconfirmed(made, study) == match case.celsius {
+        -6 => none
+        -20 => some(before)
+        else => some(0)  // The first table cell has lost two of its cases.
+      }
     }
   }
+
+  two = study_of([kind, case_at(25, 0)])
+  expect unconfirmed(found, two) == 1
+}
+
+fn unconfirmed(found: Table, study: Study) -> Int? {
+  confirmation.first_unconfirmed(found, circuit.Circuits(study), places_of(study.cases, found.grid))
+}
+
+// A table with just this entry, in the coldest and newest table cell.
+fn table_with(case: Size, millivolts: Int?, pages: Pages) -> Table {
+  place = Place { row: 0, column: 0 }
+  verdict = verdicts.Verdict { case, millivolts }
+  tables.assemble(coarse(), Map.of_pairs([(place, verdict)]), Map.of_pairs([(place, pages)]))
+}
+
+// What the plain version makes of these cases at a threshold.
+fn pages_at(study: Study, millivolts: Int) -> Pages {
+  var pages = Pages {}
+  for subject in circuit.circuits(study) {
+    :saved(read) = replay(subject, millivolts) else panic("a save was lost")
+    :died(possible) = replay(subject, 0) else panic("only a threshold stops a reader")
+    pages.add_case(read, possible)
+  }
+
+  pages
+}
+
+test "it doesn't confirm an entry with any one thing wrong" {
+  study = study_of([case_at(-6, 0), case_at(-20, 499), case_at(-10, 100)])
+  Threshold { millivolts, deciding_case, pages } =
+    threshold_at(shutdown_table(study, coarse()), -6, 0)
+  expect deciding_case == 1 and unconfirmed(table_with(1, millivolts, pages), study) is none
+  for wrong in [
+    table_with(1, millivolts - 1, pages),
+    table_with(1, millivolts + 1, pages_at(study, millivolts + 1)),
+    table_with(0, millivolts, pages),
+    table_with(3, millivolts, pages),
+    table_with(1, none, pages),
+    table_with(3, none, pages),
+    table_with(1, millivolts, Pages { ..pages, cases: 2 }),
+    table_with(1, millivolts, Pages { ..pages, total_read: pages.total_read + 1 }),
+    table_with(1, millivolts, Pages { ..pages, total_lost: pages.total_lost - 1 }),
+    table_with(1, millivolts, Pages { ..pages, most_lost: pages.most_lost + 1 }),
+  ] {
+    expect unconfirmed(wrong, study) is not none
+  }
+}
+
+test "it doesn't confirm a threshold that only works by luck" {
+  // The resistance has a bump at half charge, where the reader lives but couldn't save.
+  var cell = ideal_cell()
+  cell.capacity_mah = 50.0
+  cell.curve = [(0.0, 3400, 100.0), (50.0, 3700, 2500.0), (100.0, 4000, 100.0)].map(
+    ((percent, millivolts, milliohms)) => CurvePoint {
+      percent,
+      millivolts: u16(millivolts),
+      milliohms,
+    }
+  )
+
+  reader = Reader { ..lit_reader(), refresh: Pulse { milliwatts: 0.0, time: 1ms }, download: none }
+  var study = one_case(
+    Cell { ..cell, by_celsius: [Derating { at: -20, capacity: 1.0, resistance: 1.0 }] },
+    reader,
+  )
+  study.cases[0].celsius = -20
+  subject = circuit.circuits(study)[0]
+  expect replay(subject, 3450) is :saved(_) and replay(subject, 3650) is :save_failed(_)
+  expect unconfirmed(table_with(0, 3450, pages_at(study, 3450)), study) == 0
+  expect threshold_at(shutdown_table(study, coarse()), -20, 0).millivolts > 3650
 }
 
 test "a resistance that falls very steeply gives no voltage above the curve" {
