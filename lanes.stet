@@ -46,6 +46,7 @@ pub data Checkpoint {
 // voltage falls below the guess at its threshold.
 pub simd fn drain(circuits: [Circuit], guesses: [F32]) -> List<Drain> {
   require circuits.size <= lane_count, guesses.size == circuits.size
+  claim result.size == circuits.size
 
   simd512.enable()
   var lanes = Lanes {}, cruise = Cruise {}, checkpoints = Checkpoints {}
@@ -85,6 +86,7 @@ pub simd fn pages_until(circuits: [Circuit], drains: [Drain], thresholds: [Int])
   require circuits.size <= lane_count,
     drains.size == circuits.size,
     thresholds.size == circuits.size
+  claim result.size == circuits.size
 
   simd512.enable()
   var lanes = Lanes {}

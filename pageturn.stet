@@ -11,7 +11,6 @@ import ./runs
 import ./schedule
 import ./study as studies
 import ./tables
-import ./verdicts
 
 pub type Study = studies.Study
 pub type Cell = studies.Cell
@@ -93,10 +92,8 @@ pub fn unconfirmed_table(study: Study, grid: Grid) -> Table fails Invalid {
   places = places_of(study.cases, grid)
   circuits = circuit.Circuits(study)
   planned = schedule.plan(circuits)
-  drained =
-    runs.drain(circuits, planned, places, guesses.likely_thresholds(circuits, planned, places))
-  decided = verdicts.decide(places, drained.needs())
-  tables.assemble(grid, decided, drained.count_pages(decided))
+  guessed = guesses.likely_thresholds(circuits, planned, places)
+  runs.drain(circuits, planned, places, guessed).table(grid)
 }
 
 spec fn is_acceptable(study: Study, grid: Grid) -> Bool {

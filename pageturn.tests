@@ -1,4 +1,5 @@
 import ./plain { replay }
+import ./verdicts
 import ./samples {
   case_at, ideal_cell, lit_reader, odd_study, one_case, random_study, stops_in_time, study_of,
 }

@@ -2,20 +2,23 @@
 
 import parallel
 import ./circuit { Circuits }
-import ./grid { Place }
+import ./grid { Grid, Place }
 import ./lanes { Drain }
 import ./rows { lane_count }
 import ./schedule { Schedule }
-import ./tables { Pages }
-import ./verdicts { Verdict, lowest_threshold_above }
+import ./tables { Pages, Table }
+import ./verdicts { Verdict, is_lowest_above, lowest_threshold_above }
 
 // `places` is in the study's order, and `drains` in the schedule's.
 pub type Runs {
   circuits: read Circuits,
-  planned: read Schedule,
-  places: [Place],
-  drains: List<Drain>,
+  pub readonly planned: read Schedule,
+  pub readonly places: [Place],
+  pub readonly drains: List<Drain>,
 }
+  where places.size == circuits.study.cases.size,
+    planned.order.size == places.size,
+    drains.size == places.size
 
 // Takes a guess at each place's threshold.
 pub fn drain(
@@ -25,19 +28,95 @@ pub fn drain(
   guesses: Map<Place, F32>,
 ) -> Runs {
   from circuits, planned, places
+  require places.size == circuits.size(), planned.order.size == places.size
+  claim identical(result.planned, planned) and result.places == places
+  claim every index in 0..planned.batch_count() {
+    holds_at(
+      result.drains,
+      planned.bounds[index],
+      drain_batch(planned.batch(index), circuits, places, guesses),
+    )
+  }
 
   var drains = List.filled(places.size, Drain {})
+  prove every later in 0..planned.bounds.size {
+    every index in 0..later { planned.bounds[index] <= planned.bounds[later] }
+  }
+
   parallel.parts(edit drains, planned.bounds, (index, edit part) => {
-    batch = planned.batch(index)
-    guessed = batch.map(case => guesses.get(places[case]) else panic("each place has a guess"))
-    part.copy_from(lanes.drain(circuits.at(batch), guessed))
+    invariant every done in 0..index {
+      holds_at(
+        drains,
+        planned.bounds[done],
+        drain_batch(planned.batch(done), circuits, places, guesses),
+      )
+    }
+
+    part.copy_from(drain_batch(planned.batch(index), circuits, places, guesses))
   })
 
   Runs { circuits, planned, places, drains }
 }
 
+spec fn holds_at(drains: [Drain], start: Int, batch: [Drain]) -> Bool {
+  0 <= start <= drains.size - batch.size
+    and every k in 0..batch.size { identical(drains[start + k], batch[k]) }
+}
+
+fn drain_batch(
+  batch: [Int],
+  circuits: Circuits,
+  places: [Place],
+  guesses: Map<Place, F32>,
+) -> List<Drain> {
+  require batch.size <= lane_count,
+    places.size == circuits.size(),
+    batch.all(case => 0 <= case < places.size)
+  claim result.size == batch.size
+
+  guessed = batch.map(case => guesses.get(places[case]) else panic("each place has a guess"))
+  lanes.drain(circuits.at(batch), guessed)
+}
+
+pub fn Runs.table(self, grid: Grid) -> Table {
+  claim result.grid == grid
+  claim every place: Place { (result.at(place) is :untested) == (not @places.has(place)) }
+
+  // Each run's reader stops in time at its own table cell's threshold, by what the lanes measured.
+  claim every at, case in @planned.order {
+    if result.at(@places[case]) is :threshold(found) {
+      @drains[at].lowest_safe < F32(found.millivolts)
+    }
+  }
+
+  // The case that an entry names is one of its own, and needs just what the entry says.
+  claim every place: Place {
+    match result.at(place) {
+      :threshold(found) => @places.get(found.deciding_case) == place
+      :unsavable(named) => @places.get(named) == place
+      :untested => true
+    }
+  }
+
+  claim every at, case in @planned.order {
+    match result.at(@places[case]) {
+      :threshold(found) if found.deciding_case == case =>
+        is_lowest_above(found.millivolts, @drains[at].lowest_safe)
+      :unsavable(named) if named == case => is_lowest_above(none, @drains[at].lowest_safe)
+      else => true
+    }
+  }
+
+  needs = @needs()
+  decided = verdicts.decide(@places, needs)
+  tables.assemble(grid, decided, @count_pages(decided))
+}
+
 // Returns each case's lowest safe threshold, or none if it has no safe one.
-pub fn Runs.needs(self) -> List<Int?> {
+fn Runs.needs(self) -> List<Int?> {
+  claim result.size == @places.size
+  claim every at, case in @planned.order { is_lowest_above(result[case], @drains[at].lowest_safe) }
+
   var needs = List<Int?>.filled(@places.size, none)
   for at, case in @planned.order {
     needs[case] = lowest_threshold_above(@drains[at].lowest_safe)
@@ -49,7 +128,7 @@ pub fn Runs.needs(self) -> List<Int?> {
 // Enough parts of the work to share it evenly among the cores.
 const part_count = 64
 
-pub fn Runs.count_pages(self, decided: Map<Place, Verdict>) -> Map<Place, Pages> {
+fn Runs.count_pages(self, decided: Map<Place, Verdict>) -> Map<Place, Pages> {
   first = parallel.fold(
     @planned.batch_count(),
     part_count,

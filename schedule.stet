@@ -6,65 +6,93 @@ import ./curves { Segment, full_charge }
 import ./rows { lane_count }
 import ./study { Case, Study }
 
-// `order` has each case once, and batch i is the part of it from `bounds[i]` to `bounds[i + 1]`.
-pub data Schedule { order: List<Int>, bounds: List<Int> }
+// Batch i is the part of `order` from `bounds[i]` to `bounds[i + 1]`.
+pub type Schedule { pub readonly order: List<Int>, pub readonly bounds: List<Int> }
+  where order.all(case => 0 <= case < order.size),
+    bounds.size > 0,
+    every i in 1..bounds.size { 0 <= bounds[i - 1] <= bounds[i] <= order.size },
+    every i in 1..bounds.size { bounds[i] - bounds[i - 1] <= lane_count }
+  // Each case is in just one batch.
+  claim is_permutation(@order, range_list(0, @order.size))
+  claim @bounds[0] == 0 and @bounds[@bounds.size - 1] == @order.size
 
-pub fn Schedule.batch_count(self) -> Int { @bounds.size - 1 }
+pub inline fn Schedule.batch_count(self) -> Int { @bounds.size - 1 }
 
-pub fn Schedule.batch(self, index: Int) -> [Int] { @order[@bounds[index]..@bounds[index + 1]] }
+pub inline fn Schedule.batch(self, index: Int) -> [Int] {
+  @order[@bounds[index]..@bounds[index + 1]]
+}
 
 // A batch's cases come from one family, and use charge at nearly the same rate. So they download
 // together, reach each piece of the curve together, and stop at about the same page.
 pub fn plan(circuits: Circuits) -> Schedule {
-  var planned = by_family(circuits.study)
-  families = replace(edit planned.bounds, [0])
-  parallel.parts(
-    edit planned.order,
-    families,
-    (_, edit family) => sort_by_rate(edit family, circuits),
-  )
-  for i in 1..families.size {
-    for start in families[i - 1]..families[i] by lane_count {
-      planned.bounds.push(min(start + lane_count, families[i]))
+  claim result.order.size == circuits.size()
+
+  families = by_family(circuits.study)
+  sorted = parallel.map(families, family => sorted_by_rate(family, circuits))
+  var order = List<Int>(), bounds: List<Int> = [0]
+  order.reserve(circuits.size())
+  for done, family in sorted {
+    invariant is_permutation(order, families[..done].flat_map(cases => cases))
+    invariant ends_batches(bounds, order.size)
+
+    end = order.size + family.size
+    var at = order.size
+    while at < end {
+      invariant at <= end and ends_batches(bounds, at)
+
+      at = min(at + lane_count, end)
+      bounds.push(at)
     }
-  }
 
-  planned
-}
-
-// Makes one large batch of each family, which is the cases of one cell in one reader. If those
-// would be too few to fill the lanes, it's all the cases in one reader, or else the whole study.
-fn by_family(study: Study) -> Schedule {
-  most = study.cases.size / (2 * lane_count)
-  readers = if 0 < study.readers.size <= most { study.readers.size } else { 1 }
-  cells = if 0 < study.cells.size <= most / readers { study.cells.size } else { 1 }
-
-  // This is a counting sort, which fills each family from its end.
-  var bounds = List.filled(readers * cells + 1, 0), order = List.filled(study.cases.size, 0)
-  for case in study.cases { bounds[family_of(case, readers, cells)] += 1 }
-  for i in 1..bounds.size { bounds[i] += bounds[i - 1] }
-  for index, case in reverse study.cases {
-    edit bound = bounds[family_of(case, readers, cells)]
-    bound -= 1
-    order[bound] = index
+    order.extend(family)
   }
 
   Schedule { order, bounds }
+}
+
+spec fn ends_batches(bounds: [Int], end: Int) -> Bool {
+  bounds.size > 0
+    and bounds[0] == 0
+    and bounds[bounds.size - 1] == end
+    and every i in 1..bounds.size {
+      0 <= bounds[i - 1] <= bounds[i] <= min(bounds[i - 1] + lane_count, end)
+    }
+}
+
+// A family is the cases of one cell in one reader. If those would be too few to fill the lanes,
+// it's all the cases in one reader, or else the whole study.
+fn by_family(study: Study) -> List<List<Int>> {
+  claim is_permutation(result.flat_map(cases => cases), range_list(0, study.cases.size))
+
+  most = study.cases.size / (2 * lane_count)
+  readers = if 0 < study.readers.size <= most { study.readers.size } else { 1 }
+  cells = if 0 < study.cells.size <= most / readers { study.cells.size } else { 1 }
+  var families = List.filled(readers * cells, List<Int>())
+  for index, case in study.cases {
+    invariant is_permutation(families.flat_map(cases => cases), range_list(0, index))
+
+    families[family_of(case, readers, cells)].push(index)
+  }
+
+  families
 }
 
 fn family_of(case: Case, readers: Int, cells: Int) -> Int {
   (if readers > 1 { case.reader * cells } else { 0 }) + (if cells > 1 { case.cell } else { 0 })
 }
 
-fn sort_by_rate(edit cases: [Int], circuits: Circuits) {
-  if cases.size <= lane_count { return }
-  var rated = cases.map(case => (F32(0), case))
-  rated.parallel_chunks(lane_count, (start, edit chunk) => {
-    for k, circuit in circuits.at(cases[start..start + chunk.size]) { chunk[k].0 = rate(circuit) }
-  })
+fn sorted_by_rate(cases: [Int], circuits: Circuits) -> List<Int> {
+  claim is_permutation(result, cases)
 
-  rated.sort_by_int(pair => pair.0.ordered_bits())
-  for k, (_, case) in rated { cases[k] = case }
+  if cases.size <= lane_count { return copy cases }
+  batches = cases.chunks(lane_count).list()
+  rates = parallel.map(batches, batch => circuits.at(batch).map(circuit => rate(circuit))).flatten()
+  var rated = List.filled_by(cases.size, k => (rates[k].ordered_bits(), cases[k]))
+  spec unsorted = rated
+  prove unsorted.map(pair => pair.1) == cases
+  rated.sort_by_int(pair => pair.0)
+  proof permutation_map(rated, unsorted, pair => pair.1)
+  rated.map(pair => pair.1)
 }
 
 // Roughly the charge that a page uses, when a battery is a little over half full.
