@@ -74,23 +74,24 @@ pub fn Circuits.at(self, cases: [Int]) -> List<Circuit> {
   claim result.size == cases.size
   claim every k in 0..cases.size { identical(result[k], @of(cases[k])) }
 
+  // Fetching the cases first lets their cache misses overlap.
+  chosen = cases.map(index => @study.cases[index])
   var made = List<Circuit>()
   made.reserve(cases.size)
-  var last = @study.cases[cases.first() else return made]
+  var last = chosen.first() else return made
   var usage = usage_of(@study.cells[last.cell], @study.readers[last.reader])
-  for k, index in cases {
+  for k, case in chosen {
     invariant 0 <= last.cell < @study.cells.size and 0 <= last.reader < @study.readers.size
     invariant identical(usage, usage_of(@study.cells[last.cell], @study.readers[last.reader]))
     invariant made.size == k and every j in 0..k { identical(made[j], @of(cases[j])) }
 
-    case = @study.cases[index]
     cell = @study.cells[case.cell]
     if (case.cell, case.reader) != (last.cell, last.reader) {
       (last, usage) = (case, usage_of(cell, @study.readers[case.reader]))
     }
 
     subject = circuit_for(case, cell, usage, @curves[case.cell])
-    prove identical(subject, @of(index)) by { unfold @of(index) }
+    prove identical(subject, @of(cases[k])) by { unfold @of(cases[k]) }
     made.push(subject)
   }
 

@@ -188,7 +188,16 @@ fn lowest_borne(strain: Strain) -> Int {
   claim every charge in result..full_charge { strain.is_borne_at(charge) }
 
   curve = strain.circuit.curve[..]
-  good = curve.partition_point(piece => not strain.is_borne_above(piece))
+  demand = demand_of(strain)
+  proposed = curve.partition_point(
+    piece => not (demand.headroom(piece.millivolts, piece.most_milliohms) >= 0.0)
+  )
+  good = if proposed < curve.size and strain.is_borne_above(curve[proposed]) {
+    proposed
+  } else {
+    curve.size
+  }
+
   spec var lowest = if good < curve.size { Int(curve[good].start) } else { full_charge }
   prove every charge in lowest..full_charge { strain.is_borne_at(charge) } by {
     worst_case.covers_those_above(strain, good, charge)
@@ -199,8 +208,7 @@ fn lowest_borne(strain: Strain) -> Int {
     invariant every charge in lowest..full_charge { strain.is_borne_at(charge) }
 
     piece = curve[index]
-    is_whole = strain.is_borne_on(piece, piece.start)
-    from = if is_whole { piece.start } else { proposed_start(strain, piece) }
+    from = demand.proposed_start(piece)
     if not (piece.start <= from <= piece.end and strain.is_borne_on(piece, from)) {
       return piece.end
     }
@@ -209,27 +217,42 @@ fn lowest_borne(strain: Strain) -> Int {
       worst_case.covers_the_rest(strain, index, from, i32(charge))
     }
 
-    if not is_whole { return from }
+    if from > piece.start { return from }
     spec lowest = Int(piece.start)
   }
 
   0
 }
 
-// Guesses where in a piece the pulse begins to succeed. It does if the battery could give the most
-// current that it draws, and stay above the brownout voltage.
-fn proposed_start(strain: Strain, piece: Segment) -> i32 {
-  (circuit, top) = (strain.circuit, F64(piece.millivolts_at(piece.end)))
-  brownout = F64(circuit.brownout)
+// The open-circuit voltage that a pulse needs, which rises with the curve's resistance. It's enough
+// if the battery could give the most current that it draws, and stay above the brownout voltage.
+// This only proposes where to look, so a slip here costs only time.
+data Demand { millivolts: F32, per_milliohm: F32 }
+
+fn demand_of(strain: Strain) -> Demand {
+  circuit = strain.circuit
+  top = circuit.curve[circuit.curve.size - 1].millivolts_at(full_charge)
 
   // A pulse squares the voltage, so its rounding errors are largest next to a low brownout voltage.
-  margin = 1e-5 * top * top / brownout
-  needed = brownout + margin + F64(worst_case.most_sag_after(circuit, strain.load, strain.sag))
-  per_milliohm = F64(most_amps(circuit, strain.load)) * F64(circuit.resistance)
-  end_milliohms = F64(piece.milliohms_at(piece.end))
-  at_end = top - needed - per_milliohm * end_milliohms
-  at_start =
-    F64(piece.millivolts) - needed - per_milliohm * max(F64(piece.milliohms), end_milliohms)
-  good_width = (F64(piece.end) - F64(piece.start)) * at_end / (at_end - at_start)
+  margin = 1e-5 * top * top / circuit.brownout
+  Demand {
+    millivolts: circuit.brownout
+      + margin
+      + worst_case.most_sag_after(circuit, strain.load, strain.sag),
+    per_milliohm: most_amps(circuit, strain.load) * circuit.resistance,
+  }
+}
+
+fn Demand.headroom(self, millivolts: F32, milliohms: F32) -> F32 {
+  millivolts - @millivolts - @per_milliohm * milliohms
+}
+
+// Returns the charge in a piece from which there's headroom up to its end.
+fn Demand.proposed_start(self, piece: Segment) -> i32 {
+  end_milliohms = piece.milliohms_at(piece.end)
+  at_start = @headroom(piece.millivolts, max(piece.milliohms, end_milliohms))
+  if at_start >= 0.0 { return piece.start }
+  at_end = @headroom(piece.millivolts_at(piece.end), end_milliohms)
+  good_width = (F64(piece.end) - F64(piece.start)) * F64(at_end / (at_end - at_start))
   i32((F64(piece.end) - good_width).ceil().to_int_clamped(0, full_charge))
 }
