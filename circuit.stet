@@ -7,7 +7,7 @@
 
 import ./circuit_model
 import ./curves { Curve, curve_through, full_charge }
-import ./study { Case, Cell, Derating, Pulse, Reader, Study, is_derating }
+import ./study { Case, Cell, Derating, Pulse, Reader, Study, is_derating, spans }
 
 // One battery in one reader, at its temperature and age.
 pub data Circuit {
@@ -116,6 +116,8 @@ pub fn circuits(study: Study) -> List<Circuit> {
 }
 
 fn circuit_for(case: Case, cell: Cell, usage: Usage, curve: Frozen<Curve>) -> Circuit {
+  proved require spans(cell.by_celsius, case.celsius) and spans(cell.by_cycles, case.cycles)
+
   Derated { amp_seconds, resistance } = derate(case, cell)
   sag_milliohms = cell.sag_milliohms * resistance
   Circuit {

@@ -106,7 +106,7 @@ fn unconfirmed_among(
   too_low: [Outcome?],
   circuits: Circuits,
 ) -> Int? {
-  require cases.size > 0, cases.all(case => 0 <= case < min(outcomes.size, too_low.size))
+  proved require cases.size > 0, cases.all(case => 0 <= case < min(outcomes.size, too_low.size))
   proved require every case in cases {
     case < circuits.size()
       and is_outcome(outcomes[case], circuits.of(case), threshold_of(entry))
@@ -175,8 +175,11 @@ fn replay_each(circuits: Circuits, thresholds: [Int?]) -> List<Outcome?> {
   }
 
   order.sort_by_int(index => circuits.study.cases[index].reader)
-  batches = order.chunks(turns.batch_size).list()
-  replayed = parallel.map(batches, batch => replay_batch(batch, circuits, thresholds))
+  prove every case in order { case < thresholds.size }
+  replayed = parallel.filled_by(order.size.ceil_div(turns.batch_size), batch => {
+    replay_batch(order.chunk_up_to(batch, turns.batch_size), circuits, thresholds)
+  })
+
   var outcomes = List<Outcome?>.filled(thresholds.size, none)
   for batch in replayed {
     for (index, outcome) in batch { outcomes[index] = outcome }
@@ -193,6 +196,7 @@ spec fn is_outcome(outcome: Outcome?, circuit: Circuit, threshold: Int?) -> Bool
 }
 
 fn replay_batch(cases: [Int], circuits: Circuits, thresholds: [Int?]) -> List<(Int, Outcome)> {
+  proved require thresholds.size == circuits.size(), cases.all(case => 0 <= case < thresholds.size)
   claim every (index, outcome) in result {
     0 <= index < thresholds.size and is_outcome(outcome, circuits.of(index), thresholds[index])
   }

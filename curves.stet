@@ -115,7 +115,7 @@ pub fn curve_through(points: [CurvePoint]) -> Curve {
     pieces[i - 1].most_milliohms = max(pieces[i - 1].most_milliohms, pieces[i].most_milliohms)
   }
 
-  pieces
+  Curve.of(pieces) else panic("checked points make a whole curve")
 }
 
 fn piece_between(low: CurvePoint, high: CurvePoint) -> Segment {

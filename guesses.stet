@@ -15,6 +15,8 @@ pub fn likely_thresholds(
   planned: Schedule,
   places: [Place],
 ) -> Map<Place, F32> {
+  require places.size == circuits.size(), planned.order.size == places.size
+
   parts = planned.order.chunks(part_size).list()
   var guesses = Map<Place, F32>()
   for found in parallel.map(parts, cases => guess_from(cases, circuits, places)) {
@@ -29,8 +31,12 @@ const part_size = 4096
 
 // Of the cases with one cell and reader, the one with the most resistance is about the neediest.
 fn guess_from(cases: [Int], circuits: Circuits, places: [Place]) -> Map<Place, F32> {
+  require places.size == circuits.size(), cases.all(case => 0 <= case < places.size)
+
   var worst = Map<(Place, Int, Int), (F64, Int)>()
   for index in cases {
+    invariant every _, (_, held) in worst { 0 <= held < places.size }
+
     (case, resistance) = (circuits.study.cases[index], circuits.resistance(index))
     edit held = worst.get_or_insert((places[index], case.cell, case.reader), (resistance, index))
     if resistance > held.0 { held = (resistance, index) }
@@ -67,7 +73,7 @@ fn likely_need(circuit: Circuit) -> F32 {
 }
 
 // Turns a page from the given charge, and reads the next.
-fn measured_at(circuit: Circuit, charge: Int, downloads: Bool) -> F32 {
+fn measured_at(circuit: Circuit, charge: Size, downloads: Bool) -> F32 {
   if charge > full_charge { return F32.infinity() }
   var battery = Battery.new(i32(charge))
   _ = battery.draw(circuit, circuit.reading)

@@ -11,7 +11,7 @@ import cpu/simd512
 import ./circuit { Circuit, Load }
 import ./curves { full_charge }
 import ./reserves { most_used, reserves_for }
-import ./rows { Counts, Floats, Ints, any_lane, flag, lane_count, lesser, pick }
+import ./rows { Counts, Floats, Ints, Lane, any_lane, flag, lane_count, lesser, pick }
 import ./windows { Pieces, Windows }
 
 // The most pages that are read between two checkpoints.
@@ -61,6 +61,8 @@ pub simd fn drain(circuits: [Circuit], guesses: [F32]) -> List<Drain> {
   }
 
   while any_lane(k => lanes.is_running[k]) {
+    decreases no_turn - lanes.turns
+
     lanes.follow_curves(circuits)
     checkpoints.update(lanes)
 
@@ -82,7 +84,7 @@ pub simd fn drain(circuits: [Circuit], guesses: [F32]) -> List<Drain> {
 
 // Returns how many pages each reader gets through if it has a threshold. A run doesn't depend on
 // the threshold until it stops, so it resumes from its checkpoint, unless that was taken too late.
-pub simd fn pages_until(circuits: [Circuit], drains: [Drain], thresholds: [Int]) -> List<Int> {
+pub simd fn pages_until(circuits: [Circuit], drains: [Drain], thresholds: [Int]) -> List<u32> {
   require circuits.size <= lane_count,
     drains.size == circuits.size,
     thresholds.size == circuits.size
@@ -97,6 +99,8 @@ pub simd fn pages_until(circuits: [Circuit], drains: [Drain], thresholds: [Int])
 
   lanes.follow_curves(circuits)
   while any_lane(k => lanes.is_running[k]) {
+    decreases no_turn - lanes.turns
+
     lanes.read_page(circuits)
     for k in 0..lane_count {
       lanes.is_running[k] &= flag(lanes.measured[k] >= lanes.threshold[k])
@@ -105,7 +109,7 @@ pub simd fn pages_until(circuits: [Circuit], drains: [Drain], thresholds: [Int])
     lanes.turn_page(circuits)
   }
 
-  List.filled_by(circuits.size, k => Int(lanes.pages[k]))
+  List.filled_by(circuits.size, k => lanes.pages[k])
 }
 
 // Each array has an item for each lane. The flags are 0 or 1, and as wide as the floats beside
@@ -140,6 +144,10 @@ type Lanes {
 
 const no_turn = u32.max_value()
 
+inline fn next_turn(turns: u32) -> u32 {
+  turns.checked_add(1) else panic("each page draws charge, so a battery can't last this long")
+}
+
 // One kind of pulse in every lane.
 type Loads {
   twice_milliwatts: Floats = [0.0; lane_count],
@@ -151,7 +159,7 @@ type Loads {
   sag_milliohms: Floats = [0.0; lane_count],
 }
 
-fn Lanes.load(edit self, k: Int, circuit: Circuit, from: Checkpoint, threshold: F32) {
+fn Lanes.load(edit self, k: Lane, circuit: Circuit, from: Checkpoint, threshold: F32) {
   @resistance[k] = circuit.resistance
   @brownout[k] = circuit.brownout
   @threshold[k] = threshold
@@ -173,7 +181,7 @@ fn Lanes.load(edit self, k: Int, circuit: Circuit, from: Checkpoint, threshold: 
   }
 }
 
-fn Loads.set(edit self, k: Int, load: Load) {
+fn Loads.set(edit self, k: Lane, load: Load) {
   @milliwatts[k] = load.milliwatts
   @twice_milliwatts[k] = 2.0 * load.milliwatts
   @four_times_milliwatts[k] = 4.0 * load.milliwatts
@@ -244,7 +252,7 @@ inline fn Lanes.cruise_page(edit self, edit cruise: Cruise, pieces: Pieces) {
     @sag[k] = @refresh.sag_after(k, @sag[k], amps)
   }
 
-  @turns += 1
+  @turns = next_turn(@turns)
   if @turns == @first_download {
     for k in 0..lane_count { @charge[k] = cruise.along[k] +% @origin(@reading, k) }
     @download_where_due(pieces)
@@ -294,7 +302,7 @@ inline fn Lanes.turn_page(edit self, circuits: [Circuit]) {
     (@charge[k], @sag[k]) = @after(@refresh, k, millivolts)
   }
 
-  @turns += 1
+  @turns = next_turn(@turns)
   if @turns == @first_download {
     @windows.cover(circuits, @is_running, :both, k => @charge[k] -% @download.most_charge[k])
     @download_where_due(:both)
@@ -373,6 +381,6 @@ inline fn Checkpoints.update(edit self, lanes: Lanes) {
   }
 }
 
-fn Checkpoints.at(self, k: Int) -> Checkpoint {
+fn Checkpoints.at(self, k: Lane) -> Checkpoint {
   Checkpoint { charge: @charge[k], sag: @sag[k], pages: @pages[k], lowest_safe: @lowest_safe[k] }
 }

@@ -96,7 +96,7 @@ test "resuming gives a whole run's pages, however bad the guess" (seed: u64, is_
   guesses =
     thresholds.map(threshold => F32(threshold + [-3000, -20, -1, 0, 20, 3000][rng.below(6)]))
   expected = List.filled_by(all.size, i => plain_pages(all[i], thresholds[i]))
-  expect pages_until(all, drain(all, guesses), thresholds) == expected
+  expect pages_until(all, drain(all, guesses), thresholds).map(pages => Int(pages)) == expected
 }
 
 test "a checkpoint is taken shortly before the guess, and only while the reader can save" {

@@ -2,6 +2,8 @@
 
 pub module
 
+must only panic explicitly
+
 import ./circuit
 import ./confirmation
 import ./grid as grids

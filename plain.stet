@@ -46,7 +46,7 @@ pub type Battery {
   pub readonly charge: Charge,
   pub readonly sag: F32,  // The voltage across the RC pair.
   segment: Segment,  // The piece of the curve that the last pulse read, which saves most searches.
-}
+} where segment.start >= 0
 
 pub fn Battery.new(charge: Charge = full_charge) -> Battery {
   Battery { charge, sag: 0.0, segment: no_segment }

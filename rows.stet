@@ -5,6 +5,7 @@ import masks
 // Four of AVX-512's vectors, so that the divider has work while each waits for its last result.
 pub const lane_count = 64
 
+pub type Lane = Int where 0 <= it < lane_count
 pub type Floats = [F32; lane_count]
 pub type Ints = [i32; lane_count]
 pub type Counts = [u32; lane_count]

@@ -129,56 +129,57 @@ fn Runs.needs(self) -> List<Int?> {
 const part_count = 64
 
 fn Runs.count_pages(self, decided: Map<Place, Verdict>) -> Map<Place, Pages> {
-  first = parallel.fold(
-    @planned.batch_count(),
-    part_count,
-    Tally {},
-    (edit tally, index) => {
-      var ready = List<Int>()
-      for at in @planned.bounds[index]..@planned.bounds[index + 1] {
-        if @drains[at].can_resume(@threshold(at, decided)) {
-          ready.push(at)
-        } else {
-          tally.late.push(at)
-        }
-      }
+  var total = tally(@planned.batch_count(), (edit pages, index) => {
+    var ready = List<Int>()
+    for at in @planned.bounds[index]..@planned.bounds[index + 1] {
+      if @can_resume(at, decided) { ready.push(at) }
+    }
 
-      @count(ready, decided, edit tally)
-    },
-    (edit tally, take part) => tally.add(part),
-  )
+    @count(ready, decided, edit pages)
+  })
 
   // A run that has to start over would hold up a whole batch, so those get batches of their own.
-  batches = first.late.chunks(lane_count).list()
-  var total = parallel.fold(
-    batches.size,
+  late = parallel.filter(List.filled_by(@places.size, at => at), at => not @can_resume(at, decided))
+  rest = tally(late.size.ceil_div(lane_count), (edit pages, index) => {
+    @count(late.chunk_up_to(index, lane_count), decided, edit pages)
+  })
+
+  add_all(edit total, rest)
+  total
+}
+
+inline fn tally(batches: Int, count: pure fn(edit Map<Place, Pages>, Int)) -> Map<Place, Pages> {
+  parallel.fold(
+    batches,
     part_count,
-    Tally {},
-    (edit tally, index) => @count(batches[index], decided, edit tally),
-    (edit tally, take part) => tally.add(part),
+    Map<Place, Pages>(),
+    count,
+    (edit total, take part) => add_all(edit total, part),
   )
-  total.add(first)
-  total.pages
+}
+
+fn add_all(edit total: Map<Place, Pages>, part: Map<Place, Pages>) {
+  for place, pages in part { total.get_or_insert(place, Pages {}).add(pages) }
+}
+
+inline fn Runs.can_resume(self, at: Int, decided: Map<Place, Verdict>) -> Bool {
+  @drains[at].can_resume(@threshold(at, decided))
 }
 
 // Takes positions in the schedule.
-fn Runs.count(self, batch: [Int], decided: Map<Place, Verdict>, edit tally: Tally) {
+fn Runs.count(self, batch: [Int], decided: Map<Place, Verdict>, edit pages: Map<Place, Pages>) {
+  require batch.size <= lane_count, batch.all(at => 0 <= at < @places.size)
+
   (cases, drains) = (batch.map(at => @planned.order[at]), batch.map(at => @drains[at]))
   thresholds = batch.map(at => @threshold(at, decided))
   for k, read in lanes.pages_until(@circuits.at(cases), drains, thresholds) {
-    tally.pages.get_or_insert(@places[cases[k]], Pages {}).add_case(read, drains[k].pages)
+    pages.get_or_insert(@places[cases[k]], Pages {}).add_case(read, drains[k].pages)
   }
 }
 
 // Where there's no threshold, the pages aren't reported, so the reader may as well stop at once.
 fn Runs.threshold(self, at: Int, decided: Map<Place, Verdict>) -> Int {
+  require 0 <= at < @places.size
+
   decided.get(@places[@planned.order[at]])?.millivolts else Int.max_value()
-}
-
-// `late` has the runs that aren't counted yet, because their checkpoints are past their thresholds.
-type Tally { pages: Map<Place, Pages> = Map(), late: List<Int> = [] }
-
-fn Tally.add(edit self, other: Tally) {
-  for place, pages in other.pages { @pages.get_or_insert(place, Pages {}).add(pages) }
-  @late.extend(other.late)
 }

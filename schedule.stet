@@ -4,7 +4,7 @@ import parallel
 import ./circuit { Circuit, Circuits, Load }
 import ./curves { Segment, full_charge }
 import ./rows { lane_count }
-import ./study { Case, Study }
+import ./study { Case }
 
 // Batch i is the part of `order` from `bounds[i]` to `bounds[i + 1]`.
 pub type Schedule { pub readonly order: List<Int>, pub readonly bounds: List<Int> }
@@ -19,6 +19,8 @@ pub type Schedule { pub readonly order: List<Int>, pub readonly bounds: List<Int
 pub inline fn Schedule.batch_count(self) -> Int { @bounds.size - 1 }
 
 pub inline fn Schedule.batch(self, index: Int) -> [Int] {
+  require 0 <= index < @batch_count()
+
   @order[@bounds[index]..@bounds[index + 1]]
 }
 
@@ -27,7 +29,7 @@ pub inline fn Schedule.batch(self, index: Int) -> [Int] {
 pub fn plan(circuits: Circuits) -> Schedule {
   claim result.order.size == circuits.size()
 
-  families = by_family(circuits.study)
+  families = by_family(circuits)
   sorted = parallel.map(families, family => sorted_by_rate(family, circuits))
   var order = List<Int>(), bounds: List<Int> = [0]
   order.reserve(circuits.size())
@@ -61,9 +63,10 @@ spec fn ends_batches(bounds: [Int], end: Int) -> Bool {
 
 // A family is the cases of one cell in one reader. If those would be too few to fill the lanes,
 // it's all the cases in one reader, or else the whole study.
-fn by_family(study: Study) -> List<List<Int>> {
-  claim is_permutation(result.flat_map(cases => cases), range_list(0, study.cases.size))
+fn by_family(circuits: Circuits) -> List<List<Int>> {
+  claim is_permutation(result.flat_map(cases => cases), range_list(0, circuits.size()))
 
+  study = circuits.study
   most = study.cases.size / (2 * lane_count)
   readers = if 0 < study.readers.size <= most { study.readers.size } else { 1 }
   cells = if 0 < study.cells.size <= most / readers { study.cells.size } else { 1 }
@@ -78,15 +81,23 @@ fn by_family(study: Study) -> List<List<Int>> {
 }
 
 fn family_of(case: Case, readers: Int, cells: Int) -> Int {
+  require 1 <= readers <= 1 << 48, 1 <= cells <= (1 << 48) / readers
+  require readers == 1 or 0 <= case.reader < readers, cells == 1 or 0 <= case.cell < cells
+  claim 0 <= result < readers * cells
+
   (if readers > 1 { case.reader * cells } else { 0 }) + (if cells > 1 { case.cell } else { 0 })
 }
 
 fn sorted_by_rate(cases: [Int], circuits: Circuits) -> List<Int> {
+  proved require every case in cases { 0 <= case < circuits.size() }
   claim is_permutation(result, cases)
 
   if cases.size <= lane_count { return copy cases }
-  batches = cases.chunks(lane_count).list()
-  rates = parallel.map(batches, batch => circuits.at(batch).map(circuit => rate(circuit))).flatten()
+  var rates = List.filled(cases.size, F32(0))
+  rates.parallel_chunks(lane_count, (start, edit chunk) => {
+    for k, circuit in circuits.at(cases[start..start + chunk.size]) { chunk[k] = rate(circuit) }
+  })
+
   var rated = List.filled_by(cases.size, k => (rates[k].ordered_bits(), cases[k]))
   spec unsorted = rated
   prove unsorted.map(pair => pair.1) == cases

@@ -31,16 +31,20 @@ pub fn Pages.mean_read(self) -> F64 { F64(@total_read) / F64(@cases) }
 
 pub fn Pages.mean_lost(self) -> F64 { F64(@total_lost) / F64(@cases) }
 
-internal fn Pages.add_case(edit self, read: Int, possible: Int) {
+internal fn Pages.add_case(edit self, read: Size, possible: Size) {
   lost = possible - read
   @add(Pages { cases: 1, total_read: read, total_lost: lost, most_lost: lost })
 }
 
 internal fn Pages.add(edit self, other: Pages) {
-  @cases += other.cases
-  @total_read += other.total_read
-  @total_lost += other.total_lost
+  @cases = total(@cases, other.cases)
+  @total_read = total(@total_read, other.total_read)
+  @total_lost = total(@total_lost, other.total_lost)
   @most_lost = max(@most_lost, other.most_lost)
+}
+
+fn total(a: Int, b: Int) -> Int {
+  a.checked_add(b) else panic("each page was simulated, so there can't be this many")
 }
 
 internal fn assemble(grid: Grid, verdicts: Map<Place, Verdict>, pages: Map<Place, Pages>) -> Table {
@@ -100,7 +104,11 @@ pub Table is Shown {
   }
 }
 
-fn band_text(edges: [Int], band: Size) -> Text { "{edges[band]} to {edges[band + 1] - 1}" }
+fn band_text(edges: [Int], band: Size) -> Text {
+  require band < edges.size - 1
+
+  "{edges[band]} to {i128(edges[band + 1]) - 1}"
+}
 
 fn entry_text(entry: Entry) -> Text {
   match entry {

@@ -3,14 +3,14 @@
 
 import masks
 import ./circuit { Circuit }
-import ./curves { Segment, no_segment }
-import ./rows { Counts, Floats, Ints, flag, flagged_lanes, lane_count, pick }
+import ./curves { Curve, Segment, no_segment }
+import ./rows { Counts, Floats, Ints, Lane, flag, flagged_lanes, lane_count, pick }
 
 pub type Windows {
   upper: Segments = Segments {},
   lower: Segments = Segments {},
-  index: Ints = [0; lane_count],  // The upper piece's position in its curve.
-  end: Ints = [0; lane_count],    // Where the upper piece ends.
+  index: [Size; lane_count] = [0; lane_count],  // The upper piece's position in its curve.
+  end: Ints = [0; lane_count],                  // Where the upper piece ends.
   lower_width: Ints = [0; lane_count],
 }
 
@@ -31,13 +31,13 @@ const below_empty = Segment { ..no_segment, start: -i32.max_value() }
 // These cover no charge yet.
 pub inline fn Windows.new() -> Windows { Windows {} }
 
-pub inline fn Windows.start(self, pieces: Pieces, k: Int) -> i32 {
+pub inline fn Windows.start(self, pieces: Pieces, k: Lane) -> i32 {
   if pieces is :upper { @upper.start[k] } else { @lower.start[k] }
 }
 
 // Returns the open-circuit voltage and the series resistance at a charge, which is counted from the
 // start of the upper piece. The given pieces have to cover it.
-pub inline fn Windows.read(self, pieces: Pieces, k: Int, charge: i32) -> (F32, F32) {
+pub inline fn Windows.read(self, pieces: Pieces, k: Lane, charge: i32) -> (F32, F32) {
   is_upper = pieces is :upper or charge >= 0
   along = F32(pick(is_upper, charge, charge +% @lower_width[k]))
   millivolts = pick(is_upper, @upper.millivolts[k], @lower.millivolts[k])
@@ -61,15 +61,16 @@ pub inline fn Windows.cover(
 
   while outside != 0 {
     k = masks.first_set_bit(outside)
-    @move_to(k, circuits[k].curve, charge(k))
+    circuit = circuits.get(k) else panic("a lane that's running has a circuit")
+    @move_to(k, circuit.curve, charge(k))
     outside = masks.clear_first_set_bit(outside)
   }
 }
 
-fn Windows.move_to(edit self, k: Int, curve: [Segment], charge: i32) {
+fn Windows.move_to(edit self, k: Lane, curve: Curve, charge: i32) {
   var index = max(@index[k] - 1, 0)  // It's usually the next piece down.
-  if not (curve[index].start <= charge < curve[index].end) {
-    index = i32(curve[1..].partition_point(piece => piece.start <= charge))
+  if not (curve.get(index) is some(next) and next.start <= charge < next.end) {
+    index = curve[1..].partition_point(piece => piece.start <= charge)
   }
 
   lower = if index == 0 { below_empty } else { curve[index - 1] }
