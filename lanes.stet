@@ -47,6 +47,7 @@ pub data Checkpoint {
 pub simd fn drain(circuits: [Circuit], guesses: [F32]) -> List<Drain> {
   require circuits.size <= lane_count, guesses.size == circuits.size
   claim result.size == circuits.size
+  claim terminates
 
   simd512.enable()
   var lanes = Lanes {}, cruise = Cruise {}, checkpoints = Checkpoints {}
@@ -89,6 +90,7 @@ pub simd fn pages_until(circuits: [Circuit], drains: [Drain], thresholds: [Int])
     drains.size == circuits.size,
     thresholds.size == circuits.size
   claim result.size == circuits.size
+  claim terminates
 
   simd512.enable()
   var lanes = Lanes {}
@@ -194,6 +196,8 @@ fn Loads.set(edit self, k: Lane, load: Load) {
 // Turns pages for as long as every battery has its reserves, and stays within the given pieces of
 // its curve. Returns false if that's none at all.
 inline fn Lanes.cruise(edit self, edit cruise: Cruise, pieces: Pieces, most_pages: u32) -> Bool {
+  claim if result { @turns > old @turns } else { @turns == old @turns }
+
   for k in 0..lane_count {
     to_save = pick(@could_always_save[k] != 0, @to_save[k], 0)
     needed = max(@windows.start(pieces, k), max(@to_survive[k], to_save)) +% @stride_charge[k]
@@ -203,6 +207,8 @@ inline fn Lanes.cruise(edit self, edit cruise: Cruise, pieces: Pieces, most_page
 
   var pages: u32 = 0
   while pages < most_pages and not any_lane(k => flag(cruise.along[k] < cruise.least[k])) {
+    invariant if pages > 0 { @turns > old @turns } else { @turns == old @turns }
+
     for _ in 0..stride { @cruise_page(edit cruise, pieces) }
     pages += stride
   }
@@ -231,6 +237,8 @@ type Cruise {
 
 // Square roots and divisions get separate loops, so that fewer instructions wait for each one.
 inline fn Lanes.cruise_page(edit self, edit cruise: Cruise, pieces: Pieces) {
+  claim @turns == old @turns + 1
+
   for k in 0..lane_count {
     cruise.doubled[k] = @doubled_millivolts(@reading, pieces, k, cruise.along[k])
   }
@@ -267,6 +275,8 @@ inline fn Lanes.note_measured(edit self, k: Int, millivolts: F32) {
 
 // Reads and turns a page, in which a reader may die or lose the power to save.
 inline fn Lanes.test_page(edit self, circuits: [Circuit]) {
+  claim @turns == old @turns + 1
+
   is_save_in_doubt =
     any_lane(k => @is_running[k] & @could_always_save[k] & flag(@charge[k] < @to_save[k]))
 

@@ -2,7 +2,6 @@
 // for the one before it, so a reader by itself leaves the processor idle most of the time.
 
 import ./circuit { Circuit, Drawn }
-import ./curves { full_charge }
 import ./model
 import ./plain { Battery }
 import ./reserves { is_enough_to_save, reserves_for }
@@ -29,6 +28,7 @@ pub spec fn Outcome.is_for(self, circuit: Circuit, threshold: F32) -> Bool {
 pub simd fn replay_all(circuits: [Circuit], thresholds: [Int]) -> List<Outcome> {
   require thresholds.size == circuits.size
   claim result.size == circuits.size
+  claim terminates
   claim every i in 0..circuits.size { result[i].is_for(circuits[i], F32(thresholds[i])) }
 
   runs = List.filled_by(circuits.size, index => {
@@ -47,7 +47,7 @@ pub simd fn replay_all(circuits: [Circuit], thresholds: [Int]) -> List<Outcome> 
     invariant 0 <= pages < next_download and batch.is_ready_for(:reading, pages)
     invariant every run in batch.runs { run.has_no_download(pages, next_download) }
     invariant identical(batch.circuits, circuits) and batch.thresholds == thresholds
-    decreases max(full_charge + 1 - pages, 0)
+    decreases Int.max_value() - pages
 
     batch.take_turns(:reading, pages)
     pages += 1

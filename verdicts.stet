@@ -14,15 +14,13 @@ pub fn lowest_threshold_above(millivolts: F32) -> Int? {
   if not (0.0 <= millivolts <= 1e6) { panic("a battery's voltage is never far above its curve") }
 
   // This makes the reader's own comparison, so it doesn't depend on how anything rounds.
-  var threshold = millivolts.to_int_clamped(0, 1_000_000)
-  while not (millivolts < F32(threshold)) {
-    invariant 0 <= threshold <= 1_000_001 and F32(threshold - 1) <= millivolts
-    decreases 1_000_001 - threshold
+  for threshold in millivolts.to_int_clamped(0, 1_000_000)..1_000_002 {
+    invariant F32(threshold - 1) <= millivolts
 
-    threshold += 1
+    if millivolts < F32(threshold) { return threshold }
   }
 
-  threshold
+  never
 }
 
 // A reader that measures this voltage stops at the threshold, and wouldn't at a lower one.
