@@ -89,7 +89,7 @@ fn family_of(case: Case, readers: Int, cells: Int) -> Int {
 }
 
 fn sorted_by_rate(cases: [Int], circuits: Circuits) -> List<Int> {
-  proved require every case in cases { 0 <= case < circuits.size() }
+  require cases.all(case => 0 <= case < circuits.size())
   claim is_permutation(result, cases)
 
   if cases.size <= lane_count { return copy cases }
