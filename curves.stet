@@ -75,7 +75,8 @@ pub spec fn Segment.is_from(self, curve: Curve) -> Bool {
 
 pub inline fn piece_at(curve: Curve, charge: Int) -> Segment {
   require 0 <= charge < full_charge
-  claim result.start <= charge < result.end and result.is_from(curve)
+  claim 0 <= result.start <= charge < result.end
+  claim result.is_from(curve)
 
   index = curve.partition_point(piece => piece.start <= charge) - 1
   proof holds_its_own(curve, index)

@@ -1,7 +1,9 @@
 import random
 import ./circuit { circuits }
 import ./plain { Battery, replay }
-import ./samples { case_at, lit_reader, odd_study, one_case, random_study, small_cell, study_of }
+import ./samples {
+  case_at, coarse_circuit, lit_reader, odd_study, one_case, random_study, small_cell, study_of,
+}
 import ./study { Cell, Pulse, Reader, Study }
 
 fn plain_drain(circuit: Circuit) -> Drain {
@@ -97,6 +99,20 @@ test "resuming gives a whole run's pages, however bad the guess" (seed: u64, is_
     thresholds.map(threshold => F32(threshold + [-3000, -20, -1, 0, 20, 3000][rng.below(6)]))
   expected = List.filled_by(all.size, i => plain_pages(all[i], thresholds[i]))
   expect pages_until(all, drain(all, guesses), thresholds).map(pages => Int(pages)) == expected
+}
+
+test "they agree when pulses land exactly on an edge" (seed: u64, is_alone: Bool) {
+  var rng = random.new(seed)
+  for _ in 0..if is_alone { 4 } else { 1 } {
+    // A battery that's alone cruises for as long as its own reserves allow.
+    all = List.filled_by(if is_alone { 1 } else { lane_count }, _ => coarse_circuit(edit rng))
+    expect_agreement(all)
+    thresholds = all.map(_ => rng.between(3000, 3013))
+    drains = drain(all, thresholds.map(threshold => F32(threshold + rng.between(-1, 1))))
+    for k, pages in pages_until(all, drains, thresholds) {
+      expect pages == plain_pages(all[k], thresholds[k])
+    }
+  }
 }
 
 test "a checkpoint is taken shortly before the guess, and only while the reader can save" {

@@ -1,6 +1,7 @@
 // Data that several modules' tests share.
 import random
-import ./circuit { Circuit }
+import ./circuit { Circuit, Load }
+import ./curves { Curve, Segment, full_charge, no_segment }
 import ./plain { Battery }
 import ./study { Case, Cell, CurvePoint, Derating, Download, Pulse, Reader, Study }
 
@@ -175,5 +176,52 @@ pub fn stops_in_time(subject: Circuit, threshold: Int) -> Bool {
     if not battery.can_save(subject) { return false }
     if F64(millivolts) < F64(threshold) { return true }
     if not battery.turn_page(subject, pages) { return false }
+  }
+}
+
+// A battery that's dead after some hundreds of billionths, with a few whole voltages. So its pulses
+// often land exactly on the end of a piece, the brownout voltage or a threshold.
+pub fn coarse_circuit(edit rng: random.Rng) -> Circuit {
+  var pieces = List<Segment>(), end = full_charge, millivolts = 3012, most_milliohms = F32(0)
+  widest = [2, 8, 120][rng.below(3)]
+  while end > 0 {
+    is_last = end < full_charge - 300
+    start = if is_last { 0 } else { end - rng.between(1, widest) }
+    milliohms = F32(if rng.chance(0.8) { 0 } else { rng.below(40) })
+    most_milliohms = max(most_milliohms, milliohms)
+    pieces.push(Segment {
+      ..no_segment,
+      start: i32(start),
+      end: i32(end),
+      millivolts: F32(if is_last { 0 } else { millivolts }),
+      milliohms,
+      most_milliohms,
+    })
+
+    if rng.below(300) < 8 * widest { millivolts -= 1 }
+    end = start
+  }
+
+  Circuit {
+    curve: Frozen.of(Curve(pieces.reversed())),
+    resistance: 1.0,
+    brownout: F32(rng.between(2995, 3008)),
+    reading: coarse_load(edit rng, 3),
+    refresh: coarse_load(edit rng, 3),
+    save: coarse_load(edit rng, 12),
+    download: coarse_load(edit rng, 12),
+    download_every: u32(rng.below(6)),
+  }
+}
+
+// It takes about a tenth of an amp.
+fn coarse_load(edit rng: random.Rng, most: Int) -> Load {
+  drawn = rng.between(1, most)
+  Load {
+    milliwatts: 300.0,
+    charge_per_amp: 10.0 * F32(drawn) - 5.0,
+    most_charge: i32(drawn + rng.below(2)),
+    sag_kept: 0.0,
+    sag_milliohms: 0.0,
   }
 }
