@@ -200,7 +200,6 @@ fn derating_at(points: [Derating], at: Int) -> Derating {
       and identical(result.resistance, expected.resistance)
   }
 
-  proof unfold circuit_model.factors_at(points, at)
   prove if is_derating(points) {
     every j in 0..points.size {
       every i in 0..j { points[i].at < points[j].at }

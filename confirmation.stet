@@ -62,8 +62,6 @@ pub proof fn covers_each(entry: Entry, circuits: Circuits, cases: [Int], case: I
   require every index in cases { 0 <= index < circuits.size() }
   require is_right(entry, circuits, cases), cases.has(case)
   claim is_safe_with(entry, circuits.of(case))
-
-  if entry is :threshold(found) { prove is_safe(circuits.of(case), F32(found.millivolts)) }
 }
 
 // Takes each case's place, and returns a case whose entry is wrong.
@@ -146,7 +144,6 @@ proof fn higher_are_safe(circuit: Circuit, lowest: Int) {
   claim every threshold: Int {
     if threshold >= lowest { is_safe(circuit, F32(threshold)) }
   } by {
-    rounding.conversion_keeps_order(lowest, threshold)
     model.higher_is_safe(circuit, F32(lowest), F32(threshold))
   }
 }

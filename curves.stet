@@ -97,9 +97,7 @@ pub proof fn holds_its_own(curve: Curve, index: Int) {
   require 0 <= index < curve.size
   claim curve[index].is_from(curve)
 
-  prove every i in 0..index { curve[i].end <= curve[index].start } by {
-    is_in_order(curve, i, index)
-  }
+  prove every i in 0..index { curve[i].end <= curve[index].start }
 }
 
 // The points have to have passed `study.check`.

@@ -86,7 +86,6 @@ pub inline fn Battery.draw(edit self, circuit: Circuit, load: Load) -> F32? {
     identical(result, after?.millivolts) and (result is none or @is_at(circuit, after))
   }
 
-  proof unfold model.pulse(circuit, load, @charge, @sag)
   charge_left = Int(@charge) - load.most_charge
   if not (@segment.start <= charge_left < @segment.end) {
     if charge_left < 0 { return none }

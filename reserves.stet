@@ -61,13 +61,10 @@ fn charge_to_survive(circuit: Circuit, sag: Sags) -> Drawn {
   prove every pages: Size {
     if has(model.turned(circuit, pages), needed) { model.turned(circuit, pages + 1) is not none }
   } by {
-    unfold sag.hold_for(circuit)
     prove sag.hold_after(circuit, pages)
     has_read = model.after_page(circuit, pages + 1)
     draws_no_more(circuit, circuit.reading, model.turned(circuit, pages))
     prove has(has_read, needed - after_reading)
-    draws_no_more(circuit, circuit.refresh, has_read)
-    prove has(model.then(circuit, has_read, circuit.refresh), needed - after_refresh)
   }
 
   i32(min(needed, out_of_reach))
@@ -85,10 +82,7 @@ fn charge_to_save(circuit: Circuit, sag: Sags) -> Drawn {
       model.can_save_after(circuit, pages + 1)
     }
   } by {
-    unfold sag.hold_for(circuit)
-    prove sag.hold_after(circuit, pages)
     draws_no_more(circuit, circuit.reading, model.turned(circuit, pages))
-    prove has(model.after_page(circuit, pages + 1), needed - after_reading)
   }
 
   i32(min(needed, out_of_reach))
@@ -110,7 +104,6 @@ pub fn most_used(circuit: Circuit, pages: u8) -> i32 {
 
   prove every from: Size { used(circuit, from, pages) <= most } by {
     uses_no_more(circuit, from, pages)
-    has_few_downloads(circuit, from, pages)
   }
 
   i32(min(most, out_of_reach))
@@ -127,13 +120,6 @@ spec fn downloads(circuit: Circuit, from: Int, pages: Int) -> Int {
   if interval == 0 { 0 } else { (from + pages) / interval - from / interval }
 }
 
-proof fn has_few_downloads(circuit: Circuit, from: Int, pages: u8) {
-  require from >= 0
-  claim if circuit.download_every != 0 {
-    downloads(circuit, from, pages) <= Int(pages).ceil_div(circuit.download_every)
-  }
-}
-
 proof fn uses_no_more(circuit: Circuit, from: Int, pages: Int) {
   require sags.has_ordinary_pages(circuit), from >= 0, pages >= 0
   decreases pages
@@ -143,7 +129,6 @@ proof fn uses_no_more(circuit: Circuit, from: Int, pages: Int) {
   claim used(circuit, from, pages)
     <= pages * page + downloads(circuit, from, pages) * most_drawn(circuit, circuit.download)
 
-  prove downloads(circuit, from, pages) >= 0
   if pages > 0 {
     last = from + pages
     uses_no_more(circuit, from, pages - 1)
@@ -169,14 +154,6 @@ fn charge_for(circuit: Circuit, load: Load, sag: F32) -> Int {
   if not (is_ordinary(circuit, load) and 0.0 <= sag <= worst_case.sag_limit) { return out_of_reach }
   strain = Strain { circuit, load, sag }
   lowest = lowest_borne(strain)
-  prove every charge in lowest + load.most_charge..out_of_reach {
-    every less: F32 {
-      if 0.0 <= less <= sag { model.pulse(circuit, load, charge, less) is not none }
-    }
-  } by {
-    prove strain.is_borne_at(charge - load.most_charge)
-    unfold strain.is_borne_at(charge - load.most_charge)
-  }
 
   lowest + load.most_charge
 }

@@ -44,14 +44,6 @@ pub fn drain(
   }
 
   parallel.parts(edit drains, planned.bounds, (index, edit part) => {
-    invariant every done in 0..index {
-      holds_at(
-        drains,
-        planned.bounds[done],
-        drain_batch(planned.batch(done), circuits, places, guesses),
-      )
-    }
-
     part.copy_from(drain_batch(planned.batch(index), circuits, places, guesses))
   })
 

@@ -69,7 +69,6 @@ pub fn most_sag(circuit: Circuit) -> Sags? {
     page_stays_within(circuit, most, pages, turns)
   }
 
-  proof unfold sags.hold_for(circuit)
   sags
 }
 
@@ -103,24 +102,12 @@ proof fn fades(circuit: Circuit, most: F32, pages: Int) {
       faded_by(circuit, most, pages - 1),
       most,
     )
-  } else {
-    page_keeps_order(circuit, most, most, most)
   }
 }
 
 proof fn page_keeps_order(circuit: Circuit, less: F32, more: F32, most: F32) {
   require is_kept_by_pages(circuit, most), 0.0 <= less <= more <= most
   claim 0.0 <= after_a_page(circuit, less) <= after_a_page(circuit, more)
-
-  (reading, refresh) = (circuit.reading, circuit.refresh)
-  less_sag_stays_less(circuit, reading, less, more)
-  less_sag_stays_less(circuit, reading, more, most)
-  less_sag_stays_less(
-    circuit,
-    refresh,
-    most_sag_after(circuit, reading, less),
-    most_sag_after(circuit, reading, more),
-  )
 }
 
 proof fn goes_on_fading(circuit: Circuit, most: F32, fewer: Int, more: Int) {
@@ -188,13 +175,11 @@ proof fn page_stays_within(circuit: Circuit, most: F32, fading: Int, turns: Int)
     most_sag_after(circuit, circuit.reading, before),
   )
   refreshed = model.then(circuit, has_read, circuit.refresh)
-  prove is_within(refreshed, faded_by(circuit, most, since + 1))
   if model.downloads_after(circuit, turns + 1) {
+    // The sag has been fading for a whole interval, and the download starts that over.
     prove since + 1 == interval
     goes_on_fading(circuit, most, fading, interval)
     pulse_stays_within(circuit, circuit.download, refreshed, faded_by(circuit, most, fading))
-  } else if interval != 0 {
-    prove (turns + 1) % interval == since + 1
   }
 }
 

@@ -35,7 +35,6 @@ pub fn plan(circuits: Circuits) -> Schedule {
   order.reserve(circuits.size())
   for done, family in sorted {
     invariant is_permutation(order, families[..done].flat_map(cases => cases))
-    invariant ends_batches(bounds, order.size)
 
     end = order.size + family.size
     var at = order.size
@@ -102,7 +101,6 @@ fn sorted_by_rate(cases: [Int], circuits: Circuits) -> List<Int> {
   spec unsorted = rated
   prove unsorted.map(pair => pair.1) == cases
   rated.sort_by_int(pair => pair.0)
-  proof permutation_map(rated, unsorted, pair => pair.1)
   rated.map(pair => pair.1)
 }
 

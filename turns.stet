@@ -92,17 +92,11 @@ inline fn Batch.take_turns(edit self, step: Step, pages: Size) {
 
   var at = 0
   while at < @runs.size {
-    invariant 0 <= at <= @runs.size and @outcomes.size == @circuits.size
     invariant every run in @runs { @has_case(run) }
+
+    // The runs before `at` have had their turn, and the rest are waiting for it.
     invariant every k in 0..at { @runs[k].is_ready_for(step.next(), step.pages_after(pages)) }
     invariant every k in at..@runs.size { @runs[k].is_ready_for(step, pages) }
-    invariant every i in 0..@outcomes.size {
-      if @outcomes[i] is some(outcome) { outcome.is_for(@circuits[i], F32(@thresholds[i])) }
-    }
-
-    invariant every run in @runs {
-      any was in old @runs { was.circuit.download_every == run.circuit.download_every }
-    }
 
     decreases @runs.size - at
 

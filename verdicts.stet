@@ -15,8 +15,6 @@ pub fn lowest_threshold_above(millivolts: F32) -> Int? {
 
   // This makes the reader's own comparison, so it doesn't depend on how anything rounds.
   for threshold in millivolts.to_int_clamped(0, 1_000_000)..1_000_002 {
-    invariant F32(threshold - 1) <= millivolts
-
     if millivolts < F32(threshold) { return threshold }
   }
 

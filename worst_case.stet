@@ -52,7 +52,6 @@ pub proof fn sags_no_more(circuit: Circuit, load: Load, charge: Int, sag: F32, m
   if model.pulse(circuit, load, charge, sag) is some(after) {
     (amps, at_worst) = (load.milliwatts / after.millivolts, most_amps(circuit, load))
     takes_no_more_amps(circuit, load, after.millivolts)
-    rounding.product_keeps_order(amps, at_worst, load.sag_milliohms)
     rounding.product_keeps_order(sag, most, load.sag_kept)
     rounding.sum_keeps_order(
       sag * load.sag_kept,
@@ -70,10 +69,8 @@ pub proof fn draws_no_more(circuit: Circuit, load: Load, before: model.State?) {
   }
 
   if before is some(state) and model.then(circuit, before, load) is some(after) {
-    unfold model.pulse(circuit, load, state.charge, state.sag)
     (amps, at_worst) = (load.milliwatts / after.millivolts, most_amps(circuit, load))
     takes_no_more_amps(circuit, load, after.millivolts)
-    rounding.product_keeps_order(amps, at_worst, load.charge_per_amp)
     rounding.truncation_keeps_order(amps * load.charge_per_amp, at_worst * load.charge_per_amp)
   }
 }
@@ -198,17 +195,13 @@ proof fn is_borne_by_better(
   claim strain.is_borne_at(charge)
 
   holds_its_own(curve, index)
-  unfold strain.is_borne_at(charge)
   (circuit, load, piece) = (strain.circuit, strain.load, curve[index])
   prove every sag: F32 {
     if 0.0 <= sag <= strain.sag {
       model.pulse(circuit, load, charge + load.most_charge, sag) is not none
     }
   } by {
-    unfold model.pulse(circuit, load, charge + load.most_charge, sag)
     (old_sag, most_old_sag) = (sag * load.sag_kept, strain.sag * load.sag_kept)
-    (here, at_worst) =
-      (piece.milliohms_at(charge) * circuit.resistance, series * circuit.resistance)
     rounding.product_keeps_order(sag, strain.sag, load.sag_kept)
     rounding.difference_keeps_order(
       open_circuit,
@@ -216,14 +209,12 @@ proof fn is_borne_by_better(
       old_sag,
       most_old_sag,
     )
-    rounding.product_keeps_order(piece.milliohms_at(charge), series, circuit.resistance)
-    rounding.sum_keeps_order(here, at_worst, load.sag_milliohms, load.sag_milliohms)
     is_no_lower(
       open_circuit - most_old_sag,
       piece.millivolts_at(charge) - old_sag,
       load.milliwatts,
-      at_worst + load.sag_milliohms,
-      here + load.sag_milliohms,
+      series * circuit.resistance + load.sag_milliohms,
+      piece.milliohms_at(charge) * circuit.resistance + load.sag_milliohms,
     )
   }
 }
