@@ -90,6 +90,11 @@ pub fn unconfirmed_table(study: Study, grid: Grid) -> Table fails Invalid {
   claim succeeds == is_acceptable(study, grid)
   claim if succeeds { marks_untested(result, study, grid) }
 
+  // What `Runs.table` claims is true of this result.
+  claim if succeeds {
+    any runs.Runs.table(_, _) returned made { identical(made, result) }
+  }
+
   studies.check(study)
   places = places_of(study.cases, grid)
   circuits = circuit.Circuits(study)

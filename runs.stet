@@ -66,6 +66,12 @@ fn drain_batch(
     batch.all(case => 0 <= case < places.size)
   claim result.size == batch.size
 
+  // The result is the lanes' own, for these cases in this order.
+  claim any lanes.drain(given, _) returned drains {
+    identical(drains, result)
+      and every k in 0..batch.size { identical(given.get(k), some(circuits.of(batch[k]))) }
+  }
+
   guessed = batch.map(case => guesses.get(places[case]) else panic("each place has a guess"))
   lanes.drain(circuits.at(batch), guessed)
 }
