@@ -61,7 +61,7 @@ fn main() {
 
 | Call | What it does |
 |-|-|
-| `shutdown_table(study, grid)` | Finds the thresholds, and has the plain version confirm them on every case. It fails with an `Invalid` that names the first bad item. |
+| `shutdown_table(study, grid)` | Finds the thresholds, and has the plain version confirm every entry. It fails with an `Invalid` that names the first bad item. |
 | `unconfirmed_table(study, grid)` | Finds the same table by the lanes alone, for trying out designs. |
 | `found.lookup(celsius, cycles)` | Returns a table cell's entry. So does `found.at(Place { row, column })`. |
 | `threshold.pages` | Has `mean_lost()`, `most_lost` and `mean_read()`, over the table cell's cases. |
@@ -70,7 +70,7 @@ study.stet describes each input. demo/fleet.stet has a fuller study, with downlo
 
     stet build demo/main.stet -o tmp/demo && tmp/demo
 
-bench/main.stet tries ten designs on 100,000 batteries, and confirms one. On four shared cores with AVX-512, a table takes about 0.3 s in the lanes, and 3 s more to confirm, in under 20 MB. The lanes are fastest when many cases share a cell and a reader.
+bench/main.stet tries ten designs on 100,000 batteries, and confirms one. On four shared cores with AVX-512, a table takes about 0.3 s in the lanes, and 3 s more to confirm, in about 22 MB. The lanes are fastest when many cases share a cell and a reader.
 
 ## What's simulated
 A reader starts full and rested. It shows a page for `page_time`, and then measures its voltage. If that's below the threshold, it saves and shuts down. Otherwise it refreshes the screen, downloads if one is due, and shows the next page. It dies if its voltage ever falls below its brownout voltage, or its battery runs empty.
@@ -80,17 +80,28 @@ A battery is an open-circuit voltage behind a series resistance and one RC pair,
 **A threshold is safe for the tested cases in this model, and has no margin.** Any higher one is safe too, so add your gauge's error to it. Test each band's coldest and oldest corner. Vary the cases' capacities too, so that downloads fall at different distances from the end.
 
 ## What's proved, checked and tested
-**Proved**
-- A table cell is marked untested exactly when no case is in its bands.
-- Given the threshold that each case needs, a table cell's is the highest of its own cases', and it has none if one of them can't be saved. Finding those needs, and copying the result into the table, are only tested.
+The proofs are about the model in model.stet, with its 32-bit rounding, and cover the calls that return. A threshold is *safe* for a case if its reader shuts down before any page after which it couldn't save.
 
 **Checked on every call of `shutdown_table`**
-- Wherever the table gives a threshold, each of its cases finishes the save in the plain version. If one didn't, that would be a bug here, and the call would panic. The plain version and the lanes share the code that works out a case's constants, so this doesn't check that code.
+
+The plain version runs the cases again, and the call panics if it disagrees with the table, which only a bug here could cause. It's proved that this check misses nothing below, whatever the lanes did. That it always passes is only tested.
+- Each threshold is safe for every case in its table cell, and so is every higher one.
+- No lower one is safe for the case that it names.
+- Its count of cases and its pages read, lost and most lost are right.
+- A table cell is called unsavable only if no threshold is safe for the case that it names, which is one of its own.
+
+**Proved, for both calls**
+- A study is refused exactly when its data breaks a rule in study.stet, or the grid has no bands, is out of order or leaves a case out.
+- A table cell is marked untested exactly when no case is in its bands.
+- Each case is simulated with its own cell, reader, temperature and age, by the formulas in circuit_model.stet.
+- Each case is in just one of the lanes' batches. Given the lowest voltage at which the lanes say that it could still save, it needs the first whole millivolt above that. The table holds the highest need among a table cell's cases, and has no threshold if one of them can't be saved.
+- A battery that has its reserves (reserves.stet) lives through its next page and could save, and a stride of pages uses no more charge than is allowed for. The lanes skip their tests on that ground, and the confirmation skips trying the saves before a reader's last.
+- No index, sum or conversion can panic. That leaves 11 calls of `panic`, each of which says what it assumes. The loops that drain batteries end, though the lanes' are only proved to do so by a panic after four billion pages.
 
 **Only tested**
-- The lanes give the plain version's results to the last bit. They don't test a pulse or try the save while a battery has too much charge to fail, and that bound is only tested too.
-- The confirmation reaches every case, and its readers, which take turns, end as each would alone.
-- A threshold is the lowest that stops every case before a page after which it couldn't save, and higher ones are safe.
-- The pages read and lost are right, and a case is called unsavable only if it is.
+- The lanes give the plain version's results to the last bit, and use the reserves rightly. So `unconfirmed_table`'s thresholds and pages are only tested.
+- A cell's points become the right straight pieces. The lanes, the plain version and the model all share those, so a test compares pulses with ones worked out from the study alone.
 - The model agrees with cases worked by hand, and stays close to a separate simulation in fine steps. It hasn't been compared with a real battery.
-- Bad data is refused, and good data is accepted.
+- The table names the first of several cases that tie, a refusal names the first bad item, and the printed table and the means are right.
+
+`stet add` reports one unproved guard and two loops that may not end, and says that claims may rule those out. Your program's first `stet prove` repeats some of this package's proofs, which takes about 20 s. slow/as_a_user.sh tries that on the example above.
