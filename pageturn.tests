@@ -67,6 +67,13 @@ test "bad data, a bad grid and a case outside the grid are refused" {
   expect shutdown_table(study, Grid { ..coarse(), celsius_edges: [0, 45] }) fails :case(1, :place)
 }
 
+test "a case outside the grid is named before a later case with bad data" {
+  study = study_of([case_at(0, 0), case_at(45, 0), case_at(60, 0)])
+  grid = Grid { ..coarse(), celsius_edges: [0, 45] }
+  expect shutdown_table(study, grid) fails :case(1, :place)
+  expect unconfirmed_table(study, grid) fails :case(1, :place)
+}
+
 fn expect_entry(entry: Entry, cases: [Int], circuits: [circuit.Circuit]) {
   if cases.is_empty() {
     expect entry is :untested
