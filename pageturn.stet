@@ -37,6 +37,7 @@ pub type Pages = tables.Pages
 // version runs the cases again, from a full battery, and confirms all that the table says.
 pub fn shutdown_table(study: Study, grid: Grid) -> Table fails Invalid {
   claim succeeds == is_acceptable(study, grid)
+  claim if fails invalid { invalid.is_first_in(study, grid) }
   claim if succeeds { marks_untested(result, study, grid) }
 
   // No tested reader loses its save at the threshold that firmware would look up for it.
@@ -88,6 +89,7 @@ pub fn shutdown_table(study: Study, grid: Grid) -> Table fails Invalid {
 // Returns the same table many times sooner, by the SIMD lanes alone. It's for trying out designs.
 pub fn unconfirmed_table(study: Study, grid: Grid) -> Table fails Invalid {
   claim succeeds == is_acceptable(study, grid)
+  claim if fails invalid { invalid.is_first_in(study, grid) }
   claim if succeeds { marks_untested(result, study, grid) }
 
   // What `Runs.table` claims is true of this result.

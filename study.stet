@@ -3,6 +3,8 @@
 // The units are millivolts, milliohms and milliwatts throughout. They fit together with amps, since
 // mV = A × mΩ and mW = A × mV.
 
+import ./grid { Grid }
+
 pub data Study { cells: List<Cell>, readers: List<Reader>, cases: List<Case> }
 
 // A battery cell, as a voltage source behind a series resistance and one RC pair.
@@ -95,6 +97,20 @@ pub spec fn Study.is_valid(self) -> Bool {
   (every cell in @cells { cell.is_valid() })
     and (every reader in @readers { reader.is_valid() })
     and every case in @cases { @covers(case) }
+}
+
+// The item that a refusal names is wrong, and those before it in its list are right.
+pub spec fn Invalid.is_first_in(self, study: Study, grid: Grid) -> Bool {
+  match self {
+    :cell(index, _) => study.cells.find_where(cell => not cell.is_valid()) == index
+    :reader(index, _) => study.readers.find_where(reader => not reader.is_valid()) == index
+    :grid => not grid.has_bands()
+    :case(index, _) => study.cases.find_where(case => not study.can_test(case, grid)) == index
+  }
+}
+
+spec fn Study.can_test(self, case: Case, grid: Grid) -> Bool {
+  @covers(case) and grid.spans(case.celsius, case.cycles)
 }
 
 spec fn Cell.is_valid(self) -> Bool {
