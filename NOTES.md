@@ -17,6 +17,7 @@
 ## Other rules
 - Temperatures are whole degrees Celsius, and age is a count of charge cycles. A band includes its lower edge and not its upper one.
 - A case outside the grid, or outside its cell's temperature or aging data, is refused. Data is interpolated along straight lines, and never extrapolated.
+- A refusal names the first bad cell, or else the first bad reader, then the grid, then the first bad case.
 - The factors for temperature, age and the case multiply. The resistance factor applies to both the series resistance and the sag, and the recovery time doesn't change.
 - A case keeps one temperature for its whole run.
 - Reading and lighting draw power during every pulse, including the save. A download takes its own time, on top of the page's.

@@ -36,7 +36,7 @@ pub type Pages = tables.Pages
 // Returns the lowest safe threshold for each of the grid's table cells. Before it does, the plain
 // version runs the cases again, from a full battery, and confirms all that the table says.
 pub fn shutdown_table(study: Study, grid: Grid) -> Table fails Invalid {
-  claim succeeds == is_acceptable(study, grid)
+  claim succeeds == study.is_acceptable(grid)
   claim if fails invalid { invalid.is_first_in(study, grid) }
   claim if succeeds { marks_untested(result, study, grid) }
 
@@ -88,7 +88,7 @@ pub fn shutdown_table(study: Study, grid: Grid) -> Table fails Invalid {
 
 // Returns the same table many times sooner, by the SIMD lanes alone. It's for trying out designs.
 pub fn unconfirmed_table(study: Study, grid: Grid) -> Table fails Invalid {
-  claim succeeds == is_acceptable(study, grid)
+  claim succeeds == study.is_acceptable(grid)
   claim if fails invalid { invalid.is_first_in(study, grid) }
   claim if succeeds { marks_untested(result, study, grid) }
 
@@ -97,20 +97,12 @@ pub fn unconfirmed_table(study: Study, grid: Grid) -> Table fails Invalid {
     any runs.Runs.table(_, _) returned made { identical(made, result) }
   }
 
-  studies.check(study)
+  studies.check(study, grid)
   places = places_of(study.cases, grid)
   circuits = circuit.Circuits(study)
   planned = schedule.plan(circuits)
   guessed = guesses.likely_thresholds(circuits, planned, places)
   runs.drain(circuits, planned, places, guessed).table(grid)
-}
-
-spec fn is_acceptable(study: Study, grid: Grid) -> Bool {
-  study.is_valid() and fits_grid(study.cases, grid)
-}
-
-spec fn fits_grid(cases: [Case], grid: Grid) -> Bool {
-  grid.has_bands() and every case in cases { grid.spans(case.celsius, case.cycles) }
 }
 
 spec fn cases_in(study: Study, grid: Grid, place: Place) -> [Int] {
@@ -135,22 +127,14 @@ fn is_confirmed(found: Table, case: Case, subject: circuit.Circuit) -> Bool {
   }
 }
 
-// A case outside the grid is refused, since dropping it would hide that it was never tested.
-fn places_of(cases: [Case], grid: Grid) -> List<Place> fails Invalid {
-  claim succeeds == fits_grid(cases, grid)
-  claim if succeeds {
-    result.size == cases.size and every index, case in cases {
-      every place: Place {
-        grid.holds(place, case.celsius, case.cycles) == (place == result[index])
-      }
+fn places_of(cases: [Case], grid: Grid) -> List<Place> {
+  proved require grid.has_bands(), every case in cases { grid.spans(case.celsius, case.cycles) }
+  claim result.size == cases.size
+  claim every index, case in cases {
+    every place: Place {
+      grid.holds(place, case.celsius, case.cycles) == (place == result[index])
     }
   }
 
-  if not grid.is_valid() { fail :grid }
-  var places = List<Place>()
-  for index, case in cases {
-    places.push(grid.place_of(case.celsius, case.cycles) else fail :case(index, :place))
-  }
-
-  places
+  cases.map(case => grid.place_of(case.celsius, case.cycles) else never)
 }

@@ -99,6 +99,12 @@ pub spec fn Study.is_valid(self) -> Bool {
     and every case in @cases { @covers(case) }
 }
 
+pub spec fn Study.is_acceptable(self, grid: Grid) -> Bool {
+  @is_valid()
+    and grid.has_bands()
+    and every case in @cases { grid.spans(case.celsius, case.cycles) }
+}
+
 // The item that a refusal names is wrong, and those before it in its list are right.
 pub spec fn Invalid.is_first_in(self, study: Study, grid: Grid) -> Bool {
   match self {
@@ -164,8 +170,9 @@ spec fn is_amount(x: F64) -> Bool { x.is_finite() and x >= 0.0 }
 
 spec fn is_above_zero(x: F64) -> Bool { x.is_finite() and x > 0.0 }
 
-pub fn check(study: Study) fails Invalid {
-  claim succeeds == study.is_valid()
+pub fn check(study: Study, grid: Grid) fails Invalid {
+  claim succeeds == study.is_acceptable(grid)
+  claim if fails invalid { invalid.is_first_in(study, grid) }
 
   for index, cell in study.cells {
     if cell_fault(cell) is some(fault) { fail :cell(index, fault) }
@@ -175,8 +182,12 @@ pub fn check(study: Study) fails Invalid {
     if reader_fault(reader) is some(fault) { fail :reader(index, fault) }
   }
 
+  if not grid.is_valid() { fail :grid }
   for index, case in study.cases {
     if case_fault(study, case) is some(fault) { fail :case(index, fault) }
+
+    // Dropping such a case would hide that it was never tested.
+    if grid.place_of(case.celsius, case.cycles) is none { fail :case(index, :place) }
   }
 }
 

@@ -1,12 +1,14 @@
 import ./samples { case_at, lit_reader, small_cell, study_of }
 
+fn wide() -> Grid { Grid { celsius_edges: [-100, 100], cycle_edges: [0, 2000] } }
+
 fn not_positive() -> F64 { each(0.0, -1.0, F64.nan(), F64.infinity()) }
 
 fn not_zero_or_more() -> F64 { each(-0.001, F64.nan(), F64.infinity()) }
 
 test "cases at the very ends of the data are accepted, and so is an empty study" {
-  expect check(study_of([case_at(-20, 0), case_at(45, 1000)])) succeeds
-  expect check(Study { cells: [], readers: [], cases: [] }) succeeds
+  expect check(study_of([case_at(-20, 0), case_at(45, 1000)]), wide()) succeeds
+  expect check(Study { cells: [], readers: [], cases: [] }, wide()) succeeds
 }
 
 test "a cell's numbers have to be finite and positive" {
@@ -93,11 +95,12 @@ test "a case has to be covered by the study's data" {
 
 test "a failure says which item is wrong" {
   var study = study_of([case_at(0, 0), case_at(60, 0)])
-  expect check(study) fails :case(1, :celsius)
+  expect check(study, wide()) fails :case(1, :celsius)
+  expect check(study, Grid { ..wide(), cycle_edges: [] }) fails :grid
   study.readers.push(Reader { ..lit_reader(), page_time: 0s })
-  expect check(study) fails :reader(1, :reading)
+  expect check(study, wide()) fails :reader(1, :reading)
   study.cells[0].curve.clear()
-  expect check(study) fails :cell(0, :curve_percents)
+  expect check(study, wide()) fails :cell(0, :curve_percents)
 }
 
 expect "{Invalid.case(1, :celsius)}" == "case 1: its cell's data must cover its temperature"
