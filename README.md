@@ -41,9 +41,10 @@ fn main() {
     save: Pulse { milliwatts: 950.0, time: 2s },
   }
 
+  // A threshold only covers the cases that were tested, so try every temperature and age.
   var cases = List<Case>()
   for celsius in -10..25 {
-    for cycles in 0..1000 by 37 { cases.push(Case { cell: 0, reader: 0, celsius, cycles }) }
+    for cycles in 0..1000 { cases.push(Case { cell: 0, reader: 0, celsius, cycles }) }
   }
 
   study = Study { cells: [cell], readers: [reader], cases }
@@ -66,7 +67,7 @@ fn main() {
 | `found.lookup(celsius, cycles)` | Returns a table cell's entry. So does `found.at(Place { row, column })`. |
 | `threshold.pages` | Has `mean_lost()`, `most_lost` and `mean_read()`, over the table cell's cases. |
 
-study.stet describes each input. demo/fleet.stet has a fuller study, with downloads and batteries that vary. To run it:
+study.stet describes each input. demo/fleet.stet has a fuller study, with downloads and batteries that vary. Its cases are a random sample, so its table is only for that fleet. To run it:
 
     stet build demo/main.stet -o tmp/demo && tmp/demo
 

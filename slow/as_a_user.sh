@@ -13,4 +13,4 @@ stet add "$package" lab/pageturn
 stet check --fix
 stet prove
 stet build -o tmp/example
-tmp/example | grep -x 'Shut down below 3563 mV.'
+tmp/example | grep -x 'Shut down below 3564 mV.'
