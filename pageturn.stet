@@ -92,9 +92,16 @@ pub fn unconfirmed_table(study: Study, grid: Grid) -> Table fails Invalid {
   claim if fails invalid { invalid.is_first_in(study, grid) }
   claim if succeeds { marks_untested(result, study, grid) }
 
-  // What `Runs.table` claims is true of this result.
+  // The lanes are given this study's cases, each with its own table cell. What `runs.drain` and
+  // `Runs.table` claim is then true of this result.
   claim if succeeds {
-    any runs.Runs.table(_, _) returned made { identical(made, result) }
+    any runs.drain(given, _, placed, _) returned drained {
+      identical(given.study, study)
+        and are_places_of(placed, study.cases, grid)
+        and any runs.Runs.table(tabled, _) returned made {
+          identical(tabled, drained) and identical(made, result)
+        }
+    }
   }
 
   studies.check(study, grid)
@@ -127,14 +134,17 @@ fn is_confirmed(found: Table, case: Case, subject: circuit.Circuit) -> Bool {
   }
 }
 
-fn places_of(cases: [Case], grid: Grid) -> List<Place> {
-  proved require grid.has_bands(), every case in cases { grid.spans(case.celsius, case.cycles) }
-  claim result.size == cases.size
-  claim every index, case in cases {
+spec fn are_places_of(places: [Place], cases: [Case], grid: Grid) -> Bool {
+  places.size == cases.size and every index, case in cases {
     every place: Place {
-      grid.holds(place, case.celsius, case.cycles) == (place == result[index])
+      grid.holds(place, case.celsius, case.cycles) == (place == places[index])
     }
   }
+}
+
+fn places_of(cases: [Case], grid: Grid) -> List<Place> {
+  proved require grid.has_bands(), every case in cases { grid.spans(case.celsius, case.cycles) }
+  claim are_places_of(result, cases, grid)
 
   cases.map(case => grid.place_of(case.celsius, case.cycles) else never)
 }
