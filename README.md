@@ -93,7 +93,7 @@ The plain version runs the cases again, and the call panics if it disagrees with
 
 **Proved, for both calls**
 - A study is refused exactly when its data breaks a rule in study.stet, or the grid has no bands, is out of order or leaves a case out. The refusal names the first bad item.
-- A table cell is marked untested exactly when no case is in its bands.
+- A table cell is marked untested exactly when no case is in its bands. `lookup` gives the entry whose bands hold its arguments, and untested outside the grid.
 - Each case is simulated with its own cell, reader, temperature and age, by the formulas in circuit_model.stet.
 - Each case is in just one of the lanes' batches. Given the lowest voltage at which the lanes say that it could still save, it needs the first whole millivolt above that. The table holds the highest need among a table cell's cases, and has no threshold if one of them can't be saved.
 - A battery that has its reserves (reserves.stet) lives through its next page and could save, and a stride of pages uses no more charge than is allowed for. The lanes skip their tests on that ground, and the confirmation skips trying the saves before a reader's last.

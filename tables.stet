@@ -84,6 +84,17 @@ pub fn Table.at(self, place: Place) -> Entry { @entries.get(place) else :unteste
 
 // Everything outside the grid is untested too.
 pub fn Table.lookup(self, celsius: Int, cycles: Int) -> Entry {
+  // It never borrows a neighbor's threshold.
+  claim if @grid.has_bands() {
+    if @grid.spans(celsius, cycles) {
+      every place: Place {
+        if @grid.holds(place, celsius, cycles) { result == @at(place) }
+      }
+    } else {
+      result is :untested
+    }
+  }
+
   @at(@grid.place_of(celsius, cycles) else return :untested)
 }
 
