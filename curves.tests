@@ -22,3 +22,16 @@ test "no resistance is rounded below 0, whatever its size and however steeply it
     }
   }
 }
+
+test "a piece runs from one point to the next, at any voltage" (a: u16, b: u16, milliohms: u16) {
+  points = [
+    CurvePoint { percent: 0.0, millivolts: min(a, b), milliohms: F64(milliohms) + 1.0 },
+    CurvePoint { percent: 100.0, millivolts: max(a, b), milliohms: 150.0 },
+  ]
+
+  piece = curve_through(points)[0]
+  for (charge, point) in [(piece.start, points[0]), (piece.end, points[1])] {
+    expect F64(piece.millivolts_at(charge)).is_near(F64(point.millivolts), 0.01)
+    expect F64(piece.milliohms_at(charge)).is_near(point.milliohms, 0.01)
+  }
+}

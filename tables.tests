@@ -17,3 +17,8 @@ test "a table prints each kind of entry in its row and column" {
     "0 to 24      3412 mV (40 lost)  untested",
   ]
 }
+
+test "the means keep their fractions" {
+  pages = Pages { cases: 4, total_read: 401, total_lost: 11, most_lost: 5 }
+  expect pages.mean_read() == 100.25 and pages.mean_lost() == 2.75
+}
