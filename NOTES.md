@@ -1,6 +1,8 @@
 # Notes
 
 ## Open questions
+- **Should a threshold include a margin for the model's own error?** It has none, since SPEC.md asks for the latest point and makes the plain version the judge. But the same circuit, simulated in fine steps, loses a save in 6 of the demo's 23 table cells, which are up to 3 mV too low. Long downloads make it worse (README.md). The alternative is to add a margin, or solve long pulses in several steps, which would cost pages or time.
+- **Should a curve whose resistance has a peak be refused?** It's accepted, since real cells can have one. A pulse reads the curve only at its end, so a download of minutes can step over a peak that would kill the reader. The alternative is to use the highest resistance that a pulse passes.
 - **Which voltage does the firmware compare with a threshold?** SPEC.md doesn't say. We take the voltage at the end of a page's reading time, just before the turn, with the light still on. Firmware that watches the dip during a refresh would need other numbers.
 - **Is "confirmed by the plain version" a test, or a step of every call?** We take the safer reading, and confirm each table before it's returned. We also take "plain" to rule out vectors, so confirming takes about ten times as long as finding the table.
 - **What if a lower threshold only works by luck?** A reader could pass a page where it couldn't save, recover, and stop later at one where it can. We don't count that as safe, since a slightly higher threshold could then lose the save.

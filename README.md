@@ -74,11 +74,14 @@ study.stet describes each input. demo/fleet.stet has a fuller study, with downlo
 bench/main.stet tries ten designs on 100,000 batteries, and confirms one. On four shared cores with AVX-512, a table takes about 0.3 s in the lanes, and 3 s more to confirm, in about 22 MB. The lanes are fastest when many cases share a cell and a reader.
 
 ## What's simulated
-A reader starts full and rested. It shows a page for `page_time`, and then measures its voltage. If that's below the threshold, it saves and shuts down. Otherwise it refreshes the screen, downloads if one is due, and shows the next page. It dies if its voltage ever falls below its brownout voltage, or its battery runs empty.
+A reader starts full and rested. It shows a page for `page_time`, and then measures its voltage. If that's below the threshold, it saves and shuts down. Otherwise it refreshes the screen, downloads if one is due, and shows the next page. It dies if its voltage at the end of a page or a pulse is below its brownout voltage, or its battery runs empty.
 
-A battery is an open-circuit voltage behind a series resistance and one RC pair, which sags during a pulse and recovers afterward. Each pulse draws a constant power, and its current is solved in one step. That errs toward a lower voltage, as long as the cell's resistance doesn't fall as it empties.
+A battery is an open-circuit voltage behind a series resistance and one RC pair, which sags during a pulse and recovers afterward. Each pulse draws a constant power, and its current is solved in one step.
 
-**A threshold is safe for the tested cases in this model, and has no margin.** Any higher one is safe too, so add your gauge's error to it. Test each band's coldest and oldest corner. Vary the cases' capacities too, so that downloads fall at different distances from the end.
+**A threshold is safe for the tested cases in this model, and has no margin.** Any higher one is safe too, so add your gauge's error to it, and allow for these:
+- **Solving a pulse in one step can make a threshold too low.** Simulated in fine steps, the demo's batteries need up to 3 mV more. With a five-minute download, that was up to 19 mV.
+- **A long pulse can step over a peak in the curve's resistance,** where a real reader would die. With that download and a narrow peak, a threshold was 227 mV too low.
+- **A battery that wasn't tested may need more,** even if it's a little better than one that was. Test each band's coldest and oldest corner. Vary the cases' capacities too, so that pages and downloads fall at different distances from the end. In the demo's study, a capacity within 2% of a tested one needed up to 16 mV more.
 
 ## What's proved, checked and tested
 The proofs are about the model in model.stet, with its 32-bit rounding, and cover the calls that return. A threshold is *safe* for a case if its reader shuts down before any page after which it couldn't save.

@@ -1,5 +1,7 @@
 import ./circuit { circuits }
-import ./samples { case_at, ideal_cell, lit_reader, one_case, random_study, small_cell, study_of }
+import ./samples {
+  case_at, ideal_cell, lit_reader, one_case, random_study, small_cell, stops_in_time, study_of,
+}
 import ./study { Case, Pulse, Reader }
 
 // A reader that draws 1 mW, apart from a save of the given power.
@@ -137,4 +139,35 @@ test "one step for each pulse stays close to a fine simulation, and doesn't outl
     expect battery.turn_page(circuit, page) == (page < pages)
     expect is_alive or page == pages
   }
+}
+
+// The lowest threshold at which the fine simulation stops in time.
+fn fine_threshold(case: Case) -> Int {
+  reader = lit_reader()
+  download = reader.download else panic("the sample downloads")
+  var fine = Fine { case }, lowest = F64.infinity(), page = 0
+  while fine.draw(Pulse { milliwatts: 0.0, time: reader.page_time }) is some(millivolts) {
+    page += 1
+    var trial = copy fine
+    if trial.draw(reader.save) is none { break }
+    lowest = min(lowest, millivolts)
+    if fine.draw(reader.refresh) is none { break }
+    if page % 40 == 0 and fine.draw(download.pulse) is none { break }
+  }
+
+  (lowest.floor().to_int() else panic("it could save after its first page")) + 1
+}
+
+// A reader stops when its voltage is low, so reading low isn't the safe side for a threshold.
+test "the fine simulation can need a few millivolts more than the model does" {
+  (case, in_model, in_fine) = each(
+    (case_at(25, 0), 3223, 3228),
+    (case_at(10, 700), 3421, 3425),
+    (case_at(-5, 300), 3488, 3490),
+    (case_at(-15, 900), 3767, 3766),
+  )
+
+  circuit = circuits(study_of([case]))[0]
+  expect stops_in_time(circuit, in_model) and not stops_in_time(circuit, in_model - 1)
+  expect fine_threshold(case) == in_fine
 }
