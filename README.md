@@ -97,7 +97,7 @@ The plain version runs the cases again, and the call panics if it disagrees with
 **Proved, for both calls**
 - A study is refused exactly when its data breaks a rule in study.stet, or the grid has no bands, is out of order or leaves a case out. The refusal names the first bad item.
 - A table cell is marked untested exactly when no case is in its bands. `lookup` gives the entry whose bands hold its arguments, and untested outside the grid.
-- Each case is simulated with its own cell, reader, temperature and age, by the formulas in circuit_model.stet.
+- The plain version and the lanes are each handed a case's own cell, reader, temperature and age, by the formulas in circuit_model.stet. What the lanes do with them is only tested.
 - Each case is in just one of the lanes' batches. Given the lowest voltage at which the lanes say that it could still save, it needs the first whole millivolt above that. The table holds the highest need among a table cell's cases, and has no threshold if one of them can't be saved.
 - A battery that has its reserves (reserves.stet) lives through its next page and could save, and a stride of pages uses no more charge than is allowed for. The lanes skip their tests on that ground, and the confirmation skips trying the saves before a reader's last.
 - No index, sum or conversion can panic. That leaves 11 calls of `panic`, each of which says what it assumes. The loops that drain batteries end, though the lanes' are only proved to do so by a panic after four billion pages.
@@ -105,7 +105,7 @@ The plain version runs the cases again, and the call panics if it disagrees with
 **Only tested**
 - The lanes give the plain version's results to the last bit, and use the reserves rightly. So `unconfirmed_table`'s thresholds and pages are only tested.
 - A cell's points become the right straight pieces. The lanes, the plain version and the model all share those, so a test compares pulses with ones worked out from the study alone.
-- The model agrees with cases worked by hand, and stays close to a separate simulation in fine steps. It hasn't been compared with a real battery.
+- The model agrees with cases worked by hand, and stays within a few millivolts of a separate simulation in fine steps, for pulses of under a minute. It hasn't been compared with a real battery.
 - The table names the first of several cases that tie, a refusal gives the right reason, and the printed table and the means are right.
 
 `stet add` reports one unproved guard and two loops that may not end, and says that claims may rule those out. Your program's first `stet prove` repeats some of this package's proofs, which takes about 20 s. slow/as_a_user.sh tries that on the example above.

@@ -60,6 +60,13 @@ test "a case that can never save is named, and spoils only its own table cell" {
   expect found.lookup(25, 0) is :threshold(_)
 }
 
+test "a reader that can't survive one refresh stops after its first page, and loses none" {
+  var study = study_of([case_at(-20, 0)])
+  study.readers[0].refresh.milliwatts = 5000.0
+  expect threshold_at(shutdown_table(study, coarse()), -20, 0).pages
+    == Pages { cases: 1, total_read: 1, total_lost: 0, most_lost: 0 }
+}
+
 test "bad data, a bad grid and a case outside the grid are refused" {
   study = study_of([case_at(0, 0), case_at(45, 0)])
   expect shutdown_table(study_of([case_at(-21, 0)]), coarse()) fails :case(0, :celsius)
