@@ -79,9 +79,9 @@ A reader starts full and rested. It shows a page for `page_time`, and then measu
 A battery is an open-circuit voltage behind a series resistance and one RC pair, which sags during a pulse and recovers afterward. Each pulse draws a constant power, and its current is solved in one step.
 
 **A threshold is safe for the tested cases in this model, and has no margin.** Any higher one is safe too, so add your gauge's error to it, and allow for these:
-- **Solving a pulse in one step can make a threshold too low.** Simulated in fine steps, the demo's batteries need up to 3 mV more. With a five-minute download, that was up to 19 mV.
-- **A long pulse can step over a peak in the curve's resistance,** where a real reader would die. With that download and a narrow peak, a threshold was 227 mV too low.
-- **A battery that wasn't tested may need more,** even if it's a little better than one that was. Test each band's coldest and oldest corner. Vary the cases' capacities too, so that pages and downloads fall at different distances from the end. In the demo's study, a capacity within 2% of a tested one needed up to 16 mV more.
+- **Solving a pulse in one step can make a threshold too low.** Simulated in fine steps, the demo's batteries need up to 3 mV more. In a study with five-minute downloads, some needed 19 mV more.
+- **A long pulse can step over a peak in the curve's resistance,** where a real reader would die. Adding a narrow peak to that study made a threshold 227 mV too low.
+- **A battery that wasn't tested may need more,** even if it's a little better than one that was. Test each band's coldest and oldest corner. Vary the cases' capacities too, so that pages and downloads fall at different distances from the end. With the demo's cell and downloads, testing just one capacity left a threshold 16 mV too low for another within 2% of it.
 
 ## What's proved, checked and tested
 The proofs are about the model in model.stet, with its 32-bit rounding, and cover the calls that return. A threshold is *safe* for a case if its reader shuts down before any page after which it couldn't save.
