@@ -1,7 +1,8 @@
 import ./plain { replay }
 import ./verdicts
 import ./samples {
-  case_at, ideal_cell, lit_reader, odd_study, one_case, random_study, stops_in_time, study_of,
+  case_at, ideal_cell, lit_reader, odd_study, one_case, random_study, readme_study, stops_in_time,
+  study_of,
 }
 
 fn coarse() -> Grid {
@@ -243,4 +244,23 @@ test "a resistance that falls very steeply gives no voltage above the curve" {
   (cell.capacity_mah, cell.curve[0].milliohms) = (1e8, 9e37)
   study = one_case(cell, Reader { ..lit_reader(), brownout_millivolts: 4001 })
   expect shutdown_table(study, coarse()).lookup(25, 0) == :unsavable(0)
+}
+
+// The table that both calls give for a grid with one table cell.
+fn whole_table(study: Study) -> Table {
+  grid = Grid { celsius_edges: [-10, 26], cycle_edges: [0, 1000] }
+  found = shutdown_table(study, grid)
+  expect unconfirmed_table(study, grid) == found
+  found
+}
+
+fn printed_entry(study: Study) -> Text {
+  "{whole_table(study)}".lines()[1].trim_prefix("-10 to 25").trim()
+}
+
+test "a reader that can't survive one refresh is printed with its one page" {
+  var study = readme_study()
+  expect printed_entry(study) == "3399 mV (3235 read, 13 lost)"
+  study.readers[0].refresh.milliwatts = 20_000.0
+  expect printed_entry(study) == "4173 mV (1 read, 0 lost)"
 }
