@@ -22,3 +22,21 @@ test "the means keep their fractions" {
   pages = Pages { cases: 4, total_read: 401, total_lost: 11, most_lost: 5 }
   expect pages.mean_read() == 100.25 and pages.mean_lost() == 2.75
 }
+
+// The whole number that's nearest to a mean, or the higher one if two are.
+fn nearest(total: Int, cases: Int) -> Int { (2 * total + cases) / (2 * cases) }
+
+test "any threshold is printed with its mean pages read and lost" (
+  millivolts: u16,
+  first: (u16, u16),
+  others: List<(u16, u16)>,
+) {
+  var pages = Pages {}
+  cases = [first] + others
+  for (read, lost) in cases { pages.add_case(read, Int(read) + lost) }
+
+  read = nearest(cases.sum(case => Int(case.0)), cases.size)
+  lost = nearest(cases.sum(case => Int(case.1)), cases.size)
+  expect entry_text(:threshold(Threshold { millivolts, deciding_case: 0, pages }))
+    == "{millivolts} mV ({read} read, {lost} lost)"
+}
