@@ -6,7 +6,6 @@
 - **Which voltage does the firmware compare with a threshold?** SPEC.md doesn't say. We take the voltage at the end of a page's reading time, just before the turn, with the light still on. Firmware that watches the dip during a refresh would need other numbers.
 - **Is "confirmed by the plain version" a test, or a step of every call?** We take the safer reading, and confirm each table before it's returned. We also take "plain" to rule out vectors, so confirming takes about ten times as long as finding the table.
 - **What if a lower threshold only works by luck?** A reader could pass a page where it couldn't save, recover, and stop later at one where it can. We don't count that as safe, since a slightly higher threshold could then lose the save. So a case that can't save when it's full is unsavable, even if it could later.
-- **Pages sacrificed against what?** We compare with a reader that has no threshold, and goes on until it dies unsaved. So a reader that can't survive one refresh prints as `4155 mV (0 lost)`, which looks harmless. The alternative is to print the pages read too.
 
 ## Rules that always hold
 1. At its table cell's threshold, every tested reader shuts down before any page after which it couldn't save, and finishes its save. So it does at any higher threshold.
@@ -26,5 +25,6 @@
 - A page counts as read once its whole reading time has passed.
 - A pulse needs the charge that it would draw at the brownout voltage, so a battery counts as empty slightly early.
 - Each pulse draws at least a billionth of the battery, so every run ends. Nothing else limits its length, and the time taken grows with the pages.
-- A threshold is reported even if it stops a reader after its first page. Its pages read show that. Its pages lost may not, since they're 0 for a reader that would die in its first refresh.
+- A threshold is reported even if it stops a reader after its first page. Its pages read show that, as in `4173 mV (1 read, 0 lost)`. Both numbers are means over the table cell's cases, printed to the nearest page, with a half rounded up.
+- Pages are lost against a reader that has no threshold, and goes on until it dies unsaved.
 - If several cases tie for a threshold, or can't be saved, the table names the first.

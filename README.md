@@ -1,10 +1,10 @@
 # One More Page Turn
-An e-reader can die with charge remaining, because a screen refresh briefly drags down a cold or worn battery's voltage. `pageturn` is a Stet package that drains thousands of simulated batteries, one in each SIMD lane, and finds the lowest voltage at which a reader can shut down and still save. It returns a table of those thresholds by temperature and age, with the pages that each one costs. This is part of the demo's:
+An e-reader can die with charge remaining, because a screen refresh briefly drags down a cold or worn battery's voltage. `pageturn` is a Stet package that drains thousands of simulated batteries, one in each SIMD lane, and finds the lowest voltage at which a reader can shut down and still save. It returns a table of those thresholds by temperature and age, with the mean pages that each one leaves and costs. This is part of the demo's:
 
-    °C / cycles  0 to 249            250 to 499          500 to 749           750 to 999
-    -20 to -11   3601 mV (232 lost)  3668 mV (476 lost)  3760 mV (1404 lost)  3927 mV (2324 lost)
-    0 to 9       3287 mV (42 lost)   3319 mV (47 lost)   3386 mV (57 lost)    3450 mV (83 lost)
-    35 to 44     3119 mV (10 lost)   3135 mV (10 lost)   3171 mV (13 lost)    untested
+    °C / cycles  0 to 249                       250 to 499                     500 to 749                      750 to 999
+    -20 to -11   3601 mV (5287 read, 232 lost)  3668 mV (4725 read, 476 lost)  3760 mV (3007 read, 1404 lost)  3927 mV (1306 read, 2324 lost)
+    0 to 9       3287 mV (6763 read, 42 lost)   3319 mV (6624 read, 47 lost)   3386 mV (5821 read, 57 lost)    3450 mV (5562 read, 83 lost)
+    35 to 44     3119 mV (7589 read, 10 lost)   3135 mV (7355 read, 10 lost)   3171 mV (6645 read, 13 lost)    untested
 
 ## Using it
 Add the package to your project with `stet add DIR lab/pageturn`, where DIR is this folder.

@@ -98,8 +98,8 @@ pub fn Table.lookup(self, celsius: Int, cycles: Int) -> Entry {
   @at(@grid.place_of(celsius, cycles) else return :untested)
 }
 
-// A row for each band of temperature, and a column for each band of age. Beside each threshold is
-// the mean number of pages that it costs.
+// A row for each band of temperature, and a column for each band of age. Beside each threshold are
+// the mean numbers of pages that its cases read and lose.
 pub Table is Shown {
   fn text(self) -> Text {
     ages = List.filled_by(@grid.columns(), column => band_text(@grid.cycle_edges, column))
@@ -125,6 +125,9 @@ fn entry_text(entry: Entry) -> Text {
   match entry {
     :untested => "untested"
     :unsavable(case) => "unsavable (case {case})"
-    :threshold(found) => "{found.millivolts} mV ({found.pages.mean_lost().to_fixed(0)} lost)"
+    :threshold(Threshold { millivolts, pages, .. }) => {
+      (read, lost) = (pages.mean_read().to_fixed(0), pages.mean_lost().to_fixed(0))
+      "{millivolts} mV ({read} read, {lost} lost)"
+    }
   }
 }

@@ -12,9 +12,9 @@ test "a table prints each kind of entry in its row and column" {
   ])
 
   expect "{assemble(grid, verdicts, Map.of_pairs([(warm, pages)]))}".lines() == [
-    "°C / cycles  0 to 499           500 to 999",
-    "-20 to -1    untested           unsavable (case 7)",
-    "0 to 24      3412 mV (40 lost)  untested",
+    "°C / cycles  0 to 499                    500 to 999",
+    "-20 to -1    untested                    unsavable (case 7)",
+    "0 to 24      3412 mV (85 read, 40 lost)  untested",
   ]
 }
 
