@@ -264,3 +264,67 @@ test "a reader that can't survive one refresh is printed with its one page" {
   study.readers[0].refresh.milliwatts = 20_000.0
   expect printed_entry(study) == "4173 mV (1 read, 0 lost)"
 }
+
+// The README's study, with a peak in resistance at 58% and a five-minute download. The peak's sides
+// are this many percent wide.
+fn peaked_study(milliohms: F64, side: F64 = 1.0) -> Study {
+  var study = readme_study()
+  study.cells[0].curve.insert(2, CurvePoint {
+    percent: 58.0 - side,
+    millivolts: 3947,
+    milliohms: 164.0,
+  })
+
+  study.cells[0].curve.insert(3, CurvePoint { percent: 58.0, millivolts: 3953, milliohms })
+  study.cells[0].curve.insert(4, CurvePoint {
+    percent: 58.0 + side,
+    millivolts: 3959,
+    milliohms: 164.0,
+  })
+
+  study.readers[0].download = Download {
+    pulse: Pulse { milliwatts: 800.0, time: 300s },
+    every_pages: 60,
+  }
+
+  study
+}
+
+fn one_case_at(millivolts: Int, total_read: Int, total_lost: Int) -> Entry {
+  pages = Pages { cases: 1, total_read, total_lost, most_lost: total_lost }
+  :threshold(Threshold { millivolts, deciding_case: 0, pages })
+}
+
+test "a reader stops before a download that would die in a peak of resistance" {
+  expect whole_table(peaked_study(600.0)).lookup(0, 590) == one_case_at(3931, 715, 5)
+  expect printed_entry(peaked_study(600.0)) == "3931 mV (715 read, 5 lost)"
+}
+
+test "so it does if the peak is narrower than a billionth of the battery" {
+  threshold = threshold_at(whole_table(peaked_study(600.0, side: 1e-10)), 0, 590)
+  expect threshold.millivolts > 3900
+    and threshold.pages.total_read + threshold.pages.total_lost == 720
+}
+
+test "a peak that the reader lives through costs it nothing" {
+  expect whole_table(peaked_study(300.0)).lookup(0, 590) == one_case_at(3400, 1526, 13)
+  fresh = Study { ..peaked_study(600.0), cases: [case_at(25, 0)] }
+  expect whole_table(fresh).lookup(25, 0) == one_case_at(3094, 2348, 5)
+}
+
+test "a battery that would die in a peak decides for one that wouldn't" {
+  study = Study { ..peaked_study(600.0), cases: [case_at(25, 0), case_at(0, 590)] }
+  expect threshold_at(whole_table(study), 0, 590) == Threshold {
+    millivolts: 3931,
+    deciding_case: 1,
+    pages: Pages { cases: 2, total_read: 1856, total_lost: 1217, most_lost: 1212 },
+  }
+}
+
+test "a save that browns out at its start is lost, however well it would end" {
+  var study = readme_study()
+  study.cells[0].curve[2].milliohms = 800.0
+  study.cells[0].curve.insert(2, CurvePoint { percent: 99.5, millivolts: 4197, milliohms: 150.0 })
+  study.readers[0].save.time = 120s
+  expect whole_table(study).lookup(0, 590) == :unsavable(0)
+}
