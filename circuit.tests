@@ -1,6 +1,6 @@
 import random
 import ./plain { Battery }
-import ./samples { case_at, random_study, small_cell, study_of }
+import ./samples { case_at, peaky_study, random_study, small_cell, study_of }
 
 test "cold, wear and the battery's own factors multiply" {
   // At -10 °C the factors are 0.8 and 4.75, and at 500 cycles they're 0.85 and 1.6.
@@ -48,8 +48,11 @@ fn factor(cell: Cell, case: Case, of: fn(Derating) -> F64) -> F64 {
     * on_line(cell.by_cycles.map(point => (F64(point.at), of(point))), F64(case.cycles))
 }
 
-// Returns the volts at the end of a pulse and what it leaves, or none if the reader dies.
-fn from_study(study: Study, case: Case, pulse: Pulse, before: Level) -> (F64, Level)? {
+// `least_volts` is the lowest at a pulse's start and at the points of the curve that it passes.
+data Ended { volts: F64, least_volts: F64, level: Level }
+
+// Returns none if the reader dies at the pulse's end.
+fn from_study(study: Study, case: Case, pulse: Pulse, before: Level) -> Ended? {
   (cell, reader) = (study.cells[case.cell], study.readers[case.reader])
   amp_hours = cell.capacity_mah / 1000.0 * case.capacity * factor(cell, case, p => p.capacity)
   ohms_each = case.resistance * factor(cell, case, p => p.resistance) / 1000.0
@@ -60,28 +63,43 @@ fn from_study(study: Study, case: Case, pulse: Pulse, before: Level) -> (F64, Le
   if lowest < 0.0 { return none }
 
   settled = 1.0 - (-F64(pulse.time.ms()) / F64(cell.recovery.ms())).exp()
-  open = on_line(cell.curve.map(p => (p.percent, F64(p.millivolts) / 1000.0)), lowest)
-  series = on_line(cell.curve.map(p => (p.percent, p.milliohms)), lowest) * ohms_each
-  var volts = open, sag_volts = 0.0
-  for _ in 0..200 {
-    full_sag = watts / volts * cell.sag_milliohms * ohms_each
-    sag_volts = before.sag_volts + (full_sag - before.sag_volts) * settled
-    volts = open - sag_volts - watts / volts * series
-    if volts < brownout { return none }
-  }
+  passed = cell.curve.map(p => p.percent).filter(percent => lowest < percent < before.percent)
+  judged = ([lowest, before.percent] + passed).map(percent => {
+    open = on_line(cell.curve.map(p => (p.percent, F64(p.millivolts) / 1000.0)), percent)
+    series = on_line(cell.curve.map(p => (p.percent, p.milliohms)), percent) * ohms_each
+    var volts = open, sag_volts = 0.0
+    for _ in 0..200 {
+      full_sag = watts / volts * cell.sag_milliohms * ohms_each
+      sag_volts = before.sag_volts + (full_sag - before.sag_volts) * settled
+      volts = open - sag_volts - watts / volts * series
+      if volts < brownout - 0.001 { break }
+    }
 
-  (volts, Level { percent: before.percent - percent_per_amp * watts / volts, sag_volts })
+    (volts, sag_volts)
+  })
+
+  (end_volts, end_sag) = judged[0]
+  if end_volts < brownout { return none }
+  Ended {
+    volts: end_volts,
+    least_volts: judged[1..].map(other => other.0).min() else panic("a pulse has a start"),
+    level: Level {
+      percent: before.percent - percent_per_amp * watts / end_volts,
+      sag_volts: end_sag,
+    },
+  }
 }
 
-test "any case's pulses agree with ones worked out from the study alone" (seed: u64) {
-  study = random_study(seed, 12)
-  var rng = random.new(seed)
+// Returns how many of the pulses would have ended well, but died on the way.
+fn expect_pulses_agree(study: Study, seed: u64) -> Int {
+  var rng = random.new(seed), deaths = 0
   for index, subject in circuits(study) {
     case = study.cases[index]
     reader = study.readers[case.reader]
     expect subject.download_every == (reader.download?.every_pages else 0)
     reading = Pulse { milliwatts: 0.0, time: reader.page_time }
-    var battery = Battery.new(i32(rng.between(0, full_charge)))
+    var battery =
+      Battery.new(if index % 6 == 5 { full_charge } else { i32(rng.between(0, full_charge)) })
     for (load, pulse) in [
       (subject.download, reader.download?.pulse else reading),
       (subject.reading, reading),
@@ -91,15 +109,40 @@ test "any case's pulses agree with ones worked out from the study alone" (seed: 
       before = Level { percent: F64(battery.charge) / 1e7, sag_volts: F64(battery.sag) / 1000.0 }
       (drawn, expected) = (battery.draw(subject, load), from_study(study, case, pulse, before))
 
-      // Death counts as the brownout voltage, since rounding may decide it at the very edge.
+      // Rounding may decide a death at the very edge.
       edge = F64(subject.brownout)
+      if expected is some(ended) {
+        least = 1000.0 * ended.least_volts
+        if drawn is none and least < edge + 0.02 {
+          deaths += 1
+          break
+        }
+
+        expect least > edge - 0.02
+      }
+
+      // So death at the end counts as the brownout voltage.
       expect (drawn.map(v => F64(v)) else edge).is_near(
-        expected.map(e => 1000.0 * e.0) else edge,
+        expected.map(e => 1000.0 * e.volts) else edge,
         0.02,
       )
-      (some(_), some((_, after))) = (drawn, expected) else break
+      (some(_), some(after)) = (drawn, expected?.level) else break
       expect F64(battery.sag).is_near(1000.0 * after.sag_volts, 0.02)
       expect F64(battery.charge).is_near(1e7 * after.percent, 1e-5 * F64(load.most_charge) + 2.0)
     }
   }
+
+  deaths
+}
+
+test "any case's pulses agree with ones worked out from the study alone" (seed: u64) {
+  _ = expect_pulses_agree(random_study(seed, 14), seed)
+}
+
+test "so they do if the curve has peaks" (seed: u64) {
+  _ = expect_pulses_agree(peaky_study(seed, 14), seed)
+}
+
+test "many readers die in those peaks" {
+  expect List.filled_by(8, seed => expect_pulses_agree(peaky_study(u64(seed), 60), 0)).sum() > 10
 }

@@ -127,6 +127,31 @@ fn random_pulse(edit rng: random.Rng) -> Pulse {
   Pulse { milliwatts: 1800.0 * rng.float(), time: rng.between(100, 3000) * 1ms }
 }
 
+// A random study whose curves have peaks in resistance, some narrower than a billionth of the
+// battery, and some at its very ends.
+pub fn peaky_study(seed: u64, case_count: Size) -> Study {
+  var study = random_study(seed, case_count), rng = random.new(~seed)
+  for edit cell in study.cells { cell.curve = with_peaks(cell.curve, edit rng) }
+  study
+}
+
+fn with_peaks(points: [CurvePoint], edit rng: random.Rng) -> List<CurvePoint> {
+  var curve = List<CurvePoint>()
+  for point in points {
+    if rng.below(points.size) > 1 {
+      curve.push(point)
+      continue
+    }
+
+    side = if rng.chance(0.5) { 0.8 } else { 1e-10 }
+    if point.percent > 0.0 { curve.push(CurvePoint { ..point, percent: point.percent - side }) }
+    curve.push(CurvePoint { ..point, milliohms: point.milliohms * (1.0 + 9.0 * rng.float()) })
+    if point.percent < 100.0 { curve.push(CurvePoint { ..point, percent: point.percent + side }) }
+  }
+
+  curve
+}
+
 // A random study, with some of its numbers moved far from any real battery's.
 pub fn odd_study(seed: u64, case_count: Size) -> Study {
   var study = random_study(seed, case_count), rng = random.new(~seed)
