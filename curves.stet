@@ -6,13 +6,14 @@ import ./study { CurvePoint }
 // small draw to rounding, and might never run down at all.
 pub const full_charge = 1_000_000_000
 
-// The pieces run from empty to full, with no gap.
+// The pieces run from empty to full, with no gap, and each of the cell's points starts one. So the
+// last holds no charge, and nor does one whose point is less than a billionth from the next.
 pub type Curve = List<Segment>
   where it.size > 0,
     it[0].start == 0,
-    it[it.size - 1].end == full_charge,
+    it[it.size - 1].start == full_charge,
     every i in 0..it.size {
-      0 <= it[i].start < it[i].end <= full_charge and it[i].is_sound()
+      0 <= it[i].start <= it[i].end <= full_charge and it[i].is_sound()
     },
     every i in 1..it.size { it[i - 1].leads_to(it[i]) }
 
@@ -103,11 +104,8 @@ pub proof fn holds_its_own(curve: Curve, index: Int) {
 // The points have to have passed `study.check`.
 pub fn curve_through(points: [CurvePoint]) -> Curve {
   var pieces = List<Segment>()
-  for i in 1..points.size {
-    // Two points may be so close that no charge lies between them.
-    if charge_at(points[i - 1].percent) != charge_at(points[i].percent) {
-      pieces.push(piece_between(points[i - 1], points[i]))
-    }
+  for i, point in points {
+    pieces.push(piece_between(point, points.get(i + 1) else point))
   }
 
   for i in reverse 1..pieces.size {
@@ -124,9 +122,9 @@ fn piece_between(low: CurvePoint, high: CurvePoint) -> Segment {
     start,
     end,
     millivolts: F32(low.millivolts),
-    millivolts_slope: F32((F64(high.millivolts) - F64(low.millivolts)) / width),
+    millivolts_slope: slope(F64(high.millivolts) - F64(low.millivolts), width),
     milliohms: F32(low.milliohms),
-    milliohms_slope: F32((high.milliohms - low.milliohms) / width),
+    milliohms_slope: slope(high.milliohms - low.milliohms, width),
     most_milliohms: F32.infinity(),
   }
 
@@ -140,6 +138,10 @@ fn piece_between(low: CurvePoint, high: CurvePoint) -> Segment {
   }
 
   piece
+}
+
+fn slope(change: F64, width: F64) -> F32 {
+  if width == 0.0 { 0.0 } else { F32(change / width) }
 }
 
 fn charge_at(percent: F64) -> i32 {

@@ -5,7 +5,9 @@ test "two points with no charge between them make a step in the curve" {
     CurvePoint { percent: 100.0, millivolts: 4000, milliohms: 100.0 },
   ])
 
-  expect pieces.map(piece => (piece.start, piece.millivolts)) == [(0, 3000.0)]
+  expect pieces.map(piece => (piece.start, piece.end, piece.millivolts))
+    == [(0, 0, 0.0), (0, full_charge, 3000.0), (full_charge, full_charge, 4000.0)]
+  expect piece_at(pieces, 0).millivolts == 3000.0
 }
 
 test "no resistance is rounded below 0, whatever its size and however steeply it falls" {

@@ -144,9 +144,14 @@ fn with_peaks(points: [CurvePoint], edit rng: random.Rng) -> List<CurvePoint> {
     }
 
     side = if rng.chance(0.5) { 0.8 } else { 1e-10 }
-    if point.percent > 0.0 { curve.push(CurvePoint { ..point, percent: point.percent - side }) }
+    if point.percent > 0.0 {
+      curve.push(CurvePoint { ..point, percent: point.percent - side })
+    }
+
     curve.push(CurvePoint { ..point, milliohms: point.milliohms * (1.0 + 9.0 * rng.float()) })
-    if point.percent < 100.0 { curve.push(CurvePoint { ..point, percent: point.percent + side }) }
+    if point.percent < 100.0 {
+      curve.push(CurvePoint { ..point, percent: point.percent + side })
+    }
   }
 
   curve
@@ -211,7 +216,8 @@ pub fn coarse_circuit(edit rng: random.Rng) -> Circuit {
   widest = [2, 8, 120][rng.below(3)]
   while end > 0 {
     is_last = end < full_charge - 300
-    start = if is_last { 0 } else { end - rng.between(1, widest) }
+    width = if pieces.is_empty() or rng.chance(0.1) { 0 } else { rng.between(1, widest) }
+    start = if is_last { 0 } else { end - width }
     milliohms = F32(if rng.chance(0.8) { 0 } else { rng.below(40) })
     most_milliohms = max(most_milliohms, milliohms)
     pieces.push(Segment {

@@ -73,7 +73,7 @@ fn Windows.move_to(edit self, k: Lane, curve: Curve, charge: i32) {
     index = curve[1..].partition_point(piece => piece.start <= charge)
   }
 
-  lower = if index == 0 { below_empty } else { curve[index - 1] }
+  lower = curve[..index].last_where(piece => piece.start < piece.end) else below_empty
   @index[k] = index
   @end[k] = curve[index].end
   @lower_width[k] = lower.end - lower.start
