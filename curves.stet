@@ -69,6 +69,15 @@ pub spec fn piece_holding(curve: Curve, charge: Int) -> Segment? {
   curve.first_where(piece => piece.start <= charge < piece.end)
 }
 
+// Whether the resistance rises with the charge anywhere above `low`, up to `high`.
+pub spec fn rises_between(curve: Curve, low: Int, high: Int) -> Bool {
+  opaque
+
+  any i in 0..curve.size - 1 {
+    curve[i].milliohms < curve[i + 1].milliohms and low < curve[i].end and curve[i].start <= high
+  }
+}
+
 // Whether this piece may be used for any charge that it holds.
 pub spec fn Segment.is_from(self, curve: Curve) -> Bool {
   every charge in Int(@start)..Int(@end) { identical(piece_holding(curve, charge), some(self)) }

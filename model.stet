@@ -5,7 +5,7 @@
 // describe a reader that has none.
 
 import ./circuit { Circuit, Load }
-import ./curves { full_charge, piece_holding }
+import ./curves { Segment, full_charge, piece_holding, rises_between }
 
 // A battery at the end of a pulse.
 pub spec data State { charge: Int, sag: F32, millivolts: F32 }
@@ -18,12 +18,9 @@ pub spec fn pulse(circuit: Circuit, load: Load, charge: Int, sag: F32) -> State?
 
   charge_left = charge - load.most_charge
   piece = try piece_holding(circuit.curve, charge_left)
-  along = F32(charge_left - piece.start)
-  source = piece.millivolts + piece.millivolts_slope * along - sag * load.sag_kept
-  series = piece.milliohms + piece.milliohms_slope * along
-  milliohms = series * circuit.resistance + load.sag_milliohms
-  millivolts = 0.5 * (source + (source * source - 4.0 * load.milliwatts * milliohms).sqrt())
+  millivolts = millivolts_on(circuit, load, sag, piece, charge_left)
   if not (millivolts >= circuit.brownout) { return none }
+  if dies_on_the_way(circuit, load, charge, sag) { return none }
 
   amps = load.milliwatts / millivolts
   State {
@@ -31,6 +28,40 @@ pub spec fn pulse(circuit: Circuit, load: Load, charge: Int, sag: F32) -> State?
     sag: sag * load.sag_kept + amps * load.sag_milliohms,
     millivolts,
   }
+}
+
+// A pulse's voltage, if it starts with this sag, and the curve is read at this charge.
+pub spec fn millivolts_on(
+  circuit: Circuit,
+  load: Load,
+  sag: F32,
+  piece: Segment,
+  charge: Int,
+) -> F32 {
+  along = F32(charge - piece.start)
+  source = piece.millivolts + piece.millivolts_slope * along - sag * load.sag_kept
+  series = piece.milliohms + piece.milliohms_slope * along
+  milliohms = series * circuit.resistance + load.sag_milliohms
+  0.5 * (source + (source * source - 4.0 * load.milliwatts * milliohms).sqrt())
+}
+
+// Whether the reader browns out at a pulse's start, or at a point of the curve that it passes.
+//
+// If the resistance doesn't rise with the charge anywhere on the way, none of those is worse than
+// the pulse's end. So the end alone decides, and rounding can't overrule it.
+pub spec fn dies_on_the_way(circuit: Circuit, load: Load, charge: Int, sag: F32) -> Bool {
+  opaque
+
+  rises_between(circuit.curve, charge - load.most_charge, charge)
+    and any piece in circuit.curve { dies_on(circuit, load, charge, sag, piece) }
+}
+
+pub spec fn dies_on(circuit: Circuit, load: Load, charge: Int, sag: F32, piece: Segment) -> Bool {
+  starts_here = piece.start <= charge < piece.end
+  passes_point = charge - load.most_charge < piece.start <= charge
+  (starts_here and not (millivolts_on(circuit, load, sag, piece, charge) >= circuit.brownout))
+    or (passes_point
+      and not (millivolts_on(circuit, load, sag, piece, piece.start) >= circuit.brownout))
 }
 
 pub spec fn then(circuit: Circuit, before: State?, load: Load) -> State? {
