@@ -12,6 +12,7 @@ pub type Curve = List<Segment>
   where it.size > 0,
     it[0].start == 0,
     it[it.size - 1].start == full_charge,
+    it[it.size - 1].next_rise == no_rise,
     every i in 0..it.size {
       0 <= it[i].start <= it[i].end <= full_charge and it[i].is_sound()
     },
@@ -26,7 +27,11 @@ pub data Segment {
   milliohms: F32,
   milliohms_slope: F32,
   most_milliohms: F32,  // The highest resistance from `start` up, or infinity if one overflows.
+  next_rise: i32,       // Where the first piece whose resistance rises starts, from this one up.
 }
+
+// No battery has this much charge.
+const no_rise = full_charge + 1
 
 // A piece that holds no charge at all.
 pub const no_segment = Segment {
@@ -37,6 +42,7 @@ pub const no_segment = Segment {
   milliohms: 0.0,
   milliohms_slope: 0.0,
   most_milliohms: 0.0,
+  next_rise: no_rise,
 }
 
 // These two round just as a pulse does.
@@ -58,7 +64,14 @@ pub fn Segment.is_sound(self) -> Bool {
 }
 
 fn Segment.leads_to(self, next: Segment) -> Bool {
-  @end == next.start and @millivolts <= next.millivolts and @most_milliohms >= next.most_milliohms
+  @end == next.start
+    and @millivolts <= next.millivolts
+    and @most_milliohms >= next.most_milliohms
+    and @next_rise == @rise_before(next)
+}
+
+fn Segment.rise_before(self, next: Segment) -> i32 {
+  if @milliohms < next.milliohms { @start } else { next.next_rise }
 }
 
 pub spec fn piece_holding(curve: Curve, charge: Int) -> Segment? {
@@ -110,15 +123,52 @@ pub proof fn holds_its_own(curve: Curve, index: Int) {
   prove every i in 0..index { curve[i].end <= curve[index].start }
 }
 
-// The points have to have passed `study.check`.
-pub fn curve_through(points: [CurvePoint]) -> Curve {
-  var pieces = List<Segment>()
-  for i, point in points {
-    pieces.push(piece_between(point, points.get(i + 1) else point))
+pub proof fn all_are_in_order(curve: Curve) {
+  claim every j in 0..curve.size {
+    every i in 0..j { curve[i].end <= curve[j].start }
+  } by {
+    is_in_order(curve, i, j)
+  }
+}
+
+// A piece's `next_rise` tells whether a pulse that ends on it meets a rise.
+pub proof fn foresees_rises(curve: Curve, index: Int, low: Int, high: Int) {
+  require 0 <= index < curve.size, curve[index].start <= low < curve[index].end
+  require high <= full_charge
+  claim rises_between(curve, low, high) == (high >= curve[index].next_rise)
+
+  unfold rises_between(curve, low, high)
+  all_are_in_order(curve)
+  is_first_rise(curve, index)
+}
+
+proof fn is_first_rise(curve: Curve, index: Int) {
+  require 0 <= index < curve.size
+  decreases curve.size - index
+  claim every i in index..curve.size - 1 {
+    if curve[i].milliohms < curve[i + 1].milliohms { curve[index].next_rise <= curve[i].start }
   }
 
+  claim curve[index].next_rise == no_rise or any i in index..curve.size - 1 {
+    curve[i].milliohms < curve[i + 1].milliohms and curve[index].next_rise == curve[i].start
+  }
+
+  all_are_in_order(curve)
+  if index < curve.size - 1 { is_first_rise(curve, index + 1) }
+}
+
+// The points have to have passed `study.check`.
+pub fn curve_through(points: [CurvePoint]) -> Curve {
+  joined(
+    List.filled_by(points.size, i => piece_between(points[i], points.get(i + 1) else points[i]))
+  )
+}
+
+// Tells each piece what lies above it.
+pub fn joined(take pieces: List<Segment>) -> Curve {
   for i in reverse 1..pieces.size {
     pieces[i - 1].most_milliohms = max(pieces[i - 1].most_milliohms, pieces[i].most_milliohms)
+    pieces[i - 1].next_rise = pieces[i - 1].rise_before(pieces[i])
   }
 
   Curve.of(pieces) else panic("checked points make a whole curve")
@@ -135,6 +185,7 @@ fn piece_between(low: CurvePoint, high: CurvePoint) -> Segment {
     milliohms: F32(low.milliohms),
     milliohms_slope: slope(high.milliohms - low.milliohms, width),
     most_milliohms: F32.infinity(),
+    next_rise: no_rise,
   }
 
   // Rounding can take a very steep fall past 0, where a pulse would raise the voltage.

@@ -7,11 +7,15 @@
 // A batch starts together and runs until its last reader stops. Any circuits can share one, but
 // it's fastest if they last about as long, and download at the same pages.
 
+import masks
 import cpu/simd512
 import ./circuit { Circuit, Load }
 import ./curves { full_charge }
+import ./plain
 import ./reserves { most_used, reserves_for }
-import ./rows { Counts, Floats, Ints, Lane, any_lane, flag, lane_count, lesser, pick }
+import ./rows {
+  Counts, Floats, Ints, Lane, any_lane, flag, flagged_lanes, lane_count, lesser, pick,
+}
 import ./windows { Pieces, Windows }
 
 // The most pages that are read between two checkpoints.
@@ -284,8 +288,9 @@ inline fn Lanes.test_page(edit self, circuits: [Circuit]) {
   if is_save_in_doubt {
     // The save is only tried, and leaves the battery as it was.
     @windows.cover(circuits, @is_running, :both, k => @charge[k] -% @save.most_charge[k])
+    lasts = @lasts_to_end(circuits, @save, circuit => circuit.save, k => @could_always_save[k])
     for k in 0..lane_count {
-      @could_always_save[k] &= flag(@millivolts_under(@save, :both, k) >= @brownout[k])
+      @could_always_save[k] &= lasts[k] & flag(@millivolts_under(@save, :both, k) >= @brownout[k])
     }
   }
 
@@ -295,6 +300,7 @@ inline fn Lanes.test_page(edit self, circuits: [Circuit]) {
 
 inline fn Lanes.read_page(edit self, circuits: [Circuit]) {
   @windows.cover(circuits, @is_running, :both, k => @charge[k] -% @reading.most_charge[k])
+  @is_running = @lasts_to_end(circuits, @reading, circuit => circuit.reading, _ => 1)
   for k in 0..lane_count {
     millivolts = @millivolts_under(@reading, :both, k)
     @measured[k] = millivolts
@@ -306,6 +312,7 @@ inline fn Lanes.read_page(edit self, circuits: [Circuit]) {
 
 inline fn Lanes.turn_page(edit self, circuits: [Circuit]) {
   @windows.cover(circuits, @is_running, :both, k => @charge[k] -% @refresh.most_charge[k])
+  @is_running = @lasts_to_end(circuits, @refresh, circuit => circuit.refresh, _ => 1)
   for k in 0..lane_count {
     millivolts = @millivolts_under(@refresh, :both, k)
     @is_running[k] &= flag(millivolts >= @brownout[k])
@@ -315,8 +322,39 @@ inline fn Lanes.turn_page(edit self, circuits: [Circuit]) {
   @turns = next_turn(@turns)
   if @turns == @first_download {
     @windows.cover(circuits, @is_running, :both, k => @charge[k] -% @download.most_charge[k])
+    @is_running = @lasts_to_end(
+      circuits,
+      @download,
+      circuit => circuit.download,
+      k => flag(@download_turn[k] == @turns),
+    )
     @download_where_due(:both)
   }
+}
+
+// Returns the running lanes, less those that take this pulse and brown out before its end. That
+// takes a rise in resistance, and the few pulses that meet one are judged a lane at a time.
+inline fn Lanes.lasts_to_end(
+  self,
+  circuits: [Circuit],
+  loads: Loads,
+  load_of: fn(Circuit) -> Load,
+  is_due: fn(Int) -> u32,
+) -> Counts {
+  var lasts = @is_running
+  var doubtful = flagged_lanes(k => {
+    next_rise = @windows.next_rise(k, @charge[k] -% loads.most_charge[k])
+    @is_running[k] & is_due(k) & flag(@charge[k] >= next_rise)
+  })
+
+  while doubtful != 0 {
+    k = masks.first_set_bit(doubtful)
+    circuit = circuits.get(k) else panic("a lane that's running has a circuit")
+    lasts[k] = flag(not plain.browns_out_early(circuit, load_of(circuit), @charge[k], @sag[k]))
+    doubtful = masks.clear_first_set_bit(doubtful)
+  }
+
+  lasts
 }
 
 inline fn Lanes.download_where_due(edit self, pieces: Pieces) {

@@ -1,7 +1,7 @@
 // The plain version, which follows a reader through one pulse at a time, and tests every pulse.
 
 import ./circuit { Circuit, Load }
-import ./curves { Segment, full_charge, no_segment, piece_at }
+import ./curves { Segment, full_charge, no_segment, piece_at, piece_holding }
 import ./model { State }
 
 // How a run ended, and how many pages had been read by then.
@@ -92,20 +92,96 @@ pub inline fn Battery.draw(edit self, circuit: Circuit, load: Load) -> F32? {
     @segment = piece_at(circuit.curve, charge_left)
   }
 
-  segment = @segment
-  along = F32(charge_left - segment.start)
-  old_sag = @sag * load.sag_kept
-  source = segment.millivolts + segment.millivolts_slope * along - old_sag
-  series = segment.milliohms + segment.milliohms_slope * along
-  milliohms = series * circuit.resistance + load.sag_milliohms
+  millivolts = millivolts_on(circuit, load, @sag, @segment, i32(charge_left))
+  if not (millivolts >= circuit.brownout) { return none }
+  proof if @segment.is_from(circuit.curve) {
+    depends_on_rise(circuit, load, @charge, @sag, @segment)
+  }
+
+  if @charge >= @segment.next_rise {
+    // Most pulses stay on one piece, and so pass no point.
+    browns_out = if @charge < @segment.end {
+      browns_out_on(circuit, load, @sag, @segment, @charge)
+    } else {
+      browns_out_early(circuit, load, @charge, @sag)
+    }
+
+    if browns_out { return none }
+  }
+
+  amps = load.milliwatts / millivolts
+  @sag = @sag * load.sag_kept + amps * load.sag_milliohms
+  @charge -= i32((amps * load.charge_per_amp).to_int_clamped(0, full_charge) + 1)  // Rounded up.
+  millivolts
+}
+
+// The piece that a pulse ends on tells how much of the curve has to be looked at.
+proof fn depends_on_rise(circuit: Circuit, load: Load, charge: Int, sag: F32, last: Segment) {
+  spec (curve, charge_left) = (circuit.curve, charge - load.most_charge)
+
+  require charge <= full_charge, identical(piece_holding(curve, charge_left), some(last))
+
+  claim model.dies_on_the_way(circuit, load, charge, sag)
+    == (charge >= last.next_rise
+      and if charge < last.end {
+        model.dies_on(circuit, load, charge, sag, last)
+      } else {
+        any piece in curve { model.dies_on(circuit, load, charge, sag, piece) }
+      })
+
+  unfold piece_holding(curve, charge_left)
+  unfold model.dies_on_the_way(circuit, load, charge, sag)
+  curves.all_are_in_order(curve)
+  if curve.find_where(piece => piece.start <= charge_left < piece.end) is some(index) {
+    prove identical(curve[index], last)
+    curves.foresees_rises(curve, index, charge_left, charge)
+  }
+}
+
+// Whether a pulse browns out at its start, or at a point of the curve that it passes.
+pub fn browns_out_early(circuit: Circuit, load: Load, charge: i32, sag: F32) -> Bool {
+  claim result == any piece in circuit.curve { model.dies_on(circuit, load, charge, sag, piece) }
+
+  curve = circuit.curve[..]
+  charge_left = Int(charge) - load.most_charge
+  proof curves.all_are_in_order(circuit.curve)
+  for index in curve.partition_point(piece => piece.end <= charge_left)..curve.size {
+    invariant every i in 0..index { not model.dies_on(circuit, load, charge, sag, curve[i]) }
+
+    piece = curve[index]
+    if piece.start > charge { break }
+    if piece.start > charge_left and browns_out_on(circuit, load, sag, piece, piece.start) {
+      return true
+    }
+
+    if charge < piece.end and browns_out_on(circuit, load, sag, piece, charge) { return true }
+  }
+
+  false
+}
+
+inline fn browns_out_on(
+  circuit: Circuit,
+  load: Load,
+  sag: F32,
+  piece: Segment,
+  charge: i32,
+) -> Bool {
+  not (millivolts_on(circuit, load, sag, piece, charge) >= circuit.brownout)
+}
+
+// Returns a pulse's voltage, if it starts with this sag, and the curve is read at this charge.
+inline fn millivolts_on(
+  circuit: Circuit,
+  load: Load,
+  sag: F32,
+  piece: Segment,
+  charge: i32,
+) -> F32 {
+  source = piece.millivolts_at(charge) - sag * load.sag_kept
+  milliohms = piece.milliohms_at(charge) * circuit.resistance + load.sag_milliohms
 
   // Solves V = source - amps × milliohms, with amps = milliwatts / V. If the battery can't deliver
   // that power at any voltage, there's no root, and V is NaN.
-  millivolts = 0.5 * (source + (source * source - 4.0 * load.milliwatts * milliohms).sqrt())
-  if not (millivolts >= circuit.brownout) { return none }
-
-  amps = load.milliwatts / millivolts
-  @sag = old_sag + amps * load.sag_milliohms
-  @charge -= i32((amps * load.charge_per_amp).to_int_clamped(0, full_charge) + 1)  // Rounded up.
-  millivolts
+  0.5 * (source + (source * source - 4.0 * load.milliwatts * milliohms).sqrt())
 }

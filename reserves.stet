@@ -154,6 +154,13 @@ fn charge_for(circuit: Circuit, load: Load, sag: F32) -> Int {
   if not (is_ordinary(circuit, load) and 0.0 <= sag <= worst_case.sag_limit) { return out_of_reach }
   strain = Strain { circuit, load, sag }
   lowest = lowest_borne(strain)
+  prove every charge in lowest + load.most_charge..out_of_reach {
+    every less: F32 {
+      if 0.0 <= less <= sag { model.pulse(circuit, load, charge, less) is not none }
+    }
+  } by {
+    worst_case.lives_above(strain, lowest, charge, less)
+  }
 
   lowest + load.most_charge
 }
@@ -162,7 +169,7 @@ fn charge_for(circuit: Circuit, load: Load, sag: F32) -> Int {
 fn lowest_borne(strain: Strain) -> Int {
   proved require strain.is_ordinary()
   claim 0 <= result <= full_charge
-  claim every charge in result..full_charge { strain.is_borne_at(charge) }
+  claim strain.is_borne_from(result)
 
   curve = strain.circuit.curve[..]
   demand = demand_of(strain)
@@ -175,14 +182,13 @@ fn lowest_borne(strain: Strain) -> Int {
     curve.size
   }
 
-  spec var lowest = if good < curve.size { Int(curve[good].start) } else { full_charge }
-  prove every charge in lowest..full_charge { strain.is_borne_at(charge) } by {
-    worst_case.covers_those_above(strain, good, charge)
+  proof curves.all_are_in_order(strain.circuit.curve)
+  prove every i in good..curve.size { strain.is_borne_along(curve[i], curve[i].start) } by {
+    worst_case.covers_those_above(strain, good, i)
   }
 
   for index in reverse 0..good {
-    invariant lowest == if index > 0 { Int(curve[index - 1].end) } else { 0 }
-    invariant every charge in lowest..full_charge { strain.is_borne_at(charge) }
+    invariant every i in index..curve.size { strain.is_borne_along(curve[i], curve[i].start) }
 
     piece = curve[index]
     from = demand.proposed_start(piece)
@@ -190,12 +196,8 @@ fn lowest_borne(strain: Strain) -> Int {
       return piece.end
     }
 
-    prove every charge in Int(from)..Int(piece.end) { strain.is_borne_at(charge) } by {
-      worst_case.covers_the_rest(strain, index, from, i32(charge))
-    }
-
+    proof worst_case.covers_the_rest(strain, index, from)
     if from > piece.start { return from }
-    spec lowest = Int(piece.start)
   }
 
   0

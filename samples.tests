@@ -1,7 +1,7 @@
 // Data that several modules' tests share.
 import random
 import ./circuit { Circuit, Load }
-import ./curves { Curve, Segment, full_charge, no_segment }
+import ./curves { Segment, full_charge, joined, no_segment }
 import ./plain { Battery }
 import ./study { Case, Cell, CurvePoint, Derating, Download, Pulse, Reader, Study }
 
@@ -212,21 +212,20 @@ pub fn stops_in_time(subject: Circuit, threshold: Int) -> Bool {
 // A battery that's dead after some hundreds of billionths, with a few whole voltages. So its pulses
 // often land exactly on the end of a piece, the brownout voltage or a threshold.
 pub fn coarse_circuit(edit rng: random.Rng) -> Circuit {
-  var pieces = List<Segment>(), end = full_charge, millivolts = 3012, most_milliohms = F32(0)
+  var pieces = List<Segment>(), end = full_charge, millivolts = 3012
   widest = [2, 8, 120][rng.below(3)]
   while end > 0 {
     is_last = end < full_charge - 300
     width = if pieces.is_empty() or rng.chance(0.1) { 0 } else { rng.between(1, widest) }
     start = if is_last { 0 } else { end - width }
     milliohms = F32(if rng.chance(0.8) { 0 } else { rng.below(40) })
-    most_milliohms = max(most_milliohms, milliohms)
     pieces.push(Segment {
       ..no_segment,
       start: i32(start),
       end: i32(end),
       millivolts: F32(if is_last { 0 } else { millivolts }),
       milliohms,
-      most_milliohms,
+      most_milliohms: milliohms,
     })
 
     if rng.below(300) < 8 * widest { millivolts -= 1 }
@@ -234,7 +233,7 @@ pub fn coarse_circuit(edit rng: random.Rng) -> Circuit {
   }
 
   Circuit {
-    curve: Frozen.of(Curve(pieces.reversed())),
+    curve: Frozen.of(joined(pieces.reversed())),
     resistance: 1.0,
     brownout: F32(rng.between(2995, 3008)),
     reading: coarse_load(edit rng, 3),

@@ -23,6 +23,7 @@ type Segments {
   millivolts_slope: Floats = [0.0; lane_count],
   milliohms: Floats = [0.0; lane_count],
   milliohms_slope: Floats = [0.0; lane_count],
+  next_rise: Ints = [0; lane_count],
 }
 
 // What lies below 0% of every curve. It powers nothing.
@@ -45,6 +46,11 @@ pub inline fn Windows.read(self, pieces: Pieces, k: Lane, charge: i32) -> (F32, 
   milliohms = pick(is_upper, @upper.milliohms[k], @lower.milliohms[k])
   milliohms_slope = pick(is_upper, @upper.milliohms_slope[k], @lower.milliohms_slope[k])
   (millivolts + millivolts_slope * along, milliohms + milliohms_slope * along)
+}
+
+// Returns the `next_rise` of the piece that holds a charge. The window has to cover it.
+pub inline fn Windows.next_rise(self, k: Lane, charge: i32) -> i32 {
+  pick(charge >= @upper.start[k], @upper.next_rise[k], @lower.next_rise[k])
 }
 
 // Moves the window of each running lane whose charge isn't within the given pieces.
@@ -87,4 +93,5 @@ inline fn Segments.set(edit self, k: Int, segment: Segment) {
   @millivolts_slope[k] = segment.millivolts_slope
   @milliohms[k] = segment.milliohms
   @milliohms_slope[k] = segment.milliohms_slope
+  @next_rise[k] = segment.next_rise
 }

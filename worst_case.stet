@@ -89,15 +89,52 @@ pub spec fn Strain.is_ordinary(self) -> Bool {
   is_ordinary(@circuit, @load) and 0.0 <= @sag <= sag_limit
 }
 
-// Whether the pulse succeeds if it reads the curve at this charge.
-pub spec fn Strain.is_borne_at(self, charge_left: Int) -> Bool {
+// Whether the pulse stays above the brownout voltage, if it reads this piece at this charge.
+pub spec fn Strain.is_borne_at(self, piece: Segment, charge: Int) -> Bool {
   opaque
 
   every sag: F32 {
     if 0.0 <= sag <= @sag {
-      model.pulse(@circuit, @load, charge_left + @load.most_charge, sag) is not none
+      model.millivolts_on(@circuit, @load, sag, piece, charge) >= @circuit.brownout
     }
   }
+}
+
+// Whether it does all along a piece, from this charge up.
+pub spec fn Strain.is_borne_along(self, piece: Segment, from: Int) -> Bool {
+  every charge in from..Int(piece.end) + 1 { @is_borne_at(piece, charge) }
+}
+
+// Whether it does all along the curve, from this charge up.
+pub spec fn Strain.is_borne_from(self, lowest: Int) -> Bool {
+  every piece in @circuit.curve {
+    if piece.end > lowest { @is_borne_along(piece, max(lowest, Int(piece.start))) }
+  }
+}
+
+// So the reader lives through the whole of any pulse that goes no lower.
+pub proof fn lives_above(strain: Strain, lowest: Int, charge: Int, sag: F32) {
+  spec (circuit, load) = (strain.circuit, strain.load)
+  spec charge_left = charge - load.most_charge
+
+  require strain.is_borne_from(lowest), 0 <= lowest <= charge_left, charge <= full_charge
+  require 0.0 <= sag <= strain.sag
+
+  claim model.pulse(circuit, load, charge, sag) is not none
+
+  index = circuit.curve.partition_point(piece => piece.start <= charge_left) - 1
+  holds_its_own(circuit.curve, index)
+  prove strain.is_borne_at(circuit.curve[index], charge_left)
+  unfold strain.is_borne_at(circuit.curve[index], charge_left)
+  prove every piece in circuit.curve { not model.dies_on(circuit, load, charge, sag, piece) } by {
+    if piece.start <= charge < piece.end { prove strain.is_borne_at(piece, charge) }
+    if charge_left < piece.start { prove strain.is_borne_at(piece, piece.start) }
+    unfold strain.is_borne_at(piece, charge)
+    unfold strain.is_borne_at(piece, piece.start)
+  }
+
+  unfold model.dies_on_the_way(circuit, load, charge, sag)
+  unfold model.pulse(circuit, load, charge, sag)
 }
 
 // Whether it succeeds anywhere on this piece, from the given charge up.
@@ -106,17 +143,19 @@ pub fn Strain.is_borne_on(self, piece: Segment, from: i32) -> Bool {
   piece.most_milliohms <= 1e20 and @is_borne_by(piece.millivolts_at(from), milliohms)
 }
 
-pub proof fn covers_the_rest(strain: Strain, index: Int, from: i32, charge: i32) {
+pub proof fn covers_the_rest(strain: Strain, index: Int, from: i32) {
   spec piece = strain.circuit.curve[index]
 
   require strain.is_ordinary(), 0 <= index < strain.circuit.curve.size
-  require piece.start <= from <= charge < piece.end, strain.is_borne_on(piece, from)
+  require piece.start <= from <= piece.end, strain.is_borne_on(piece, from)
 
-  claim strain.is_borne_at(charge)
+  claim strain.is_borne_along(piece, from)
 
-  is_between(piece, from, charge)
   milliohms = max(piece.milliohms_at(from), piece.milliohms_at(piece.end))
-  is_borne_by_better(strain, index, charge, piece.millivolts_at(from), milliohms)
+  prove every charge in Int(from)..Int(piece.end) + 1 { strain.is_borne_at(piece, charge) } by {
+    is_between(piece, from, i32(charge))
+    is_borne_by_better(strain, piece, i32(charge), piece.millivolts_at(from), milliohms)
+  }
 }
 
 // Whether it succeeds anywhere on this piece, or on a higher one.
@@ -124,25 +163,22 @@ pub fn Strain.is_borne_above(self, piece: Segment) -> Bool {
   piece.most_milliohms <= 1e20 and @is_borne_by(piece.millivolts, piece.most_milliohms)
 }
 
-pub proof fn covers_those_above(strain: Strain, first: Int, charge: Int) {
+pub proof fn covers_those_above(strain: Strain, first: Int, index: Int) {
   spec curve = strain.circuit.curve
 
-  require strain.is_ordinary(), 0 <= first < curve.size, strain.is_borne_above(curve[first])
-  require curve[first].start <= charge < full_charge
+  require strain.is_ordinary(), 0 <= first <= index < curve.size
+  require strain.is_borne_above(curve[first])
 
-  claim strain.is_borne_at(charge)
+  claim strain.is_borne_along(curve[index], curve[index].start)
 
-  index = curve.partition_point(piece => piece.start <= charge) - 1
-  if index + 1 < first { is_in_order(curve, index + 1, first) }
+  (worst, piece) = (curve[first], curve[index])
   if first < index { is_in_order(curve, first, index) }
-  is_between(curve[index], curve[index].start, i32(charge))
-  is_borne_by_better(
-    strain,
-    index,
-    i32(charge),
-    curve[first].millivolts,
-    curve[first].most_milliohms,
-  )
+  prove every charge in Int(piece.start)..Int(piece.end) + 1 {
+    strain.is_borne_at(piece, charge)
+  } by {
+    is_between(piece, piece.start, i32(charge))
+    is_borne_by_better(strain, piece, i32(charge), worst.millivolts, worst.most_milliohms)
+  }
 }
 
 fn Strain.is_borne_by(self, open_circuit: F32, series: F32) -> Bool {
@@ -180,25 +216,21 @@ proof fn is_between(piece: Segment, from: i32, charge: i32) {
 
 proof fn is_borne_by_better(
   strain: Strain,
-  index: Int,
+  piece: Segment,
   charge: i32,
   open_circuit: F32,
   series: F32,
 ) {
-  spec curve = strain.circuit.curve
-
   require strain.is_ordinary(), strain.is_borne_by(open_circuit, series)
-  require 0 <= index < curve.size, curve[index].start <= charge < curve[index].end
-  require open_circuit <= curve[index].millivolts_at(charge) <= 1e15
-  require 0.0 <= curve[index].milliohms_at(charge) <= series <= 1e20
+  require open_circuit <= piece.millivolts_at(charge) <= 1e15
+  require 0.0 <= piece.milliohms_at(charge) <= series <= 1e20
 
-  claim strain.is_borne_at(charge)
+  claim strain.is_borne_at(piece, charge)
 
-  holds_its_own(curve, index)
-  (circuit, load, piece) = (strain.circuit, strain.load, curve[index])
+  (circuit, load) = (strain.circuit, strain.load)
   prove every sag: F32 {
     if 0.0 <= sag <= strain.sag {
-      model.pulse(circuit, load, charge + load.most_charge, sag) is not none
+      model.millivolts_on(circuit, load, sag, piece, charge) >= circuit.brownout
     }
   } by {
     (old_sag, most_old_sag) = (sag * load.sag_kept, strain.sag * load.sag_kept)
