@@ -37,3 +37,20 @@ test "a piece runs from one point to the next, at any voltage" (a: u16, b: u16, 
     expect F64(piece.milliohms_at(charge)).is_near(point.milliohms, 0.01)
   }
 }
+
+test "a curve whose resistance never rises has no rise, however it rounds" (
+  falls: List<(u8, F32)>,
+) {
+  var points: List<CurvePoint> = [CurvePoint { percent: 0.0, millivolts: 3000, milliohms: 1e12 }]
+  for (digits, share) in falls {
+    last = points[points.size - 1]
+    points.push(CurvePoint {
+      percent: last.percent + (100.0 - last.percent) * F64(10).powi(-1 - digits % 12),
+      millivolts: 3000,
+      milliohms: last.milliohms * if 1e-6 < share < 1.0 { F64(share) } else { 1.0 },
+    })
+  }
+
+  points.push(CurvePoint { ..points[points.size - 1], percent: 100.0 })
+  expect curve_through(points).all(piece => piece.next_rise > full_charge)
+}

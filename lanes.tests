@@ -2,7 +2,8 @@ import random
 import ./circuit { circuits }
 import ./plain { Battery, replay }
 import ./samples {
-  case_at, coarse_circuit, lit_reader, odd_study, one_case, random_study, small_cell, study_of,
+  case_at, coarse_circuit, lit_reader, odd_study, one_case, peaky_study, random_study, small_cell,
+  study_of,
 }
 import ./study { Cell, Pulse, Reader, Study }
 
@@ -36,6 +37,10 @@ test "they agree on odd data" (seed: u64, case_count: u8) {
   expect_agreement(circuits(odd_study(seed, case_count / 3)))
 }
 
+test "they agree on curves with peaks" (seed: u64, case_count: u8) {
+  expect_agreement(circuits(peaky_study(seed, case_count / 2)))
+}
+
 // Larger batteries of one cell in one reader, which spend most of their pages cruising.
 fn alike(take study: Study) -> Study {
   for edit case in study.cases {
@@ -47,6 +52,10 @@ fn alike(take study: Study) -> Study {
 
 test "they agree when they cruise" (seed: u64, is_odd: Bool) {
   expect_agreement(circuits(alike(if is_odd { odd_study(seed, 6) } else { random_study(seed, 6) })))
+}
+
+test "a cruise doesn't carry them over a peak" (seed: u64) {
+  expect_agreement(circuits(alike(peaky_study(seed, 6))))
 }
 
 test "they agree when the cases just fill the lanes, or just don't" {

@@ -1,8 +1,8 @@
 import ./plain { replay }
 import ./verdicts
 import ./samples {
-  case_at, ideal_cell, lit_reader, odd_study, one_case, random_study, readme_study, stops_in_time,
-  study_of,
+  case_at, ideal_cell, lit_reader, odd_study, one_case, peaky_study, random_study, readme_study,
+  stops_in_time, study_of,
 }
 
 fn coarse() -> Grid {
@@ -134,6 +134,10 @@ test "each threshold is safe, is the lowest, and costs what it says" (seed: u64,
 
 test "so it is for odd data" (seed: u64, case_count: u8) {
   expect_plain_table(odd_study(seed, case_count / 16))
+}
+
+test "so it is for curves with peaks" (seed: u64, case_count: u8) {
+  expect_plain_table(peaky_study(seed, case_count / 8))
 }
 
 test "so it is for a study of several batches" {
@@ -327,4 +331,13 @@ test "a save that browns out at its start is lost, however well it would end" {
   study.cells[0].curve.insert(2, CurvePoint { percent: 99.5, millivolts: 4197, milliohms: 150.0 })
   study.readers[0].save.time = 120s
   expect whole_table(study).lookup(0, 590) == :unsavable(0)
+}
+
+test "the plain version doesn't confirm a threshold that steps over a peak" {
+  pages = Pages { cases: 1, total_read: 1525, total_lost: 12, most_lost: 12 }
+  place = Place { row: 1, column: 1 }
+  verdict = verdicts.Verdict { case: 0, millivolts: 3399 }
+  found =
+    tables.assemble(coarse(), Map.of_pairs([(place, verdict)]), Map.of_pairs([(place, pages)]))
+  expect found.lookup(0, 590) is :threshold(_) and unconfirmed(found, peaked_study(600.0)) == 0
 }

@@ -2,7 +2,7 @@ import ./circuit { circuits }
 import ./samples {
   case_at, ideal_cell, lit_reader, one_case, random_study, small_cell, stops_in_time, study_of,
 }
-import ./study { Case, Pulse, Reader }
+import ./study { Case, CurvePoint, Pulse, Reader }
 
 // A reader that draws 1 mW, apart from a save of the given power.
 fn saver(milliwatts: F64, brownout_millivolts: u16) -> Reader {
@@ -62,6 +62,25 @@ test "a cold reader dies with charge left, unless it stops in time" {
   expect replay(circuit, 3620) == :died(241)
   expect replay(circuit, 3700) == :save_failed(221)
   expect replay(circuit, 3740) == :saved(192)
+}
+
+test "a pulse is judged at a point that it starts on, and not at one below its reach" {
+  // This curve can power the save anywhere, except at one point with no width.
+  var cell = ideal_cell()
+  cell.curve = [
+    (0.0, 1.0),
+    (50.0 - 1e-10, 1.0),
+    (50.0, 9000.0),
+    (50.0 + 1e-10, 1.0),
+    (100.0, 1.0),
+  ].map(((percent, milliohms)) => CurvePoint { percent, millivolts: 4000, milliohms })
+
+  reader = Reader { ..saver(1000.0, 3000), save: Pulse { milliwatts: 1000.0, time: 1s } }
+  circuit = circuits(one_case(cell, reader))[0]
+  (peak, reach) = (i32(full_charge / 2), circuit.save.most_charge)
+  expect [peak - 1, peak, peak + reach - 1, peak + reach].map(
+    charge => Battery.new(charge).can_save(circuit)
+  ) == [true, false, false, true]
 }
 
 test "remembering a piece of the curve changes no pulse" (seed: u64) {

@@ -1,6 +1,8 @@
 import ./circuit { circuits }
 import ./plain { Battery }
-import ./samples { case_at, ideal_cell, lit_reader, odd_study, one_case, random_study, study_of }
+import ./samples {
+  case_at, ideal_cell, lit_reader, odd_study, one_case, peaky_study, random_study, study_of,
+}
 import ./study { Pulse, Reader }
 
 // Follows a reader until it dies, and returns how many pages it began without its reserves.
@@ -26,7 +28,7 @@ fn doubtful_pages(circuit: Circuit) -> Int {
 }
 
 test "nothing goes wrong while a battery has its reserves" (seed: u64) {
-  for study in [random_study(seed, 30), odd_study(seed, 30)] {
+  for study in [random_study(seed, 30), odd_study(seed, 30), peaky_study(seed, 30)] {
     for circuit in circuits(study) { expect doubtful_pages(circuit) > 0 }
   }
 }
