@@ -71,16 +71,15 @@ study.stet describes each input. demo/fleet.stet has a fuller study, with downlo
 
     stet build demo/main.stet -o tmp/demo && tmp/demo
 
-bench/main.stet tries ten designs on 100,000 batteries, and confirms one. On four shared cores with AVX-512, a table takes about 0.3 s in the lanes, and 3 s more to confirm, in about 22 MB. The lanes are fastest when many cases share a cell and a reader.
+bench/main.stet tries ten designs on 100,000 batteries, and confirms one. On four shared cores with AVX-512, a table takes about 0.3 s in the lanes, and 3 s more to confirm, in about 22 MB. The lanes are fastest when many cases share a cell and a reader. Where a curve's resistance rises with the charge, there's more to judge. One that rose throughout took the lanes three times as long, and a noisy one of 5,000 points five times.
 
 ## What's simulated
-A reader starts full and rested. It shows a page for `page_time`, and then measures its voltage. If that's below the threshold, it saves and shuts down. Otherwise it refreshes the screen, downloads if one is due, and shows the next page. It dies if its voltage at the end of a page or a pulse is below its brownout voltage, or its battery runs empty.
+A reader starts full and rested. It shows a page for `page_time`, and then measures its voltage. If that's below the threshold, it saves and shuts down. Otherwise it refreshes the screen, downloads if one is due, and shows the next page. It dies if its battery runs empty, or if its voltage is below its brownout voltage in any *pulse*, which is a page, a refresh, a download or a save.
 
-A battery is an open-circuit voltage behind a series resistance and one RC pair, which sags during a pulse and recovers afterward. Each pulse draws a constant power, and its current is solved in one step.
+A battery is an open-circuit voltage behind a series resistance and one RC pair, which sags during a pulse and recovers afterward. Each pulse draws a constant power, and its current is solved in one step, at the lowest charge that it could leave. It's also judged at its starting charge, and at every point of the curve in between, with the same power and sag. So it can't step over a peak in resistance, however narrow.
 
 **A threshold is safe for the tested cases in this model, and has no margin.** Any higher one is safe too, so add your gauge's error to it, and allow for these:
 - **Solving a pulse in one step can make a threshold too low.** Simulated in fine steps, the demo's batteries need up to 3 mV more. In a study with five-minute downloads, some needed 19 mV more.
-- **A long pulse can step over a peak in the curve's resistance,** where a real reader would die. Adding a narrow peak to that study made a threshold 227 mV too low.
 - **A battery that wasn't tested may need more,** even if it's a little better than one that was. Test each band's coldest and oldest corner. Vary the cases' capacities too, so that pages and downloads fall at different distances from the end. With the demo's cell and downloads, testing just one capacity left a threshold 16 mV too low for another within 2% of it.
 
 ## What's proved, checked and tested
@@ -99,12 +98,14 @@ The plain version runs the cases again, and the call panics if it disagrees with
 - A table cell is marked untested exactly when no case is in its bands. `lookup` gives the entry whose bands hold its arguments, and untested outside the grid.
 - The plain version and the lanes are each handed a case's own cell, reader, temperature and age, by the formulas in circuit_model.stet. What the lanes do with them is only tested.
 - Each case is in just one of the lanes' batches. Given the lowest voltage at which the lanes say that it could still save, it needs the first whole millivolt above that. The table holds the highest need among a table cell's cases, and has no threshold if one of them can't be saved.
+- The plain version lets a reader live through a pulse, or save, exactly when the model does. If the resistance rises with the charge anywhere in a pulse, the model judges its start, each point that it passes, and its end. Otherwise it judges just the end.
 - A battery that has its reserves (reserves.stet) lives through its next page and could save, and a stride of pages uses no more charge than is allowed for. The lanes skip their tests on that ground, and the confirmation skips trying the saves before a reader's last.
-- No index, sum or conversion can panic. That leaves 11 calls of `panic`, each of which says what it assumes. The loops that drain batteries end, though the lanes' are only proved to do so by a panic after four billion pages.
+- No index, sum or conversion can panic. That leaves 12 calls of `panic`, each of which says what it assumes. The loops that drain batteries end, though the lanes' are only proved to do so by a panic after four billion pages.
 
 **Only tested**
 - The lanes give the plain version's results to the last bit, and use the reserves rightly. So `unconfirmed_table`'s thresholds and pages are only tested.
 - A cell's points become the right straight pieces. The lanes, the plain version and the model all share those, so a test compares pulses with ones worked out from the study alone.
+- Where the resistance doesn't rise, a pulse's end is its worst moment, apart from rounding. That same test judges every start and every point.
 - The model agrees with cases worked by hand, and stays within a few millivolts of a separate simulation in fine steps, for pulses of under a minute. It hasn't been compared with a real battery.
 - The table names the first of several cases that tie, a refusal gives the right reason, and the printed table and the means are right.
 
