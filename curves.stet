@@ -119,15 +119,13 @@ pub proof fn is_in_order(curve: Curve, i: Int, j: Int) {
 pub proof fn holds_its_own(curve: Curve, index: Int) {
   require 0 <= index < curve.size
   claim curve[index].is_from(curve)
-
-  prove every i in 0..index { curve[i].end <= curve[index].start }
 }
 
 pub proof fn all_are_in_order(curve: Curve) {
   claim every j in 0..curve.size {
     every i in 0..j { curve[i].end <= curve[j].start }
   } by {
-    is_in_order(curve, i, j)
+    is_in_order(curve, i, j)  // A curve's type only says this of neighbors.
   }
 }
 
@@ -137,7 +135,6 @@ pub proof fn foresees_rises(curve: Curve, index: Int, low: Int, high: Int) {
   require high <= full_charge
   claim rises_between(curve, low, high) == (high >= curve[index].next_rise)
 
-  unfold rises_between(curve, low, high)
   all_are_in_order(curve)
   is_first_rise(curve, index)
 }

@@ -62,9 +62,7 @@ fn charge_to_survive(circuit: Circuit, sag: Sags) -> Drawn {
     if has(model.turned(circuit, pages), needed) { model.turned(circuit, pages + 1) is not none }
   } by {
     prove sag.hold_after(circuit, pages)
-    has_read = model.after_page(circuit, pages + 1)
     draws_no_more(circuit, circuit.reading, model.turned(circuit, pages))
-    prove has(has_read, needed - after_reading)
   }
 
   i32(min(needed, out_of_reach))
