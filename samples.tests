@@ -43,6 +43,10 @@ pub fn lit_reader() -> Reader {
   }
 }
 
+pub fn with_errors(reader: Reader, gauge: Int, thermometer: Int) -> Reader {
+  Reader { ..reader, gauge_error_millivolts: gauge, thermometer_error_celsius: thermometer }
+}
+
 pub fn case_at(celsius: Int, cycles: Int) -> Case { Case { cell: 0, reader: 0, celsius, cycles } }
 
 pub fn study_of(cases: [Case]) -> Study {

@@ -32,6 +32,10 @@ pub data Reader {
   refresh: Pulse,
   save: Pulse,
   download: Download? = none,
+
+  // How far each sensor may be off, either way, and differently at each page.
+  gauge_error_millivolts: Int = 0,     // From 0 to 1,000.
+  thermometer_error_celsius: Int = 0,  // From 0 to 50.
 }
 
 pub data Pulse { milliwatts: F64, time: Duration }
@@ -70,6 +74,8 @@ pub table ReaderFault | rule: Str {
   refresh             | "its refresh needs a time above 0, and a power of 0 or more"
   save                | "its save needs a time above 0, and a power of 0 or more"
   download            | "its download needs a time and an interval above 0, and a power of 0 or more"
+  gauge_error         | "its gauge error must be from 0 to 1,000 mV"
+  thermometer_error   | "its thermometer error must be from 0 to 50 °C"
 }
 
 pub table CaseFault | rule: Str {
@@ -148,6 +154,8 @@ spec fn Reader.is_valid(self) -> Bool {
     and is_amount(@lighting_milliwatts)
     and @refresh.is_valid()
     and @save.is_valid()
+    and 0 <= @gauge_error_millivolts <= 1000
+    and 0 <= @thermometer_error_celsius <= 50
     and if @download is some(download) { download.every_pages > 0 and download.pulse.is_valid() }
 }
 
@@ -219,8 +227,13 @@ fn reader_fault(reader: Reader) -> ReaderFault? {
   if not is_zero_or_more(reader.lighting_milliwatts) { return :lighting }
   if not reader.refresh.is_possible() { return :refresh }
   if not reader.save.is_possible() { return :save }
-  download = try reader.download
-  if download.every_pages == 0 or not download.pulse.is_possible() { :download } else { none }
+  if reader.download is some(download) {
+    if download.every_pages == 0 or not download.pulse.is_possible() { return :download }
+  }
+
+  if not (0 <= reader.gauge_error_millivolts <= 1000) { return :gauge_error }
+  if not (0 <= reader.thermometer_error_celsius <= 50) { return :thermometer_error }
+  none
 }
 
 fn case_fault(study: Study, case: Case) -> CaseFault? {

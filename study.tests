@@ -1,4 +1,4 @@
-import ./samples { case_at, lit_reader, small_cell, study_of }
+import ./samples { case_at, lit_reader, small_cell, study_of, with_errors }
 
 fn wide() -> Grid { Grid { celsius_edges: [-100, 100], cycle_edges: [0, 2000] } }
 
@@ -81,6 +81,28 @@ test "a pulse has to take time, and can't charge the battery" {
   }
 }
 
+test "a sensor's error has to be in its range, whether or not the reader downloads" {
+  reader = each(lit_reader(), Reader { ..lit_reader(), download: none })
+  for (gauge, thermometer) in [(0, 0), (1000, 50)] {
+    expect reader_fault(with_errors(reader, gauge, thermometer)) is none
+  }
+
+  for gauge in [Int.min_value(), -1, 1001, Int.max_value()] {
+    expect reader_fault(with_errors(reader, gauge, 0)) == :gauge_error
+  }
+
+  for thermometer in [Int.min_value(), -1, 51, Int.max_value()] {
+    expect reader_fault(with_errors(reader, 1000, thermometer)) == :thermometer_error
+  }
+}
+
+test "a sensor's error is named after the reader's other faults, and the gauge's first" {
+  reader = with_errors(lit_reader(), 1001, 51)
+  expect reader_fault(reader) == :gauge_error
+  download = Download { pulse: reader.save, every_pages: 0 }
+  expect reader_fault(Reader { ..reader, download }) == :download
+}
+
 test "a case has to be covered by the study's data" {
   study = study_of([])
   case = case_at(0, 0)
@@ -106,4 +128,5 @@ test "a failure says which item is wrong" {
 expect "{Invalid.case(1, :celsius)}" == "case 1: its cell's data must cover its temperature"
 expect "{Invalid.cell(0, :capacity)}" == "cell 0: its capacity must be above 0"
 expect "{Invalid.reader(2, :lighting)}" == "reader 2: its lighting power must be 0 or more"
+expect "{Invalid.reader(0, :gauge_error)}" == "reader 0: its gauge error must be from 0 to 1,000 mV"
 expect "{Invalid.grid}" == "the grid needs at least two edges each way, in rising order"
