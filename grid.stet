@@ -7,6 +7,16 @@ pub data Grid { celsius_edges: List<Int>, cycle_edges: List<Int> }
 // A table cell's position: its band of temperature, and its band of age.
 pub data Place { row: Size, column: Size }
 
+// A case's own table cell, and the rows of that column which its thermometer could lead it to.
+internal data Reach { own: Place, first_row: Size, last_row: Size }
+  where first_row <= own.row <= last_row
+
+internal spec fn Reach.has(self, place: Place) -> Bool {
+  place.column == @own.column and @first_row <= place.row <= @last_row
+}
+
+internal fn Reach.at(self, row: Size) -> Place { Place { row, column: @own.column } }
+
 // Whether the edges make at least one band each way, and no two bands overlap.
 pub fn Grid.is_valid(self) -> Bool {
   claim result == @has_bands()
@@ -47,6 +57,45 @@ pub fn Grid.place_of(self, celsius: Int, cycles: Int) -> Place? {
 
 pub spec fn Grid.holds(self, place: Place, celsius: Int, cycles: Int) -> Bool {
   is_in_band(@celsius_edges, place.row, celsius) and is_in_band(@cycle_edges, place.column, cycles)
+}
+
+// Returns none if the true temperature or the age is outside the grid.
+internal fn Grid.reach_of(self, celsius: Int, cycles: Int, error: Int) -> Reach? {
+  proved require @has_bands(), error >= 0
+  claim (result is not none) == @spans(celsius, cycles)
+  claim if result is some(reach) { @is_reach_of(reach, celsius, cycles, error) }
+
+  own = try @place_of(celsius, cycles)
+  (coldest, warmest) = (i128(celsius) - error, i128(celsius) + error)
+  var first_row = own.row, last_row = own.row
+  while first_row > 0 and coldest < @celsius_edges[first_row] { first_row -= 1 }
+  while last_row + 1 < @rows() and @celsius_edges[last_row + 1] <= warmest { last_row += 1 }
+  Reach { own, first_row, last_row }
+}
+
+internal spec fn Grid.is_reach_of(
+  self,
+  reach: Reach,
+  celsius: Int,
+  cycles: Int,
+  error: Int,
+) -> Bool {
+  every place: Place {
+    @holds(place, celsius, cycles) == (place == reach.own)
+      and @could_hold(place, celsius, cycles, error) == reach.has(place)
+  }
+}
+
+// Whether a table cell's bands hold this age, and a temperature that's within the error of this
+// one.
+internal spec fn Grid.could_hold(
+  self,
+  place: Place,
+  celsius: Int,
+  cycles: Int,
+  error: Int,
+) -> Bool {
+  any shown in celsius - error..celsius + error + 1 { @holds(place, shown, cycles) }
 }
 
 spec fn is_in_band(edges: [Int], band: Int, value: Int) -> Bool {
