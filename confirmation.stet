@@ -121,7 +121,7 @@ fn unconfirmed_among(
       invariant are_counted(pages, circuits, cases[..done], limit)
       invariant every k in 0..done { is_safe_from(circuits.of(cases[k]), threshold.millivolts) }
 
-      some(Outcome { read: some(read), possible }) = outcomes[case] else return case
+      some(Outcome { read: [some(read), ..], possible }) = outcomes[case] else return case
       proof higher_are_safe(circuits.of(case), threshold.millivolts)
       pages.add_case(read, possible)
     }
@@ -131,7 +131,7 @@ fn unconfirmed_among(
 
   // Only the case that the entry names was tried with too low a threshold.
   named = cases.first_where(case => too_low[case] is not none) else return cases[0]
-  if too_low[named]?.read is not none { return named }
+  if too_low[named] is not some(Outcome { read: [none, ..], .. }) { return named }
   proof if too_low_for(named, entry) is some(highest) {
     lower_are_unsafe(circuits.of(named), highest)
   }
@@ -189,7 +189,7 @@ spec fn is_outcome(outcome: Outcome?, circuit: Circuit, threshold: Int?) -> Bool
   found = outcome else return true
   threshold is some(given)
     and Int.min_value() <= given <= Int.max_value()
-    and found.is_for(circuit, F32(given))
+    and found.is_for(circuit, [given; 3])
 }
 
 fn replay_batch(cases: [Int], circuits: Circuits, thresholds: [Int?]) -> List<(Int, Outcome)> {
@@ -199,6 +199,6 @@ fn replay_batch(cases: [Int], circuits: Circuits, thresholds: [Int?]) -> List<(I
   }
 
   limits = cases.map(index => thresholds[index] else panic("these cases have thresholds"))
-  outcomes = turns.replay_all(circuits.at(cases), limits)
+  outcomes = turns.replay_all(circuits.at(cases), limits.map(limit => [limit; 3]))
   List.filled_by(cases.size, k => (cases[k], outcomes[k]))
 }

@@ -1,6 +1,7 @@
 // Runs several readers through the plain version, taking turns at each pulse. A pulse has to wait
 // for the one before it, so a reader by itself leaves the processor idle most of the time.
 
+import arrays
 import ./circuit { Circuit, Drawn }
 import ./model
 import ./plain { Battery }
@@ -9,34 +10,41 @@ import ./reserves { is_enough_to_save, reserves_for }
 // Enough readers to keep a processor busy.
 pub const batch_size = 16
 
-// What a threshold does for one reader.
+// A run doesn't depend on its threshold until it stops, so one run can try several.
+pub const tried_count = 3
+
+pub type Thresholds = [Int; tried_count]
+
+// What some thresholds do for one reader.
 pub data Outcome {
-  read: u32?,     // The pages that it reads, or none if the threshold isn't safe.
-  possible: u32,  // The pages that it would read with no threshold.
+  read: [u32?; tried_count],  // The pages that it reads with each, or none if that one isn't safe.
+  possible: u32,              // The pages that it would read with no threshold.
 }
 
-pub spec fn Outcome.is_for(self, circuit: Circuit, threshold: F32) -> Bool {
-  @possible == model.pages_possible(circuit)
-    and (@read is not none) == model.is_safe(circuit, threshold)
-    and if @read is some(pages) { pages == model.pages_read(circuit, threshold) }
+pub spec fn Outcome.is_for(self, circuit: Circuit, thresholds: Thresholds) -> Bool {
+  @possible == model.pages_possible(circuit) and every k in 0..tried_count {
+    (@read[k] is not none) == model.is_safe(circuit, F32(thresholds[k]))
+      and if @read[k] is some(pages) { pages == model.pages_read(circuit, F32(thresholds[k])) }
+  }
 }
 
-// Follows each reader from a full battery to its save, and then on until it would have died.
+// Follows each reader from a full battery to its saves, and then on until it would have died.
 //
 // Nothing here is vectorized. `simd` only allows newer scalar instructions, of which it takes
 // fewer.
-pub simd fn replay_all(circuits: [Circuit], thresholds: [Int]) -> List<Outcome> {
+pub simd fn replay_all(circuits: [Circuit], thresholds: [Thresholds]) -> List<Outcome> {
   require thresholds.size == circuits.size
   claim result.size == circuits.size
   claim terminates
-  claim every i in 0..circuits.size { result[i].is_for(circuits[i], F32(thresholds[i])) }
+  claim every i in 0..circuits.size { result[i].is_for(circuits[i], thresholds[i]) }
 
   runs = List.filled_by(circuits.size, index => {
     circuit = circuits[index]
     Run {
       index,
       circuit,
-      threshold: F32(thresholds[index]),
+      thresholds: thresholds[index],
+      highest: F32(thresholds[index].max() else never),
       to_save: reserves_for(circuit).to_save,
     }
   })
@@ -63,7 +71,12 @@ pub simd fn replay_all(circuits: [Circuit], thresholds: [Int]) -> List<Outcome> 
 
 type Step = reading | refresh | download
 
-type Batch { circuits: [Circuit], thresholds: [Int], runs: List<Run>, outcomes: List<Outcome?> }
+type Batch {
+  circuits: [Circuit],
+  thresholds: [Thresholds],
+  runs: List<Run>,
+  outcomes: List<Outcome?>,
+}
 
 // Every run that's left is about to take this step, and those that have ended did so rightly.
 spec fn Batch.is_ready_for(self, step: Step, pages: Int) -> Bool {
@@ -71,14 +84,14 @@ spec fn Batch.is_ready_for(self, step: Step, pages: Int) -> Bool {
     and @outcomes.size == @circuits.size
     and (every run in @runs { @has_case(run) and run.is_ready_for(step, pages) })
     and every i in 0..@outcomes.size {
-      if @outcomes[i] is some(outcome) { outcome.is_for(@circuits[i], F32(@thresholds[i])) }
+      if @outcomes[i] is some(outcome) { outcome.is_for(@circuits[i], @thresholds[i]) }
     }
 }
 
 spec fn Batch.has_case(self, run: Run) -> Bool {
   run.index < min(@circuits.size, @thresholds.size)
     and identical(run.circuit, @circuits[run.index])
-    and identical(run.threshold, F32(@thresholds[run.index]))
+    and run.thresholds == @thresholds[run.index]
 }
 
 // Gives each run a turn, and removes those that end.
@@ -123,10 +136,11 @@ spec fn Step.pages_after(self, pages: Int) -> Int {
 type Run {
   index: Size,
   circuit: Circuit,
-  threshold: F32,
+  thresholds: Thresholds,
+  highest: F32,  // Above this, one comparison clears a page for all the thresholds.
   to_save: Drawn,
   battery: Battery = Battery(),
-  stop: Stop = :not_yet,
+  stops: [Stop; tried_count] = [:not_yet; tried_count],
 }
 
 type Stop = not_yet | after(u32) | too_late
@@ -144,7 +158,10 @@ spec fn Run.is_ready_for(self, step: Step, pages: Int) -> Bool {
     and @battery.is_at(@circuit, expected)
     and is_enough_to_save(@circuit, @to_save)
     and model.pages_possible(@circuit) == model.final_page(@circuit, pages)
-    and @stop.is_right_after(pages, @circuit, @threshold)
+    and every k in 0..tried_count {
+      F32(@thresholds[k]) <= @highest
+        and @stops[k].is_right_after(pages, @circuit, F32(@thresholds[k]))
+    }
 }
 
 spec fn Stop.is_right_after(self, pages: Int, circuit: Circuit, threshold: F32) -> Bool {
@@ -162,9 +179,9 @@ spec fn Stop.is_right_after(self, pages: Int, circuit: Circuit, threshold: F32) 
 // Returns the outcome once the reader has died.
 inline fn Run.take_turn(edit self, step: Step, pages: Size) -> Outcome? {
   proved require @is_ready_for(step, pages)
-  claim identical(self, Run { ..old self, battery: @battery, stop: @stop })
+  claim identical(self, Run { ..old self, battery: @battery, stops: @stops })
   claim if result is some(outcome) {
-    outcome.is_for(@circuit, @threshold)
+    outcome.is_for(@circuit, @thresholds)
   } else {
     @is_ready_for(step.next(), step.pages_after(pages))
   }
@@ -176,19 +193,30 @@ inline fn Run.take_turn(edit self, step: Step, pages: Size) -> Outcome? {
   }
 
   if is_alive { return none }
-  Outcome { read: if @stop is :after(page) { page } else { none }, possible: u32(pages) }
+  Outcome { read: arrays.map(@stops, stop => stop.pages_read()), possible: u32(pages) }
 }
 
-// The save at the threshold is always run. Those before it are skipped while they're sure to work.
+inline fn Stop.pages_read(self) -> u32? {
+  if self is :after(page) { page } else { none }
+}
+
+// The save at a threshold is always run. Those before it are skipped while they're sure to work.
 inline fn Run.read_page(edit self, page: Int) -> Bool {
   is_save_in_doubt = @battery.charge < @to_save
   millivolts = @battery.draw(@circuit, @circuit.reading) else return false
-  is_stopping = millivolts < @threshold
-  if (is_stopping or is_save_in_doubt) and @stop is :not_yet {
-    if not @battery.can_save(@circuit) {
-      @stop = :too_late
-    } else if is_stopping {
-      @stop = :after(u32(page))
+  if not (millivolts < @highest or is_save_in_doubt) { return true }
+
+  var tried: Bool? = none
+  for k in 0..tried_count {
+    is_stopping = millivolts < F32(@thresholds[k])
+    if (is_stopping or is_save_in_doubt) and @stops[k] is :not_yet {
+      can_save = tried else @battery.can_save(@circuit)
+      tried = can_save
+      if not can_save {
+        @stops[k] = :too_late
+      } else if is_stopping {
+        @stops[k] = :after(u32(page))
+      }
     }
   }
 

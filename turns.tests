@@ -1,3 +1,4 @@
+import arrays
 import random
 import ./circuit { circuits }
 import ./plain { replay }
@@ -7,10 +8,12 @@ test "readers that take turns end as each does alone" (seed: u64, case_count: u8
   study = if is_odd { odd_study(seed, case_count / 8) } else { random_study(seed, case_count / 4) }
   all = circuits(study)
   var rng = random.new(seed)
-  thresholds = all.map(_ => rng.between(2400, 4200))
+  thresholds = all.map(_ => arrays.map([0; tried_count], _ => rng.between(2400, 4200)))
   for i, outcome in replay_all(all, thresholds) {
     expect replay(all[i], 0) == :died(outcome.possible)
-    expect (outcome.read is not none) == stops_in_time(all[i], thresholds[i])
-    if outcome.read is some(pages) { expect replay(all[i], thresholds[i]) == :saved(pages) }
+    for k, threshold in thresholds[i] {
+      expect (outcome.read[k] is not none) == stops_in_time(all[i], threshold)
+      if outcome.read[k] is some(pages) { expect replay(all[i], threshold) == :saved(pages) }
+    }
   }
 }
