@@ -108,6 +108,14 @@ pub fn Circuits.resistance(self, index: Int) -> F64 {
   derate(case, @study.cells[case.cell]).resistance
 }
 
+// The gauge error of a case's own reader. It's no part of the circuit, as it changes no voltage.
+pub fn Circuits.gauge_error(self, index: Int) -> Int {
+  require 0 <= index < @size()
+  claim 0 <= result <= 1000
+
+  @study.readers[@study.cases[index].reader].gauge_error_millivolts
+}
+
 // Returns a circuit for each case.
 pub fn circuits(study: Study) -> List<Circuit> {
   proved require study.is_valid()

@@ -2,26 +2,46 @@
 
 import parallel
 import ./circuit { Circuit, Circuits }
-import ./grid { Place, cases_at, group_cases }
+import ./grid { Place, Reach, cases_at, group_cases }
 import ./model { is_safe, pages_possible, pages_read }
+import ./plain { Battery }
 import ./rounding
-import ./tables { Entry, Pages, Table }
-import ./turns { Outcome }
+import ./tables { Entry, Pages, Table, Threshold }
+import ./turns { Outcome, Thresholds }
 
-// All that an entry says about the cases in its table cell.
-pub spec fn is_right(entry: Entry, circuits: Circuits, cases: [Int]) -> Bool {
-  require every case in cases { 0 <= case < circuits.size() }
+// All that a table cell's entry says, about its own cases and about those that reach it.
+pub spec fn is_right(found: Table, place: Place, circuits: Circuits, reaches: [Reach]) -> Bool {
+  require reaches.size == circuits.size()
 
-  match entry {
-    :untested => cases.is_empty()
-    :unsavable(case) => cases.has(case) and needs_more_than(circuits.of(case), Int.max_value())
-    :threshold(threshold) => (every case in cases {
-      is_safe_from(circuits.of(case), threshold.millivolts)
+  (entry, own) = (found.at(place), cases_at(reaches, place))
+  named = entry.named_case() else return own.is_empty()
+  named < reaches.size
+    and reaches[named].has(place)
+    and (every case, reach in reaches {
+      if reach.has(place) { is_right_for(entry, case, circuits) }
     })
-      and cases.has(threshold.deciding_case)
-      and threshold.millivolts > Int.min_value()
-      and needs_more_than(circuits.of(threshold.deciding_case), threshold.millivolts - 1)
-      and are_counted(threshold.pages, circuits, cases, F32(threshold.millivolts))
+    and if entry is :threshold(threshold) {
+      are_counted(threshold.pages, circuits, own, F32(threshold.millivolts))
+    }
+}
+
+// What an entry says about a case that reaches it. The one that it names needs just that much, an
+// earlier one needs less, and a later one needs no more.
+pub spec fn is_right_for(entry: Entry, case: Int, circuits: Circuits) -> Bool {
+  require 0 <= case < circuits.size()
+
+  circuit = circuits.of(case)
+  match entry {
+    :untested => true
+    :unsavable(named) => (if case < named { model.can_save_after(circuit, 1) })
+      and (if case == named { needs_more_than(circuit, Int.max_value()) })
+    :threshold(Threshold { millivolts, deciding_case, .. }) => {
+      // A gauge that reads high by its full error only stops the reader below this true voltage.
+      latest = millivolts - circuits.gauge_error(case)
+      latest > Int.min_value()
+        and is_safe_from(circuit, if case < deciding_case { latest - 1 } else { latest })
+        and if case == deciding_case { needs_more_than(circuit, latest - 1) }
+    }
   }
 }
 
@@ -52,91 +72,108 @@ spec fn pages_lost(circuit: Circuit, threshold: F32) -> Int {
   pages_possible(circuit) - pages_read(circuit, threshold)
 }
 
-// What one case's reader gets from its entry.
-pub spec fn is_safe_with(entry: Entry, circuit: Circuit) -> Bool {
-  entry is not :untested
-    and if entry is :threshold(found) { model.saves(circuit, F32(found.millivolts)) }
-}
-
-pub proof fn covers_each(entry: Entry, circuits: Circuits, cases: [Int], case: Int) {
-  require every index in cases { 0 <= index < circuits.size() }
-  require is_right(entry, circuits, cases), cases.has(case)
-  claim is_safe_with(entry, circuits.of(case))
-}
-
-// Takes each case's place, and returns a case whose entry is wrong.
-pub fn first_unconfirmed(found: Table, circuits: Circuits, places: [Place]) -> Int? {
-  require places.size == circuits.size()
+// Takes what each case reaches, and returns a case whose entry, or one that it reaches, is wrong.
+pub fn first_unconfirmed(found: Table, circuits: Circuits, reaches: [Reach]) -> Int? {
+  require reaches.size == circuits.size()
   claim if result is none {
-    every place in places { is_right(found.at(place), circuits, cases_at(places, place)) }
+    every reach in reaches { is_right(found, reach.own, circuits, reaches) }
   }
 
-  outcomes = replay_each(circuits, places.map(place => threshold_of(found.at(place))))
-  too_low = replay_each(
-    circuits,
-    List.filled_by(places.size, case => too_low_for(case, found.at(places[case]))),
-  )
-  for place, cases in group_cases(places) {
+  demands = parallel.filled_by(reaches.size, case => {
+    demands_on(case, reaches[case], circuits.gauge_error(case), found)
+  })
+
+  outcomes = replay_each(circuits, demands.map(demand => demand.thresholds()))
+  too_low = replay_each(circuits, demands.map(demand => demand.too_low.map(limit => [limit; 3])))
+  are_met = parallel.filled_by(reaches.size, case => {
+    demands[case].are_met(outcomes[case], too_low[case], case, circuits)
+  })
+
+  if are_met.find(false) is some(case) { return case }
+  for place, cases in group_cases(reaches) {
     entry = found.at(place)
-    if unconfirmed_among(cases, entry, outcomes, too_low, circuits) is some(case) { return case }
-  }
-
-  none
-}
-
-fn threshold_of(entry: Entry) -> Int? {
-  if entry is :threshold(threshold) { threshold.millivolts } else { none }
-}
-
-// The highest threshold that an entry says is too low for this case, if it's the one that it names.
-fn too_low_for(case: Int, entry: Entry) -> Int? {
-  match entry {
-    :unsavable(named) if named == case => Int.max_value()
-    :threshold(found) if found.deciding_case == case => found.millivolts.checked_sub(1)
-    else => none
-  }
-}
-
-fn unconfirmed_among(
-  cases: [Int],
-  entry: Entry,
-  outcomes: [Outcome?],
-  too_low: [Outcome?],
-  circuits: Circuits,
-) -> Int? {
-  proved require cases.size > 0, cases.all(case => 0 <= case < min(outcomes.size, too_low.size))
-  proved require every case in cases {
-    case < circuits.size()
-      and is_outcome(outcomes[case], circuits.of(case), threshold_of(entry))
-      and is_outcome(too_low[case], circuits.of(case), too_low_for(case, entry))
-  }
-
-  claim if result is none { is_right(entry, circuits, cases) }
-
-  if entry is :untested { return cases[0] }
-  if entry is :threshold(threshold) {
-    spec limit = F32(threshold.millivolts)
-    var pages = Pages {}
-    for done, case in cases {
-      invariant are_counted(pages, circuits, cases[..done], limit)
-      invariant every k in 0..done { is_safe_from(circuits.of(cases[k]), threshold.millivolts) }
-
-      some(Outcome { read: [some(read), ..], possible }) = outcomes[case] else return case
-      proof higher_are_safe(circuits.of(case), threshold.millivolts)
-      pages.add_case(read, possible)
+    named = entry.named_case() else return cases[0]
+    if not (reaches.get(named) is some(reach) and reach.has(place)) { return cases[0] }
+    if entry is :threshold(threshold) and pages_of(cases, outcomes) != threshold.pages {
+      return cases[0]
     }
-
-    if pages != threshold.pages { return cases[0] }
-  }
-
-  // Only the case that the entry names was tried with too low a threshold.
-  named = cases.first_where(case => too_low[case] is not none) else return cases[0]
-  if too_low[named] is not some(Outcome { read: [none, ..], .. }) { return named }
-  proof if too_low_for(named, entry) is some(highest) {
-    lower_are_unsafe(circuits.of(named), highest)
   }
 
   none
+}
+
+// What all the entries that a case reaches say about it, in true voltages.
+data Demands {
+  safe: Int? = none,     // The lowest threshold that they say is safe.
+  too_low: Int? = none,  // The highest that they say isn't.
+  own: Int? = none,      // The one at which its pages are counted.
+  is_savable: Bool = false,
+}
+
+fn demands_on(case: Int, reach: Reach, gauge_error: Int, found: Table) -> Demands {
+  var demands = Demands {}
+  for row in reach.first_row..reach.last_row + 1 {
+    match found.at(reach.at(row)) {
+      :untested => {}
+      :unsavable(named) => {
+        if case < named { demands.is_savable = true }
+        if case == named { demands.too_low = Int.max_value() }
+      }
+      :threshold(Threshold { millivolts, deciding_case, .. }) => {
+        below = shifted(millivolts, -gauge_error - 1)
+        safe = if case < deciding_case { below } else { below + 1 }
+        demands.safe = min(safe, demands.safe else safe)
+        if case == deciding_case { demands.too_low = max(below, demands.too_low else below) }
+        if row == reach.own.row { demands.own = millivolts }
+      }
+    }
+  }
+
+  demands
+}
+
+fn shifted(millivolts: Int, change: Int) -> Int {
+  millivolts.checked_add(change) else panic("a threshold is never far from a battery's voltage")
+}
+
+// A case that reaches no threshold needn't be run.
+fn Demands.thresholds(self) -> Thresholds? {
+  safe = try @safe
+  [safe, @own else safe, safe]
+}
+
+fn Demands.are_met(
+  self,
+  outcome: Outcome?,
+  too_low: Outcome?,
+  case: Int,
+  circuits: Circuits,
+) -> Bool {
+  require 0 <= case < circuits.size()
+
+  (@safe is none or outcome is some(Outcome { read: [some(_), ..], .. }))
+    and (@too_low is none or too_low is some(Outcome { read: [none, ..], .. }))
+    and (not @is_savable or can_save_at_once(circuits.at([case])[0]))
+}
+
+fn can_save_at_once(circuit: Circuit) -> Bool {
+  claim result == model.can_save_after(circuit, 1)
+
+  var battery = Battery()
+  battery.draw(circuit, circuit.reading) is not none and battery.can_save(circuit)
+}
+
+// Returns none if one of the cases wasn't safe at its own threshold.
+fn pages_of(cases: [Int], outcomes: [Outcome?]) -> Pages? {
+  proved require cases.all(case => 0 <= case < outcomes.size)
+
+  var pages = Pages {}
+  for case in cases {
+    outcome = try outcomes[case]
+    pages.add_case(try outcome.read[1], outcome.possible)
+  }
+
+  pages
 }
 
 proof fn higher_are_safe(circuit: Circuit, lowest: Int) {
@@ -157,8 +194,8 @@ proof fn lower_are_unsafe(circuit: Circuit, highest: Int) {
   }
 }
 
-// Takes a threshold for each case, or none to leave that case out.
-fn replay_each(circuits: Circuits, thresholds: [Int?]) -> List<Outcome?> {
+// Takes thresholds for each case, or none to leave that case out.
+fn replay_each(circuits: Circuits, thresholds: [Thresholds?]) -> List<Outcome?> {
   require thresholds.size == circuits.size()
   claim result.size == thresholds.size
   claim every case in 0..result.size {
@@ -185,20 +222,22 @@ fn replay_each(circuits: Circuits, thresholds: [Int?]) -> List<Outcome?> {
   outcomes
 }
 
-spec fn is_outcome(outcome: Outcome?, circuit: Circuit, threshold: Int?) -> Bool {
+spec fn is_outcome(outcome: Outcome?, circuit: Circuit, thresholds: Thresholds?) -> Bool {
   found = outcome else return true
-  threshold is some(given)
-    and Int.min_value() <= given <= Int.max_value()
-    and found.is_for(circuit, [given; 3])
+  thresholds is some(given) and found.is_for(circuit, given)
 }
 
-fn replay_batch(cases: [Int], circuits: Circuits, thresholds: [Int?]) -> List<(Int, Outcome)> {
+fn replay_batch(
+  cases: [Int],
+  circuits: Circuits,
+  thresholds: [Thresholds?],
+) -> List<(Int, Outcome)> {
   proved require thresholds.size == circuits.size(), cases.all(case => 0 <= case < thresholds.size)
   claim every (index, outcome) in result {
     0 <= index < thresholds.size and is_outcome(outcome, circuits.of(index), thresholds[index])
   }
 
   limits = cases.map(index => thresholds[index] else panic("these cases have thresholds"))
-  outcomes = turns.replay_all(circuits.at(cases), limits.map(limit => [limit; 3]))
+  outcomes = turns.replay_all(circuits.at(cases), limits)
   List.filled_by(cases.size, k => (cases[k], outcomes[k]))
 }

@@ -11,7 +11,7 @@ pub data Place { row: Size, column: Size }
 internal data Reach { own: Place, first_row: Size, last_row: Size }
   where first_row <= own.row <= last_row
 
-internal spec fn Reach.has(self, place: Place) -> Bool {
+internal fn Reach.has(self, place: Place) -> Bool {
   place.column == @own.column and @first_row <= place.row <= @last_row
 }
 
@@ -131,25 +131,25 @@ fn makes_bands(edges: [Int]) -> Bool {
   edges.size >= 2
 }
 
-// The positions of the cases that have this place.
-pub spec fn cases_at(places: [Place], place: Place) -> [Int] {
-  range_list(0, places.size).filter(case => places[case] == place)
+// The positions of a place's own cases.
+internal spec fn cases_at(reaches: [Reach], place: Place) -> [Int] {
+  range_list(0, reaches.size).filter(case => reaches[case].own == place)
 }
 
-pub fn group_cases(places: [Place]) -> Map<Place, List<Int>> {
-  claim every place in places { result.has(place) }
-  claim every place, cases in result { cases.size > 0 and cases == cases_at(places, place) }
+internal fn group_cases(reaches: [Reach]) -> Map<Place, List<Int>> {
+  claim every reach in reaches { result.has(reach.own) }
+  claim every place, cases in result { cases.size > 0 and cases == cases_at(reaches, place) }
 
   var groups = Map<Place, List<Int>>()
-  for case, place in places {
+  for case, reach in reaches {
     invariant every other: Place {
-      (groups.get(other) else []) == range_list(0, case).filter(i => places[i] == other)
+      (groups.get(other) else []) == range_list(0, case).filter(i => reaches[i].own == other)
     }
 
     invariant every _, cases in groups { cases.size > 0 }
-    invariant every i in 0..case { groups.has(places[i]) }
+    invariant every i in 0..case { groups.has(reaches[i].own) }
 
-    groups.get_or_insert(place, []).push(case)
+    groups.get_or_insert(reach.own, []).push(case)
   }
 
   groups

@@ -6,7 +6,7 @@ must only panic explicitly
 
 import ./circuit
 import ./confirmation
-import ./grid as grids
+import ./grid as grids { Reach }
 import ./guesses
 import ./plain
 import ./runs
@@ -47,40 +47,21 @@ pub fn shutdown_table(study: Study, grid: Grid) -> Table fails Invalid {
     }
   }
 
-  // A threshold is safe, as are all higher ones and no lower one, and costs the pages that it says.
-  // A table cell is only unsavable if the case that it names is.
+  // A threshold is safe for every case that reaches it, even with a gauge that reads high. So are
+  // all higher ones and no lower one, and it costs the pages that it says. A table cell is only
+  // unsavable if the case that it names is. Either way, it names the first such case.
   claim if succeeds {
     every place: Place {
-      confirmation.is_right(result.at(place), circuit.Circuits(study), cases_in(study, grid, place))
+      confirmation.is_right(result, place, circuit.Circuits(study), reaches_of(study, grid))
     }
   }
 
   found = unconfirmed_table(study, grid)
-  (circuits, places) = (circuit.Circuits(study), places_of(study.cases, grid))
+  (circuits, reaches) = (circuit.Circuits(study), reaches_of(study, grid))
 
   // The two versions do the same arithmetic, so only a bug in this package can make them disagree.
-  if confirmation.first_unconfirmed(found, circuits, places) is some(index) {
+  if confirmation.first_unconfirmed(found, circuits, reaches) is some(index) {
     panic("the plain version doesn't confirm the table for case {index}")
-  }
-
-  prove every place: Place {
-    cases_in(study, grid, place) == grids.cases_at(places, place)
-  }
-
-  prove every index, case in study.cases {
-    identical(found.lookup(case.celsius, case.cycles), found.at(places[index]))
-  }
-
-  prove every index in 0..places.size {
-    confirmation.is_safe_with(found.at(places[index]), circuits.of(index))
-  } by {
-    prove grids.cases_at(places, places[index]).has(index)
-    confirmation.covers_each(
-      found.at(places[index]),
-      circuits,
-      grids.cases_at(places, places[index]),
-      index,
-    )
   }
 
   found
@@ -92,12 +73,12 @@ pub fn unconfirmed_table(study: Study, grid: Grid) -> Table fails Invalid {
   claim if fails invalid { invalid.is_first_in(study, grid) }
   claim if succeeds { marks_untested(result, study, grid) }
 
-  // The lanes are given this study's cases, each with its own table cell. What `runs.drain` and
+  // The lanes are given this study's cases, each with what it reaches. What `runs.drain` and
   // `Runs.table` claim is then true of this result.
   claim if succeeds {
     any runs.drain(given, _, placed, _) returned drained {
       identical(given.study, study)
-        and are_places_of(placed, study.cases, grid)
+        and are_reaches_of(placed, study, grid)
         and any runs.Runs.table(tabled, _) returned made {
           identical(tabled, drained) and identical(made, result)
         }
@@ -105,17 +86,11 @@ pub fn unconfirmed_table(study: Study, grid: Grid) -> Table fails Invalid {
   }
 
   studies.check(study, grid)
-  places = places_of(study.cases, grid)
+  reaches = reaches_of(study, grid)
   circuits = circuit.Circuits(study)
   planned = schedule.plan(circuits)
-  guessed = guesses.likely_thresholds(circuits, planned, places)
-  runs.drain(circuits, planned, places, guessed).table(grid)
-}
-
-spec fn cases_in(study: Study, grid: Grid, place: Place) -> [Int] {
-  range_list(0, study.cases.size).filter(index => {
-    grid.holds(place, study.cases[index].celsius, study.cases[index].cycles)
-  })
+  guessed = guesses.likely_thresholds(circuits, planned, reaches)
+  runs.drain(circuits, planned, reaches, guessed).table(grid)
 }
 
 // A table cell is untested exactly when none of the cases is in its bands.
@@ -134,17 +109,24 @@ fn is_confirmed(found: Table, case: Case, subject: circuit.Circuit) -> Bool {
   }
 }
 
-spec fn are_places_of(places: [Place], cases: [Case], grid: Grid) -> Bool {
-  places.size == cases.size and every index, case in cases {
-    every place: Place {
-      grid.holds(place, case.celsius, case.cycles) == (place == places[index])
-    }
+spec fn are_reaches_of(reaches: [Reach], study: Study, grid: Grid) -> Bool {
+  reaches.size == study.cases.size and every index, case in study.cases {
+    study.readers.get(case.reader) is some(reader)
+      and grid.is_reach_of(
+        reaches[index],
+        case.celsius,
+        case.cycles,
+        reader.thermometer_error_celsius,
+      )
   }
 }
 
-fn places_of(cases: [Case], grid: Grid) -> List<Place> {
-  proved require grid.has_bands(), every case in cases { grid.spans(case.celsius, case.cycles) }
-  claim are_places_of(result, cases, grid)
+fn reaches_of(study: Study, grid: Grid) -> List<Reach> {
+  proved require study.is_acceptable(grid)
+  claim are_reaches_of(result, study, grid)
 
-  cases.map(case => grid.place_of(case.celsius, case.cycles) else never)
+  study.cases.map(case => {
+    error = study.readers[case.reader].thermometer_error_celsius
+    grid.reach_of(case.celsius, case.cycles, error) else never
+  })
 }

@@ -2,7 +2,7 @@ import ./plain { replay }
 import ./verdicts
 import ./samples {
   case_at, ideal_cell, lit_reader, odd_study, one_case, peaky_study, random_study, readme_study,
-  stops_in_time, study_of,
+  stops_in_time, study_of, with_errors, with_random_errors,
 }
 
 fn coarse() -> Grid {
@@ -82,22 +82,35 @@ test "a case outside the grid is named before a later case with bad data" {
   expect unconfirmed_table(study, grid) fails :case(1, :place)
 }
 
-fn expect_entry(entry: Entry, cases: [Int], circuits: [circuit.Circuit]) {
+// The temperatures that a case's thermometer could show.
+fn shown_by(study: Study, case: Case) -> List<Int> {
+  error = study.readers[case.reader].thermometer_error_celsius
+  List.filled_by(2 * error + 1, i => case.celsius - error + i)
+}
+
+fn gauge_of(study: Study, index: Int) -> Int {
+  study.readers[study.cases[index].reader].gauge_error_millivolts
+}
+
+// Takes a table cell's own cases, and all those that reach it.
+fn expect_entry(entry: Entry, cases: [Int], reaching: [Int], study: Study) {
   if cases.is_empty() {
     expect entry is :untested
     return
   }
 
-  if cases.first_where(i => not stops_in_time(circuits[i], 100_000)) is some(hopeless) {
+  circuits = circuit.circuits(study)
+  if reaching.first_where(i => not stops_in_time(circuits[i], 100_000)) is some(hopeless) {
     expect entry == :unsavable(hopeless)
     return
   }
 
   :threshold(threshold) = entry else panic("these cases can all be saved")
   millivolts = threshold.millivolts
-  expect cases.all(i => stops_in_time(circuits[i], millivolts))
-  expect cases.first_where(i => not stops_in_time(circuits[i], millivolts - 1))
-    == threshold.deciding_case
+  expect reaching.all(i => stops_in_time(circuits[i], millivolts - gauge_of(study, i)))
+  expect reaching.first_where(
+    i => not stops_in_time(circuits[i], millivolts - gauge_of(study, i) - 1)
+  ) == threshold.deciding_case
 
   var read = List<Int>(), lost = List<Int>()
   for i in cases {
@@ -115,15 +128,16 @@ fn expect_entry(entry: Entry, cases: [Int], circuits: [circuit.Circuit]) {
 fn expect_plain_table(study: Study) {
   found = shutdown_table(study, coarse())
   expect unconfirmed_table(study, coarse()) == found
-  circuits = circuit.circuits(study)
   for (coldest, warmest) in [(-20, -6), (-5, 14), (15, 45)] {
     for (newest, oldest) in [(0, 499), (500, 1000)] {
-      cases = List.filled_by(circuits.size, i => i).filter(i => {
+      reaching = List.filled_by(study.cases.size, i => i).filter(i => {
         case = study.cases[i]
-        coldest <= case.celsius <= warmest and newest <= case.cycles <= oldest
+        newest <= case.cycles <= oldest
+          and shown_by(study, case).any(shown => coldest <= shown <= warmest)
       })
 
-      expect_entry(found.lookup(coldest, oldest), cases, circuits)
+      cases = reaching.filter(i => coldest <= study.cases[i].celsius <= warmest)
+      expect_entry(found.lookup(coldest, oldest), cases, reaching, study)
     }
   }
 }
@@ -138,6 +152,19 @@ test "so it is for odd data" (seed: u64, case_count: u8) {
 
 test "so it is for curves with peaks" (seed: u64, case_count: u8) {
   expect_plain_table(peaky_study(seed, case_count / 8))
+}
+
+test "so it is with sensors that read wrong" (seed: u64, case_count: u8) {
+  expect_plain_table(with_random_errors(random_study(seed, case_count / 8), seed))
+}
+
+test "so it is with those sensors, on odd data and on peaks" (
+  seed: u64,
+  case_count: u8,
+  is_odd: Bool,
+) {
+  study = if is_odd { odd_study(seed, case_count / 16) } else { peaky_study(seed, case_count / 16) }
+  expect_plain_table(with_random_errors(study, seed))
 }
 
 test "so it is for a study of several batches" {
@@ -175,7 +202,7 @@ test "the plain version doesn't confirm a table that was made for kinder cases" 
 }
 
 fn unconfirmed(found: Table, study: Study) -> Int? {
-  confirmation.first_unconfirmed(found, circuit.Circuits(study), places_of(study.cases, found.grid))
+  confirmation.first_unconfirmed(found, circuit.Circuits(study), reaches_of(study, found.grid))
 }
 
 // A table with just this entry, in the coldest and newest table cell.
@@ -340,4 +367,110 @@ test "the plain version doesn't confirm a threshold that steps over a peak" {
   found =
     tables.assemble(coarse(), Map.of_pairs([(place, verdict)]), Map.of_pairs([(place, pages)]))
   expect found.lookup(0, 590) is :threshold(_) and unconfirmed(found, peaked_study(600.0)) == 0
+}
+
+// The README's cell, with batteries at 590 cycles. Each is given as its temperature, and then its
+// reader's gauge error and thermometer error.
+fn sensed(batteries: [(Int, Int, Int)]) -> Study {
+  study = readme_study()
+  Study {
+    cells: study.cells,
+    readers: batteries.map(((_, gauge, degrees)) => with_errors(study.readers[0], gauge, degrees)),
+    cases: List.filled_by(batteries.size, reader => Case {
+      ..case_at(batteries[reader].0, 590),
+      reader,
+    }),
+  }
+}
+
+fn cold_and_warm() -> Grid { Grid { celsius_edges: [-10, 5, 25], cycle_edges: [0, 1000] } }
+
+fn by_both(study: Study, grid: Grid = cold_and_warm()) -> Table {
+  found = shutdown_table(study, grid)
+  expect unconfirmed_table(study, grid) == found
+  found
+}
+
+// A threshold, and the case that it names.
+fn verdict_at(found: Table, celsius: Int, cycles: Int = 590) -> (Int, Int) {
+  threshold = threshold_at(found, celsius, cycles)
+  (threshold.millivolts, threshold.deciding_case)
+}
+
+fn alone(total_read: Int, total_lost: Int) -> Pages {
+  Pages { cases: 1, total_read, total_lost, most_lost: total_lost }
+}
+
+test "a gauge's error is added to the threshold" {
+  found = by_both(sensed([(0, 25, 0)]))
+  expect verdict_at(found, 0) == (3424, 0) and found.lookup(5, 590) is :untested
+  expect threshold_at(found, 0, 590).pages == alone(3225, 23)
+}
+
+test "each case needs its own reader's gauge error" {
+  cold = threshold_at(by_both(sensed([(0, 0, 0), (4, 50, 0)])), 0, 590)
+  expect cold.millivolts == 3416 and cold.deciding_case == 1
+  expect cold.pages == Pages { cases: 2, total_read: 6550, total_lost: 54, most_lost: 34 }
+}
+
+test "a case decides a neighbor that it reaches, but isn't counted there" {
+  found = by_both(sensed([(4, 0, 1), (20, 0, 1)]))
+  expect verdict_at(found, 4) == (3366, 0) and verdict_at(found, 20) == (3366, 0)
+  expect threshold_at(found, 4, 590).pages == alone(3344, 12)
+  expect threshold_at(found, 20, 590).pages == alone(3727, 83)
+
+  apart = by_both(sensed([(3, 0, 1), (20, 0, 1)]))
+  expect verdict_at(apart, 3) == (3374, 0) and verdict_at(apart, 20) == (3210, 1)
+}
+
+test "a thermometer may show a temperature outside the grid and the data" {
+  found = by_both(sensed([(-10, 10, 1), (5, 10, 1)]))
+  expect verdict_at(found, -10) == (3486, 0) and verdict_at(found, 5) == (3366, 1)
+  expect found.lookup(-11, 590) is :untested
+  (cold, warm) = (threshold_at(found, -10, 590), threshold_at(found, 5, 590))
+  expect cold.pages == alone(2966, 18) and warm.pages == alone(3368, 15)
+}
+
+test "a neighbor's case wins a tie if it comes first" {
+  expect verdict_at(by_both(sensed([(4, 0, 1), (5, 10, 0)])), 5) == (3366, 0)
+  expect verdict_at(by_both(sensed([(4, 0, 1), (5, 11, 0)])), 5) == (3367, 1)
+}
+
+test "a case reaches past an untested band, but not into another age" {
+  var study = sensed([(0, 10, 15), (20, 0, 0)])
+  study.cases.push(Case { ..study.cases[1], cycles: 100 })
+  found = by_both(study, Grid { celsius_edges: [-10, 5, 15, 25], cycle_edges: [0, 500, 1000] })
+  expect verdict_at(found, 0) == (3409, 0) and verdict_at(found, 20) == (3409, 0)
+  expect verdict_at(found, 20, 100) == (3145, 2)
+  for (celsius, cycles) in [(5, 590), (0, 100), (5, 100)] {
+    expect found.lookup(celsius, cycles) is :untested
+  }
+
+  (first, third) = (threshold_at(found, 0, 590), threshold_at(found, 20, 590))
+  expect first.pages == alone(3231, 17) and third.pages == alone(3705, 105)
+}
+
+test "a case that can never save spoils each table cell that it reaches" {
+  error = each(0, 1)
+  var study = sensed([(20, 0, error), (4, 0, error)])
+  study.cases[1].resistance = 20.0
+  found = by_both(study)
+  expect found.lookup(4, 590) == :unsavable(1)
+  if error == 0 {
+    expect verdict_at(found, 20) == (3210, 0)
+  } else {
+    expect found.lookup(20, 590) == :unsavable(1)
+  }
+}
+
+test "the largest errors are accepted, and larger ones are refused" {
+  found = by_both(sensed([(0, 1000, 50)]))
+  expect verdict_at(found, 0) == (4399, 0) and found.lookup(5, 590) is :untested
+  expect threshold_at(found, 0, 590).pages == alone(1, 3247)
+
+  (both, one) = (sensed([(0, 1001, 51)]), sensed([(0, 1000, 51)]))
+  expect shutdown_table(both, cold_and_warm()) fails :reader(0, :gauge_error)
+  expect unconfirmed_table(both, cold_and_warm()) fails :reader(0, :gauge_error)
+  expect shutdown_table(one, cold_and_warm()) fails :reader(0, :thermometer_error)
+  expect unconfirmed_table(one, cold_and_warm()) fails :reader(0, :thermometer_error)
 }

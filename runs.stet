@@ -2,52 +2,53 @@
 
 import parallel
 import ./circuit { Circuits }
-import ./grid { Grid, Place }
+import ./grid { Grid, Place, Reach }
 import ./lanes { Drain }
 import ./rows { lane_count }
 import ./schedule { Schedule }
 import ./tables { Pages, Table }
 import ./verdicts { Verdict, is_lowest_above, lowest_threshold_above }
 
-// `places` is in the study's order, and `drains` in the schedule's.
+// `reaches` is in the study's order, and `drains` in the schedule's.
 pub type Runs {
-  circuits: read Circuits,
+  pub readonly circuits: read Circuits,
   pub readonly planned: read Schedule,
-  pub readonly places: [Place],
+  pub readonly reaches: [Reach],
   pub readonly drains: List<Drain>,
 }
-  where places.size == circuits.study.cases.size,
-    planned.order.size == places.size,
-    drains.size == places.size
+  where reaches.size == circuits.study.cases.size,
+    planned.order.size == reaches.size,
+    drains.size == reaches.size
 
 // Takes a guess at each place's threshold.
 pub fn drain(
   circuits: Circuits,
   planned: Schedule,
-  places: [Place],
+  reaches: [Reach],
   guesses: Map<Place, F32>,
 ) -> Runs {
-  from circuits, planned, places
-  require places.size == circuits.size(), planned.order.size == places.size
-  claim identical(result.planned, planned) and result.places == places
+  from circuits, planned, reaches
+  require reaches.size == circuits.size(), planned.order.size == reaches.size
+  claim identical(result.planned, planned) and result.reaches == reaches
+  claim identical(result.circuits, circuits)
   claim every index in 0..planned.batch_count() {
     holds_at(
       result.drains,
       planned.bounds[index],
-      drain_batch(planned.batch(index), circuits, places, guesses),
+      drain_batch(planned.batch(index), circuits, reaches, guesses),
     )
   }
 
-  var drains = List.filled(places.size, Drain {})
+  var drains = List.filled(reaches.size, Drain {})
   prove every later in 0..planned.bounds.size {
     every index in 0..later { planned.bounds[index] <= planned.bounds[later] }
   }
 
   parallel.parts(edit drains, planned.bounds, (index, edit part) => {
-    part.copy_from(drain_batch(planned.batch(index), circuits, places, guesses))
+    part.copy_from(drain_batch(planned.batch(index), circuits, reaches, guesses))
   })
 
-  Runs { circuits, planned, places, drains }
+  Runs { circuits, planned, reaches, drains }
 }
 
 spec fn holds_at(drains: [Drain], start: Int, batch: [Drain]) -> Bool {
@@ -58,12 +59,12 @@ spec fn holds_at(drains: [Drain], start: Int, batch: [Drain]) -> Bool {
 fn drain_batch(
   batch: [Int],
   circuits: Circuits,
-  places: [Place],
+  reaches: [Reach],
   guesses: Map<Place, F32>,
 ) -> List<Drain> {
   require batch.size <= lane_count,
-    places.size == circuits.size(),
-    batch.all(case => 0 <= case < places.size)
+    reaches.size == circuits.size(),
+    batch.all(case => 0 <= case < reaches.size)
   claim result.size == batch.size
 
   // The result is the lanes' own, for these cases in this order.
@@ -72,52 +73,65 @@ fn drain_batch(
       and every k in 0..batch.size { identical(given.get(k), some(circuits.of(batch[k]))) }
   }
 
-  guessed = batch.map(case => guesses.get(places[case]) else panic("each place has a guess"))
+  guessed = batch.map(case => guesses.get(reaches[case].own) else panic("each place has a guess"))
   lanes.drain(circuits.at(batch), guessed)
 }
 
 pub fn Runs.table(self, grid: Grid) -> Table {
   claim result.grid == grid
-  claim every place: Place { (result.at(place) is :untested) == (not @places.has(place)) }
-
-  // Each run's reader stops in time at its own table cell's threshold, by what the lanes measured.
-  claim every at, case in @planned.order {
-    if result.at(@places[case]) is :threshold(found) {
-      @drains[at].lowest_safe < F32(found.millivolts)
-    }
-  }
-
-  // The case that an entry names is one of its own, and needs just what the entry says.
   claim every place: Place {
-    match result.at(place) {
-      :threshold(found) => @places.get(found.deciding_case) == place
-      :unsavable(named) => @places.get(named) == place
-      :untested => true
+    (result.at(place) is :untested) == (not @reaches.any(reach => reach.own == place))
+  }
+
+  // Each run's reader stops in time at every threshold that it reaches, by what the lanes measured,
+  // even if its gauge reads high by its full error.
+  claim every at, case in @planned.order {
+    every place: Place {
+      if @reaches[case].has(place) and result.at(place) is :threshold(found) {
+        @drains[at].lowest_safe < F32(found.millivolts - @circuits.gauge_error(case))
+      }
+    }
+  }
+
+  // The case that an entry names reaches it, and needs just what the entry says.
+  claim every place: Place {
+    if result.at(place).named_case() is some(named) {
+      @reaches.get(named) is some(reach) and reach.has(place)
     }
   }
 
   claim every at, case in @planned.order {
-    match result.at(@places[case]) {
-      :threshold(found) if found.deciding_case == case =>
-        is_lowest_above(found.millivolts, @drains[at].lowest_safe)
-      :unsavable(named) if named == case => is_lowest_above(none, @drains[at].lowest_safe)
-      else => true
+    every place: Place {
+      match result.at(place) {
+        :threshold(found) if found.deciding_case == case => @is_need(at, found.millivolts)
+        :unsavable(named) if named == case => @is_need(at, none)
+        else => true
+      }
     }
   }
 
   needs = @needs()
-  decided = verdicts.decide(@places, needs)
+  decided = verdicts.decide(@reaches, needs)
   tables.assemble(grid, decided, @count_pages(decided))
 }
 
-// Returns each case's lowest safe threshold, or none if it has no safe one.
-fn Runs.needs(self) -> List<Int?> {
-  claim result.size == @places.size
-  claim every at, case in @planned.order { is_lowest_above(result[case], @drains[at].lowest_safe) }
+// Whether this is a run's lowest safe threshold plus its gauge's error, or none if it has no safe
+// one.
+spec fn Runs.is_need(self, at: Int, need: Int?) -> Bool {
+  require 0 <= at < @reaches.size
 
-  var needs = List<Int?>.filled(@places.size, none)
+  given = need else return is_lowest_above(none, @drains[at].lowest_safe)
+  is_lowest_above(given - @circuits.gauge_error(@planned.order[at]), @drains[at].lowest_safe)
+}
+
+fn Runs.needs(self) -> List<Int?> {
+  claim result.size == @reaches.size
+  claim every at, case in @planned.order { @is_need(at, result[case]) }
+
+  var needs = List<Int?>.filled(@reaches.size, none)
   for at, case in @planned.order {
-    needs[case] = lowest_threshold_above(@drains[at].lowest_safe)
+    lowest = lowest_threshold_above(@drains[at].lowest_safe)
+    needs[case] = lowest.map(millivolts => millivolts + @circuits.gauge_error(case))
   }
 
   needs
@@ -137,7 +151,8 @@ fn Runs.count_pages(self, decided: Map<Place, Verdict>) -> Map<Place, Pages> {
   })
 
   // A run that has to start over would hold up a whole batch, so those get batches of their own.
-  late = parallel.filter(List.filled_by(@places.size, at => at), at => not @can_resume(at, decided))
+  late =
+    parallel.filter(List.filled_by(@reaches.size, at => at), at => not @can_resume(at, decided))
   rest = tally(late.size.ceil_div(lane_count), (edit pages, index) => {
     @count(late.chunk_up_to(index, lane_count), decided, edit pages)
   })
@@ -166,18 +181,18 @@ inline fn Runs.can_resume(self, at: Int, decided: Map<Place, Verdict>) -> Bool {
 
 // Takes positions in the schedule.
 fn Runs.count(self, batch: [Int], decided: Map<Place, Verdict>, edit pages: Map<Place, Pages>) {
-  require batch.size <= lane_count, batch.all(at => 0 <= at < @places.size)
+  require batch.size <= lane_count, batch.all(at => 0 <= at < @reaches.size)
 
   (cases, drains) = (batch.map(at => @planned.order[at]), batch.map(at => @drains[at]))
   thresholds = batch.map(at => @threshold(at, decided))
   for k, read in lanes.pages_until(@circuits.at(cases), drains, thresholds) {
-    pages.get_or_insert(@places[cases[k]], Pages {}).add_case(read, drains[k].pages)
+    pages.get_or_insert(@reaches[cases[k]].own, Pages {}).add_case(read, drains[k].pages)
   }
 }
 
 // Where there's no threshold, the pages aren't reported, so the reader may as well stop at once.
 fn Runs.threshold(self, at: Int, decided: Map<Place, Verdict>) -> Int {
-  require 0 <= at < @places.size
+  require 0 <= at < @reaches.size
 
-  decided.get(@places[@planned.order[at]])?.millivolts else Int.max_value()
+  decided.get(@reaches[@planned.order[at]].own)?.millivolts else Int.max_value()
 }

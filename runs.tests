@@ -13,9 +13,10 @@ test "every case's pages are counted once, whether or not its checkpoint is too 
   study = random_study(5, 9 * lane_count)
   (early, late) = (Place { row: 0, column: 0 }, Place { row: 1, column: 0 })
   places = List.filled_by(study.cases.size, index => if index % 3 == 0 { early } else { late })
+  reaches = places.map(own => Reach { own, first_row: own.row, last_row: own.row })
   circuits = Circuits(study)
   planned = schedule.plan(circuits)
-  drained = drain(circuits, planned, places, Map.of_pairs([(early, F32(3500)), (late, F32(0))]))
+  drained = drain(circuits, planned, reaches, Map.of_pairs([(early, F32(3500)), (late, F32(0))]))
   expect drained.drains.count(run => not run.can_resume(3500)) > lane_count
 
   var expected = Map<Place, Pages>()

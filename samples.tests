@@ -131,6 +131,17 @@ fn random_pulse(edit rng: random.Rng) -> Pulse {
   Pulse { milliwatts: 1800.0 * rng.float(), time: rng.between(100, 3000) * 1ms }
 }
 
+// Gives most of a study's readers errors, some of them as large as is allowed.
+pub fn with_random_errors(take study: Study, seed: u64) -> Study {
+  var rng = random.new(seed ^ 0x5e45)
+  for edit reader in study.readers {
+    gauge = [0, 1, rng.below(60), rng.below(60), rng.below(60), 1000][rng.below(6)]
+    reader = with_errors(reader, gauge, [0, 1, rng.below(12), rng.below(12), 50][rng.below(5)])
+  }
+
+  study
+}
+
 // A random study whose curves have peaks in resistance, some narrower than a billionth of the
 // battery, and some at its very ends.
 pub fn peaky_study(seed: u64, case_count: Size) -> Study {

@@ -4,22 +4,22 @@ import unicode
 import ./grid { Grid, Place }
 import ./verdicts { Verdict }
 
-// Only the places that have cases are stored.
+// Only the places that have cases of their own are stored.
 pub type Table { pub readonly grid: Grid, entries: Map<Place, Entry> }
 
 pub type Entry =
-  | untested         // No case falls here.
+  | untested         // No case's true temperature and age are here.
   | unsavable(Size)  // This case can't save even after its first page, so no threshold is safe.
   | threshold(Threshold)
 
 pub data Threshold {
   millivolts: Int,      // Save and shut down when the voltage before a page turn is below this.
-  deciding_case: Size,  // The first case that needs a threshold this high.
+  deciding_case: Size,  // The first case that needs it this high, which may be a neighbor's.
   pages: Pages,
 }
 
-// What a threshold means for its cases. A page is lost if a reader with no threshold would have
-// finished it before it died.
+// What a threshold means for its table cell's own cases. A page is lost if a reader with no
+// threshold would have finished it before it died.
 pub data Pages {
   cases: Int = 0,
   total_read: Int = 0,
@@ -68,6 +68,14 @@ internal fn assemble(grid: Grid, verdicts: Map<Place, Verdict>, pages: Map<Place
   }
 
   Table { grid, entries }
+}
+
+internal fn Entry.named_case(self) -> Size? {
+  match self {
+    :untested => none
+    :unsavable(case) => case
+    :threshold(found) => found.deciding_case
+  }
 }
 
 // The entry has the verdict's own number and case.

@@ -1,8 +1,9 @@
 // Decides each table cell's threshold from what its cases need.
 
-import ./grid { Place }
+import ./grid { Place, Reach }
 
-// `case` is the first of the cell's cases that needs the most, or that no threshold can save.
+// `case` is the first that needs the most, or that no threshold can save, of those that reach the
+// cell.
 pub data Verdict { case: Size, millivolts: Int? }
 
 // A reader stops when its voltage is below the threshold, so this is the first whole millivolt
@@ -27,40 +28,63 @@ pub spec fn is_lowest_above(threshold: Int?, millivolts: F32) -> Bool {
   0 <= given <= 1_000_001 and F32(given - 1) <= millivolts < F32(given)
 }
 
-// Takes each case's place and its lowest safe threshold, which is none if it has no safe one.
-pub fn decide(places: [Place], needs: [Int?]) -> Map<Place, Verdict> {
-  require needs.size == places.size
+// Takes what each case reaches and the threshold that it needs, which is none if no threshold is
+// safe.
+pub fn decide(reaches: [Reach], needs: [Int?]) -> Map<Place, Verdict> {
+  require needs.size == reaches.size
 
-  // A place has a verdict exactly when it has a case, and that verdict is one case's own need.
-  claim every place in places { result.has(place) }
+  // A place has a verdict exactly when it has a case of its own.
+  claim every place: Place {
+    result.has(place) == reaches.any(reach => reach.own == place)
+  }
+
+  // That verdict is the need of a case that reaches it.
   claim every place, verdict in result {
-    verdict.case < places.size
-      and places[verdict.case] == place
+    verdict.case < reaches.size
+      and reaches[verdict.case].has(place)
       and needs[verdict.case] == verdict.millivolts
   }
 
-  // No case gets a lower threshold than it needs.
-  claim every case, place in places {
-    if result.get(place)?.millivolts is some(given) { needs[case] is some(need) and need <= given }
+  // No case can look up a lower threshold than it needs.
+  claim every case, reach in reaches {
+    every place, verdict in result {
+      if reach.has(place) and verdict.millivolts is some(given) {
+        needs[case] is some(need) and need <= given
+      }
+    }
   }
 
   // Of the cases that tie, the verdict names the first.
-  claim every case, place in places {
-    if result.get(place) is some(verdict) and needs[case] == verdict.millivolts {
-      verdict.case <= case
+  claim every case, reach in reaches {
+    every place, verdict in result {
+      if reach.has(place) and needs[case] == verdict.millivolts { verdict.case <= case }
     }
+  }
+
+  // A case may reach 101 rows, so only the neediest of those with the same reach is taken to each.
+  var neediest = Map<Reach, Verdict>()
+  for case, reach in reaches {
+    verdict = Verdict { case, millivolts: needs[case] }
+    if neediest.get(reach) is some(held) and not verdict.outranks(held) { continue }
+    neediest[reach] = verdict
   }
 
   var verdicts = Map<Place, Verdict>()
-  for case, place in places {
-    if verdicts.get(place) is some(verdict) and not needs_more(needs[case], verdict.millivolts) {
-      continue
+  for reach, verdict in neediest { verdicts[reach.own] = verdict }
+  for reach, verdict in neediest {
+    for row in reach.first_row..reach.last_row + 1 {
+      if edit verdicts.get(reach.at(row)) is some(held) and verdict.outranks(held) {
+        held = verdict
+      }
     }
-
-    verdicts[place] = Verdict { case, millivolts: needs[case] }
   }
 
   verdicts
+}
+
+fn Verdict.outranks(self, other: Verdict) -> Bool {
+  if @millivolts == other.millivolts { return @case < other.case }
+  needs_more(@millivolts, other.millivolts)
 }
 
 fn needs_more(need: Int?, than: Int?) -> Bool {
