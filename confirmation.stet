@@ -8,6 +8,7 @@ import ./plain { Battery }
 import ./rounding
 import ./tables { Entry, Pages, Table, Threshold }
 import ./turns { Outcome, Thresholds }
+import ./verdicts { shifted }
 
 // All that a table cell's entry says, about its own cases and about those that reach it.
 pub spec fn is_right(found: Table, place: Place, circuits: Circuits, reaches: [Reach]) -> Bool {
@@ -21,7 +22,13 @@ pub spec fn is_right(found: Table, place: Place, circuits: Circuits, reaches: [R
       if reach.has(place) { is_right_for(entry, case, circuits) }
     })
     and if entry is :threshold(threshold) {
-      are_counted(threshold.pages, circuits, own, F32(threshold.millivolts))
+      are_counted(threshold.pages, circuits, own, reaches.map(_ => threshold.millivolts))
+        and are_counted(
+          threshold.pages_at_worst,
+          circuits,
+          own,
+          worst_of_each(found, circuits, reaches),
+        )
     }
 }
 
@@ -57,15 +64,41 @@ spec fn needs_more_than(circuit: Circuit, highest: Int) -> Bool {
   }
 }
 
-spec fn are_counted(pages: Pages, circuits: Circuits, cases: [Int], threshold: F32) -> Bool {
-  require every case in cases { 0 <= case < circuits.size() }
+// The true voltage below which each case stops, if it uses the highest threshold that it reaches,
+// and its gauge reads low by its full error. It's of no account for a case that reaches none.
+spec fn worst_of_each(found: Table, circuits: Circuits, reaches: [Reach]) -> [Int] {
+  require reaches.size == circuits.size()
+
+  range_list(0, reaches.size).map(case => {
+    reach = reaches[case]
+    (highest_before(reach.last_row + 1, reach, found) else 0) + circuits.gauge_error(case)
+  })
+}
+
+// The highest threshold that a case reaches in the rows before this one.
+spec fn highest_before(row: Int, reach: Reach, found: Table) -> Int? {
+  require row <= reach.last_row + 1
+  decreases max(row, 0)
+
+  if row <= reach.first_row { return none }
+  earlier = highest_before(row - 1, reach, found)
+  :threshold(last) = found.at(reach.at(row - 1)) else return earlier
+  max(last.millivolts, earlier else last.millivolts)
+}
+
+// Takes some of the cases, and a threshold for each one in the study.
+spec fn are_counted(pages: Pages, circuits: Circuits, cases: [Int], thresholds: [Int]) -> Bool {
+  require thresholds.size == circuits.size(), every case in cases { 0 <= case < circuits.size() }
 
   pages.cases == cases.size
-    and pages.total_read == cases.sum(case => pages_read(circuits.of(case), threshold))
-    and pages.total_lost == cases.sum(case => pages_lost(circuits.of(case), threshold))
-    and (every case in cases { pages_lost(circuits.of(case), threshold) <= pages.most_lost })
-    and (pages.most_lost == 0
-      or any case in cases { pages_lost(circuits.of(case), threshold) == pages.most_lost })
+    and pages.total_read == cases.sum(case => pages_read(circuits.of(case), F32(thresholds[case])))
+    and pages.total_lost == cases.sum(case => pages_lost(circuits.of(case), F32(thresholds[case])))
+    and (every case in cases {
+      pages_lost(circuits.of(case), F32(thresholds[case])) <= pages.most_lost
+    })
+    and (pages.most_lost == 0 or any case in cases {
+      pages_lost(circuits.of(case), F32(thresholds[case])) == pages.most_lost
+    })
 }
 
 spec fn pages_lost(circuit: Circuit, threshold: F32) -> Int {
@@ -94,9 +127,9 @@ pub fn first_unconfirmed(found: Table, circuits: Circuits, reaches: [Reach]) -> 
     entry = found.at(place)
     named = entry.named_case() else return cases[0]
     if not (reaches.get(named) is some(reach) and reach.has(place)) { return cases[0] }
-    if entry is :threshold(threshold) and pages_of(cases, outcomes) != threshold.pages {
-      return cases[0]
-    }
+    :threshold(threshold) = entry else continue
+    if pages_of(cases, outcomes, :own) != threshold.pages { return cases[0] }
+    if pages_of(cases, outcomes, :worst) != threshold.pages_at_worst { return cases[0] }
   }
 
   none
@@ -107,8 +140,12 @@ data Demands {
   safe: Int? = none,     // The lowest threshold that they say is safe.
   too_low: Int? = none,  // The highest that they say isn't.
   own: Int? = none,      // The one at which its pages are counted.
+  worst: Int? = none,    // The one at which they're counted at worst.
   is_savable: Bool = false,
 }
+
+// The thresholds that one run tries, in their order.
+type Tried = safe | own | worst
 
 fn demands_on(case: Int, reach: Reach, gauge_error: Int, found: Table) -> Demands {
   var demands = Demands {}
@@ -125,6 +162,8 @@ fn demands_on(case: Int, reach: Reach, gauge_error: Int, found: Table) -> Demand
         demands.safe = min(safe, demands.safe else safe)
         if case == deciding_case { demands.too_low = max(below, demands.too_low else below) }
         if row == reach.own.row { demands.own = millivolts }
+        earliest = shifted(millivolts, gauge_error)
+        demands.worst = max(earliest, demands.worst else earliest)
       }
     }
   }
@@ -132,14 +171,10 @@ fn demands_on(case: Int, reach: Reach, gauge_error: Int, found: Table) -> Demand
   demands
 }
 
-fn shifted(millivolts: Int, change: Int) -> Int {
-  millivolts.checked_add(change) else panic("a threshold is never far from a battery's voltage")
-}
-
 // A case that reaches no threshold needn't be run.
 fn Demands.thresholds(self) -> Thresholds? {
   safe = try @safe
-  [safe, @own else safe, safe]
+  [safe, @own else safe, @worst else safe]
 }
 
 fn Demands.are_met(
@@ -163,14 +198,14 @@ fn can_save_at_once(circuit: Circuit) -> Bool {
   battery.draw(circuit, circuit.reading) is not none and battery.can_save(circuit)
 }
 
-// Returns none if one of the cases wasn't safe at its own threshold.
-fn pages_of(cases: [Int], outcomes: [Outcome?]) -> Pages? {
+// Returns none if one of the cases wasn't safe at that threshold.
+fn pages_of(cases: [Int], outcomes: [Outcome?], tried: Tried) -> Pages? {
   proved require cases.all(case => 0 <= case < outcomes.size)
 
   var pages = Pages {}
   for case in cases {
     outcome = try outcomes[case]
-    pages.add_case(try outcome.read[1], outcome.possible)
+    pages.add_case(try outcome.read[Int(tried)], outcome.possible)
   }
 
   pages

@@ -31,7 +31,8 @@ test "a threshold that can be worked by hand" {
     == :threshold(Threshold {
       millivolts: 3098,
       deciding_case: 0,
-      pages: Pages { cases: 1, total_read: 115, total_lost: 10, most_lost: 10 },
+      pages: alone(115, 10),
+      pages_at_worst: alone(115, 10),
     })
 }
 
@@ -93,7 +94,7 @@ fn gauge_of(study: Study, index: Int) -> Int {
 }
 
 // Takes a table cell's own cases, and all those that reach it.
-fn expect_entry(entry: Entry, cases: [Int], reaching: [Int], study: Study) {
+fn expect_entry(entry: Entry, cases: [Int], reaching: [Int], study: Study, found: Table) {
   if cases.is_empty() {
     expect entry is :untested
     return
@@ -112,17 +113,42 @@ fn expect_entry(entry: Entry, cases: [Int], reaching: [Int], study: Study) {
     i => not stops_in_time(circuits[i], millivolts - gauge_of(study, i) - 1)
   ) == threshold.deciding_case
 
-  var read = List<Int>(), lost = List<Int>()
   for i in cases {
-    :saved(pages) = replay(circuits[i], millivolts) else panic("case {i} lost its save")
-    :died(possible) = replay(circuits[i], 0) else panic("only a threshold stops a reader")
-    read.push(pages)
-    lost.push(possible - pages)
     expect [1, 7, 90].all(margin => replay(circuits[i], millivolts + margin) is :saved(_))
   }
 
-  expect threshold.pages.cases == cases.size and threshold.pages.most_lost == lost.max()
-  expect threshold.pages.total_read == read.sum() and threshold.pages.total_lost == lost.sum()
+  expect_pages(threshold.pages, cases, circuits, _ => millivolts)
+  expect_pages(threshold.pages_at_worst, cases, circuits, i => {
+    thresholds_found(found, study, study.cases[i])
+        .max()
+        .map(highest => highest + gauge_of(study, i))
+      else panic("a case can find its own threshold")
+  })
+}
+
+// The threshold at each temperature that a case's thermometer could show, where there is one.
+fn thresholds_found(found: Table, study: Study, case: Case) -> List<Int> {
+  shown_by(study, case).filter_map(shown => {
+    if found.lookup(shown, case.cycles) is :threshold(given) { given.millivolts } else { none }
+  })
+}
+
+fn expect_pages(
+  counted: Pages,
+  cases: [Int],
+  circuits: [circuit.Circuit],
+  threshold_of: fn(Int) -> Int,
+) {
+  var read = List<Int>(), lost = List<Int>()
+  for i in cases {
+    :saved(pages) = replay(circuits[i], threshold_of(i)) else panic("case {i} lost its save")
+    :died(possible) = replay(circuits[i], 0) else panic("only a threshold stops a reader")
+    read.push(pages)
+    lost.push(possible - pages)
+  }
+
+  expect counted.cases == cases.size and counted.most_lost == lost.max()
+  expect counted.total_read == read.sum() and counted.total_lost == lost.sum()
 }
 
 fn expect_plain_table(study: Study) {
@@ -137,7 +163,7 @@ fn expect_plain_table(study: Study) {
       })
 
       cases = reaching.filter(i => coldest <= study.cases[i].celsius <= warmest)
-      expect_entry(found.lookup(coldest, oldest), cases, reaching, study)
+      expect_entry(found.lookup(coldest, oldest), cases, reaching, study, found)
     }
   }
 }
@@ -209,7 +235,8 @@ fn unconfirmed(found: Table, study: Study) -> Int? {
 fn table_with(case: Size, millivolts: Int?, pages: Pages) -> Table {
   place = Place { row: 0, column: 0 }
   verdict = verdicts.Verdict { case, millivolts }
-  tables.assemble(coarse(), Map.of_pairs([(place, verdict)]), Map.of_pairs([(place, pages)]))
+  counted = Map.of_pairs([(place, pages)])
+  tables.assemble(coarse(), Map.of_pairs([(place, verdict)]), counted, counted)
 }
 
 // What the plain version makes of these cases at a threshold.
@@ -226,7 +253,7 @@ fn pages_at(study: Study, millivolts: Int) -> Pages {
 
 test "it doesn't confirm an entry with any one thing wrong" {
   study = study_of([case_at(-6, 0), case_at(-20, 499), case_at(-10, 100)])
-  Threshold { millivolts, deciding_case, pages } =
+  Threshold { millivolts, deciding_case, pages, .. } =
     threshold_at(shutdown_table(study, coarse()), -6, 0)
   expect deciding_case == 1 and unconfirmed(table_with(1, millivolts, pages), study) is none
   for wrong in [
@@ -323,7 +350,7 @@ fn peaked_study(milliohms: F64, side: F64 = 1.0) -> Study {
 
 fn one_case_at(millivolts: Int, total_read: Int, total_lost: Int) -> Entry {
   pages = Pages { cases: 1, total_read, total_lost, most_lost: total_lost }
-  :threshold(Threshold { millivolts, deciding_case: 0, pages })
+  :threshold(Threshold { millivolts, deciding_case: 0, pages, pages_at_worst: pages })
 }
 
 test "a reader stops before a download that would die in a peak of resistance" {
@@ -345,11 +372,9 @@ test "a peak that the reader lives through costs it nothing" {
 
 test "a battery that would die in a peak decides for one that wouldn't" {
   study = Study { ..peaked_study(600.0), cases: [case_at(25, 0), case_at(0, 590)] }
-  expect threshold_at(whole_table(study), 0, 590) == Threshold {
-    millivolts: 3931,
-    deciding_case: 1,
-    pages: Pages { cases: 2, total_read: 1856, total_lost: 1217, most_lost: 1212 },
-  }
+  pages = Pages { cases: 2, total_read: 1856, total_lost: 1217, most_lost: 1212 }
+  expect threshold_at(whole_table(study), 0, 590)
+    == Threshold { millivolts: 3931, deciding_case: 1, pages, pages_at_worst: pages }
 }
 
 test "a save that browns out at its start is lost, however well it would end" {
@@ -364,8 +389,8 @@ test "the plain version doesn't confirm a threshold that steps over a peak" {
   pages = Pages { cases: 1, total_read: 1525, total_lost: 12, most_lost: 12 }
   place = Place { row: 1, column: 1 }
   verdict = verdicts.Verdict { case: 0, millivolts: 3399 }
-  found =
-    tables.assemble(coarse(), Map.of_pairs([(place, verdict)]), Map.of_pairs([(place, pages)]))
+  counted = Map.of_pairs([(place, pages)])
+  found = tables.assemble(coarse(), Map.of_pairs([(place, verdict)]), counted, counted)
   expect found.lookup(0, 590) is :threshold(_) and unconfirmed(found, peaked_study(600.0)) == 0
 }
 
@@ -397,6 +422,11 @@ fn verdict_at(found: Table, celsius: Int, cycles: Int = 590) -> (Int, Int) {
   (threshold.millivolts, threshold.deciding_case)
 }
 
+// The entries of a table with one column.
+fn printed_rows(found: Table) -> List<Text> {
+  "{found}".lines()[1..].map(line => "{line[12..].trim()}")
+}
+
 fn alone(total_read: Int, total_lost: Int) -> Pages {
   Pages { cases: 1, total_read, total_lost, most_lost: total_lost }
 }
@@ -404,13 +434,20 @@ fn alone(total_read: Int, total_lost: Int) -> Pages {
 test "a gauge's error is added to the threshold" {
   found = by_both(sensed([(0, 25, 0)]))
   expect verdict_at(found, 0) == (3424, 0) and found.lookup(5, 590) is :untested
-  expect threshold_at(found, 0, 590).pages == alone(3225, 23)
+  cold = threshold_at(found, 0, 590)
+  expect cold.pages == alone(3225, 23) and cold.pages_at_worst == alone(3214, 34)
+  expect printed_rows(found) == ["3424 mV (3225 read, 23 lost, 34 at worst)", "untested"]
+
+  exact = by_both(sensed([(0, 0, 0)]))
+  expect printed_rows(exact) == ["3399 mV (3235 read, 13 lost)", "untested"]
+  expect threshold_at(exact, 0, 590).pages_at_worst == threshold_at(exact, 0, 590).pages
 }
 
 test "each case needs its own reader's gauge error" {
   cold = threshold_at(by_both(sensed([(0, 0, 0), (4, 50, 0)])), 0, 590)
   expect cold.millivolts == 3416 and cold.deciding_case == 1
   expect cold.pages == Pages { cases: 2, total_read: 6550, total_lost: 54, most_lost: 34 }
+  expect cold.pages_at_worst == Pages { cases: 2, total_read: 6527, total_lost: 77, most_lost: 57 }
 }
 
 test "a case decides a neighbor that it reaches, but isn't counted there" {
@@ -418,6 +455,7 @@ test "a case decides a neighbor that it reaches, but isn't counted there" {
   expect verdict_at(found, 4) == (3366, 0) and verdict_at(found, 20) == (3366, 0)
   expect threshold_at(found, 4, 590).pages == alone(3344, 12)
   expect threshold_at(found, 20, 590).pages == alone(3727, 83)
+  expect printed_rows(found) == ["3366 mV (3344 read, 12 lost)", "3366 mV (3727 read, 83 lost)"]
 
   apart = by_both(sensed([(3, 0, 1), (20, 0, 1)]))
   expect verdict_at(apart, 3) == (3374, 0) and verdict_at(apart, 20) == (3210, 1)
@@ -429,6 +467,7 @@ test "a thermometer may show a temperature outside the grid and the data" {
   expect found.lookup(-11, 590) is :untested
   (cold, warm) = (threshold_at(found, -10, 590), threshold_at(found, 5, 590))
   expect cold.pages == alone(2966, 18) and warm.pages == alone(3368, 15)
+  expect cold.pages_at_worst == alone(2962, 22) and warm.pages_at_worst == alone(3309, 74)
 }
 
 test "a neighbor's case wins a tie if it comes first" {
@@ -448,6 +487,7 @@ test "a case reaches past an untested band, but not into another age" {
 
   (first, third) = (threshold_at(found, 0, 590), threshold_at(found, 20, 590))
   expect first.pages == alone(3231, 17) and third.pages == alone(3705, 105)
+  expect first.pages_at_worst == alone(3227, 21) and third.pages_at_worst == third.pages
 }
 
 test "a case that can never save spoils each table cell that it reaches" {
@@ -466,7 +506,8 @@ test "a case that can never save spoils each table cell that it reaches" {
 test "the largest errors are accepted, and larger ones are refused" {
   found = by_both(sensed([(0, 1000, 50)]))
   expect verdict_at(found, 0) == (4399, 0) and found.lookup(5, 590) is :untested
-  expect threshold_at(found, 0, 590).pages == alone(1, 3247)
+  cold = threshold_at(found, 0, 590)
+  expect cold.pages == alone(1, 3247) and cold.pages_at_worst == cold.pages
 
   (both, one) = (sensed([(0, 1001, 51)]), sensed([(0, 1000, 51)]))
   expect shutdown_table(both, cold_and_warm()) fails :reader(0, :gauge_error)

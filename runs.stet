@@ -112,7 +112,9 @@ pub fn Runs.table(self, grid: Grid) -> Table {
 
   needs = @needs()
   decided = verdicts.decide(@reaches, needs)
-  tables.assemble(grid, decided, @count_pages(decided))
+  (own, worst) = (@own_thresholds(decided), @worst_thresholds(decided))
+  pages = @count_pages(own)
+  tables.assemble(grid, decided, pages, if worst == own { pages } else { @count_pages(worst) })
 }
 
 // Whether this is a run's lowest safe threshold plus its gauge's error, or none if it has no safe
@@ -137,24 +139,52 @@ fn Runs.needs(self) -> List<Int?> {
   needs
 }
 
+// Where there's no threshold, the pages aren't reported, so the reader may as well stop at once.
+const at_once = Int.max_value()
+
+// Returns each case's own table cell's threshold.
+fn Runs.own_thresholds(self, decided: Map<Place, Verdict>) -> List<Int> {
+  claim result.size == @reaches.size
+
+  parallel.map(@reaches, reach => decided.get(reach.own)?.millivolts else at_once)
+}
+
+// Returns the true voltage below which each case stops at worst.
+fn Runs.worst_thresholds(self, decided: Map<Place, Verdict>) -> List<Int> {
+  claim result.size == @reaches.size
+
+  parallel.filled_by(@reaches.size, case => {
+    reach = @reaches[case]
+    var highest = decided.get(reach.own)?.millivolts else return at_once
+    for row in reach.first_row..reach.last_row + 1 {
+      if decided.get(reach.at(row))?.millivolts is some(other) { highest = max(highest, other) }
+    }
+
+    verdicts.shifted(highest, @circuits.gauge_error(case))
+  })
+}
+
 // Enough parts of the work to share it evenly among the cores.
 const part_count = 64
 
-fn Runs.count_pages(self, decided: Map<Place, Verdict>) -> Map<Place, Pages> {
+// Takes a threshold for each case.
+fn Runs.count_pages(self, thresholds: [Int]) -> Map<Place, Pages> {
+  require thresholds.size == @reaches.size
+
   var total = tally(@planned.batch_count(), (edit pages, index) => {
     var ready = List<Int>()
     for at in @planned.bounds[index]..@planned.bounds[index + 1] {
-      if @can_resume(at, decided) { ready.push(at) }
+      if @can_resume(at, thresholds) { ready.push(at) }
     }
 
-    @count(ready, decided, edit pages)
+    @count(ready, thresholds, edit pages)
   })
 
   // A run that has to start over would hold up a whole batch, so those get batches of their own.
   late =
-    parallel.filter(List.filled_by(@reaches.size, at => at), at => not @can_resume(at, decided))
+    parallel.filter(List.filled_by(@reaches.size, at => at), at => not @can_resume(at, thresholds))
   rest = tally(late.size.ceil_div(lane_count), (edit pages, index) => {
-    @count(late.chunk_up_to(index, lane_count), decided, edit pages)
+    @count(late.chunk_up_to(index, lane_count), thresholds, edit pages)
   })
 
   add_all(edit total, rest)
@@ -175,24 +205,18 @@ fn add_all(edit total: Map<Place, Pages>, part: Map<Place, Pages>) {
   for place, pages in part { total.get_or_insert(place, Pages {}).add(pages) }
 }
 
-inline fn Runs.can_resume(self, at: Int, decided: Map<Place, Verdict>) -> Bool {
-  @drains[at].can_resume(@threshold(at, decided))
+inline fn Runs.can_resume(self, at: Int, thresholds: [Int]) -> Bool {
+  @drains[at].can_resume(thresholds[@planned.order[at]])
 }
 
 // Takes positions in the schedule.
-fn Runs.count(self, batch: [Int], decided: Map<Place, Verdict>, edit pages: Map<Place, Pages>) {
+fn Runs.count(self, batch: [Int], thresholds: [Int], edit pages: Map<Place, Pages>) {
   require batch.size <= lane_count, batch.all(at => 0 <= at < @reaches.size)
+  require thresholds.size == @reaches.size
 
   (cases, drains) = (batch.map(at => @planned.order[at]), batch.map(at => @drains[at]))
-  thresholds = batch.map(at => @threshold(at, decided))
-  for k, read in lanes.pages_until(@circuits.at(cases), drains, thresholds) {
+  limits = cases.map(case => thresholds[case])
+  for k, read in lanes.pages_until(@circuits.at(cases), drains, limits) {
     pages.get_or_insert(@reaches[cases[k]].own, Pages {}).add_case(read, drains[k].pages)
   }
-}
-
-// Where there's no threshold, the pages aren't reported, so the reader may as well stop at once.
-fn Runs.threshold(self, at: Int, decided: Map<Place, Verdict>) -> Int {
-  require 0 <= at < @reaches.size
-
-  decided.get(@reaches[@planned.order[at]].own)?.millivolts else Int.max_value()
 }

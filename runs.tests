@@ -25,6 +25,5 @@ test "every case's pages are counted once, whether or not its checkpoint is too 
     expected.get_or_insert(places[index], Pages {}).add_case(read, possible)
   }
 
-  verdict = Verdict { case: 0, millivolts: 3500 }
-  expect drained.count_pages(Map.of_pairs([(early, verdict), (late, verdict)])) == expected
+  expect drained.count_pages(reaches.map(_ => 3500)) == expected
 }

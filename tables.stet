@@ -15,7 +15,11 @@ pub type Entry =
 pub data Threshold {
   millivolts: Int,      // Save and shut down when the voltage before a page turn is below this.
   deciding_case: Size,  // The first case that needs it this high, which may be a neighbor's.
-  pages: Pages,
+  pages: Pages,         // With true sensors.
+
+  // If each case uses the highest threshold that it reaches, and its gauge always reads low by its
+  // full error.
+  pages_at_worst: Pages,
 }
 
 // What a threshold means for its table cell's own cases. A page is lost if a reader with no
@@ -47,12 +51,19 @@ fn total(a: Int, b: Int) -> Int {
   a.checked_add(b) else panic("each page was simulated, so there can't be this many")
 }
 
-internal fn assemble(grid: Grid, verdicts: Map<Place, Verdict>, pages: Map<Place, Pages>) -> Table {
+internal fn assemble(
+  grid: Grid,
+  verdicts: Map<Place, Verdict>,
+  pages: Map<Place, Pages>,
+  pages_at_worst: Map<Place, Pages>,
+) -> Table {
   claim result.grid == grid
   claim every place: Place { (result.at(place) is :untested) == (not verdicts.has(place)) }
   claim every place, verdict in verdicts { result.at(place).reports(verdict) }
   claim every place: Place {
-    if result.at(place) is :threshold(threshold) { pages.get(place) == threshold.pages }
+    if result.at(place) is :threshold(threshold) {
+      pages.get(place) == threshold.pages and pages_at_worst.get(place) == threshold.pages_at_worst
+    }
   }
 
   var entries = Map<Place, Entry>()
@@ -62,12 +73,17 @@ internal fn assemble(grid: Grid, verdicts: Map<Place, Verdict>, pages: Map<Place
       some(millivolts) => :threshold(Threshold {
         millivolts,
         deciding_case: verdict.case,
-        pages: pages.get(place) else panic("a place with a verdict has cases"),
+        pages: counted_at(place, pages),
+        pages_at_worst: counted_at(place, pages_at_worst),
       })
     }
   }
 
   Table { grid, entries }
+}
+
+fn counted_at(place: Place, pages: Map<Place, Pages>) -> Pages {
+  pages.get(place) else panic("a place with a verdict has cases")
 }
 
 internal fn Entry.named_case(self) -> Size? {
@@ -107,7 +123,7 @@ pub fn Table.lookup(self, celsius: Int, cycles: Int) -> Entry {
 }
 
 // A row for each band of temperature, and a column for each band of age. Beside each threshold are
-// the mean numbers of pages that its cases read and lose.
+// the mean numbers of pages that its cases read and lose, and lose at worst if that's more.
 pub Table is Shown {
   fn text(self) -> Text {
     ages = List.filled_by(@grid.columns(), column => band_text(@grid.cycle_edges, column))
@@ -133,9 +149,11 @@ fn entry_text(entry: Entry) -> Text {
   match entry {
     :untested => "untested"
     :unsavable(case) => "unsavable (case {case})"
-    :threshold(Threshold { millivolts, pages, .. }) => {
+    :threshold(Threshold { millivolts, pages, pages_at_worst, .. }) => {
       (read, lost) = (pages.mean_read().to_fixed(0), pages.mean_lost().to_fixed(0))
-      "{millivolts} mV ({read} read, {lost} lost)"
+      is_worse = pages_at_worst.total_lost > pages.total_lost
+      worst = if is_worse { ", {pages_at_worst.mean_lost().to_fixed(0)} at worst" } else { "" }
+      "{millivolts} mV ({read} read, {lost} lost{worst})"
     }
   }
 }

@@ -11,7 +11,8 @@ test "a table prints each kind of entry in its row and column" {
     (warm, Verdict { case: 2, millivolts: 3412 }),
   ])
 
-  expect "{assemble(grid, verdicts, Map.of_pairs([(warm, pages)]))}".lines() == [
+  counted = Map.of_pairs([(warm, pages)])
+  expect "{assemble(grid, verdicts, counted, counted)}".lines() == [
     "°C / cycles  0 to 499                    500 to 999",
     "-20 to -1    untested                    unsavable (case 7)",
     "0 to 24      3412 mV (85 read, 40 lost)  untested",
@@ -37,6 +38,22 @@ test "any threshold is printed with its mean pages read and lost" (
 
   read = nearest(cases.sum(case => Int(case.0)), cases.size)
   lost = nearest(cases.sum(case => Int(case.1)), cases.size)
-  expect entry_text(:threshold(Threshold { millivolts, deciding_case: 0, pages }))
-    == "{millivolts} mV ({read} read, {lost} lost)"
+  expect entry_text(:threshold(Threshold {
+    millivolts,
+    deciding_case: 0,
+    pages,
+    pages_at_worst: pages,
+  })) == "{millivolts} mV ({read} read, {lost} lost)"
+}
+
+fn text_at_worst(total_lost: Int) -> Text {
+  pages = Pages { cases: 4, total_read: 400, total_lost: 8, most_lost: 2 }
+  pages_at_worst = Pages { ..pages, total_read: 408 - total_lost, total_lost }
+  entry_text(:threshold(Threshold { millivolts: 3400, deciding_case: 0, pages, pages_at_worst }))
+}
+
+test text_at_worst {
+  8  => "3400 mV (100 read, 2 lost)"
+  9  => "3400 mV (100 read, 2 lost, 2 at worst)"
+  10 => "3400 mV (100 read, 2 lost, 3 at worst)"
 }

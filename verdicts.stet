@@ -28,6 +28,10 @@ pub spec fn is_lowest_above(threshold: Int?, millivolts: F32) -> Bool {
   0 <= given <= 1_000_001 and F32(given - 1) <= millivolts < F32(given)
 }
 
+pub fn shifted(millivolts: Int, change: Int) -> Int {
+  millivolts.checked_add(change) else panic("a threshold is never far from a battery's voltage")
+}
+
 // Takes what each case reaches and the threshold that it needs, which is none if no threshold is
 // safe.
 pub fn decide(reaches: [Reach], needs: [Int?]) -> Map<Place, Verdict> {
