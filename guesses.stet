@@ -1,6 +1,6 @@
 // Guesses at thresholds before any battery is drained, so that each needs only one checkpoint. A
 // guess changes no answer. If it's too high, more pages are simulated twice, and if it's too low,
-// whole runs are.
+// whole runs are. Guesses are of no use if sensors have errors, and so take no account of those.
 
 import parallel
 import ./circuit { Circuit, Circuits }
@@ -18,17 +18,9 @@ pub fn likely_thresholds(
   require reaches.size == circuits.size(), planned.order.size == reaches.size
 
   parts = planned.order.chunks(part_size).list()
-  var needs = Map<Reach, F32>()
-  for found in parallel.map(parts, cases => guess_from(cases, circuits, reaches)) {
-    for reach, need in found { raise(edit needs, reach, need) }
-  }
-
   var guesses = Map<Place, F32>()
-  for reach, need in needs { guesses[reach.own] = need }
-  for reach, need in needs {
-    for row in reach.first_row..reach.last_row + 1 {
-      if edit guesses.get(reach.at(row)) is some(guess) { guess = max(guess, need) }
-    }
+  for found in parallel.map(parts, cases => guess_from(cases, circuits, reaches)) {
+    for place, need in found { raise(edit guesses, place, need) }
   }
 
   guesses
@@ -38,29 +30,29 @@ pub fn likely_thresholds(
 const part_size = 4096
 
 // Of the cases with one cell and reader, the one with the most resistance is about the neediest.
-fn guess_from(cases: [Int], circuits: Circuits, reaches: [Reach]) -> Map<Reach, F32> {
+fn guess_from(cases: [Int], circuits: Circuits, reaches: [Reach]) -> Map<Place, F32> {
   require reaches.size == circuits.size(), cases.all(case => 0 <= case < reaches.size)
 
-  var worst = Map<(Reach, Int, Int), (F64, Int)>()
+  var worst = Map<(Place, Int, Int), (F64, Int)>()
   for index in cases {
     invariant every _, (_, held) in worst { 0 <= held < reaches.size }
 
     (case, resistance) = (circuits.study.cases[index], circuits.resistance(index))
-    edit held = worst.get_or_insert((reaches[index], case.cell, case.reader), (resistance, index))
+    edit held =
+      worst.get_or_insert((reaches[index].own, case.cell, case.reader), (resistance, index))
     if resistance > held.0 { held = (resistance, index) }
   }
 
-  var guesses = Map<Reach, F32>()
+  var guesses = Map<Place, F32>()
   for _, (_, index) in worst {
-    need = likely_need(circuits.at([index])[0]) + F32(circuits.gauge_error(index))
-    raise(edit guesses, reaches[index], need)
+    raise(edit guesses, reaches[index].own, likely_need(circuits.at([index])[0]))
   }
 
   guesses
 }
 
-fn raise(edit guesses: Map<Reach, F32>, reach: Reach, need: F32) {
-  edit guess = guesses.get_or_insert(reach, need)
+fn raise(edit guesses: Map<Place, F32>, place: Place, need: F32) {
+  edit guess = guesses.get_or_insert(place, need)
   guess = max(guess, need)
 }
 

@@ -55,27 +55,12 @@ pub simd fn drain(circuits: [Circuit], guesses: [F32]) -> List<Drain> {
 
   simd512.enable()
   var lanes = Lanes {}, cruise = Cruise {}, checkpoints = Checkpoints {}
-  for k, circuit in circuits {
-    lanes.load(k, circuit, Checkpoint {}, guesses[k])
-    reserves = reserves_for(circuit)
-    lanes.stride_charge[k] = most_used(circuit, stride)
-    lanes.to_survive[k] = reserves.to_survive
-    lanes.to_save[k] = reserves.to_save
-    cruise.to_refresh[k] = circuit.reading.most_charge - circuit.refresh.most_charge - 1
-    cruise.to_reading[k] = circuit.refresh.most_charge - circuit.reading.most_charge - 1
-  }
-
+  for k, circuit in circuits { lanes.start(k, circuit, guesses[k], edit cruise) }
   while any_lane(k => lanes.is_running[k]) {
     decreases no_turn - lanes.turns
 
-    lanes.follow_curves(circuits)
-    checkpoints.update(lanes)
-
-    // Each way is slower than the one before, and so is kept up for fewer pages.
-    if not lanes.cruise(edit cruise, :upper, stint)
-        and not lanes.cruise(edit cruise, :both, stint / 4) {
-      for _ in 0..stint / 8 { lanes.test_page(circuits) }
-    }
+    checkpoints.update(lanes, lanes.threshold)
+    lanes.read_stint(circuits, edit cruise)
   }
 
   List.filled_by(circuits.size, k => {
@@ -116,6 +101,37 @@ pub simd fn pages_until(circuits: [Circuit], drains: [Drain], thresholds: [Int])
   }
 
   List.filled_by(circuits.size, k => lanes.pages[k])
+}
+
+// Returns how many pages each reader gets through with each of two thresholds. Reading far without
+// cruising is slow, so this runs them again from full, to take a checkpoint shortly before each.
+pub simd fn pages_until_both(circuits: [Circuit], lower: [Int], higher: [Int]) -> List<(u32, u32)> {
+  require circuits.size <= lane_count, lower.size == circuits.size, higher.size == circuits.size
+  claim result.size == circuits.size
+  claim terminates
+
+  simd512.enable()
+  var lanes = Lanes {}, cruise = Cruise {}, late = Checkpoints {}, early = Checkpoints {}
+  var higher_row: Floats = [0.0; lane_count]
+  for k, circuit in circuits {
+    lanes.start(k, circuit, F32(lower[k]), edit cruise)
+    higher_row[k] = F32(higher[k])
+  }
+
+  while any_lane(k => lanes.is_running[k]) {
+    decreases no_turn - lanes.turns
+
+    late.update(lanes, lanes.threshold)
+    early.update(lanes, higher_row)
+    lanes.read_stint(circuits, edit cruise)
+    for k in 0..lane_count {
+      lanes.is_running[k] &= flag(lanes.lowest_safe[k] >= lanes.threshold[k])
+    }
+  }
+
+  more = pages_until(circuits, late.drains(circuits.size), lower)
+  fewer = pages_until(circuits, early.drains(circuits.size), higher)
+  List.filled_by(circuits.size, k => (more[k], fewer[k]))
 }
 
 // Each array has an item for each lane. The flags are 0 or 1, and as wide as the floats beside
@@ -187,6 +203,17 @@ fn Lanes.load(edit self, k: Lane, circuit: Circuit, from: Checkpoint, threshold:
   }
 }
 
+// Loads a full battery, with what it takes to cruise.
+inline fn Lanes.start(edit self, k: Lane, circuit: Circuit, threshold: F32, edit cruise: Cruise) {
+  @load(k, circuit, Checkpoint {}, threshold)
+  reserves = reserves_for(circuit)
+  @stride_charge[k] = most_used(circuit, stride)
+  @to_survive[k] = reserves.to_survive
+  @to_save[k] = reserves.to_save
+  cruise.to_refresh[k] = circuit.reading.most_charge - circuit.refresh.most_charge - 1
+  cruise.to_reading[k] = circuit.refresh.most_charge - circuit.reading.most_charge - 1
+}
+
 fn Loads.set(edit self, k: Lane, load: Load) {
   @milliwatts[k] = load.milliwatts
   @twice_milliwatts[k] = 2.0 * load.milliwatts
@@ -195,6 +222,17 @@ fn Loads.set(edit self, k: Lane, load: Load) {
   @most_charge[k] = load.most_charge
   @sag_kept[k] = load.sag_kept
   @sag_milliohms[k] = load.sag_milliohms
+}
+
+inline fn Lanes.read_stint(edit self, circuits: [Circuit], edit cruise: Cruise) {
+  claim @turns > old @turns
+
+  @follow_curves(circuits)
+
+  // Each way is slower than the one before, and so is kept up for fewer pages.
+  if not @cruise(edit cruise, :upper, stint) and not @cruise(edit cruise, :both, stint / 4) {
+    for _ in 0..stint / 8 { @test_page(circuits) }
+  }
 }
 
 // Turns pages for as long as every battery has its reserves, and stays within the given pieces of
@@ -418,9 +456,9 @@ type Checkpoints {
   lowest_safe: Floats = [F32.infinity(); lane_count],
 }
 
-inline fn Checkpoints.update(edit self, lanes: Lanes) {
+inline fn Checkpoints.update(edit self, lanes: Lanes, thresholds: Floats) {
   for k in 0..lane_count {
-    is_above = flag(lanes.lowest_safe[k] >= lanes.threshold[k])
+    is_above = flag(lanes.lowest_safe[k] >= thresholds[k])
     is_due = (lanes.is_running[k] & lanes.could_always_save[k] & is_above) != 0
     @charge[k] = if is_due { lanes.charge[k] } else { @charge[k] }
     @sag[k] = if is_due { lanes.sag[k] } else { @sag[k] }
@@ -431,4 +469,11 @@ inline fn Checkpoints.update(edit self, lanes: Lanes) {
 
 fn Checkpoints.at(self, k: Lane) -> Checkpoint {
   Checkpoint { charge: @charge[k], sag: @sag[k], pages: @pages[k], lowest_safe: @lowest_safe[k] }
+}
+
+// Just enough of the first lanes' drains to resume them.
+fn Checkpoints.drains(self, count: Size) -> List<Drain> {
+  require count <= lane_count
+
+  List.filled_by(count, k => Drain { checkpoint: @at(k) })
 }

@@ -110,6 +110,21 @@ test "resuming gives a whole run's pages, however bad the guess" (seed: u64, is_
   expect pages_until(all, drain(all, guesses), thresholds).map(pages => Int(pages)) == expected
 }
 
+fn expect_both(all: [Circuit], lower: [Int], higher: [Int]) {
+  for k, (more, fewer) in pages_until_both(all, lower, higher) {
+    expect more == plain_pages(all[k], lower[k]) and fewer == plain_pages(all[k], higher[k])
+  }
+}
+
+test "one more run gives the pages at two thresholds" (seed: u64, is_alike: Bool, has_peaks: Bool) {
+  count = if is_alike { 6 } else { lane_count }
+  study = if has_peaks { peaky_study(seed, count) } else { random_study(seed, count) }
+  all = circuits(if is_alike { alike(study) } else { study })
+  var rng = random.new(seed)
+  lower = all.map(_ => rng.between(2800, 4200))
+  expect_both(all, lower, lower.map(threshold => threshold + [0, 1, 25, 300, 1000][rng.below(5)]))
+}
+
 test "they agree when pulses land exactly on an edge" (seed: u64, is_alone: Bool) {
   var rng = random.new(seed)
   for _ in 0..if is_alone { 4 } else { 1 } {
@@ -121,6 +136,8 @@ test "they agree when pulses land exactly on an edge" (seed: u64, is_alone: Bool
     for k, pages in pages_until(all, drains, thresholds) {
       expect pages == plain_pages(all[k], thresholds[k])
     }
+
+    expect_both(all, thresholds, thresholds.map(threshold => threshold + rng.below(3)))
   }
 }
 

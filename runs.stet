@@ -112,9 +112,14 @@ pub fn Runs.table(self, grid: Grid) -> Table {
 
   needs = @needs()
   decided = verdicts.decide(@reaches, needs)
-  (own, worst) = (@own_thresholds(decided), @worst_thresholds(decided))
-  pages = @count_pages(own)
-  tables.assemble(grid, decided, pages, if worst == own { pages } else { @count_pages(worst) })
+  own = @own_thresholds(decided)
+  if @circuits.study.readers.all(reader => reader.has_true_sensors()) {
+    pages = @count_pages(own)
+    return tables.assemble(grid, decided, pages, pages)
+  }
+
+  (pages, pages_at_worst) = @count_both(own, @worst_thresholds(decided))
+  tables.assemble(grid, decided, pages, pages_at_worst)
 }
 
 // Whether this is a run's lowest safe threshold plus its gauge's error, or none if it has no safe
@@ -162,6 +167,33 @@ fn Runs.worst_thresholds(self, decided: Map<Place, Verdict>) -> List<Int> {
 
     verdicts.shifted(highest, @circuits.gauge_error(case))
   })
+}
+
+// Returns the pages at each case's own threshold, and at its worst. Errors can put those far from
+// each other and from any guess, so the checkpoints aren't used.
+fn Runs.count_both(self, own: [Int], worst: [Int]) -> (Map<Place, Pages>, Map<Place, Pages>) {
+  require own.size == @reaches.size, worst.size == @reaches.size
+
+  batches = parallel.filled_by(@planned.batch_count(), index => {
+    cases = @planned.batch(index)
+    lanes.pages_until_both(
+      @circuits.at(cases),
+      cases.map(case => own[case]),
+      cases.map(case => worst[case]),
+    )
+  })
+
+  var pages = Map<Place, Pages>(), pages_at_worst = Map<Place, Pages>()
+  for index, batch in batches {
+    for k, (read, read_at_worst) in batch {
+      at = @planned.bounds[index] + k
+      (place, possible) = (@reaches[@planned.order[at]].own, @drains[at].pages)
+      pages.get_or_insert(place, Pages {}).add_case(read, possible)
+      pages_at_worst.get_or_insert(place, Pages {}).add_case(read_at_worst, possible)
+    }
+  }
+
+  (pages, pages_at_worst)
 }
 
 // Enough parts of the work to share it evenly among the cores.

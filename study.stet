@@ -38,6 +38,10 @@ pub data Reader {
   thermometer_error_celsius: Int = 0,  // From 0 to 50.
 }
 
+internal fn Reader.has_true_sensors(self) -> Bool {
+  @gauge_error_millivolts == 0 and @thermometer_error_celsius == 0
+}
+
 pub data Pulse { milliwatts: F64, time: Duration }
 
 // A pulse that follows the refresh, once in so many page turns.
