@@ -117,7 +117,10 @@ pub fn first_unconfirmed(found: Table, circuits: Circuits, reaches: [Reach]) -> 
   })
 
   outcomes = replay_each(circuits, demands.map(demand => demand.thresholds()))
-  too_low = replay_each(circuits, demands.map(demand => demand.too_low.map(limit => [limit; 3])))
+  too_low = replay_each(
+    circuits,
+    demands.map(demand => demand.too_low.map(limit => [limit; turns.tried_count])),
+  )
   are_met = parallel.filled_by(reaches.size, case => {
     demands[case].are_met(outcomes[case], too_low[case], case, circuits)
   })
@@ -128,8 +131,8 @@ pub fn first_unconfirmed(found: Table, circuits: Circuits, reaches: [Reach]) -> 
     named = entry.named_case() else return cases[0]
     if not (reaches.get(named) is some(reach) and reach.has(place)) { return cases[0] }
     :threshold(threshold) = entry else continue
-    if pages_of(cases, outcomes, :own) != threshold.pages { return cases[0] }
-    if pages_of(cases, outcomes, :worst) != threshold.pages_at_worst { return cases[0] }
+    if pages_of(cases, outcomes, own_slot) != threshold.pages { return cases[0] }
+    if pages_of(cases, outcomes, worst_slot) != threshold.pages_at_worst { return cases[0] }
   }
 
   none
@@ -144,8 +147,10 @@ data Demands {
   is_savable: Bool = false,
 }
 
-// The thresholds that one run tries, in their order.
-type Tried = safe | own | worst
+// Where each is among the thresholds that one run tries.
+const safe_slot = 0
+const own_slot = 1
+const worst_slot = 2
 
 fn demands_on(case: Int, reach: Reach, gauge_error: Int, found: Table) -> Demands {
   var demands = Demands {}
@@ -186,8 +191,8 @@ fn Demands.are_met(
 ) -> Bool {
   require 0 <= case < circuits.size()
 
-  (@safe is none or outcome is some(Outcome { read: [some(_), ..], .. }))
-    and (@too_low is none or too_low is some(Outcome { read: [none, ..], .. }))
+  (@safe is none or outcome is some(run) and run.read[safe_slot] is not none)
+    and (@too_low is none or too_low is some(run) and run.read[0] is none)
     and (not @is_savable or can_save_at_once(circuits.at([case])[0]))
 }
 
@@ -199,13 +204,13 @@ fn can_save_at_once(circuit: Circuit) -> Bool {
 }
 
 // Returns none if one of the cases wasn't safe at that threshold.
-fn pages_of(cases: [Int], outcomes: [Outcome?], tried: Tried) -> Pages? {
-  proved require cases.all(case => 0 <= case < outcomes.size)
+fn pages_of(cases: [Int], outcomes: [Outcome?], slot: Int) -> Pages? {
+  proved require cases.all(case => 0 <= case < outcomes.size), 0 <= slot < turns.tried_count
 
   var pages = Pages {}
   for case in cases {
     outcome = try outcomes[case]
-    pages.add_case(try outcome.read[Int(tried)], outcome.possible)
+    pages.add_case(try outcome.read[slot], outcome.possible)
   }
 
   pages

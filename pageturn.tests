@@ -1,4 +1,5 @@
-import ./plain { replay }
+import random
+import ./plain { Battery, replay }
 import ./verdicts
 import ./samples {
   case_at, ideal_cell, lit_reader, odd_study, one_case, peaky_study, random_study, readme_study,
@@ -514,4 +515,114 @@ test "the largest errors are accepted, and larger ones are refused" {
   expect unconfirmed_table(both, cold_and_warm()) fails :reader(0, :gauge_error)
   expect shutdown_table(one, cold_and_warm()) fails :reader(0, :thermometer_error)
   expect unconfirmed_table(one, cold_and_warm()) fails :reader(0, :thermometer_error)
+}
+
+// Follows a reader whose sensors err anew at each page, often by all that they may. It's taken to
+// find a threshold each time, and the result is the pages that it reads before it saves.
+fn pages_with_errors(
+  subject: circuit.Circuit,
+  thresholds: [Int],
+  gauge: Int,
+  edit rng: random.Rng,
+) -> Int {
+  var battery = Battery(), pages = 0
+  high_share = [0.0, 0.9, 1.0][rng.below(3)]
+  loop {
+    millivolts = battery.draw(subject, subject.reading) else panic("it died in a page")
+    pages += 1
+    expect battery.can_save(subject)
+    share = if rng.chance(high_share) { 1.0 } else { [-1.0, 2.0 * rng.float() - 1.0][rng.below(2)] }
+    threshold = thresholds[rng.below(thresholds.size)]
+    if F64(millivolts) + share * F64(gauge) < F64(threshold) { return pages }
+    expect battery.turn_page(subject, pages)
+  }
+}
+
+test "however its sensors err, a reader saves, and loses no more than is counted" (
+  seed: u64,
+  case_count: u8,
+  has_peaks: Bool,
+) {
+  exact = if has_peaks {
+    peaky_study(seed, case_count / 16)
+  } else {
+    random_study(seed, case_count / 16)
+  }
+
+  study = with_random_errors(exact, seed)
+  found = unconfirmed_table(study, coarse())
+  var rng = random.new(seed), lost_so_far = Map<Place?, Int>()
+  for i, subject in circuit.circuits(study) {
+    case = study.cases[i]
+    thresholds = thresholds_found(found, study, case)
+    if thresholds.is_empty() { continue }
+    read = pages_with_errors(subject, thresholds, gauge_of(study, i), edit rng)
+    :threshold(own) = found.lookup(case.celsius, case.cycles) else continue
+    :died(possible) = replay(subject, 0) else panic("only a threshold stops a reader")
+    edit lost = lost_so_far.get_or_insert(coarse().place_of(case.celsius, case.cycles), 0)
+    lost += possible - read
+    expect possible - read <= own.pages_at_worst.most_lost and lost <= own.pages_at_worst.total_lost
+  }
+}
+
+// A table for the cold and warm bands with these verdicts. Its pages are right for them, so that
+// only the verdicts can keep it from being confirmed.
+fn table_by(study: Study, cold: (Size, Int?), warm: (Size, Int?), worst_slip: Int = 0) -> Table {
+  decided = Map.of([(0, cold), (1, warm)], ((row, (case, millivolts))) => {
+    (Place { row, column: 0 }, verdicts.Verdict { case, millivolts })
+  })
+
+  var pages = Map<Place, Pages>(), pages_at_worst = Map<Place, Pages>()
+  reaches = reaches_of(study, cold_and_warm())
+  for i, subject in circuit.circuits(study) {
+    reach = reaches[i]
+    own = decided.get(reach.own)?.millivolts else 5000
+    highest = [cold.1, warm.1][reach.first_row..reach.last_row + 1].filter_map(given => given).max()
+      else own
+    possible = pages_of(subject, 0)
+    pages.get_or_insert(reach.own, Pages {}).add_case(pages_of(subject, own), possible)
+    at_worst = pages_of(subject, highest + gauge_of(study, i) + worst_slip)
+    pages_at_worst.get_or_insert(reach.own, Pages {}).add_case(at_worst, possible)
+  }
+
+  tables.assemble(cold_and_warm(), decided, pages, pages_at_worst)
+}
+
+fn pages_of(subject: circuit.Circuit, threshold: Int) -> Int {
+  match replay(subject, threshold) {
+    :saved(pages) | :save_failed(pages) | :died(pages) => pages
+  }
+}
+
+test "the plain version doesn't confirm an entry that's wrong about the sensors" {
+  // The first two cases tie for the warm band, and the third doesn't reach it.
+  study = sensed([(4, 0, 1), (5, 10, 0), (0, 25, 0)])
+  cold = (2, 3424)
+  expect table_by(study, cold, (0, 3366)) == by_both(study)
+  for wrong in [
+    table_by(study, (2, 3399), (0, 3366)),  // It leaves out the gauge.
+    table_by(study, (2, 3423), (0, 3366)),
+    table_by(study, (2, 3425), (0, 3366)),
+    table_by(study, cold, (1, 3366)),  // It names the later of the two.
+    table_by(study, cold, cold),
+    table_by(study, cold, (0, 3366), worst_slip: 5),
+    table_by(study, cold, (0, 3366), worst_slip: -5),
+  ] {
+    expect unconfirmed(wrong, study) is not none
+  }
+}
+
+test "it judges a case against a neighbor's threshold, even if its own table cell is unsavable" {
+  var study = sensed([(4, 0, 1), (20, 0, 0), (0, 0, 0)])
+  study.cases[2].resistance = 20.0
+  expect table_by(study, (2, none), (0, 3366)) == by_both(study)
+  expect unconfirmed(table_by(study, (2, none), (1, 3210)), study) == 0
+  expect unconfirmed(table_by(study, (2, none), (2, none)), study) is not none
+}
+
+test "it confirms that an unsavable entry names the first such case that reaches it" {
+  var study = sensed([(4, 0, 1), (20, 0, 0)])
+  for edit case in study.cases { case.resistance = 50.0 }
+  expect table_by(study, (0, none), (0, none)) == by_both(study)
+  expect unconfirmed(table_by(study, (0, none), (1, none)), study) == 0
 }
