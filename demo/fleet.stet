@@ -57,6 +57,8 @@ fn readers() -> List<Reader> {
     reading_milliwatts: 25.0,
     refresh: Pulse { milliwatts: 900.0, time: 450ms },
     save: Pulse { milliwatts: 950.0, time: 2s },
+    gauge_error_millivolts: 25,
+    thermometer_error_celsius: 2,
   }
 
   in_bed = Reader { ..daylight, lighting_milliwatts: 70.0 }

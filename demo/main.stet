@@ -18,6 +18,7 @@ fn main() -> u8 {
     (mean, most) = (chilly.pages.mean_read().to_fixed(0), chilly.pages.most_lost)
     Console.print("At 3 °C after 600 cycles, shut down below {chilly.millivolts} mV.")
     Console.print("That leaves {mean} pages on average, and costs {most} at most.")
+    Console.print("If the sensors are at their worst, it costs {chilly.pages_at_worst.most_lost}.")
   }
 
   0
