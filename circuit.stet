@@ -109,9 +109,9 @@ pub fn Circuits.resistance(self, index: Int) -> F64 {
 }
 
 // The gauge error of a case's own reader. It's no part of the circuit, as it changes no voltage.
-pub fn Circuits.gauge_error(self, index: Int) -> Int {
+pub fn Circuits.gauge_error(self, index: Int) -> Size {
   require 0 <= index < @size()
-  claim 0 <= result <= 1000
+  claim result <= 1000
 
   @study.readers[@study.cases[index].reader].gauge_error_millivolts
 }

@@ -3,7 +3,7 @@
 import parallel
 import ./circuit { Circuit, Circuits }
 import ./grid { Place, Reach, cases_at, group_cases }
-import ./model { is_safe, pages_possible, pages_read }
+import ./model { as_voltage, is_safe, pages_possible, pages_read }
 import ./plain { Battery }
 import ./rounding
 import ./tables { Entry, Pages, Table, Threshold }
@@ -64,21 +64,28 @@ spec fn needs_more_than(circuit: Circuit, highest: Int) -> Bool {
   }
 }
 
-// The true voltage below which each case stops, if it uses the highest threshold that it reaches,
-// and its gauge reads low by its full error. It's of no account for a case that reaches none.
 spec fn worst_of_each(found: Table, circuits: Circuits, reaches: [Reach]) -> [Int] {
   require reaches.size == circuits.size()
 
-  range_list(0, reaches.size).map(case => {
-    reach = reaches[case]
-    (highest_before(reach.last_row + 1, reach, found) else 0) + circuits.gauge_error(case)
-  })
+  range_list(0, reaches.size)
+    .map(case => worst_for(reaches[case], circuits.gauge_error(case), found) else 0)
+}
+
+// The true voltage below which a case stops, if it uses the highest threshold that it reaches, and
+// its gauge reads low by its full error. This is none if it reaches no threshold.
+pub spec fn worst_for(reach: Reach, gauge_error: Int, found: Table) -> Int? {
+  (try highest_before(reach.last_row + 1, reach, found)) + gauge_error
 }
 
 // The highest threshold that a case reaches in the rows before this one.
 spec fn highest_before(row: Int, reach: Reach, found: Table) -> Int? {
   require row <= reach.last_row + 1
   decreases max(row, 0)
+  claim every place: Place {
+    if reach.has(place) and place.row < row and found.at(place) is :threshold(threshold) {
+      result is some(highest) and threshold.millivolts <= highest
+    }
+  }
 
   if row <= reach.first_row { return none }
   earlier = highest_before(row - 1, reach, found)
@@ -91,13 +98,15 @@ spec fn are_counted(pages: Pages, circuits: Circuits, cases: [Int], thresholds: 
   require thresholds.size == circuits.size(), every case in cases { 0 <= case < circuits.size() }
 
   pages.cases == cases.size
-    and pages.total_read == cases.sum(case => pages_read(circuits.of(case), F32(thresholds[case])))
-    and pages.total_lost == cases.sum(case => pages_lost(circuits.of(case), F32(thresholds[case])))
+    and pages.total_read
+      == cases.sum(case => pages_read(circuits.of(case), as_voltage(thresholds[case])))
+    and pages.total_lost
+      == cases.sum(case => pages_lost(circuits.of(case), as_voltage(thresholds[case])))
     and (every case in cases {
-      pages_lost(circuits.of(case), F32(thresholds[case])) <= pages.most_lost
+      pages_lost(circuits.of(case), as_voltage(thresholds[case])) <= pages.most_lost
     })
     and (pages.most_lost == 0 or any case in cases {
-      pages_lost(circuits.of(case), F32(thresholds[case])) == pages.most_lost
+      pages_lost(circuits.of(case), as_voltage(thresholds[case])) == pages.most_lost
     })
 }
 
@@ -117,25 +126,71 @@ pub fn first_unconfirmed(found: Table, circuits: Circuits, reaches: [Reach]) -> 
   })
 
   outcomes = replay_each(circuits, demands.map(demand => demand.thresholds()))
-  too_low = replay_each(
-    circuits,
-    demands.map(demand => demand.too_low.map(limit => [limit; turns.tried_count])),
-  )
+  too_low = replay_each(circuits, demands.map(demand => demand.too_low_thresholds()))
   are_met = parallel.filled_by(reaches.size, case => {
     demands[case].are_met(outcomes[case], too_low[case], case, circuits)
   })
 
   if are_met.find(false) is some(case) { return case }
+  prove every case, reach in reaches {
+    demands[case].are_from(found, case, reach, circuits.gauge_error(case))
+      and demands[case].hold_for(circuits.of(case))
+      and is_outcome(outcomes[case], circuits.of(case), demands[case].thresholds())
+  }
+
   for place, cases in group_cases(reaches) {
-    entry = found.at(place)
-    named = entry.named_case() else return cases[0]
-    if not (reaches.get(named) is some(reach) and reach.has(place)) { return cases[0] }
-    :threshold(threshold) = entry else continue
-    if pages_of(cases, outcomes, own_slot) != threshold.pages { return cases[0] }
-    if pages_of(cases, outcomes, worst_slot) != threshold.pages_at_worst { return cases[0] }
+    if not is_confirmed_at(place, cases, found, circuits, reaches, outcomes, demands) {
+      return cases[0]
+    }
   }
 
   none
+}
+
+// Takes a table cell's own cases, once the demands on every case have been met.
+fn is_confirmed_at(
+  place: Place,
+  cases: [Int],
+  found: Table,
+  circuits: Circuits,
+  reaches: [Reach],
+  outcomes: [Outcome?],
+  demands: [Demands],
+) -> Bool {
+  proved require reaches.size == circuits.size(),
+    outcomes.size == reaches.size,
+    demands.size == reaches.size
+  proved require cases == cases_at(reaches, place)
+  proved require every case, reach in reaches {
+    demands[case].are_from(found, case, reach, circuits.gauge_error(case))
+      and demands[case].hold_for(circuits.of(case))
+      and is_outcome(outcomes[case], circuits.of(case), demands[case].thresholds())
+  }
+
+  claim if result { is_right(found, place, circuits, reaches) }
+
+  entry = found.at(place)
+  named = entry.named_case() else return false
+  if not (reaches.get(named) is some(its) and its.has(place)) { return false }
+  prove every case, reach in reaches {
+    if reach.has(place) { is_right_for(entry, case, circuits) }
+  } by {
+    if reach.has(place) { follows_from(demands[case], entry, case, circuits) }
+  }
+
+  :threshold(threshold) = entry else return true
+  prove every case in cases { 0 <= case < reaches.size and reaches[case].own == place }
+  spec (own, worst) =
+    (reaches.map(_ => threshold.millivolts), worst_of_each(found, circuits, reaches))
+  prove every case in cases {
+    demands[case].thresholds() is some(tried)
+      and tried[own_slot] == own[case]
+      and tried[worst_slot] == worst[case]
+  }
+
+  pages_of(cases, outcomes, own_slot, circuits, proof_only(own)) == threshold.pages
+    and pages_of(cases, outcomes, worst_slot, circuits, proof_only(worst))
+      == threshold.pages_at_worst
 }
 
 // What all the entries that a case reaches say about it, in true voltages.
@@ -152,9 +207,61 @@ const safe_slot = 0
 const own_slot = 1
 const worst_slot = 2
 
-fn demands_on(case: Int, reach: Reach, gauge_error: Int, found: Table) -> Demands {
+spec fn Demands.are_from(self, found: Table, case: Int, reach: Reach, gauge_error: Int) -> Bool {
+  (every place: Place {
+    if reach.has(place) { @include(found.at(place), case, gauge_error) }
+  })
+    and (if found.at(reach.own) is :threshold(threshold) { @own == threshold.millivolts })
+    and @worst == worst_for(reach, gauge_error, found)
+}
+
+// They ask at least as much of a case as this entry does.
+spec fn Demands.include(self, entry: Entry, case: Int, gauge_error: Int) -> Bool {
+  match entry {
+    :untested => true
+    :unsavable(named) =>
+      (if case < named { @is_savable }) and (if case == named { @too_low == Int.max_value() })
+    :threshold(Threshold { millivolts, deciding_case, .. }) => {
+      below = millivolts - gauge_error - 1
+      below >= Int.min_value()
+        and @safe is some(safe)
+        and safe <= (if case < deciding_case { below } else { below + 1 })
+        and if case == deciding_case { @too_low is some(limit) and limit >= below }
+    }
+  }
+}
+
+spec fn Demands.hold_for(self, circuit: Circuit) -> Bool {
+  (if @safe is some(safe) { is_safe_from(circuit, safe) })
+    and (if @too_low is some(limit) { needs_more_than(circuit, limit) })
+    and if @is_savable { model.can_save_after(circuit, 1) }
+}
+
+proof fn follows_from(demands: Demands, entry: Entry, case: Int, circuits: Circuits) {
+  require 0 <= case < circuits.size()
+  require demands.include(entry, case, circuits.gauge_error(case)),
+    demands.hold_for(circuits.of(case))
+  claim is_right_for(entry, case, circuits)
+}
+
+fn demands_on(case: Int, reach: Reach, gauge_error: Size, found: Table) -> Demands {
+  claim result.are_from(found, case, reach, gauge_error)
+
   var demands = Demands {}
   for row in reach.first_row..reach.last_row + 1 {
+    invariant every place: Place {
+      if reach.has(place) and place.row < row {
+        demands.include(found.at(place), case, gauge_error)
+      }
+    }
+
+    invariant if reach.own.row < row and found.at(reach.own) is :threshold(threshold) {
+      demands.own == threshold.millivolts
+    }
+
+    invariant demands.worst
+      == highest_before(row, reach, found).map(highest => highest + gauge_error)
+
     match found.at(reach.at(row)) {
       :untested => {}
       :unsavable(named) => {
@@ -182,6 +289,8 @@ fn Demands.thresholds(self) -> Thresholds? {
   [safe, @own else safe, @worst else safe]
 }
 
+fn Demands.too_low_thresholds(self) -> Thresholds? { [try @too_low; turns.tried_count] }
+
 fn Demands.are_met(
   self,
   outcome: Outcome?,
@@ -189,7 +298,15 @@ fn Demands.are_met(
   case: Int,
   circuits: Circuits,
 ) -> Bool {
-  require 0 <= case < circuits.size()
+  proved require 0 <= case < circuits.size(), is_outcome(outcome, circuits.of(case), @thresholds())
+  proved require is_outcome(too_low, circuits.of(case), @too_low_thresholds())
+  claim if result { @hold_for(circuits.of(case)) }
+
+  spec circuit = circuits.of(case)
+  proof if @safe is some(safe) and is_safe(circuit, F32(safe)) { higher_are_safe(circuit, safe) }
+  proof if @too_low is some(limit) and not is_safe(circuit, F32(limit)) {
+    lower_are_unsafe(circuit, limit)
+  }
 
   (@safe is none or outcome is some(run) and run.read[safe_slot] is not none)
     and (@too_low is none or too_low is some(run) and run.read[0] is none)
@@ -204,11 +321,30 @@ fn can_save_at_once(circuit: Circuit) -> Bool {
 }
 
 // Returns none if one of the cases wasn't safe at that threshold.
-fn pages_of(cases: [Int], outcomes: [Outcome?], slot: Int) -> Pages? {
-  proved require cases.all(case => 0 <= case < outcomes.size), 0 <= slot < turns.tried_count
+fn pages_of(
+  cases: [Int],
+  outcomes: [Outcome?],
+  slot: Int,
+  circuits: Circuits,
+  thresholds: ProofOnly<[Int]>,
+) -> Pages? {
+  proved require outcomes.size == circuits.size(),
+    thresholds.size == circuits.size(),
+    0 <= slot < turns.tried_count
+  proved require every case in cases {
+    0 <= case < outcomes.size
+      and if outcomes[case] is some(outcome) and outcome.read[slot] is some(read) {
+        read == pages_read(circuits.of(case), as_voltage(thresholds[case]))
+          and outcome.possible == pages_possible(circuits.of(case))
+      }
+  }
+
+  claim if result is some(pages) { are_counted(pages, circuits, cases, thresholds) }
 
   var pages = Pages {}
-  for case in cases {
+  for done, case in cases {
+    invariant are_counted(pages, circuits, cases[..done], thresholds)
+
     outcome = try outcomes[case]
     pages.add_case(try outcome.read[slot], outcome.possible)
   }

@@ -70,6 +70,16 @@ internal fn Grid.reach_of(self, celsius: Int, cycles: Int, error: Int) -> Reach?
   var first_row = own.row, last_row = own.row
   while first_row > 0 and coldest < @celsius_edges[first_row] { first_row -= 1 }
   while last_row + 1 < @rows() and @celsius_edges[last_row + 1] <= warmest { last_row += 1 }
+
+  // A band that's reached holds the true temperature, or else its nearest degree could be shown.
+  prove every row in first_row..last_row + 1 {
+    @could_hold(Place { row, column: own.column }, celsius, cycles, error)
+  } by {
+    spec nearest = min(max(celsius, @celsius_edges[row]), @celsius_edges[row + 1] - 1)
+    prove celsius - error <= nearest <= celsius + error
+    prove @holds(Place { row, column: own.column }, nearest, cycles)
+  }
+
   Reach { own, first_row, last_row }
 }
 

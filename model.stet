@@ -147,6 +147,11 @@ pub spec fn final_page(circuit: Circuit, from: Int) -> Int {
 
 pub spec fn pages_possible(circuit: Circuit) -> Int { final_page(circuit, 0) }
 
+// A whole threshold, as a reader compares it. A spec's sums have no limit, so this gives them one.
+pub spec fn as_voltage(millivolts: Int) -> F32 {
+  F32(min(max(millivolts, Int.min_value()), Int.max_value()))
+}
+
 // So a gauge's error can be added to a threshold.
 pub proof fn higher_is_safe(circuit: Circuit, threshold: F32, higher: F32) {
   require is_safe(circuit, threshold), threshold <= higher

@@ -6,6 +6,7 @@ import ./circuit { Circuit, Drawn }
 import ./model
 import ./plain { Battery }
 import ./reserves { is_enough_to_save, reserves_for }
+import ./rounding
 
 // Enough readers to keep a processor busy.
 pub const batch_size = 16
@@ -38,17 +39,7 @@ pub simd fn replay_all(circuits: [Circuit], thresholds: [Thresholds]) -> List<Ou
   claim terminates
   claim every i in 0..circuits.size { result[i].is_for(circuits[i], thresholds[i]) }
 
-  runs = List.filled_by(circuits.size, index => {
-    circuit = circuits[index]
-    Run {
-      index,
-      circuit,
-      thresholds: thresholds[index],
-      highest: F32(thresholds[index].max() else never),
-      to_save: reserves_for(circuit).to_save,
-    }
-  })
-
+  runs = List.filled_by(circuits.size, index => Run(index, circuits[index], thresholds[index]))
   var batch = Batch { circuits, thresholds, runs, outcomes: List.filled(circuits.size, none) }
   var pages = 0, next_download = 1
   while not batch.runs.is_empty() {
@@ -143,6 +134,20 @@ type Run {
   stops: [Stop; tried_count] = [:not_yet; tried_count],
 }
 
+fn Run.new(index: Size, circuit: Circuit, thresholds: Thresholds) -> Run {
+  claim result.is_ready_for(:reading, 0)
+  claim result.index == index
+    and identical(result.circuit, circuit)
+    and result.thresholds == thresholds
+
+  highest = thresholds.max() else never
+  prove every k in 0..tried_count { F32(thresholds[k]) <= F32(highest) } by {
+    rounding.conversion_keeps_order(thresholds[k], highest)
+  }
+
+  Run { index, circuit, thresholds, highest: F32(highest), to_save: reserves_for(circuit).to_save }
+}
+
 type Stop = not_yet | after(u32) | too_late
 
 // The reader has finished this many pages, and its battery is the model's.
@@ -206,21 +211,22 @@ inline fn Run.read_page(edit self, page: Int) -> Bool {
   millivolts = @battery.draw(@circuit, @circuit.reading) else return false
   if not (millivolts < @highest or is_save_in_doubt) { return true }
 
-  var tried: Bool? = none
-  for k in 0..tried_count {
-    is_stopping = millivolts < F32(@thresholds[k])
-    if (is_stopping or is_save_in_doubt) and @stops[k] is :not_yet {
-      can_save = tried else @battery.can_save(@circuit)
-      tried = can_save
-      if not can_save {
-        @stops[k] = :too_late
-      } else if is_stopping {
-        @stops[k] = :after(u32(page))
-      }
-    }
+  is_due: [Bool; tried_count] = arrays.filled_by(k => {
+    (millivolts < F32(@thresholds[k]) or is_save_in_doubt) and @stops[k] is :not_yet
+  })
+
+  if is_due.has(true) {
+    can_save = @battery.can_save(@circuit)
+    @stops =
+      arrays.filled_by(k => @stops[k].after_page(page, can_save, millivolts < F32(@thresholds[k])))
   }
 
   true
+}
+
+inline fn Stop.after_page(self, page: Int, can_save: Bool, is_below: Bool) -> Stop {
+  if self is not :not_yet { return self }
+  if not can_save { :too_late } else if is_below { :after(u32(page)) } else { :not_yet }
 }
 
 spec fn Run.has_no_download(self, after: Int, before: Int) -> Bool {

@@ -29,6 +29,8 @@ pub spec fn is_lowest_above(threshold: Int?, millivolts: F32) -> Bool {
 }
 
 pub fn shifted(millivolts: Int, change: Int) -> Int {
+  claim result == millivolts + change
+
   millivolts.checked_add(change) else panic("a threshold is never far from a battery's voltage")
 }
 
@@ -66,6 +68,44 @@ pub fn decide(reaches: [Reach], needs: [Int?]) -> Map<Place, Verdict> {
   }
 
   // A case may reach 101 rows, so only the neediest of those with the same reach is taken to each.
+  neediest = neediest_by_reach(reaches, needs)
+  var verdicts = Map<Place, Verdict>()
+  for reach, verdict in neediest { verdicts[reach.own] = verdict }
+  for reach, verdict in neediest {
+    invariant every place: Place {
+      verdicts.has(place) == reaches.any(other => other.own == place)
+    }
+
+    invariant every place, held in verdicts {
+      held.case < reaches.size
+        and reaches[held.case].has(place)
+        and needs[held.case] == held.millivolts
+    }
+
+    invariant every done, offered in neediest {
+      every place, held in verdicts {
+        if done.has(place) and not _rest.has(done) { not offered.outranks(held) }
+      }
+    }
+
+    offer(verdict, reach, edit verdicts)
+  }
+
+  verdicts
+}
+
+fn neediest_by_reach(reaches: [Reach], needs: [Int?]) -> Map<Reach, Verdict> {
+  require needs.size == reaches.size
+  claim every reach, verdict in result {
+    verdict.case < reaches.size
+      and reaches[verdict.case] == reach
+      and needs[verdict.case] == verdict.millivolts
+  }
+
+  claim every case, reach in reaches {
+    result.get(reach) is some(held) and not Verdict { case, millivolts: needs[case] }.outranks(held)
+  }
+
   var neediest = Map<Reach, Verdict>()
   for case, reach in reaches {
     verdict = Verdict { case, millivolts: needs[case] }
@@ -73,17 +113,26 @@ pub fn decide(reaches: [Reach], needs: [Int?]) -> Map<Place, Verdict> {
     neediest[reach] = verdict
   }
 
-  var verdicts = Map<Place, Verdict>()
-  for reach, verdict in neediest { verdicts[reach.own] = verdict }
-  for reach, verdict in neediest {
-    for row in reach.first_row..reach.last_row + 1 {
-      if edit verdicts.get(reach.at(row)) is some(held) and verdict.outranks(held) {
-        held = verdict
-      }
-    }
+  neediest
+}
+
+// Puts a verdict in place of each one within its reach that it outranks.
+fn offer(verdict: Verdict, reach: Reach, edit verdicts: Map<Place, Verdict>) {
+  claim every place: Place {
+    held = (old verdicts).get(place)
+    is_outranked = reach.has(place) and held is some(other) and verdict.outranks(other)
+    verdicts.get(place) == if is_outranked { some(verdict) } else { held }
   }
 
-  verdicts
+  for row in reach.first_row..reach.last_row + 1 {
+    invariant every place: Place {
+      held = (old verdicts).get(place)
+      is_outranked = reach.has(place) and held is some(other) and verdict.outranks(other)
+      verdicts.get(place) == if is_outranked and place.row < row { some(verdict) } else { held }
+    }
+
+    if edit verdicts.get(reach.at(row)) is some(held) and verdict.outranks(held) { held = verdict }
+  }
 }
 
 fn Verdict.outranks(self, other: Verdict) -> Bool {
