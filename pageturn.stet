@@ -11,6 +11,7 @@ import ./guesses
 import ./plain
 import ./runs
 import ./schedule
+import ./sensor_model { Reading }
 import ./study as studies
 import ./tables
 
@@ -56,12 +57,31 @@ pub fn shutdown_table(study: Study, grid: Grid) -> Table fails Invalid {
     }
   }
 
+  // However its sensors err, a reader that finds a threshold at every page can always save, and
+  // loses no more pages than are counted for it at worst.
+  claim if succeeds {
+    every index, reach in reaches_of(study, grid) {
+      every readings: List<Reading> {
+        sensor_model.is_protected(result, circuit.Circuits(study), index, reach, readings)
+      }
+    }
+  }
+
   found = unconfirmed_table(study, grid)
   (circuits, reaches) = (circuit.Circuits(study), reaches_of(study, grid))
 
   // The two versions do the same arithmetic, so only a bug in this package can make them disagree.
   if confirmation.first_unconfirmed(found, circuits, reaches) is some(index) {
     panic("the plain version doesn't confirm the table for case {index}")
+  }
+
+  prove every place: Place { confirmation.is_right(found, place, circuits, reaches) }
+  prove every index, reach in reaches {
+    every readings: List<Reading> {
+      sensor_model.is_protected(found, circuits, index, reach, readings)
+    }
+  } by {
+    sensor_model.right_table_protects(found, circuits, reaches, index, readings)
   }
 
   found
@@ -78,7 +98,7 @@ pub fn unconfirmed_table(study: Study, grid: Grid) -> Table fails Invalid {
   claim if succeeds {
     any runs.drain(given, _, placed, _) returned drained {
       identical(given.study, study)
-        and are_reaches_of(placed, study, grid)
+        and study.has_reaches(placed, grid)
         and any runs.Runs.table(tabled, _) returned made {
           identical(tabled, drained) and identical(made, result)
         }
@@ -109,21 +129,9 @@ fn is_confirmed(found: Table, case: Case, subject: circuit.Circuit) -> Bool {
   }
 }
 
-spec fn are_reaches_of(reaches: [Reach], study: Study, grid: Grid) -> Bool {
-  reaches.size == study.cases.size and every index, case in study.cases {
-    study.readers.get(case.reader) is some(reader)
-      and grid.is_reach_of(
-        reaches[index],
-        case.celsius,
-        case.cycles,
-        reader.thermometer_error_celsius,
-      )
-  }
-}
-
 fn reaches_of(study: Study, grid: Grid) -> List<Reach> {
   proved require study.is_acceptable(grid)
-  claim are_reaches_of(result, study, grid)
+  claim study.has_reaches(result, grid)
 
   study.cases.map(case => {
     error = study.readers[case.reader].thermometer_error_celsius

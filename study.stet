@@ -3,7 +3,7 @@
 // The units are millivolts, milliohms and milliwatts throughout. They fit together with amps, since
 // mV = A × mΩ and mW = A × mV.
 
-import ./grid { Grid }
+import ./grid { Grid, Reach }
 
 pub data Study { cells: List<Cell>, readers: List<Reader>, cases: List<Case> }
 
@@ -113,6 +113,19 @@ pub spec fn Study.is_acceptable(self, grid: Grid) -> Bool {
   @is_valid()
     and grid.has_bands()
     and every case in @cases { grid.spans(case.celsius, case.cycles) }
+}
+
+// These are what the cases reach, each by its own reader's thermometer.
+internal spec fn Study.has_reaches(self, reaches: [Reach], grid: Grid) -> Bool {
+  reaches.size == @cases.size and every index, case in @cases {
+    @readers.get(case.reader) is some(reader)
+      and grid.is_reach_of(
+        reaches[index],
+        case.celsius,
+        case.cycles,
+        reader.thermometer_error_celsius,
+      )
+  }
 }
 
 // The item that a refusal names is wrong, and those before it in its list are right.

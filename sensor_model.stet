@@ -1,0 +1,147 @@
+// What happens to a reader whose sensors err differently at each page. None of this is built. It
+// takes the errors from the study and the thresholds from `lookup`, as firmware would.
+
+import ./circuit { Circuit, Circuits }
+import ./confirmation { is_right, is_right_for, worst_for }
+import ./grid { Place, Reach }
+import ./model { as_voltage, can_save_after, is_below, is_safe, pages_read }
+import ./rounding
+import ./study { Study }
+import ./tables { Table }
+
+// What the sensors do at the end of one page.
+pub data Reading {
+  celsius: Int,     // What the thermometer shows.
+  stop_below: F32,  // The true voltage below which the gauge reads less than the threshold.
+}
+
+// The reader finds a threshold, and both its sensors are within their limits.
+spec fn Reading.is_possible(self, found: Table, study: Study, index: Int) -> Bool {
+  case = study.cases.get(index) else return false
+  reader = study.readers.get(case.reader) else return false
+  (gauge, degrees) = (reader.gauge_error_millivolts, reader.thermometer_error_celsius)
+  case.celsius - degrees <= @celsius <= case.celsius + degrees
+    and found.lookup(@celsius, case.cycles) is :threshold(given)
+    and as_voltage(given.millivolts - gauge) <= @stop_below <= as_voltage(given.millivolts + gauge)
+}
+
+// Takes a reading for each page so far. If none before the last has stopped the reader, it finishes
+// that last page and could save. If it stops there, it has read as many as are counted at worst.
+pub spec fn is_protected(
+  found: Table,
+  circuits: Circuits,
+  index: Int,
+  reach: Reach,
+  readings: [Reading],
+) -> Bool {
+  require 0 <= index < circuits.size()
+
+  (circuit, page) = (circuits.of(index), readings.size)
+  last = readings.last() else return true
+  if (every reading in readings { reading.is_possible(found, circuits.study, index) })
+      and (every earlier in 1..page {
+        not is_below(circuit, earlier, readings[earlier - 1].stop_below)
+      }) {
+    can_save_after(circuit, page)
+      and worst_for(reach, circuits.gauge_error(index), found) is some(worst)
+      and if is_below(circuit, page, last.stop_below) {
+        page >= pages_read(circuit, as_voltage(worst))
+      }
+  } else {
+    true
+  }
+}
+
+pub proof fn right_table_protects(
+  found: Table,
+  circuits: Circuits,
+  reaches: [Reach],
+  index: Int,
+  readings: [Reading],
+) {
+  require 0 <= index < circuits.size(), found.grid.has_bands()
+  require circuits.study.has_reaches(reaches, found.grid)
+  require every place: Place { is_right(found, place, circuits, reaches) }
+  claim is_protected(found, circuits, index, reaches[index], readings)
+
+  spec circuit = circuits.of(index)
+  if readings.size > 0
+      and every reading in readings { reading.is_possible(found, circuits.study, index) } {
+    spec (latest, last) = (readings[latest_of(readings)], readings[readings.size - 1])
+    is_within_bounds(found, circuits, reaches, index, latest)
+    is_within_bounds(found, circuits, reaches, index, last)
+    if every earlier in 1..readings.size {
+      not is_below(circuit, earlier, readings[earlier - 1].stop_below)
+    } {
+      spec stop = pages_read(circuit, latest.stop_below)
+      prove if stop < readings.size { latest.stop_below <= readings[stop - 1].stop_below }
+      prove readings.size <= stop
+    }
+
+    if worst_for(reaches[index], circuits.gauge_error(index), found) is some(worst)
+        and is_below(circuit, readings.size, last.stop_below) {
+      stops_by(circuit, as_voltage(worst), 0, readings.size)
+    }
+  }
+}
+
+// The position of the reading that would let the reader go on the longest.
+spec fn latest_of(readings: [Reading]) -> Int {
+  require readings.size > 0
+  decreases readings.size
+  claim 0 <= result < readings.size
+  claim if every reading in readings { not reading.stop_below.is_nan() } {
+    every reading in readings { readings[result].stop_below <= reading.stop_below }
+  }
+
+  last = readings.size - 1
+  if last == 0 { return 0 }
+  earlier = latest_of(readings[..last])
+  if readings[last].stop_below < readings[earlier].stop_below { last } else { earlier }
+}
+
+// Any one reading would be safe as a threshold, and is no higher than the worst.
+proof fn is_within_bounds(
+  found: Table,
+  circuits: Circuits,
+  reaches: [Reach],
+  index: Int,
+  reading: Reading,
+) {
+  require 0 <= index < circuits.size(), found.grid.has_bands()
+  require circuits.study.has_reaches(reaches, found.grid)
+  require every place: Place { is_right(found, place, circuits, reaches) }
+  require reading.is_possible(found, circuits.study, index)
+  claim is_safe(circuits.of(index), reading.stop_below)
+  claim worst_for(reaches[index], circuits.gauge_error(index), found) is some(worst)
+    and reading.stop_below <= as_voltage(worst)
+
+  spec (case, gauge) = (circuits.study.cases[index], circuits.gauge_error(index))
+  spec degrees = circuits.study.readers[case.reader].thermometer_error_celsius
+  if found.grid.place_of(reading.celsius, case.cycles) is some(place)
+      and found.at(place) is :threshold(given) {
+    prove found.grid.could_hold(place, case.celsius, case.cycles, degrees)
+    prove reaches[index].has(place)
+    prove is_right(found, place, circuits, reaches)
+    prove is_right_for(found.at(place), index, circuits)
+    model.higher_is_safe(
+      circuits.of(index),
+      as_voltage(given.millivolts - gauge),
+      reading.stop_below,
+    )
+    if worst_for(reaches[index], gauge, found) is some(worst) {
+      rounding.conversion_keeps_order(
+        min(given.millivolts + gauge, Int.max_value()),
+        min(worst, Int.max_value()),
+      )
+    }
+  }
+}
+
+proof fn stops_by(circuit: Circuit, threshold: F32, from: Int, page: Int) {
+  require 0 <= from < page, is_below(circuit, page, threshold)
+  decreases page - from
+  claim model.last_page(circuit, threshold, from) <= page
+
+  if from + 1 < page { stops_by(circuit, threshold, from + 1, page) }
+}
