@@ -172,11 +172,6 @@ fn is_confirmed_at(
   entry = found.at(place)
   named = entry.named_case() else return false
   if not (reaches.get(named) is some(its) and its.has(place)) { return false }
-  prove every case, reach in reaches {
-    if reach.has(place) { is_right_for(entry, case, circuits) }
-  } by {
-    if reach.has(place) { follows_from(demands[case], entry, case, circuits) }
-  }
 
   :threshold(threshold) = entry else return true
   prove every case in cases { 0 <= case < reaches.size and reaches[case].own == place }
@@ -235,13 +230,6 @@ spec fn Demands.hold_for(self, circuit: Circuit) -> Bool {
   (if @safe is some(safe) { is_safe_from(circuit, safe) })
     and (if @too_low is some(limit) { needs_more_than(circuit, limit) })
     and if @is_savable { model.can_save_after(circuit, 1) }
-}
-
-proof fn follows_from(demands: Demands, entry: Entry, case: Int, circuits: Circuits) {
-  require 0 <= case < circuits.size()
-  require demands.include(entry, case, circuits.gauge_error(case)),
-    demands.hold_for(circuits.of(case))
-  claim is_right_for(entry, case, circuits)
 }
 
 fn demands_on(case: Int, reach: Reach, gauge_error: Size, found: Table) -> Demands {

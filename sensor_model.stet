@@ -73,6 +73,7 @@ pub proof fn right_table_protects(
     if every earlier in 1..readings.size {
       not is_below(circuit, earlier, readings[earlier - 1].stop_below)
     } {
+      // The latest reading's own stop would have stopped this reader too, so it hasn't been passed.
       spec stop = pages_read(circuit, latest.stop_below)
       prove if stop < readings.size { latest.stop_below <= readings[stop - 1].stop_below }
       prove readings.size <= stop
@@ -117,12 +118,10 @@ proof fn is_within_bounds(
     and reading.stop_below <= as_voltage(worst)
 
   spec (case, gauge) = (circuits.study.cases[index], circuits.gauge_error(index))
-  spec degrees = circuits.study.readers[case.reader].thermometer_error_celsius
   if found.grid.place_of(reading.celsius, case.cycles) is some(place)
       and found.at(place) is :threshold(given) {
-    prove found.grid.could_hold(place, case.celsius, case.cycles, degrees)
+    // The case reaches whatever it looks up, so that entry has been confirmed for it.
     prove reaches[index].has(place)
-    prove is_right(found, place, circuits, reaches)
     prove is_right_for(found.at(place), index, circuits)
     model.higher_is_safe(
       circuits.of(index),

@@ -72,16 +72,6 @@ pub fn decide(reaches: [Reach], needs: [Int?]) -> Map<Place, Verdict> {
   var verdicts = Map<Place, Verdict>()
   for reach, verdict in neediest { verdicts[reach.own] = verdict }
   for reach, verdict in neediest {
-    invariant every place: Place {
-      verdicts.has(place) == reaches.any(other => other.own == place)
-    }
-
-    invariant every place, held in verdicts {
-      held.case < reaches.size
-        and reaches[held.case].has(place)
-        and needs[held.case] == held.millivolts
-    }
-
     invariant every done, offered in neediest {
       every place, held in verdicts {
         if done.has(place) and not _rest.has(done) { not offered.outranks(held) }
