@@ -1,7 +1,7 @@
 # Notes
 
 ## Open questions
-None.
+- May `shutdown_table` take over three times as long with errors, if most cases are in unsavable table cells and reach a neighbor's threshold? Without errors it needn't run those cases, and with errors rule 1 can't be confirmed unless it does. For now it runs them, so such a study takes about as long as one with no unsavable table cells.
 
 ## Rules that always hold
 1. However its sensors err within their limits, a tested reader that finds a threshold at every page shuts down before any page after which it couldn't save, and finishes its save. So it does at any higher thresholds.
@@ -12,7 +12,7 @@ None.
 6. Data that makes no sense, or that doesn't cover a case, is refused and never guessed at.
 7. No reader is counted as living through a page, refresh or download, or as saving, if it would brown out at that pulse's start, at a point of the curve that it passes, or at its end.
 8. If a curve's resistance never rises with the charge, each pulse's end alone decides, and rule 7 costs it almost no time.
-9. Sensors with no errors change no entry, and cost almost no time. With errors, neither call takes more than about three times as long as without.
+9. Sensors with no errors change no entry, and cost almost no time. With errors, neither call takes more than about three times as long as without, apart from the open question above.
 
 ## Other rules
 - A threshold has no margin beyond its sensors' errors, and a pulse is solved in one step. README.md has to warn of that, and that a reader may look up an entry with no threshold.
