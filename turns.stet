@@ -1,7 +1,6 @@
 // Runs several readers through the plain version, taking turns at each pulse. A pulse has to wait
 // for the one before it, so a reader by itself leaves the processor idle most of the time.
 
-import arrays
 import ./circuit { Circuit, Drawn }
 import ./model
 import ./plain { Battery }
@@ -15,6 +14,10 @@ pub const batch_size = 16
 pub const tried_count = 3
 
 pub type Thresholds = [Int; tried_count]
+
+inline fn for_each_tried<T: Plain>(item: fn(Int) -> T) -> [T; tried_count] {
+  [item(0), item(1), item(2)]
+}
 
 // What some thresholds do for one reader.
 pub data Outcome {
@@ -198,7 +201,7 @@ inline fn Run.take_turn(edit self, step: Step, pages: Size) -> Outcome? {
   }
 
   if is_alive { return none }
-  Outcome { read: arrays.map(@stops, stop => stop.pages_read()), possible: u32(pages) }
+  Outcome { read: for_each_tried(k => @stops[k].pages_read()), possible: u32(pages) }
 }
 
 inline fn Stop.pages_read(self) -> u32? {
@@ -211,14 +214,14 @@ inline fn Run.read_page(edit self, page: Int) -> Bool {
   millivolts = @battery.draw(@circuit, @circuit.reading) else return false
   if not (millivolts < @highest or is_save_in_doubt) { return true }
 
-  is_due: [Bool; tried_count] = arrays.filled_by(k => {
+  is_due = for_each_tried(k => {
     (millivolts < F32(@thresholds[k]) or is_save_in_doubt) and @stops[k] is :not_yet
   })
 
   if is_due.has(true) {
     can_save = @battery.can_save(@circuit)
     @stops =
-      arrays.filled_by(k => @stops[k].after_page(page, can_save, millivolts < F32(@thresholds[k])))
+      for_each_tried(k => @stops[k].after_page(page, can_save, millivolts < F32(@thresholds[k])))
   }
 
   true

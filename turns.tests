@@ -1,4 +1,3 @@
-import arrays
 import random
 import ./circuit { circuits }
 import ./plain { replay }
@@ -8,7 +7,7 @@ test "readers that take turns end as each does alone" (seed: u64, case_count: u8
   study = if is_odd { odd_study(seed, case_count / 8) } else { random_study(seed, case_count / 4) }
   all = circuits(study)
   var rng = random.new(seed)
-  thresholds = all.map(_ => arrays.map([0; tried_count], _ => rng.between(2400, 4200)))
+  thresholds = all.map(_ => for_each_tried(_ => rng.between(2400, 4200)))
   for i, outcome in replay_all(all, thresholds) {
     expect replay(all[i], 0) == :died(outcome.possible)
     for k, threshold in thresholds[i] {
