@@ -1,18 +1,21 @@
 # Notes
 
 ## Open questions
-- May `shutdown_table` take over three times as long with errors, if most cases are in unsavable table cells and reach a neighbor's threshold? Without errors it needn't run those cases, and with errors rule 1 can't be confirmed unless it does. For now it runs them, so such a study takes about as long as one with no unsavable table cells.
+- Is 254 the right byte for a threshold above the top of the scale? The ticket gives one that's off the scale the nearest byte on it. Above the scale that's 253, which stands for less than the threshold, so a tested reader could lose its save, against rule 1. With a base of 3,000 and a step of 1, 3399 mV would read back as 3253. For now it takes 254, "no threshold to use", and the other table cells keep their bytes. The other safe choice is to refuse the whole scale, which an engineer couldn't overlook.
 
 ## Rules that always hold
-1. However its sensors err within their limits, a tested reader that finds a threshold at every page shuts down before any page after which it couldn't save, and finishes its save. So it does at any higher thresholds.
+1. However its sensors err within their limits, a tested reader that finds a threshold at every page shuts down before any page after which it couldn't save, and finishes its save. So it does at any higher thresholds, and at those that the table's bytes stand for, so no byte stands for less than its table cell's threshold.
 2. A threshold is the lowest whole millivolt for which rule 1 holds, so no page is given up for nothing. One millivolt less would be unsafe for the case that it names, with its gauge high by its full error.
 3. A table cell is marked untested exactly when it has no case of its own, whatever reaches it. It never borrows a neighbor's threshold.
 4. No case is left out. If no threshold can save one, every tested table cell that it reaches says so and has no number.
-5. The pages that a threshold is said to cost are the pages that its own cases really lose with true sensors. A reader that finds a threshold at every page never loses more than are counted for it at worst.
+5. The pages that a threshold is said to cost are the pages that its own cases really lose with true sensors. A reader that finds a threshold at every page never loses more than are counted for it at worst. That's at the table's own thresholds, and a byte that stands for more can cost more.
 6. Data that makes no sense, or that doesn't cover a case, is refused and never guessed at.
 7. No reader is counted as living through a page, refresh or download, or as saving, if it would brown out at that pulse's start, at a point of the curve that it passes, or at its end.
 8. If a curve's resistance never rises with the charge, each pulse's end alone decides, and rule 7 costs it almost no time.
-9. Sensors with no errors change no entry, and cost almost no time. With errors, neither call takes more than about three times as long as without, apart from the open question above.
+9. Sensors with no errors change no entry, and cost almost no time. With errors, neither call takes more than about three times as long as without, except as rule 10 requires.
+10. `shutdown_table` confirms every case that reaches a threshold, even if its own table cell is unsavable. So a study that's mostly unsavable may take over three times as long with errors as without.
+11. There's exactly one byte for each table cell, and firmware that finds it by its two bands gets the byte for the entry that a lookup gives.
+12. A threshold that's exactly on the scale reads back from its byte unchanged.
 
 ## Other rules
 - A threshold has no margin beyond its sensors' errors, and a pulse is solved in one step. README.md has to warn of that, and that a reader may look up an entry with no threshold.
@@ -40,3 +43,7 @@
 - A threshold is reported even if it stops a reader after its first page. Its pages read show that, as in `4173 mV (1 read, 0 lost)`. The numbers are means over the table cell's own cases, printed to the nearest page, with a half rounded up.
 - Pages are lost against a reader that has no threshold, and goes on until it dies unsaved, by rule 7 like any other.
 - If several cases that reach a table cell tie for its threshold, or can't be saved, it names the first in the study, its own or not.
+- A table's bytes take a base of 0 to 65,535 whole millivolts, and a step of 1 to 1,000. One outside its range is refused, the base first, and the refusal says which.
+- A byte n from 0 to 253 stands for base + n × step millivolts, and those make the scale. 254 is a tested table cell with no threshold to use, and 255 is an untested one.
+- A threshold between two steps takes the higher, and one below the base takes 0. One above the scale takes 254, as an unsavable table cell does.
+- The bytes go from the coldest band to the warmest, and within each from the youngest to the oldest, with no header or padding.
