@@ -10,6 +10,7 @@ import ./grid as grids { Reach }
 import ./guesses
 import ./plain
 import ./runs
+import ./scales
 import ./schedule
 import ./sensor_model { Reading }
 import ./study as studies
@@ -33,6 +34,7 @@ pub type Table = tables.Table
 pub type Entry = tables.Entry
 pub type Threshold = tables.Threshold
 pub type Pages = tables.Pages
+pub type ScaleFault = scales.ScaleFault
 
 // Returns the lowest safe threshold for each of the grid's table cells. Before it does, the plain
 // version runs the cases again, from a full battery, and confirms all that the table says.

@@ -2,6 +2,7 @@
 
 import unicode
 import ./grid { Grid, Place }
+import ./scales { Scale, ScaleFault }
 import ./verdicts { Verdict }
 
 // Only the places that have cases of their own are stored.
@@ -120,6 +121,27 @@ pub fn Table.lookup(self, celsius: Int, cycles: Int) -> Entry {
   }
 
   @at(@grid.place_of(celsius, cycles) else return :untested)
+}
+
+// Returns a byte for each table cell, in the printed order. A byte n from 0 to 253 stands for
+// base + n × step millivolts, which is never less than the threshold. 254 is a table cell that's
+// unsavable or whose threshold is above the scale, and 255 is an untested one.
+pub fn Table.firmware_bytes(self, base: Int, step: Int) -> List<u8> fails ScaleFault {
+  scale = Scale(base, step)
+  var bytes = List<u8>()
+  for row in 0..@grid.rows() {
+    for column in 0..@grid.columns() { bytes.push(@at(Place { row, column }).byte_on(scale)) }
+  }
+
+  bytes
+}
+
+fn Entry.byte_on(self, scale: Scale) -> u8 {
+  match self {
+    :untested => scales.untested_byte
+    :unsavable(_) => scales.no_threshold_byte
+    :threshold(threshold) => scale.byte_for(threshold.millivolts) else scales.no_threshold_byte
+  }
 }
 
 // A row for each band of temperature, and a column for each band of age. Beside each threshold are
