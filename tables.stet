@@ -127,16 +127,70 @@ pub fn Table.lookup(self, celsius: Int, cycles: Int) -> Entry {
 // base + n × step millivolts, which is never less than the threshold. 254 is a table cell that's
 // unsavable or whose threshold is above the scale, and 255 is an untested one.
 pub fn Table.firmware_bytes(self, base: Int, step: Int) -> List<u8> fails ScaleFault {
+  spec rows = @grid.celsius_edges.size - 1
+  spec columns = @grid.cycle_edges.size - 1
+
+  claim succeeds == (0 <= base <= 65_535 and 1 <= step <= 1000)
+  claim if fails fault { (fault is :step) == (0 <= base <= 65_535) }
+  claim if succeeds and @grid.has_bands() { result.size == rows * columns }
+
+  // Firmware that finds a byte by its two bands gets the one for the entry that a lookup gives.
+  claim if succeeds and @grid.has_bands() {
+    every place: Place, celsius: Int, cycles: Int {
+      if @grid.holds(place, celsius, cycles) {
+        result.get(place.row * columns + place.column) is some(byte)
+          and @lookup(celsius, cycles).is_kept_as(byte, base, step)
+          and @lookup(celsius, cycles).is_read_safely(byte, base, step)
+      }
+    }
+  }
+
   scale = Scale(base, step)
   var bytes = List<u8>()
   for row in 0..@grid.rows() {
-    for column in 0..@grid.columns() { bytes.push(@at(Place { row, column }).byte_on(scale)) }
+    invariant bytes.size == row * @grid.columns()
+    invariant every place: Place {
+      if place.row < row and place.column < @grid.columns() {
+        bytes.get(place.row * @grid.columns() + place.column) == @at(place).byte_on(scale)
+      }
+    }
+
+    bytes.append(
+      List.filled_by(@grid.columns(), column => @at(Place { row, column }).byte_on(scale))
+    )
   }
 
   bytes
 }
 
+// A threshold takes the lowest byte that stands for as much, if there is one.
+spec fn Entry.is_kept_as(self, byte: Int, base: Int, step: Int) -> Bool {
+  match self {
+    :untested => byte == 255
+    :unsavable(_) => byte == 254
+    :threshold(Threshold { millivolts, .. }) => if millivolts > base + 253 * step {
+      byte == 254
+    } else {
+      byte <= 253
+        and millivolts <= base + byte * step
+        and (byte == 0 or base + (byte - 1) * step < millivolts)
+    }
+  }
+}
+
+// Firmware never reads a lower threshold than the table's, or one that the table doesn't have. One
+// that's exactly on the scale comes back unchanged.
+spec fn Entry.is_read_safely(self, byte: Int, base: Int, step: Int) -> Bool {
+  :threshold(Threshold { millivolts, .. }) = self else return byte > 253
+  (if byte <= 253 { base + byte * step >= millivolts }) and every n in 0..254 {
+    if base + n * step == millivolts { byte == n }
+  }
+}
+
 fn Entry.byte_on(self, scale: Scale) -> u8 {
+  claim @is_kept_as(result, scale.base, scale.step)
+  claim @is_read_safely(result, scale.base, scale.step)
+
   match self {
     :untested => scales.untested_byte
     :unsavable(_) => scales.no_threshold_byte
