@@ -57,6 +57,10 @@ fn main() {
     :unsavable(case) => Console.print("No threshold can save case {case}.")
     :untested => Console.print("Nothing was tested there.")
   }
+
+  // The base is 3,000 mV and the step 5 mV, so the bytes can stand for up to 4,265 mV.
+  bytes = found.firmware_bytes(3000, 5)
+  Console.print("The bytes are {bytes.map(byte => Int(byte))}.")
 }
 ```
 
@@ -65,6 +69,7 @@ fn main() {
 | `shutdown_table(study, grid)` | Finds the thresholds, and has the plain version confirm every entry. It fails with an `Invalid` that names the first bad item. |
 | `unconfirmed_table(study, grid)` | Finds the same table by the lanes alone, for trying out designs. |
 | `found.lookup(celsius, cycles)` | Returns a table cell's entry. So does `found.at(Place { row, column })`. |
+| `found.firmware_bytes(base, step)` | Returns a byte for each table cell. It fails with a `ScaleFault` of `:base` or `:step`. |
 | `threshold.pages` | Has `mean_lost()`, `most_lost` and `mean_read()`, over the table cell's own cases, with true sensors. |
 | `threshold.pages_at_worst` | Has the same, with the sensors at their worst. |
 
@@ -88,6 +93,42 @@ A case is a table cell's *own* if its true temperature and age are in the bands.
 **A reader may look up an entry with no threshold,** even if its own table cell has one. Its thermometer may show a temperature outside the grid, or in a band that's untested or unsavable. The table then promises nothing, and the pages at worst don't allow for it, so your firmware has to decide what to do.
 
 With errors, `unconfirmed_table` takes up to about twice as long, and `shutdown_table` usually about a fifth longer. The exception is a study whose cases are mostly in unsavable table cells. Confirming skips those, but has to run each one that reaches a neighbor's threshold.
+
+## Bytes for firmware
+`found.firmware_bytes(base, step)` works on a table from either call. The base is from 0 to 65,535 mV, and the step from 1 to 1,000 mV. One outside its range is refused, the base first.
+
+| Byte | What it means |
+|-|-|
+| n, from 0 to 253 | A threshold of base + n × step millivolts. These make the *scale*. |
+| 254 | Tested, but with no threshold to use. The table cell is unsavable, or its threshold is above the scale. |
+| 255 | Untested. |
+
+A threshold between two steps takes the higher, and one below the base takes 0. **One above the scale takes 254,** since 253 would stand for too little and could lose the save. If you get 254 where the table prints a threshold, raise the base or the step.
+
+The bytes come in the printed order: the coldest band first, and within each band, the youngest first. There's no header or padding, so firmware keeps the edges, the base and the step itself. This reads the example's:
+
+```c
+static const uint8_t bytes[] = {91, 113, 68, 87};
+static const int32_t celsius_edges[] = {-10, 5, 25}, cycle_edges[] = {0, 500, 1000};
+enum { ROWS = 2, COLUMNS = 2, BASE = 3000, STEP = 5, NO_THRESHOLD = -1 };
+
+static int band_of(const int32_t *edges, int bands, int32_t value) {
+  for (int band = 0; band < bands; band++) {
+    if (edges[band] <= value && value < edges[band + 1]) return band;
+  }
+  return -1;
+}
+
+// Returns millivolts, which may not fit in 16 bits. Your firmware has to handle NO_THRESHOLD.
+int32_t threshold_at(int32_t celsius, int32_t cycles) {
+  int row = band_of(celsius_edges, ROWS, celsius), column = band_of(cycle_edges, COLUMNS, cycles);
+  if (row < 0 || column < 0) return NO_THRESHOLD;
+  int32_t byte = bytes[row * COLUMNS + column];
+  return byte <= 253 ? BASE + byte * STEP : NO_THRESHOLD;
+}
+```
+
+**The pages are counted at the table's own thresholds,** and so are those at worst. A byte that stands for more than its threshold is just as safe, but can cost more pages.
 
 ## What's simulated
 A reader starts full and rested. It shows a page for `page_time`, and then measures its voltage. If that's below the threshold, it saves and shuts down. Otherwise it refreshes the screen, downloads if one is due, and shows the next page. It dies if its battery runs empty, or if its voltage is below its brownout voltage in any *pulse*, which is a page, a refresh, a download or a save.
@@ -118,6 +159,8 @@ The plain version runs the cases again, and the call panics if it disagrees with
 - Each case is in just one of the lanes' batches. Given the lowest voltage at which the lanes say that it could still save, it needs the first whole millivolt above that, plus its gauge error. The table holds the highest need among the cases that reach a table cell, and has no threshold if one of them can't be saved.
 - The plain version lets a reader live through a pulse, or save, exactly when the model does. If the resistance rises with the charge anywhere in a pulse, the model judges its start, each point that it passes, and its end. Otherwise it judges just the end.
 - A battery that has its reserves (reserves.stet) lives through its next page and could save, and a stride of pages uses no more charge than is allowed for. The lanes skip their tests on that ground, and the confirmation skips trying the saves before a reader's last.
+- `firmware_bytes` refuses exactly a base or a step outside its range, and says which, the base first. Otherwise it gives one byte for each table cell, and the one at a pair of bands is the byte, by the rules above, for the entry that `lookup` gives there.
+- No byte stands for less than its entry's threshold, or for a threshold where the entry has none. One that's exactly on the scale reads back unchanged.
 - No index, sum or conversion can panic. That leaves 13 calls of `panic`, each of which says what it assumes. The loops that drain batteries end, though the lanes' are only proved to do so by a panic after four billion pages.
 
 **Only tested**
@@ -125,6 +168,7 @@ The plain version runs the cases again, and the call panics if it disagrees with
 - A cell's points become the right straight pieces. The lanes, the plain version and the model all share those, so a test compares pulses with ones worked out from the study alone.
 - Where the resistance doesn't rise, a pulse's end is its worst moment, apart from rounding. That same test judges every start and every point.
 - The model agrees with cases worked by hand, and stays within a few millivolts of a separate simulation in fine steps, for pulses of under a minute. It hasn't been compared with a real battery.
-- `unconfirmed_table` names the first of several cases that tie, a refusal gives the right reason, and the printed table and the means are right.
+- `unconfirmed_table` names the first of several cases that tie, a study's refusal gives the right reason, and the printed table and the means are right.
+- A reader that goes by the bytes saves, even if its sensors err differently at each page.
 
 `stet add` reports one unproved guard and three loops that may not end, and says that claims may rule those out. Your program's first `stet prove` repeats some of this package's proofs, which takes about 20 s. slow/as_a_user.sh tries that on the example above.

@@ -27,4 +27,8 @@ mkdir -p tmp
 CHECK
 } > tmp/readme.stet
 stet build tmp/readme.stet -o tmp/readme
-tmp/readme
+tmp/readme > tmp/readme.out || { cat tmp/readme.out; exit 1; }
+
+# The README's firmware has to hold the bytes that the example prints.
+bytes=$(sed -n 's/^The bytes are \[\(.*\)\]\.$/\1/p' tmp/readme.out)
+grep -F "bytes[] = {$bytes};" README.md
