@@ -136,39 +136,42 @@ A reader starts full and rested. It shows a page for `page_time`, and then measu
 A battery is an open-circuit voltage behind a series resistance and one RC pair, which sags during a pulse and recovers afterward. Each pulse draws a constant power, and its current is solved in one step, at the lowest charge that it could leave. It's also judged at its starting charge, and at every point of the curve in between, with the same power and sag. So it can't step over a peak in resistance, however narrow.
 
 **A threshold is safe for the tested cases in this model, and has no margin.** It allows for the sensors' errors that you give, and for nothing else. Any higher one is safe too, so add a margin for these:
-- **Solving a pulse in one step can make a threshold too low.** Simulated in fine steps, the demo's batteries need up to 3 mV more. In a study with five-minute downloads, some needed 19 mV more.
-- **A battery that wasn't tested may need more,** even if it's a little better than one that was. Test each band's coldest and oldest corner. Vary the cases' capacities too, so that pages and downloads fall at different distances from the end. With the demo's cell and downloads, testing just one capacity left a threshold 16 mV too low for another within 2% of it.
+- **Solving a pulse in one step can make a threshold too low.** Simulated in fine steps, the demo's thresholds are up to 3 mV too low. A smaller battery, a lower brownout voltage or a longer pulse makes it worse. A 200 mAh battery with 55 s pages needed 39 mV more, and a slowly recovering 500 mAh one with five-minute downloads needed 79 mV more.
+- **A battery that wasn't tested may need more,** even if it's a little better than one that was. Test each band's coldest and oldest corner. Vary the cases' capacities too, so that pages and downloads fall at different distances from the end. With the demo's cell and downloads, testing just one capacity left a threshold 16 mV too low for another within 2% of it. With a peak in the curve's resistance, one was 489 mV too low for another within 0.3%.
 
 ## What's proved, checked and tested
-The proofs are about the model in model.stet and sensor_model.stet, with its 32-bit rounding, and cover the calls that return. A threshold is *safe* for a case if its reader shuts down before any page after which it couldn't save.
+The proofs are about the simulation above, with its 32-bit rounding, as model.stet and sensor_model.stet state it. They cover the cases in your study and the calls that return. A threshold is *safe* for a case if its reader shuts down before any page after which it couldn't save.
+
+The package simulates in two ways: in the fast SIMD *lanes*, and by a *plain version* that takes one pulse at a time. The plain version is proved to follow the simulation's rules, but the lanes are only tested. **So `unconfirmed_table`'s thresholds and pages are only tested.**
 
 **Checked on every call of `shutdown_table`**
 
-The plain version runs the cases again, and the call panics if it disagrees with the table, which only a bug here could cause. It's proved that this check misses nothing below, whatever the lanes did. That it always passes is only tested.
+The plain version runs the cases again, and the call panics if it disagrees with the table, which only a bug here could cause. It's proved that a table which passes keeps the rules below, whatever the lanes did. That every table passes is only tested.
 - However its sensors err within their limits, a tested reader that finds a threshold at every page shuts down in time and saves. It never loses more pages than are counted for it at worst.
 - Each threshold is safe for every case that reaches it, even with a gauge that reads high by its full error, and so is every higher one.
-- With that gauge, no lower one is safe for the case that it names. That case reaches it, and no earlier one that does needs as much.
-- Its count of cases and its pages read, lost and most lost are right, both with true sensors and at worst.
-- A table cell is called unsavable only if no threshold is safe for the case that it names. That case reaches it, and every earlier one that does can save after its first page.
+- Each threshold is the lowest of which that's true. The case that it names is the first that reaches it and needs that much.
+- Each threshold's count of cases, total pages read and lost, and most pages lost are right, both with true sensors and at worst.
+- An unsavable table cell names the first case that reaches it and has no safe threshold.
 
 **Proved, for both calls**
-- A study is refused exactly when its data breaks a rule in study.stet, or the grid has no bands, is out of order or leaves a case out. The refusal names the first bad item.
+- A study is refused exactly when its data breaks a rule in study.stet, or the grid has no bands, is out of order or leaves a case out. What the refusal names is bad, and no earlier cell, reader or case in the same list is.
 - A table cell is marked untested exactly when it has no case of its own. `lookup` gives the entry whose bands hold its arguments, and untested outside the grid.
-- A case is taken to reach just the table cells that its own reader's thermometer could lead it to.
-- The plain version and the lanes are each handed a case's own cell, reader, temperature and age, by the formulas in circuit_model.stet. What the lanes do with them is only tested.
-- Each case is in just one of the lanes' batches. Given the lowest voltage at which the lanes say that it could still save, it needs the first whole millivolt above that, plus its gauge error. The table holds the highest need among the cases that reach a table cell, and has no threshold if one of them can't be saved.
-- The plain version lets a reader live through a pulse, or save, exactly when the model does. If the resistance rises with the charge anywhere in a pulse, the model judges its start, each point that it passes, and its end. Otherwise it judges just the end.
-- A battery that has its reserves (reserves.stet) lives through its next page and could save, and a stride of pages uses no more charge than is allowed for. The lanes skip their tests on that ground, and the confirmation skips trying the saves before a reader's last.
-- `firmware_bytes` refuses exactly a base or a step outside its range, and says which, the base first. Otherwise it gives one byte for each table cell, and the one at a pair of bands is the byte, by the rules above, for the entry that `lookup` gives there.
-- No byte stands for less than its entry's threshold, or for a threshold where the entry has none. One that's exactly on the scale reads back unchanged.
+- A case reaches just the table cells that its own reader's thermometer could lead it to.
+- The lanes are handed every case. Both versions get a case's own cell, reader, temperature and age, by the formulas in circuit_model.stet.
+- Each case's need is rounded toward safety, to the first whole millivolt above the voltage that the lanes found, plus its gauge error. A table cell gets the highest need among the cases that reach it, and no threshold if the lanes can't save one of them.
+- In the plain version, a reader dies in a pulse if it would brown out at the end. If the resistance rises with the charge anywhere in the pulse, its start and each point of the curve that it passes are judged too.
+- A battery above the charge that reserves.stet works out lives through its next page and could save. Both versions save time by skipping tests there.
+- `firmware_bytes` refuses a base or a step exactly when it's out of range, and says which, the base first. Otherwise it gives one byte for each table cell. Firmware that finds a byte by its two bands gets the one for the entry that `lookup` gives, as in "Bytes for firmware".
+- No byte stands for less than its entry's threshold, or for a threshold where the entry has none. A threshold that's exactly on the scale reads back unchanged.
 - No index, sum or conversion can panic. That leaves 13 calls of `panic`, each of which says what it assumes. The loops that drain batteries end, though the lanes' are only proved to do so by a panic after four billion pages.
 
 **Only tested**
-- The lanes give the plain version's results to the last bit, and use the reserves rightly. So `unconfirmed_table`'s thresholds and pages are only tested.
-- A cell's points become the right straight pieces. The lanes, the plain version and the model all share those, so a test compares pulses with ones worked out from the study alone.
-- Where the resistance doesn't rise, a pulse's end is its worst moment, apart from rounding. That same test judges every start and every point.
-- The model agrees with cases worked by hand, and stays within a few millivolts of a separate simulation in fine steps, for pulses of under a minute. It hasn't been compared with a real battery.
-- `unconfirmed_table` names the first of several cases that tie, a study's refusal gives the right reason, and the printed table and the means are right.
-- A reader that goes by the bytes saves, even if its sensors err differently at each page.
+- The lanes give the plain version's results to the last bit, and skip only the tests that they may.
+- A cell's points are joined into the right curve. Both versions and the proofs use that same curve, so `shutdown_table`'s check wouldn't catch a mistake in it.
+- Where the resistance doesn't rise, a pulse's end is its worst moment, apart from rounding.
+- The simulation agrees with cases worked by hand. For one cell and reader, it's within a few millivolts of a separate simulation in fine steps. For others, a threshold can be tens of millivolts too low, even with pulses of under a minute, so add a margin as "What's simulated" says. It hasn't been compared with a real battery.
+- A refusal gives the right reason, and names a bad cell before a bad reader, and either before a bad case.
+- `unconfirmed_table` names the first of several cases that tie, and the printed table and the means are right.
+- A reader that goes by the bytes, and finds a threshold at every page, saves even if its sensors err.
 
 `stet add` reports one unproved guard and three loops that may not end, and says that claims may rule those out. Your program's first `stet prove` repeats some of this package's proofs, which takes about 20 s. slow/as_a_user.sh tries that on the example above.
