@@ -22,3 +22,22 @@
 
 3. **A threshold above the scale takes 254, where the ticket asks for the nearest byte.** One battery at 0 °C and 590 cycles gets 3399 mV, and with a base of 3,000 and a step of 1 its byte is 254. The ticket's 253 would be worse, since at 3253 mV that reader dies without ever stopping. But the call succeeds, so a badly chosen scale silently leaves firmware with no threshold there. This is the open question in NOTES.md. Refusing the scale would show the mistake.
 4. **A tested reader can look up an entry with no threshold, and nothing says which readers can.** With bands of -10 to 4 and 5 to 24 °C, one battery at 4 °C and 590 cycles with a thermometer error of 2 gets 3366 mV. It finds `untested` whenever its thermometer shows 5 or 6. Any case within its error of the grid's outer edges is in the same position. Should the table list such cases?
+
+## 2027-01-09, at 849feab: no bug found
+**Tried,** where the review above didn't look, through a caller that isn't committed:
+- 2,092 random studies of up to 700 mixed cases, with curves of up to 8,000 points that were flat, stepped, noisy or had points under a billionth apart. None panicked. Shuffling or doubling the cases, or adding an unused cell and a reader with errors, changed only what it should. A build without AVX-512, on one core, gave the same tables. So did a release on 300 of the studies, and a development build on part of every fifth.
+- 500 batteries whose thresholds have a closed form. None was too low, and none over 1.02 mV higher.
+- 5,000 tied cases, means that end in a half, 32 calls at once, a printed table of 65,000 table cells, and README.md's C code at each edge of its bands.
+- Times with 300,000 cases, a cell or a reader for each case, and curves of up to 200,000 points. Rule 9 held for short-lived batteries and thermometer errors of 50 too, where errors at most doubled the time.
+
+**More gaps, for the owner to decide.** The four above are still open. Gaps 5 and 6 use the cell and reader of README.md's example, and one battery at 0 °C and 590 cycles.
+
+5. **Switching the light on can cost the save, even if the battery was tested both with it and without.** Test it in two readers, with 70 mW of lighting and with none, and the threshold is 3404 mV. In a separate 64-bit model, it saves if the light stays on or stays off. But if it's read unlit and the light comes on at any of pages 9,655 to 9,692, it passes its last check and then can't save. That reader needs 3433 mV. With a gauge error of 25 the threshold is 3429 mV, and pages 9,655 to 9,660 still fail with a true reading. A study can't describe such a reader, and README.md's list of margins doesn't mention it, though the demo's readers are one device "in daylight" and "in bed". Should a threshold allow for the light coming on, or is a warning enough?
+6. **With a peak in resistance, a tested case's own threshold can be 484 mV too low.** This is where gaps 1 and 2 meet, and README.md says "tens of millivolts" for a tested case. Use gap 1's curve and downloads. A capacity factor of 1.1 gets 3399 mV, and 1.056 gets 3400 mV. In 200 or 2,000 steps a pulse, they can't save in the peak, after pages 1,501 and 1,441, and so need 3883 or 3884 mV. They do live through it, so it's the rule against luck that they break there. It's rare: 2 of 201 capacities from 0.9 to 1.1. Gap 1's question covers it.
+7. **A noisy curve of 5,000 points takes the lanes about 40 times as long, where README.md says five times.** Five is only about right against a smooth curve of as many points, whose own cost README.md leaves out. These are bench/main.stet's times, with its curves changed as shown. The noise multiplies point i's resistance by 1 + 0.01 × sin(i²). Is that fast enough for curves that come straight from a logger? If so, README.md should give these figures.
+
+   | Curves | Ten designs | The confirmed table |
+   |-|-|-|
+   | As committed, of 11 to 101 points | 2.8 s | 3.1 s |
+   | 5,000 points each | 21 s | 8.4 s |
+   | The same, with noise | 118 s | 27 s |
