@@ -1,7 +1,7 @@
 # Notes
 
 ## Open questions
-- Is 254 the right byte for a threshold above the top of the scale? The ticket gives one that's off the scale the nearest byte on it. Above the scale that's 253, which stands for less than the threshold, so a tested reader could lose its save, against rule 1. With a base of 3,000 and a step of 1, 3399 mV would read back as 3253. For now it takes 254, "no threshold to use", and the other table cells keep their bytes. The other safe choice is to refuse the whole scale, which an engineer couldn't overlook.
+None.
 
 ## Rules that always hold
 1. However its sensors err within their limits, a tested reader that finds a threshold at every page shuts down before any page after which it couldn't save, and finishes its save. So it does at any higher thresholds, and at those that the table's bytes stand for, so no byte stands for less than its table cell's threshold.
