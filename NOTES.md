@@ -35,7 +35,7 @@ None.
 - A case outside the grid, or outside its cell's temperature or aging data, is refused. That goes by its true temperature, whatever its thermometer could show. Data is interpolated along straight lines, and never extrapolated.
 - A refusal names the first bad cell, or else the first bad reader, then the grid, then the first bad case.
 - The factors for temperature, age and the case multiply. The resistance factor applies to both the series resistance and the sag, and the recovery time doesn't change.
-- A case keeps one temperature for its whole run.
+- A case keeps one temperature for its whole run, and its reader's light stays as given. README.md has to give the light first among its margins, with its example, and call the formula for it only a guide.
 - Reading and lighting draw power during every pulse, including the save. A download takes its own time, on top of the page's.
 - A page counts as read once its whole reading time has passed.
 - A pulse needs the charge that it would draw at the brownout voltage, so a battery counts as empty slightly early.

@@ -136,6 +136,11 @@ A reader starts full and rested. It shows a page for `page_time`, and then measu
 A battery is an open-circuit voltage behind a series resistance and one RC pair, which sags during a pulse and recovers afterward. Each pulse draws a constant power, and its current is solved in one step, at the lowest charge that it could leave. It's also judged at its starting charge, and at every point of the curve in between, with the same power and sag. So it can't step over a peak in resistance, however narrow.
 
 **A threshold is safe for the tested cases in this model, and has no margin.** It allows for the sensors' errors that you give, and for nothing else. Any higher one is safe too, so add a margin for these:
+- **Switching the light on can lose the save, even if the battery was tested both lit and unlit.** A study can't say when the light comes on, so a reader's light stays as given for its whole run. Tested both ways at 0 °C and 590 cycles, the example's battery gets 3404 mV. Read unlit, and then lit from any of pages 9,655 to 9,692, it passes its check and then can't save. It needs 3433 mV. So add this many millivolts to the unlit reader's gauge error, rounded up:
+
+      light's milliwatts × (the curve's highest milliohms + the sag's) × the case's whole resistance factor ÷ brownout millivolts
+
+  The whole factor is those for temperature, age and the case, multiplied. Here that's 70 × (300 + 80) × 5.37 ÷ 3,000, or 48 mV, and the threshold becomes 3452 mV. **This is only a guide.** Of 200 batteries that were drawn, 8 needed up to 14 mV more.
 - **Solving a pulse in one step can make a threshold too low.** Simulated in fine steps, the demo's thresholds are up to 3 mV too low. A smaller battery, a lower brownout voltage or a longer pulse makes it worse. A 200 mAh battery with 55 s pages needed 39 mV more, and a slowly recovering 500 mAh one with five-minute downloads needed 79 mV more.
 - **A battery that wasn't tested may need more,** even if it's a little better than one that was. Test each band's coldest and oldest corner. Vary the cases' capacities too, so that pages and downloads fall at different distances from the end. With the demo's cell and downloads, testing just one capacity left a threshold 16 mV too low for another within 2% of it. With a peak in the curve's resistance, one was 489 mV too low for another within 0.3%.
 
