@@ -395,6 +395,43 @@ test "the plain version doesn't confirm a threshold that steps over a peak" {
   expect found.lookup(0, 590) is :threshold(_) and unconfirmed(found, peaked_study(600.0)) == 0
 }
 
+// A peak that a reader can live through, since its downloads take only 30 s.
+fn passable_peak(capacity: F64, milliohms: F64 = 520.0) -> Study {
+  var study = peaked_study(milliohms)
+  if edit study.readers[0].download is some(download) { download.pulse.time = 30s }
+  study.cases[0].capacity = capacity
+  study
+}
+
+test "a reader stops before a peak in which it couldn't save, even if no page ends there" {
+  (capacity, entry) = each(
+    (0.968, "3883 mV (1320 read, 1500 lost)"),
+    (1.1, "3882 mV (1500 read, 1711 lost)"),
+    (1.056, "3882 mV (1440 read, 1641 lost)"),
+  )
+
+  expect printed_entry(passable_peak(capacity)) == entry
+}
+
+test "so it does with a gauge that reads wrong" {
+  var study = passable_peak(0.968)
+  study.readers[0].gauge_error_millivolts = 25
+  expect printed_entry(study) == "3908 mV (1305 read, 1515 lost, 1559 at worst)"
+}
+
+test "no capacity gets past that peak by luck" {
+  for thousandths in 900..=1100 {
+    found = whole_table(passable_peak(F64(thousandths) / 1000.0))
+    expect 3870 <= threshold_at(found, 0, 590).millivolts <= 3900
+  }
+}
+
+test "a page that ends in the peak stops the reader, and a peak that it could save in doesn't" {
+  expect printed_entry(passable_peak(0.966)) == "3880 mV (1319 read, 1501 lost)"
+  expect printed_entry(passable_peak(0.970)) == "3888 mV (1320 read, 1500 lost)"
+  expect printed_entry(passable_peak(0.968, milliohms: 450.0)) == "3400 mV (2818 read, 2 lost)"
+}
+
 // The README's cell, with batteries at 590 cycles. Each is given as its temperature, and then its
 // reader's gauge error and thermometer error.
 fn sensed(batteries: [(Int, Int, Int)]) -> Study {
