@@ -37,6 +37,10 @@ test "interpolation doesn't overflow between points that are far apart" {
 // shares nothing with circuit.stet or curves.stet.
 data Level { percent: F64, sag_volts: F64 }
 
+fn level_of(battery: Battery) -> Level {
+  Level { percent: F64(battery.charge) / 1e7, sag_volts: F64(battery.sag) / 1000.0 }
+}
+
 fn on_line(points: [(F64, F64)], x: F64) -> F64 {
   i = (points[1..].find_where(point => point.0 >= x) else panic("past the data")) + 1
   ((x0, y0), (x1, y1)) = (points[i - 1], points[i])
@@ -51,8 +55,8 @@ fn factor(cell: Cell, case: Case, of: fn(Derating) -> F64) -> F64 {
 // `least_volts` is the lowest at a pulse's start and at the points of the curve that it passes.
 data Ended { volts: F64, least_volts: F64, level: Level }
 
-// Returns none if the reader dies at the pulse's end.
-fn from_study(study: Study, case: Case, pulse: Pulse, before: Level) -> Ended? {
+// Returns none if the reader dies at the pulse's end. It's judged at the points up to `highest`.
+fn from_study(study: Study, case: Case, pulse: Pulse, before: Level, highest: F64) -> Ended? {
   (cell, reader) = (study.cells[case.cell], study.readers[case.reader])
   amp_hours = cell.capacity_mah / 1000.0 * case.capacity * factor(cell, case, p => p.capacity)
   ohms_each = case.resistance * factor(cell, case, p => p.resistance) / 1000.0
@@ -63,7 +67,7 @@ fn from_study(study: Study, case: Case, pulse: Pulse, before: Level) -> Ended? {
   if lowest < 0.0 { return none }
 
   settled = 1.0 - (-F64(pulse.time.ms()) / F64(cell.recovery.ms())).exp()
-  passed = cell.curve.map(p => p.percent).filter(percent => lowest < percent < before.percent)
+  passed = cell.curve.map(p => p.percent).filter(percent => lowest < percent <= highest)
   judged = ([lowest, before.percent] + passed).map(percent => {
     open = on_line(cell.curve.map(p => (p.percent, F64(p.millivolts) / 1000.0)), percent)
     series = on_line(cell.curve.map(p => (p.percent, p.milliohms)), percent) * ohms_each
@@ -106,8 +110,9 @@ fn expect_pulses_agree(study: Study, seed: u64) -> Int {
       (subject.refresh, reader.refresh),
       (subject.save, reader.save),
     ] {
-      before = Level { percent: F64(battery.charge) / 1e7, sag_volts: F64(battery.sag) / 1000.0 }
-      (drawn, expected) = (battery.draw(subject, load), from_study(study, case, pulse, before))
+      before = level_of(battery)
+      drawn = battery.draw(subject, load)
+      expected = from_study(study, case, pulse, before, before.percent)
 
       // Rounding may decide a death at the very edge.
       edge = F64(subject.brownout)
@@ -145,4 +150,46 @@ test "so they do if the curve has peaks" (seed: u64) {
 
 test "many readers die in those peaks" {
   expect List.filled_by(8, seed => expect_pulses_agree(peaky_study(u64(seed), 60), 0)).sum() > 10
+}
+
+// Follows each reader up to the first page after which it couldn't save. Returns for how many of
+// them that's only because of a point that they've passed.
+fn expect_saves_agree(study: Study) -> Int {
+  var stopped_by_points = 0
+  for index, subject in circuits(study) {
+    case = study.cases[index]
+    (save, edge) = (study.readers[case.reader].save, F64(subject.brownout) / 1000.0)
+    var battery = Battery(), pages = 0, then = 100.0
+    while battery.draw(subject, subject.reading) is not none {
+      now = level_of(battery)
+      least =
+        from_study(study, case, save, now, then).map(e => min(e.volts, e.least_volts)) else 0.0
+
+      // Rounding may decide a save at the very edge.
+      expect battery.can_save(subject) == (least >= edge) or least.is_near(edge, 2e-5)
+      if not battery.can_save(subject) {
+        if from_study(study, case, save, now, now.percent) is some(e) and e.least_volts >= edge {
+          stopped_by_points += 1
+        }
+
+        break
+      }
+
+      (pages, then) = (pages + 1, now.percent)
+      if not battery.turn_page(subject, pages) { break }
+    }
+  }
+
+  stopped_by_points
+}
+
+test "a reader can save after a page just if it could at every point since the last" (
+  seed: u64,
+  has_peaks: Bool,
+) {
+  _ = expect_saves_agree(if has_peaks { peaky_study(seed, 6) } else { random_study(seed, 6) })
+}
+
+test "many readers are stopped by such a point" {
+  expect List.filled_by(8, seed => expect_saves_agree(peaky_study(u64(seed), 30))).sum() > 10
 }

@@ -20,7 +20,7 @@ pub spec fn pulse(circuit: Circuit, load: Load, charge: Int, sag: F32) -> State?
   piece = try piece_holding(circuit.curve, charge_left)
   millivolts = millivolts_on(circuit, load, sag, piece, charge_left)
   if not (millivolts >= circuit.brownout) { return none }
-  if dies_on_the_way(circuit, load, charge, sag) { return none }
+  if dies_on_the_way(circuit, load, charge, sag, charge) { return none }
 
   amps = load.milliwatts / millivolts
   State {
@@ -45,20 +45,28 @@ pub spec fn millivolts_on(
   0.5 * (source + (source * source - 4.0 * load.milliwatts * milliohms).sqrt())
 }
 
-// Whether the reader browns out at a pulse's start, or at a point of the curve that it passes.
+// Whether the reader browns out at a pulse's start, or at a point of the curve above its end and no
+// higher than `top`. Those are the points that it passes, if `top` is its starting charge.
 //
 // If the resistance doesn't rise with the charge anywhere on the way, none of those is worse than
 // the pulse's end. So the end alone decides, and rounding can't overrule it.
-pub spec fn dies_on_the_way(circuit: Circuit, load: Load, charge: Int, sag: F32) -> Bool {
+pub spec fn dies_on_the_way(circuit: Circuit, load: Load, charge: Int, sag: F32, top: Int) -> Bool {
   opaque
 
-  rises_between(circuit.curve, charge - load.most_charge, charge)
-    and any piece in circuit.curve { dies_on(circuit, load, charge, sag, piece) }
+  rises_between(circuit.curve, charge - load.most_charge, top)
+    and any piece in circuit.curve { dies_on(circuit, load, charge, sag, top, piece) }
 }
 
-pub spec fn dies_on(circuit: Circuit, load: Load, charge: Int, sag: F32, piece: Segment) -> Bool {
+pub spec fn dies_on(
+  circuit: Circuit,
+  load: Load,
+  charge: Int,
+  sag: F32,
+  top: Int,
+  piece: Segment,
+) -> Bool {
   starts_here = piece.start <= charge < piece.end
-  passes_point = charge - load.most_charge < piece.start <= charge
+  passes_point = charge - load.most_charge < piece.start <= top
   (starts_here and not (millivolts_on(circuit, load, sag, piece, charge) >= circuit.brownout))
     or (passes_point
       and not (millivolts_on(circuit, load, sag, piece, piece.start) >= circuit.brownout))
@@ -96,8 +104,23 @@ pub spec fn after_page(circuit: Circuit, page: Int) -> State? {
   then(circuit, turned(circuit, page - 1), circuit.reading)
 }
 
+// The charge at the end of a page, or before the first. A reader that has died has none.
+pub spec fn charge_after(circuit: Circuit, page: Int) -> Int {
+  if page <= 0 { full_charge } else { after_page(circuit, page)?.charge else 0 }
+}
+
+// The save has to work at each point that was passed since the page before, too, with the sag that
+// there is now. Otherwise a reader could get past a peak just because no page ended in it.
 pub spec fn can_save_after(circuit: Circuit, page: Int) -> Bool {
-  then(circuit, after_page(circuit, page), circuit.save) is not none
+  after_page(circuit, page) is some(now)
+    and pulse(circuit, circuit.save, now.charge, now.sag) is not none
+    and not dies_on_the_way(
+      circuit,
+      circuit.save,
+      now.charge,
+      now.sag,
+      charge_after(circuit, page - 1),
+    )
 }
 
 pub spec fn is_below(circuit: Circuit, page: Int, threshold: F32) -> Bool {
@@ -150,6 +173,55 @@ pub spec fn pages_possible(circuit: Circuit) -> Int { final_page(circuit, 0) }
 // A whole threshold, as a reader compares it. A spec's sums have no limit, so this gives them one.
 pub spec fn as_voltage(millivolts: Int) -> F32 {
   F32(min(max(millivolts, Int.min_value()), Int.max_value()))
+}
+
+// A safe threshold never takes a reader past a point of the curve at which its save would brown
+// out, wherever its pages end.
+pub proof fn passes_no_bad_point(circuit: Circuit, threshold: F32, piece: Segment) {
+  require is_safe(circuit, threshold), circuit.curve.has(piece)
+  require piece.start > charge_after(circuit, pages_read(circuit, threshold))
+  claim any page in 1..pages_read(circuit, threshold) + 1 { clears(circuit, page, piece) }
+
+  page = page_passing(circuit, piece.start, pages_read(circuit, threshold))
+  prove can_save_after(circuit, page)
+  if after_page(circuit, page) is some(now) {
+    unfold dies_on_the_way(
+      circuit,
+      circuit.save,
+      now.charge,
+      now.sag,
+      charge_after(circuit, page - 1),
+    )
+  }
+
+  prove clears(circuit, page, piece)
+}
+
+// This page takes the reader past the point that starts this piece, and its save would work there.
+// That's left to the save's own end, if the resistance doesn't rise from there up.
+spec fn clears(circuit: Circuit, page: Int, piece: Segment) -> Bool {
+  now = after_page(circuit, page) else return false
+  top = charge_after(circuit, page - 1)
+  now.charge < piece.start <= top
+    and if rises_between(circuit.curve, now.charge - circuit.save.most_charge, top) {
+      millivolts_on(circuit, circuit.save, now.sag, piece, piece.start) >= circuit.brownout
+    } else {
+      pulse(circuit, circuit.save, now.charge, now.sag) is not none
+    }
+}
+
+// The page in which a reader passes a charge, if it has by the end of this one.
+spec fn page_passing(circuit: Circuit, charge: Int, page: Int) -> Int {
+  require charge_after(circuit, page) < charge <= full_charge
+  decreases max(page, 0)
+  claim 1 <= result <= page
+  claim charge_after(circuit, result) < charge <= charge_after(circuit, result - 1)
+
+  if charge <= charge_after(circuit, page - 1) {
+    page
+  } else {
+    page_passing(circuit, charge, page - 1)
+  }
 }
 
 // So a gauge's error can be added to a threshold.

@@ -121,16 +121,16 @@ proof fn depends_on_rise(circuit: Circuit, load: Load, charge: Int, sag: F32, la
 
   require charge <= full_charge, identical(piece_holding(curve, charge_left), some(last))
 
-  claim model.dies_on_the_way(circuit, load, charge, sag)
+  claim model.dies_on_the_way(circuit, load, charge, sag, charge)
     == (charge >= last.next_rise
       and if charge < last.end {
-        model.dies_on(circuit, load, charge, sag, last)
+        model.dies_on(circuit, load, charge, sag, charge, last)
       } else {
-        any piece in curve { model.dies_on(circuit, load, charge, sag, piece) }
+        any piece in curve { model.dies_on(circuit, load, charge, sag, charge, piece) }
       })
 
   unfold piece_holding(curve, charge_left)
-  unfold model.dies_on_the_way(circuit, load, charge, sag)
+  unfold model.dies_on_the_way(circuit, load, charge, sag, charge)
   curves.all_are_in_order(curve)
   if curve.find_where(piece => piece.start <= charge_left < piece.end) is some(index) {
     prove identical(curve[index], last)
@@ -140,13 +140,16 @@ proof fn depends_on_rise(circuit: Circuit, load: Load, charge: Int, sag: F32, la
 
 // Whether a pulse browns out at its start, or at a point of the curve that it passes.
 pub fn browns_out_early(circuit: Circuit, load: Load, charge: i32, sag: F32) -> Bool {
-  claim result == any piece in circuit.curve { model.dies_on(circuit, load, charge, sag, piece) }
+  claim result
+    == any piece in circuit.curve { model.dies_on(circuit, load, charge, sag, charge, piece) }
 
   curve = circuit.curve[..]
   charge_left = Int(charge) - load.most_charge
   proof curves.all_are_in_order(circuit.curve)
   for index in curve.partition_point(piece => piece.end <= charge_left)..curve.size {
-    invariant every i in 0..index { not model.dies_on(circuit, load, charge, sag, curve[i]) }
+    invariant every i in 0..index {
+      not model.dies_on(circuit, load, charge, sag, charge, curve[i])
+    }
 
     piece = curve[index]
     if piece.start > charge { break }

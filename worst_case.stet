@@ -126,14 +126,16 @@ pub proof fn lives_above(strain: Strain, lowest: Int, charge: Int, sag: F32) {
   holds_its_own(circuit.curve, index)
   prove strain.is_borne_at(circuit.curve[index], charge_left)
   unfold strain.is_borne_at(circuit.curve[index], charge_left)
-  prove every piece in circuit.curve { not model.dies_on(circuit, load, charge, sag, piece) } by {
+  prove every piece in circuit.curve {
+    not model.dies_on(circuit, load, charge, sag, charge, piece)
+  } by {
     if piece.start <= charge < piece.end { prove strain.is_borne_at(piece, charge) }
     if charge_left < piece.start { prove strain.is_borne_at(piece, piece.start) }
     unfold strain.is_borne_at(piece, charge)
     unfold strain.is_borne_at(piece, piece.start)
   }
 
-  unfold model.dies_on_the_way(circuit, load, charge, sag)
+  unfold model.dies_on_the_way(circuit, load, charge, sag, charge)
   unfold model.pulse(circuit, load, charge, sag)
 }
 
