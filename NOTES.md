@@ -11,11 +11,12 @@ None.
 5. The pages that a threshold is said to cost are the pages that its own cases really lose with true sensors. A reader that finds a threshold at every page never loses more than are counted for it at worst. That's at the table's own thresholds, and a byte that stands for more can cost more.
 6. Data that makes no sense, or that doesn't cover a case, is refused and never guessed at.
 7. No reader is counted as living through a page, refresh or download, or as saving, if it would brown out at that pulse's start, at a point of the curve that it passes, or at its end.
-8. If a curve's resistance never rises with the charge, each pulse's end alone decides, and rule 7 costs it almost no time.
+8. If a curve's resistance never rises with the charge, each pulse's end alone decides, and rules 7 and 13 cost it almost no time.
 9. Sensors with no errors change no entry, and cost almost no time. With errors, neither call takes more than about three times as long as without, except as rule 10 requires.
 10. `shutdown_table` confirms every case that reaches a threshold, even if its own table cell is unsavable. So a study that's mostly unsavable may take over three times as long with errors as without.
 11. There's exactly one byte for each table cell, and firmware that finds it by its two bands gets the byte for the entry that a lookup gives.
 12. A threshold that's exactly on the scale reads back from its byte unchanged.
+13. No threshold lets a tested reader go past a point of the curve at which its save would brown out.
 
 ## Other rules
 - A threshold has no margin beyond its sensors' errors, and a pulse is solved in one step. README.md has to warn of that, and that a reader may look up an entry with no threshold.
@@ -28,9 +29,11 @@ None.
 - The voltage compared with a threshold is the one just before a page turn, with the light still on.
 - Every call of `shutdown_table` is confirmed by the plain version, without vectors.
 - A threshold that only works by luck isn't safe. A reader has to stop before any page after which it couldn't save, even if it could later. So a case that can't save after its first page is unsavable.
+- The save after a page is also judged at each point above the charge now, up to and including the charge when the page before ended, or a full one. It has the sag that there is now. If it would brown out at one, the reader couldn't save after that page. That doesn't kill a reader with no threshold.
+- A download can miss a peak by luck, so README.md has to say to vary the capacities.
 - A curve whose resistance has a peak is accepted. Each point counts, even if it's less than a billionth of the battery from the next.
 - A pulse passes the points above the lowest charge that it could leave, up to and including its starting charge. Those and its start only decide whether the reader lives, and don't change the voltage, charge or sag that it ends with.
-- If the resistance doesn't rise anywhere in a pulse, nothing in it is worse than its end. So only the end is judged, and rounding can't set rule 7 against rule 8.
+- If the resistance doesn't rise anywhere in a pulse, nothing in it is worse than its end. So only the end is judged, and rounding can't set rule 7 or 13 against rule 8. For the save after a page, that takes in the points passed since the page before.
 - Temperatures are whole degrees Celsius, and age is a count of charge cycles. A band includes its lower edge and not its upper one.
 - A case outside the grid, or outside its cell's temperature or aging data, is refused. That goes by its true temperature, whatever its thermometer could show. Data is interpolated along straight lines, and never extrapolated.
 - A refusal names the first bad cell, or else the first bad reader, then the grid, then the first bad case.

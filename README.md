@@ -135,6 +135,8 @@ A reader starts full and rested. It shows a page for `page_time`, and then measu
 
 A battery is an open-circuit voltage behind a series resistance and one RC pair, which sags during a pulse and recovers afterward. Each pulse draws a constant power, and its current is solved in one step, at the lowest charge that it could leave. It's also judged at its starting charge, and at every point of the curve in between, with the same power and sag. So it can't step over a peak in resistance, however narrow.
 
+The save after each page is also judged at every point of the curve that the reader has passed since the page before ended, or since it was full, with the sag that it has now. If it would brown out at one, that counts as a page after which the reader couldn't save. So a reader has to stop before a peak in which it couldn't save, even if no page ends there.
+
 **A threshold is safe for the tested cases in this model, and has no margin.** It allows for the sensors' errors that you give, and for nothing else. Any higher one is safe too, so add a margin for these:
 - **Switching the light on can lose the save, even if the battery was tested both lit and unlit.** A study can't say when the light comes on, so a reader's light stays as given for its whole run. Tested both ways at 0 °C and 590 cycles, the example's battery gets 3404 mV. Read unlit, and then lit from any of pages 9,655 to 9,692, it passes its check and then can't save. It needs 3433 mV. So add this many millivolts to the unlit reader's gauge error, rounded up:
 
@@ -142,10 +144,10 @@ A battery is an open-circuit voltage behind a series resistance and one RC pair,
 
   The whole factor is those for temperature, age and the case, multiplied. Here that's 70 × (300 + 80) × 5.37 ÷ 3,000, or 48 mV, and the threshold becomes 3452 mV. **This is only a guide.** Of 200 batteries that were drawn, 8 needed up to 14 mV more.
 - **Solving a pulse in one step can make a threshold too low.** Simulated in fine steps, the demo's thresholds are up to 3 mV too low. A smaller battery, a lower brownout voltage or a longer pulse makes it worse. A 200 mAh battery with 55 s pages needed 39 mV more, and a slowly recovering 500 mAh one with five-minute downloads needed 79 mV more.
-- **A battery that wasn't tested may need more,** even if it's a little better than one that was. Test each band's coldest and oldest corner. Vary the cases' capacities too, so that pages and downloads fall at different distances from the end. With the demo's cell and downloads, testing just one capacity left a threshold 16 mV too low for another within 2% of it. With a peak in the curve's resistance, one was 489 mV too low for another within 0.3%.
+- **A battery that wasn't tested may need more,** even if it's a little better than one that was. Test each band's coldest and oldest corner. Vary the cases' capacities too, so that pages and downloads fall at different distances from the end. With the demo's cell and downloads, testing just one capacity left a threshold 16 mV too low for another within 2% of it. A download can also miss a peak in the curve's resistance by luck. That left one threshold 492 mV too low for a battery with 0.1% less capacity.
 
 ## What's proved, checked and tested
-The proofs are about the simulation above, with its 32-bit rounding, as model.stet and sensor_model.stet state it. They cover the cases in your study and the calls that return. A threshold is *safe* for a case if its reader shuts down before any page after which it couldn't save.
+The proofs are about the simulation above, with its 32-bit rounding, as model.stet and sensor_model.stet state it. They cover the cases in your study and the calls that return. A threshold is *safe* for a case if its reader shuts down before any page after which it couldn't save, whether there or at a point that it has just passed.
 
 The package simulates in two ways: in the fast SIMD *lanes*, and by a *plain version* that takes one pulse at a time. The plain version is proved to follow the simulation's rules, but the lanes are only tested. **So `unconfirmed_table`'s thresholds and pages are only tested.**
 
@@ -154,7 +156,8 @@ The package simulates in two ways: in the fast SIMD *lanes*, and by a *plain ver
 The plain version runs the cases again, and the call panics if it disagrees with the table, which only a bug here could cause. It's proved that a table which passes keeps the rules below, whatever the lanes did. That every table passes is only tested.
 - However its sensors err within their limits, a tested reader that finds a threshold at every page shuts down in time and saves. It never loses more pages than are counted for it at worst.
 - Each threshold is safe for every case that reaches it, even with a gauge that reads high by its full error, and so is every higher one.
-- Each threshold is the lowest of which that's true. The case that it names is the first that reaches it and needs that much.
+- So no threshold lets such a case go past a point of the curve at which its save would brown out. If the resistance doesn't rise from the save's end up to where the page before ended, that end alone is judged.
+- Each threshold is the lowest that's safe in that way. The case that it names is the first that reaches it and needs that much.
 - Each threshold's count of cases, total pages read and lost, and most pages lost are right, both with true sensors and at worst.
 - An unsavable table cell names the first case that reaches it and has no safe threshold.
 

@@ -154,6 +154,7 @@ type Lanes {
   is_running: Counts = [0; lane_count],
   charge: Ints = [0; lane_count],
   sag: Floats = [0.0; lane_count],
+  turned_at: Ints = [0; lane_count],  // The save is judged at each point up to this charge.
   pages: Counts = [0; lane_count],
   measured: Floats = [0.0; lane_count],
   could_always_save: Counts = [0; lane_count],
@@ -194,6 +195,7 @@ fn Lanes.load(edit self, k: Lane, circuit: Circuit, from: Checkpoint, threshold:
   @is_running[k] = 1
   @charge[k] = from.charge
   @sag[k] = from.sag
+  @turned_at[k] = from.charge
   @pages[k] = from.pages
   @could_always_save[k] = 1
   @lowest_safe[k] = from.lowest_safe
@@ -262,6 +264,9 @@ inline fn Lanes.cruise(edit self, edit cruise: Cruise, pieces: Pieces, most_page
     @note_measured(k, 0.5 * cruise.lowest_doubled[k])
   }
 
+  // A cruise leaves each battery its reserves, so its next save can't fail at a point above this.
+  @turned_at = @charge
+
   true
 }
 
@@ -326,7 +331,13 @@ inline fn Lanes.test_page(edit self, circuits: [Circuit]) {
   if is_save_in_doubt {
     // The save is only tried, and leaves the battery as it was.
     @windows.cover(circuits, @is_running, :both, k => @charge[k] -% @save.most_charge[k])
-    lasts = @lasts_to_end(circuits, @save, circuit => circuit.save, k => @could_always_save[k])
+    lasts = @lasts_to_end(
+      circuits,
+      @save,
+      circuit => circuit.save,
+      @turned_at,
+      k => @could_always_save[k],
+    )
     for k in 0..lane_count {
       @could_always_save[k] &= lasts[k] & flag(@millivolts_under(@save, :both, k) >= @brownout[k])
     }
@@ -338,7 +349,7 @@ inline fn Lanes.test_page(edit self, circuits: [Circuit]) {
 
 inline fn Lanes.read_page(edit self, circuits: [Circuit]) {
   @windows.cover(circuits, @is_running, :both, k => @charge[k] -% @reading.most_charge[k])
-  @is_running = @lasts_to_end(circuits, @reading, circuit => circuit.reading, _ => 1)
+  @is_running = @lasts_to_end(circuits, @reading, circuit => circuit.reading, @charge, _ => 1)
   for k in 0..lane_count {
     millivolts = @millivolts_under(@reading, :both, k)
     @measured[k] = millivolts
@@ -349,8 +360,9 @@ inline fn Lanes.read_page(edit self, circuits: [Circuit]) {
 }
 
 inline fn Lanes.turn_page(edit self, circuits: [Circuit]) {
+  @turned_at = @charge
   @windows.cover(circuits, @is_running, :both, k => @charge[k] -% @refresh.most_charge[k])
-  @is_running = @lasts_to_end(circuits, @refresh, circuit => circuit.refresh, _ => 1)
+  @is_running = @lasts_to_end(circuits, @refresh, circuit => circuit.refresh, @charge, _ => 1)
   for k in 0..lane_count {
     millivolts = @millivolts_under(@refresh, :both, k)
     @is_running[k] &= flag(millivolts >= @brownout[k])
@@ -364,31 +376,35 @@ inline fn Lanes.turn_page(edit self, circuits: [Circuit]) {
       circuits,
       @download,
       circuit => circuit.download,
+      @charge,
       k => flag(@download_turn[k] == @turns),
     )
     @download_where_due(:both)
   }
 }
 
-// Returns the running lanes, less those that take this pulse and brown out before its end. That
-// takes a rise in resistance, and the few pulses that meet one are judged a lane at a time.
+// Returns the running lanes, less those that take this pulse and brown out at its start, or at a
+// point up to `top`. That takes a rise in resistance, and the few pulses that meet one are judged a
+// lane at a time.
 inline fn Lanes.lasts_to_end(
   self,
   circuits: [Circuit],
   loads: Loads,
   load_of: fn(Circuit) -> Load,
+  top: Ints,
   is_due: fn(Int) -> u32,
 ) -> Counts {
   var lasts = @is_running
   var doubtful = flagged_lanes(k => {
     next_rise = @windows.next_rise(k, @charge[k] -% loads.most_charge[k])
-    @is_running[k] & is_due(k) & flag(@charge[k] >= next_rise)
+    @is_running[k] & is_due(k) & flag(top[k] >= next_rise)
   })
 
   while doubtful != 0 {
     k = masks.first_set_bit(doubtful)
     circuit = circuits.get(k) else panic("a lane that's running has a circuit")
-    lasts[k] = flag(not plain.browns_out_early(circuit, load_of(circuit), @charge[k], @sag[k]))
+    lasts[k] =
+      flag(not plain.browns_out_early(circuit, load_of(circuit), @charge[k], @sag[k], top[k]))
     doubtful = masks.clear_first_set_bit(doubtful)
   }
 

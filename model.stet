@@ -177,24 +177,32 @@ pub spec fn as_voltage(millivolts: Int) -> F32 {
 
 // A safe threshold never takes a reader past a point of the curve at which its save would brown
 // out, wherever its pages end.
-pub proof fn passes_no_bad_point(circuit: Circuit, threshold: F32, piece: Segment) {
-  require is_safe(circuit, threshold), circuit.curve.has(piece)
-  require piece.start > charge_after(circuit, pages_read(circuit, threshold))
-  claim any page in 1..pages_read(circuit, threshold) + 1 { clears(circuit, page, piece) }
+pub proof fn passes_no_bad_point(circuit: Circuit, threshold: F32, index: Int) {
+  spec (piece, last) = (circuit.curve[index], pages_read(circuit, threshold))
 
-  page = page_passing(circuit, piece.start, pages_read(circuit, threshold))
-  prove can_save_after(circuit, page)
+  require is_safe(circuit, threshold), 0 <= index < circuit.curve.size
+  require piece.start > charge_after(circuit, last)
+
+  claim any page in 1..last + 1 { clears(circuit, page, piece) }
+
+  page = page_passing(circuit, piece.start, last)
+  is_cleared(circuit, page, index)
+}
+
+proof fn is_cleared(circuit: Circuit, page: Int, index: Int) {
+  spec (piece, top) = (circuit.curve[index], charge_after(circuit, page - 1))
+
+  require page >= 1, can_save_after(circuit, page), 0 <= index < circuit.curve.size
+  require charge_after(circuit, page) < piece.start <= top
+
+  claim clears(circuit, page, piece)
+
   if after_page(circuit, page) is some(now) {
-    unfold dies_on_the_way(
-      circuit,
-      circuit.save,
-      now.charge,
-      now.sag,
-      charge_after(circuit, page - 1),
-    )
+    unfold dies_on_the_way(circuit, circuit.save, now.charge, now.sag, top)
+    prove if rises_between(circuit.curve, now.charge - circuit.save.most_charge, top) {
+      not dies_on(circuit, circuit.save, now.charge, now.sag, top, piece)
+    }
   }
-
-  prove clears(circuit, page, piece)
 }
 
 // This page takes the reader past the point that starts this piece, and its save would work there.

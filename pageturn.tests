@@ -432,6 +432,13 @@ test "a page that ends in the peak stops the reader, and a peak that it could sa
   expect printed_entry(passable_peak(0.968, milliohms: 450.0)) == "3400 mV (2818 read, 2 lost)"
 }
 
+test "a download can still miss a peak by luck, as the README warns" {
+  (capacity, millivolts) = each((0.951, 3902), (0.952, 3410))
+  var study = passable_peak(capacity, milliohms: 450.0)
+  if edit study.readers[0].download is some(download) { download.pulse.milliwatts = 1000.0 }
+  expect threshold_at(whole_table(study), 0, 590).millivolts == millivolts
+}
+
 // The README's cell, with batteries at 590 cycles. Each is given as its temperature, and then its
 // reader's gauge error and thermometer error.
 fn sensed(batteries: [(Int, Int, Int)]) -> Study {

@@ -28,6 +28,7 @@ pub fn replay(circuit: Circuit, threshold: Int) -> Ending {
   var battery = Battery(), pages = 0
   loop {
     invariant pages >= 0 and battery.is_at(circuit, model.turned(circuit, pages))
+    invariant battery.turned_at == model.charge_after(circuit, pages)
     invariant model.pages_read(circuit, limit) == model.last_page(circuit, limit, pages)
     invariant pages == 0 or not model.is_below(circuit, pages, limit)
     decreases battery.charge + full_charge
@@ -45,11 +46,12 @@ pub type Charge = i32 where -full_charge <= it <= full_charge
 pub type Battery {
   pub readonly charge: Charge,
   pub readonly sag: F32,  // The voltage across the RC pair.
+  pub readonly turned_at: Charge,  // Its charge at the end of the last page that was turned.
   segment: Segment,  // The piece of the curve that the last pulse read, which saves most searches.
-} where segment.start >= 0
+} where segment.start >= 0, charge <= turned_at
 
 pub fn Battery.new(charge: Charge = full_charge) -> Battery {
-  Battery { charge, sag: 0.0, segment: no_segment }
+  Battery { charge, sag: 0.0, turned_at: charge, segment: no_segment }
 }
 
 pub spec fn Battery.is_at(self, circuit: Circuit, expected: State?) -> Bool {
@@ -63,14 +65,27 @@ fn Battery.shut_down(self, circuit: Circuit, pages_read: Int) -> Ending {
   if @can_save(circuit) { :saved(pages_read) } else { :save_failed(pages_read) }
 }
 
+// The save is also judged at each point that has been passed since the page before ended.
 pub fn Battery.can_save(self, circuit: Circuit) -> Bool {
+  claim if @segment.is_from(circuit.curve) {
+    result
+      == (model.pulse(circuit, circuit.save, @charge, @sag) is not none
+        and not model.dies_on_the_way(circuit, circuit.save, @charge, @sag, @turned_at))
+  }
+
   var trial = copy self
   trial.draw(circuit, circuit.save) is not none
+    and not dies_on_the_way(circuit, circuit.save, @charge, @sag, @turned_at, trial.segment)
 }
 
 // Returns false if the reader dies.
 pub fn Battery.turn_page(edit self, circuit: Circuit, pages_read: Int) -> Bool {
-  @draw(circuit, circuit.refresh) is not none and @download_if_due(circuit, pages_read)
+  @refresh(circuit) and @download_if_due(circuit, pages_read)
+}
+
+pub inline fn Battery.refresh(edit self, circuit: Circuit) -> Bool {
+  @turned_at = @charge
+  @draw(circuit, circuit.refresh) is not none
 }
 
 pub inline fn Battery.download_if_due(edit self, circuit: Circuit, pages_read: Int) -> Bool {
@@ -94,20 +109,7 @@ pub inline fn Battery.draw(edit self, circuit: Circuit, load: Load) -> F32? {
 
   millivolts = millivolts_on(circuit, load, @sag, @segment, i32(charge_left))
   if not (millivolts >= circuit.brownout) { return none }
-  proof if @segment.is_from(circuit.curve) {
-    depends_on_rise(circuit, load, @charge, @sag, @segment)
-  }
-
-  if @charge >= @segment.next_rise {
-    // Most pulses stay on one piece, and so pass no point.
-    browns_out = if @charge < @segment.end {
-      browns_out_on(circuit, load, @sag, @segment, @charge)
-    } else {
-      browns_out_early(circuit, load, @charge, @sag)
-    }
-
-    if browns_out { return none }
-  }
+  if dies_on_the_way(circuit, load, @charge, @sag, @charge, @segment) { return none }
 
   amps = load.milliwatts / millivolts
   @sag = @sag * load.sag_kept + amps * load.sag_milliohms
@@ -115,49 +117,81 @@ pub inline fn Battery.draw(edit self, circuit: Circuit, load: Load) -> F32? {
   millivolts
 }
 
+// Whether a pulse that ends on the piece `last` browns out at its start, or at a point up to `top`.
+inline fn dies_on_the_way(
+  circuit: Circuit,
+  load: Load,
+  charge: i32,
+  sag: F32,
+  top: i32,
+  last: Segment,
+) -> Bool {
+  spec is_last = identical(piece_holding(circuit.curve, charge - load.most_charge), some(last))
+
+  proved require charge <= top <= full_charge
+  claim if is_last {
+    result == model.dies_on_the_way(circuit, load, charge, sag, top)
+  }
+
+  proof if is_last { depends_on_rise(circuit, load, charge, sag, top, last) }
+  if top < last.next_rise { return false }
+
+  // Most pulses stay on one piece, and so pass no point.
+  if top < last.end { return browns_out_on(circuit, load, sag, last, charge) }
+  browns_out_early(circuit, load, charge, sag, top)
+}
+
 // The piece that a pulse ends on tells how much of the curve has to be looked at.
-proof fn depends_on_rise(circuit: Circuit, load: Load, charge: Int, sag: F32, last: Segment) {
+proof fn depends_on_rise(
+  circuit: Circuit,
+  load: Load,
+  charge: Int,
+  sag: F32,
+  top: Int,
+  last: Segment,
+) {
   spec (curve, charge_left) = (circuit.curve, charge - load.most_charge)
 
-  require charge <= full_charge, identical(piece_holding(curve, charge_left), some(last))
+  require charge <= top <= full_charge, identical(piece_holding(curve, charge_left), some(last))
 
-  claim model.dies_on_the_way(circuit, load, charge, sag, charge)
-    == (charge >= last.next_rise
-      and if charge < last.end {
-        model.dies_on(circuit, load, charge, sag, charge, last)
+  claim model.dies_on_the_way(circuit, load, charge, sag, top)
+    == (top >= last.next_rise
+      and if top < last.end {
+        model.dies_on(circuit, load, charge, sag, top, last)
       } else {
-        any piece in curve { model.dies_on(circuit, load, charge, sag, charge, piece) }
+        any piece in curve { model.dies_on(circuit, load, charge, sag, top, piece) }
       })
 
   unfold piece_holding(curve, charge_left)
-  unfold model.dies_on_the_way(circuit, load, charge, sag, charge)
+  unfold model.dies_on_the_way(circuit, load, charge, sag, top)
   curves.all_are_in_order(curve)
   if curve.find_where(piece => piece.start <= charge_left < piece.end) is some(index) {
     prove identical(curve[index], last)
-    curves.foresees_rises(curve, index, charge_left, charge)
+    curves.foresees_rises(curve, index, charge_left, top)
   }
 }
 
-// Whether a pulse browns out at its start, or at a point of the curve that it passes.
-pub fn browns_out_early(circuit: Circuit, load: Load, charge: i32, sag: F32) -> Bool {
-  claim result
-    == any piece in circuit.curve { model.dies_on(circuit, load, charge, sag, charge, piece) }
+// Whether a pulse browns out at its start, or at a point of the curve from its end up to `top`.
+pub fn browns_out_early(circuit: Circuit, load: Load, charge: i32, sag: F32, top: i32) -> Bool {
+  claim if charge <= top {
+    result == any piece in circuit.curve { model.dies_on(circuit, load, charge, sag, top, piece) }
+  }
 
   curve = circuit.curve[..]
   charge_left = Int(charge) - load.most_charge
   proof curves.all_are_in_order(circuit.curve)
   for index in curve.partition_point(piece => piece.end <= charge_left)..curve.size {
-    invariant every i in 0..index {
-      not model.dies_on(circuit, load, charge, sag, charge, curve[i])
-    }
+    invariant every i in 0..index { not model.dies_on(circuit, load, charge, sag, top, curve[i]) }
 
     piece = curve[index]
-    if piece.start > charge { break }
+    if piece.start > top { break }
     if piece.start > charge_left and browns_out_on(circuit, load, sag, piece, piece.start) {
       return true
     }
 
-    if charge < piece.end and browns_out_on(circuit, load, sag, piece, charge) { return true }
+    if piece.start <= charge < piece.end and browns_out_on(circuit, load, sag, piece, charge) {
+      return true
+    }
   }
 
   false

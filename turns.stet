@@ -164,6 +164,7 @@ spec fn Run.is_ready_for(self, step: Step, pages: Int) -> Bool {
 
   (if step is :reading { pages >= 0 } else { pages > 0 })
     and @battery.is_at(@circuit, expected)
+    and (step is :refresh or @battery.turned_at == model.charge_after(@circuit, pages))
     and is_enough_to_save(@circuit, @to_save)
     and model.pages_possible(@circuit) == model.final_page(@circuit, pages)
     and every k in 0..tried_count {
@@ -196,7 +197,7 @@ inline fn Run.take_turn(edit self, step: Step, pages: Size) -> Outcome? {
 
   is_alive = match step {
     :reading => @read_page(pages + 1)
-    :refresh => @battery.draw(@circuit, @circuit.refresh) is not none
+    :refresh => @battery.refresh(@circuit)
     :download => @battery.download_if_due(@circuit, pages)
   }
 

@@ -112,7 +112,13 @@ pub spec fn Strain.is_borne_from(self, lowest: Int) -> Bool {
   }
 }
 
-// So the reader lives through the whole of any pulse that goes no lower.
+// The reader lives through the whole of this pulse, and would at any point above it.
+pub spec fn is_sure(circuit: Circuit, load: Load, charge: Int, sag: F32) -> Bool {
+  model.pulse(circuit, load, charge, sag) is not none
+    and every top: Int { not model.dies_on_the_way(circuit, load, charge, sag, top) }
+}
+
+// That's true of any pulse that goes no lower than where it's borne from.
 pub proof fn lives_above(strain: Strain, lowest: Int, charge: Int, sag: F32) {
   spec (circuit, load) = (strain.circuit, strain.load)
   spec charge_left = charge - load.most_charge
@@ -120,22 +126,25 @@ pub proof fn lives_above(strain: Strain, lowest: Int, charge: Int, sag: F32) {
   require strain.is_borne_from(lowest), 0 <= lowest <= charge_left, charge <= full_charge
   require 0.0 <= sag <= strain.sag
 
-  claim model.pulse(circuit, load, charge, sag) is not none
+  claim is_sure(circuit, load, charge, sag)
 
   index = circuit.curve.partition_point(piece => piece.start <= charge_left) - 1
   holds_its_own(circuit.curve, index)
   prove strain.is_borne_at(circuit.curve[index], charge_left)
   unfold strain.is_borne_at(circuit.curve[index], charge_left)
-  prove every piece in circuit.curve {
-    not model.dies_on(circuit, load, charge, sag, charge, piece)
-  } by {
-    if piece.start <= charge < piece.end { prove strain.is_borne_at(piece, charge) }
-    if charge_left < piece.start { prove strain.is_borne_at(piece, piece.start) }
-    unfold strain.is_borne_at(piece, charge)
-    unfold strain.is_borne_at(piece, piece.start)
+  prove every top: Int { not model.dies_on_the_way(circuit, load, charge, sag, top) } by {
+    prove every piece in circuit.curve {
+      not model.dies_on(circuit, load, charge, sag, top, piece)
+    } by {
+      if piece.start <= charge < piece.end { prove strain.is_borne_at(piece, charge) }
+      if charge_left < piece.start { prove strain.is_borne_at(piece, piece.start) }
+      unfold strain.is_borne_at(piece, charge)
+      unfold strain.is_borne_at(piece, piece.start)
+    }
+
+    unfold model.dies_on_the_way(circuit, load, charge, sag, top)
   }
 
-  unfold model.dies_on_the_way(circuit, load, charge, sag, charge)
   unfold model.pulse(circuit, load, charge, sag)
 }
 
