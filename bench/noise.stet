@@ -1,30 +1,53 @@
-// Times the demo's study with its curve as a logger would give it, and panics if noise makes either
-// call more than twice as slow. The argument is the number of batteries.
+// Times the demo's study with its curve as a logger would give it, and fails if noise makes either
+// call more than twice as slow. It takes a number of batteries, and then any numbers of points.
 import pageturn { CurvePoint, Study }
 import ../demo/fleet
 
 fn main() -> u8 {
-  size = study_size() else {
-    Log.line("usage: noise NUMBER-OF-BATTERIES")
+  args = Env.args()
+  numbers = args.filter_map(arg => Size.of(try arg.to_int()))
+  if numbers.size != args.size or numbers.size < 2 or numbers[1..].any(points => points < 2) {
+    Log.line("usage: noise NUMBER-OF-BATTERIES NUMBER-OF-POINTS...")
     return 2
   }
 
-  var study = fleet.study(size)
-  for edit reader in study.readers {
+  var too_slow = 0
+  for (name, study) in studies(numbers[0]) {
+    too_slow += numbers[1..].count(points => not bears_noise(name, study, points))
+  }
+
+  if too_slow == 0 { return 0 }
+  Log.line("noise made a call over twice as slow in {too_slow} of those")
+  1
+}
+
+fn studies(size: Size) -> List<(Text, Study)> {
+  with_errors = fleet.study(size)
+  var exact = copy with_errors
+  for edit reader in exact.readers {
     (reader.gauge_error_millivolts, reader.thermometer_error_celsius) = (0, 0)
   }
 
-  check_noise("The demo's curve", study, 5000)
-  0
-}
+  // These two keep a reader in doubt for more of its run.
+  var slow_to_recover = copy exact, peaked = copy exact
+  slow_to_recover.cells[0].recovery = 300s
+  for (percent, milliohms) in [(91.0, 150.0), (90.0, 520.0), (89.0, 150.0)] {
+    point = point_at(exact.cells[0].curve, percent)
+    peaked.cells[0].curve.push(CurvePoint { ..point, milliohms })
+  }
 
-fn study_size() -> Size? {
-  [count] = Env.args() else return none
-  Size.of(try count.to_int())
+  peaked.cells[0].curve.sort_by(point => point.percent)
+  [
+    ("The demo's curve", exact),
+    ("The same with sensors' errors", with_errors),
+    ("A cell that's slow to recover", slow_to_recover),
+    ("A curve with a peak", peaked),
+  ]
 }
 
 // Redraws the study's curve at this many points, without noise on their resistances and with 1%.
-fn check_noise(name: Str, study: Study, points: Int) {
+// Returns whether the noise at most doubles each call's time.
+fn bears_noise(name: Str, study: Study, points: Int) -> Bool {
   (smooth, noisy) = (redrawn(study, points, 0.0), redrawn(study, points, 0.01))
 
   // Other work on the machine can only add to a time, so the best of several rounds counts.
@@ -35,7 +58,7 @@ fn check_noise(name: Str, study: Study, points: Int) {
   }
 
   Console.print("{name} at {points} points took {without}, and with noise {with_noise}")
-  if not with_noise.is_within_twice(without) { panic("noise makes a call over twice as slow") }
+  with_noise.is_within_twice(without)
 }
 
 fn redrawn(take study: Study, points: Int, noise: F64) -> Study {

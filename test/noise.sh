@@ -3,4 +3,5 @@
 # worth timing in an optimized build.
 set -e
 stet build bench/noise.stet -o tmp/noise
-tmp/noise 3000
+# The lanes take a different way through the curve at each of these numbers of points.
+tmp/noise 2000 100 1000 5000 50000
