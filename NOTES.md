@@ -17,6 +17,7 @@ None.
 11. There's exactly one byte for each table cell, and firmware that finds it by its two bands gets the byte for the entry that a lookup gives.
 12. A threshold that's exactly on the scale reads back from its byte unchanged.
 13. No threshold lets a tested reader go past a point of the curve at which its save would brown out.
+14. Noise of 1% on a curve's resistances makes neither call more than about twice as slow as on the smooth curve of as many points. Every point is kept, and README.md has to give true times for many points and for noise.
 
 ## Other rules
 - A threshold has no margin beyond its sensors' errors, and a pulse is solved in one step. README.md has to warn of that, and that a reader may look up an entry with no threshold.

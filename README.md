@@ -77,7 +77,17 @@ study.stet describes each input. demo/fleet.stet has a fuller study, with downlo
 
     stet build demo/main.stet -o tmp/demo && tmp/demo
 
-bench/main.stet tries ten designs on 100,000 batteries, and confirms one. On four shared cores with AVX-512, a table takes about 0.3 s in the lanes, and 3 s more to confirm, in about 30 MB. The lanes are fastest when many cases share a cell and a reader. Where a curve's resistance rises with the charge, there's more to judge. One that rose throughout took the lanes three times as long, and a noisy one of 5,000 points five times.
+bench/main.stet tries ten designs on 100,000 batteries, and confirms one. On four shared cores with AVX-512, a table takes about 0.3 s in the lanes, and 3 s more to confirm, in about 30 MB. The lanes are fastest when many cases share a cell and a reader.
+
+Every point of a curve is kept, and many points cost far more time than noise does. These are for the demo's study, with 100,000 batteries and true sensors, and its curve redrawn at evenly spaced points. The noise is 1% on the resistances. The machine was shared, so times varied by about a third. bench/noise.stet measures them.
+
+| Points | Unconfirmed | With noise | Confirmed | With noise |
+|-|-|-|-|-|
+| The demo's own 11 | 0.2 s | | 2 s | |
+| 100 | 0.2 s | 0.2 s | 2.1 s | 2.6 s |
+| 1,000 | 0.5 s | 0.5 s | 3.4 s | 4.9 s |
+| 5,000 | 2.5 s | 2.6 s | 8 s | 11 s |
+| 50,000 | 9 s | 9 s | 25 s | 27 s |
 
 ## Sensors that read wrong
 The example's reader has perfect sensors, and no real one does. Give each reader its errors, which are 0 if you leave them out:
@@ -175,6 +185,7 @@ The plain version runs the cases again, and the call panics if it disagrees with
 
 **Only tested**
 - The lanes give the plain version's results to the last bit, and skip only the tests that they may.
+- Noise on a curve makes neither call more than twice as slow.
 - A cell's points are joined into the right curve. Both versions and the proofs use that same curve, so `shutdown_table`'s check wouldn't catch a mistake in it.
 - Where the resistance doesn't rise, a pulse's end is its worst moment, apart from rounding.
 - The simulation agrees with cases worked by hand. For one cell and reader, it's within a few millivolts of a separate simulation in fine steps. For others, a threshold can be tens of millivolts too low, even with pulses of under a minute, so add a margin as "What's simulated" says. It hasn't been compared with a real battery.

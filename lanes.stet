@@ -384,8 +384,9 @@ inline fn Lanes.turn_page(edit self, circuits: [Circuit]) {
 }
 
 // Returns the running lanes, less those that take this pulse and brown out at its start, or at a
-// point up to `top`. That takes a rise in resistance, and the few pulses that meet one are judged a
-// lane at a time.
+// point up to `top`. That takes a rise in resistance, which a noisy curve has everywhere. So the
+// lanes first try the worst that a pulse could meet, and the few that fail are judged a lane at a
+// time.
 inline fn Lanes.lasts_to_end(
   self,
   circuits: [Circuit],
@@ -398,6 +399,13 @@ inline fn Lanes.lasts_to_end(
   var doubtful = flagged_lanes(k => {
     next_rise = @windows.next_rise(k, @charge[k] -% loads.most_charge[k])
     @is_running[k] & is_due(k) & flag(top[k] >= next_rise)
+  })
+
+  if doubtful == 0 { return lasts }
+  doubtful &= flagged_lanes(k => {
+    charge_left = @charge[k] -% loads.most_charge[k]
+    (open_circuit, series) = @windows.worst_on_the_way(k, charge_left, @charge[k], top[k])
+    flag(not (0.5 * @doubled_from(loads, k, open_circuit, series) >= @brownout[k]))
   })
 
   while doubtful != 0 {
@@ -435,6 +443,10 @@ inline fn Lanes.millivolts_under(self, loads: Loads, pieces: Pieces, k: Int) -> 
 
 inline fn Lanes.doubled_millivolts(self, loads: Loads, pieces: Pieces, k: Int, along: i32) -> F32 {
   (open_circuit, series) = @windows.read(pieces, k, along)
+  @doubled_from(loads, k, open_circuit, series)
+}
+
+inline fn Lanes.doubled_from(self, loads: Loads, k: Int, open_circuit: F32, series: F32) -> F32 {
   source = open_circuit - @sag[k] * loads.sag_kept[k]
   milliohms = series * @resistance[k] + loads.sag_milliohms[k]
   source + (source * source - loads.four_times_milliwatts[k] * milliohms).sqrt()

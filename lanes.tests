@@ -2,8 +2,8 @@ import random
 import ./circuit { circuits }
 import ./plain { Battery, replay }
 import ./samples {
-  case_at, coarse_circuit, lit_reader, odd_study, one_case, peaky_study, random_study, small_cell,
-  study_of,
+  case_at, coarse_circuit, lit_reader, noisy_study, odd_study, one_case, peaky_study, random_study,
+  small_cell, study_of,
 }
 import ./study { Cell, Pulse, Reader, Study }
 
@@ -41,6 +41,10 @@ test "they agree on curves with peaks" (seed: u64, case_count: u8) {
   expect_agreement(circuits(peaky_study(seed, case_count / 2)))
 }
 
+test "they agree on noisy curves" (seed: u64, case_count: u8) {
+  expect_agreement(circuits(noisy_study(seed, case_count / 2)))
+}
+
 // Larger batteries of one cell in one reader, which spend most of their pages cruising.
 fn alike(take study: Study) -> Study {
   for edit case in study.cases {
@@ -57,6 +61,8 @@ test "they agree when they cruise" (seed: u64, is_odd: Bool) {
 test "a cruise doesn't carry them over a peak" (seed: u64) {
   expect_agreement(circuits(alike(peaky_study(seed, 6))))
 }
+
+test "nor over noise" (seed: u64) { expect_agreement(circuits(alike(noisy_study(seed, 6)))) }
 
 test "they agree when the cases just fill the lanes, or just don't" {
   case_count = each(0, 1, lane_count - 1, lane_count, lane_count + 1, 512, 513)

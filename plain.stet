@@ -3,6 +3,7 @@
 import ./circuit { Circuit, Load }
 import ./curves { Segment, full_charge, no_segment, piece_at, piece_holding }
 import ./model { State }
+import ./worst_case
 
 // How a run ended, and how many pages had been read by then.
 pub type Ending = saved(Int) | save_failed(Int) | died(Int)
@@ -138,6 +139,16 @@ inline fn dies_on_the_way(
 
   // Most pulses stay on one piece, and so pass no point.
   if top < last.end { return browns_out_on(circuit, load, sag, last, charge) }
+
+  // A noisy curve rises in nearly every pulse, but few of those come close to a brownout.
+  if worst_case.is_clear_above(circuit, load, sag, last) {
+    proof if is_last {
+      worst_case.clears_the_way(circuit, load, charge, sag, top, last)
+    }
+
+    return false
+  }
+
   browns_out_early(circuit, load, charge, sag, top)
 }
 

@@ -172,6 +172,22 @@ fn with_peaks(points: [CurvePoint], edit rng: random.Rng) -> List<CurvePoint> {
   curve
 }
 
+// A random study whose curves have so many points that a pulse may pass several, with up to 20% of
+// noise on their resistances.
+pub fn noisy_study(seed: u64, case_count: Size) -> Study {
+  var study = random_study(seed, case_count), rng = random.new(~seed)
+  for edit cell in study.cells {
+    (pieces, noise) = ([100, 400, 1500][rng.below(3)], [0.01, 0.2][rng.below(2)])
+    cell.curve = List.filled_by(pieces + 1, i => CurvePoint {
+      percent: 100.0 * F64(i) / F64(pieces),
+      millivolts: u16(3300 + 600 * i / pieces),
+      milliohms: 150.0 * (1.0 + noise * (2.0 * rng.float() - 1.0)),
+    })
+  }
+
+  study
+}
+
 // A random study, with some of its numbers moved far from any real battery's.
 pub fn odd_study(seed: u64, case_count: Size) -> Study {
   var study = random_study(seed, case_count), rng = random.new(~seed)

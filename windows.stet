@@ -23,6 +23,7 @@ type Segments {
   millivolts_slope: Floats = [0.0; lane_count],
   milliohms: Floats = [0.0; lane_count],
   milliohms_slope: Floats = [0.0; lane_count],
+  most_milliohms: Floats = [0.0; lane_count],
   next_rise: Ints = [0; lane_count],
 }
 
@@ -51,6 +52,27 @@ pub inline fn Windows.read(self, pieces: Pieces, k: Lane, charge: i32) -> (F32, 
 // Returns the `next_rise` of the piece that holds a charge. The window has to cover it.
 pub inline fn Windows.next_rise(self, k: Lane, charge: i32) -> i32 {
   pick(charge >= @upper.start[k], @upper.next_rise[k], @lower.next_rise[k])
+}
+
+// Takes the charges at a pulse's end and start, and the highest at which it's judged. Returns an
+// open-circuit voltage and a series resistance that are at least as bad as those at its start and
+// at each point on the way. The window has to cover its end.
+pub inline fn Windows.worst_on_the_way(
+  self,
+  k: Lane,
+  charge_left: i32,
+  charge: i32,
+  top: i32,
+) -> (F32, F32) {
+  is_upper = charge_left >= @upper.start[k]
+  passes_no_point = top < pick(is_upper, @end[k], @upper.start[k])
+  (millivolts, milliohms) = @read(:both, k, charge -% @upper.start[k])
+  least_millivolts = pick(is_upper, @upper.millivolts[k], @lower.millivolts[k])
+  most_milliohms = pick(is_upper, @upper.most_milliohms[k], @lower.most_milliohms[k])
+  (
+    pick(passes_no_point, millivolts, least_millivolts),
+    pick(passes_no_point, milliohms, most_milliohms),
+  )
 }
 
 // Moves the window of each running lane whose charge isn't within the given pieces.
@@ -93,5 +115,6 @@ inline fn Segments.set(edit self, k: Int, segment: Segment) {
   @millivolts_slope[k] = segment.millivolts_slope
   @milliohms[k] = segment.milliohms
   @milliohms_slope[k] = segment.milliohms_slope
+  @most_milliohms[k] = segment.most_milliohms
   @next_rise[k] = segment.next_rise
 }

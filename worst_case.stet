@@ -192,6 +192,41 @@ pub proof fn covers_those_above(strain: Strain, first: Int, index: Int) {
   }
 }
 
+// Whether a pulse that ends on this piece is sure to last at its start, and at every point above.
+pub inline fn is_clear_above(circuit: Circuit, load: Load, sag: F32, last: Segment) -> Bool {
+  is_ordinary(circuit, load)
+    and 0.0 <= sag <= sag_limit
+    and Strain { circuit, load, sag }.is_borne_above(last)
+}
+
+pub proof fn clears_the_way(
+  circuit: Circuit,
+  load: Load,
+  charge: Int,
+  sag: F32,
+  top: Int,
+  last: Segment,
+) {
+  spec (curve, charge_left) = (circuit.curve, charge - load.most_charge)
+
+  require charge <= full_charge, identical(piece_holding(curve, charge_left), some(last))
+  require is_clear_above(circuit, load, sag, last)
+
+  claim not model.dies_on_the_way(circuit, load, charge, sag, top)
+
+  strain = Strain { circuit, load, sag }
+  unfold piece_holding(curve, charge_left)
+  curves.all_are_in_order(curve)
+  if curve.find_where(piece => piece.start <= charge_left < piece.end) is some(first) {
+    prove identical(curve[first], last)
+    prove every i in first..curve.size { strain.is_borne_along(curve[i], curve[i].start) } by {
+      covers_those_above(strain, first, i)
+    }
+
+    lives_above(strain, last.start, charge, sag)
+  }
+}
+
 fn Strain.is_borne_by(self, open_circuit: F32, series: F32) -> Bool {
   source = open_circuit - @sag * @load.sag_kept
   milliohms = series * @circuit.resistance + @load.sag_milliohms

@@ -52,7 +52,7 @@ fn bears_noise(name: Str, study: Study, points: Int) -> Bool {
 
   // Other work on the machine can only add to a time, so the best of several rounds counts.
   var without = timed(smooth), with_noise = timed(noisy)
-  for _ in 0..8 {
+  for _ in 0..20 {
     (without, with_noise) = (without.best(timed(smooth)), with_noise.best(timed(noisy)))
     if with_noise.is_within_twice(without) { break }
   }
