@@ -787,3 +787,18 @@ test "the README's guide for the light covers that battery" {
   expect (70.0 * (300.0 + 80.0) * factor / 3000.0).ceil() == 48.0
   expect verdict_at(whole_table(lit_and_unlit(48)), 0) == (3452, 1)
 }
+
+test "a brownout that's given in volts is refused" {
+  var study = readme_study()
+  study.readers[0].brownout_millivolts = each(u16(0), 1, 3, 499)
+  expect shutdown_table(study, coarse()) fails :reader(0, :brownout)
+  expect unconfirmed_table(study, coarse()) fails :reader(0, :brownout)
+}
+
+test "a brownout of 500 mV gets a table" {
+  var study = readme_study()
+  study.readers[0].brownout_millivolts = 500
+  expect printed_entry(study) == "2936 mV (3413 read, 0 lost)"
+}
+
+expect "{Invalid.reader(0, :brownout)}" == "reader 0: its brownout voltage must be at least 500 mV"
