@@ -165,7 +165,7 @@ pub spec fn is_derating(points: [Derating]) -> Bool {
 }
 
 spec fn Reader.is_valid(self) -> Bool {
-  @brownout_millivolts > 0
+  @brownout_millivolts >= 500
     and @page_time > 0s
     and is_above_zero(@reading_milliwatts)
     and is_amount(@lighting_milliwatts)
