@@ -29,8 +29,8 @@ test "3 W from 4 V behind 1 Ω is 1 A at 3 V" {
 }
 
 test "4 V behind 1 Ω can't give more than 4 W, however low the reader can go" {
-  expect Battery().can_save(behind_one_ohm(saver(3999.0, 1)))
-  expect not Battery().can_save(behind_one_ohm(saver(4001.0, 1)))
+  expect Battery().can_save(behind_one_ohm(saver(3999.0, 500)))
+  expect not Battery().can_save(behind_one_ohm(saver(4001.0, 500)))
 }
 
 test "the voltage dips during a pulse, and recovers after it" {

@@ -207,7 +207,7 @@ pub fn odd_study(seed: u64, case_count: Size) -> Study {
 
   for edit reader in study.readers {
     if rng.chance(0.3) {
-      reader.brownout_millivolts = [u16(1), 500, 1800][rng.below(3)]
+      reader.brownout_millivolts = [u16(500), 900, 1800][rng.below(3)]
     }
 
     reader.refresh.milliwatts *= odd_factor(edit rng)

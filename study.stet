@@ -25,7 +25,7 @@ pub data Derating { at: Int, capacity: F64, resistance: F64 }
 
 // An e-reader, and how it's used. Reading and lighting are always on, and each pulse adds to them.
 pub data Reader {
-  brownout_millivolts: u16,  // Below this, the reader dies at once.
+  brownout_millivolts: u16,  // At least 500. Below this, the reader dies at once.
   page_time: Duration,
   reading_milliwatts: F64,
   lighting_milliwatts: F64 = 0.0,
@@ -72,7 +72,7 @@ pub table CellFault | rule: Str {
 }
 
 pub table ReaderFault | rule: Str {
-  brownout            | "its brownout voltage must be above 0"
+  brownout            | "its brownout voltage must be at least 500 mV"
   reading             | "its page time and reading power must be above 0"
   lighting            | "its lighting power must be 0 or more"
   refresh             | "its refresh needs a time above 0, and a power of 0 or more"
@@ -239,7 +239,9 @@ fn cell_fault(cell: Cell) -> CellFault? {
 fn reader_fault(reader: Reader) -> ReaderFault? {
   claim (result is none) == reader.is_valid()
 
-  if reader.brownout_millivolts == 0 { return :brownout }
+  // A lower one was probably given in volts, and would have the battery count as empty far too
+  // soon.
+  if reader.brownout_millivolts < 500 { return :brownout }
   if reader.page_time <= 0s or not is_positive(reader.reading_milliwatts) { return :reading }
   if not is_zero_or_more(reader.lighting_milliwatts) { return :lighting }
   if not reader.refresh.is_possible() { return :refresh }
