@@ -802,3 +802,32 @@ test "a brownout of 500 mV gets a table" {
 }
 
 expect "{Invalid.reader(0, :brownout)}" == "reader 0: its brownout voltage must be at least 500 mV"
+
+// The README's battery, with aging data and a band of ages that begin below 0.
+fn aged(cycles: Int) -> (Study, Grid) {
+  var study = readme_study()
+  (study.cells[0].by_cycles[0].at, study.cases[0].cycles) = (-5, cycles)
+  (study, Grid { celsius_edges: [-10, 26], cycle_edges: [-5, 5] })
+}
+
+test "a battery with fewer than 0 cycles is refused, even if the data covers it" {
+  (study, grid) = aged(each(-1, -5))
+  expect shutdown_table(study, grid) fails :case(0, :cycles)
+  expect unconfirmed_table(study, grid) fails :case(0, :cycles)
+}
+
+test "that's named after its temperature, and before its factors and its place" {
+  var (study, grid) = aged(-1)
+  (study.cases[0].capacity, grid.cycle_edges[0]) = (0.0, 0)
+  expect shutdown_table(study, grid) fails :case(0, :cycles)
+  study.cases[0].celsius = -11
+  expect shutdown_table(study, grid) fails :case(0, :celsius)
+}
+
+test "aging data and bands may still begin below 0" {
+  (study, grid) = aged(0)
+  expect printed_rows(by_both(study, grid)) == ["3262 mV (4032 read, 10 lost)"]
+}
+
+expect "{Invalid.case(0, :cycles)}"
+  == "case 0: its cell's data must cover its age, which must be 0 cycles or more"
