@@ -182,6 +182,7 @@ spec fn Study.covers(self, case: Case) -> Bool {
   0 <= case.cell < @cells.size
     and 0 <= case.reader < @readers.size
     and spans(@cells[case.cell].by_celsius, case.celsius)
+    and case.cycles >= 0
     and spans(@cells[case.cell].by_cycles, case.cycles)
     and is_above_zero(case.capacity)
     and is_above_zero(case.resistance)
