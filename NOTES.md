@@ -37,6 +37,7 @@ None.
 - If the resistance doesn't rise anywhere in a pulse, nothing in it is worse than its end. So only the end is judged, and rounding can't set rule 7 or 13 against rule 8. For the save after a page, that takes in the points passed since the page before.
 - Temperatures are whole degrees Celsius, and age is a count of charge cycles. A band includes its lower edge and not its upper one.
 - A case outside the grid, or outside its cell's temperature or aging data, is refused. That goes by its true temperature, whatever its thermometer could show. Data is interpolated along straight lines, and never extrapolated.
+- A case with fewer than 0 cycles is refused for its age, just as one outside its aging data is.
 - A refusal names the first bad cell, or else the first bad reader, then the grid, then the first bad case.
 - The factors for temperature, age and the case multiply. The resistance factor applies to both the series resistance and the sag, and the recovery time doesn't change.
 - A case keeps one temperature for its whole run, and its reader's light stays as given. README.md has to give the light first among its margins, with its example, and call the formula for it only a guide.

@@ -73,7 +73,7 @@ fn main() {
 | `threshold.pages` | Has `mean_lost()`, `most_lost` and `mean_read()`, over the table cell's own cases, with true sensors. |
 | `threshold.pages_at_worst` | Has the same, with the sensors at their worst. |
 
-study.stet describes each input. A brownout has to be at least 500 mV, so one that's given in volts is refused. demo/fleet.stet has a fuller study, with downloads, sensors that read wrong and batteries that vary. Its cases are a random sample, so its table is only for that fleet. To run it:
+study.stet describes each input. A brownout has to be at least 500 mV, so one that's given in volts is refused. So is a case with fewer than 0 cycles, though aging data and bands may begin below 0. demo/fleet.stet has a fuller study, with downloads, sensors that read wrong and batteries that vary. Its cases are a random sample, so its table is only for that fleet. To run it:
 
     stet build demo/main.stet -o tmp/demo && tmp/demo
 

@@ -53,7 +53,7 @@ pub data Case {
   cell: Int,
   reader: Int,
   celsius: Int,
-  cycles: Int,
+  cycles: Int,  // 0 or more, even if its cell's aging data begins lower.
   capacity: F64 = 1.0,
   resistance: F64 = 1.0,
 }
@@ -86,7 +86,7 @@ pub table CaseFault | rule: Str {
   cell              | "its cell must be in the study"
   reader            | "its reader must be in the study"
   celsius           | "its cell's data must cover its temperature"
-  cycles            | "its cell's data must cover its age"
+  cycles            | "its cell's data must cover its age, which must be 0 cycles or more"
   factors           | "its capacity and resistance factors must be above 0"
   place             | "its temperature and age must be inside the grid"
 }
@@ -264,7 +264,7 @@ fn case_fault(study: Study, case: Case) -> CaseFault? {
 
   // Resistance climbs steeply with cold and wear, so a guess past the data could be far too kind.
   if not covers(cell.by_celsius, case.celsius) { return :celsius }
-  if not covers(cell.by_cycles, case.cycles) { return :cycles }
+  if case.cycles < 0 or not covers(cell.by_cycles, case.cycles) { return :cycles }
   if not is_positive(case.capacity) or not is_positive(case.resistance) { return :factors }
   none
 }
