@@ -185,7 +185,7 @@ The plain version runs the cases again, and the call panics if it disagrees with
 
 **Only tested**
 - The lanes give the plain version's results to the last bit, and skip only the tests that they may.
-- Noise on a curve makes neither call more than twice as slow.
+- On bench/noise.stet's studies, 1% of noise on a curve makes neither call more than twice as slow.
 - A cell's points are joined into the right curve. Both versions and the proofs use that same curve, so `shutdown_table`'s check wouldn't catch a mistake in it.
 - Where the resistance doesn't rise, a pulse's end is its worst moment, apart from rounding.
 - The simulation agrees with cases worked by hand. For one cell and reader, it's within a few millivolts of a separate simulation in fine steps. For others, a threshold can be tens of millivolts too low, even with pulses of under a minute, so add a margin as "What's simulated" says. It hasn't been compared with a real battery.

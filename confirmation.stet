@@ -177,6 +177,8 @@ fn is_confirmed_at(
   prove every case in cases { 0 <= case < reaches.size and reaches[case].own == place }
   spec (own, worst) =
     (reaches.map(_ => threshold.millivolts), worst_of_each(found, circuits, reaches))
+
+  // Each case was run at just the two thresholds at which its pages are counted.
   prove every case in cases {
     demands[case].thresholds() is some(tried)
       and tried[own_slot] == own[case]

@@ -196,13 +196,6 @@ proof fn is_cleared(circuit: Circuit, page: Int, index: Int) {
   require charge_after(circuit, page) < piece.start <= top
 
   claim clears(circuit, page, piece)
-
-  if after_page(circuit, page) is some(now) {
-    unfold dies_on_the_way(circuit, circuit.save, now.charge, now.sag, top)
-    prove if rises_between(circuit.curve, now.charge - circuit.save.most_charge, top) {
-      not dies_on(circuit, circuit.save, now.charge, now.sag, top, piece)
-    }
-  }
 }
 
 // This page takes the reader past the point that starts this piece, and its save would work there.

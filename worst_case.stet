@@ -218,7 +218,6 @@ pub proof fn clears_the_way(
   unfold piece_holding(curve, charge_left)
   curves.all_are_in_order(curve)
   if curve.find_where(piece => piece.start <= charge_left < piece.end) is some(first) {
-    prove identical(curve[first], last)
     prove every i in first..curve.size { strain.is_borne_along(curve[i], curve[i].start) } by {
       covers_those_above(strain, first, i)
     }
