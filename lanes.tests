@@ -3,7 +3,7 @@ import ./circuit { circuits }
 import ./plain { Battery, replay }
 import ./samples {
   case_at, coarse_circuit, lit_reader, noisy_study, odd_study, one_case, peaky_study, random_study,
-  small_cell, study_of,
+  replayed_pages, small_cell, study_of,
 }
 import ./study { Cell, Pulse, Reader, Study }
 
@@ -98,12 +98,6 @@ test "random studies have every kind of case" {
   expect drains.count(run => run.lowest_safe.is_finite() and run.pages > 20) > 60
 }
 
-fn plain_pages(circuit: Circuit, threshold: Int) -> Int {
-  match replay(circuit, threshold) {
-    :saved(pages) | :save_failed(pages) | :died(pages) => pages
-  }
-}
-
 test "resuming gives a whole run's pages, however bad the guess" (seed: u64, is_alike: Bool) {
   all = circuits(
     if is_alike { alike(random_study(seed, 6)) } else { random_study(seed, lane_count) }
@@ -112,13 +106,13 @@ test "resuming gives a whole run's pages, however bad the guess" (seed: u64, is_
   thresholds = all.map(_ => rng.between(2800, 4200))
   guesses =
     thresholds.map(threshold => F32(threshold + [-3000, -20, -1, 0, 20, 3000][rng.below(6)]))
-  expected = List.filled_by(all.size, i => plain_pages(all[i], thresholds[i]))
+  expected = List.filled_by(all.size, i => replayed_pages(all[i], thresholds[i]))
   expect pages_until(all, drain(all, guesses), thresholds).map(pages => Int(pages)) == expected
 }
 
 fn expect_both(all: [Circuit], lower: [Int], higher: [Int]) {
   for k, (more, fewer) in pages_until_both(all, lower, higher) {
-    expect more == plain_pages(all[k], lower[k]) and fewer == plain_pages(all[k], higher[k])
+    expect more == replayed_pages(all[k], lower[k]) and fewer == replayed_pages(all[k], higher[k])
   }
 }
 
@@ -140,7 +134,7 @@ test "they agree when pulses land exactly on an edge" (seed: u64, is_alone: Bool
     thresholds = all.map(_ => rng.between(3000, 3013))
     drains = drain(all, thresholds.map(threshold => F32(threshold + rng.between(-1, 1))))
     for k, pages in pages_until(all, drains, thresholds) {
-      expect pages == plain_pages(all[k], thresholds[k])
+      expect pages == replayed_pages(all[k], thresholds[k])
     }
 
     expect_both(all, thresholds, thresholds.map(threshold => threshold + rng.below(3)))

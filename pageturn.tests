@@ -1,13 +1,32 @@
 import random
 import ./plain { Battery, replay }
-import ./verdicts
+import ./verdicts { Verdict }
 import ./samples {
   case_at, ideal_cell, lit_reader, odd_study, one_case, peaky_study, random_study, readme_study,
-  stops_in_time, study_of, with_errors, with_random_errors,
+  replayed_pages, stops_in_time, study_of, with_errors, with_random_errors,
 }
 
 fn coarse() -> Grid {
   Grid { celsius_edges: [-20, -5, 15, 46], cycle_edges: [0, 500, 1001] }
+}
+
+fn cold_and_warm() -> Grid { Grid { celsius_edges: [-10, 5, 25], cycle_edges: [0, 1000] } }
+
+fn one_table_cell() -> Grid { Grid { celsius_edges: [-10, 26], cycle_edges: [0, 1000] } }
+
+// Expects the two calls to give the same table, and returns it.
+fn by_both(study: Study, grid: Grid = one_table_cell()) -> Table {
+  found = shutdown_table(study, grid)
+  expect unconfirmed_table(study, grid) == found
+  found
+}
+
+// The printed entries of a table with one column.
+fn printed(found: Table) -> List<Text> { "{found}".lines()[1..].map(line => "{line[12..].trim()}") }
+
+// The pages of a table cell that has one case.
+fn alone(total_read: Int, total_lost: Int) -> Pages {
+  Pages { cases: 1, total_read, total_lost, most_lost: total_lost }
 }
 
 fn threshold_at(found: Table, celsius: Int, cycles: Int) -> Threshold {
@@ -153,8 +172,7 @@ fn expect_pages(
 }
 
 fn expect_plain_table(study: Study) {
-  found = shutdown_table(study, coarse())
-  expect unconfirmed_table(study, coarse()) == found
+  found = by_both(study, coarse())
   for (coldest, warmest) in [(-20, -6), (-5, 14), (15, 45)] {
     for (newest, oldest) in [(0, 499), (500, 1000)] {
       reaching = List.filled_by(study.cases.size, i => i).filter(i => {
@@ -232,45 +250,27 @@ fn unconfirmed(found: Table, study: Study) -> Int? {
   confirmation.first_unconfirmed(found, circuit.Circuits(study), reaches_of(study, found.grid))
 }
 
-// A table with just this entry, in the coldest and newest table cell.
-fn table_with(case: Size, millivolts: Int?, pages: Pages) -> Table {
-  place = Place { row: 0, column: 0 }
-  verdict = verdicts.Verdict { case, millivolts }
-  counted = Map.of_pairs([(place, pages)])
-  tables.assemble(coarse(), Map.of_pairs([(place, verdict)]), counted, counted)
-}
-
-// What the plain version makes of these cases at a threshold.
-fn pages_at(study: Study, millivolts: Int) -> Pages {
-  var pages = Pages {}
-  for subject in circuit.circuits(study) {
-    :saved(read) = replay(subject, millivolts) else panic("a save was lost")
-    :died(possible) = replay(subject, 0) else panic("only a threshold stops a reader")
-    pages.add_case(read, possible)
-  }
-
-  pages
-}
-
 test "it doesn't confirm an entry with any one thing wrong" {
   study = study_of([case_at(-6, 0), case_at(-20, 499), case_at(-10, 100)])
   Threshold { millivolts, deciding_case, pages, .. } =
     threshold_at(shutdown_table(study, coarse()), -6, 0)
-  expect deciding_case == 1 and unconfirmed(table_with(1, millivolts, pages), study) is none
-  for wrong in [
-    table_with(1, millivolts - 1, pages),
-    table_with(1, millivolts + 1, pages_at(study, millivolts + 1)),
-    table_with(0, millivolts, pages),
-    table_with(3, millivolts, pages),
-    table_with(1, none, pages),
-    table_with(3, none, pages),
-    table_with(1, millivolts, Pages { ..pages, cases: 2 }),
-    table_with(1, millivolts, Pages { ..pages, total_read: pages.total_read + 1 }),
-    table_with(1, millivolts, Pages { ..pages, total_lost: pages.total_lost - 1 }),
-    table_with(1, millivolts, Pages { ..pages, most_lost: pages.most_lost + 1 }),
+  right = naming(1, millivolts)
+  expect deciding_case == 1 and unconfirmed(made_up(study, coarse(), [right], pages), study) is none
+  for (verdict, counted) in [
+    (naming(1, millivolts - 1), pages),
+    (naming(0, millivolts), pages),
+    (naming(3, millivolts), pages),
+    (naming(1, none), pages),
+    (naming(3, none), pages),
+    (right, Pages { ..pages, cases: 2 }),
+    (right, Pages { ..pages, total_read: pages.total_read + 1 }),
+    (right, Pages { ..pages, total_lost: pages.total_lost - 1 }),
+    (right, Pages { ..pages, most_lost: pages.most_lost + 1 }),
   ] {
-    expect unconfirmed(wrong, study) is not none
+    expect unconfirmed(made_up(study, coarse(), [verdict], counted), study) is not none
   }
+
+  expect unconfirmed(made_up(study, coarse(), [naming(1, millivolts + 1)]), study) is not none
 }
 
 test "it doesn't confirm a threshold that only works by luck" {
@@ -293,7 +293,7 @@ test "it doesn't confirm a threshold that only works by luck" {
   study.cases[0].celsius = -20
   subject = circuit.circuits(study)[0]
   expect replay(subject, 3450) is :saved(_) and replay(subject, 3650) is :save_failed(_)
-  expect unconfirmed(table_with(0, 3450, pages_at(study, 3450)), study) == 0
+  expect unconfirmed(made_up(study, coarse(), [naming(0, 3450)]), study) == 0
   expect threshold_at(shutdown_table(study, coarse()), -20, 0).millivolts > 3650
 }
 
@@ -305,23 +305,11 @@ test "a resistance that falls very steeply gives no voltage above the curve" {
   expect shutdown_table(study, coarse()).lookup(25, 0) == :unsavable(0)
 }
 
-// The table that both calls give for a grid with one table cell.
-fn whole_table(study: Study) -> Table {
-  grid = Grid { celsius_edges: [-10, 26], cycle_edges: [0, 1000] }
-  found = shutdown_table(study, grid)
-  expect unconfirmed_table(study, grid) == found
-  found
-}
-
-fn printed_entry(study: Study) -> Text {
-  "{whole_table(study)}".lines()[1].trim_prefix("-10 to 25").trim()
-}
-
 test "a reader that can't survive one refresh is printed with its one page" {
   var study = readme_study()
-  expect printed_entry(study) == "3399 mV (3235 read, 13 lost)"
+  expect printed(by_both(study)) == ["3399 mV (3235 read, 13 lost)"]
   study.readers[0].refresh.milliwatts = 20_000.0
-  expect printed_entry(study) == "4173 mV (1 read, 0 lost)"
+  expect printed(by_both(study)) == ["4173 mV (1 read, 0 lost)"]
 }
 
 // The README's study, with a peak in resistance at 58% and a five-minute download. The peak's sides
@@ -355,26 +343,26 @@ fn one_case_at(millivolts: Int, total_read: Int, total_lost: Int) -> Entry {
 }
 
 test "a reader stops before a download that would die in a peak of resistance" {
-  expect whole_table(peaked_study(600.0)).lookup(0, 590) == one_case_at(3931, 715, 5)
-  expect printed_entry(peaked_study(600.0)) == "3931 mV (715 read, 5 lost)"
+  expect by_both(peaked_study(600.0)).lookup(0, 590) == one_case_at(3931, 715, 5)
+  expect printed(by_both(peaked_study(600.0))) == ["3931 mV (715 read, 5 lost)"]
 }
 
 test "so it does if the peak is narrower than a billionth of the battery" {
-  threshold = threshold_at(whole_table(peaked_study(600.0, side: 1e-10)), 0, 590)
+  threshold = threshold_at(by_both(peaked_study(600.0, side: 1e-10)), 0, 590)
   expect threshold.millivolts > 3900
     and threshold.pages.total_read + threshold.pages.total_lost == 720
 }
 
 test "a peak that the reader lives through costs it nothing" {
-  expect whole_table(peaked_study(300.0)).lookup(0, 590) == one_case_at(3400, 1526, 13)
+  expect by_both(peaked_study(300.0)).lookup(0, 590) == one_case_at(3400, 1526, 13)
   fresh = Study { ..peaked_study(600.0), cases: [case_at(25, 0)] }
-  expect whole_table(fresh).lookup(25, 0) == one_case_at(3094, 2348, 5)
+  expect by_both(fresh).lookup(25, 0) == one_case_at(3094, 2348, 5)
 }
 
 test "a battery that would die in a peak decides for one that wouldn't" {
   study = Study { ..peaked_study(600.0), cases: [case_at(25, 0), case_at(0, 590)] }
   pages = Pages { cases: 2, total_read: 1856, total_lost: 1217, most_lost: 1212 }
-  expect threshold_at(whole_table(study), 0, 590)
+  expect threshold_at(by_both(study), 0, 590)
     == Threshold { millivolts: 3931, deciding_case: 1, pages, pages_at_worst: pages }
 }
 
@@ -383,16 +371,13 @@ test "a save that browns out at its start is lost, however well it would end" {
   study.cells[0].curve[2].milliohms = 800.0
   study.cells[0].curve.insert(2, CurvePoint { percent: 99.5, millivolts: 4197, milliohms: 150.0 })
   study.readers[0].save.time = 120s
-  expect whole_table(study).lookup(0, 590) == :unsavable(0)
+  expect by_both(study).lookup(0, 590) == :unsavable(0)
 }
 
 test "the plain version doesn't confirm a threshold that steps over a peak" {
-  pages = Pages { cases: 1, total_read: 1525, total_lost: 12, most_lost: 12 }
-  place = Place { row: 1, column: 1 }
-  verdict = verdicts.Verdict { case: 0, millivolts: 3399 }
-  counted = Map.of_pairs([(place, pages)])
-  found = tables.assemble(coarse(), Map.of_pairs([(place, verdict)]), counted, counted)
-  expect found.lookup(0, 590) is :threshold(_) and unconfirmed(found, peaked_study(600.0)) == 0
+  study = peaked_study(600.0)
+  found = made_up(study, one_table_cell(), [naming(0, 3399)], alone(1525, 12))
+  expect found.lookup(0, 590) is :threshold(_) and unconfirmed(found, study) == 0
 }
 
 // A peak that a reader can live through, since its downloads take only 30 s.
@@ -410,55 +395,55 @@ test "a reader stops before a peak in which it couldn't save, even if no page en
     (1.056, "3882 mV (1440 read, 1641 lost)"),
   )
 
-  expect printed_entry(passable_peak(capacity)) == entry
+  expect printed(by_both(passable_peak(capacity))) == [entry]
 }
 
 test "so it does with a gauge that reads wrong" {
   var study = passable_peak(0.968)
   study.readers[0].gauge_error_millivolts = 25
-  expect printed_entry(study) == "3908 mV (1305 read, 1515 lost, 1559 at worst)"
+  expect printed(by_both(study)) == ["3908 mV (1305 read, 1515 lost, 1559 at worst)"]
 }
 
 test "no capacity gets past that peak by luck" {
   for thousandths in 900..=1100 {
-    found = whole_table(passable_peak(F64(thousandths) / 1000.0))
+    found = by_both(passable_peak(F64(thousandths) / 1000.0))
     expect 3870 <= threshold_at(found, 0, 590).millivolts <= 3900
   }
 }
 
 test "a page that ends in the peak stops the reader, and a peak that it could save in doesn't" {
-  expect printed_entry(passable_peak(0.966)) == "3880 mV (1319 read, 1501 lost)"
-  expect printed_entry(passable_peak(0.970)) == "3888 mV (1320 read, 1500 lost)"
-  expect printed_entry(passable_peak(0.968, milliohms: 450.0)) == "3400 mV (2818 read, 2 lost)"
+  expect printed(by_both(passable_peak(0.966))) == ["3880 mV (1319 read, 1501 lost)"]
+  expect printed(by_both(passable_peak(0.970))) == ["3888 mV (1320 read, 1500 lost)"]
+  expect printed(by_both(passable_peak(0.968, milliohms: 450.0))) == ["3400 mV (2818 read, 2 lost)"]
 }
 
 test "a download can still miss a peak by luck, as the README warns" {
   (capacity, millivolts) = each((0.951, 3902), (0.952, 3410))
   var study = passable_peak(capacity, milliohms: 450.0)
   if edit study.readers[0].download is some(download) { download.pulse.milliwatts = 1000.0 }
-  expect threshold_at(whole_table(study), 0, 590).millivolts == millivolts
+  expect threshold_at(by_both(study), 0, 590).millivolts == millivolts
 }
 
-// The README's cell, with batteries at 590 cycles. Each is given as its temperature, and then its
-// reader's gauge error and thermometer error.
-fn sensed(batteries: [(Int, Int, Int)]) -> Study {
+// A battery's true temperature, and its reader's errors.
+data Sensed { celsius: Int, gauge_error: Int, thermometer_error: Int }
+
+fn at_celsius(celsius: Int, gauge_error: Int = 0, thermometer_error: Int = 0) -> Sensed {
+  Sensed { celsius, gauge_error, thermometer_error }
+}
+
+// The README's cell, with batteries at 590 cycles. Each is in its own copy of the README's reader.
+fn readme_fleet(batteries: [Sensed]) -> Study {
   study = readme_study()
   Study {
     cells: study.cells,
-    readers: batteries.map(((_, gauge, degrees)) => with_errors(study.readers[0], gauge, degrees)),
+    readers: batteries.map(
+      its => with_errors(study.readers[0], its.gauge_error, its.thermometer_error)
+    ),
     cases: List.filled_by(batteries.size, reader => Case {
-      ..case_at(batteries[reader].0, 590),
+      ..case_at(batteries[reader].celsius, 590),
       reader,
     }),
   }
-}
-
-fn cold_and_warm() -> Grid { Grid { celsius_edges: [-10, 5, 25], cycle_edges: [0, 1000] } }
-
-fn by_both(study: Study, grid: Grid = cold_and_warm()) -> Table {
-  found = shutdown_table(study, grid)
-  expect unconfirmed_table(study, grid) == found
-  found
 }
 
 // A threshold, and the case that it names.
@@ -467,47 +452,46 @@ fn verdict_at(found: Table, celsius: Int, cycles: Int = 590) -> (Int, Int) {
   (threshold.millivolts, threshold.deciding_case)
 }
 
-// The entries of a table with one column.
-fn printed_rows(found: Table) -> List<Text> {
-  "{found}".lines()[1..].map(line => "{line[12..].trim()}")
-}
-
-fn alone(total_read: Int, total_lost: Int) -> Pages {
-  Pages { cases: 1, total_read, total_lost, most_lost: total_lost }
-}
-
 test "a gauge's error is added to the threshold" {
-  found = by_both(sensed([(0, 25, 0)]))
+  found = by_both(readme_fleet([at_celsius(0, gauge_error: 25)]), cold_and_warm())
   expect verdict_at(found, 0) == (3424, 0) and found.lookup(5, 590) is :untested
   cold = threshold_at(found, 0, 590)
   expect cold.pages == alone(3225, 23) and cold.pages_at_worst == alone(3214, 34)
-  expect printed_rows(found) == ["3424 mV (3225 read, 23 lost, 34 at worst)", "untested"]
+  expect printed(found) == ["3424 mV (3225 read, 23 lost, 34 at worst)", "untested"]
 
-  exact = by_both(sensed([(0, 0, 0)]))
-  expect printed_rows(exact) == ["3399 mV (3235 read, 13 lost)", "untested"]
+  exact = by_both(readme_fleet([at_celsius(0)]), cold_and_warm())
+  expect printed(exact) == ["3399 mV (3235 read, 13 lost)", "untested"]
   expect threshold_at(exact, 0, 590).pages_at_worst == threshold_at(exact, 0, 590).pages
 }
 
 test "each case needs its own reader's gauge error" {
-  cold = threshold_at(by_both(sensed([(0, 0, 0), (4, 50, 0)])), 0, 590)
+  study = readme_fleet([at_celsius(0), at_celsius(4, gauge_error: 50)])
+  cold = threshold_at(by_both(study, cold_and_warm()), 0, 590)
   expect cold.millivolts == 3416 and cold.deciding_case == 1
   expect cold.pages == Pages { cases: 2, total_read: 6550, total_lost: 54, most_lost: 34 }
   expect cold.pages_at_worst == Pages { cases: 2, total_read: 6527, total_lost: 77, most_lost: 57 }
 }
 
 test "a case decides a neighbor that it reaches, but isn't counted there" {
-  found = by_both(sensed([(4, 0, 1), (20, 0, 1)]))
+  study = readme_fleet([at_celsius(4, thermometer_error: 1), at_celsius(20, thermometer_error: 1)])
+  found = by_both(study, cold_and_warm())
   expect verdict_at(found, 4) == (3366, 0) and verdict_at(found, 20) == (3366, 0)
   expect threshold_at(found, 4, 590).pages == alone(3344, 12)
   expect threshold_at(found, 20, 590).pages == alone(3727, 83)
-  expect printed_rows(found) == ["3366 mV (3344 read, 12 lost)", "3366 mV (3727 read, 83 lost)"]
+  expect printed(found) == ["3366 mV (3344 read, 12 lost)", "3366 mV (3727 read, 83 lost)"]
 
-  apart = by_both(sensed([(3, 0, 1), (20, 0, 1)]))
+  further =
+    readme_fleet([at_celsius(3, thermometer_error: 1), at_celsius(20, thermometer_error: 1)])
+  apart = by_both(further, cold_and_warm())
   expect verdict_at(apart, 3) == (3374, 0) and verdict_at(apart, 20) == (3210, 1)
 }
 
 test "a thermometer may show a temperature outside the grid and the data" {
-  found = by_both(sensed([(-10, 10, 1), (5, 10, 1)]))
+  study = readme_fleet([
+    at_celsius(-10, gauge_error: 10, thermometer_error: 1),
+    at_celsius(5, gauge_error: 10, thermometer_error: 1),
+  ])
+  found = by_both(study, cold_and_warm())
   expect verdict_at(found, -10) == (3486, 0) and verdict_at(found, 5) == (3366, 1)
   expect found.lookup(-11, 590) is :untested
   (cold, warm) = (threshold_at(found, -10, 590), threshold_at(found, 5, 590))
@@ -516,12 +500,13 @@ test "a thermometer may show a temperature outside the grid and the data" {
 }
 
 test "a neighbor's case wins a tie if it comes first" {
-  expect verdict_at(by_both(sensed([(4, 0, 1), (5, 10, 0)])), 5) == (3366, 0)
-  expect verdict_at(by_both(sensed([(4, 0, 1), (5, 11, 0)])), 5) == (3367, 1)
+  (gauge_error, verdict) = each((10, (3366, 0)), (11, (3367, 1)))
+  study = readme_fleet([at_celsius(4, thermometer_error: 1), at_celsius(5, gauge_error)])
+  expect verdict_at(by_both(study, cold_and_warm()), 5) == verdict
 }
 
 test "a case reaches past an untested band, but not into another age" {
-  var study = sensed([(0, 10, 15), (20, 0, 0)])
+  var study = readme_fleet([at_celsius(0, gauge_error: 10, thermometer_error: 15), at_celsius(20)])
   study.cases.push(Case { ..study.cases[1], cycles: 100 })
   found = by_both(study, Grid { celsius_edges: [-10, 5, 15, 25], cycle_edges: [0, 500, 1000] })
   expect verdict_at(found, 0) == (3409, 0) and verdict_at(found, 20) == (3409, 0)
@@ -537,9 +522,12 @@ test "a case reaches past an untested band, but not into another age" {
 
 test "a case that can never save spoils each table cell that it reaches" {
   error = each(0, 1)
-  var study = sensed([(20, 0, error), (4, 0, error)])
+  var study = readme_fleet([
+    at_celsius(20, thermometer_error: error),
+    at_celsius(4, thermometer_error: error),
+  ])
   study.cases[1].resistance = 20.0
-  found = by_both(study)
+  found = by_both(study, cold_and_warm())
   expect found.lookup(4, 590) == :unsavable(1)
   if error == 0 {
     expect verdict_at(found, 20) == (3210, 0)
@@ -549,12 +537,14 @@ test "a case that can never save spoils each table cell that it reaches" {
 }
 
 test "the largest errors are accepted, and larger ones are refused" {
-  found = by_both(sensed([(0, 1000, 50)]))
+  study = readme_fleet([at_celsius(0, gauge_error: 1000, thermometer_error: 50)])
+  found = by_both(study, cold_and_warm())
   expect verdict_at(found, 0) == (4399, 0) and found.lookup(5, 590) is :untested
   cold = threshold_at(found, 0, 590)
   expect cold.pages == alone(1, 3247) and cold.pages_at_worst == cold.pages
 
-  (both, one) = (sensed([(0, 1001, 51)]), sensed([(0, 1000, 51)]))
+  both = readme_fleet([at_celsius(0, gauge_error: 1001, thermometer_error: 51)])
+  one = readme_fleet([at_celsius(0, gauge_error: 1000, thermometer_error: 51)])
   expect shutdown_table(both, cold_and_warm()) fails :reader(0, :gauge_error)
   expect unconfirmed_table(both, cold_and_warm()) fails :reader(0, :gauge_error)
   expect shutdown_table(one, cold_and_warm()) fails :reader(0, :thermometer_error)
@@ -609,91 +599,103 @@ test "however its sensors err, a reader saves, and loses no more than is counted
   }
 }
 
-// A table for the cold and warm bands with these verdicts. Its pages are right for them, so that
-// only the verdicts can keep it from being confirmed.
-fn table_by(study: Study, cold: (Size, Int?), warm: (Size, Int?), worst_slip: Int = 0) -> Table {
-  decided = Map.of([(0, cold), (1, warm)], ((row, (case, millivolts))) => {
-    (Place { row, column: 0 }, verdicts.Verdict { case, millivolts })
-  })
+fn naming(case: Size, millivolts: Int?) -> Verdict { Verdict { case, millivolts } }
 
-  var pages = Map<Place, Pages>(), pages_at_worst = Map<Place, Pages>()
-  reaches = reaches_of(study, cold_and_warm())
+// A table with these verdicts down its first column. Its pages are right for them, so that only the
+// verdicts can keep it from being confirmed, unless `pages` replaces them, or those at worst are
+// counted `worst_slip` millivolts too high.
+fn made_up(
+  study: Study,
+  grid: Grid,
+  column: [Verdict],
+  pages: Pages? = none,
+  worst_slip: Int = 0,
+) -> Table {
+  var counted = Map<Place, Pages>(), at_worst = Map<Place, Pages>()
+  reaches = reaches_of(study, grid)
   for i, subject in circuit.circuits(study) {
     reach = reaches[i]
-    own = decided.get(reach.own)?.millivolts else 5000
-    highest = [cold.1, warm.1][reach.first_row..reach.last_row + 1].filter_map(given => given).max()
-      else own
-    possible = pages_of(subject, 0)
-    pages.get_or_insert(reach.own, Pages {}).add_case(pages_of(subject, own), possible)
-    at_worst = pages_of(subject, highest + gauge_of(study, i) + worst_slip)
-    pages_at_worst.get_or_insert(reach.own, Pages {}).add_case(at_worst, possible)
+    own = column[reach.own.row].millivolts else 5000
+    reached = column[reach.first_row..reach.last_row + 1].filter_map(verdict => verdict.millivolts)
+    worst = (reached.max() else own) + gauge_of(study, i) + worst_slip
+    possible = replayed_pages(subject, 0)
+    counted.get_or_insert(reach.own, Pages {}).add_case(replayed_pages(subject, own), possible)
+    at_worst.get_or_insert(reach.own, Pages {}).add_case(replayed_pages(subject, worst), possible)
   }
 
-  tables.assemble(cold_and_warm(), decided, pages, pages_at_worst)
-}
-
-fn pages_of(subject: circuit.Circuit, threshold: Int) -> Int {
-  match replay(subject, threshold) {
-    :saved(pages) | :save_failed(pages) | :died(pages) => pages
+  var decided = Map<Place, Verdict>()
+  for row, verdict in column {
+    place = Place { row, column: 0 }
+    decided[place] = verdict
+    if pages is some(given) { (counted[place], at_worst[place]) = (given, given) }
   }
+
+  tables.assemble(grid, decided, counted, at_worst)
 }
 
 test "the plain version doesn't confirm an entry that's wrong about the sensors" {
   // The first two cases tie for the warm band, and the third doesn't reach it.
-  study = sensed([(4, 0, 1), (5, 10, 0), (0, 25, 0)])
-  cold = (2, 3424)
-  expect table_by(study, cold, (0, 3366)) == by_both(study)
+  study = readme_fleet([
+    at_celsius(4, thermometer_error: 1),
+    at_celsius(5, gauge_error: 10),
+    at_celsius(0, gauge_error: 25),
+  ])
+  cold = naming(2, 3424)
+  grid = cold_and_warm()
+  expect made_up(study, grid, [cold, naming(0, 3366)]) == by_both(study, grid)
   for wrong in [
-    table_by(study, (2, 3399), (0, 3366)),  // It leaves out the gauge.
-    table_by(study, (2, 3423), (0, 3366)),
-    table_by(study, (2, 3425), (0, 3366)),
-    table_by(study, cold, (1, 3366)),  // It names the later of the two.
-    table_by(study, cold, cold),
-    table_by(study, cold, (0, 3366), worst_slip: 5),
-    table_by(study, cold, (0, 3366), worst_slip: -5),
+    made_up(study, grid, [naming(2, 3399), naming(0, 3366)]),  // It leaves out the gauge.
+    made_up(study, grid, [naming(2, 3423), naming(0, 3366)]),
+    made_up(study, grid, [naming(2, 3425), naming(0, 3366)]),
+    made_up(study, grid, [cold, naming(1, 3366)]),  // It names the later of the two.
+    made_up(study, grid, [cold, cold]),
+    made_up(study, grid, [cold, naming(0, 3366)], worst_slip: 5),
+    made_up(study, grid, [cold, naming(0, 3366)], worst_slip: -5),
   ] {
     expect unconfirmed(wrong, study) is not none
   }
 }
 
 test "it judges a case against a neighbor's threshold, even if its own table cell is unsavable" {
-  var study = sensed([(4, 0, 1), (20, 0, 0), (0, 0, 0)])
+  var study = readme_fleet([at_celsius(4, thermometer_error: 1), at_celsius(20), at_celsius(0)])
   study.cases[2].resistance = 20.0
-  expect table_by(study, (2, none), (0, 3366)) == by_both(study)
-  expect unconfirmed(table_by(study, (2, none), (1, 3210)), study) == 0
-  expect unconfirmed(table_by(study, (2, none), (2, none)), study) is not none
+  grid = cold_and_warm()
+  expect made_up(study, grid, [naming(2, none), naming(0, 3366)]) == by_both(study, grid)
+  expect unconfirmed(made_up(study, grid, [naming(2, none), naming(1, 3210)]), study) == 0
+  expect unconfirmed(made_up(study, grid, [naming(2, none), naming(2, none)]), study) is not none
 }
 
 test "it confirms that an unsavable entry names the first such case that reaches it" {
-  var study = sensed([(4, 0, 1), (20, 0, 0)])
+  var study = readme_fleet([at_celsius(4, thermometer_error: 1), at_celsius(20)])
   for edit case in study.cases { case.resistance = 50.0 }
-  expect table_by(study, (0, none), (0, none)) == by_both(study)
-  expect unconfirmed(table_by(study, (0, none), (1, none)), study) == 0
+  grid = cold_and_warm()
+  expect made_up(study, grid, [naming(0, none), naming(0, none)]) == by_both(study, grid)
+  expect unconfirmed(made_up(study, grid, [naming(0, none), naming(1, none)]), study) == 0
 }
 
 test "a threshold between two steps takes the higher byte, and the table keeps its own" {
-  found = by_both(sensed([(0, 0, 0)]))
+  found = by_both(readme_fleet([at_celsius(0)]), cold_and_warm())
   expect found.firmware_bytes(3000, 3) == [133, 255]
   expect found.firmware_bytes(3000, 4) == [100, 255]
   expect found.firmware_bytes(3398, 10) == [1, 255]
-  expect printed_rows(found) == ["3399 mV (3235 read, 13 lost)", "untested"]
+  expect printed(found) == ["3399 mV (3235 read, 13 lost)", "untested"]
 }
 
 test "a threshold may be at either end of the scale" {
-  found = by_both(sensed([(0, 0, 0)]))
+  found = by_both(readme_fleet([at_celsius(0)]), cold_and_warm())
   expect found.firmware_bytes(3399, 1) == [0, 255]
   expect found.firmware_bytes(3146, 1) == [253, 255]
 }
 
 test "a threshold below the scale takes its first byte" {
-  found = by_both(sensed([(4, 0, 0), (20, 0, 0)]))
+  found = by_both(readme_fleet([at_celsius(4), at_celsius(20)]), cold_and_warm())
   expect verdict_at(found, 4) == (3366, 0) and verdict_at(found, 20) == (3210, 1)
   expect found.firmware_bytes(3300, 10) == [7, 0]
 }
 
 test "a threshold above the scale has none to use, since the top byte would lose the save" {
-  study = sensed([(0, 0, 0), (20, 0, 0)])
-  found = by_both(study)
+  study = readme_fleet([at_celsius(0), at_celsius(20)])
+  found = by_both(study, cold_and_warm())
   expect found.firmware_bytes(each(3145, 3000), 1)[0] == 254
   expect found.firmware_bytes(3000, 1) == [254, 210]
 
@@ -703,21 +705,25 @@ test "a threshold above the scale has none to use, since the top byte would lose
 
 test "an unsavable table cell's byte isn't an untested one's" {
   error = each(0, 1)
-  var study = sensed([(20, 0, error), (4, 0, error)])
+  var study = readme_fleet([
+    at_celsius(20, thermometer_error: error),
+    at_celsius(4, thermometer_error: error),
+  ])
   study.cases[1].resistance = 20.0
-  expect by_both(study).firmware_bytes(3000, 10) == if error == 0 { [254, 21] } else { [254, 254] }
-  expect by_both(sensed([])).firmware_bytes(3000, 5) == [255, 255]
+  expect by_both(study, cold_and_warm()).firmware_bytes(3000, 10)
+    == if error == 0 { [254, 21] } else { [254, 254] }
+  expect by_both(readme_fleet([]), cold_and_warm()).firmware_bytes(3000, 5) == [255, 255]
 }
 
 test "the bytes go from cold to warm, and within each band from young to old" {
-  var study = sensed([(0, 10, 15), (20, 0, 0)])
+  var study = readme_fleet([at_celsius(0, gauge_error: 10, thermometer_error: 15), at_celsius(20)])
   study.cases.push(Case { ..study.cases[1], cycles: 100 })
   found = by_both(study, Grid { celsius_edges: [-10, 5, 15, 25], cycle_edges: [0, 500, 1000] })
   expect found.firmware_bytes(3000, 5) == [255, 82, 255, 255, 29, 82]
 }
 
 test "a base or a step outside its range is refused, the base first" {
-  found = by_both(sensed([(0, 0, 0)]))
+  found = by_both(readme_fleet([at_celsius(0)]), cold_and_warm())
   expect found.firmware_bytes(0, 1000) == [4, 255]
   expect found.firmware_bytes(65_535, 1) == [0, 255]
   expect found.firmware_bytes(each(-1, 65_536), 5) fails :base
@@ -751,7 +757,7 @@ test "however its sensors err, a reader that goes by the bytes saves" (seed: u64
 
 // The README's battery, tested with its light and then without.
 fn lit_and_unlit(unlit_gauge_error: Int) -> Study {
-  var study = sensed([(0, 0, 0), (0, unlit_gauge_error, 0)])
+  var study = readme_fleet([at_celsius(0), at_celsius(0, gauge_error: unlit_gauge_error)])
   study.readers[1].lighting_milliwatts = 0.0
   study
 }
@@ -766,7 +772,7 @@ fn reads_on(edit battery: Battery, subject: circuit.Circuit, edit lowest: F32) -
 }
 
 test "a light that comes on near the end needs more than either test, as the README warns" {
-  expect verdict_at(whole_table(lit_and_unlit(0)), 0).0 == 3404
+  expect verdict_at(by_both(lit_and_unlit(0)), 0).0 == 3404
 
   [lit, unlit] = circuit.circuits(lit_and_unlit(0)) else panic("there are two cases")
   var battery = Battery(), lowest = F32.infinity(), next_page = 1, needs = Map<Int, Int>()
@@ -785,7 +791,7 @@ test "a light that comes on near the end needs more than either test, as the REA
 test "the README's guide for the light covers that battery" {
   factor = circuit.circuits(readme_study())[0].resistance
   expect (70.0 * (300.0 + 80.0) * factor / 3000.0).ceil() == 48.0
-  expect verdict_at(whole_table(lit_and_unlit(48)), 0) == (3452, 1)
+  expect verdict_at(by_both(lit_and_unlit(48)), 0) == (3452, 1)
 }
 
 test "a brownout that's given in volts is refused" {
@@ -798,7 +804,7 @@ test "a brownout that's given in volts is refused" {
 test "a brownout of 500 mV gets a table" {
   var study = readme_study()
   study.readers[0].brownout_millivolts = 500
-  expect printed_entry(study) == "2936 mV (3413 read, 0 lost)"
+  expect printed(by_both(study)) == ["2936 mV (3413 read, 0 lost)"]
 }
 
 expect "{Invalid.reader(0, :brownout)}" == "reader 0: its brownout voltage must be at least 500 mV"
@@ -826,7 +832,7 @@ test "that's named after its temperature, and before its factors and its place" 
 
 test "aging data and bands may still begin below 0" {
   (study, grid) = aged(0)
-  expect printed_rows(by_both(study, grid)) == ["3262 mV (4032 read, 10 lost)"]
+  expect printed(by_both(study, grid)) == ["3262 mV (4032 read, 10 lost)"]
 }
 
 expect "{Invalid.case(0, :cycles)}"

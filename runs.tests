@@ -1,13 +1,6 @@
 import ./circuit
-import ./plain { replay }
-import ./samples { random_study }
+import ./samples { random_study, replayed_pages }
 import ./schedule
-
-fn pages_of(ending: plain.Ending) -> Int {
-  match ending {
-    :saved(pages) | :save_failed(pages) | :died(pages) => pages
-  }
-}
 
 test "every case's pages are counted once, whether or not its checkpoint is too late" {
   study = random_study(5, 9 * lane_count)
@@ -21,7 +14,7 @@ test "every case's pages are counted once, whether or not its checkpoint is too 
 
   var expected = Map<Place, Pages>()
   for index, subject in circuit.circuits(study) {
-    (read, possible) = (pages_of(replay(subject, 3500)), pages_of(replay(subject, 0)))
+    (read, possible) = (replayed_pages(subject, 3500), replayed_pages(subject, 0))
     expected.get_or_insert(places[index], Pages {}).add_case(read, possible)
   }
 

@@ -2,7 +2,7 @@
 import random
 import ./circuit { Circuit, Load }
 import ./curves { Segment, full_charge, joined, no_segment }
-import ./plain { Battery }
+import ./plain { Battery, replay }
 import ./study { Case, Cell, CurvePoint, Derating, Download, Pulse, Reader, Study }
 
 // A lithium cell's shape, but so small that it drains in some hundreds of pages.
@@ -237,6 +237,13 @@ pub fn stops_in_time(subject: Circuit, threshold: Int) -> Bool {
     if not battery.can_save(subject) { return false }
     if F64(millivolts) < F64(threshold) { return true }
     if not battery.turn_page(subject, pages) { return false }
+  }
+}
+
+// The pages that a reader with this threshold finishes, whether or not it then saves.
+pub fn replayed_pages(subject: Circuit, threshold: Int) -> Int {
+  match replay(subject, threshold) {
+    :saved(pages) | :save_failed(pages) | :died(pages) => pages
   }
 }
 
