@@ -1,6 +1,6 @@
 import random
 import ./plain { Battery }
-import ./samples { case_at, peaky_study, random_study, small_cell, study_of }
+import ./tests/samples { case_at, peaky_study, random_study, small_cell, study_of }
 
 test "cold, wear and the battery's own factors multiply" {
   // At -10 °C the factors are 0.8 and 4.75, and at 500 cycles they're 0.85 and 1.6.

@@ -1,6 +1,6 @@
 import ./circuit { circuits }
 import ./lanes
-import ./samples { case_at, study_of }
+import ./tests/samples { case_at, study_of }
 import ./study { Case }
 
 test "a guess for an ordinary battery is a little too high" {

@@ -1,7 +1,7 @@
 import random
 import ./circuit { circuits }
 import ./plain { Battery, replay }
-import ./samples {
+import ./tests/samples {
   case_at, coarse_circuit, lit_reader, noisy_study, odd_study, one_case, peaky_study, random_study,
   replayed_pages, small_cell, study_of,
 }

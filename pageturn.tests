@@ -1,37 +1,16 @@
 import random
 import ./plain { Battery, replay }
 import ./verdicts { Verdict }
-import ./samples {
-  case_at, ideal_cell, lit_reader, odd_study, one_case, peaky_study, random_study, readme_study,
-  replayed_pages, stops_in_time, study_of, with_errors, with_random_errors,
+import ./tests/helpers {
+  alone, by_both, coarse, cold_and_warm, one_table_cell, printed, threshold_at, verdict_at,
 }
-
-fn coarse() -> Grid {
-  Grid { celsius_edges: [-20, -5, 15, 46], cycle_edges: [0, 500, 1001] }
+import ./tests/readme_studies { at_celsius, peaked_study, readme_fleet, readme_study }
+import ./tests/slow_model {
+  expect_plain_table, gauge_of, pages_with_errors, shown_by, thresholds_found,
 }
-
-fn cold_and_warm() -> Grid { Grid { celsius_edges: [-10, 5, 25], cycle_edges: [0, 1000] } }
-
-fn one_table_cell() -> Grid { Grid { celsius_edges: [-10, 26], cycle_edges: [0, 1000] } }
-
-// Expects the two calls to give the same table, and returns it.
-fn by_both(study: Study, grid: Grid = one_table_cell()) -> Table {
-  found = shutdown_table(study, grid)
-  expect unconfirmed_table(study, grid) == found
-  found
-}
-
-// The printed entries of a table with one column.
-fn printed(found: Table) -> List<Text> { "{found}".lines()[1..].map(line => "{line[12..].trim()}") }
-
-// The pages of a table cell that has one case.
-fn alone(total_read: Int, total_lost: Int) -> Pages {
-  Pages { cases: 1, total_read, total_lost, most_lost: total_lost }
-}
-
-fn threshold_at(found: Table, celsius: Int, cycles: Int) -> Threshold {
-  :threshold(threshold) = found.lookup(celsius, cycles) else panic("there's no threshold there")
-  threshold
+import ./tests/samples {
+  case_at, ideal_cell, lit_reader, odd_study, one_case, peaky_study, random_study, replayed_pages,
+  stops_in_time, study_of, with_errors, with_random_errors,
 }
 
 test "a threshold that can be worked by hand" {
@@ -101,90 +80,6 @@ test "a case outside the grid is named before a later case with bad data" {
   grid = Grid { ..coarse(), celsius_edges: [0, 45] }
   expect shutdown_table(study, grid) fails :case(1, :place)
   expect unconfirmed_table(study, grid) fails :case(1, :place)
-}
-
-// The temperatures that a case's thermometer could show.
-fn shown_by(study: Study, case: Case) -> List<Int> {
-  error = study.readers[case.reader].thermometer_error_celsius
-  List.filled_by(2 * error + 1, i => case.celsius - error + i)
-}
-
-fn gauge_of(study: Study, index: Int) -> Int {
-  study.readers[study.cases[index].reader].gauge_error_millivolts
-}
-
-// Takes a table cell's own cases, and all those that reach it.
-fn expect_entry(entry: Entry, cases: [Int], reaching: [Int], study: Study, found: Table) {
-  if cases.is_empty() {
-    expect entry is :untested
-    return
-  }
-
-  circuits = circuit.circuits(study)
-  if reaching.first_where(i => not stops_in_time(circuits[i], 100_000)) is some(hopeless) {
-    expect entry == :unsavable(hopeless)
-    return
-  }
-
-  :threshold(threshold) = entry else panic("these cases can all be saved")
-  millivolts = threshold.millivolts
-  expect reaching.all(i => stops_in_time(circuits[i], millivolts - gauge_of(study, i)))
-  expect reaching.first_where(
-    i => not stops_in_time(circuits[i], millivolts - gauge_of(study, i) - 1)
-  ) == threshold.deciding_case
-
-  for i in cases {
-    expect [1, 7, 90].all(margin => replay(circuits[i], millivolts + margin) is :saved(_))
-  }
-
-  expect_pages(threshold.pages, cases, circuits, _ => millivolts)
-  expect_pages(threshold.pages_at_worst, cases, circuits, i => {
-    thresholds_found(found, study, study.cases[i])
-        .max()
-        .map(highest => highest + gauge_of(study, i))
-      else panic("a case can find its own threshold")
-  })
-}
-
-// The threshold at each temperature that a case's thermometer could show, where there is one.
-fn thresholds_found(found: Table, study: Study, case: Case) -> List<Int> {
-  shown_by(study, case).filter_map(shown => {
-    if found.lookup(shown, case.cycles) is :threshold(given) { given.millivolts } else { none }
-  })
-}
-
-fn expect_pages(
-  counted: Pages,
-  cases: [Int],
-  circuits: [circuit.Circuit],
-  threshold_of: fn(Int) -> Int,
-) {
-  var read = List<Int>(), lost = List<Int>()
-  for i in cases {
-    :saved(pages) = replay(circuits[i], threshold_of(i)) else panic("case {i} lost its save")
-    :died(possible) = replay(circuits[i], 0) else panic("only a threshold stops a reader")
-    read.push(pages)
-    lost.push(possible - pages)
-  }
-
-  expect counted.cases == cases.size and counted.most_lost == lost.max()
-  expect counted.total_read == read.sum() and counted.total_lost == lost.sum()
-}
-
-fn expect_plain_table(study: Study) {
-  found = by_both(study, coarse())
-  for (coldest, warmest) in [(-20, -6), (-5, 14), (15, 45)] {
-    for (newest, oldest) in [(0, 499), (500, 1000)] {
-      reaching = List.filled_by(study.cases.size, i => i).filter(i => {
-        case = study.cases[i]
-        newest <= case.cycles <= oldest
-          and shown_by(study, case).any(shown => coldest <= shown <= warmest)
-      })
-
-      cases = reaching.filter(i => coldest <= study.cases[i].celsius <= warmest)
-      expect_entry(found.lookup(coldest, oldest), cases, reaching, study, found)
-    }
-  }
 }
 
 test "each threshold is safe, is the lowest, and costs what it says" (seed: u64, case_count: u8) {
@@ -312,31 +207,6 @@ test "a reader that can't survive one refresh is printed with its one page" {
   expect printed(by_both(study)) == ["4173 mV (1 read, 0 lost)"]
 }
 
-// The README's study, with a peak in resistance at 58% and a five-minute download. The peak's sides
-// are this many percent wide.
-fn peaked_study(milliohms: F64, side: F64 = 1.0) -> Study {
-  var study = readme_study()
-  study.cells[0].curve.insert(2, CurvePoint {
-    percent: 58.0 - side,
-    millivolts: 3947,
-    milliohms: 164.0,
-  })
-
-  study.cells[0].curve.insert(3, CurvePoint { percent: 58.0, millivolts: 3953, milliohms })
-  study.cells[0].curve.insert(4, CurvePoint {
-    percent: 58.0 + side,
-    millivolts: 3959,
-    milliohms: 164.0,
-  })
-
-  study.readers[0].download = Download {
-    pulse: Pulse { milliwatts: 800.0, time: 300s },
-    every_pages: 60,
-  }
-
-  study
-}
-
 fn one_case_at(millivolts: Int, total_read: Int, total_lost: Int) -> Entry {
   pages = Pages { cases: 1, total_read, total_lost, most_lost: total_lost }
   :threshold(Threshold { millivolts, deciding_case: 0, pages, pages_at_worst: pages })
@@ -422,34 +292,6 @@ test "a download can still miss a peak by luck, as the README warns" {
   var study = passable_peak(capacity, milliohms: 450.0)
   if edit study.readers[0].download is some(download) { download.pulse.milliwatts = 1000.0 }
   expect threshold_at(by_both(study), 0, 590).millivolts == millivolts
-}
-
-// A battery's true temperature, and its reader's errors.
-data Sensed { celsius: Int, gauge_error: Int, thermometer_error: Int }
-
-fn at_celsius(celsius: Int, gauge_error: Int = 0, thermometer_error: Int = 0) -> Sensed {
-  Sensed { celsius, gauge_error, thermometer_error }
-}
-
-// The README's cell, with batteries at 590 cycles. Each is in its own copy of the README's reader.
-fn readme_fleet(batteries: [Sensed]) -> Study {
-  study = readme_study()
-  Study {
-    cells: study.cells,
-    readers: batteries.map(
-      its => with_errors(study.readers[0], its.gauge_error, its.thermometer_error)
-    ),
-    cases: List.filled_by(batteries.size, reader => Case {
-      ..case_at(batteries[reader].celsius, 590),
-      reader,
-    }),
-  }
-}
-
-// A threshold, and the case that it names.
-fn verdict_at(found: Table, celsius: Int, cycles: Int = 590) -> (Int, Int) {
-  threshold = threshold_at(found, celsius, cycles)
-  (threshold.millivolts, threshold.deciding_case)
 }
 
 test "a gauge's error is added to the threshold" {
@@ -549,27 +391,6 @@ test "the largest errors are accepted, and larger ones are refused" {
   expect unconfirmed_table(both, cold_and_warm()) fails :reader(0, :gauge_error)
   expect shutdown_table(one, cold_and_warm()) fails :reader(0, :thermometer_error)
   expect unconfirmed_table(one, cold_and_warm()) fails :reader(0, :thermometer_error)
-}
-
-// Follows a reader whose sensors err anew at each page, often by all that they may. It's taken to
-// find a threshold each time, and the result is the pages that it reads before it saves.
-fn pages_with_errors(
-  subject: circuit.Circuit,
-  thresholds: [Int],
-  gauge: Int,
-  edit rng: random.Rng,
-) -> Int {
-  var battery = Battery(), pages = 0
-  high_share = [0.0, 0.9, 1.0][rng.below(3)]
-  loop {
-    millivolts = battery.draw(subject, subject.reading) else panic("it died in a page")
-    pages += 1
-    expect battery.can_save(subject)
-    share = if rng.chance(high_share) { 1.0 } else { [-1.0, 2.0 * rng.float() - 1.0][rng.below(2)] }
-    threshold = thresholds[rng.below(thresholds.size)]
-    if F64(millivolts) + share * F64(gauge) < F64(threshold) { return pages }
-    expect battery.turn_page(subject, pages)
-  }
 }
 
 test "however its sensors err, a reader saves, and loses no more than is counted" (

@@ -1,5 +1,5 @@
 import ./circuit { circuits }
-import ./samples {
+import ./tests/samples {
   case_at, ideal_cell, lit_reader, one_case, random_study, small_cell, stops_in_time, study_of,
 }
 import ./study { Case, CurvePoint, Pulse, Reader }

@@ -1,6 +1,6 @@
 import ./circuit { circuits }
 import ./plain { Battery }
-import ./samples {
+import ./tests/samples {
   case_at, ideal_cell, lit_reader, odd_study, one_case, peaky_study, random_study, study_of,
 }
 import ./study { Pulse, Reader }

@@ -1,4 +1,4 @@
-import ./samples { odd_study }
+import ./tests/samples { odd_study }
 import ./study { Study }
 
 test "each case is in just one batch, however the families are made" {

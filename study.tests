@@ -1,4 +1,4 @@
-import ./samples { case_at, lit_reader, small_cell, study_of, with_errors }
+import ./tests/samples { case_at, lit_reader, small_cell, study_of, with_errors }
 
 fn wide() -> Grid { Grid { celsius_edges: [-100, 100], cycle_edges: [0, 2000] } }
 

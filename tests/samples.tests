@@ -1,9 +1,9 @@
 // Data that several modules' tests share.
 import random
-import ./circuit { Circuit, Load }
-import ./curves { Segment, full_charge, joined, no_segment }
-import ./plain { Battery, replay }
-import ./study { Case, Cell, CurvePoint, Derating, Download, Pulse, Reader, Study }
+import ../circuit { Circuit, Load }
+import ../curves { Segment, full_charge, joined, no_segment }
+import ../plain { Battery, replay }
+import ../study { Case, Cell, CurvePoint, Derating, Download, Pulse, Reader, Study }
 
 // A lithium cell's shape, but so small that it drains in some hundreds of pages.
 pub fn small_cell() -> Cell {
@@ -292,37 +292,4 @@ fn coarse_load(edit rng: random.Rng, most: Int) -> Load {
     sag_kept: 0.0,
     sag_milliohms: 0.0,
   }
-}
-
-// The cell and the reader of README.md's example, with one cold and worn battery.
-pub fn readme_study() -> Study {
-  cell = Cell {
-    capacity_mah: 1500.0,
-    curve: [
-      CurvePoint { percent: 0.0, millivolts: 3000, milliohms: 300.0 },
-      CurvePoint { percent: 10.0, millivolts: 3670, milliohms: 180.0 },
-      CurvePoint { percent: 100.0, millivolts: 4200, milliohms: 150.0 },
-    ],
-    sag_milliohms: 80.0,
-    recovery: 15s,
-    by_celsius: [
-      Derating { at: -10, capacity: 0.8, resistance: 4.0 },
-      Derating { at: 25, capacity: 1.0, resistance: 1.0 },
-    ],
-    by_cycles: [
-      Derating { at: 0, capacity: 1.0, resistance: 1.0 },
-      Derating { at: 1000, capacity: 0.7, resistance: 2.2 },
-    ],
-  }
-
-  reader = Reader {
-    brownout_millivolts: 3000,
-    page_time: 40s,
-    reading_milliwatts: 25.0,
-    lighting_milliwatts: 70.0,
-    refresh: Pulse { milliwatts: 900.0, time: 450ms },
-    save: Pulse { milliwatts: 950.0, time: 2s },
-  }
-
-  Study { cells: [cell], readers: [reader], cases: [case_at(0, 590)] }
 }
