@@ -8,7 +8,6 @@ import ./circuit
 import ./confirmation
 import ./grid as grids { Reach }
 import ./guesses
-import ./plain
 import ./runs
 import ./scales
 import ./schedule
@@ -42,13 +41,6 @@ pub fn shutdown_table(study: Study, grid: Grid) -> Table fails Invalid {
   claim succeeds == study.is_acceptable(grid)
   claim if fails invalid { invalid.is_first_in(study, grid) }
   claim if succeeds { marks_untested(result, study, grid) }
-
-  // No tested reader loses its save at the threshold that firmware would look up for it.
-  claim if succeeds {
-    every index, subject in circuit.circuits(study) {
-      is_confirmed(result, study.cases[index], subject)
-    }
-  }
 
   // A threshold is safe for every case that reaches it, even with a gauge that reads high. So are
   // all higher ones and no lower one, and it costs the pages that it says. A table cell is only
@@ -120,14 +112,6 @@ spec fn marks_untested(found: Table, study: Study, grid: Grid) -> Bool {
   found.grid == grid and every place: Place {
     (found.at(place) is :untested)
       == (not study.cases.any(case => grid.holds(place, case.celsius, case.cycles)))
-  }
-}
-
-fn is_confirmed(found: Table, case: Case, subject: circuit.Circuit) -> Bool {
-  match found.lookup(case.celsius, case.cycles) {
-    :untested => false
-    :unsavable(_) => true  // It gives no threshold, and so promises nothing.
-    :threshold(threshold) => plain.replay(subject, threshold.millivolts) is :saved(_)
   }
 }
 

@@ -124,7 +124,9 @@ test "the plain version doesn't confirm a table that was made for kinder cases" 
   found = shutdown_table(study_of([kind]), coarse())
   for case in [kind, case_at(-20, 499), case_at(25, 0)] {
     subject = circuit.circuits(study_of([case]))[0]
-    expect is_confirmed(found, case, subject) == (case == kind)
+    is_saved = found.lookup(case.celsius, case.cycles) is :threshold(given)
+      and replay(subject, given.millivolts) is :saved(_)
+    expect is_saved == (case == kind)
     for before in [20, 33, 300] {
       // The table is made for as many cases, so that its counts are right.
       made = shutdown_table(study_of(List.filled(before + 2, kind)), coarse())

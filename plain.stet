@@ -17,7 +17,10 @@ pub spec fn Ending.is_for(self, circuit: Circuit, threshold: F32) -> Bool {
   }
 }
 
-// Reads from a full battery. After each page, the reader saves and shuts down if its voltage is
+// The tests' simple reference, which neither of the package's calls uses. What confirms a table is
+// confirmation.stet.
+//
+// It reads from a full battery. After each page, the reader saves and shuts down if its voltage is
 // below the threshold, and otherwise turns one more page.
 pub fn replay(circuit: Circuit, threshold: Int) -> Ending {
   spec limit = F32(threshold)
