@@ -6,13 +6,13 @@ must only panic explicitly
 
 import ./circuit
 import ./confirmation
-import ./grid as grids { Reach }
+import ./grid as grids
 import ./guesses
 import ./runs
 import ./scales
 import ./schedule
 import ./sensor_model { Reading }
-import ./study as studies
+import ./study as studies { reaches_of }
 import ./tables
 
 pub type Study = studies.Study
@@ -113,14 +113,4 @@ spec fn marks_untested(found: Table, study: Study, grid: Grid) -> Bool {
     (found.at(place) is :untested)
       == (not study.cases.any(case => grid.holds(place, case.celsius, case.cycles)))
   }
-}
-
-fn reaches_of(study: Study, grid: Grid) -> List<Reach> {
-  proved require study.is_acceptable(grid)
-  claim study.has_reaches(result, grid)
-
-  study.cases.map(case => {
-    error = study.readers[case.reader].thermometer_error_celsius
-    grid.reach_of(case.celsius, case.cycles, error) else never
-  })
 }

@@ -128,6 +128,16 @@ internal spec fn Study.has_reaches(self, reaches: [Reach], grid: Grid) -> Bool {
   }
 }
 
+internal fn reaches_of(study: Study, grid: Grid) -> List<Reach> {
+  proved require study.is_acceptable(grid)
+  claim study.has_reaches(result, grid)
+
+  study.cases.map(case => {
+    error = study.readers[case.reader].thermometer_error_celsius
+    grid.reach_of(case.celsius, case.cycles, error) else never
+  })
+}
+
 // The item that a refusal names is wrong, and those before it in its list are right.
 pub spec fn Invalid.is_first_in(self, study: Study, grid: Grid) -> Bool {
   match self {
