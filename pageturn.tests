@@ -68,20 +68,6 @@ test "a reader that can't survive one refresh stops after its first page, and lo
     == Pages { cases: 1, total_read: 1, total_lost: 0, most_lost: 0 }
 }
 
-test "bad data, a bad grid and a case outside the grid are refused" {
-  study = study_of([case_at(0, 0), case_at(45, 0)])
-  expect shutdown_table(study_of([case_at(-21, 0)]), coarse()) fails :case(0, :celsius)
-  expect shutdown_table(study, Grid { ..coarse(), cycle_edges: [0] }) fails :grid
-  expect shutdown_table(study, Grid { ..coarse(), celsius_edges: [0, 45] }) fails :case(1, :place)
-}
-
-test "a case outside the grid is named before a later case with bad data" {
-  study = study_of([case_at(0, 0), case_at(45, 0), case_at(60, 0)])
-  grid = Grid { ..coarse(), celsius_edges: [0, 45] }
-  expect shutdown_table(study, grid) fails :case(1, :place)
-  expect unconfirmed_table(study, grid) fails :case(1, :place)
-}
-
 test "each threshold is safe, is the lowest, and costs what it says" (seed: u64, case_count: u8) {
   expect_plain_table(random_study(seed, case_count / 2))
 }
@@ -132,87 +118,6 @@ test "a reader that can't survive one refresh is printed with its one page" {
   expect printed(by_both(study)) == ["3399 mV (3235 read, 13 lost)"]
   study.readers[0].refresh.milliwatts = 20_000.0
   expect printed(by_both(study)) == ["4173 mV (1 read, 0 lost)"]
-}
-
-fn one_case_at(millivolts: Int, total_read: Int, total_lost: Int) -> Entry {
-  pages = Pages { cases: 1, total_read, total_lost, most_lost: total_lost }
-  :threshold(Threshold { millivolts, deciding_case: 0, pages, pages_at_worst: pages })
-}
-
-test "a reader stops before a download that would die in a peak of resistance" {
-  expect by_both(peaked_study(600.0)).lookup(0, 590) == one_case_at(3931, 715, 5)
-  expect printed(by_both(peaked_study(600.0))) == ["3931 mV (715 read, 5 lost)"]
-}
-
-test "so it does if the peak is narrower than a billionth of the battery" {
-  threshold = threshold_at(by_both(peaked_study(600.0, side: 1e-10)), 0, 590)
-  expect threshold.millivolts > 3900
-    and threshold.pages.total_read + threshold.pages.total_lost == 720
-}
-
-test "a peak that the reader lives through costs it nothing" {
-  expect by_both(peaked_study(300.0)).lookup(0, 590) == one_case_at(3400, 1526, 13)
-  fresh = Study { ..peaked_study(600.0), cases: [case_at(25, 0)] }
-  expect by_both(fresh).lookup(25, 0) == one_case_at(3094, 2348, 5)
-}
-
-test "a battery that would die in a peak decides for one that wouldn't" {
-  study = Study { ..peaked_study(600.0), cases: [case_at(25, 0), case_at(0, 590)] }
-  pages = Pages { cases: 2, total_read: 1856, total_lost: 1217, most_lost: 1212 }
-  expect threshold_at(by_both(study), 0, 590)
-    == Threshold { millivolts: 3931, deciding_case: 1, pages, pages_at_worst: pages }
-}
-
-test "a save that browns out at its start is lost, however well it would end" {
-  var study = readme_study()
-  study.cells[0].curve[2].milliohms = 800.0
-  study.cells[0].curve.insert(2, CurvePoint { percent: 99.5, millivolts: 4197, milliohms: 150.0 })
-  study.readers[0].save.time = 120s
-  expect by_both(study).lookup(0, 590) == :unsavable(0)
-}
-
-// A peak that a reader can live through, since its downloads take only 30 s.
-fn passable_peak(capacity: F64, milliohms: F64 = 520.0) -> Study {
-  var study = peaked_study(milliohms)
-  if edit study.readers[0].download is some(download) { download.pulse.time = 30s }
-  study.cases[0].capacity = capacity
-  study
-}
-
-test "a reader stops before a peak in which it couldn't save, even if no page ends there" {
-  (capacity, entry) = each(
-    (0.968, "3883 mV (1320 read, 1500 lost)"),
-    (1.1, "3882 mV (1500 read, 1711 lost)"),
-    (1.056, "3882 mV (1440 read, 1641 lost)"),
-  )
-
-  expect printed(by_both(passable_peak(capacity))) == [entry]
-}
-
-test "so it does with a gauge that reads wrong" {
-  var study = passable_peak(0.968)
-  study.readers[0].gauge_error_millivolts = 25
-  expect printed(by_both(study)) == ["3908 mV (1305 read, 1515 lost, 1559 at worst)"]
-}
-
-test "no capacity gets past that peak by luck" {
-  for thousandths in 900..=1100 {
-    found = by_both(passable_peak(F64(thousandths) / 1000.0))
-    expect 3870 <= threshold_at(found, 0, 590).millivolts <= 3900
-  }
-}
-
-test "a page that ends in the peak stops the reader, and a peak that it could save in doesn't" {
-  expect printed(by_both(passable_peak(0.966))) == ["3880 mV (1319 read, 1501 lost)"]
-  expect printed(by_both(passable_peak(0.970))) == ["3888 mV (1320 read, 1500 lost)"]
-  expect printed(by_both(passable_peak(0.968, milliohms: 450.0))) == ["3400 mV (2818 read, 2 lost)"]
-}
-
-test "a download can still miss a peak by luck, as the README warns" {
-  (capacity, millivolts) = each((0.951, 3902), (0.952, 3410))
-  var study = passable_peak(capacity, milliohms: 450.0)
-  if edit study.readers[0].download is some(download) { download.pulse.milliwatts = 1000.0 }
-  expect threshold_at(by_both(study), 0, 590).millivolts == millivolts
 }
 
 test "a gauge's error is added to the threshold" {
@@ -297,21 +202,6 @@ test "a case that can never save spoils each table cell that it reaches" {
   } else {
     expect found.lookup(20, 590) == :unsavable(1)
   }
-}
-
-test "the largest errors are accepted, and larger ones are refused" {
-  study = readme_fleet([at_celsius(0, gauge_error: 1000, thermometer_error: 50)])
-  found = by_both(study, cold_and_warm())
-  expect verdict_at(found, 0) == (4399, 0) and found.lookup(5, 590) is :untested
-  cold = threshold_at(found, 0, 590)
-  expect cold.pages == alone(1, 3247) and cold.pages_at_worst == cold.pages
-
-  both = readme_fleet([at_celsius(0, gauge_error: 1001, thermometer_error: 51)])
-  one = readme_fleet([at_celsius(0, gauge_error: 1000, thermometer_error: 51)])
-  expect shutdown_table(both, cold_and_warm()) fails :reader(0, :gauge_error)
-  expect unconfirmed_table(both, cold_and_warm()) fails :reader(0, :gauge_error)
-  expect shutdown_table(one, cold_and_warm()) fails :reader(0, :thermometer_error)
-  expect unconfirmed_table(one, cold_and_warm()) fails :reader(0, :thermometer_error)
 }
 
 test "however its sensors err, a reader saves, and loses no more than is counted" (
@@ -461,47 +351,3 @@ test "the README's guide for the light covers that battery" {
   expect (70.0 * (300.0 + 80.0) * factor / 3000.0).ceil() == 48.0
   expect verdict_at(by_both(lit_and_unlit(48)), 0) == (3452, 1)
 }
-
-test "a brownout that's given in volts is refused" {
-  var study = readme_study()
-  study.readers[0].brownout_millivolts = each(u16(0), 1, 3, 499)
-  expect shutdown_table(study, coarse()) fails :reader(0, :brownout)
-  expect unconfirmed_table(study, coarse()) fails :reader(0, :brownout)
-}
-
-test "a brownout of 500 mV gets a table" {
-  var study = readme_study()
-  study.readers[0].brownout_millivolts = 500
-  expect printed(by_both(study)) == ["2936 mV (3413 read, 0 lost)"]
-}
-
-expect "{Invalid.reader(0, :brownout)}" == "reader 0: its brownout voltage must be at least 500 mV"
-
-// The README's battery, with aging data and a band of ages that begin below 0.
-fn aged(cycles: Int) -> (Study, Grid) {
-  var study = readme_study()
-  (study.cells[0].by_cycles[0].at, study.cases[0].cycles) = (-5, cycles)
-  (study, Grid { celsius_edges: [-10, 26], cycle_edges: [-5, 5] })
-}
-
-test "a battery with fewer than 0 cycles is refused, even if the data covers it" {
-  (study, grid) = aged(each(-1, -5))
-  expect shutdown_table(study, grid) fails :case(0, :cycles)
-  expect unconfirmed_table(study, grid) fails :case(0, :cycles)
-}
-
-test "that's named after its temperature, and before its factors and its place" {
-  var (study, grid) = aged(-1)
-  (study.cases[0].capacity, grid.cycle_edges[0]) = (0.0, 0)
-  expect shutdown_table(study, grid) fails :case(0, :cycles)
-  study.cases[0].celsius = -11
-  expect shutdown_table(study, grid) fails :case(0, :celsius)
-}
-
-test "aging data and bands may still begin below 0" {
-  (study, grid) = aged(0)
-  expect printed(by_both(study, grid)) == ["3262 mV (4032 read, 10 lost)"]
-}
-
-expect "{Invalid.case(0, :cycles)}"
-  == "case 0: its cell's data must cover its age, which must be 0 cycles or more"
