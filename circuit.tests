@@ -144,11 +144,11 @@ test "any case's pulses agree with ones worked out from the study alone" (seed: 
   _ = expect_pulses_agree(random_study(seed, 14), seed)
 }
 
-test "so they do if the curve has peaks" (seed: u64) {
+test "pulses on a curve with peaks agree with ones worked out from the study alone" (seed: u64) {
   _ = expect_pulses_agree(peaky_study(seed, 14), seed)
 }
 
-test "many readers die in those peaks" {
+test "many readers in the peaky studies die before a pulse's end" {
   expect List.filled_by(8, seed => expect_pulses_agree(peaky_study(u64(seed), 60), 0)).sum() > 10
 }
 
@@ -190,6 +190,6 @@ test "a reader can save after a page just if it could at every point since the l
   _ = expect_saves_agree(if has_peaks { peaky_study(seed, 6) } else { random_study(seed, 6) })
 }
 
-test "many readers are stopped by such a point" {
+test "many readers in the peaky studies can't save only because of a point that they've passed" {
   expect List.filled_by(8, seed => expect_saves_agree(peaky_study(u64(seed), 30))).sum() > 10
 }

@@ -72,7 +72,7 @@ test "the plain version doesn't confirm a table that was made for kinder cases" 
   expect unconfirmed(found, two) == 1
 }
 
-test "it doesn't confirm an entry with any one thing wrong" {
+test "the plain version doesn't confirm an entry with any one thing wrong" {
   study = study_of([case_at(-6, 0), case_at(-20, 499), case_at(-10, 100)])
   Threshold { millivolts, deciding_case, pages, .. } =
     threshold_at(shutdown_table(study, coarse()), -6, 0)
@@ -95,7 +95,7 @@ test "it doesn't confirm an entry with any one thing wrong" {
   expect unconfirmed(made_up(study, coarse(), [naming(1, millivolts + 1)]), study) is not none
 }
 
-test "it doesn't confirm a threshold that only works by luck" {
+test "the plain version doesn't confirm a threshold that only works by luck" {
   // The resistance has a bump at half charge, where the reader lives but couldn't save.
   var cell = ideal_cell()
   cell.capacity_mah = 50.0
@@ -148,7 +148,7 @@ test "the plain version doesn't confirm an entry that's wrong about the sensors"
   }
 }
 
-test "it judges a case against a neighbor's threshold, even if its own table cell is unsavable" {
+test "a case is confirmed at a neighbor's threshold, even if its own table cell is unsavable" {
   var study = readme_fleet([at_celsius(4, thermometer_error: 1), at_celsius(20), at_celsius(0)])
   study.cases[2].resistance = 20.0
   grid = cold_and_warm()
@@ -157,7 +157,7 @@ test "it judges a case against a neighbor's threshold, even if its own table cel
   expect unconfirmed(made_up(study, grid, [naming(2, none), naming(2, none)]), study) is not none
 }
 
-test "it confirms that an unsavable entry names the first such case that reaches it" {
+test "an unsavable entry is only confirmed if it names the first such case that reaches it" {
   var study = readme_fleet([at_celsius(4, thermometer_error: 1), at_celsius(20)])
   for edit case in study.cases { case.resistance = 50.0 }
   grid = cold_and_warm()

@@ -33,15 +33,15 @@ test "the lanes agree with the plain version to the last bit" (seed: u64, case_c
   expect_agreement(circuits(random_study(seed, case_count)))
 }
 
-test "they agree on odd data" (seed: u64, case_count: u8) {
+test "the lanes agree with the plain version on odd data" (seed: u64, case_count: u8) {
   expect_agreement(circuits(odd_study(seed, case_count / 3)))
 }
 
-test "they agree on curves with peaks" (seed: u64, case_count: u8) {
+test "the lanes agree with the plain version on curves with peaks" (seed: u64, case_count: u8) {
   expect_agreement(circuits(peaky_study(seed, case_count / 2)))
 }
 
-test "they agree on noisy curves" (seed: u64, case_count: u8) {
+test "the lanes agree with the plain version on noisy curves" (seed: u64, case_count: u8) {
   expect_agreement(circuits(noisy_study(seed, case_count / 2)))
 }
 
@@ -54,26 +54,28 @@ fn alike(take study: Study) -> Study {
   study
 }
 
-test "they agree when they cruise" (seed: u64, is_odd: Bool) {
+test "the lanes agree with the plain version when they cruise" (seed: u64, is_odd: Bool) {
   expect_agreement(circuits(alike(if is_odd { odd_study(seed, 6) } else { random_study(seed, 6) })))
 }
 
-test "a cruise doesn't carry them over a peak" (seed: u64) {
+test "a cruise doesn't carry the lanes over a peak" (seed: u64) {
   expect_agreement(circuits(alike(peaky_study(seed, 6))))
 }
 
-test "nor over noise" (seed: u64) { expect_agreement(circuits(alike(noisy_study(seed, 6)))) }
+test "a cruise doesn't carry the lanes past a brownout on a noisy curve" (seed: u64) {
+  expect_agreement(circuits(alike(noisy_study(seed, 6))))
+}
 
-test "they agree when the cases just fill the lanes, or just don't" {
+test "the lanes agree with the plain version when the cases just fill them, or just don't" {
   case_count = each(0, 1, lane_count - 1, lane_count, lane_count + 1, 512, 513)
   expect_agreement(circuits(random_study(7, case_count)))
 }
 
-test "they agree on long runs" {
+test "the lanes agree with the plain version on long runs" {
   expect_agreement(circuits(study_of([case_at(25, 0), case_at(-20, 1000), case_at(0, 400)])))
 }
 
-test "they agree when the data is too large or too small for a float" {
+test "the lanes agree with the plain version on data that's too large or too small for a float" {
   (cell, reader) = (small_cell(), lit_reader())
   extreme = each(1e-300, 1e30, 1e300)
   var resistive = copy cell
@@ -116,7 +118,11 @@ fn expect_both(all: [Circuit], lower: [Int], higher: [Int]) {
   }
 }
 
-test "one more run gives the pages at two thresholds" (seed: u64, is_alike: Bool, has_peaks: Bool) {
+test "one run of the lanes gives the pages at two thresholds" (
+  seed: u64,
+  is_alike: Bool,
+  has_peaks: Bool,
+) {
   count = if is_alike { 6 } else { lane_count }
   study = if has_peaks { peaky_study(seed, count) } else { random_study(seed, count) }
   all = circuits(if is_alike { alike(study) } else { study })
@@ -125,7 +131,10 @@ test "one more run gives the pages at two thresholds" (seed: u64, is_alike: Bool
   expect_both(all, lower, lower.map(threshold => threshold + [0, 1, 25, 300, 1000][rng.below(5)]))
 }
 
-test "they agree when pulses land exactly on an edge" (seed: u64, is_alone: Bool) {
+test "the lanes agree with the plain version when pulses land exactly on an edge" (
+  seed: u64,
+  is_alone: Bool,
+) {
   var rng = random.new(seed)
   for _ in 0..if is_alone { 4 } else { 1 } {
     // A battery that's alone cruises for as long as its own reserves allow.

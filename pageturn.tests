@@ -82,19 +82,19 @@ test "each threshold is safe, is the lowest, and costs what it says" (seed: u64,
   expect_plain_table(random_study(seed, case_count / 2))
 }
 
-test "so it is for odd data" (seed: u64, case_count: u8) {
+test "a table agrees with the slow model on odd data" (seed: u64, case_count: u8) {
   expect_plain_table(odd_study(seed, case_count / 16))
 }
 
-test "so it is for curves with peaks" (seed: u64, case_count: u8) {
+test "a table agrees with the slow model on curves with peaks" (seed: u64, case_count: u8) {
   expect_plain_table(peaky_study(seed, case_count / 8))
 }
 
-test "so it is with sensors that read wrong" (seed: u64, case_count: u8) {
+test "a table agrees with the slow model when sensors read wrong" (seed: u64, case_count: u8) {
   expect_plain_table(with_random_errors(random_study(seed, case_count / 8), seed))
 }
 
-test "so it is with those sensors, on odd data and on peaks" (
+test "a table agrees with the slow model when sensors read wrong, on odd data and on peaks" (
   seed: u64,
   case_count: u8,
   is_odd: Bool,
@@ -103,13 +103,13 @@ test "so it is with those sensors, on odd data and on peaks" (
   expect_plain_table(with_random_errors(study, seed))
 }
 
-test "so it is for a study of several batches" {
+test "a table agrees with the slow model for a study of several batches" {
   var study = study_of(List.filled_by(500, i => case_at(i * 13 % 66 - 20, i * 370 % 1000)))
   study.cells[0].capacity_mah = 12.0
   expect_plain_table(study)
 }
 
-test "so it is for batteries that last past several checkpoints" {
+test "a table agrees with the slow model for batteries that last past several checkpoints" {
   var study = study_of(List.filled_by(40, i => case_at(i * 13 % 66 - 20, i * 370 % 1000)))
   study.readers[0].lighting_milliwatts = 10.0
   expect_plain_table(study)

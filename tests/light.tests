@@ -39,7 +39,7 @@ test "a light that comes on near the end needs more than either test, as the REA
   expect needs.values().max() == 3433
 }
 
-test "the README's guide for the light covers that battery" {
+test "the README's guide for the light covers the example's battery" {
   factor = circuit.circuits(readme_study())[0].resistance
   expect (70.0 * (300.0 + 80.0) * factor / 3000.0).ceil() == 48.0
   expect verdict_at(by_both(lit_and_unlit(48)), 0) == (3452, 1)

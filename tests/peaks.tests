@@ -14,7 +14,7 @@ test "a reader stops before a download that would die in a peak of resistance" {
   expect printed(by_both(peaked_study(600.0))) == ["3931 mV (715 read, 5 lost)"]
 }
 
-test "so it does if the peak is narrower than a billionth of the battery" {
+test "a reader stops before a peak that's narrower than a billionth of the battery" {
   threshold = threshold_at(by_both(peaked_study(600.0, side: 1e-10)), 0, 590)
   expect threshold.millivolts > 3900
     and threshold.pages.total_read + threshold.pages.total_lost == 720
@@ -59,13 +59,13 @@ test "a reader stops before a peak in which it couldn't save, even if no page en
   expect printed(by_both(passable_peak(capacity))) == [entry]
 }
 
-test "so it does with a gauge that reads wrong" {
+test "a gauge's error is added to a threshold that a peak decides" {
   var study = passable_peak(0.968)
   study.readers[0].gauge_error_millivolts = 25
   expect printed(by_both(study)) == ["3908 mV (1305 read, 1515 lost, 1559 at worst)"]
 }
 
-test "no capacity gets past that peak by luck" {
+test "no capacity gets by luck past a peak in which it couldn't save" {
   for thousandths in 900..=1100 {
     found = by_both(passable_peak(F64(thousandths) / 1000.0))
     expect 3870 <= threshold_at(found, 0, 590).millivolts <= 3900
@@ -78,7 +78,7 @@ test "a page that ends in the peak stops the reader, and a peak that it could sa
   expect printed(by_both(passable_peak(0.968, milliohms: 450.0))) == ["3400 mV (2818 read, 2 lost)"]
 }
 
-test "a download can still miss a peak by luck, as the README warns" {
+test "a download can miss a peak by luck, as the README warns" {
   (capacity, millivolts) = each((0.951, 3902), (0.952, 3410))
   var study = passable_peak(capacity, milliohms: 450.0)
   if edit study.readers[0].download is some(download) { download.pulse.milliwatts = 1000.0 }

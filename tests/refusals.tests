@@ -18,7 +18,7 @@ test "a case outside the grid is named before a later case with bad data" {
   expect unconfirmed_table(study, grid) fails :case(1, :place)
 }
 
-test "the largest errors are accepted, and larger ones are refused" {
+test "the sensors' largest errors are accepted, and larger ones are refused" {
   study = readme_fleet([at_celsius(0, gauge_error: 1000, thermometer_error: 50)])
   found = by_both(study, cold_and_warm())
   expect verdict_at(found, 0) == (4399, 0) and found.lookup(5, 590) is :untested
@@ -61,7 +61,7 @@ test "a battery with fewer than 0 cycles is refused, even if the data covers it"
   expect unconfirmed_table(study, grid) fails :case(0, :cycles)
 }
 
-test "that's named after its temperature, and before its factors and its place" {
+test "an age below 0 is named after a case's temperature, and before its factors and its place" {
   var (study, grid) = aged(-1)
   (study.cases[0].capacity, grid.cycle_edges[0]) = (0.0, 0)
   expect shutdown_table(study, grid) fails :case(0, :cycles)
@@ -69,7 +69,7 @@ test "that's named after its temperature, and before its factors and its place" 
   expect shutdown_table(study, grid) fails :case(0, :celsius)
 }
 
-test "aging data and bands may still begin below 0" {
+test "aging data and bands may begin below 0" {
   (study, grid) = aged(0)
   expect printed(by_both(study, grid)) == ["3262 mV (4032 read, 10 lost)"]
 }
