@@ -39,6 +39,31 @@ test "cold and worn batteries have to stop sooner" {
   expect fresh < worn < both and fresh < cold < both
 }
 
+test "batteries of two cells share an entry, and a mean that ends in a half is rounded up" {
+  var study = readme_study()
+  study.cells.push(Cell {
+    ..study.cells[0],
+    capacity_mah: 1000.0,
+    sag_milliohms: 200.0,
+    recovery: 60s,
+  })
+
+  study.cases.push(Case { ..study.cases[0], cell: 1 })
+  found = by_both(study)
+  threshold = threshold_at(found, 0, 590)
+  expect threshold.deciding_case == 0
+  expect threshold.pages == Pages { cases: 2, total_read: 5376, total_lost: 23, most_lost: 13 }
+  expect printed(found) == ["3399 mV (2688 read, 12 lost)"]
+}
+
+test "a reader may download after every page, or too rarely ever to do so" {
+  (every_pages, entry) =
+    each((u32(1), "3402 mV (1531 read, 7 lost)"), (u32(5000), "3399 mV (3235 read, 13 lost)"))
+  var study = readme_study()
+  study.readers[0].download = Download { pulse: Pulse { milliwatts: 800.0, time: 5s }, every_pages }
+  expect printed(by_both(study)) == [entry]
+}
+
 test "a table cell with no cases is untested, whatever its neighbors have" {
   found = shutdown_table(study_of([case_at(-6, 499), case_at(15, 500)]), coarse())
   expect found.lookup(-20, 0) is :threshold(_) and found.lookup(45, 1000) is :threshold(_)

@@ -1,6 +1,6 @@
 // Curves with a peak in resistance, in which a pulse can brown out before its end.
-import ../pageturn { CurvePoint, Entry, Pages, Study, Threshold }
-import ./helpers { alone, by_both, printed, threshold_at }
+import ../pageturn { CurvePoint, Entry, Pages, Study, Table, Threshold }
+import ./helpers { alone, by_both, cold_and_warm, printed, threshold_at, verdict_at }
 import ./readme_studies { peaked_study, readme_study }
 import ./samples { case_at }
 
@@ -41,6 +41,16 @@ test "a save that browns out at its start is lost, however well it would end" {
   expect by_both(study).lookup(0, 590) == :unsavable(0)
 }
 
+test "the first save is judged at each point since the battery was full" {
+  (milliohms, entry) = each((800.0, "unsavable (case 0)"), (600.0, "3399 mV (3235 read, 13 lost)"))
+  var study = readme_study()
+  study.cells[0].curve[2].milliohms = milliohms
+
+  // The first page ends below this point.
+  study.cells[0].curve.insert(2, CurvePoint { percent: 99.99, millivolts: 4200, milliohms: 150.0 })
+  expect printed(by_both(study)) == [entry]
+}
+
 // A peak that a reader can live through, since its downloads take only 30 s.
 fn passable_peak(capacity: F64, milliohms: F64 = 520.0) -> Study {
   var study = peaked_study(milliohms)
@@ -63,6 +73,28 @@ test "a gauge's error is added to a threshold that a peak decides" {
   var study = passable_peak(0.968)
   study.readers[0].gauge_error_millivolts = 25
   expect printed(by_both(study)) == ["3908 mV (1305 read, 1515 lost, 1559 at worst)"]
+}
+
+// A warm battery that passes the peak, and a cold one that has to stop before it.
+fn warm_and_cold_at_peak(thermometer_error: Int) -> Table {
+  var study = passable_peak(0.968)
+  study.cases.insert(0, case_at(20, 590))
+  study.readers[0].thermometer_error_celsius = thermometer_error
+  by_both(study, cold_and_warm())
+}
+
+test "a threshold that a peak decides spreads to a band that the thermometer reaches" {
+  found = warm_and_cold_at_peak(5)
+  expect printed(found) == ["3883 mV (1320 read, 1500 lost)", "3883 mV (1899 read, 1539 lost)"]
+  expect verdict_at(found, 0) == (3883, 1) and verdict_at(found, 20) == (3883, 1)
+  expect found.firmware_bytes(3000, 4) == [221, 221] and found.firmware_bytes(3000, 3) == [254, 254]
+}
+
+test "a threshold that a peak decides stays out of a band that the thermometer just misses" {
+  found = warm_and_cold_at_peak(4)
+  expect printed(found) == ["3883 mV (1320 read, 1500 lost)", "3210 mV (3430 read, 8 lost)"]
+  expect verdict_at(found, 0) == (3883, 1) and verdict_at(found, 20) == (3210, 0)
+  expect found.firmware_bytes(3000, 4) == [221, 53] and found.firmware_bytes(3000, 3) == [254, 70]
 }
 
 test "no capacity gets by luck past a peak in which it couldn't save" {

@@ -1,6 +1,8 @@
 // What the two calls refuse, and what they only just accept. study.tests tries each fault alone.
-import ../pageturn { Grid, Invalid, Study, shutdown_table, unconfirmed_table }
-import ./helpers { alone, by_both, coarse, cold_and_warm, printed, threshold_at, verdict_at }
+import ../pageturn { Cell, Grid, Invalid, Reader, Study, shutdown_table, unconfirmed_table }
+import ./helpers {
+  alone, by_both, coarse, cold_and_warm, one_table_cell, printed, threshold_at, verdict_at,
+}
 import ./readme_studies { at_celsius, readme_fleet, readme_study }
 import ./samples { case_at, study_of }
 
@@ -47,6 +49,20 @@ test "a brownout of 500 mV gets a table" {
 }
 
 expect "{Invalid.reader(0, :brownout)}" == "reader 0: its brownout voltage must be at least 500 mV"
+
+test "a bad reader or cell is refused even if no case uses it, and the cell first" {
+  var study = readme_study()
+  study.readers.push(Reader { ..study.readers[0], brownout_millivolts: 3 })
+  expect shutdown_table(study, one_table_cell()) fails :reader(1, :brownout)
+  expect unconfirmed_table(study, one_table_cell()) fails :reader(1, :brownout)
+  expect "{Invalid.reader(1, :brownout)}"
+    == "reader 1: its brownout voltage must be at least 500 mV"
+
+  study.cells.push(Cell { ..study.cells[0], capacity_mah: 0.0 })
+  expect shutdown_table(study, one_table_cell()) fails :cell(1, :capacity)
+  expect unconfirmed_table(study, one_table_cell()) fails :cell(1, :capacity)
+  expect "{Invalid.cell(1, :capacity)}" == "cell 1: its capacity must be above 0"
+}
 
 // The README's battery, with aging data and a band of ages that begin below 0.
 fn aged(cycles: Int) -> (Study, Grid) {
