@@ -7,8 +7,8 @@
 // since the voltage that a reader measures comes out low too, and so does its threshold. Where the
 // resistance does fall, the pulse is judged at its start and at the points that it passes as well.
 
-import ./circuit_model
 import ./curves { Curve, curve_through, full_charge }
+import ./models/circuit_model
 import ./study { Case, Cell, Derating, Pulse, Reader, Study, is_derating, spans }
 
 // One battery in one reader, at its temperature and age.

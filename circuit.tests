@@ -1,5 +1,5 @@
 import random
-import ./plain { Battery }
+import ./plain/plain { Battery }
 import ./tests/samples { case_at, peaky_study, random_study, small_cell, study_of }
 
 test "cold, wear and the battery's own factors multiply" {

@@ -1,17 +1,23 @@
 // Finds the latest point at which an e-reader can shut down and still have the power to save.
+//
+// The files beside this one have the inputs, the table, and all else that both versions share.
+// - lanes/ is the fast SIMD version, which finds a table.
+// - plain/ is the plain version, which takes one pulse at a time, and confirms a table.
+// - bounds/ works out when a pulse is sure to succeed, so that both versions can skip tests.
+// - models/ is only for proofs. It says what a right answer is, and none of it is built.
 
 pub module
 
 must only panic explicitly
 
 import ./circuit
-import ./confirmation
 import ./grid as grids
-import ./guesses
-import ./runs
+import ./lanes/guesses
+import ./lanes/runs
+import ./lanes/schedule
+import ./models/sensor_model { Reading }
+import ./plain/confirmation
 import ./scales
-import ./schedule
-import ./sensor_model { Reading }
 import ./study as studies { reaches_of }
 import ./tables
 

@@ -4,7 +4,7 @@ import parallel
 import ../circuit
 import ../demo/fleet
 import ../pageturn { Pages, Place, Study }
-import ../plain
+import ../plain/plain
 
 fn main() {
   var study = fleet.study(10_000)

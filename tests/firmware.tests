@@ -2,7 +2,7 @@
 import random
 import ../circuit
 import ../pageturn { Case, Grid, unconfirmed_table }
-import ../plain { replay }
+import ../plain/plain { replay }
 import ./helpers { by_both, coarse, cold_and_warm, printed, verdict_at }
 import ./readme_studies { at_celsius, readme_fleet }
 import ./samples { random_study, stops_in_time, with_random_errors }

@@ -1,7 +1,7 @@
 // The figures in README.md's warning about switching the light on.
 import ../circuit
 import ../pageturn { Study }
-import ../plain { Battery }
+import ../plain/plain { Battery }
 import ../verdicts
 import ./helpers { by_both, verdict_at }
 import ./readme_studies { at_celsius, readme_fleet, readme_study }

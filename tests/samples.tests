@@ -2,7 +2,7 @@
 import random
 import ../circuit { Circuit, Load }
 import ../curves { Segment, full_charge, joined, no_segment }
-import ../plain { Battery, replay }
+import ../plain/plain { Battery, replay }
 import ../study { Case, Cell, CurvePoint, Derating, Download, Pulse, Reader, Study }
 
 // A lithium cell's shape, but so small that it drains in some hundreds of pages.

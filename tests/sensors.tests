@@ -2,7 +2,7 @@
 import random
 import ../circuit
 import ../pageturn { Case, Grid, Pages, Place, unconfirmed_table }
-import ../plain { replay }
+import ../plain/plain { replay }
 import ./helpers { alone, by_both, coarse, cold_and_warm, printed, threshold_at, verdict_at }
 import ./readme_studies { at_celsius, readme_fleet }
 import ./samples { peaky_study, random_study, with_random_errors }

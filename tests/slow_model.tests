@@ -3,7 +3,7 @@
 import random
 import ../circuit
 import ../pageturn { Case, Entry, Pages, Study, Table }
-import ../plain { Battery, replay }
+import ../plain/plain { Battery, replay }
 import ./helpers { by_both, coarse }
 import ./samples { stops_in_time }
 

@@ -1,14 +1,14 @@
-import ./pageturn { shutdown_table }
-import ./circuit
-import ./grid { Grid }
+import ../circuit
+import ../grid { Grid }
+import ../pageturn { shutdown_table }
+import ../study { Case, Cell, CurvePoint, Derating, Pulse, Reader, Study, reaches_of }
+import ../tables
+import ../tests/helpers { alone, by_both, coarse, cold_and_warm, one_table_cell, threshold_at }
+import ../tests/readme_studies { at_celsius, peaked_study, readme_fleet }
+import ../tests/samples { case_at, ideal_cell, lit_reader, one_case, replayed_pages, study_of }
+import ../tests/slow_model { gauge_of }
+import ../verdicts { Verdict }
 import ./plain { replay }
-import ./study { Case, Cell, CurvePoint, Derating, Pulse, Reader, Study, reaches_of }
-import ./tables
-import ./verdicts { Verdict }
-import ./tests/helpers { alone, by_both, coarse, cold_and_warm, one_table_cell, threshold_at }
-import ./tests/readme_studies { at_celsius, peaked_study, readme_fleet }
-import ./tests/samples { case_at, ideal_cell, lit_reader, one_case, replayed_pages, study_of }
-import ./tests/slow_model { gauge_of }
 
 fn unconfirmed(found: Table, study: Study) -> Int? {
   first_unconfirmed(found, Circuits(study), reaches_of(study, found.grid))

@@ -1,13 +1,13 @@
 // Runs all of a study's batches through the lanes, on every core.
 
 import parallel
-import ./circuit { Circuits }
-import ./grid { Grid, Place, Reach }
+import ../circuit { Circuits }
+import ../grid { Grid, Place, Reach }
+import ../tables { Pages, Table }
+import ../verdicts { Verdict, is_lowest_above, lowest_threshold_above }
 import ./lanes { Drain }
 import ./rows { lane_count }
 import ./schedule { Schedule }
-import ./tables { Pages, Table }
-import ./verdicts { Verdict, is_lowest_above, lowest_threshold_above }
 
 // `reaches` is in the study's order, and `drains` in the schedule's.
 pub type Runs {

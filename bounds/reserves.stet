@@ -3,9 +3,9 @@
 //
 // Any doubt, including an overflow or a NaN, makes a reserve larger, and costs only time.
 
-import ./circuit { Circuit, Drawn, Load }
-import ./curves { Segment, full_charge }
-import ./model { State }
+import ../circuit { Circuit, Drawn, Load }
+import ../curves { Segment, full_charge }
+import ../models/model { State }
 import ./sags { Sags, most_sag }
 import ./worst_case { Strain, draws_no_more, is_ordinary, most_amps, most_drawn }
 

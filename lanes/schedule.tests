@@ -1,5 +1,5 @@
-import ./tests/samples { odd_study }
-import ./study { Study }
+import ../study { Study }
+import ../tests/samples { odd_study }
 
 test "each case is in just one batch, however the families are made" {
   // With three cells and four readers, the last two sizes divide by reader, and then by cell too.

@@ -3,10 +3,10 @@
 // Rounding never reverses an order. So a pulse that starts with less sag, on a better part of the
 // curve, ends at least as well as the one that's worked out here, and no margin is needed.
 
-import ./circuit { Circuit, Load }
-import ./curves { Segment, full_charge, holds_its_own, is_in_order, piece_holding }
-import ./model
-import ./rounding
+import ../circuit { Circuit, Load }
+import ../curves { Segment, full_charge, holds_its_own, is_in_order, piece_holding }
+import ../models/model
+import ../models/rounding
 
 // A real battery's numbers are far inside these limits, which keep overflows out of the argument.
 pub fn is_ordinary(circuit: Circuit, load: Load) -> Bool {

@@ -1,7 +1,7 @@
-import ./circuit { circuits }
+import ../circuit { circuits }
+import ../study { Case }
+import ../tests/samples { case_at, study_of }
 import ./lanes
-import ./tests/samples { case_at, study_of }
-import ./study { Case }
 
 test "a guess for an ordinary battery is a little too high" {
   case = each(case_at(25, 0), case_at(0, 400), case_at(-20, 500))

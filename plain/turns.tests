@@ -1,7 +1,7 @@
 import random
-import ./circuit { circuits }
+import ../circuit { circuits }
+import ../tests/samples { odd_study, random_study, stops_in_time }
 import ./plain { replay }
-import ./tests/samples { odd_study, random_study, stops_in_time }
 
 test "readers that take turns end as each does alone" (seed: u64, case_count: u8, is_odd: Bool) {
   study = if is_odd { odd_study(seed, case_count / 8) } else { random_study(seed, case_count / 4) }

@@ -4,8 +4,8 @@
 // Pages are numbered from 1. A run doesn't depend on its threshold until it stops, so most of these
 // describe a reader that has none.
 
-import ./circuit { Circuit, Load }
-import ./curves { Segment, full_charge, piece_holding, rises_between }
+import ../circuit { Circuit, Load }
+import ../curves { Segment, full_charge, piece_holding, rises_between }
 
 // A battery at the end of a pulse.
 pub spec data State { charge: Int, sag: F32, millivolts: F32 }

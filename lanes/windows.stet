@@ -2,8 +2,8 @@
 // numbers, and having two lets the lanes cross from one piece to the next at different pages.
 
 import masks
-import ./circuit { Circuit }
-import ./curves { Curve, Segment, no_segment }
+import ../circuit { Circuit }
+import ../curves { Curve, Segment, no_segment }
 import ./rows { Counts, Floats, Ints, Lane, flag, flagged_lanes, lane_count, pick }
 
 pub type Windows {

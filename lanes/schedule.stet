@@ -1,10 +1,10 @@
 // Divides a study's cases into batches that run well side by side. That changes no answer.
 
 import parallel
-import ./circuit { Circuit, Circuits, Load }
-import ./curves { Segment, full_charge }
+import ../circuit { Circuit, Circuits, Load }
+import ../curves { Segment, full_charge }
+import ../study { Case }
 import ./rows { lane_count }
-import ./study { Case }
 
 // Batch i is the part of `order` from `bounds[i]` to `bounds[i + 1]`.
 pub type Schedule { pub readonly order: List<Int>, pub readonly bounds: List<Int> }

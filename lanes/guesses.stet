@@ -3,12 +3,12 @@
 // whole runs are. Guesses are of no use if sensors have errors, and so take no account of those.
 
 import parallel
-import ./circuit { Circuit, Circuits }
-import ./curves { full_charge }
-import ./grid { Place, Reach }
+import ../bounds/reserves { most_used, reserves_for }
+import ../circuit { Circuit, Circuits }
+import ../curves { full_charge }
+import ../grid { Place, Reach }
+import ../plain/plain { Battery }
 import ./schedule { Schedule }
-import ./plain { Battery }
-import ./reserves { most_used, reserves_for }
 
 pub fn likely_thresholds(
   circuits: Circuits,

@@ -1,14 +1,14 @@
 // Has the plain version confirm a table, without relying on anything that the lanes did.
 
 import parallel
-import ./circuit { Circuit, Circuits }
-import ./grid { Place, Reach, cases_at, group_cases }
-import ./model { as_voltage, is_safe, pages_possible, pages_read }
+import ../circuit { Circuit, Circuits }
+import ../grid { Place, Reach, cases_at, group_cases }
+import ../models/model { as_voltage, is_safe, pages_possible, pages_read }
+import ../models/rounding
+import ../tables { Entry, Pages, Table, Threshold }
+import ../verdicts { shifted }
 import ./plain { Battery }
-import ./rounding
-import ./tables { Entry, Pages, Table, Threshold }
 import ./turns { Outcome, Thresholds }
-import ./verdicts { shifted }
 
 // All that a table cell's entry says, about its own cases and about those that reach it.
 pub spec fn is_right(found: Table, place: Place, circuits: Circuits, reaches: [Reach]) -> Bool {

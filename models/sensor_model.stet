@@ -1,13 +1,13 @@
 // What happens to a reader whose sensors err differently at each page. None of this is built. It
 // takes the errors from the study and the thresholds from `lookup`, as firmware would.
 
-import ./circuit { Circuit, Circuits }
-import ./confirmation { is_right, is_right_for, worst_for }
-import ./grid { Place, Reach }
+import ../circuit { Circuit, Circuits }
+import ../grid { Place, Reach }
+import ../plain/confirmation { is_right, is_right_for, worst_for }
+import ../study { Study }
+import ../tables { Table }
 import ./model { as_voltage, can_save_after, is_below, is_safe, pages_read }
 import ./rounding
-import ./study { Study }
-import ./tables { Table }
 
 // What the sensors do at the end of one page.
 pub data Reading {

@@ -1,11 +1,11 @@
 import random
-import ./circuit { circuits }
-import ./plain { Battery, replay }
-import ./tests/samples {
+import ../circuit { circuits }
+import ../plain/plain { Battery, replay }
+import ../study { Cell, Pulse, Reader, Study }
+import ../tests/samples {
   case_at, coarse_circuit, lit_reader, noisy_study, odd_study, one_case, peaky_study, random_study,
   replayed_pages, small_cell, study_of,
 }
-import ./study { Cell, Pulse, Reader, Study }
 
 fn plain_drain(circuit: Circuit) -> Drain {
   var battery = Battery(), pages = 0, could_always_save = true

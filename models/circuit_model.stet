@@ -2,9 +2,9 @@
 // built. The lanes and the plain version share circuit.stet, so they'd agree on a slip there, and
 // this says the same again on purpose, so that such a slip breaks a proof.
 
-import ./circuit { Circuit, Load }
-import ./curves { Curve, full_charge }
-import ./study { Case, Cell, Derating, Pulse, Reader }
+import ../circuit { Circuit, Load }
+import ../curves { Curve, full_charge }
+import ../study { Case, Cell, Derating, Pulse, Reader }
 
 pub spec fn circuit(cell: Cell, curve: Frozen<Curve>, reader: Reader, case: Case) -> Circuit {
   cold = factors_at(cell.by_celsius, case.celsius)

@@ -3,8 +3,8 @@
 // A formula proposes the bound, and a proved test accepts it only if no page or download can take
 // the sag past it. So a slip in the formula costs only time.
 
-import ./circuit { Circuit, Load }
-import ./model { State }
+import ../circuit { Circuit, Load }
+import ../models/model { State }
 import ./worst_case { is_ordinary, less_sag_stays_less, most_amps, most_sag_after }
 
 pub data Sags { before_reading: F32, after_reading: F32, before_download: F32 }

@@ -1,11 +1,11 @@
 // Runs several readers through the plain version, taking turns at each pulse. A pulse has to wait
 // for the one before it, so a reader by itself leaves the processor idle most of the time.
 
-import ./circuit { Circuit, Drawn }
-import ./model
+import ../bounds/reserves { is_enough_to_save, reserves_for }
+import ../circuit { Circuit, Drawn }
+import ../models/model
+import ../models/rounding
 import ./plain { Battery }
-import ./reserves { is_enough_to_save, reserves_for }
-import ./rounding
 
 // Enough readers to keep a processor busy.
 pub const batch_size = 16

@@ -1,5 +1,5 @@
-import ./circuit { circuits }
-import ./tests/samples { case_at, random_study, study_of }
+import ../circuit { circuits }
+import ../tests/samples { case_at, random_study, study_of }
 
 // The proof allows any proposal to be refused, but the lanes would then never cruise.
 test "the proposed bound on the sag is accepted for any ordinary battery" (seed: u64) {

@@ -1,9 +1,9 @@
-import ./circuit { circuits }
-import ./plain { Battery }
-import ./tests/samples {
+import ../circuit { circuits }
+import ../plain/plain { Battery }
+import ../study { Pulse, Reader }
+import ../tests/samples {
   case_at, ideal_cell, lit_reader, odd_study, one_case, peaky_study, random_study, study_of,
 }
-import ./study { Pulse, Reader }
 
 // Follows a reader until it dies, and returns how many pages it began without its reserves.
 fn doubtful_pages(circuit: Circuit) -> Int {

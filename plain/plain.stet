@@ -1,9 +1,9 @@
 // The plain version, which follows a reader through one pulse at a time, and tests every pulse.
 
-import ./circuit { Circuit, Load }
-import ./curves { Segment, full_charge, no_segment, piece_at, piece_holding }
-import ./model { State }
-import ./worst_case
+import ../bounds/worst_case
+import ../circuit { Circuit, Load }
+import ../curves { Segment, full_charge, no_segment, piece_at, piece_holding }
+import ../models/model { State }
 
 // How a run ended, and how many pages had been read by then.
 pub type Ending = saved(Int) | save_failed(Int) | died(Int)

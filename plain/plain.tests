@@ -1,8 +1,8 @@
-import ./circuit { circuits }
-import ./tests/samples {
+import ../circuit { circuits }
+import ../study { Case, CurvePoint, Pulse, Reader }
+import ../tests/samples {
   case_at, ideal_cell, lit_reader, one_case, random_study, small_cell, stops_in_time, study_of,
 }
-import ./study { Case, CurvePoint, Pulse, Reader }
 
 // A reader that draws 1 mW, apart from a save of the given power.
 fn saver(milliwatts: F64, brownout_millivolts: u16) -> Reader {

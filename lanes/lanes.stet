@@ -9,10 +9,10 @@
 
 import masks
 import cpu/simd512
-import ./circuit { Circuit, Load }
-import ./curves { full_charge }
-import ./plain
-import ./reserves { most_used, reserves_for }
+import ../bounds/reserves { most_used, reserves_for }
+import ../circuit { Circuit, Load }
+import ../curves { full_charge }
+import ../plain/plain
 import ./rows {
   Counts, Floats, Ints, Lane, any_lane, flag, flagged_lanes, lane_count, lesser, pick,
 }

@@ -1,5 +1,5 @@
-import ./circuit
-import ./tests/samples { random_study, replayed_pages }
+import ../circuit
+import ../tests/samples { random_study, replayed_pages }
 import ./schedule
 
 test "every case's pages are counted once, whether or not its checkpoint is too late" {
