@@ -23,14 +23,16 @@ pub data Circuit {
   download_every: u32,  // This is 0 if the reader never downloads.
 }
 
-// All amounts above a full charge are equally out of reach.
-pub type Drawn = i32 where 1 <= it <= full_charge + 1
+// The charge that a pulse or a reserve needs. All amounts above a full one are equally out of
+// reach.
+pub type NeededCharge = i32 where 1 <= it <= full_charge + 1
 
 // One kind of pulse, in one circuit.
 pub data Load {
   milliwatts: F32,
   charge_per_amp: F32,
-  most_charge: Drawn,  // What it draws at the brownout voltage, which is the most that it can.
+  // What it draws at the brownout voltage, which is the most that it can.
+  most_charge: NeededCharge,
   sag_kept: F32,       // The share of earlier pulses' sag that's left at its end.
   sag_milliohms: F32,  // The sag that it adds, for each amp.
 }
@@ -134,10 +136,10 @@ fn circuit_for(case: Case, cell: Cell, usage: Usage, curve: Frozen<Curve>) -> Ci
     curve,
     resistance: F32(resistance),
     brownout: usage.brownout,
-    reading: usage.reading.load(amp_seconds, sag_milliohms),
-    refresh: usage.refresh.load(amp_seconds, sag_milliohms),
-    save: usage.save.load(amp_seconds, sag_milliohms),
-    download: usage.download.load(amp_seconds, sag_milliohms),
+    reading: usage.reading.derated(amp_seconds, sag_milliohms),
+    refresh: usage.refresh.derated(amp_seconds, sag_milliohms),
+    save: usage.save.derated(amp_seconds, sag_milliohms),
+    download: usage.download.derated(amp_seconds, sag_milliohms),
     download_every: usage.download_every,
   }
 }
@@ -145,31 +147,32 @@ fn circuit_for(case: Case, cell: Cell, usage: Usage, curve: Frozen<Curve>) -> Ci
 // What all the cases of one cell in one reader have in common.
 data Usage {
   brownout: F32,
-  reading: Draw,
-  refresh: Draw,
-  save: Draw,
-  download: Draw,
+  reading: BaseLoad,
+  refresh: BaseLoad,
+  save: BaseLoad,
+  download: BaseLoad,
   download_every: u32,
 }
 
-data Draw { milliwatts: F64, most_amps: F64, seconds: F64, sag_kept: F64 }
+// One kind of pulse, before a case's cold, wear and own factors make it a `Load`.
+data BaseLoad { milliwatts: F64, most_amps: F64, seconds: F64, sag_kept: F64 }
 
 fn usage_of(cell: Cell, reader: Reader) -> Usage {
-  reading = draw_of(cell, reader, Pulse { milliwatts: 0.0, time: reader.page_time })
+  reading = base_load(cell, reader, Pulse { milliwatts: 0.0, time: reader.page_time })
   Usage {
     brownout: F32(reader.brownout_millivolts),
     reading,
-    refresh: draw_of(cell, reader, reader.refresh),
-    save: draw_of(cell, reader, reader.save),
-    download: reader.download.map(download => draw_of(cell, reader, download.pulse)) else reading,
+    refresh: base_load(cell, reader, reader.refresh),
+    save: base_load(cell, reader, reader.save),
+    download: reader.download.map(download => base_load(cell, reader, download.pulse)) else reading,
     download_every: reader.download?.every_pages else 0,
   }
 }
 
-fn draw_of(cell: Cell, reader: Reader, pulse: Pulse) -> Draw {
+fn base_load(cell: Cell, reader: Reader, pulse: Pulse) -> BaseLoad {
   milliwatts = reader.reading_milliwatts + reader.lighting_milliwatts + pulse.milliwatts
   seconds = pulse.time.float_seconds()
-  Draw {
+  BaseLoad {
     milliwatts,
     most_amps: milliwatts / F64(reader.brownout_millivolts),
     seconds,
@@ -177,7 +180,7 @@ fn draw_of(cell: Cell, reader: Reader, pulse: Pulse) -> Draw {
   }
 }
 
-fn Draw.load(self, amp_seconds: F64, sag_milliohms: F64) -> Load {
+fn BaseLoad.derated(self, amp_seconds: F64, sag_milliohms: F64) -> Load {
   charge_per_amp = @seconds / amp_seconds * F64(full_charge)
   Load {
     milliwatts: F32(@milliwatts),

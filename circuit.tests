@@ -111,7 +111,7 @@ fn expect_pulses_agree(study: Study, seed: u64) -> Int {
       (subject.save, reader.save),
     ] {
       before = level_of(battery)
-      drawn = battery.draw(subject, load)
+      drawn = battery.supply(subject, load)
       expected = from_study(study, case, pulse, before, before.percent)
 
       // Rounding may decide a death at the very edge.
@@ -160,7 +160,7 @@ fn expect_saves_agree(study: Study) -> Int {
     case = study.cases[index]
     (save, edge) = (study.readers[case.reader].save, F64(subject.brownout) / 1000.0)
     var battery = Battery(), pages = 0, then = 100.0
-    while battery.draw(subject, subject.reading) is not none {
+    while battery.supply(subject, subject.reading) is not none {
       now = level_of(battery)
       least =
         from_study(study, case, save, now, then).map(e => min(e.volts, e.least_volts)) else 0.0

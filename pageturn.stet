@@ -12,10 +12,10 @@ must only panic explicitly
 
 import ./circuit
 import ./grid as grids
+import ./lanes/draining
 import ./lanes/guesses
-import ./lanes/runs
 import ./lanes/schedule
-import ./models/sensor_model { Reading }
+import ./models/sensor_model { Measurement }
 import ./plain/confirmation
 import ./scales
 import ./study as studies { reaches_of }
@@ -61,8 +61,8 @@ pub fn shutdown_table(study: Study, grid: Grid) -> Table fails Invalid {
   // loses no more pages than are counted for it at worst.
   claim if succeeds {
     every index, reach in reaches_of(study, grid) {
-      every readings: List<Reading> {
-        sensor_model.is_protected(result, circuit.Circuits(study), index, reach, readings)
+      every measurements: List<Measurement> {
+        sensor_model.is_protected(result, circuit.Circuits(study), index, reach, measurements)
       }
     }
   }
@@ -77,11 +77,11 @@ pub fn shutdown_table(study: Study, grid: Grid) -> Table fails Invalid {
 
   prove every place: Place { confirmation.is_right(found, place, circuits, reaches) }
   prove every index, reach in reaches {
-    every readings: List<Reading> {
-      sensor_model.is_protected(found, circuits, index, reach, readings)
+    every measurements: List<Measurement> {
+      sensor_model.is_protected(found, circuits, index, reach, measurements)
     }
   } by {
-    sensor_model.right_table_protects(found, circuits, reaches, index, readings)
+    sensor_model.right_table_protects(found, circuits, reaches, index, measurements)
   }
 
   found
@@ -93,13 +93,13 @@ pub fn unconfirmed_table(study: Study, grid: Grid) -> Table fails Invalid {
   claim if fails invalid { invalid.is_first_in(study, grid) }
   claim if succeeds { marks_untested(result, study, grid) }
 
-  // The lanes are given this study's cases, each with what it reaches. What `runs.drain` and
-  // `Runs.table` claim is then true of this result.
+  // The lanes are given this study's cases, each with what it reaches. What `draining.drain` and
+  // `DrainedStudy.table` claim is then true of this result.
   claim if succeeds {
-    any runs.drain(given, _, placed, _) returned drained {
+    any draining.drain(given, _, placed, _) returned drained {
       identical(given.study, study)
         and study.has_reaches(placed, grid)
-        and any runs.Runs.table(tabled, _) returned made {
+        and any draining.DrainedStudy.table(tabled, _) returned made {
           identical(tabled, drained) and identical(made, result)
         }
     }
@@ -110,7 +110,7 @@ pub fn unconfirmed_table(study: Study, grid: Grid) -> Table fails Invalid {
   circuits = circuit.Circuits(study)
   planned = schedule.plan(circuits)
   guessed = guesses.likely_thresholds(circuits, planned, reaches)
-  runs.drain(circuits, planned, reaches, guessed).table(grid)
+  draining.drain(circuits, planned, reaches, guessed).table(grid)
 }
 
 // A table cell is untested exactly when none of the cases is in its bands.

@@ -3,14 +3,14 @@
 //
 // Any doubt, including an overflow or a NaN, makes a reserve larger, and costs only time.
 
-import ../circuit { Circuit, Drawn, Load }
+import ../circuit { Circuit, NeededCharge, Load }
 import ../curves { Segment, full_charge }
 import ../models/model { State }
 import ./sags { Sags, most_sag }
 import ./worst_case { Strain, draws_no_more, is_ordinary, most_amps, most_drawn }
 
 // Each is a charge at the start of a page.
-pub data Reserves { to_survive: Drawn, to_save: Drawn }
+pub data Reserves { to_survive: NeededCharge, to_save: NeededCharge }
 
 const out_of_reach = full_charge + 1
 
@@ -43,7 +43,7 @@ pub fn reserves_for(circuit: Circuit) -> Reserves {
   Reserves { to_survive: charge_to_survive(circuit, sag), to_save: charge_to_save(circuit, sag) }
 }
 
-fn charge_to_survive(circuit: Circuit, sag: Sags) -> Drawn {
+fn charge_to_survive(circuit: Circuit, sag: Sags) -> NeededCharge {
   proved require sags.has_ordinary_pages(circuit) and sag.hold_for(circuit)
   claim is_enough_to_survive(circuit, result)
 
@@ -68,7 +68,7 @@ fn charge_to_survive(circuit: Circuit, sag: Sags) -> Drawn {
   i32(min(needed, out_of_reach))
 }
 
-fn charge_to_save(circuit: Circuit, sag: Sags) -> Drawn {
+fn charge_to_save(circuit: Circuit, sag: Sags) -> NeededCharge {
   proved require sags.has_ordinary_pages(circuit) and sag.hold_for(circuit)
   claim is_enough_to_save(circuit, result)
 

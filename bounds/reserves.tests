@@ -12,7 +12,7 @@ fn doubtful_pages(circuit: Circuit) -> Int {
   loop {
     start = battery.charge
     if start < max(reserves.to_survive, reserves.to_save) { doubtful += 1 }
-    has_read = battery.draw(circuit, circuit.reading) is not none
+    has_read = battery.supply(circuit, circuit.reading) is not none
     pages += 1
     if has_read and start >= reserves.to_save { expect battery.can_save(circuit) }
     if not (has_read and battery.turn_page(circuit, pages)) {

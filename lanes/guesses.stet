@@ -77,8 +77,8 @@ fn likely_need(circuit: Circuit) -> F32 {
 fn measured_at(circuit: Circuit, charge: Size, downloads: Bool) -> F32 {
   if charge > full_charge { return F32.infinity() }
   var battery = Battery.new(i32(charge))
-  _ = battery.draw(circuit, circuit.reading)
-  _ = battery.draw(circuit, circuit.refresh)
-  if downloads { _ = battery.draw(circuit, circuit.download) }
-  battery.draw(circuit, circuit.reading) else F32.infinity()
+  _ = battery.supply(circuit, circuit.reading)
+  _ = battery.supply(circuit, circuit.refresh)
+  if downloads { _ = battery.supply(circuit, circuit.download) }
+  battery.supply(circuit, circuit.reading) else F32.infinity()
 }

@@ -85,7 +85,7 @@ pub simd fn pages_until(circuits: [Circuit], drains: [Drain], thresholds: [Int])
   var lanes = Lanes {}
   for k, circuit in circuits {
     from = if drains[k].can_resume(thresholds[k]) { drains[k].checkpoint } else { Checkpoint {} }
-    lanes.load(k, circuit, from, F32(thresholds[k]))
+    lanes.fill(k, circuit, from, F32(thresholds[k]))
   }
 
   lanes.follow_curves(circuits)
@@ -182,7 +182,7 @@ type Loads {
   sag_milliohms: Floats = [0.0; lane_count],
 }
 
-fn Lanes.load(edit self, k: Lane, circuit: Circuit, from: Checkpoint, threshold: F32) {
+fn Lanes.fill(edit self, k: Lane, circuit: Circuit, from: Checkpoint, threshold: F32) {
   @resistance[k] = circuit.resistance
   @brownout[k] = circuit.brownout
   @threshold[k] = threshold
@@ -207,7 +207,7 @@ fn Lanes.load(edit self, k: Lane, circuit: Circuit, from: Checkpoint, threshold:
 
 // Loads a full battery, with what it takes to cruise.
 inline fn Lanes.start(edit self, k: Lane, circuit: Circuit, threshold: F32, edit cruise: Cruise) {
-  @load(k, circuit, Checkpoint {}, threshold)
+  @fill(k, circuit, Checkpoint {}, threshold)
   reserves = reserves_for(circuit)
   @stride_charge[k] = most_used(circuit, stride)
   @to_survive[k] = reserves.to_survive

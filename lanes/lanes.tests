@@ -10,7 +10,7 @@ import ../tests/samples {
 fn plain_drain(circuit: Circuit) -> Drain {
   var battery = Battery(), pages = 0, could_always_save = true
   var lowest_safe = F32.infinity()
-  while battery.draw(circuit, circuit.reading) is some(millivolts) {
+  while battery.supply(circuit, circuit.reading) is some(millivolts) {
     pages += 1
     if not battery.can_save(circuit) { could_always_save = false }
     if could_always_save { lowest_safe = min(millivolts, lowest_safe) }

@@ -107,12 +107,13 @@ fn sorted_by_rate(cases: [Int], circuits: Circuits) -> List<Int> {
 // Roughly the charge that a page uses, when a battery is a little over half full.
 fn rate(circuit: Circuit) -> F32 {
   middle = circuit.curve[circuit.curve.partition_point(piece => piece.end < full_charge / 5 * 3)]
-  page = drawn(circuit, middle, circuit.reading) + drawn(circuit, middle, circuit.refresh)
+  page =
+    charge_used(circuit, middle, circuit.reading) + charge_used(circuit, middle, circuit.refresh)
   if circuit.download_every == 0 { return page }
-  page + drawn(circuit, middle, circuit.download) / F32(circuit.download_every)
+  page + charge_used(circuit, middle, circuit.download) / F32(circuit.download_every)
 }
 
-fn drawn(circuit: Circuit, piece: Segment, load: Load) -> F32 {
+fn charge_used(circuit: Circuit, piece: Segment, load: Load) -> F32 {
   milliohms = piece.milliohms * circuit.resistance + load.sag_milliohms
   square = max(piece.millivolts * piece.millivolts - 4.0 * load.milliwatts * milliohms, 0.0)
   2.0 * load.milliwatts * load.charge_per_amp / (piece.millivolts + square.sqrt())

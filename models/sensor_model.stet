@@ -10,13 +10,13 @@ import ./model { as_voltage, can_save_after, is_below, is_safe, pages_read }
 import ./rounding
 
 // What the sensors do at the end of one page.
-pub data Reading {
+pub data Measurement {
   celsius: Int,     // What the thermometer shows.
   stop_below: F32,  // The true voltage below which the gauge reads less than the threshold.
 }
 
 // The reader finds a threshold, and both its sensors are within their limits.
-spec fn Reading.is_possible(self, found: Table, study: Study, index: Int) -> Bool {
+spec fn Measurement.is_possible(self, found: Table, study: Study, index: Int) -> Bool {
   case = study.cases.get(index) else return false
   reader = study.readers.get(case.reader) else return false
   (gauge, degrees) = (reader.gauge_error_millivolts, reader.thermometer_error_celsius)
@@ -25,22 +25,23 @@ spec fn Reading.is_possible(self, found: Table, study: Study, index: Int) -> Boo
     and as_voltage(given.millivolts - gauge) <= @stop_below <= as_voltage(given.millivolts + gauge)
 }
 
-// Takes a reading for each page so far. If none before the last has stopped the reader, it finishes
-// that last page and could save. If it stops there, it has read as many as are counted at worst.
+// Takes a measurement for each page so far. If none before the last has stopped the reader, it
+// finishes that last page and could save. If it stops there, it has read as many as are counted at
+// worst.
 pub spec fn is_protected(
   found: Table,
   circuits: Circuits,
   index: Int,
   reach: Reach,
-  readings: [Reading],
+  measurements: [Measurement],
 ) -> Bool {
   require 0 <= index < circuits.size()
 
-  (circuit, page) = (circuits.of(index), readings.size)
-  last = readings.last() else return true
-  if (every reading in readings { reading.is_possible(found, circuits.study, index) })
+  (circuit, page) = (circuits.of(index), measurements.size)
+  last = measurements.last() else return true
+  if (every measurement in measurements { measurement.is_possible(found, circuits.study, index) })
       and (every earlier in 1..page {
-        not is_below(circuit, earlier, readings[earlier - 1].stop_below)
+        not is_below(circuit, earlier, measurements[earlier - 1].stop_below)
       }) {
     can_save_after(circuit, page)
       and worst_for(reach, circuits.gauge_error(index), found) is some(worst)
@@ -57,68 +58,71 @@ pub proof fn right_table_protects(
   circuits: Circuits,
   reaches: [Reach],
   index: Int,
-  readings: [Reading],
+  measurements: [Measurement],
 ) {
   require 0 <= index < circuits.size(), found.grid.has_bands()
   require circuits.study.has_reaches(reaches, found.grid)
   require every place: Place { is_right(found, place, circuits, reaches) }
-  claim is_protected(found, circuits, index, reaches[index], readings)
+  claim is_protected(found, circuits, index, reaches[index], measurements)
 
   spec circuit = circuits.of(index)
-  if readings.size > 0
-      and every reading in readings { reading.is_possible(found, circuits.study, index) } {
-    spec (latest, last) = (readings[latest_of(readings)], readings[readings.size - 1])
+  if measurements.size > 0 and every measurement in measurements {
+    measurement.is_possible(found, circuits.study, index)
+  } {
+    spec (latest, last) =
+      (measurements[latest_of(measurements)], measurements[measurements.size - 1])
     is_within_bounds(found, circuits, reaches, index, latest)
     is_within_bounds(found, circuits, reaches, index, last)
-    if every earlier in 1..readings.size {
-      not is_below(circuit, earlier, readings[earlier - 1].stop_below)
+    if every earlier in 1..measurements.size {
+      not is_below(circuit, earlier, measurements[earlier - 1].stop_below)
     } {
-      // The latest reading's own stop would have stopped this reader too, so it hasn't been passed.
+      // The latest measurement's own stop would have stopped this reader too, so it hasn't been
+      // passed.
       spec stop = pages_read(circuit, latest.stop_below)
-      prove if stop < readings.size { latest.stop_below <= readings[stop - 1].stop_below }
-      prove readings.size <= stop
+      prove if stop < measurements.size { latest.stop_below <= measurements[stop - 1].stop_below }
+      prove measurements.size <= stop
     }
 
     if worst_for(reaches[index], circuits.gauge_error(index), found) is some(worst)
-        and is_below(circuit, readings.size, last.stop_below) {
-      stops_by(circuit, as_voltage(worst), 0, readings.size)
+        and is_below(circuit, measurements.size, last.stop_below) {
+      stops_by(circuit, as_voltage(worst), 0, measurements.size)
     }
   }
 }
 
-// The position of the reading that would let the reader go on the longest.
-spec fn latest_of(readings: [Reading]) -> Int {
-  require readings.size > 0
-  decreases readings.size
-  claim 0 <= result < readings.size
-  claim if every reading in readings { not reading.stop_below.is_nan() } {
-    every reading in readings { readings[result].stop_below <= reading.stop_below }
+// The position of the measurement that would let the reader go on the longest.
+spec fn latest_of(measurements: [Measurement]) -> Int {
+  require measurements.size > 0
+  decreases measurements.size
+  claim 0 <= result < measurements.size
+  claim if every measurement in measurements { not measurement.stop_below.is_nan() } {
+    every measurement in measurements { measurements[result].stop_below <= measurement.stop_below }
   }
 
-  last = readings.size - 1
+  last = measurements.size - 1
   if last == 0 { return 0 }
-  earlier = latest_of(readings[..last])
-  if readings[last].stop_below < readings[earlier].stop_below { last } else { earlier }
+  earlier = latest_of(measurements[..last])
+  if measurements[last].stop_below < measurements[earlier].stop_below { last } else { earlier }
 }
 
-// Any one reading would be safe as a threshold, and is no higher than the worst.
+// Any one measurement would be safe as a threshold, and is no higher than the worst.
 proof fn is_within_bounds(
   found: Table,
   circuits: Circuits,
   reaches: [Reach],
   index: Int,
-  reading: Reading,
+  measurement: Measurement,
 ) {
   require 0 <= index < circuits.size(), found.grid.has_bands()
   require circuits.study.has_reaches(reaches, found.grid)
   require every place: Place { is_right(found, place, circuits, reaches) }
-  require reading.is_possible(found, circuits.study, index)
-  claim is_safe(circuits.of(index), reading.stop_below)
+  require measurement.is_possible(found, circuits.study, index)
+  claim is_safe(circuits.of(index), measurement.stop_below)
   claim worst_for(reaches[index], circuits.gauge_error(index), found) is some(worst)
-    and reading.stop_below <= as_voltage(worst)
+    and measurement.stop_below <= as_voltage(worst)
 
   spec (case, gauge) = (circuits.study.cases[index], circuits.gauge_error(index))
-  if found.grid.place_of(reading.celsius, case.cycles) is some(place)
+  if found.grid.place_of(measurement.celsius, case.cycles) is some(place)
       and found.at(place) is :threshold(given) {
     // The case reaches whatever it looks up, so that entry has been confirmed for it.
     prove reaches[index].has(place)
@@ -126,7 +130,7 @@ proof fn is_within_bounds(
     model.higher_is_safe(
       circuits.of(index),
       as_voltage(given.millivolts - gauge),
-      reading.stop_below,
+      measurement.stop_below,
     )
     if worst_for(reaches[index], gauge, found) is some(worst) {
       rounding.conversion_keeps_order(

@@ -125,8 +125,8 @@ pub fn first_unconfirmed(found: Table, circuits: Circuits, reaches: [Reach]) -> 
     demands_on(case, reaches[case], circuits.gauge_error(case), found)
   })
 
-  outcomes = replay_each(circuits, demands.map(demand => demand.thresholds()))
-  too_low = replay_each(circuits, demands.map(demand => demand.too_low_thresholds()))
+  outcomes = run_each(circuits, demands.map(demand => demand.thresholds()))
+  too_low = run_each(circuits, demands.map(demand => demand.too_low_thresholds()))
   are_met = parallel.filled_by(reaches.size, case => {
     demands[case].are_met(outcomes[case], too_low[case], case, circuits)
   })
@@ -307,7 +307,7 @@ fn can_save_at_once(circuit: Circuit) -> Bool {
   claim result == model.can_save_after(circuit, 1)
 
   var battery = Battery()
-  battery.draw(circuit, circuit.reading) is not none and battery.can_save(circuit)
+  battery.supply(circuit, circuit.reading) is not none and battery.can_save(circuit)
 }
 
 // Returns none if one of the cases wasn't safe at that threshold.
@@ -361,7 +361,7 @@ proof fn lower_are_unsafe(circuit: Circuit, highest: Int) {
 }
 
 // Takes thresholds for each case, or none to leave that case out.
-fn replay_each(circuits: Circuits, thresholds: [Thresholds?]) -> List<Outcome?> {
+fn run_each(circuits: Circuits, thresholds: [Thresholds?]) -> List<Outcome?> {
   require thresholds.size == circuits.size()
   claim result.size == thresholds.size
   claim every case in 0..result.size {
@@ -377,7 +377,7 @@ fn replay_each(circuits: Circuits, thresholds: [Thresholds?]) -> List<Outcome?> 
   order.sort_by_int(index => circuits.study.cases[index].reader)
   prove every case in order { case < thresholds.size }
   replayed = parallel.filled_by(order.size.ceil_div(turns.batch_size), batch => {
-    replay_batch(order.chunk_up_to(batch, turns.batch_size), circuits, thresholds)
+    run_batch(order.chunk_up_to(batch, turns.batch_size), circuits, thresholds)
   })
 
   var outcomes = List<Outcome?>.filled(thresholds.size, none)
@@ -393,17 +393,13 @@ spec fn is_outcome(outcome: Outcome?, circuit: Circuit, thresholds: Thresholds?)
   thresholds is some(given) and found.is_for(circuit, given)
 }
 
-fn replay_batch(
-  cases: [Int],
-  circuits: Circuits,
-  thresholds: [Thresholds?],
-) -> List<(Int, Outcome)> {
+fn run_batch(cases: [Int], circuits: Circuits, thresholds: [Thresholds?]) -> List<(Int, Outcome)> {
   proved require thresholds.size == circuits.size(), cases.all(case => 0 <= case < thresholds.size)
   claim every (index, outcome) in result {
     0 <= index < thresholds.size and is_outcome(outcome, circuits.of(index), thresholds[index])
   }
 
   limits = cases.map(index => thresholds[index] else panic("these cases have thresholds"))
-  outcomes = turns.replay_all(circuits.at(cases), limits)
+  outcomes = turns.run_all(circuits.at(cases), limits)
   List.filled_by(cases.size, k => (cases[k], outcomes[k]))
 }

@@ -37,7 +37,7 @@ pub fn replay(circuit: Circuit, threshold: Int) -> Ending {
     invariant pages == 0 or not model.is_below(circuit, pages, limit)
     decreases battery.charge + full_charge
 
-    millivolts = battery.draw(circuit, circuit.reading) else return :died(pages)
+    millivolts = battery.supply(circuit, circuit.reading) else return :died(pages)
     pages += 1
     if millivolts < F32(threshold) { return battery.shut_down(circuit, pages) }
     if not battery.turn_page(circuit, pages) { return :died(pages) }
@@ -78,7 +78,7 @@ pub fn Battery.can_save(self, circuit: Circuit) -> Bool {
   }
 
   var trial = copy self
-  trial.draw(circuit, circuit.save) is not none
+  trial.supply(circuit, circuit.save) is not none
     and not dies_on_the_way(circuit, circuit.save, @charge, @sag, @turned_at, trial.segment)
 }
 
@@ -89,16 +89,16 @@ pub fn Battery.turn_page(edit self, circuit: Circuit, pages_read: Int) -> Bool {
 
 pub inline fn Battery.refresh(edit self, circuit: Circuit) -> Bool {
   @turned_at = @charge
-  @draw(circuit, circuit.refresh) is not none
+  @supply(circuit, circuit.refresh) is not none
 }
 
 pub inline fn Battery.download_if_due(edit self, circuit: Circuit, pages_read: Int) -> Bool {
   is_due = circuit.download_every != 0 and pages_read % circuit.download_every == 0
-  not is_due or @draw(circuit, circuit.download) is not none
+  not is_due or @supply(circuit, circuit.download) is not none
 }
 
 // Powers one pulse, and returns the voltage at its end, or none if the reader dies.
-pub inline fn Battery.draw(edit self, circuit: Circuit, load: Load) -> F32? {
+pub inline fn Battery.supply(edit self, circuit: Circuit, load: Load) -> F32? {
   spec after = model.pulse(circuit, load, old @charge, old @sag)
 
   claim if (old @segment).is_from(circuit.curve) {

@@ -24,7 +24,7 @@ fn behind_one_ohm(reader: Reader) -> Circuit {
 test "3 W from 4 V behind 1 Ω is 1 A at 3 V" {
   circuit = behind_one_ohm(saver(3000.0, 2999))
   var battery = Battery()
-  expect battery.draw(circuit, circuit.save) is some(v) and v.is_near(3000.0, 0.01)
+  expect battery.supply(circuit, circuit.save) is some(v) and v.is_near(3000.0, 0.01)
   expect not Battery().can_save(behind_one_ohm(saver(3000.0, 3001)))
 }
 
@@ -38,7 +38,7 @@ test "the voltage dips during a pulse, and recovers after it" {
   var battery = Battery()
   loads = [circuit.reading, circuit.download, circuit.reading, circuit.reading]
   [before, during, after, later] =
-    loads.filter_map(load => battery.draw(circuit, load)) else panic("a full battery died")
+    loads.filter_map(load => battery.supply(circuit, load)) else panic("a full battery died")
 
   expect during < before - 150.0
   expect before - 30.0 < after < before
@@ -89,7 +89,8 @@ test "remembering a piece of the curve changes no pulse" (seed: u64) {
     var battery = Battery()
     for pulse in 0..200 {
       var forgetful = Battery { ..battery, segment: no_segment }
-      expect battery.draw(circuit, loads[pulse % 4]) == forgetful.draw(circuit, loads[pulse % 4])
+      expect battery.supply(circuit, loads[pulse % 4])
+        == forgetful.supply(circuit, loads[pulse % 4])
     }
   }
 }
@@ -104,7 +105,7 @@ fn between(points: [(F64, F64)], x: F64) -> F64 {
 }
 
 // Returns the voltage at the end of a pulse, or none if it's too low at any time.
-fn Fine.draw(edit self, pulse: Pulse) -> F64? {
+fn Fine.supply(edit self, pulse: Pulse) -> F64? {
   (cell, reader) = (small_cell(), lit_reader())
   (celsius, cycles) = (F64(@case.celsius), F64(@case.cycles))
   mah = cell.capacity_mah * between(cell.by_celsius.map(p => (F64(p.at), p.capacity)), celsius)
@@ -143,18 +144,18 @@ test "one step for each pulse stays close to a fine simulation, and doesn't outl
     // From the same state, one step reads a little low. This small battery moves by as much as
     // 20 mV in a page, and a real one's error is smaller in proportion.
     var twin = Fine { case, percent: F64(battery.charge) / 1e7, sag: F64(battery.sag) }
-    exact = twin.draw(reading) else panic("the fine simulation died first")
-    expect battery.draw(circuit, circuit.reading) is some(v) and 0.0 <= exact - F64(v) < 2.5
+    exact = twin.supply(reading) else panic("the fine simulation died first")
+    expect battery.supply(circuit, circuit.reading) is some(v) and 0.0 <= exact - F64(v) < 2.5
 
     // Over a whole run, it uses a little too much charge.
-    expect fine.draw(reading) is not none
+    expect fine.supply(reading) is not none
     expect 0.0 <= fine.percent - F64(battery.charge) / 1e7 < 0.05
 
     var trial = copy fine
-    expect trial.draw(reader.save) is not none or not battery.can_save(circuit)
+    expect trial.supply(reader.save) is not none or not battery.can_save(circuit)
 
-    is_alive = fine.draw(reader.refresh) is not none
-      and (page % 40 != 0 or fine.draw(download.pulse) is not none)
+    is_alive = fine.supply(reader.refresh) is not none
+      and (page % 40 != 0 or fine.supply(download.pulse) is not none)
     expect battery.turn_page(circuit, page) == (page < pages)
     expect is_alive or page == pages
   }
@@ -165,13 +166,13 @@ fn fine_threshold(case: Case) -> Int {
   reader = lit_reader()
   download = reader.download else panic("the sample downloads")
   var fine = Fine { case }, lowest = F64.infinity(), page = 0
-  while fine.draw(Pulse { milliwatts: 0.0, time: reader.page_time }) is some(millivolts) {
+  while fine.supply(Pulse { milliwatts: 0.0, time: reader.page_time }) is some(millivolts) {
     page += 1
     var trial = copy fine
-    if trial.draw(reader.save) is none { break }
+    if trial.supply(reader.save) is none { break }
     lowest = min(lowest, millivolts)
-    if fine.draw(reader.refresh) is none { break }
-    if page % 40 == 0 and fine.draw(download.pulse) is none { break }
+    if fine.supply(reader.refresh) is none { break }
+    if page % 40 == 0 and fine.supply(download.pulse) is none { break }
   }
 
   (lowest.floor().to_int() else panic("it could save after its first page")) + 1

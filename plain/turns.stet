@@ -2,7 +2,7 @@
 // for the one before it, so a reader by itself leaves the processor idle most of the time.
 
 import ../bounds/reserves { is_enough_to_save, reserves_for }
-import ../circuit { Circuit, Drawn }
+import ../circuit { Circuit, NeededCharge }
 import ../models/model
 import ../models/rounding
 import ./plain { Battery }
@@ -36,7 +36,7 @@ pub spec fn Outcome.is_for(self, circuit: Circuit, thresholds: Thresholds) -> Bo
 //
 // Nothing here is vectorized. `simd` only allows newer scalar instructions, of which it takes
 // fewer.
-pub simd fn replay_all(circuits: [Circuit], thresholds: [Thresholds]) -> List<Outcome> {
+pub simd fn run_all(circuits: [Circuit], thresholds: [Thresholds]) -> List<Outcome> {
   require thresholds.size == circuits.size
   claim result.size == circuits.size
   claim terminates
@@ -127,12 +127,13 @@ spec fn Step.pages_after(self, pages: Int) -> Int {
   if self is :reading { pages + 1 } else { pages }
 }
 
+// One reader's progress from a full battery to its death.
 type Run {
   index: Size,
   circuit: Circuit,
   thresholds: Thresholds,
   highest: F32,  // Above this, one comparison clears a page for all the thresholds.
-  to_save: Drawn,
+  to_save: NeededCharge,
   battery: Battery = Battery(),
   stops: [Stop; tried_count] = [:not_yet; tried_count],
 }
@@ -212,7 +213,7 @@ inline fn Stop.pages_read(self) -> u32? {
 // The save at a threshold is always run. Those before it are skipped while they're sure to work.
 inline fn Run.read_page(edit self, page: Int) -> Bool {
   is_save_in_doubt = @battery.charge < @to_save
-  millivolts = @battery.draw(@circuit, @circuit.reading) else return false
+  millivolts = @battery.supply(@circuit, @circuit.reading) else return false
   if not (millivolts < @highest or is_save_in_doubt) { return true }
 
   is_due = for_each_tried(k => {

@@ -8,7 +8,7 @@ test "readers that take turns end as each does alone" (seed: u64, case_count: u8
   all = circuits(study)
   var rng = random.new(seed)
   thresholds = all.map(_ => for_each_tried(_ => rng.between(2400, 4200)))
-  for i, outcome in replay_all(all, thresholds) {
+  for i, outcome in run_all(all, thresholds) {
     expect replay(all[i], 0) == :died(outcome.possible)
     for k, threshold in thresholds[i] {
       expect (outcome.read[k] is not none) == stops_in_time(all[i], threshold)

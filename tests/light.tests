@@ -16,7 +16,7 @@ fn lit_and_unlit(unlit_gauge_error: Int) -> Study {
 // Reads and turns a page, and notes its voltage. Returns false if the reader couldn't have saved,
 // or dies. It mustn't download.
 fn reads_on(edit battery: Battery, subject: circuit.Circuit, edit lowest: F32) -> Bool {
-  millivolts = battery.draw(subject, subject.reading) else return false
+  millivolts = battery.supply(subject, subject.reading) else return false
   if not battery.can_save(subject) { return false }
   lowest = min(lowest, millivolts)
   battery.turn_page(subject, 1)

@@ -232,7 +232,7 @@ fn odd_factor(edit rng: random.Rng) -> F64 {
 pub fn stops_in_time(subject: Circuit, threshold: Int) -> Bool {
   var battery = Battery(), pages = 0
   loop {
-    millivolts = battery.draw(subject, subject.reading) else return false
+    millivolts = battery.supply(subject, subject.reading) else return false
     pages += 1
     if not battery.can_save(subject) { return false }
     if F64(millivolts) < F64(threshold) { return true }

@@ -102,7 +102,7 @@ pub fn pages_with_errors(
   var battery = Battery(), pages = 0
   high_share = [0.0, 0.9, 1.0][rng.below(3)]
   loop {
-    millivolts = battery.draw(subject, subject.reading) else panic("it died in a page")
+    millivolts = battery.supply(subject, subject.reading) else panic("it died in a page")
     pages += 1
     expect battery.can_save(subject)
     share = if rng.chance(high_share) { 1.0 } else { [-1.0, 2.0 * rng.float() - 1.0][rng.below(2)] }

@@ -9,8 +9,9 @@ import ./lanes { Drain }
 import ./rows { lane_count }
 import ./schedule { Schedule }
 
-// `reaches` is in the study's order, and `drains` in the schedule's.
-pub type Runs {
+// A study whose batteries have all been through the lanes. `reaches` is in the study's order, and
+// `drains` in the schedule's.
+pub type DrainedStudy {
   pub readonly circuits: read Circuits,
   pub readonly planned: read Schedule,
   pub readonly reaches: [Reach],
@@ -26,7 +27,7 @@ pub fn drain(
   planned: Schedule,
   reaches: [Reach],
   guesses: Map<Place, F32>,
-) -> Runs {
+) -> DrainedStudy {
   from circuits, planned, reaches
   require reaches.size == circuits.size(), planned.order.size == reaches.size
   claim identical(result.planned, planned) and result.reaches == reaches
@@ -48,7 +49,7 @@ pub fn drain(
     part.copy_from(drain_batch(planned.batch(index), circuits, reaches, guesses))
   })
 
-  Runs { circuits, planned, reaches, drains }
+  DrainedStudy { circuits, planned, reaches, drains }
 }
 
 spec fn holds_at(drains: [Drain], start: Int, batch: [Drain]) -> Bool {
@@ -77,7 +78,7 @@ fn drain_batch(
   lanes.drain(circuits.at(batch), guessed)
 }
 
-pub fn Runs.table(self, grid: Grid) -> Table {
+pub fn DrainedStudy.table(self, grid: Grid) -> Table {
   claim result.grid == grid
   claim every place: Place {
     (result.at(place) is :untested) == (not @reaches.any(reach => reach.own == place))
@@ -124,14 +125,14 @@ pub fn Runs.table(self, grid: Grid) -> Table {
 
 // Whether this is a run's lowest safe threshold plus its gauge's error, or none if it has no safe
 // one.
-spec fn Runs.is_need(self, at: Int, need: Int?) -> Bool {
+spec fn DrainedStudy.is_need(self, at: Int, need: Int?) -> Bool {
   require 0 <= at < @reaches.size
 
   given = need else return is_lowest_above(none, @drains[at].lowest_safe)
   is_lowest_above(given - @circuits.gauge_error(@planned.order[at]), @drains[at].lowest_safe)
 }
 
-fn Runs.needs(self) -> List<Int?> {
+fn DrainedStudy.needs(self) -> List<Int?> {
   claim result.size == @reaches.size
   claim every at, case in @planned.order { @is_need(at, result[case]) }
 
@@ -148,14 +149,14 @@ fn Runs.needs(self) -> List<Int?> {
 const at_once = Int.max_value()
 
 // Returns each case's own table cell's threshold.
-fn Runs.own_thresholds(self, decided: Map<Place, Verdict>) -> List<Int> {
+fn DrainedStudy.own_thresholds(self, decided: Map<Place, Verdict>) -> List<Int> {
   claim result.size == @reaches.size
 
   parallel.map(@reaches, reach => decided.get(reach.own)?.millivolts else at_once)
 }
 
 // Returns the true voltage below which each case stops at worst.
-fn Runs.worst_thresholds(self, decided: Map<Place, Verdict>) -> List<Int> {
+fn DrainedStudy.worst_thresholds(self, decided: Map<Place, Verdict>) -> List<Int> {
   claim result.size == @reaches.size
 
   parallel.filled_by(@reaches.size, case => {
@@ -171,7 +172,11 @@ fn Runs.worst_thresholds(self, decided: Map<Place, Verdict>) -> List<Int> {
 
 // Returns the pages at each case's own threshold, and at its worst. Errors can put those far from
 // each other and from any guess, so the checkpoints aren't used.
-fn Runs.count_both(self, own: [Int], worst: [Int]) -> (Map<Place, Pages>, Map<Place, Pages>) {
+fn DrainedStudy.count_both(
+  self,
+  own: [Int],
+  worst: [Int],
+) -> (Map<Place, Pages>, Map<Place, Pages>) {
   require own.size == @reaches.size, worst.size == @reaches.size
 
   batches = parallel.filled_by(@planned.batch_count(), index => {
@@ -200,7 +205,7 @@ fn Runs.count_both(self, own: [Int], worst: [Int]) -> (Map<Place, Pages>, Map<Pl
 const part_count = 64
 
 // Takes a threshold for each case.
-fn Runs.count_pages(self, thresholds: [Int]) -> Map<Place, Pages> {
+fn DrainedStudy.count_pages(self, thresholds: [Int]) -> Map<Place, Pages> {
   require thresholds.size == @reaches.size
 
   var total = tally(@planned.batch_count(), (edit pages, index) => {
@@ -237,12 +242,12 @@ fn add_all(edit total: Map<Place, Pages>, part: Map<Place, Pages>) {
   for place, pages in part { total.get_or_insert(place, Pages {}).add(pages) }
 }
 
-inline fn Runs.can_resume(self, at: Int, thresholds: [Int]) -> Bool {
+inline fn DrainedStudy.can_resume(self, at: Int, thresholds: [Int]) -> Bool {
   @drains[at].can_resume(thresholds[@planned.order[at]])
 }
 
 // Takes positions in the schedule.
-fn Runs.count(self, batch: [Int], thresholds: [Int], edit pages: Map<Place, Pages>) {
+fn DrainedStudy.count(self, batch: [Int], thresholds: [Int], edit pages: Map<Place, Pages>) {
   require batch.size <= lane_count, batch.all(at => 0 <= at < @reaches.size)
   require thresholds.size == @reaches.size
 
