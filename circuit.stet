@@ -1,11 +1,4 @@
-// Works out each case's constants, so that a pulse costs only a little arithmetic.
-//
-// A pulse draws a constant power. It's solved in one step, as if the current at its end, which for
-// a heavy pulse is the highest, had flowed throughout. The open-circuit voltage and the series
-// resistance are read at the lowest charge that the pulse could leave. Both err toward a lower
-// voltage, as long as the cell's resistance doesn't fall as it empties. That isn't a safety margin,
-// since the voltage that a reader measures comes out low too, and so does its threshold. Where the
-// resistance does fall, the pulse is judged at its start and at the points that it passes as well.
+// Works out each case's constants, so that a pulse costs only a little arithmetic in pulses.stet.
 
 import ./curves { Curve, curve_through, full_charge }
 import ./models/circuit_model

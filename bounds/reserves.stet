@@ -145,7 +145,7 @@ fn charge_for(circuit: Circuit, load: Load, sag: F32) -> Int {
   claim 1 <= result <= 2 * out_of_reach
   claim every charge in result..out_of_reach {
     every less: F32 {
-      if 0.0 <= less <= sag { worst_case.is_sure(circuit, load, charge, less) }
+      if 0.0 <= less <= sag { worst_case.lives_on_any_way(circuit, load, charge, less) }
     }
   }
 
@@ -154,7 +154,7 @@ fn charge_for(circuit: Circuit, load: Load, sag: F32) -> Int {
   lowest = lowest_borne(strain)
   prove every charge in lowest + load.most_charge..out_of_reach {
     every less: F32 {
-      if 0.0 <= less <= sag { worst_case.is_sure(circuit, load, charge, less) }
+      if 0.0 <= less <= sag { worst_case.lives_on_any_way(circuit, load, charge, less) }
     }
   } by {
     worst_case.lives_above(strain, lowest, charge, less)

@@ -4,7 +4,7 @@
 // curve, ends at least as well as the one that's worked out here, and no margin is needed.
 
 import ../circuit { Circuit, Load }
-import ../curves { Segment, full_charge, holds_its_own, is_in_order, piece_holding }
+import ../curves { Segment, full_charge, holds_its_own, is_in_order }
 import ../models/model
 import ../models/rounding
 
@@ -113,7 +113,7 @@ pub spec fn Strain.is_borne_from(self, lowest: Int) -> Bool {
 }
 
 // The reader lives through the whole of this pulse, and would at any point above it.
-pub spec fn is_sure(circuit: Circuit, load: Load, charge: Int, sag: F32) -> Bool {
+pub spec fn lives_on_any_way(circuit: Circuit, load: Load, charge: Int, sag: F32) -> Bool {
   model.pulse(circuit, load, charge, sag) is not none
     and every top: Int { not model.dies_on_the_way(circuit, load, charge, sag, top) }
 }
@@ -126,7 +126,7 @@ pub proof fn lives_above(strain: Strain, lowest: Int, charge: Int, sag: F32) {
   require strain.is_borne_from(lowest), 0 <= lowest <= charge_left, charge <= full_charge
   require 0.0 <= sag <= strain.sag
 
-  claim is_sure(circuit, load, charge, sag)
+  claim lives_on_any_way(circuit, load, charge, sag)
 
   index = circuit.curve.partition_point(piece => piece.start <= charge_left) - 1
   holds_its_own(circuit.curve, index)
@@ -189,40 +189,6 @@ pub proof fn covers_those_above(strain: Strain, first: Int, index: Int) {
   } by {
     is_between(piece, piece.start, i32(charge))
     is_borne_by_better(strain, piece, i32(charge), worst.millivolts, worst.most_milliohms)
-  }
-}
-
-// Whether a pulse that ends on this piece is sure to last at its start, and at every point above.
-pub inline fn is_clear_above(circuit: Circuit, load: Load, sag: F32, last: Segment) -> Bool {
-  is_ordinary(circuit, load)
-    and 0.0 <= sag <= sag_limit
-    and Strain { circuit, load, sag }.is_borne_above(last)
-}
-
-pub proof fn clears_the_way(
-  circuit: Circuit,
-  load: Load,
-  charge: Int,
-  sag: F32,
-  top: Int,
-  last: Segment,
-) {
-  spec (curve, charge_left) = (circuit.curve, charge - load.most_charge)
-
-  require charge <= full_charge, identical(piece_holding(curve, charge_left), some(last))
-  require is_clear_above(circuit, load, sag, last)
-
-  claim not model.dies_on_the_way(circuit, load, charge, sag, top)
-
-  strain = Strain { circuit, load, sag }
-  unfold piece_holding(curve, charge_left)
-  curves.all_are_in_order(curve)
-  if curve.find_where(piece => piece.start <= charge_left < piece.end) is some(first) {
-    prove every i in first..curve.size { strain.is_borne_along(curve[i], curve[i].start) } by {
-      covers_those_above(strain, first, i)
-    }
-
-    lives_above(strain, last.start, charge, sag)
   }
 }
 

@@ -10,11 +10,11 @@
 import masks
 import cpu/simd512
 import ../bounds/reserves { most_used, reserves_for }
-import ../circuit { Circuit, Load }
+import ../circuit { Circuit, Load, NeededCharge }
 import ../curves { full_charge }
-import ../plain/plain
+import ../pulses { Way }
 import ./rows {
-  Counts, Floats, Ints, Lane, any_lane, flag, flagged_lanes, lane_count, lesser, pick,
+  Counts, Floats, Ints, Lane, any_lane, clear_flags, flag, flagged_lanes, lane_count, lesser, pick,
 }
 import ./windows { Pieces, Windows }
 
@@ -177,7 +177,7 @@ type Loads {
   four_times_milliwatts: Floats = [0.0; lane_count],
   milliwatts: Floats = [0.0; lane_count],
   charge_per_amp: Floats = [0.0; lane_count],
-  most_charge: Ints = [0; lane_count],
+  most_charge: [NeededCharge; lane_count] = [1; lane_count],
   sag_kept: Floats = [0.0; lane_count],
   sag_milliohms: Floats = [0.0; lane_count],
 }
@@ -224,6 +224,16 @@ fn Loads.set(edit self, k: Lane, load: Load) {
   @most_charge[k] = load.most_charge
   @sag_kept[k] = load.sag_kept
   @sag_milliohms[k] = load.sag_milliohms
+}
+
+inline fn Loads.at(self, k: Lane) -> Load {
+  Load {
+    milliwatts: @milliwatts[k],
+    charge_per_amp: @charge_per_amp[k],
+    most_charge: @most_charge[k],
+    sag_kept: @sag_kept[k],
+    sag_milliohms: @sag_milliohms[k],
+  }
 }
 
 inline fn Lanes.read_stint(edit self, circuits: [Circuit], edit cruise: Cruise) {
@@ -330,16 +340,16 @@ inline fn Lanes.test_page(edit self, circuits: [Circuit]) {
   @read_page(circuits)
   if is_save_in_doubt {
     // The save is only tried, and leaves the battery as it was.
-    @windows.cover(circuits, @is_running, :both, k => @charge[k] -% @save.most_charge[k])
-    lasts = @lasts_to_end(
+    @windows.cover(circuits, @is_running, :both, k => @save.end_from(k, @charge[k]))
+    dying = @dying_on_the_way(
       circuits,
       @save,
-      circuit => circuit.save,
-      @turned_at,
+      k => Way.of_save(@charge[k], @sag[k], @turned_at[k]),
       k => @could_always_save[k],
     )
+    clear_flags(edit @could_always_save, dying)
     for k in 0..lane_count {
-      @could_always_save[k] &= lasts[k] & flag(@millivolts_under(@save, :both, k) >= @brownout[k])
+      @could_always_save[k] &= flag(@millivolts_under(@save, :both, k) >= @brownout[k])
     }
   }
 
@@ -348,8 +358,9 @@ inline fn Lanes.test_page(edit self, circuits: [Circuit]) {
 }
 
 inline fn Lanes.read_page(edit self, circuits: [Circuit]) {
-  @windows.cover(circuits, @is_running, :both, k => @charge[k] -% @reading.most_charge[k])
-  @is_running = @lasts_to_end(circuits, @reading, circuit => circuit.reading, @charge, _ => 1)
+  @windows.cover(circuits, @is_running, :both, k => @reading.end_from(k, @charge[k]))
+  dying = @dying_on_the_way(circuits, @reading, k => @way_of_pulse(k), _ => 1)
+  clear_flags(edit @is_running, dying)
   for k in 0..lane_count {
     millivolts = @millivolts_under(@reading, :both, k)
     @measured[k] = millivolts
@@ -361,8 +372,9 @@ inline fn Lanes.read_page(edit self, circuits: [Circuit]) {
 
 inline fn Lanes.turn_page(edit self, circuits: [Circuit]) {
   @turned_at = @charge
-  @windows.cover(circuits, @is_running, :both, k => @charge[k] -% @refresh.most_charge[k])
-  @is_running = @lasts_to_end(circuits, @refresh, circuit => circuit.refresh, @charge, _ => 1)
+  @windows.cover(circuits, @is_running, :both, k => @refresh.end_from(k, @charge[k]))
+  dying = @dying_on_the_way(circuits, @refresh, k => @way_of_pulse(k), _ => 1)
+  clear_flags(edit @is_running, dying)
   for k in 0..lane_count {
     millivolts = @millivolts_under(@refresh, :both, k)
     @is_running[k] &= flag(millivolts >= @brownout[k])
@@ -371,52 +383,50 @@ inline fn Lanes.turn_page(edit self, circuits: [Circuit]) {
 
   @turns = next_turn(@turns)
   if @turns == @first_download {
-    @windows.cover(circuits, @is_running, :both, k => @charge[k] -% @download.most_charge[k])
-    @is_running = @lasts_to_end(
+    @windows.cover(circuits, @is_running, :both, k => @download.end_from(k, @charge[k]))
+    dying_in_download = @dying_on_the_way(
       circuits,
       @download,
-      circuit => circuit.download,
-      @charge,
+      k => @way_of_pulse(k),
       k => flag(@download_turn[k] == @turns),
     )
+    clear_flags(edit @is_running, dying_in_download)
     @download_where_due(:both)
   }
 }
 
-// Returns the running lanes, less those that take this pulse and brown out at its start, or at a
-// point up to `top`. That takes a rise in resistance, which a noisy curve has everywhere. So the
-// lanes first try the worst that a pulse could meet, and the few that fail are judged a lane at a
-// time.
-inline fn Lanes.lasts_to_end(
+inline fn Lanes.way_of_pulse(self, k: Int) -> Way { Way.of_pulse(@charge[k], @sag[k]) }
+
+// Returns a bit for each running lane that's due to take this pulse, and dies on the way. That
+// takes a rise in resistance, which a noisy curve has everywhere. So the lanes first try the worst
+// that a pulse could meet, and the few that fail are searched a lane at a time.
+inline fn Lanes.dying_on_the_way(
   self,
   circuits: [Circuit],
   loads: Loads,
-  load_of: fn(Circuit) -> Load,
-  top: Ints,
+  way: fn(Int) -> Way,
   is_due: fn(Int) -> u32,
-) -> Counts {
-  var lasts = @is_running
+) -> u64 {
   var doubtful = flagged_lanes(k => {
-    next_rise = @windows.next_rise(k, @charge[k] -% loads.most_charge[k])
-    @is_running[k] & is_due(k) & flag(top[k] >= next_rise)
+    next_rise = @windows.next_rise(k, loads.end_from(k, @charge[k]))
+    @is_running[k] & is_due(k) & flag(way(k).top >= next_rise)
   })
 
-  if doubtful == 0 { return lasts }
+  if doubtful == 0 { return 0 }
   doubtful &= flagged_lanes(k => {
-    charge_left = @charge[k] -% loads.most_charge[k]
-    (open_circuit, series) = @windows.worst_on_the_way(k, charge_left, @charge[k], top[k])
+    (open_circuit, series) = @windows.worst_on_the_way(k, way(k), loads.end_from(k, @charge[k]))
     flag(not (0.5 * @doubled_from(loads, k, open_circuit, series) >= @brownout[k]))
   })
 
+  var dying: u64 = 0
   while doubtful != 0 {
     k = masks.first_set_bit(doubtful)
     circuit = circuits.get(k) else panic("a lane that's running has a circuit")
-    lasts[k] =
-      flag(not plain.browns_out_early(circuit, load_of(circuit), @charge[k], @sag[k], top[k]))
+    if pulses.dies_on_the_way_by_search(circuit, loads.at(k), way(k)) { dying |= u64(1) << k }
     doubtful = masks.clear_first_set_bit(doubtful)
   }
 
-  lasts
+  dying
 }
 
 inline fn Lanes.download_where_due(edit self, pieces: Pieces) {
@@ -462,6 +472,9 @@ inline fn Lanes.after(self, loads: Loads, k: Int, millivolts: F32) -> (i32, F32)
   amps = loads.milliwatts[k] / millivolts
   (@charge[k] -% loads.whole_charge(k, amps) -% 1, loads.sag_after(k, @sag[k], amps))
 }
+
+// The lowest charge that a pulse could leave, if it starts with this one.
+inline fn Loads.end_from(self, k: Int, charge: i32) -> i32 { charge -% @most_charge[k] }
 
 // Rounded down. A pulse draws one more than this.
 inline fn Loads.whole_charge(self, k: Int, amps: F32) -> i32 {

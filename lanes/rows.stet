@@ -28,3 +28,9 @@ pub inline fn flagged_lanes(flag_at: fn(Int) -> u32) -> u64 {
 }
 
 pub inline fn any_lane(flag_at: fn(Int) -> u32) -> Bool { flagged_lanes(flag_at) != 0 }
+
+// Takes a bit for each lane whose flag is to be cleared. There are seldom any.
+pub inline fn clear_flags(edit flags: Counts, lanes: u64) {
+  if lanes == 0 { return }
+  for k in 0..lane_count { flags[k] &= flag((lanes >> k) & 1 == 0) }
+}

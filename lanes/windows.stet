@@ -4,6 +4,7 @@
 import masks
 import ../circuit { Circuit }
 import ../curves { Curve, Segment, no_segment }
+import ../pulses { Way }
 import ./rows { Counts, Floats, Ints, Lane, flag, flagged_lanes, lane_count, pick }
 
 pub type Windows {
@@ -54,19 +55,12 @@ pub inline fn Windows.next_rise(self, k: Lane, charge: i32) -> i32 {
   pick(charge >= @upper.start[k], @upper.next_rise[k], @lower.next_rise[k])
 }
 
-// Takes the charges at a pulse's end and start, and the highest at which it's judged. Returns an
-// open-circuit voltage and a series resistance that are at least as bad as those at its start and
-// at each point on the way. The window has to cover its end.
-pub inline fn Windows.worst_on_the_way(
-  self,
-  k: Lane,
-  charge_left: i32,
-  charge: i32,
-  top: i32,
-) -> (F32, F32) {
-  is_upper = charge_left >= @upper.start[k]
-  passes_no_point = top < pick(is_upper, @end[k], @upper.start[k])
-  (millivolts, milliohms) = @read(:both, k, charge -% @upper.start[k])
+// Returns an open-circuit voltage and a series resistance that are at least as bad as those at a
+// pulse's start and at each point on the way. The window has to cover its end.
+pub inline fn Windows.worst_on_the_way(self, k: Lane, way: Way, end: i32) -> (F32, F32) {
+  is_upper = end >= @upper.start[k]
+  passes_no_point = way.top < pick(is_upper, @end[k], @upper.start[k])
+  (millivolts, milliohms) = @read(:both, k, way.start -% @upper.start[k])
   least_millivolts = pick(is_upper, @upper.millivolts[k], @lower.millivolts[k])
   most_milliohms = pick(is_upper, @upper.most_milliohms[k], @lower.most_milliohms[k])
   (

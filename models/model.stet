@@ -20,7 +20,7 @@ pub spec fn pulse(circuit: Circuit, load: Load, charge: Int, sag: F32) -> State?
   piece = try piece_holding(circuit.curve, charge_left)
   millivolts = millivolts_on(circuit, load, sag, piece, charge_left)
   if not (millivolts >= circuit.brownout) { return none }
-  if dies_on_the_way(circuit, load, charge, sag, charge) { return none }
+  if dies_on_the_way(circuit, load, charge, sag, top: charge) { return none }
 
   amps = load.milliwatts / millivolts
   State {
@@ -119,7 +119,7 @@ pub spec fn can_save_after(circuit: Circuit, page: Int) -> Bool {
       circuit.save,
       now.charge,
       now.sag,
-      charge_after(circuit, page - 1),
+      top: charge_after(circuit, page - 1),
     )
 }
 
@@ -183,24 +183,24 @@ pub proof fn passes_no_bad_point(circuit: Circuit, threshold: F32, index: Int) {
   require is_safe(circuit, threshold), 0 <= index < circuit.curve.size
   require piece.start > charge_after(circuit, last)
 
-  claim any page in 1..last + 1 { clears(circuit, page, piece) }
+  claim any page in 1..last + 1 { could_save_at(circuit, page, piece) }
 
   page = page_passing(circuit, piece.start, last)
-  is_cleared(circuit, page, index)
+  saves_at_passed_point(circuit, page, index)
 }
 
-proof fn is_cleared(circuit: Circuit, page: Int, index: Int) {
+proof fn saves_at_passed_point(circuit: Circuit, page: Int, index: Int) {
   spec (piece, top) = (circuit.curve[index], charge_after(circuit, page - 1))
 
   require page >= 1, can_save_after(circuit, page), 0 <= index < circuit.curve.size
   require charge_after(circuit, page) < piece.start <= top
 
-  claim clears(circuit, page, piece)
+  claim could_save_at(circuit, page, piece)
 }
 
 // This page takes the reader past the point that starts this piece, and its save would work there.
 // That's left to the save's own end, if the resistance doesn't rise from there up.
-spec fn clears(circuit: Circuit, page: Int, piece: Segment) -> Bool {
+spec fn could_save_at(circuit: Circuit, page: Int, piece: Segment) -> Bool {
   now = after_page(circuit, page) else return false
   top = charge_after(circuit, page - 1)
   now.charge < piece.start <= top

@@ -1,9 +1,9 @@
 // The plain version, which follows a reader through one pulse at a time, and tests every pulse.
 
-import ../bounds/worst_case
 import ../circuit { Circuit, Load }
-import ../curves { Segment, full_charge, no_segment, piece_at, piece_holding }
+import ../curves { Segment, full_charge, no_segment, piece_at }
 import ../models/model { State }
+import ../pulses { Way, dies_on_the_way, millivolts_on }
 
 // How a run ended, and how many pages had been read by then.
 pub type Ending = saved(Int) | save_failed(Int) | died(Int)
@@ -78,8 +78,9 @@ pub fn Battery.can_save(self, circuit: Circuit) -> Bool {
   }
 
   var trial = copy self
+  way = Way.of_save(@charge, @sag, @turned_at)
   trial.supply(circuit, circuit.save) is not none
-    and not dies_on_the_way(circuit, circuit.save, @charge, @sag, @turned_at, trial.segment)
+    and not dies_on_the_way(circuit, circuit.save, way, trial.segment)
 }
 
 // Returns false if the reader dies.
@@ -113,126 +114,10 @@ pub inline fn Battery.supply(edit self, circuit: Circuit, load: Load) -> F32? {
 
   millivolts = millivolts_on(circuit, load, @sag, @segment, i32(charge_left))
   if not (millivolts >= circuit.brownout) { return none }
-  if dies_on_the_way(circuit, load, @charge, @sag, @charge, @segment) { return none }
+  if dies_on_the_way(circuit, load, Way.of_pulse(@charge, @sag), @segment) { return none }
 
   amps = load.milliwatts / millivolts
   @sag = @sag * load.sag_kept + amps * load.sag_milliohms
   @charge -= i32((amps * load.charge_per_amp).to_int_clamped(0, full_charge) + 1)  // Rounded up.
   millivolts
-}
-
-// Whether a pulse that ends on the piece `last` browns out at its start, or at a point up to `top`.
-inline fn dies_on_the_way(
-  circuit: Circuit,
-  load: Load,
-  charge: i32,
-  sag: F32,
-  top: i32,
-  last: Segment,
-) -> Bool {
-  spec is_last = identical(piece_holding(circuit.curve, charge - load.most_charge), some(last))
-
-  proved require charge <= top <= full_charge
-  claim if is_last {
-    result == model.dies_on_the_way(circuit, load, charge, sag, top)
-  }
-
-  proof if is_last { depends_on_rise(circuit, load, charge, sag, top, last) }
-  if top < last.next_rise { return false }
-
-  // Most pulses stay on one piece, and so pass no point.
-  if top < last.end { return browns_out_on(circuit, load, sag, last, charge) }
-
-  // A noisy curve rises in nearly every pulse, but few of those come close to a brownout.
-  if worst_case.is_clear_above(circuit, load, sag, last) {
-    proof if is_last {
-      worst_case.clears_the_way(circuit, load, charge, sag, top, last)
-    }
-
-    return false
-  }
-
-  browns_out_early(circuit, load, charge, sag, top)
-}
-
-// The piece that a pulse ends on tells how much of the curve has to be looked at.
-proof fn depends_on_rise(
-  circuit: Circuit,
-  load: Load,
-  charge: Int,
-  sag: F32,
-  top: Int,
-  last: Segment,
-) {
-  spec (curve, charge_left) = (circuit.curve, charge - load.most_charge)
-
-  require charge <= top <= full_charge, identical(piece_holding(curve, charge_left), some(last))
-
-  claim model.dies_on_the_way(circuit, load, charge, sag, top)
-    == (top >= last.next_rise
-      and if top < last.end {
-        model.dies_on(circuit, load, charge, sag, top, last)
-      } else {
-        any piece in curve { model.dies_on(circuit, load, charge, sag, top, piece) }
-      })
-
-  unfold piece_holding(curve, charge_left)
-  unfold model.dies_on_the_way(circuit, load, charge, sag, top)
-  curves.all_are_in_order(curve)
-  if curve.find_where(piece => piece.start <= charge_left < piece.end) is some(index) {
-    prove identical(curve[index], last)
-    curves.foresees_rises(curve, index, charge_left, top)
-  }
-}
-
-// Whether a pulse browns out at its start, or at a point of the curve from its end up to `top`.
-pub fn browns_out_early(circuit: Circuit, load: Load, charge: i32, sag: F32, top: i32) -> Bool {
-  claim if charge <= top {
-    result == any piece in circuit.curve { model.dies_on(circuit, load, charge, sag, top, piece) }
-  }
-
-  curve = circuit.curve[..]
-  charge_left = Int(charge) - load.most_charge
-  proof curves.all_are_in_order(circuit.curve)
-  for index in curve.partition_point(piece => piece.end <= charge_left)..curve.size {
-    invariant every i in 0..index { not model.dies_on(circuit, load, charge, sag, top, curve[i]) }
-
-    piece = curve[index]
-    if piece.start > top { break }
-    if piece.start > charge_left and browns_out_on(circuit, load, sag, piece, piece.start) {
-      return true
-    }
-
-    if piece.start <= charge < piece.end and browns_out_on(circuit, load, sag, piece, charge) {
-      return true
-    }
-  }
-
-  false
-}
-
-inline fn browns_out_on(
-  circuit: Circuit,
-  load: Load,
-  sag: F32,
-  piece: Segment,
-  charge: i32,
-) -> Bool {
-  not (millivolts_on(circuit, load, sag, piece, charge) >= circuit.brownout)
-}
-
-// Returns a pulse's voltage, if it starts with this sag, and the curve is read at this charge.
-inline fn millivolts_on(
-  circuit: Circuit,
-  load: Load,
-  sag: F32,
-  piece: Segment,
-  charge: i32,
-) -> F32 {
-  source = piece.millivolts_at(charge) - sag * load.sag_kept
-  milliohms = piece.milliohms_at(charge) * circuit.resistance + load.sag_milliohms
-
-  // Solves V = source - amps × milliohms, with amps = milliwatts / V. If the battery can't deliver
-  // that power at any voltage, there's no root, and V is NaN.
-  0.5 * (source + (source * source - 4.0 * load.milliwatts * milliohms).sqrt())
 }
