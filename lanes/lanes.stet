@@ -154,7 +154,7 @@ type Lanes {
   is_running: Counts = [0; lane_count],
   charge: Ints = [0; lane_count],
   sag: Floats = [0.0; lane_count],
-  turned_at: Ints = [0; lane_count],  // The save is judged at each point up to this charge.
+  tested_page_end: Ints = [full_charge; lane_count],  // The charge when a tested page last ended.
   pages: Counts = [0; lane_count],
   measured: Floats = [0.0; lane_count],
   could_always_save: Counts = [0; lane_count],
@@ -195,7 +195,6 @@ fn Lanes.fill(edit self, k: Lane, circuit: Circuit, from: Checkpoint, threshold:
   @is_running[k] = 1
   @charge[k] = from.charge
   @sag[k] = from.sag
-  @turned_at[k] = from.charge
   @pages[k] = from.pages
   @could_always_save[k] = 1
   @lowest_safe[k] = from.lowest_safe
@@ -274,9 +273,6 @@ inline fn Lanes.cruise(edit self, edit cruise: Cruise, pieces: Pieces, most_page
     @note_measured(k, 0.5 * cruise.lowest_doubled[k])
   }
 
-  // A cruise leaves each battery its reserves, so its next save can't fail at a point above this.
-  @turned_at = @charge
-
   true
 }
 
@@ -334,27 +330,28 @@ inline fn Lanes.note_measured(edit self, k: Int, millivolts: F32) {
 inline fn Lanes.test_page(edit self, circuits: [Circuit]) {
   claim @turns == old @turns + 1
 
-  is_save_in_doubt =
-    any_lane(k => @is_running[k] & @could_always_save[k] & flag(@charge[k] < @to_save[k]))
-
-  @read_page(circuits)
-  if is_save_in_doubt {
-    // The save is only tried, and leaves the battery as it was.
-    @windows.cover(circuits, @is_running, :both, k => @save.end_from(k, @charge[k]))
-    dying = @dying_on_the_way(
-      circuits,
-      @save,
-      k => Way.of_save(@charge[k], @sag[k], @turned_at[k]),
-      k => @could_always_save[k],
-    )
-    clear_flags(edit @could_always_save, dying)
-    for k in 0..lane_count {
-      @could_always_save[k] &= flag(@millivolts_under(@save, :both, k) >= @brownout[k])
-    }
+  var is_save_in_doubt: Counts = [0; lane_count]
+  for k in 0..lane_count {
+    is_save_in_doubt[k] = @is_running[k] & @could_always_save[k] & flag(@charge[k] < @to_save[k])
   }
 
+  @read_page(circuits)
+  if any_lane(k => is_save_in_doubt[k]) { @try_save(circuits, is_save_in_doubt) }
   for k in 0..lane_count { @note_measured(k, @measured[k]) }
+  @tested_page_end = @charge
   @turn_page(circuits)
+}
+
+// This leaves the battery as it was. A cruise stops while every battery still has its reserves, so
+// if a save is in doubt, the page before it was tested too, and `tested_page_end` is where it
+// ended.
+inline fn Lanes.try_save(edit self, circuits: [Circuit], is_in_doubt: Counts) {
+  @windows.cover(circuits, @is_running, :both, k => @save.end_from(k, @charge[k]))
+  dying = @dying_on_the_way(circuits, @save, k => @way_of_save(k), k => is_in_doubt[k])
+  clear_flags(edit @could_always_save, dying)
+  for k in 0..lane_count {
+    @could_always_save[k] &= flag(@millivolts_under(@save, :both, k) >= @brownout[k])
+  }
 }
 
 inline fn Lanes.read_page(edit self, circuits: [Circuit]) {
@@ -371,7 +368,6 @@ inline fn Lanes.read_page(edit self, circuits: [Circuit]) {
 }
 
 inline fn Lanes.turn_page(edit self, circuits: [Circuit]) {
-  @turned_at = @charge
   @windows.cover(circuits, @is_running, :both, k => @refresh.end_from(k, @charge[k]))
   dying = @dying_on_the_way(circuits, @refresh, k => @way_of_pulse(k), _ => 1)
   clear_flags(edit @is_running, dying)
@@ -396,6 +392,10 @@ inline fn Lanes.turn_page(edit self, circuits: [Circuit]) {
 }
 
 inline fn Lanes.way_of_pulse(self, k: Int) -> Way { Way.of_pulse(@charge[k], @sag[k]) }
+
+inline fn Lanes.way_of_save(self, k: Int) -> Way {
+  Way.of_save(@charge[k], @sag[k], @tested_page_end[k])
+}
 
 // Returns a bit for each running lane that's due to take this pulse, and dies on the way. That
 // takes a rise in resistance, which a noisy curve has everywhere. So the lanes first try the worst

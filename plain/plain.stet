@@ -32,7 +32,7 @@ pub fn replay(circuit: Circuit, threshold: Int) -> Ending {
   var battery = Battery(), pages = 0
   loop {
     invariant pages >= 0 and battery.is_at(circuit, model.turned(circuit, pages))
-    invariant battery.turned_at == model.charge_after(circuit, pages)
+    invariant battery.previous_page_end == model.charge_after(circuit, pages)
     invariant model.pages_read(circuit, limit) == model.last_page(circuit, limit, pages)
     invariant pages == 0 or not model.is_below(circuit, pages, limit)
     decreases battery.charge + full_charge
@@ -50,12 +50,12 @@ pub type Charge = i32 where -full_charge <= it <= full_charge
 pub type Battery {
   pub readonly charge: Charge,
   pub readonly sag: F32,  // The voltage across the RC pair.
-  pub readonly turned_at: Charge,  // Its charge at the end of the last page that was turned.
+  pub readonly previous_page_end: Charge,  // Its charge when the page before this one ended.
   segment: Segment,  // The piece of the curve that the last pulse read, which saves most searches.
-} where segment.start >= 0, charge <= turned_at
+} where segment.start >= 0, charge <= previous_page_end
 
 pub fn Battery.new(charge: Charge = full_charge) -> Battery {
-  Battery { charge, sag: 0.0, turned_at: charge, segment: no_segment }
+  Battery { charge, sag: 0.0, previous_page_end: charge, segment: no_segment }
 }
 
 pub spec fn Battery.is_at(self, circuit: Circuit, expected: State?) -> Bool {
@@ -74,23 +74,22 @@ pub fn Battery.can_save(self, circuit: Circuit) -> Bool {
   claim if @segment.is_from(circuit.curve) {
     result
       == (model.pulse(circuit, circuit.save, @charge, @sag) is not none
-        and not model.dies_on_the_way(circuit, circuit.save, @charge, @sag, @turned_at))
+        and not model.dies_on_the_way(circuit, circuit.save, @charge, @sag, @previous_page_end))
   }
 
+  way = Way.of_save(@charge, @sag, @previous_page_end)
   var trial = copy self
-  way = Way.of_save(@charge, @sag, @turned_at)
   trial.supply(circuit, circuit.save) is not none
     and not dies_on_the_way(circuit, circuit.save, way, trial.segment)
 }
 
+// The reader has had its chance to save after this page, and goes on to the next.
+pub inline fn Battery.leave_page(edit self) { @previous_page_end = @charge }
+
 // Returns false if the reader dies.
 pub fn Battery.turn_page(edit self, circuit: Circuit, pages_read: Int) -> Bool {
-  @refresh(circuit) and @download_if_due(circuit, pages_read)
-}
-
-pub inline fn Battery.refresh(edit self, circuit: Circuit) -> Bool {
-  @turned_at = @charge
-  @supply(circuit, circuit.refresh) is not none
+  @leave_page()
+  @supply(circuit, circuit.refresh) is not none and @download_if_due(circuit, pages_read)
 }
 
 pub inline fn Battery.download_if_due(edit self, circuit: Circuit, pages_read: Int) -> Bool {

@@ -165,7 +165,7 @@ spec fn Run.is_ready_for(self, step: Step, pages: Int) -> Bool {
 
   (if step is :reading { pages >= 0 } else { pages > 0 })
     and @battery.is_at(@circuit, expected)
-    and (step is :refresh or @battery.turned_at == model.charge_after(@circuit, pages))
+    and @battery.previous_page_end == model.charge_after(@circuit, pages)
     and is_enough_to_save(@circuit, @to_save)
     and model.pages_possible(@circuit) == model.final_page(@circuit, pages)
     and every k in 0..tried_count {
@@ -198,7 +198,7 @@ inline fn Run.take_turn(edit self, step: Step, pages: Size) -> Outcome? {
 
   is_alive = match step {
     :reading => @read_page(pages + 1)
-    :refresh => @battery.refresh(@circuit)
+    :refresh => @battery.supply(@circuit, @circuit.refresh) is not none
     :download => @battery.download_if_due(@circuit, pages)
   }
 
@@ -214,8 +214,12 @@ inline fn Stop.pages_read(self) -> u32? {
 inline fn Run.read_page(edit self, page: Int) -> Bool {
   is_save_in_doubt = @battery.charge < @to_save
   millivolts = @battery.supply(@circuit, @circuit.reading) else return false
-  if not (millivolts < @highest or is_save_in_doubt) { return true }
+  if millivolts < @highest or is_save_in_doubt { @try_save(page, millivolts, is_save_in_doubt) }
+  @battery.leave_page()
+  true
+}
 
+inline fn Run.try_save(edit self, page: Int, millivolts: F32, is_save_in_doubt: Bool) {
   is_due = for_each_tried(k => {
     (millivolts < F32(@thresholds[k]) or is_save_in_doubt) and @stops[k] is :not_yet
   })
@@ -225,8 +229,6 @@ inline fn Run.read_page(edit self, page: Int) -> Bool {
     @stops =
       for_each_tried(k => @stops[k].after_page(page, can_save, millivolts < F32(@thresholds[k])))
   }
-
-  true
 }
 
 inline fn Stop.after_page(self, page: Int, can_save: Bool, is_below: Bool) -> Stop {
