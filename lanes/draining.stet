@@ -243,7 +243,7 @@ fn add_all(edit total: Map<Place, Pages>, part: Map<Place, Pages>) {
 }
 
 inline fn DrainedStudy.can_resume(self, at: Int, thresholds: [Int]) -> Bool {
-  @drains[at].can_resume(thresholds[@planned.order[at]])
+  @drains[at].checkpoint.can_resume(thresholds[@planned.order[at]])
 }
 
 // Takes positions in the schedule.
@@ -251,9 +251,13 @@ fn DrainedStudy.count(self, batch: [Int], thresholds: [Int], edit pages: Map<Pla
   require batch.size <= lane_count, batch.all(at => 0 <= at < @reaches.size)
   require thresholds.size == @reaches.size
 
-  (cases, drains) = (batch.map(at => @planned.order[at]), batch.map(at => @drains[at]))
-  limits = cases.map(case => thresholds[case])
-  for k, read in lanes.pages_until(@circuits.at(cases), drains, limits) {
-    pages.get_or_insert(@reaches[cases[k]].own, Pages {}).add_case(read, drains[k].pages)
+  cases = batch.map(at => @planned.order[at])
+  saved = batch.map(at => @drains[at].checkpoint)
+  for k, read in lanes.pages_until(
+    @circuits.at(cases),
+    saved,
+    cases.map(case => thresholds[case]),
+  ) {
+    pages.get_or_insert(@reaches[cases[k]].own, Pages {}).add_case(read, @drains[batch[k]].pages)
   }
 }

@@ -10,7 +10,7 @@ test "every case's pages are counted once, whether or not its checkpoint is too 
   circuits = Circuits(study)
   planned = schedule.plan(circuits)
   drained = drain(circuits, planned, reaches, Map.of_pairs([(early, F32(3500)), (late, F32(0))]))
-  expect drained.drains.count(run => not run.can_resume(3500)) > lane_count
+  expect drained.drains.count(run => not run.checkpoint.can_resume(3500)) > lane_count
 
   var expected = Map<Place, Pages>()
   for index, subject in circuit.circuits(study) {

@@ -13,8 +13,10 @@ import ../bounds/reserves { most_used, reserves_for }
 import ../circuit { Circuit, Load, NeededCharge }
 import ../curves { full_charge }
 import ../pulses { Way }
+import ./checkpoints { Checkpoint, Checkpoints }
 import ./rows {
   Counts, Floats, Ints, Lane, any_lane, clear_flags, flag, flagged_lanes, lane_count, lesser, pick,
+  row_of,
 }
 import ./windows { Pieces, Windows }
 
@@ -35,17 +37,6 @@ pub data Drain {
   checkpoint: Checkpoint = Checkpoint {},
 }
 
-// Whether the reader would have got as far as its checkpoint with this threshold.
-pub fn Drain.can_resume(self, threshold: Int) -> Bool { @checkpoint.lowest_safe >= F32(threshold) }
-
-// A reader that's about to read a page, and that could have saved after each one so far.
-pub data Checkpoint {
-  charge: i32 = full_charge,
-  sag: F32 = 0.0,
-  pages: u32 = 0,
-  lowest_safe: F32 = F32.infinity(),
-}
-
 // Runs each reader from a full battery until it dies. Its checkpoint is taken shortly before its
 // voltage falls below the guess at its threshold.
 pub simd fn drain(circuits: [Circuit], guesses: [F32]) -> List<Drain> {
@@ -54,47 +45,45 @@ pub simd fn drain(circuits: [Circuit], guesses: [F32]) -> List<Drain> {
   claim terminates
 
   simd512.enable()
-  var lanes = Lanes {}, cruise = Cruise {}, checkpoints = Checkpoints {}
-  for k, circuit in circuits { lanes.start(k, circuit, guesses[k], edit cruise) }
+  var lanes = Lanes {}, cruise = Cruise {}, saved = Checkpoints(row_of(guesses, guess => guess))
+  for k, circuit in circuits { lanes.start(k, circuit, edit cruise) }
   while any_lane(k => lanes.is_running[k]) {
     decreases no_turn - lanes.turns
 
-    checkpoints.update(lanes, lanes.threshold)
+    lanes.take_checkpoints(edit saved)
     lanes.read_stint(circuits, edit cruise)
   }
 
   List.filled_by(circuits.size, k => {
-    Drain {
-      pages: lanes.pages[k],
-      lowest_safe: lanes.lowest_safe[k],
-      checkpoint: checkpoints.at(k),
-    }
+    Drain { pages: lanes.pages[k], lowest_safe: lanes.lowest_safe[k], checkpoint: saved.at(k) }
   })
 }
 
-// Returns how many pages each reader gets through if it has a threshold. A run doesn't depend on
-// the threshold until it stops, so it resumes from its checkpoint, unless that was taken too late.
-pub simd fn pages_until(circuits: [Circuit], drains: [Drain], thresholds: [Int]) -> List<u32> {
-  require circuits.size <= lane_count,
-    drains.size == circuits.size,
-    thresholds.size == circuits.size
+// Returns how many pages each reader gets through if it has a threshold. It resumes from its
+// checkpoint, unless that was taken too late.
+pub simd fn pages_until(circuits: [Circuit], saved: [Checkpoint], thresholds: [Int]) -> List<u32> {
+  require circuits.size <= lane_count, saved.size == circuits.size, thresholds.size == circuits.size
   claim result.size == circuits.size
   claim terminates
 
   simd512.enable()
   var lanes = Lanes {}
   for k, circuit in circuits {
-    from = if drains[k].can_resume(thresholds[k]) { drains[k].checkpoint } else { Checkpoint {} }
-    lanes.fill(k, circuit, from, F32(thresholds[k]))
+    lanes.fill(
+      k,
+      circuit,
+      if saved[k].can_resume(thresholds[k]) { saved[k] } else { Checkpoint {} },
+    )
   }
 
+  stop_below = row_of(thresholds, threshold => F32(threshold))
   lanes.follow_curves(circuits)
   while any_lane(k => lanes.is_running[k]) {
     decreases no_turn - lanes.turns
 
     lanes.read_page(circuits)
     for k in 0..lane_count {
-      lanes.is_running[k] &= flag(lanes.measured[k] >= lanes.threshold[k])
+      lanes.is_running[k] &= flag(lanes.measured[k] >= stop_below[k])
     }
 
     lanes.turn_page(circuits)
@@ -111,26 +100,24 @@ pub simd fn pages_until_both(circuits: [Circuit], lower: [Int], higher: [Int]) -
   claim terminates
 
   simd512.enable()
-  var lanes = Lanes {}, cruise = Cruise {}, late = Checkpoints {}, early = Checkpoints {}
-  var higher_row: Floats = [0.0; lane_count]
-  for k, circuit in circuits {
-    lanes.start(k, circuit, F32(lower[k]), edit cruise)
-    higher_row[k] = F32(higher[k])
-  }
-
+  stop_below = row_of(lower, threshold => F32(threshold))
+  var late = Checkpoints(stop_below)
+  var early = Checkpoints(row_of(higher, threshold => F32(threshold)))
+  var lanes = Lanes {}, cruise = Cruise {}
+  for k, circuit in circuits { lanes.start(k, circuit, edit cruise) }
   while any_lane(k => lanes.is_running[k]) {
     decreases no_turn - lanes.turns
 
-    late.update(lanes, lanes.threshold)
-    early.update(lanes, higher_row)
+    lanes.take_checkpoints(edit late)
+    lanes.take_checkpoints(edit early)
     lanes.read_stint(circuits, edit cruise)
     for k in 0..lane_count {
-      lanes.is_running[k] &= flag(lanes.lowest_safe[k] >= lanes.threshold[k])
+      lanes.is_running[k] &= flag(lanes.lowest_safe[k] >= stop_below[k])
     }
   }
 
-  more = pages_until(circuits, late.drains(circuits.size), lower)
-  fewer = pages_until(circuits, early.drains(circuits.size), higher)
+  more = pages_until(circuits, List.filled_by(circuits.size, k => late.at(k)), lower)
+  fewer = pages_until(circuits, List.filled_by(circuits.size, k => early.at(k)), higher)
   List.filled_by(circuits.size, k => (more[k], fewer[k]))
 }
 
@@ -140,7 +127,6 @@ pub simd fn pages_until_both(circuits: [Circuit], lower: [Int], higher: [Int]) -
 type Lanes {
   resistance: Floats = [0.0; lane_count],
   brownout: Floats = [0.0; lane_count],
-  threshold: Floats = [0.0; lane_count],
   download_every: Counts = [0; lane_count],
   reading: Loads = Loads {},
   refresh: Loads = Loads {},
@@ -182,10 +168,9 @@ type Loads {
   sag_milliohms: Floats = [0.0; lane_count],
 }
 
-fn Lanes.fill(edit self, k: Lane, circuit: Circuit, from: Checkpoint, threshold: F32) {
+fn Lanes.fill(edit self, k: Lane, circuit: Circuit, from: Checkpoint) {
   @resistance[k] = circuit.resistance
   @brownout[k] = circuit.brownout
-  @threshold[k] = threshold
   @download_every[k] = circuit.download_every
   @reading.set(k, circuit.reading)
   @refresh.set(k, circuit.refresh)
@@ -204,9 +189,9 @@ fn Lanes.fill(edit self, k: Lane, circuit: Circuit, from: Checkpoint, threshold:
   }
 }
 
-// Loads a full battery, with what it takes to cruise.
-inline fn Lanes.start(edit self, k: Lane, circuit: Circuit, threshold: F32, edit cruise: Cruise) {
-  @fill(k, circuit, Checkpoint {}, threshold)
+// Fills a lane with a full battery, and with what it takes to cruise.
+inline fn Lanes.start(edit self, k: Lane, circuit: Circuit, edit cruise: Cruise) {
+  @fill(k, circuit, Checkpoint {})
   reserves = reserves_for(circuit)
   @stride_charge[k] = most_used(circuit, stride)
   @to_survive[k] = reserves.to_survive
@@ -233,6 +218,18 @@ inline fn Loads.at(self, k: Lane) -> Load {
     sag_kept: @sag_kept[k],
     sag_milliohms: @sag_milliohms[k],
   }
+}
+
+inline fn Lanes.take_checkpoints(self, edit saved: Checkpoints) {
+  saved.update(
+    k => Checkpoint {
+      charge: @charge[k],
+      sag: @sag[k],
+      pages: @pages[k],
+      lowest_safe: @lowest_safe[k],
+    },
+    k => @is_running[k] & @could_always_save[k],
+  )
 }
 
 inline fn Lanes.read_stint(edit self, circuits: [Circuit], edit cruise: Cruise) {
@@ -488,33 +485,4 @@ inline fn Loads.sag_after(self, k: Int, sag: F32, amps: F32) -> F32 {
 // Moves the windows so that each one's upper piece has the highest charge that a pulse could leave.
 inline fn Lanes.follow_curves(edit self, circuits: [Circuit]) {
   @windows.cover(circuits, @is_running, :upper, k => @charge[k] -% 1)
-}
-
-type Checkpoints {
-  charge: Ints = [full_charge; lane_count],
-  sag: Floats = [0.0; lane_count],
-  pages: Counts = [0; lane_count],
-  lowest_safe: Floats = [F32.infinity(); lane_count],
-}
-
-inline fn Checkpoints.update(edit self, lanes: Lanes, thresholds: Floats) {
-  for k in 0..lane_count {
-    is_above = flag(lanes.lowest_safe[k] >= thresholds[k])
-    is_due = (lanes.is_running[k] & lanes.could_always_save[k] & is_above) != 0
-    @charge[k] = if is_due { lanes.charge[k] } else { @charge[k] }
-    @sag[k] = if is_due { lanes.sag[k] } else { @sag[k] }
-    @pages[k] = if is_due { lanes.pages[k] } else { @pages[k] }
-    @lowest_safe[k] = if is_due { lanes.lowest_safe[k] } else { @lowest_safe[k] }
-  }
-}
-
-fn Checkpoints.at(self, k: Lane) -> Checkpoint {
-  Checkpoint { charge: @charge[k], sag: @sag[k], pages: @pages[k], lowest_safe: @lowest_safe[k] }
-}
-
-// Just enough of the first lanes' drains to resume them.
-fn Checkpoints.drains(self, count: Size) -> List<Drain> {
-  require count <= lane_count
-
-  List.filled_by(count, k => Drain { checkpoint: @at(k) })
 }

@@ -109,7 +109,8 @@ test "resuming gives a whole run's pages, however bad the guess" (seed: u64, is_
   guesses =
     thresholds.map(threshold => F32(threshold + [-3000, -20, -1, 0, 20, 3000][rng.below(6)]))
   expected = List.filled_by(all.size, i => replayed_pages(all[i], thresholds[i]))
-  expect pages_until(all, drain(all, guesses), thresholds).map(pages => Int(pages)) == expected
+  saved = drain(all, guesses).map(run => run.checkpoint)
+  expect pages_until(all, saved, thresholds).map(pages => Int(pages)) == expected
 }
 
 fn expect_both(all: [Circuit], lower: [Int], higher: [Int]) {
@@ -142,7 +143,7 @@ test "the lanes agree with the plain version when pulses land exactly on an edge
     expect_agreement(all)
     thresholds = all.map(_ => rng.between(3000, 3013))
     drains = drain(all, thresholds.map(threshold => F32(threshold + rng.between(-1, 1))))
-    for k, pages in pages_until(all, drains, thresholds) {
+    for k, pages in pages_until(all, drains.map(run => run.checkpoint), thresholds) {
       expect pages == replayed_pages(all[k], thresholds[k])
     }
 

@@ -10,6 +10,15 @@ pub type Floats = [F32; lane_count]
 pub type Ints = [i32; lane_count]
 pub type Counts = [u32; lane_count]
 
+// Takes an item for each of the first lanes. The rest get 0.
+pub inline fn row_of<T>(items: [T], value: fn(T) -> F32) -> Floats {
+  require items.size <= lane_count
+
+  var row: Floats = [0.0; lane_count]
+  for k, item in items { row[k] = value(item) }
+  row
+}
+
 pub inline fn flag(condition: Bool) -> u32 {
   if condition { 1 } else { 0 }
 }
