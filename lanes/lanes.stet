@@ -7,13 +7,16 @@
 // A batch starts together and runs until its last reader stops. Any circuits can share one, but
 // it's fastest if they last about as long, and download at the same pages.
 
+part solving
+
 import masks
 import cpu/simd512
 import ../bounds/reserves { most_used, reserves_for }
-import ../circuit { Circuit, Load, NeededCharge }
+import ../circuit { Circuit }
 import ../curves { full_charge }
 import ../pulses { Way }
 import ./checkpoints { Checkpoint, Checkpoints }
+import ./loads { Loads }
 import ./rows {
   Counts, Floats, Ints, Lane, any_lane, clear_flags, flag, flagged_lanes, lane_count, lesser, pick,
   row_of,
@@ -128,10 +131,10 @@ type Lanes {
   resistance: Floats = [0.0; lane_count],
   brownout: Floats = [0.0; lane_count],
   download_every: Counts = [0; lane_count],
-  reading: Loads = Loads {},
-  refresh: Loads = Loads {},
-  save: Loads = Loads {},
-  download: Loads = Loads {},
+  reading: Loads = Loads(),
+  refresh: Loads = Loads(),
+  save: Loads = Loads(),
+  download: Loads = Loads(),
   stride_charge: Ints = [0; lane_count],
   to_survive: Ints = [0; lane_count],
   to_save: Ints = [0; lane_count],
@@ -155,17 +158,6 @@ const no_turn = u32.max_value()
 
 inline fn next_turn(turns: u32) -> u32 {
   turns.checked_add(1) else panic("each page draws charge, so a battery can't last this long")
-}
-
-// One kind of pulse in every lane.
-type Loads {
-  twice_milliwatts: Floats = [0.0; lane_count],
-  four_times_milliwatts: Floats = [0.0; lane_count],
-  milliwatts: Floats = [0.0; lane_count],
-  charge_per_amp: Floats = [0.0; lane_count],
-  most_charge: [NeededCharge; lane_count] = [1; lane_count],
-  sag_kept: Floats = [0.0; lane_count],
-  sag_milliohms: Floats = [0.0; lane_count],
 }
 
 fn Lanes.fill(edit self, k: Lane, circuit: Circuit, from: Checkpoint) {
@@ -198,26 +190,6 @@ inline fn Lanes.start(edit self, k: Lane, circuit: Circuit, edit cruise: Cruise)
   @to_save[k] = reserves.to_save
   cruise.to_refresh[k] = circuit.reading.most_charge - circuit.refresh.most_charge - 1
   cruise.to_reading[k] = circuit.refresh.most_charge - circuit.reading.most_charge - 1
-}
-
-fn Loads.set(edit self, k: Lane, load: Load) {
-  @milliwatts[k] = load.milliwatts
-  @twice_milliwatts[k] = 2.0 * load.milliwatts
-  @four_times_milliwatts[k] = 4.0 * load.milliwatts
-  @charge_per_amp[k] = load.charge_per_amp
-  @most_charge[k] = load.most_charge
-  @sag_kept[k] = load.sag_kept
-  @sag_milliohms[k] = load.sag_milliohms
-}
-
-inline fn Loads.at(self, k: Lane) -> Load {
-  Load {
-    milliwatts: @milliwatts[k],
-    charge_per_amp: @charge_per_amp[k],
-    most_charge: @most_charge[k],
-    sag_kept: @sag_kept[k],
-    sag_milliohms: @sag_milliohms[k],
-  }
 }
 
 inline fn Lanes.take_checkpoints(self, edit saved: Checkpoints) {
@@ -424,62 +396,6 @@ inline fn Lanes.dying_on_the_way(
   }
 
   dying
-}
-
-inline fn Lanes.download_where_due(edit self, pieces: Pieces) {
-  turns = @turns
-  var first = no_turn
-  for k in 0..lane_count {
-    is_due = flag(@download_turn[k] == turns)
-    millivolts = @millivolts_under(@download, pieces, k)
-    @is_running[k] &= (is_due ^ 1) | flag(millivolts >= @brownout[k])
-    (charge, sag) = @after(@download, k, millivolts)
-    @charge[k] = if is_due != 0 { charge } else { @charge[k] }
-    @sag[k] = if is_due != 0 { sag } else { @sag[k] }
-    @download_turn[k] +%= if is_due != 0 { @download_every[k] } else { 0 }
-    first = min(first, @download_turn[k])
-  }
-
-  @first_download = first
-}
-
-// Returns the voltage at the end of a pulse, or NaN if no voltage can deliver its power.
-inline fn Lanes.millivolts_under(self, loads: Loads, pieces: Pieces, k: Int) -> F32 {
-  0.5 * @doubled_millivolts(loads, pieces, k, @charge[k] -% @origin(loads, k))
-}
-
-inline fn Lanes.doubled_millivolts(self, loads: Loads, pieces: Pieces, k: Int, along: i32) -> F32 {
-  (open_circuit, series) = @windows.read(pieces, k, along)
-  @doubled_from(loads, k, open_circuit, series)
-}
-
-inline fn Lanes.doubled_from(self, loads: Loads, k: Int, open_circuit: F32, series: F32) -> F32 {
-  source = open_circuit - @sag[k] * loads.sag_kept[k]
-  milliohms = series * @resistance[k] + loads.sag_milliohms[k]
-  source + (source * source - loads.four_times_milliwatts[k] * milliohms).sqrt()
-}
-
-// The charge from which a pulse would read the very start of the window's upper piece.
-inline fn Lanes.origin(self, loads: Loads, k: Int) -> i32 {
-  @windows.start(:upper, k) +% loads.most_charge[k]
-}
-
-// Returns the charge and the sag after a pulse.
-inline fn Lanes.after(self, loads: Loads, k: Int, millivolts: F32) -> (i32, F32) {
-  amps = loads.milliwatts[k] / millivolts
-  (@charge[k] -% loads.whole_charge(k, amps) -% 1, loads.sag_after(k, @sag[k], amps))
-}
-
-// The lowest charge that a pulse could leave, if it starts with this one.
-inline fn Loads.end_from(self, k: Int, charge: i32) -> i32 { charge -% @most_charge[k] }
-
-// Rounded down. A pulse draws one more than this.
-inline fn Loads.whole_charge(self, k: Int, amps: F32) -> i32 {
-  i32((amps * @charge_per_amp[k]).to_int_clamped(0, full_charge))
-}
-
-inline fn Loads.sag_after(self, k: Int, sag: F32, amps: F32) -> F32 {
-  sag * @sag_kept[k] + amps * @sag_milliohms[k]
 }
 
 // Moves the windows so that each one's upper piece has the highest charge that a pulse could leave.
