@@ -41,7 +41,7 @@ internal fn Pages.add_case(edit self, read: Size, possible: Size) {
   @add(Pages { cases: 1, total_read: read, total_lost: lost, most_lost: lost })
 }
 
-internal fn Pages.add(edit self, other: Pages) {
+fn Pages.add(edit self, other: Pages) {
   @cases = total(@cases, other.cases)
   @total_read = total(@total_read, other.total_read)
   @total_lost = total(@total_lost, other.total_lost)
@@ -52,18 +52,31 @@ fn total(a: Int, b: Int) -> Int {
   a.checked_add(b) else panic("each page was simulated, so there can't be this many")
 }
 
+// A table cell's pages, while they're being counted.
+internal data Tally { pages: Pages = Pages {}, pages_at_worst: Pages = Pages {} }
+
+internal fn Tally.add_case(edit self, read: Size, read_at_worst: Size, possible: Size) {
+  @pages.add_case(read, possible)
+  @pages_at_worst.add_case(read_at_worst, possible)
+}
+
+internal fn Tally.add(edit self, other: Tally) {
+  @pages.add(other.pages)
+  @pages_at_worst.add(other.pages_at_worst)
+}
+
 internal fn assemble(
   grid: Grid,
   verdicts: Map<Place, Verdict>,
-  pages: Map<Place, Pages>,
-  pages_at_worst: Map<Place, Pages>,
+  tallies: Map<Place, Tally>,
 ) -> Table {
   claim result.grid == grid
   claim every place: Place { (result.at(place) is :untested) == (not verdicts.has(place)) }
   claim every place, verdict in verdicts { result.at(place).reports(verdict) }
   claim every place: Place {
     if result.at(place) is :threshold(threshold) {
-      pages.get(place) == threshold.pages and pages_at_worst.get(place) == threshold.pages_at_worst
+      tallies.get(place)
+        == Tally { pages: threshold.pages, pages_at_worst: threshold.pages_at_worst }
     }
   }
 
@@ -71,20 +84,15 @@ internal fn assemble(
   for place, verdict in verdicts {
     entries[place] = match verdict.millivolts {
       none => :unsavable(verdict.case)
-      some(millivolts) => :threshold(Threshold {
-        millivolts,
-        deciding_case: verdict.case,
-        pages: counted_at(place, pages),
-        pages_at_worst: counted_at(place, pages_at_worst),
-      })
+      some(millivolts) => {
+        Tally { pages, pages_at_worst } =
+          tallies.get(place) else panic("a place with a verdict has cases")
+        :threshold(Threshold { millivolts, deciding_case: verdict.case, pages, pages_at_worst })
+      }
     }
   }
 
   Table { grid, entries }
-}
-
-fn counted_at(place: Place, pages: Map<Place, Pages>) -> Pages {
-  pages.get(place) else panic("a place with a verdict has cases")
 }
 
 internal fn Entry.named_case(self) -> Size? {

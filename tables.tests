@@ -11,8 +11,8 @@ test "a table prints each kind of entry in its row and column" {
     (warm, Verdict { case: 2, millivolts: 3412 }),
   ])
 
-  counted = Map.of_pairs([(warm, pages)])
-  expect "{assemble(grid, verdicts, counted, counted)}".lines() == [
+  counted = Map.of_pairs([(warm, Tally { pages, pages_at_worst: pages })])
+  expect "{assemble(grid, verdicts, counted)}".lines() == [
     "°C / cycles  0 to 499                    500 to 999",
     "-20 to -1    untested                    unsavable (case 7)",
     "0 to 24      3412 mV (85 read, 40 lost)  untested",

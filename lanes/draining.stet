@@ -1,9 +1,11 @@
 // Runs all of a study's batches through the lanes, on every core.
 
+part counting
+
 import parallel
 import ../circuit { Circuits }
 import ../grid { Grid, Place, Reach }
-import ../tables { Pages, Table }
+import ../tables { Table, Tally }
 import ../verdicts { Verdict, is_lowest_above, lowest_threshold_above }
 import ./lanes { Drain }
 import ./rows { lane_count }
@@ -113,14 +115,7 @@ pub fn DrainedStudy.table(self, grid: Grid) -> Table {
 
   needs = @needs()
   decided = verdicts.decide(@reaches, needs)
-  own = @own_thresholds(decided)
-  if @circuits.study.readers.all(reader => reader.has_true_sensors()) {
-    pages = @count_pages(own)
-    return tables.assemble(grid, decided, pages, pages)
-  }
-
-  (pages, pages_at_worst) = @count_both(own, @worst_thresholds(decided))
-  tables.assemble(grid, decided, pages, pages_at_worst)
+  tables.assemble(grid, decided, @count_pages(decided))
 }
 
 // Whether this is a run's lowest safe threshold plus its gauge's error, or none if it has no safe
@@ -143,121 +138,4 @@ fn DrainedStudy.needs(self) -> List<Int?> {
   }
 
   needs
-}
-
-// Where there's no threshold, the pages aren't reported, so the reader may as well stop at once.
-const at_once = Int.max_value()
-
-// Returns each case's own table cell's threshold.
-fn DrainedStudy.own_thresholds(self, decided: Map<Place, Verdict>) -> List<Int> {
-  claim result.size == @reaches.size
-
-  parallel.map(@reaches, reach => decided.get(reach.own)?.millivolts else at_once)
-}
-
-// Returns the true voltage below which each case stops at worst.
-fn DrainedStudy.worst_thresholds(self, decided: Map<Place, Verdict>) -> List<Int> {
-  claim result.size == @reaches.size
-
-  parallel.filled_by(@reaches.size, case => {
-    reach = @reaches[case]
-    var highest = decided.get(reach.own)?.millivolts else return at_once
-    for row in reach.first_row..reach.last_row + 1 {
-      if decided.get(reach.at(row))?.millivolts is some(other) { highest = max(highest, other) }
-    }
-
-    verdicts.shifted(highest, @circuits.gauge_error(case))
-  })
-}
-
-// Returns the pages at each case's own threshold, and at its worst. Errors can put those far from
-// each other and from any guess, so the checkpoints aren't used.
-fn DrainedStudy.count_both(
-  self,
-  own: [Int],
-  worst: [Int],
-) -> (Map<Place, Pages>, Map<Place, Pages>) {
-  require own.size == @reaches.size, worst.size == @reaches.size
-
-  batches = parallel.filled_by(@planned.batch_count(), index => {
-    cases = @planned.batch(index)
-    lanes.pages_until_both(
-      @circuits.at(cases),
-      cases.map(case => own[case]),
-      cases.map(case => worst[case]),
-    )
-  })
-
-  var pages = Map<Place, Pages>(), pages_at_worst = Map<Place, Pages>()
-  for index, batch in batches {
-    for k, (read, read_at_worst) in batch {
-      at = @planned.bounds[index] + k
-      (place, possible) = (@reaches[@planned.order[at]].own, @drains[at].pages)
-      pages.get_or_insert(place, Pages {}).add_case(read, possible)
-      pages_at_worst.get_or_insert(place, Pages {}).add_case(read_at_worst, possible)
-    }
-  }
-
-  (pages, pages_at_worst)
-}
-
-// Enough parts of the work to share it evenly among the cores.
-const part_count = 64
-
-// Takes a threshold for each case.
-fn DrainedStudy.count_pages(self, thresholds: [Int]) -> Map<Place, Pages> {
-  require thresholds.size == @reaches.size
-
-  var total = tally(@planned.batch_count(), (edit pages, index) => {
-    var ready = List<Int>()
-    for at in @planned.bounds[index]..@planned.bounds[index + 1] {
-      if @can_resume(at, thresholds) { ready.push(at) }
-    }
-
-    @count(ready, thresholds, edit pages)
-  })
-
-  // A run that has to start over would hold up a whole batch, so those get batches of their own.
-  late =
-    parallel.filter(List.filled_by(@reaches.size, at => at), at => not @can_resume(at, thresholds))
-  rest = tally(late.size.ceil_div(lane_count), (edit pages, index) => {
-    @count(late.chunk_up_to(index, lane_count), thresholds, edit pages)
-  })
-
-  add_all(edit total, rest)
-  total
-}
-
-inline fn tally(batches: Int, count: pure fn(edit Map<Place, Pages>, Int)) -> Map<Place, Pages> {
-  parallel.fold(
-    batches,
-    part_count,
-    Map<Place, Pages>(),
-    count,
-    (edit total, take part) => add_all(edit total, part),
-  )
-}
-
-fn add_all(edit total: Map<Place, Pages>, part: Map<Place, Pages>) {
-  for place, pages in part { total.get_or_insert(place, Pages {}).add(pages) }
-}
-
-inline fn DrainedStudy.can_resume(self, at: Int, thresholds: [Int]) -> Bool {
-  @drains[at].checkpoint.can_resume(thresholds[@planned.order[at]])
-}
-
-// Takes positions in the schedule.
-fn DrainedStudy.count(self, batch: [Int], thresholds: [Int], edit pages: Map<Place, Pages>) {
-  require batch.size <= lane_count, batch.all(at => 0 <= at < @reaches.size)
-  require thresholds.size == @reaches.size
-
-  cases = batch.map(at => @planned.order[at])
-  saved = batch.map(at => @drains[at].checkpoint)
-  for k, read in lanes.pages_until(
-    @circuits.at(cases),
-    saved,
-    cases.map(case => thresholds[case]),
-  ) {
-    pages.get_or_insert(@reaches[cases[k]].own, Pages {}).add_case(read, @drains[batch[k]].pages)
-  }
 }

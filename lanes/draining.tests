@@ -12,11 +12,11 @@ test "every case's pages are counted once, whether or not its checkpoint is too 
   drained = drain(circuits, planned, reaches, Map.of_pairs([(early, F32(3500)), (late, F32(0))]))
   expect drained.drains.count(run => not run.checkpoint.can_resume(3500)) > lane_count
 
-  var expected = Map<Place, Pages>()
+  var expected = Map<Place, Tally>()
   for index, subject in circuit.circuits(study) {
     (read, possible) = (replayed_pages(subject, 3500), replayed_pages(subject, 0))
-    expected.get_or_insert(places[index], Pages {}).add_case(read, possible)
+    expected.get_or_insert(places[index], Tally {}).add_case(read, read, possible)
   }
 
-  expect drained.count_pages(reaches.map(_ => 3500)) == expected
+  expect drained.count_from_checkpoints(reaches.map(_ => 3500)) == expected
 }

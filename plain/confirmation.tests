@@ -2,7 +2,7 @@ import ../circuit
 import ../grid { Grid }
 import ../pageturn { shutdown_table }
 import ../study { Case, Cell, CurvePoint, Derating, Pulse, Reader, Study, reaches_of }
-import ../tables
+import ../tables { Tally }
 import ../tests/helpers { alone, by_both, coarse, cold_and_warm, one_table_cell, threshold_at }
 import ../tests/readme_studies { at_celsius, peaked_study, readme_fleet }
 import ../tests/samples { case_at, ideal_cell, lit_reader, one_case, replayed_pages, study_of }
@@ -26,26 +26,28 @@ fn made_up(
   pages: Pages? = none,
   worst_slip: Int = 0,
 ) -> Table {
-  var counted = Map<Place, Pages>(), at_worst = Map<Place, Pages>()
+  var tallies = Map<Place, Tally>()
   reaches = reaches_of(study, grid)
   for i, subject in circuit.circuits(study) {
     reach = reaches[i]
     own = column[reach.own.row].millivolts else 5000
     reached = column[reach.first_row..reach.last_row + 1].filter_map(verdict => verdict.millivolts)
     worst = (reached.max() else own) + gauge_of(study, i) + worst_slip
-    possible = replayed_pages(subject, 0)
-    counted.get_or_insert(reach.own, Pages {}).add_case(replayed_pages(subject, own), possible)
-    at_worst.get_or_insert(reach.own, Pages {}).add_case(replayed_pages(subject, worst), possible)
+    (read, read_at_worst) = (replayed_pages(subject, own), replayed_pages(subject, worst))
+    tallies.get_or_insert(reach.own, Tally {})
+      .add_case(read, read_at_worst, replayed_pages(subject, 0))
   }
 
   var decided = Map<Place, Verdict>()
   for row, verdict in column {
     place = Place { row, column: 0 }
     decided[place] = verdict
-    if pages is some(given) { (counted[place], at_worst[place]) = (given, given) }
+    if pages is some(given) {
+      tallies[place] = Tally { pages: given, pages_at_worst: given }
+    }
   }
 
-  tables.assemble(grid, decided, counted, at_worst)
+  tables.assemble(grid, decided, tallies)
 }
 
 test "the plain version doesn't confirm a table that was made for kinder cases" {
