@@ -16,6 +16,7 @@ import ./lanes/draining
 import ./lanes/guesses
 import ./lanes/schedule
 import ./models/sensor_model { Measurement }
+import ./models/table_model { is_right }
 import ./plain/confirmation
 import ./scales
 import ./study as studies { reaches_of }
@@ -53,7 +54,7 @@ pub fn shutdown_table(study: Study, grid: Grid) -> Table fails Invalid {
   // unsavable if the case that it names is. Either way, it names the first such case.
   claim if succeeds {
     every place: Place {
-      confirmation.is_right(result, place, circuit.Circuits(study), reaches_of(study, grid))
+      is_right(result, place, circuit.Circuits(study), reaches_of(study, grid))
     }
   }
 
@@ -75,7 +76,7 @@ pub fn shutdown_table(study: Study, grid: Grid) -> Table fails Invalid {
     panic("the plain version doesn't confirm the table for case {index}")
   }
 
-  prove every place: Place { confirmation.is_right(found, place, circuits, reaches) }
+  prove every place: Place { is_right(found, place, circuits, reaches) }
   prove every index, reach in reaches {
     every measurements: List<Measurement> {
       sensor_model.is_protected(found, circuits, index, reach, measurements)

@@ -3,11 +3,11 @@
 
 import ../circuit { Circuit, Circuits }
 import ../grid { Place, Reach }
-import ../plain/confirmation { is_right, is_right_for, worst_for }
 import ../study { Study }
 import ../tables { Table }
 import ./model { as_voltage, can_save_after, is_below, is_safe, pages_read }
 import ./rounding
+import ./table_model { is_right, is_right_for, worst_for }
 
 // What the sensors do at the end of one page.
 pub data Measurement {
