@@ -10,6 +10,7 @@ import ../models/table_model {
 }
 import ../tables { Entry, Pages, Table, Threshold }
 import ../verdicts { shifted }
+import ./batches { is_outcome, run_each }
 import ./plain { Battery }
 import ./turns { Outcome, Thresholds }
 
@@ -31,11 +32,7 @@ pub fn first_unconfirmed(found: Table, circuits: Circuits, reaches: [Reach]) -> 
   })
 
   if are_met.find(false) is some(case) { return case }
-  prove every case, reach in reaches {
-    demands[case].are_from(found, case, reach, circuits.gauge_error(case))
-      and demands[case].hold_for(circuits.of(case))
-      and is_outcome(outcomes[case], circuits.of(case), demands[case].thresholds())
-  }
+  prove are_all_met(demands, outcomes, found, circuits, reaches)
 
   for place, cases in group_cases(reaches) {
     if not is_confirmed_at(place, cases, found, circuits, reaches, outcomes, demands) {
@@ -44,6 +41,24 @@ pub fn first_unconfirmed(found: Table, circuits: Circuits, reaches: [Reach]) -> 
   }
 
   none
+}
+
+// Each case has the table's demands on it, which hold, and the outcome of its run.
+spec fn are_all_met(
+  demands: [Demands],
+  outcomes: [Outcome?],
+  found: Table,
+  circuits: Circuits,
+  reaches: [Reach],
+) -> Bool {
+  reaches.size == circuits.size()
+    and outcomes.size == reaches.size
+    and demands.size == reaches.size
+    and every case, reach in reaches {
+      demands[case].are_from(found, case, reach, circuits.gauge_error(case))
+        and demands[case].hold_for(circuits.of(case))
+        and is_outcome(outcomes[case], circuits.of(case), demands[case].thresholds())
+    }
 }
 
 // Takes a table cell's own cases, once the demands on every case have been met.
@@ -56,15 +71,8 @@ fn is_confirmed_at(
   outcomes: [Outcome?],
   demands: [Demands],
 ) -> Bool {
-  proved require reaches.size == circuits.size(),
-    outcomes.size == reaches.size,
-    demands.size == reaches.size
+  proved require are_all_met(demands, outcomes, found, circuits, reaches)
   proved require cases == cases_at(reaches, place)
-  proved require every case, reach in reaches {
-    demands[case].are_from(found, case, reach, circuits.gauge_error(case))
-      and demands[case].hold_for(circuits.of(case))
-      and is_outcome(outcomes[case], circuits.of(case), demands[case].thresholds())
-  }
 
   claim if result { is_right(found, place, circuits, reaches) }
 
@@ -239,48 +247,4 @@ fn pages_of(
   }
 
   pages
-}
-
-// Takes thresholds for each case, or none to leave that case out.
-fn run_each(circuits: Circuits, thresholds: [Thresholds?]) -> List<Outcome?> {
-  require thresholds.size == circuits.size()
-  claim result.size == thresholds.size
-  claim every case in 0..result.size {
-    is_outcome(result[case], circuits.of(case), thresholds[case])
-  }
-
-  // Readers take turns faster if they download at the same pages.
-  var order = List<Size>()
-  for index, threshold in thresholds {
-    if threshold is not none { order.push(index) }
-  }
-
-  order.sort_by_int(index => circuits.study.cases[index].reader)
-  prove every case in order { case < thresholds.size }
-  replayed = parallel.filled_by(order.size.ceil_div(turns.batch_size), batch => {
-    run_batch(order.chunk_up_to(batch, turns.batch_size), circuits, thresholds)
-  })
-
-  var outcomes = List<Outcome?>.filled(thresholds.size, none)
-  for batch in replayed {
-    for (index, outcome) in batch { outcomes[index] = outcome }
-  }
-
-  outcomes
-}
-
-spec fn is_outcome(outcome: Outcome?, circuit: Circuit, thresholds: Thresholds?) -> Bool {
-  found = outcome else return true
-  thresholds is some(given) and found.is_for(circuit, given)
-}
-
-fn run_batch(cases: [Int], circuits: Circuits, thresholds: [Thresholds?]) -> List<(Int, Outcome)> {
-  proved require thresholds.size == circuits.size(), cases.all(case => 0 <= case < thresholds.size)
-  claim every (index, outcome) in result {
-    0 <= index < thresholds.size and is_outcome(outcome, circuits.of(index), thresholds[index])
-  }
-
-  limits = cases.map(index => thresholds[index] else panic("these cases have thresholds"))
-  outcomes = turns.run_all(circuits.at(cases), limits)
-  List.filled_by(cases.size, k => (cases[k], outcomes[k]))
 }
