@@ -26,9 +26,8 @@ pub fn first_unconfirmed(found: Table, circuits: Circuits, reaches: [Reach]) -> 
   })
 
   outcomes = run_each(circuits, demands.map(demand => demand.thresholds()))
-  too_low = run_each(circuits, demands.map(demand => demand.too_low_thresholds()))
   are_met = parallel.filled_by(reaches.size, case => {
-    demands[case].are_met(outcomes[case], too_low[case], case, circuits)
+    demands[case].are_met(outcomes[case], case, circuits)
   })
 
   if are_met.find(false) is some(case) { return case }
@@ -108,8 +107,9 @@ data Demands {
 
 // Where each is among the thresholds that one run tries.
 const safe_slot = 0
-const own_slot = 1
-const worst_slot = 2
+const too_low_slot = 1
+const own_slot = 2
+const worst_slot = 3
 
 spec fn Demands.are_from(self, found: Table, case: Int, reach: Reach, gauge_error: Int) -> Bool {
   (every place: Place {
@@ -180,23 +180,15 @@ fn demands_on(case: Int, reach: Reach, gauge_error: Size, found: Table) -> Deman
   demands
 }
 
-// A case that reaches no threshold needn't be run.
+// Returns none if the case needn't be run. A slot that has no demand repeats one that has, and its
+// result isn't read.
 fn Demands.thresholds(self) -> Thresholds? {
-  safe = try @safe
-  [safe, @own else safe, @worst else safe]
+  spare = try (@safe else @too_low)
+  [@safe else spare, @too_low else spare, @own else spare, @worst else spare]
 }
 
-fn Demands.too_low_thresholds(self) -> Thresholds? { [try @too_low; turns.tried_count] }
-
-fn Demands.are_met(
-  self,
-  outcome: Outcome?,
-  too_low: Outcome?,
-  case: Int,
-  circuits: Circuits,
-) -> Bool {
+fn Demands.are_met(self, outcome: Outcome?, case: Int, circuits: Circuits) -> Bool {
   proved require 0 <= case < circuits.size(), is_outcome(outcome, circuits.of(case), @thresholds())
-  proved require is_outcome(too_low, circuits.of(case), @too_low_thresholds())
   claim if result { @hold_for(circuits.of(case)) }
 
   spec circuit = circuits.of(case)
@@ -206,7 +198,7 @@ fn Demands.are_met(
   }
 
   (@safe is none or outcome is some(run) and run.read[safe_slot] is not none)
-    and (@too_low is none or too_low is some(run) and run.read[0] is none)
+    and (@too_low is none or outcome is some(run) and run.read[too_low_slot] is none)
     and (not @is_savable or can_save_at_once(circuits.at([case])[0]))
 }
 

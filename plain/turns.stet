@@ -11,12 +11,12 @@ import ./plain { Battery }
 pub const batch_size = 16
 
 // A run doesn't depend on its threshold until it stops, so one run can try several.
-pub const tried_count = 3
+pub const tried_count = 4
 
 pub type Thresholds = [Int; tried_count]
 
 inline fn for_each_tried<T: Plain>(item: fn(Int) -> T) -> [T; tried_count] {
-  [item(0), item(1), item(2)]
+  [item(0), item(1), item(2), item(3)]
 }
 
 // What some thresholds do for one reader.
@@ -132,7 +132,7 @@ type Run {
   index: Size,
   circuit: Circuit,
   thresholds: Thresholds,
-  highest: F32,  // Above this, one comparison clears a page for all the thresholds.
+  highest: F32,  // Above this, one comparison clears a page for all the thresholds that are left.
   to_save: NeededCharge,
   battery: Battery = Battery(),
   stops: [Stop; tried_count] = [:not_yet; tried_count],
@@ -144,12 +144,19 @@ fn Run.new(index: Size, circuit: Circuit, thresholds: Thresholds) -> Run {
     and identical(result.circuit, circuit)
     and result.thresholds == thresholds
 
+  highest = highest_of(thresholds)
+  Run { index, circuit, thresholds, highest, to_save: reserves_for(circuit).to_save }
+}
+
+fn highest_of(thresholds: Thresholds) -> F32 {
+  claim every k in 0..tried_count { F32(thresholds[k]) <= result }
+
   highest = thresholds.max() else never
   prove every k in 0..tried_count { F32(thresholds[k]) <= F32(highest) } by {
     rounding.conversion_keeps_order(thresholds[k], highest)
   }
 
-  Run { index, circuit, thresholds, highest: F32(highest), to_save: reserves_for(circuit).to_save }
+  F32(highest)
 }
 
 type Stop = not_yet | after(u32) | too_late
@@ -169,7 +176,7 @@ spec fn Run.is_ready_for(self, step: Step, pages: Int) -> Bool {
     and is_enough_to_save(@circuit, @to_save)
     and model.pages_possible(@circuit) == model.final_page(@circuit, pages)
     and every k in 0..tried_count {
-      F32(@thresholds[k]) <= @highest
+      (if @stops[k] is :not_yet { F32(@thresholds[k]) <= @highest })
         and @stops[k].is_right_after(pages, @circuit, F32(@thresholds[k]))
     }
 }
@@ -189,7 +196,7 @@ spec fn Stop.is_right_after(self, pages: Int, circuit: Circuit, threshold: F32) 
 // Returns the outcome once the reader has died.
 inline fn Run.take_turn(edit self, step: Step, pages: Size) -> Outcome? {
   proved require @is_ready_for(step, pages)
-  claim identical(self, Run { ..old self, battery: @battery, stops: @stops })
+  claim identical(self, Run { ..old self, highest: @highest, battery: @battery, stops: @stops })
   claim if result is some(outcome) {
     outcome.is_for(@circuit, @thresholds)
   } else {
@@ -228,6 +235,8 @@ inline fn Run.try_save(edit self, page: Int, millivolts: F32, is_save_in_doubt: 
     can_save = @battery.can_save(@circuit)
     @stops =
       for_each_tried(k => @stops[k].after_page(page, can_save, millivolts < F32(@thresholds[k])))
+    left = for_each_tried(k => if @stops[k] is :not_yet { @thresholds[k] } else { Int.min_value() })
+    @highest = highest_of(left)
   }
 }
 
