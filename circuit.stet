@@ -44,6 +44,7 @@ pub fn Circuits.new(study: Study) -> Circuits {
   proved require study.is_valid()
   claim identical(result.study, study)
 
+  // allow(slow-guard): this is one pass over the cases, for each of a call's two versions.
   Circuits { study, curves: study.cells.map(cell => Frozen.of(curve_through(cell.curve))) }
 }
 
@@ -66,6 +67,7 @@ pub spec fn Circuits.of(self, index: Int) -> Circuit {
 
 // Takes positions in the study's list of cases. It's fastest if neighbors share a cell and a
 // reader.
+// allow(slow-guard): testing each position costs far less than making its circuit.
 pub fn Circuits.at(self, cases: [Int]) -> List<Circuit> {
   require cases.all(index => 0 <= index < @size())
   claim result.size == cases.size

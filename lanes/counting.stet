@@ -67,6 +67,7 @@ inline fn DrainedStudy.can_resume(self, at: Int, thresholds: [Int]) -> Bool {
 }
 
 // Takes positions in the schedule.
+// allow(slow-guard): testing each position costs far less than resuming its run.
 fn DrainedStudy.resume(self, batch: [Int], thresholds: [Int], edit tallies: Tallies) {
   require batch.size <= lane_count, batch.all(at => 0 <= at < @reaches.size)
   require thresholds.size == @reaches.size

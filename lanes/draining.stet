@@ -59,6 +59,7 @@ spec fn holds_at(drains: [Drain], start: Int, batch: [Drain]) -> Bool {
     and every k in 0..batch.size { identical(drains[start + k], batch[k]) }
 }
 
+// allow(slow-guard): testing each position costs far less than draining its battery.
 fn drain_batch(
   batch: [Int],
   circuits: Circuits,

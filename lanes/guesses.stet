@@ -30,6 +30,7 @@ pub fn likely_thresholds(
 const part_size = 4096
 
 // Of the cases with one cell and reader, the one with the most resistance is about the neediest.
+// allow(slow-guard): it goes through the same cases anyway.
 fn guess_from(cases: [Int], circuits: Circuits, reaches: [Reach]) -> Map<Place, F32> {
   require reaches.size == circuits.size(), cases.all(case => 0 <= case < reaches.size)
 

@@ -48,6 +48,7 @@ pub fn plan(circuits: Circuits) -> Schedule {
     order.extend(family)
   }
 
+  // allow(slow-guard): this is one pass over the cases, which have just been sorted.
   Schedule { order, bounds }
 }
 
@@ -87,6 +88,7 @@ fn family_of(case: Case, readers: Int, cells: Int) -> Int {
   (if readers > 1 { case.reader * cells } else { 0 }) + (if cells > 1 { case.cell } else { 0 })
 }
 
+// allow(slow-guard): testing each case costs far less than sorting it.
 fn sorted_by_rate(cases: [Int], circuits: Circuits) -> List<Int> {
   require cases.all(case => 0 <= case < circuits.size())
   claim is_permutation(result, cases)
