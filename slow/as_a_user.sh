@@ -10,7 +10,7 @@ stet new . tool empty
 rm -f src/*.tests
 sed -n '/^```stet$/,/^```$/p' "$package/README.md" | grep -v '^```' > src/main.stet
 stet add "$package" lab/pageturn
-stet check --fix
+stet check
 stet prove
 stet build -o tmp/example
 tmp/example | grep -x 'Shut down below 3564 mV.'

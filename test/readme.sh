@@ -29,6 +29,9 @@ CHECK
 stet build tmp/readme.stet -o tmp/readme
 tmp/readme > tmp/readme.out || { cat tmp/readme.out; exit 1; }
 
+# The README has to show just what the example prints.
+sed -n '/^```text$/,/^```$/p' README.md | grep -v '^```' | diff - tmp/readme.out
+
 # The README's firmware has to hold the bytes that the example prints.
 bytes=$(sed -n 's/^The bytes are \[\(.*\)\]\.$/\1/p' tmp/readme.out)
 grep -F "bytes[] = {$bytes};" README.md
