@@ -137,7 +137,6 @@ proof fn depends_on_rise(circuit: Circuit, load: Load, way: Way, last: Segment) 
   unfold model.dies_on_the_way(circuit, load, way.start, way.sag, way.top)
   curves.all_are_in_order(curve)
   if curve.find_where(piece => piece.start <= end < piece.end) is some(index) {
-    prove identical(curve[index], last)
     curves.foresees_rises(curve, index, end, way.top)
   }
 }

@@ -80,7 +80,7 @@ pub proof fn right_table_protects(
       // passed.
       spec stop = pages_read(circuit, latest.stop_below)
       prove if stop < measurements.size { latest.stop_below <= measurements[stop - 1].stop_below }
-      prove measurements.size <= stop
+      prove measurements.size <= stop  // So every page up to this one is safe.
     }
 
     if worst_for(reaches[index], circuits.gauge_error(index), found) is some(worst)
@@ -124,8 +124,10 @@ proof fn is_within_bounds(
   spec (case, gauge) = (circuits.study.cases[index], circuits.gauge_error(index))
   if found.grid.place_of(measurement.celsius, case.cycles) is some(place)
       and found.at(place) is :threshold(given) {
-    // The case reaches whatever it looks up, so that entry has been confirmed for it.
+    // The case reaches whatever it looks up.
     prove reaches[index].has(place)
+
+    // So that entry has been confirmed for it.
     prove is_right_for(found.at(place), index, circuits)
     model.higher_is_safe(
       circuits.of(index),
