@@ -1,14 +1,14 @@
 // Finds the latest point at which an e-reader can shut down and still have the power to save.
-//
+
+pub module
+
+must only panic explicitly
+
 // The files beside this one have the inputs, the table, and all else that both versions share.
 // - lanes/ is the fast SIMD version, which finds a table.
 // - plain/ is the plain version, which takes one pulse at a time, and confirms a table.
 // - bounds/ works out when a pulse is sure to succeed, so that both versions can skip tests.
 // - models/ is only for proofs. It says what a right answer is, and none of it is built.
-
-pub module
-
-must only panic explicitly
 
 import ./circuit
 import ./grid as grids

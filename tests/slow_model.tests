@@ -1,5 +1,5 @@
-// Works out what a table should say, a case and a page at a time. It shares nothing with the code
-// that decides or confirms a table, on purpose.
+// Works out what a table should say, a case and a page at a time. It repeats the rules for
+// thresholds and pages on purpose, so keep it apart from the code that decides or confirms them.
 import random
 import ../circuit
 import ../pageturn { Case, Entry, Pages, Study, Table }
